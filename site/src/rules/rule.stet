@@ -1,0 +1,77 @@
+// The rules that a circle can put on its list, and how each one measures a point.
+
+// A reading is a distance from the center line, in tenths of a standard deviation. Whole numbers
+// make "on the line" and "level with the last point" exact.
+pub const sigma = 10
+pub const chart_edge = 40
+pub type Reading = Int where -chart_edge <= it <= chart_edge
+
+pub const shortest_length = 5
+pub const longest_length = 16
+pub const widest_cluster = 7
+
+pub type Length = Int where shortest_length <= it <= longest_length
+pub type Limit = Int where 2 <= it <= 3
+
+// At least `needed` of `among` points in a row lie beyond `sigmas`, on the same side.
+pub data Cluster { needed: Int, among: Int, sigmas: Int }
+  where 2 <= needed <= among and 3 <= among <= widest_cluster and 1 <= sigmas <= 2
+
+// meaning.stet says exactly when each of these is satisfied.
+pub type Rule =
+  | spike(Limit)
+  | run(Length)
+  | climb(Length)
+  | cluster(Cluster)
+  | zigzag(Length)
+  | hugging(Length)
+  | straddle(Length)
+
+// The side of the center line that a pattern is on, or the direction that it moves in.
+pub type Way = up | down
+
+// How many points in a row the rule looks at.
+pub fn Rule.span(self) -> Size {
+  match self {
+    :spike(_) => 1
+    :cluster(cluster) => cluster.among
+    :run(length) | :climb(length) | :zigzag(length) | :hugging(length) | :straddle(length) => length
+  }
+}
+
+// How many of those points have to fit.
+pub fn Rule.needed(self) -> Size {
+  if self is :cluster(cluster) { cluster.needed } else { @span() }
+}
+
+// How far the point at `at` goes toward the pattern, within the points that the rule is looking at.
+// A point fits if its margin is above zero. Finding signals, judging how subtle they are and
+// explaining false alarms all go by this one measure.
+pub fn Rule.margin(self, way: Way, window: [Reading], at: Size) -> Int {
+  require at < window.size
+
+  reading = window[at]
+  match self {
+    :spike(sigmas) => along(way, reading) - sigmas * sigma
+    :cluster(cluster) => along(way, reading) - cluster.sigmas * sigma
+    :run(_) => along(way, reading)
+    :hugging(_) => sigma - reading.abs()
+    :straddle(_) => reading.abs() - sigma
+    // A climb or a zigzag can start from any point.
+    :climb(_) => if at == 0 { 1 } else { along(way, reading - window[at - 1]) }
+    :zigzag(_) => if at == 0 { 1 } else { turn(window, at) }
+  }
+}
+
+fn along(way: Way, distance: Int) -> Int {
+  if way == :up { distance } else { -distance }
+}
+
+// How far the point at `at` goes back on the step before it. The first step may go either way.
+fn turn(window: [Reading], at: Size) -> Int {
+  step = window[at] - window[at - 1]
+  if at == 1 { return step.abs() }
+
+  last_step = window[at - 1] - window[at - 2]
+  if last_step > 0 { -step } else if last_step < 0 { step } else { 0 }
+}

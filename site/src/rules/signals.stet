@@ -1,0 +1,97 @@
+// Finds the signals among a chart's points, whether they were planted or came by chance.
+import ./meaning { has_signal_at, is_quiet, is_satisfied }
+import ./rule { Reading, Rule, Way }
+
+// The points that one rule looks at when `end` points have been shown. It's a signal if enough of
+// them fit.
+pub data Stretch { rule: Rule, way: Way, end: Size }
+
+// Near the start of a chart, a stretch has fewer points than its rule's span.
+pub fn Stretch.start(self) -> Size { max(0, @end - @rule.span()) }
+
+pub fn Stretch.has(self, point: Int) -> Bool { @start() <= point < @end }
+
+// The margin of each of the stretch's points, in order.
+pub fn Stretch.margins(self, points: [Reading]) -> List<Int> {
+  require @end <= points.size
+
+  window = points[@start()..@end]
+  List.filled_by(window.size, at => @rule.margin(@way, window, at))
+}
+
+pub fn Stretch.is_signal(self, points: [Reading]) -> Bool {
+  require @end <= points.size
+
+  @margins(points).count(margin => margin > 0) >= @rule.needed()
+}
+
+// The positions on the chart of the points that fit the rule.
+pub fn Stretch.fitting(self, points: [Reading]) -> List<Size> {
+  require @end <= points.size
+
+  var found = List<Size>()
+  for at, margin in @margins(points) {
+    if margin > 0 { found.push(@start() + at) }
+  }
+
+  found
+}
+
+// The signal of this rule that's complete when `end` points have been shown, if there is one.
+pub fn signal_of(rule: Rule, points: [Reading], end: Size) -> Stretch? {
+  require end <= points.size
+  claim (result is not none) == is_satisfied(rule, points[..end])
+  claim if result is some(signal) { signal.rule == rule and signal.end == end }
+
+  upward = Stretch { rule, way: :up, end }
+  downward = Stretch { rule, way: :down, end }
+  if upward.is_signal(points) {
+    upward
+  } else if downward.is_signal(points) {
+    downward
+  } else {
+    none
+  }
+}
+
+// If several rules are satisfied at this moment, this is the signal of the first on the list.
+pub fn signal_at(rules: [Rule], points: [Reading], end: Size) -> Stretch? {
+  require end <= points.size
+  claim (result is not none) == has_signal_at(rules, points, end)
+  claim if result is some(signal) {
+    signal.end == end and rules.has(signal.rule) and is_satisfied(signal.rule, points[..end])
+  }
+
+  for rule in rules {
+    if signal_of(rule, points, end) is some(signal) { return signal }
+  }
+
+  none
+}
+
+// The signal that was complete before any other.
+pub fn first_signal(rules: [Rule], points: [Reading]) -> Stretch? {
+  claim (result is none) == is_quiet(rules, points)
+  claim if result is some(signal) {
+    signal.end <= points.size
+      and rules.has(signal.rule)
+      and is_satisfied(signal.rule, points[..signal.end])
+      and every earlier in 0..signal.end { not has_signal_at(rules, points, earlier) }
+  }
+
+  for end in 0..=points.size {
+    if signal_at(rules, points, end) is some(signal) { return signal }
+  }
+
+  none
+}
+
+// Every signal, in the order they were complete. A run that goes on gives one for each new point.
+pub fn all_signals(rules: [Rule], points: [Reading]) -> List<Stretch> {
+  var found = List<Stretch>()
+  for end in 0..=points.size {
+    found.append(rules.filter_map(rule => signal_of(rule, points, end)))
+  }
+
+  found
+}
