@@ -86,12 +86,19 @@ pub fn first_signal(rules: [Rule], points: [Reading]) -> Stretch? {
   none
 }
 
-// Every signal, in the order they were complete. A run that goes on gives one for each new point.
-pub fn all_signals(rules: [Rule], points: [Reading]) -> List<Stretch> {
+// Everything that the rules look at as `count` points are shown, from the earliest to the latest.
+pub fn all_stretches(rules: [Rule], count: Size) -> List<Stretch> {
   var found = List<Stretch>()
-  for end in 0..=points.size {
-    found.append(rules.filter_map(rule => signal_of(rule, points, end)))
+  for end in 1..=count {
+    for rule in rules {
+      for way in Way.all { found.push(Stretch { rule, way, end }) }
+    }
   }
 
   found
+}
+
+// Every signal, in the order they were complete. A run that goes on gives one for each new point.
+pub fn all_signals(rules: [Rule], points: [Reading]) -> List<Stretch> {
+  all_stretches(rules, points.size).filter(stretch => stretch.is_signal(points))
 }

@@ -1,0 +1,88 @@
+// Marks an answer. Marking is given the listed rules and the points that were shown, and nothing
+// else, so it can't know what was planted or what would have come next.
+import ./meaning { has_signal_at, is_quiet }
+import ./rule { Reading, Rule }
+import ./signals { Stretch }
+
+// A stop within this many points of a signal is still in time.
+pub const grace_points = 2
+
+// A stop comes with the positions of the points that are meant to justify it.
+pub type Answer = pass | stop(picks: List<Size>)
+
+// Sound picks hold a whole signal, and no point that's outside every signal. Padded picks hold a
+// whole signal and such points too. Lacking picks hold no whole signal.
+pub type Evidence = sound | padded | lacking
+
+// `late` is how many points were shown after the one that completed the first signal.
+pub type Verdict =
+  | cleared
+  | false_alarm
+  | missed(late: Size)
+  | stopped(late: Size, evidence: Evidence)
+
+pub fn Verdict.late(self) -> Size? {
+  match self {
+    :cleared | :false_alarm => none
+    :missed(late) | :stopped(late, _) => late
+  }
+}
+
+pub fn Verdict.is_right(self) -> Bool {
+  match self {
+    :cleared => true
+    :false_alarm | :missed(_) => false
+    :stopped(late, evidence) => late <= grace_points and evidence == :sound
+  }
+}
+
+// Whether a signal got past the learner. One who stops for the wrong points hasn't seen it either.
+pub fn Verdict.is_oversight(self) -> Bool {
+  match self {
+    :cleared | :false_alarm => false
+    :missed(_) => true
+    :stopped(late, evidence) => late > grace_points or evidence == :lacking
+  }
+}
+
+pub fn mark(rules: [Rule], shown: [Reading], answer: Answer) -> Verdict {
+  spec was_quiet = is_quiet(rules, shown)
+  claim (result is :cleared) == (answer is :pass and was_quiet)
+  claim (result is :false_alarm) == (answer is :stop(_) and was_quiet)
+  claim (result is :missed(_)) == (answer is :pass and not was_quiet)
+
+  // Going back by the lateness reaches a moment that had a signal, and no earlier moment had one.
+  claim if result.late() is some(late) {
+    has_signal_at(rules, shown, shown.size - late)
+      and every earlier in 0..shown.size - late { not has_signal_at(rules, shown, earlier) }
+  }
+
+  first = signals.first_signal(rules, shown) else {
+    return if answer is :pass { :cleared } else { :false_alarm }
+  }
+
+  late = shown.size - first.end
+  match answer {
+    :pass => :missed(late)
+    :stop(picks) => :stopped(late, weigh(rules, shown, picks))
+  }
+}
+
+fn weigh(rules: [Rule], shown: [Reading], picks: [Size]) -> Evidence {
+  if picked_signal(rules, shown, picks) is none { return :lacking }
+  if strays(rules, shown, picks).is_empty() { :sound } else { :padded }
+}
+
+// The earliest signal that the picked points are enough to show.
+pub fn picked_signal(rules: [Rule], shown: [Reading], picks: [Size]) -> Stretch? {
+  signals.all_signals(rules, shown).first_where(signal => {
+    signal.fitting(shown).count(point => picks.has(point)) >= signal.rule.needed()
+  })
+}
+
+// The picks that are outside every signal. A point in a gap of a cluster isn't one, since people
+// who see "two out of three" often pick all three.
+pub fn strays(rules: [Rule], shown: [Reading], picks: [Size]) -> List<Size> {
+  found = signals.all_signals(rules, shown)
+  picks.filter(point => not found.any(signal => signal.has(point)))
+}

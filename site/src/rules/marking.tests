@@ -1,0 +1,70 @@
+import ./rule { Cluster }
+
+const rules: List<Rule> = [:spike(3), :run(5), :cluster(Cluster { needed: 2, among: 3, sigmas: 2 })]
+
+// Positions 2 to 6 make a run, which goes on to position 8.
+const with_run: List<Reading> = [4, -3, 2, 5, 3, 8, 1, 6, 2, -4]
+
+fn stop_after(count: Size, picks: List<Size>) -> Verdict {
+  mark(rules, with_run[..count], :stop(picks))
+}
+
+test "a stop one point early is a false alarm, though the next point would have made a signal" {
+  expect stop_after(6, [2, 3, 4, 5]) == :false_alarm
+}
+
+test "lateness starts at the point that completes the signal" {
+  expect stop_after(7, [2, 3, 4, 5, 6]) == :stopped(0, :sound)
+  expect stop_after(8, [2, 3, 4, 5, 6]) == :stopped(1, :sound)
+  expect stop_after(10, [2, 3, 4, 5, 6]) == :stopped(3, :sound)
+}
+
+test "any whole part of a long run justifies a stop, but lateness is still from the first" {
+  expect stop_after(9, [4, 5, 6, 7, 8]) == :stopped(2, :sound)
+  expect stop_after(9, [2, 3, 4, 5, 6, 7, 8]) == :stopped(2, :sound)
+}
+
+test "picking a later signal doesn't hide that an earlier one went by" {
+  expect mark(rules, [35, -2, 4, -33], :stop([3])) == :stopped(3, :sound)
+}
+
+test "picks have to hold a whole signal" {
+  expect stop_after(9, [2, 3, 4, 5]) == :stopped(2, :lacking)
+  expect stop_after(9, [2, 3, 4, 6, 7, 8]) == :stopped(2, :lacking)
+  expect stop_after(9, [6, 6, 6, 6, 6]) == :stopped(2, :lacking)
+  expect stop_after(9, []) == :stopped(2, :lacking)
+}
+
+test "picking everything isn't sound" {
+  expect stop_after(7, [0, 1, 2, 3, 4, 5, 6]) == :stopped(0, :padded)
+  expect strays(rules, with_run[..7], [0, 1, 2, 3, 4, 5, 6]) == [0, 1]
+}
+
+test "a cluster can be picked with or without its gap" {
+  shown: List<Reading> = [3, -22, 4, -25]
+  expect mark(rules, shown, :stop([1, 3])) == :stopped(0, :sound)
+  expect mark(rules, shown, :stop([1, 2, 3])) == :stopped(0, :sound)
+  expect mark(rules, shown, :stop([2, 3])) == :stopped(0, :lacking)
+}
+
+test "a pass is right only if no listed rule was satisfied" {
+  expect mark(rules, with_run, :pass) == :missed(3)
+  expect mark([:spike(3)], with_run, :pass) == :cleared
+}
+
+test "a stop is in time for two points after the signal" {
+  expect Verdict.stopped(2, :sound).is_right() and not Verdict.stopped(2, :sound).is_oversight()
+  expect not Verdict.stopped(3, :sound).is_right() and Verdict.stopped(3, :sound).is_oversight()
+}
+
+test "extra picks aren't right, but only lacking ones mean that the signal was overlooked" {
+  padded = Verdict.stopped(0, :padded)
+  expect not padded.is_right() and not padded.is_oversight()
+  expect Verdict.stopped(0, :lacking).is_oversight()
+}
+
+test "if a cluster is on both sides at once, either side justifies a stop" {
+  two_of_four = [Rule.cluster(Cluster { needed: 2, among: 4, sigmas: 1 })]
+  expect mark(two_of_four, [15, 16, -15, -16], :stop([0, 1])) == :stopped(2, :sound)
+  expect mark(two_of_four, [15, 16, -15, -16], :stop([2, 3])) == :stopped(2, :sound)
+}
