@@ -30,6 +30,10 @@ pub type Rule =
 // The side of the center line that a pattern is on, or the direction that it moves in.
 pub type Way = up | down
 
+pub fn Way.signed(self, distance: Int) -> Int {
+  if self == :up { distance } else { -distance }
+}
+
 // How many points in a row the rule looks at.
 pub fn Rule.span(self) -> Size {
   match self {
@@ -52,19 +56,15 @@ pub fn Rule.margin(self, way: Way, window: [Reading], at: Size) -> Int {
 
   reading = window[at]
   match self {
-    :spike(sigmas) => along(way, reading) - sigmas * sigma
-    :cluster(cluster) => along(way, reading) - cluster.sigmas * sigma
-    :run(_) => along(way, reading)
+    :spike(sigmas) => way.signed(reading) - sigmas * sigma
+    :cluster(cluster) => way.signed(reading) - cluster.sigmas * sigma
+    :run(_) => way.signed(reading)
     :hugging(_) => sigma - reading.abs()
     :straddle(_) => reading.abs() - sigma
     // A climb or a zigzag can start from any point.
-    :climb(_) => if at == 0 { 1 } else { along(way, reading - window[at - 1]) }
+    :climb(_) => if at == 0 { 1 } else { way.signed(reading - window[at - 1]) }
     :zigzag(_) => if at == 0 { 1 } else { turn(window, at) }
   }
-}
-
-fn along(way: Way, distance: Int) -> Int {
-  if way == :up { distance } else { -distance }
 }
 
 // How far the point at `at` goes back on the step before it. The first step may go either way.

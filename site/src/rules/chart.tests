@@ -1,0 +1,63 @@
+import random
+import ./rule { Cluster }
+
+const all_kinds: List<Rule> = [
+  :spike(3),
+  :run(9),
+  :climb(6),
+  :zigzag(14),
+  :cluster(Cluster { needed: 2, among: 3, sigmas: 2 }),
+  :cluster(Cluster { needed: 4, among: 5, sigmas: 1 }),
+  :hugging(15),
+  :straddle(8),
+]
+
+fn dealt(rules: [Rule], plan: Plan, seed: Int) -> Chart {
+  var rng = random.new(seed)
+  deal(rules, plan, edit rng)
+}
+
+test "with Nelson's list, each rule in each form is the chart's first signal" {
+  (rule, wanted) = (all_kinds[each(0..8)], Form.all[each(0..4)])
+  for seed in 0..20 {
+    chart = dealt(all_kinds, :signal(rule, wanted), seed)
+    :signal(stretch, _) = chart.design else panic("nothing was planted")
+    expect signals.first_signal(all_kinds, chart.points)?.end == stretch.end
+    expect Int(form.form_of(stretch, chart.points)) >= Int(wanted)
+  }
+}
+
+test "with Nelson's list, each rule has its own near miss" {
+  rule = all_kinds[each(0..8)]
+  for seed in 0..40 {
+    expect dealt(all_kinds, :near_miss(rule), seed).design is :near_miss(stretch)
+      and stretch.rule == rule
+  }
+}
+
+test "any rule can be planted in any form, whatever else is listed" (
+  rule: Rule,
+  others: [Rule; 3],
+  wanted: Form,
+  seed: u16,
+) {
+  expect dealt([rule] + others, :signal(rule, wanted), seed).design is :signal(_, _)
+}
+
+test "any rule by itself has a near miss" (rule: Rule, seed: u16) {
+  expect dealt([rule], :near_miss(rule), seed).design is :near_miss(_)
+}
+
+test "a near miss that would satisfy a shorter rule gives way to one of that rule" {
+  chart = dealt([:run(9), :run(6)], :near_miss(:run(9)), each(0..10))
+  expect chart.design is :near_miss(stretch)
+  expect signals.first_signal([:run(6)], chart.points) is none
+}
+
+test "ordinary scatter keeps its chance signals, and has the spread that the lines say" {
+  charts = List.filled_by(400, seed => dealt(all_kinds, :scatter, seed))
+  expect 50 < charts.count(chart => signals.first_signal(all_kinds, chart.points) is not none) < 150
+
+  // About two thirds of 10,000 points should be within one standard deviation.
+  expect 6400 < charts.sum(chart => chart.points.count(point => point.abs() < 10)) < 7100
+}

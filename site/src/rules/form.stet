@@ -1,0 +1,86 @@
+// How subtle a signal is, and what it means to fall just short of one.
+import ./rule { Reading, Rule }
+import ./signals { Stretch }
+
+// A point that's within this much of fitting only just fails to.
+pub const whisker = 3
+
+// The forms go from the easiest to see to the hardest.
+pub table Form | label: Str | subtler: Form {
+  bold         | "bold"     | :clear
+  clear        | "clear"    | :subtle
+  subtle       | "subtle"   | :faint
+  faint        | "faint"    | :faint
+}
+
+// The largest margin that any point has in a signal of this form.
+pub fn reach(rule: Rule, form: Form) -> Int {
+  claim result >= 1
+
+  (bold, clear, subtle, faint) = reaches(rule)
+  match form {
+    :bold => bold
+    :clear => clear
+    :subtle => subtle
+    :faint => faint
+  }
+}
+
+table reaches(rule: Rule) -> (Int, Int, Int, Int) {
+  :spike(_)    => (9, 6, 3, 1)
+  :run(_)      => (19, 13, 8, 5)
+  :climb(_)    => (9, 6, 4, 2)
+  :cluster(_)  => (9, 6, 4, 2)
+  :zigzag(_)   => (30, 19, 12, 7)
+  :hugging(_)  => (9, 7, 5, 3)
+  :straddle(_) => (15, 9, 6, 3)
+}
+
+// The margin of the point that gives the signal away most.
+pub fn prominence(signal: Stretch, points: [Reading]) -> Int {
+  require signal.end <= points.size
+
+  signal.margins(points).max() else 0
+}
+
+// The subtlest form that the signal has. This is measured, so one that came by chance has a form
+// too.
+pub fn form_of(signal: Stretch, points: [Reading]) -> Form {
+  require signal.end <= points.size
+
+  largest = prominence(signal, points)
+  [Form.faint, :subtle, :clear].first_where(form => largest <= reach(signal.rule, form)) else :bold
+}
+
+// A signal that's within the reach of the next form stands out less than the one it follows.
+pub proof fn next_form_is_subtler(signal: Stretch, points: [Reading]) {
+  require signal.end <= points.size
+
+  spec form = form_of(signal, points)
+  claim form == :faint or reach(signal.rule, form.subtler) < prominence(signal, points)
+}
+
+// Whether the stretch is one point short of a signal, and misses with that point by a whisker.
+pub fn falls_just_short(stretch: Stretch, points: [Reading]) -> Bool {
+  require stretch.end <= points.size
+
+  margins = stretch.margins(points)
+  margins.count(margin => margin > 0) == stretch.rule.needed() - 1
+    and margins.any(margin => -whisker <= margin <= 0)
+}
+
+test "a signal's form goes by its most prominent point" {
+  run = Stretch { rule: :run(5), way: :down, end: 6 }
+  expect form_of(run, [30, -1, -2, -5, -3, -1]) == :faint
+  expect form_of(run, [30, -1, -2, -6, -3, -1]) == :subtle
+  expect form_of(run, [30, -1, -2, -13, -3, -1]) == :clear
+  expect form_of(run, [30, -1, -2, -28, -3, -1]) == :bold
+}
+
+test "falling just short means one point, and not by much" {
+  run = Stretch { rule: :run(5), way: :up, end: 5 }
+  expect falls_just_short(run, [4, 8, -3, 2, 9])
+  expect not falls_just_short(run, [4, 8, -4, 2, 9])
+  expect not falls_just_short(run, [4, -1, -3, 2, 9])
+  expect not falls_just_short(run, [4, 8, 3, 2, 9])
+}

@@ -1,0 +1,133 @@
+// Makes up the points of a chart. Nothing here is trusted: chart.stet checks every sketch.
+import random { Rng }
+import ./form { Form, reach, whisker }
+import ./rule { Reading, Rule, Way, chart_edge, sigma }
+import ./signals { Stretch }
+
+// Every chart is this long, so that its length gives nothing away.
+pub const chart_length = 25
+
+// A pattern is never complete before this many points, and always leaves room to be late.
+const earliest_end = 8
+const latest_end = chart_length - 3
+
+const tries_for_a_point = 24
+
+// How far a climb may travel in all, so that a long one stays on the chart.
+const longest_rise = 44
+
+// What a point is drawn from.
+type Aim = scatter(mean: Int) | margin(stretch: Stretch, least: Int, most: Int)
+
+// Where a pattern should go, chosen at random.
+pub fn place(rule: Rule, edit rng: Rng) -> Stretch {
+  claim result.rule == rule and result.end <= chart_length
+
+  way = if rng.chance(0.5) { Way.up } else { :down }
+  Stretch { rule, way, end: rng.between(max(earliest_end, rule.span() + 2), latest_end) }
+}
+
+// Ordinary scatter, with nothing added and no signal taken out.
+pub fn scatter(edit rng: Rng) -> List<Reading> {
+  follow(List.filled(chart_length, Aim.scatter(0)), [], 0, edit rng)
+}
+
+// Points that should have a signal at `stretch`, and none of the `avoided` rules before that.
+pub fn signal(stretch: Stretch, form: Form, avoided: [Rule], edit rng: Rng) -> List<Reading> {
+  var aims = pattern_aims(stretch, form, edit rng)
+
+  // A process that has shifted or drifted stays that way until somebody stops it.
+  shift = if stretch.rule is :run(_) | :climb(_) | :cluster(_) { 10 - 2 * Int(form) } else { 0 }
+  aims.grow_by(chart_length - aims.size, :scatter(stretch.way.signed(shift)))
+  follow(aims, avoided, stretch.end - 1, edit rng)
+}
+
+// Points that should fall just short at `stretch`, and satisfy none of the `avoided` rules.
+pub fn near_miss(stretch: Stretch, avoided: [Rule], edit rng: Rng) -> List<Reading> {
+  var aims = pattern_aims(stretch, if rng.chance(0.5) { :bold } else { :clear }, edit rng)
+
+  // The pattern is spoiled at its last point, or else partway along.
+  can_break_early = stretch.rule is not :spike(_) | :cluster(_)
+  back = if can_break_early and rng.chance(0.4) { rng.between(2, 3) } else { 1 }
+  aims[stretch.end - back] = :margin(stretch, -whisker, -1)
+  aims.grow_by(chart_length - aims.size, :scatter(0))
+  follow(aims, avoided, chart_length, edit rng)
+}
+
+// An aim for each point up to the end of the stretch.
+fn pattern_aims(stretch: Stretch, form: Form, edit rng: Rng) -> List<Aim> {
+  (rule, span) = (stretch.rule, stretch.rule.span())
+  most = if rule is :climb(_) {
+    min(reach(rule, form), longest_rise / (span - 1) + 1)
+  } else {
+    reach(rule, form)
+  }
+
+  least = match rule {
+    :spike(_) => if form == :faint { 1 } else { reach(rule, form.subtler) + 1 }
+    else => max(1, most / 3)
+  }
+
+  // Only a cluster has gaps, and its last point is never one of them.
+  fitting = Aim.margin(stretch, least, most)
+  var body = List.filled(rule.needed() - 1, fitting)
+  body.grow_by(span - rule.needed(), :margin(stretch, -16, -whisker - 1))
+  rng.shuffle(edit body)
+  List.filled(stretch.start(), Aim.scatter(0)) + body + [fitting]
+}
+
+// Draws a point for each aim. The first `quiet_count` of them try to satisfy no avoided rule.
+fn follow(aims: [Aim], avoided: [Rule], quiet_count: Int, edit rng: Rng) -> List<Reading> {
+  var points = List<Reading>()
+  for at, aim in aims {
+    for tries in 1..=tries_for_a_point {
+      points.push(draw(aim, points, edit rng).clamp(1 - chart_edge, chart_edge - 1))
+      is_good = ends_legibly(points)
+        and (at >= quiet_count or signals.signal_at(avoided, points, points.size) is none)
+      if is_good or tries == tries_for_a_point { break }
+      points.pop()
+    }
+  }
+
+  points
+}
+
+// Nobody should have to judge by eye whether a point is just on a line or level with the last.
+pub fn ends_legibly(points: [Reading]) -> Bool {
+  match points {
+    [.., before, last] => last % sigma != 0 and last != before
+    [only] => only % sigma != 0
+    [] => true
+  }
+}
+
+fn draw(aim: Aim, before: [Reading], edit rng: Rng) -> Int {
+  match aim {
+    :scatter(mean) =>
+      mean + (rng.normal() * F64(sigma)).round().to_int_clamped(-chart_edge, chart_edge)
+    :margin(stretch, least, most) =>
+      with_margin(stretch, rng.between(least, most), before, edit rng)
+  }
+}
+
+// The reading that would have this margin if it came next, which is `Rule.margin` in reverse.
+fn with_margin(stretch: Stretch, margin: Int, before: [Reading], edit rng: Rng) -> Int {
+  (way, at) = (stretch.way, before.size - stretch.start())
+  either_way = if rng.chance(0.5) { Way.up } else { :down }
+  match stretch.rule {
+    :spike(sigmas) => way.signed(sigmas * sigma + margin)
+    :cluster(cluster) => way.signed(cluster.sigmas * sigma + margin)
+    :run(_) => way.signed(margin)
+    :hugging(_) => either_way.signed(sigma - margin)
+    :straddle(_) => either_way.signed(sigma + margin)
+    // A climb or a zigzag starts back from the center line, so that it's spread across it.
+    :climb(length) if at == 0 => way.signed(-min(margin * length / 2, 19))
+    :zigzag(_) if at == 0 => way.signed(-margin / 2)
+    :climb(_) => before[before.size - 1] + way.signed(margin)
+    :zigzag(_) => {
+      last = before[before.size - 1]
+      is_rising = if at == 1 { way == :up } else { last < before[before.size - 2] }
+      if is_rising { last + margin } else { last - margin }
+    }
+  }
+}
