@@ -1,0 +1,24 @@
+// Works out what someone who raised a false alarm thought they had seen.
+import ./form { whisker }
+import ./rule { Reading, Rule }
+import ./signals { Stretch }
+
+// The stretch that's most like the picked points. Of equals, it's the latest one.
+pub fn lookalike(rules: [Rule], shown: [Reading], picks: [Size]) -> Stretch? {
+  signals.all_stretches(rules, shown.size).max_by(stretch => {
+    (likeness(stretch, shown, picks), stretch.fitting(shown).size, stretch.end)
+  })
+}
+
+// From 0 to 1000, how much the picks overlap with the points that the rule needs. A pick that
+// misses by a whisker counts for three quarters, so that one just inside a limit suggests a spike.
+fn likeness(stretch: Stretch, shown: [Reading], picks: [Size]) -> Int {
+  var quarters = 0
+  for at, margin in stretch.margins(shown) {
+    if not picks.has(stretch.start() + at) { continue }
+    quarters += if margin > 0 { 4 } else if margin >= -whisker { 3 } else { 0 }
+  }
+
+  shared = min(quarters, 4 * stretch.rule.needed())
+  1000 * shared / (4 * (stretch.rule.needed() + picks.size) - shared)
+}

@@ -1,0 +1,104 @@
+// One go at one chart. The chart is private until the answer has been marked, so no view can show
+// a point early.
+import ./chart { Chart }
+import ./lookalike { lookalike }
+import ./marking { Answer, Verdict, mark }
+import ./rule { Reading, Rule }
+import ./signals { Stretch }
+
+pub type Phase = watching | picking(picks: List<Size>) | marked(answer: Answer, verdict: Verdict)
+
+pub type Trial { chart: Chart, pub readonly shown_count: Size, pub readonly phase: Phase }
+  claim 1 <= @shown_count <= @chart.points.size
+
+  // Only points that have been shown can be picked.
+  claim if @phase is :picking(picks) {
+    every point in picks { point < @shown_count }
+  }
+
+  // The mark comes from the listed rules and the points shown, and a pass needs them all shown.
+  claim if @phase is :marked(answer, verdict) {
+    verdict == mark(@chart.rules, @chart.points[..@shown_count], answer)
+      and (answer is :stop(_) or @shown_count == @chart.points.size)
+  }
+
+// All that's known once a trial is over.
+pub data Review {
+  chart: Chart,
+  shown: List<Reading>,
+  picks: List<Size>,
+  verdict: Verdict,
+  // This is the first signal, or after a false alarm, whatever the picks looked most like.
+  subject: Stretch?,
+}
+
+pub fn Trial.new(take chart: Chart) -> Trial { Trial { chart, shown_count: 1, phase: :watching } }
+
+pub fn Trial.rules(self) -> [Rule] { @chart.rules }
+pub fn Trial.shown(self) -> [Reading] { @chart.points[..@shown_count] }
+pub fn Trial.is_all_shown(self) -> Bool { @shown_count == @chart.points.size }
+
+pub fn Trial.picks(self) -> List<Size> {
+  match @phase {
+    :picking(picks) | :marked(:stop(picks), _) => picks
+    :watching | :marked(:pass, _) => []
+  }
+}
+
+// Each step below does nothing unless the trial is in the phase that it belongs to.
+
+pub fn Trial.show_next(edit self) {
+  spec can_go_on = old @phase is :watching and not (old self).is_all_shown()
+  claim @shown_count == old @shown_count + (if can_go_on { 1 } else { 0 })
+
+  if @phase is :watching and not @is_all_shown() { @shown_count += 1 }
+}
+
+pub fn Trial.stop(edit self) {
+  if @phase is :watching { @phase = :picking([]) }
+}
+
+pub fn Trial.resume(edit self) {
+  if @phase is :picking(_) { @phase = :watching }
+}
+
+// Picks or unpicks the points from one position to another, in either order.
+pub fn Trial.set_picked(edit self, from: Int, to: Int, is_picked: Bool) {
+  :picking(before) = @phase else return
+  var picks = List<Size>()
+  for point in 0..@shown_count {
+    is_in_range = min(from, to) <= point <= max(from, to)
+    if (if is_in_range { is_picked } else { before.has(point) }) { picks.push(point) }
+  }
+
+  @phase = :picking(picks)
+}
+
+// Gives the answer that the phase allows, which is a pass at the end of the chart or a stop with
+// at least one pick. It returns false if there's none, so a trial is only ever marked once.
+pub fn Trial.submit(edit self) -> Bool {
+  claim result == (@phase is :marked(_, _) and old @phase is not :marked(_, _))
+  claim result or identical(self, old self)
+
+  answer: Answer = match @phase {
+    :watching if @is_all_shown() => :pass
+    :picking(picks) if not picks.is_empty() => :stop(picks)
+    else => return false
+  }
+
+  @phase = :marked(answer, mark(@chart.rules, @shown(), answer))
+  true
+}
+
+pub fn Trial.review(self) -> Review? {
+  claim (result is not none) == (@phase is :marked(_, _))
+
+  :marked(_, verdict) = @phase else return none
+  subject = if verdict is :false_alarm {
+    lookalike(@rules(), @shown(), @picks())
+  } else {
+    signals.first_signal(@rules(), @shown())
+  }
+
+  Review { chart: @chart, shown: @shown(), picks: @picks(), verdict, subject }
+}
