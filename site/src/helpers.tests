@@ -1,0 +1,15 @@
+// Steps and questions that the page tests share.
+import test_tabs { BrowserTab, css }
+
+pub fn gauge(tab: BrowserTab) -> Text { tab.texts(css(".gauge")).join("") }
+
+// The latest point in tenths of a standard deviation, as the gauge gives it.
+pub fn latest_reading(tab: BrowserTab) -> Int {
+  figure = tab.texts(css(".gauge small:last-child")).join("")
+  figure.replace("−", "-").replace(".", "").replace("σ", "").to_int() else panic("no reading")
+}
+
+pub fn percent(tab: BrowserTab, selector: Str, attribute: Str) -> F64 {
+  text = tab.attribute(css(selector), attribute) else panic("no such attribute")
+  text.replace("%", "").to_float() else panic("not a percentage")
+}

@@ -1,0 +1,79 @@
+// The control chart. Everything is placed in percentages, so the drawing fills any box while its
+// dots and words keep their size.
+import ../rules/rule { Reading, chart_edge, sigma }
+import ../rules/sketch { chart_length }
+import ../rules/station { Station }
+
+// The left edge of the column that a point stands in.
+pub fn column_edge(point: Int) -> F64 { F64(point) * 100.0 / F64(chart_length) }
+
+pub fn across(point: Int) -> F64 { (column_edge(point) + column_edge(point + 1)) / 2.0 }
+pub fn down(reading: Int) -> F64 { F64(chart_edge - reading) * 50.0 / F64(chart_edge) }
+
+// `behind` is drawn under the points and `above` over them. `children` lie on top of the drawing.
+pub view ControlChart(
+  station: Station,
+  shown: [Reading],
+  behind: view() = view() {},
+  above: view() = view() {},
+  children: view(),
+) {
+  <div class="chart">
+    <div class="plot">
+      <svg role="img" aria-label="Control chart with {shown.size.with_noun("point", "points")}">
+        <Paper station={station} shown_count={shown.size}/>
+        behind()
+        <g class="trace">
+          for point in 1..shown.size {
+            <line
+              x1="{across(point - 1)}%"
+              y1="{down(shown[point - 1])}%"
+              x2="{across(point)}%"
+              y2="{down(shown[point])}%"
+              pathLength="1"
+            />
+          }
+          for point, reading in shown key point {
+            <circle class="dot" cx="{across(point)}%" cy="{down(reading)}%" r="5"/>
+          }
+        </g>
+        above()
+      </svg>
+      children()
+    </div>
+  </div>
+}
+
+view Paper(station: Station, shown_count: Size) {
+  for sigmas in [3, 2, 1] {
+    top = down(sigmas * sigma)
+    <rect class="zone" x="0" y="{top}%" width="100%" height="{100.0 - 2.0 * top}%"/>
+  }
+
+  for point in 0..chart_length {
+    <line class="column" x1="{across(point)}%" y1="0" x2="{across(point)}%" y2="100%"/>
+    <text
+      class="count"
+      class.reached={point < shown_count}
+      class.minor={point % 5 != 4 and point != 0}
+      x="{across(point)}%"
+      y="100%"
+      dy="17"
+    >
+      "{point + 1}"
+    </text>
+  }
+
+  for sigmas in -3..=3 {
+    y = down(sigmas * sigma)
+    <g class="level" class.limit={sigmas.abs() == 3} class.center={sigmas == 0}>
+      <line x1="0" y1="{y}%" x2="100%" y2="{y}%"/>
+      <text class="figure" x="-8" y="{y}%">{station.figure(sigmas * sigma)}</text>
+      <text class="name" x="100%" dx="6" y="{y}%">{line_name(sigmas)}</text>
+    </g>
+  }
+}
+
+fn line_name(sigmas: Int) -> Text {
+  if sigmas == 0 { "CL" } else if sigmas > 0 { "+{sigmas}σ" } else { "−{-sigmas}σ" }
+}
