@@ -13,3 +13,9 @@ pub fn percent(tab: BrowserTab, selector: Str, attribute: Str) -> F64 {
   text = tab.attribute(css(selector), attribute) else panic("no such attribute")
   text.replace("%", "").to_float() else panic("not a percentage")
 }
+
+pub fn point(number: Int) -> Text { css(".picker button:nth-child({number})") }
+
+pub fn show_up_to(tab: BrowserTab, count: Int) {
+  while tab.count(css(".dot")) < count { tab.click("Next point") }
+}
