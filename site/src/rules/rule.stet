@@ -75,3 +75,6 @@ fn turn(window: [Reading], at: Size) -> Int {
   last_step = window[at - 1] - window[at - 2]
   if last_step > 0 { -step } else if last_step < 0 { step } else { 0 }
 }
+
+// A slow change takes several points to show, where a spike shows in one.
+pub fn Rule.is_slow(self) -> Bool { self is not :spike(_) }

@@ -1,0 +1,102 @@
+// What a learner's recent charts say about them.
+import ./marking { Verdict }
+import ./rule { Reading, Rule }
+
+// One finished chart. `rule` is that of the first signal, or the one that a false alarm resembled.
+pub data Entry { number: Int, verdict: Verdict, rule: Rule?, shown: List<Reading> }
+
+// Fewer charts of a kind than this say nothing about a habit.
+pub const fewest_charts = 3
+
+// How many charts of one kind went wrong.
+pub data Tally { wrong: Size, out_of: Size }
+
+pub fn Tally.percent(self) -> Int? {
+  if @out_of >= fewest_charts { (200 * @wrong + @out_of) / (2 * @out_of) } else { none }
+}
+
+pub fn Tally.is_habit(self) -> Bool { @out_of >= fewest_charts and 3 * @wrong > @out_of }
+
+// Each chart is in one of these tallies, by what its points showed when it was marked.
+pub data Habits { quiet: Tally, slow: Tally, sudden: Tally }
+
+pub type Tendency = unknown | steady | chases_noise | overlooks_slow | both | overlooks_spikes
+
+pub fn Habits.of(log: [Entry]) -> Habits {
+  Habits {
+    quiet: tally(log, entry => entry.verdict.late() is none),
+    slow: tally(log, entry => entry.signal_rule() is some(rule) and rule.is_slow()),
+    sudden: tally(log, entry => entry.signal_rule() is some(rule) and not rule.is_slow()),
+  }
+}
+
+fn tally(log: [Entry], is_counted: fn(Entry) -> Bool) -> Tally {
+  Tally {
+    wrong: log.count(entry => is_counted(entry) and entry.is_lapse()),
+    out_of: log.count(entry => is_counted(entry)),
+  }
+}
+
+fn Entry.is_lapse(self) -> Bool { @verdict is :false_alarm or @verdict.is_oversight() }
+
+fn Entry.signal_rule(self) -> Rule? {
+  if @verdict.late() is none { none } else { @rule }
+}
+
+pub fn Habits.tendency(self) -> Tendency {
+  match (@quiet.is_habit(), @slow.is_habit()) {
+    (true, true) => :both
+    (true, false) => :chases_noise
+    (false, true) => :overlooks_slow
+    (false, false) if @sudden.is_habit() => :overlooks_spikes
+    (false, false) => {
+      has_seen_enough = min(@quiet.out_of, @slow.out_of + @sudden.out_of) >= fewest_charts
+      if has_seen_enough { :steady } else { :unknown }
+    }
+  }
+}
+
+// Nobody is told that they have a habit because of one slip, or one that they've never shown.
+pub proof fn a_habit_takes_two_lapses(log: [Entry]) {
+  spec tendency = Habits.of(log).tendency()
+  claim if tendency is :chases_noise | :both {
+    log.count(entry => entry.verdict is :false_alarm) >= 2
+  }
+
+  claim if tendency is :overlooks_slow | :overlooks_spikes | :both {
+    log.count(entry => entry.verdict.is_oversight()) >= 2
+  }
+}
+
+// The mean lateness of the stops that had a signal, in tenths of a point.
+pub fn mean_lateness(log: [Entry]) -> Int? {
+  stops =
+    log.filter(entry => entry.verdict is :stopped(_, _)).filter_map(entry => entry.verdict.late())
+  if stops.is_empty() { none } else { (20 * stops.sum() + stops.size) / (2 * stops.size) }
+}
+
+// How many of the latest charts in a row were called right.
+pub fn streak(log: [Entry]) -> Size {
+  last_slip = log.find_last_where(entry => not entry.verdict.is_right()) else return log.size
+  log.size - last_slip - 1
+}
+
+// How the learner has done with one rule.
+pub data RuleRecord {
+  rule: Rule,
+  signals: Size,
+  in_time: Size,
+  false_alarms: Size,
+  mean_lateness: Int?,
+}
+
+pub fn record_of(rule: Rule, log: [Entry]) -> RuleRecord {
+  entries = log.filter(entry => entry.rule == rule)
+  RuleRecord {
+    rule,
+    signals: entries.count(entry => entry.signal_rule() is not none),
+    in_time: entries.count(entry => entry.signal_rule() is not none and not entry.is_lapse()),
+    false_alarms: entries.count(entry => entry.verdict is :false_alarm),
+    mean_lateness: mean_lateness(entries),
+  }
+}
