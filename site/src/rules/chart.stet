@@ -54,7 +54,8 @@ fn with_signal(rules: [Rule], rule: Rule, form: Form, edit rng: Rng) -> Chart? {
       stretch = sketch.place(rule, edit rng)
       points = sketch.signal(stretch, form, avoided, edit rng)
       if is_presentable(points)
-          and signals.first_signal(avoided, points)?.end == stretch.end
+          and signals.first_signal(avoided, points) is some(first)
+          and (first.rule, first.end) == (rule, stretch.end)
           and stretch.is_signal(points)
           and prominence(stretch, points) <= reach(rule, form) {
         return Chart { rules, points, design: :signal(stretch, form) }

@@ -92,6 +92,9 @@ pub fn Trial.submit(edit self) -> Bool {
 
 pub fn Trial.review(self) -> Review? {
   claim (result is not none) == (@phase is :marked(_, _))
+  claim if result is some(review) and review.verdict.late() is some(late) {
+    review.subject is some(first) and first.end == @shown_count - late
+  }
 
   :marked(_, verdict) = @phase else return none
   subject = if verdict is :false_alarm {

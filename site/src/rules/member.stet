@@ -1,0 +1,66 @@
+// One member of the circle, with their recent charts and the follow-ups that they're owed.
+import json { Json }
+import unicode
+import ./chart { Plan }
+import ./coach
+import ./habits { Entry, Habits }
+import ./trial { Review }
+
+// Only the latest charts are kept, so that a habit that's been broken stops showing.
+pub const log_length = 30
+
+// A follow-up is one of the next few charts. If it were always the next, it would be no test.
+pub const follow_up_window = 3
+pub type Delay = Int where 0 <= it < follow_up_window
+
+pub const longest_name = 24
+pub type Name = Text where not it.is_blank() and it.char_count() <= longest_name
+
+pub type Member {
+  pub readonly id: Int,
+  pub name: Name,
+  pub readonly finished: Size = 0,
+  pub readonly log: List<Entry> = [],
+  // There's a place here for each of the next charts, which may hold a follow-up.
+  pub readonly upcoming: [Plan?; follow_up_window] = [none, none, none],
+}
+
+pub Member is Json
+
+pub fn Member.new(id: Int, take name: Name) -> Member { Member { id, name } }
+
+pub fn Member.next_number(self) -> Int { @finished + 1 }
+pub fn Member.habits(self) -> Habits { Habits.of(@log) }
+
+pub fn Member.is_called(self, name: Str) -> Bool {
+  unicode.name_key(@name) == unicode.name_key(name)
+}
+
+// Logs a finished chart. Its follow-up, if it has one, takes the first free place after `delay`.
+pub fn Member.record(edit self, review: Review, delay: Delay) {
+  claim @finished == old @finished + 1 and @id == old @id
+
+  // A mistake's follow-up is always given a place, and those that were waiting each move up one.
+  claim if coach.follow_up(review) is some(plan) {
+    any place in @upcoming { place == plan }
+  }
+
+  claim every i in 1..follow_up_window {
+    if old @upcoming[i] is some(waiting) { @upcoming[i - 1] == waiting }
+  }
+
+  @finished += 1
+  @log.push(Entry {
+    number: @finished,
+    verdict: review.verdict,
+    rule: review.subject?.rule,
+    shown: review.shown,
+  })
+
+  if @log.size > log_length { _ = @log.remove(0) }
+
+  @upcoming = [@upcoming[1], @upcoming[2], none]
+  var place: Int = delay
+  while @upcoming[place] is not none { place += 1 }
+  @upcoming[place] = coach.follow_up(review)
+}

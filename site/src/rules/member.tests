@@ -1,0 +1,28 @@
+import random
+import ./rule { Rule }
+import ./trial { Trial }
+
+// A stop at the first point, which is a false alarm for any of these rules.
+fn false_alarm(rule: Rule) -> Review {
+  var rng = random.new(1)
+  var trial = Trial(chart.deal([rule], :scatter, edit rng))
+  trial.stop()
+  trial.set_picked(0, 0, true)
+  _ = trial.submit()
+  trial.review() else panic("the trial wasn't marked")
+}
+
+test "follow-ups wait their turn, and don't push each other out" {
+  var member = Member(1, "Ana")
+  member.record(false_alarm(:run(5)), 2)
+  expect member.upcoming == [none, none, :near_miss(:run(5))]
+  member.record(false_alarm(:run(6)), 0)
+  member.record(false_alarm(:run(7)), 0)
+  expect member.upcoming == [:near_miss(:run(5)), :near_miss(:run(7)), none]
+}
+
+test "the log keeps the latest thirty charts, and the count goes on" {
+  var member = Member(1, "Ana")
+  for _ in 0..32 { member.record(false_alarm(:run(5)), 1) }
+  expect member.log.size == 30 and member.log[0].number == 3 and member.next_number() == 33
+}
