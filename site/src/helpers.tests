@@ -19,3 +19,12 @@ pub fn point(number: Int) -> Text { css(".picker button:nth-child({number})") }
 pub fn show_up_to(tab: BrowserTab, count: Int) {
   while tab.count(css(".dot")) < count { tab.click("Next point") }
 }
+
+pub fn heading(tab: BrowserTab) -> Text { tab.texts(css(".job h2")).join("") }
+
+// Stops the line, and gives the points with these numbers as the reason.
+pub fn stop_for(tab: BrowserTab, numbers: [Int]) {
+  tab.click("Stop the line")
+  for number in numbers { tab.click(point(number)) }
+  tab.click("Check my call")
+}

@@ -1,23 +1,48 @@
-// The chart that's on the screen.
+// The chart that's on the screen. It isn't saved, so a reload deals another in its place.
 import random
 import ../rules/chart
-import ../rules/rule { Rule }
+import ../rules/coach
 import ../rules/trial { Trial }
+import ./saved
 
 const feed_beat = 1200ms
-const rules: List<Rule> = [:spike(3), :run(8), :climb(6)]
 
-pub var number = 1
-pub var current = new_trial()
+// A trial, and whom it was dealt to.
+data Turn { learner_id: Int, number: Int, trial: Trial }
+
+var turn = new_turn()
 pub var is_feeding = false
 
-fn new_trial() -> Trial {
+pub live current = @turn.trial
+pub live number = @turn.number
+
+// A chart is only fair for the rules and the learner that it was dealt for. One that hasn't been
+// marked is also out of date once another tab has finished the chart with its number.
+live is_out_of_date = @current.rules() != saved.rules
+  or @turn.learner_id != saved.learner.id
+  or (@current.phase is not :marked(_, _) and @number != saved.learner.next_number())
+
+task keep_up_to_date {
+  run while @is_out_of_date
+
+  deal()
+}
+
+fn new_turn() -> Turn {
   var rng = random.new(Random.bytes(8).load_le64(0))
-  Trial(chart.deal(rules, :signal(:run(8), :bold), edit rng))
+  learner = saved.learner
+  plan = coach.next_plan(saved.rules, learner.upcoming[0], learner.habits().tendency(), edit rng)
+  trial = Trial(chart.deal(saved.rules, plan, edit rng))
+  Turn { learner_id: learner.id, number: learner.next_number(), trial }
+}
+
+pub fn deal() {
+  pause_feed()
+  @turn = new_turn()
 }
 
 pub fn show_next() {
-  @current.show_next()
+  @turn.trial.show_next()
   if @current.is_all_shown() { pause_feed() }
 }
 
@@ -35,10 +60,17 @@ task feed {
 
 pub fn stop() {
   pause_feed()
-  @current.stop()
+  @turn.trial.stop()
 }
 
-pub fn resume() { @current.resume() }
-pub fn set_picked(from: Int, to: Int, is_picked: Bool) { @current.set_picked(from, to, is_picked) }
+pub fn resume() { @turn.trial.resume() }
 
-pub fn submit() { _ = @current.submit() }
+pub fn set_picked(from: Int, to: Int, is_picked: Bool) {
+  @turn.trial.set_picked(from, to, is_picked)
+}
+
+pub fn submit() {
+  if @turn.trial.submit() and @current.review() is some(review) {
+    saved.record(@turn.learner_id, review)
+  }
+}

@@ -24,9 +24,7 @@ pub view DrillScreen() {
     match drill.current.phase {
       :watching => <WatchControls/>
       :picking(picks) => <PickControls pick_count={picks.size}/>
-      :marked(_, verdict) => <p>
-        if verdict.is_right() { "Right." } else { "Not quite." }
-      </p>
+      :marked(_, _) => <button on.click={drill.deal()}>"Next chart"</button>
     }
   </section>
 }

@@ -1,0 +1,42 @@
+import test_tabs { css, open_tab }
+import ./helpers { heading, show_up_to, stop_for }
+
+with test_tabs
+
+test "a finished chart is remembered after a reload, and an unfinished one starts again" {
+  tab = open_tab("/")
+  stop_for(tab, [1])
+  expect heading(tab) == "Chart 1: Gear hobbing"
+  tab.click("Next chart")
+  show_up_to(tab, 5)
+  tab.reload()
+  expect heading(tab) == "Chart 2: Bottling" and tab.count(css(".dot")) == 1
+}
+
+test "two tabs can't both answer the same chart" {
+  (first, second) = (open_tab("/"), open_tab("/"))
+  show_up_to(second, 4)
+  second.click("Stop the line")
+  stop_for(first, [1])
+  expect heading(second) == "Chart 2: Bottling" and second.count(css(".dot")) == 1
+  stop_for(second, [1])
+  first.click("Next chart")
+  expect heading(first) == "Chart 3: Wheel assembly"
+}
+
+test "the drill goes on when nothing can be saved" {
+  tab = open_tab("/")
+  tab.set_storage_full(true)
+  stop_for(tab, [1])
+  tab.click("Next chart")
+  expect heading(tab) == "Chart 2: Bottling"
+}
+
+test "saved data that breaks a rule is set aside" {
+  tab = open_tab("/")
+  stop_for(tab, [1])
+  text = tab.stored(:local, "circle") else panic("nothing was saved")
+  tab.store(:local, "circle", text.replace("true", "false"))
+  tab.reload()
+  expect heading(tab) == "Chart 1: Gear hobbing"
+}
