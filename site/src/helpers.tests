@@ -1,5 +1,8 @@
 // Steps and questions that the page tests share.
-import test_tabs { BrowserTab, css }
+import json { Json }
+import test_tabs { BrowserTab, css, open_blank_tab }
+import ./rules/chart { Plan }
+import ./rules/circle { Circle }
 
 pub fn gauge(tab: BrowserTab) -> Text { tab.texts(css(".gauge")).join("") }
 
@@ -28,3 +31,51 @@ pub fn stop_for(tab: BrowserTab, numbers: [Int]) {
   for number in numbers { tab.click(point(number)) }
   tab.click("Check my call")
 }
+
+data Wrapped is Json { plan: Plan }
+
+// Opens the page with a first chart that follows this plan.
+pub fn open_with(plan: Plan) -> BrowserTab {
+  due = json.parse(json.encode(Wrapped { plan })).at("plan").json()
+  tab = open_blank_tab()
+  tab.store(:local, "circle", json.encode(Circle()).replace("[null,", "[{due},"))
+  tab.visit("/")
+  tab
+}
+
+// A careful learner, written apart from the page's rules. If one of the four starter rules is met
+// at the latest point, this returns the numbers of the points that meet it.
+pub fn spot_signal(points: [Int]) -> List<Int>? {
+  numbers = List.filled_by(points.size, at => at + 1)
+  (last_3, last_6, last_8) = (last(numbers, 3), last(numbers, 6), last(numbers, 8))
+  for seen in [points.map(point => point), points.map(point => -point)] {
+    if seen[seen.size - 1] > 30 { return [seen.size] }
+    if last_8.count(number => seen[number - 1] > 0) == 8 { return last_8 }
+    if last_6[1..].count(number => seen[number - 1] > seen[number - 2]) == 5 { return last_6 }
+    high = last_3.filter(number => seen[number - 1] > 20)
+    if high.size >= 2 { return high }
+  }
+
+  none
+}
+
+fn last(numbers: [Int], count: Int) -> List<Int> { numbers[max(0, numbers.size - count)..] }
+
+// Reveals a new chart's points until the careful learner sees a signal, or the chart ends.
+pub fn watch_for_signal(tab: BrowserTab) -> List<Int>? {
+  var points: List<Int> = [latest_reading(tab)]
+  while spot_signal(points) is none and points.size < 25 {
+    tab.click("Next point")
+    points.push(latest_reading(tab))
+  }
+
+  spot_signal(points)
+}
+
+pub fn pass(tab: BrowserTab) {
+  show_up_to(tab, 25)
+  tab.click("Pass the batch")
+}
+
+pub fn verdict(tab: BrowserTab) -> Text { tab.texts(css(".debrief h2")).join("") }
+pub fn reasons(tab: BrowserTab) -> Text { tab.texts(css(".reasons")).join("") }

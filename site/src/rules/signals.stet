@@ -27,11 +27,20 @@ pub fn Stretch.is_signal(self, points: [Reading]) -> Bool {
 
 // The positions on the chart of the points that fit the rule.
 pub fn Stretch.fitting(self, points: [Reading]) -> List<Size> {
+  @positions_where(points, margin => margin > 0)
+}
+
+// The positions of those that don't.
+pub fn Stretch.breaking(self, points: [Reading]) -> List<Size> {
+  @positions_where(points, margin => margin <= 0)
+}
+
+fn Stretch.positions_where(self, points: [Reading], is_wanted: fn(Int) -> Bool) -> List<Size> {
   require @end <= points.size
 
   var found = List<Size>()
   for at, margin in @margins(points) {
-    if margin > 0 { found.push(@start() + at) }
+    if is_wanted(margin) { found.push(@start() + at) }
   }
 
   found

@@ -1,18 +1,27 @@
 import ../rules/station
 import ../state/drill
+import ./annotations { Bands, Legend, Marks }
 import ./control_chart { ControlChart }
 import ./controls { PickControls, WatchControls }
 import ./conveyor { Conveyor }
+import ./debrief { Debrief }
 import ./picker { Picker }
 
 pub view DrillScreen() {
   live place = station.for_chart(drill.number)
   live shown = drill.current.shown()
+  live review = drill.current.review()
   live is_stopped = drill.current.phase is :picking(_) | :marked(:stop(_), _)
 
   <section class="bench" aria-label="The line">
     <Conveyor number={drill.number} station={@place} shown={@shown} is_stopped={@is_stopped}/>
     <ControlChart station={@place} shown={@shown}>
+      view behind() {
+        if @review is some(review) { <Bands review={review}/> }
+      }
+      view above() {
+        if @review is some(review) { <Marks review={review}/> }
+      }
       if drill.current.phase is :picking(picks) {
         <Picker
           shown={@shown}
@@ -21,10 +30,13 @@ pub view DrillScreen() {
         />
       }
     </ControlChart>
-    match drill.current.phase {
-      :watching => <WatchControls/>
-      :picking(picks) => <PickControls pick_count={picks.size}/>
-      :marked(_, _) => <button on.click={drill.deal()}>"Next chart"</button>
+    if @review is some(review) {
+      <Legend review={review}/>
+      <Debrief review={review} on.next={drill.deal()}/>
+    } else if drill.current.phase is :picking(picks) {
+      <PickControls pick_count={picks.size}/>
+    } else {
+      <WatchControls/>
     }
   </section>
 }

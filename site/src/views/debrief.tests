@@ -1,0 +1,126 @@
+import test_tabs { BrowserTab, css, open_tab }
+import ../helpers {
+  latest_reading, open_with, pass, percent, reasons, show_up_to, stop_for, verdict,
+  watch_for_signal,
+}
+
+with test_tabs
+
+// Opens a chart with a run on it, and returns the numbers of its points once it's complete.
+fn at_a_run() -> (BrowserTab, List<Int>) {
+  tab = open_with(:signal(:run(8), :bold))
+  (tab, watch_for_signal(tab) else panic("there was no signal"))
+}
+
+// The numbers of the points that these circles are drawn on.
+fn circled(tab: BrowserTab, class: Str) -> List<Int> {
+  List.filled_by(tab.count(css("circle.{class}")), at => {
+    across = percent(tab, "circle:nth-child({at + 1} of .{class})", "cx")
+    ((across + 2.0) / 4.0).round().to_int_clamped(0, 99)
+  })
+}
+
+test "a stop at the point that completes a run is on the dot" {
+  (tab, run) = at_a_run()
+  expect tab.count(css(".unseen circle, .band")) == 0
+  stop_for(tab, run)
+  expect verdict(tab) == "Caught on the dot" and not tab.is_visible(css(".outlook"))
+  expect reasons(tab).starts_with("Long run: points {run[0]} to {run[7]} were all ")
+  expect reasons(tab)
+    .ends_with("complete at point {run[7]}. You stopped at point {run[7]}, 0 points late.")
+  expect circled(tab, "fit") == run and circled(tab, "pick") == run
+  expect percent(tab, ".band", "x") == 4.0 * F64(run[0] - 1)
+    and percent(tab, ".band", "width") == 32.0
+  expect tab.count(css(".unseen circle")) == 25 - run[7]
+}
+
+test "lateness is counted off on the chart, point by point" {
+  (tab, run) = at_a_run()
+  show_up_to(tab, run[7] + 3)
+  stop_for(tab, run)
+  expect verdict(tab) == "Too slow, 3 points late"
+  expect tab.texts(css(".late-count")) == ["+1", "+2", "+3"]
+  expect percent(tab, ".flag", "x1") == 4.0 * F64(run[7]) and percent(tab, ".late", "width") == 12.0
+  expect tab.is_visible("This signal will be back within 3 charts, in a subtler form.")
+}
+
+test "a stop one point early is a false alarm, whatever was about to come" {
+  tab = open_with(:signal(:run(8), :bold))
+  var in_a_row = 1
+  while in_a_row < 7 {
+    before = latest_reading(tab)
+    tab.click("Next point")
+    in_a_row = if before * latest_reading(tab) > 0 { in_a_row + 1 } else { 1 }
+  }
+
+  run = List.filled_by(8, at => tab.count(css(".dot")) - 6 + at)
+  stop_for(tab, run[..7])
+  expect verdict(tab) == "False alarm"
+  expect reasons(tab)
+    .contains("in points {run[0] - 1} to {run[6]}, the pattern breaks at point {run[0] - 1}.")
+  expect reasons(tab).contains("A signal would have come at point {run[7]},")
+  expect circled(tab, "break") == [run[0] - 1]
+  expect tab.is_visible("A pattern that falls just short will come within 3 charts.")
+}
+
+test "the wrong points, or too many, are named" {
+  (tab, run) = at_a_run()
+  if each(true, false) {
+    stop_for(tab, run[2..])
+    expect verdict(tab) == "Right stop, wrong points"
+    expect reasons(tab).ends_with("Your selection left out points {run[0]} and {run[1]}.")
+  } else {
+    stop_for(tab, [1] + run)
+    expect verdict(tab) == "Right stop, extra points"
+    expect reasons(tab).ends_with("No signal includes point 1.")
+  }
+}
+
+test "passing a batch that had a signal is a miss" {
+  (tab, run) = at_a_run()
+  pass(tab)
+  expect verdict(tab) == "Missed signal"
+  expect reasons(tab).ends_with("The line ran on for {25 - run[7]} points.")
+  expect not reasons(tab).contains("by chance")
+}
+
+test "a near miss meets no rule, and is pointed out afterward" {
+  tab = open_with(:near_miss(:climb(6)))
+  expect watch_for_signal(tab) is none
+  pass(tab)
+  expect verdict(tab) == "Rightly passed"
+  expect reasons(tab).contains("It came close to “6 in a row, all rising or all falling”")
+  expect circled(tab, "fit").size == 5 and circled(tab, "break").size == 1
+}
+
+test "a signal that comes by chance is marked like any other" {
+  tab = open_with(:scatter)
+  for _ in 0..40 {
+    if watch_for_signal(tab) is some(numbers) {
+      stop_for(tab, numbers)
+      expect verdict(tab) == "Caught on the dot"
+      expect reasons(tab).contains("It came by chance, and counts all the same.")
+      return
+    }
+
+    tab.reload()
+  }
+
+  panic("no chart had a signal")
+}
+
+test "a careful learner is right every time" {
+  set_time_limit(2m)
+  tab = open_tab("/")
+  for _ in 0..20 {
+    if watch_for_signal(tab) is some(numbers) {
+      stop_for(tab, numbers)
+      expect verdict(tab) == "Caught on the dot"
+    } else {
+      pass(tab)
+      expect verdict(tab) == "Rightly passed"
+    }
+
+    tab.click("Next chart")
+  }
+}

@@ -1,0 +1,87 @@
+// How the page names rules, and describes what the points in a stretch did.
+import ../rules/rule { Reading, Rule, Way }
+import ../rules/signals { Stretch }
+import ../rules/station { in_sigmas }
+
+// A rule without its numbers.
+pub table Kind | title: Str     | cause: Str {
+  spike        | "Spike"        | "Often a broken tool, a bad part or a misread gauge."
+  run          | "Long run"     | "Often a shift, after a new setting or a new lot of material."
+  climb        | "Steady climb" | "Often a drift, as a tool wears or a machine warms up."
+  cluster      | "Cluster"      | "Often the first sign of a shift."
+  zigzag       | "Zigzag"       | "Often two machines in turn, or too much adjusting."
+  hugging      | "Hugging"      | "Often limits that are out of date, or a gauge that sticks."
+  straddle     | "Straddle"     | "Often two different processes on one chart."
+}
+
+pub table kind_of(rule: Rule) -> Kind {
+  :spike(_)    => :spike
+  :run(_)      => :run
+  :climb(_)    => :climb
+  :cluster(_)  => :cluster
+  :zigzag(_)   => :zigzag
+  :hugging(_)  => :hugging
+  :straddle(_) => :straddle
+}
+
+pub fn title(rule: Rule) -> Text { kind_of(rule).title }
+
+pub fn definition(rule: Rule) -> Text {
+  match rule {
+    :spike(sigmas) => "1 point beyond {sigmas}σ"
+    :run(length) => "{length} in a row on one side of the center line"
+    :climb(length) => "{length} in a row, all rising or all falling"
+    :cluster(cluster) =>
+      "{cluster.needed} of {cluster.among} in a row beyond {cluster.sigmas}σ, on the same side"
+    :zigzag(length) => "{length} in a row, going up and down in turn"
+    :hugging(length) => "{length} in a row within 1σ of the center line"
+    :straddle(length) => "{length} in a row beyond 1σ, on either side"
+  }
+}
+
+// Positions as people count them, such as "point 3", "points 3 to 9" or "points 3, 5 and 6".
+pub fn name_points(positions: [Size]) -> Text {
+  numbers = positions.map(position => position + 1)
+  match numbers {
+    [] => "no points"
+    [only] => "point {only}"
+    [first, _, .., last] if last - first == numbers.size - 1 => "points {first} to {last}"
+    [.., last] =>
+      "points {numbers[..numbers.size - 1].map(number => "{number}").join(", ")} and {last}"
+  }
+}
+
+// What made a signal, such as "points 3 to 10 were all above the center line".
+pub fn what_happened(signal: Stretch, points: [Reading]) -> Text {
+  subject = name_points(signal.fitting(points))
+  is_up = signal.way == :up
+  match signal.rule {
+    :spike(sigmas) => "{subject} was {beyond(signal.way, sigmas)}"
+    :run(_) => "{subject} were all {if is_up { "above" } else { "below" }} the center line"
+    :climb(_) => "{subject} {if is_up { "rose" } else { "fell" }} at every step"
+    :cluster(cluster) => "{subject} were {beyond(signal.way, cluster.sigmas)}"
+    :zigzag(_) => "{subject} went up and down in turn"
+    :hugging(_) => "{subject} were all within 1σ"
+    :straddle(_) => "{subject} were all beyond 1σ"
+  }
+}
+
+// Why a stretch isn't a signal, such as "in points 3 to 10, the pattern breaks at point 7".
+pub fn shortfall(stretch: Stretch, points: [Reading]) -> Text {
+  (fitting, breaking) = (stretch.fitting(points), stretch.breaking(points))
+  all = name_points((fitting + breaking).sorted())
+  match stretch.rule {
+    :spike(sigmas) => "{all}, at {in_sigmas(points[stretch.start()])}, isn't beyond {sigmas}σ"
+    :cluster(cluster) => {
+      these = if fitting.is_empty() { "nothing" } else { "only {name_points(fitting)}" }
+      verb = if fitting.size > 1 { "are" } else { "is" }
+      "in {all}, {these} {verb} {beyond(stretch.way, cluster.sigmas)}"
+    }
+    _ if breaking.is_empty() => "the chart had only {stretch.end.with_noun("point", "points")}"
+    else => "in {all}, the pattern breaks at {name_points(breaking)}"
+  }
+}
+
+fn beyond(way: Way, sigmas: Int) -> Text {
+  if way == :up { "above +{sigmas}σ" } else { "below −{sigmas}σ" }
+}

@@ -1,0 +1,122 @@
+// What the learner is told about a finished chart.
+import ../rules/coach
+import ../rules/marking { Verdict }
+import ../rules/member { follow_up_window }
+import ../rules/signals { Stretch }
+import ../rules/trial { Review }
+import ../rules/form
+import ./rule_words { definition, name_points, shortfall, title, what_happened }
+
+pub fn headline(verdict: Verdict) -> Text {
+  match verdict {
+    :cleared => "Rightly passed"
+    :false_alarm => "False alarm"
+    :missed(_) => "Missed signal"
+    :stopped(_, :lacking) => "Right stop, wrong points"
+    :stopped(_, :padded) => "Right stop, extra points"
+    :stopped(0, :sound) => "Caught on the dot"
+    :stopped(late, :sound) if verdict.is_right() => "Caught, {count_points(late)} late"
+    :stopped(late, :sound) => "Too slow, {count_points(late)} late"
+  }
+}
+
+// The look's name for a verdict's color.
+pub fn tone(verdict: Verdict) -> Literal {
+  if verdict.is_right() {
+    "success"
+  } else if verdict is :stopped(_, _) {
+    "warning"
+  } else {
+    "danger"
+  }
+}
+
+// The reasons for the verdict, a sentence at a time.
+pub fn explanation(review: Review) -> List<Text> {
+  match (review.verdict, review.subject) {
+    (:missed(late), some(first)) => about_signal(review, first) + [
+      if late == 0 {
+        "That was the batch's last point."
+      } else {
+        "The line ran on for {count_points(late)}."
+      },
+    ]
+    (:stopped(late, _), some(first)) => about_signal(review, first)
+      + ["You stopped at point {review.shown.size}, {count_points(late)} late."]
+      + about_picks(review, first)
+    (:false_alarm, some(nearest)) => about_false_alarm(review, nearest)
+    else => about_quiet_chart(review)
+  }
+}
+
+// What the learner can expect because of this chart.
+pub fn outlook(review: Review) -> Text? {
+  soon = "within {follow_up_window} charts"
+  match try coach.follow_up(review) {
+    :signal(_, _) if form.form_of(try review.subject, review.shown) == :faint =>
+      "This signal will be back {soon}. It's already as faint as they come."
+    :signal(_, _) => "This signal will be back {soon}, in a subtler form."
+    :near_miss(_) => "A pattern that falls just short will come {soon}."
+    :scatter => none
+  }
+}
+
+fn about_signal(review: Review, first: Stretch) -> List<Text> {
+  var sentences: List<Text> = [
+    "{title(first.rule)}: {what_happened(first, review.shown)}.",
+    "The signal was complete at point {first.end}.",
+  ]
+  if review.chart.design is :scatter {
+    sentences.push("It came by chance, and counts all the same.")
+  }
+
+  sentences
+}
+
+fn about_picks(review: Review, first: Stretch) -> List<Text> {
+  (rules, shown, picks) = (review.chart.rules, review.shown, review.picks)
+  picked = marking.picked_signal(rules, shown, picks) else {
+    left_out = first.fitting(shown).filter(point => not picks.has(point))
+    return ["Your selection left out {name_points(left_out)}."]
+  }
+
+  var sentences = List<Text>()
+  if picked.rule != first.rule or picked.start() >= first.end {
+    sentences.push("You selected another signal: {what_happened(picked, shown)}.")
+  }
+
+  strays = marking.strays(rules, shown, picks)
+  if not strays.is_empty() { sentences.push("No signal includes {name_points(strays)}.") }
+  sentences
+}
+
+fn about_false_alarm(review: Review, nearest: Stretch) -> List<Text> {
+  var sentences: List<Text> = [
+    "No listed rule had been met.",
+    "The nearest is “{definition(nearest.rule)}”, but {shortfall(nearest, review.shown)}.",
+  ]
+  if signals.first_signal(review.chart.rules, review.chart.points) is some(later) {
+    sentences.push(
+      "A signal would have come at point {later.end}, but only the points shown count."
+    )
+  }
+
+  sentences
+}
+
+fn about_quiet_chart(review: Review) -> List<Text> {
+  :near_miss(decoy) = review.chart.design else return [
+    "No listed rule was ever met.",
+    "This was ordinary scatter, and you left it alone.",
+  ]
+
+  [
+    "No listed rule was ever met.",
+    "It came close to “{definition(decoy.rule)}”, but {shortfall(decoy, review.shown)}.",
+  ]
+}
+
+fn count_points(count: Int) -> Text { count.with_noun("point", "points") }
+
+expect headline(:stopped(1, :sound)) == "Caught, 1 point late"
+expect headline(:stopped(3, :sound)) == "Too slow, 3 points late"
