@@ -1,3 +1,4 @@
+import widgets/tooltips
 import ./views/drill_screen { DrillScreen }
 
 view Page() {
@@ -6,5 +7,6 @@ view Page() {
       <h1><img src="/favicon.svg" alt=""/>"Signal " <span>"or Ordinary Scatter"</span></h1>
     </header>
     <main><DrillScreen/></main>
+    <tooltips.Tooltips/>
   </div>
 }

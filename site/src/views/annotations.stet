@@ -29,7 +29,7 @@ pub view Bands(review: Review) {
     // Any nearer the left edge, the name would be cut off.
     if stretch.end >= 5 {
       <text class="caption" x="{column_edge(stretch.end)}%" dx="-3" y="-9">
-        if lateness is none { "Falls short" } else { {rule_words.title(stretch.rule)} }
+        if lateness is none { "Falls short" } else { {rule_words.signal_title(stretch)} }
       </text>
     }
     if lateness is some(late) {

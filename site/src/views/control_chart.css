@@ -4,7 +4,7 @@
   user-select: none;
 }
 
-.plot { position: relative; height: clamp(300px, 100dvh - 460px, 520px) }
+.plot { position: relative; height: clamp(300px, 100dvh - 390px, 560px) }
 svg { display: block; width: 100%; height: 100%; overflow: visible }
 text { fill: var(--muted-foreground); font: 12px var(--font-figures) }
 

@@ -1,13 +1,25 @@
 import ../rules/station
 import ../state/drill
+import ../state/saved
 import ./annotations { Bands, Legend, Marks }
 import ./control_chart { ControlChart }
 import ./controls { PickControls, WatchControls }
 import ./conveyor { Conveyor }
 import ./debrief { Debrief }
 import ./picker { Picker }
+import ./sidebar { RecentCalls, RuleCard }
 
 pub view DrillScreen() {
+  <div class="drill">
+    <Bench/>
+    <aside>
+      <RuleCard rules={drill.current.rules()}/>
+      <RecentCalls log={saved.learner.log}/>
+    </aside>
+  </div>
+}
+
+view Bench() {
   live place = station.for_chart(drill.number)
   live shown = drill.current.shown()
   live review = drill.current.review()

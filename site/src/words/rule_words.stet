@@ -26,6 +26,10 @@ pub table kind_of(rule: Rule) -> Kind {
 
 pub fn title(rule: Rule) -> Text { kind_of(rule).title }
 
+pub fn signal_title(signal: Stretch) -> Text {
+  if signal.rule is :climb(_) and signal.way == :down { "Steady fall" } else { title(signal.rule) }
+}
+
 pub fn definition(rule: Rule) -> Text {
   match rule {
     :spike(sigmas) => "1 point beyond {sigmas}σ"

@@ -5,7 +5,7 @@ import ../rules/member { follow_up_window }
 import ../rules/signals { Stretch }
 import ../rules/trial { Review }
 import ../rules/form
-import ./rule_words { definition, name_points, shortfall, title, what_happened }
+import ./rule_words { definition, name_points, shortfall, signal_title, what_happened }
 
 pub fn headline(verdict: Verdict) -> Text {
   match verdict {
@@ -63,7 +63,7 @@ pub fn outlook(review: Review) -> Text? {
 
 fn about_signal(review: Review, first: Stretch) -> List<Text> {
   var sentences: List<Text> = [
-    "{title(first.rule)}: {what_happened(first, review.shown)}.",
+    "{signal_title(first)}: {what_happened(first, review.shown)}.",
     "The signal was complete at point {first.end}.",
   ]
   if review.chart.design is :scatter {

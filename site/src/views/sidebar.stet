@@ -1,0 +1,48 @@
+// What the learner keeps in view while drilling: the rules, and how the last few charts went.
+import icons { Icon }
+import ../rules/habits { Entry, streak }
+import ../rules/rule { Rule }
+import ../words/rule_words { definition, title }
+import ../words/verdict_words { headline, tone }
+import ./sparkline { RulePicture }
+
+const recent_count = 8
+
+pub view RuleCard(rules: [Rule]) {
+  <section class="panel">
+    <h2 class="eyebrow">"Stop the line for"</h2>
+    <ul class="rules">
+      for rule in rules key rule {
+        <li>
+          <RulePicture rule={rule}/>
+          <p><b>{title(rule)}</b>" "{definition(rule)}</p>
+        </li>
+      }
+    </ul>
+    <p class="hint">"σ is one standard deviation of ordinary scatter. The limits are at 3σ."</p>
+  </section>
+}
+
+pub view RecentCalls(log: [Entry]) {
+  <section class="panel">
+    <h2 class="eyebrow">"Recent calls"</h2>
+    <ol class="calls">
+      for entry in log[max(0, log.size - recent_count)..] key entry.number {
+        label = "Chart {entry.number}: {headline(entry.verdict)}"
+        <li class="call-{tone(entry.verdict)}" aria-label={label} data-tip={label}>
+          <Icon name={if entry.verdict.is_right() { icons.check } else { icons.x }}/>
+        </li>
+      }
+      for _place in log.size..recent_count { <li aria-hidden="true"></li> }
+    </ol>
+    <p class="hint streak">
+      if log.is_empty() {
+        "Some charts hold a signal, and some only look as if they do."
+      } else if streak(log) == 0 {
+        "The next right call starts a streak."
+      } else {
+        "{streak(log)} right in a row{if streak(log) == log.size and log[0].number > 1 { ", or more" } else { "" }}."
+      }
+    </p>
+  </section>
+}
