@@ -38,3 +38,10 @@ html { background: var(--floor) }
 @media (prefers-reduced-motion: reduce) {
   *, ::before, ::after { animation: none !important; transition: none !important }
 }
+
+/* Every screen but the drill is a heading and then a column of panels. */
+.screen { display: grid; grid-template-columns: minmax(0, 1fr); gap: 1rem }
+.screen > header { display: flex; flex-wrap: wrap; align-items: center; gap: 0.75rem }
+.screen > header hgroup { flex: 1 1 20rem }
+.screen > header h2 { margin: 0; font-size: 1.4rem }
+.screen > header p { margin: 0.15rem 0 0; color: var(--muted-foreground) }

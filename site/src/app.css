@@ -14,6 +14,24 @@ h1 { display: flex; align-items: center; gap: 0.3em; margin: 0; color: inherit; 
 h1 img { width: 2rem; height: 2rem }
 h1 span { color: #b3c5d1; font-weight: 400 }
 
+header :global([role="tablist"]) { gap: 0.25rem; margin: 0; border: 0; box-shadow: none }
+
+header :global([role="tab"]) {
+  min-height: 2.1rem;
+  margin: 0;
+  padding: 0 0.9rem;
+  border: 0;
+  border-radius: 6px;
+  box-shadow: none;
+  color: #c9d7e0;
+  font-weight: 600;
+  outline-color: var(--hazard);
+}
+
+header :global([role="tab"]:hover) { background: #ffffff1a }
+header :global([role="tab"][aria-selected="true"]) { background: var(--hazard); color: var(--steel); outline-color: #fff }
+
+main :global([role="tabpanel"]) { margin: 0; padding: 0 }
 main { padding: 1rem max(1.25rem, 50% - 41rem) 1.5rem }
 
 @media (max-width: 640px) {

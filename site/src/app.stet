@@ -1,12 +1,33 @@
+import widgets/tabs
+import widgets/toasts
 import widgets/tooltips
+import ./state/navigation { Screen }
 import ./views/drill_screen { DrillScreen }
+import ./views/rulebook_screen { RulebookScreen }
 
 view Page() {
   <div class="page">
     <header>
       <h1><img src="/favicon.svg" alt=""/>"Signal " <span>"or Ordinary Scatter"</span></h1>
+      <tabs.Tabs
+        id="screens"
+        aria-label="Screens"
+        items={Screen.all}
+        selected={navigation.screen}
+        on.select={navigation.go_to(value)}
+      >
+        view label(screen) { {screen.label} }
+      </tabs.Tabs>
     </header>
-    <main><DrillScreen/></main>
+    <main>
+      <tabs.Panel id="screens">
+        match navigation.screen {
+          :drill => <DrillScreen/>
+          :rulebook => <RulebookScreen/>
+        }
+      </tabs.Panel>
+    </main>
     <tooltips.Tooltips/>
+    <toasts.ToastList/>
   </div>
 }

@@ -2,6 +2,8 @@
 import storage
 import ../rules/circle { Circle }
 import ../rules/member { follow_up_window }
+import ../rules/rule { Rule }
+import ../rules/rulebook { Rulebook }
 import ../rules/trial { Review }
 
 live slot = storage.slot("circle", Circle())
@@ -14,3 +16,11 @@ pub fn record(id: Int, review: Review) {
   delay = Random.below(follow_up_window)
   @slot.change(circle => circle.record(id, review, delay))
 }
+
+pub fn set_rulebook(book: Rulebook) { @slot.change(circle => circle.rulebook = copy book) }
+
+pub fn set_active(rule: Rule, is_active: Bool) {
+  @slot.change(circle => circle.rulebook.set_active(rule, is_active))
+}
+
+pub fn remove_rule(rule: Rule) { @slot.change(circle => circle.rulebook.remove(rule)) }

@@ -1,5 +1,6 @@
 // How the page names rules, and describes what the points in a stretch did.
 import ../rules/rule { Reading, Rule, Way }
+import ../rules/rulebook { Refusal, most_rules }
 import ../rules/signals { Stretch }
 import ../rules/station { in_sigmas }
 
@@ -41,6 +42,18 @@ pub fn definition(rule: Rule) -> Text {
     :hugging(length) => "{length} in a row within 1σ of the center line"
     :straddle(length) => "{length} in a row beyond 1σ, on either side"
   }
+}
+
+pub fn refusal_text(refusal: Refusal) -> Text {
+  match refusal {
+    :already_listed => "That rule is already on the list."
+    :full => "The list holds {most_rules} rules at most. Remove one to make room."
+    :last_active => "At least one rule has to stay on."
+  }
+}
+
+pub fn about_percent(percent: Int) -> Text {
+  if percent == 0 { "under 1%" } else { "about {percent}%" }
 }
 
 // Positions as people count them, such as "point 3", "points 3 to 9" or "points 3, 5 and 6".

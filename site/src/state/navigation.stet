@@ -1,0 +1,13 @@
+import ./drill
+
+pub table Screen | label: Str {
+  drill          | "Drill"
+  rulebook       | "Rules"
+}
+
+pub var screen = Screen.drill
+
+pub fn go_to(next: Screen) {
+  drill.pause_feed()
+  @screen = next
+}

@@ -1,0 +1,86 @@
+import test_tabs { BrowserTab, css, open_tab, role, wait }
+import ../helpers { open_with, pass, show_up_to, verdict }
+
+with test_tabs
+
+const spike = "1 point beyond 3σ"
+const run = "8 in a row on one side of the center line"
+const climb = "6 in a row, all rising or all falling"
+const cluster = "2 of 3 in a row beyond 2σ, on the same side"
+
+fn open_rules() -> BrowserTab {
+  tab = open_tab("/")
+  tab.click("Rules")
+  tab
+}
+
+fn active_titles(tab: BrowserTab) -> List<Text> { tab.texts(css(".listing:not(.off) h3")) }
+
+test "a rule that's switched off leaves the drill, and stays off after a reload" {
+  tab = open_rules()
+  tab.click(role(:switch, run))
+  tab.reload()
+  expect tab.texts(css(".rules b")) == ["Spike", "Steady climb", "Cluster"]
+}
+
+test "a near miss is dealt again when a rule is switched on, and kept if nothing changed" {
+  tab = open_with(:near_miss(:run(8)))
+  show_up_to(tab, 6)
+  tab.click("Rules")
+  tab.click("Starter")
+  tab.click("Drill")
+  expect tab.count(css(".dot")) == 6
+  tab.click("Rules")
+  tab.click(role(:switch, "4 of 5 in a row beyond 1σ, on the same side"))
+  tab.click("Drill")
+  expect tab.count(css(".dot")) == 1 and tab.count(css(".rules li")) == 5
+  pass(tab)
+  expect verdict(tab) == "Rightly passed"
+}
+
+test "the last active rule can't be switched off or removed" {
+  tab = open_rules()
+  for rule in [run, climb, cluster] { tab.click(role(:switch, rule)) }
+  expect tab.is_disabled(role(:switch, spike)) and tab.is_disabled("Remove {spike}")
+  expect tab.has_text(css(".listing:first-child"), "At least one rule has to stay on.")
+}
+
+test "the odds follow the active rules" {
+  tab = open_rules()
+  with_four = tab.count(css(".hit"))
+  expect tab.has_text(css(".odds"), "about {with_four}% of charts")
+  for rule in [run, climb, cluster] { tab.click(role(:switch, rule)) }
+  with_one = tab.count(css(".hit"))
+  expect 4 <= with_one <= 8 and with_four > with_one + 5
+  expect tab.texts(css(".listing:first-child small")) == ["By chance: about {with_one}% of charts"]
+}
+
+test "a preset and a removal can each be undone" {
+  tab = open_rules()
+  tab.click("Remove {climb}")
+  tab.click("Western Electric")
+  expect active_titles(tab) == ["Spike", "Long run", "Cluster", "Cluster"]
+  expect tab.attribute("Western Electric", "aria-pressed") == "true"
+  tab.click("Undo")
+  expect active_titles(tab) == ["Spike", "Long run", "Cluster"]
+  tab.click("Remove {spike}")
+  tab.click("Undo")
+  expect active_titles(tab) == ["Spike", "Long run", "Cluster"]
+}
+
+test "Undo is withdrawn once the list changes again, even in another tab" {
+  (tab, other) = (open_rules(), open_rules())
+  tab.click("Remove {climb}")
+  expect tab.is_visible("Undo")
+  other.click(role(:switch, run))
+  expect not tab.is_visible("Undo") and active_titles(tab) == ["Spike", "Cluster"]
+}
+
+test "the feed stops when the drill is left" {
+  tab = open_tab("/")
+  tab.click("Auto-feed")
+  tab.click("Rules")
+  wait(10s)
+  tab.click("Drill")
+  expect tab.count(css(".dot")) == 1
+}
