@@ -27,6 +27,27 @@ pub type Rule =
   | hugging(Length)
   | straddle(Length)
 
+// A rule without its numbers.
+pub table Kind | title: Str     | cause: Str {
+  spike        | "Spike"        | "Often a broken tool, a bad part or a misread gauge."
+  run          | "Long run"     | "Often a shift, after a new setting or a new lot of material."
+  climb        | "Steady climb" | "Often a drift, as a tool wears or a machine warms up."
+  cluster      | "Cluster"      | "Often the first sign of a shift."
+  zigzag       | "Zigzag"       | "Often two machines in turn, or too much adjusting."
+  hugging      | "Hugging"      | "Often limits that are out of date, or a gauge that sticks."
+  straddle     | "Straddle"     | "Often two different processes on one chart."
+}
+
+pub table kind_of(rule: Rule) -> Kind {
+  :spike(_)    => :spike
+  :run(_)      => :run
+  :climb(_)    => :climb
+  :cluster(_)  => :cluster
+  :zigzag(_)   => :zigzag
+  :hugging(_)  => :hugging
+  :straddle(_) => :straddle
+}
+
 // The side of the center line that a pattern is on, or the direction that it moves in.
 pub type Way = up | down
 

@@ -75,18 +75,23 @@ pub fn Rulebook.remove(edit self, rule: Rule) {
   _ = @listings.remove(at)
 }
 
+// Why `put` would refuse, if it would.
+pub fn Rulebook.refusal_of(self, rule: Rule, replaced: Rule?) -> Refusal? {
+  if replaced != rule and @has(rule) { return :already_listed }
+  takes_a_place = replaced is some(previous) and @has(previous)
+  if not takes_a_place and @listings.size >= most_rules { :full } else { none }
+}
+
 // Puts `rule` in the place of `replaced`. If that isn't on the list, it's added and switched on.
 pub fn Rulebook.put(edit self, rule: Rule, replaced: Rule?) {
   claim if fails { identical(self, old self) } else { @has(rule) }
 
-  if replaced != rule and @has(rule) { fail Refusal.already_listed }
+  if @refusal_of(rule, replaced) is some(refusal) { fail refusal }
   if replaced is some(previous) and @position_of(previous) is some(at) {
     @listings[at].rule = rule
-    return
+  } else {
+    @listings.push(Listing { rule, is_active: true })
   }
-
-  if @listings.size >= most_rules { fail Refusal.full }
-  @listings.push(Listing { rule, is_active: true })
 }
 
 test "the presets switch on the published rules" {

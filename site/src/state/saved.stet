@@ -24,3 +24,7 @@ pub fn set_active(rule: Rule, is_active: Bool) {
 }
 
 pub fn remove_rule(rule: Rule) { @slot.change(circle => circle.rulebook.remove(rule)) }
+
+pub fn put_rule(rule: Rule, replaced: Rule?) {
+  @slot.change(circle => circle.rulebook.put(rule, replaced))
+}

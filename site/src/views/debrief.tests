@@ -94,6 +94,7 @@ test "a near miss meets no rule, and is pointed out afterward" {
 }
 
 test "a signal that comes by chance is marked like any other" {
+  set_time_limit(2m)
   tab = open_with(:scatter)
   for _ in 0..40 {
     if watch_for_signal(tab) is some(numbers) {

@@ -1,14 +1,19 @@
 // Where the circle decides what counts as a signal.
 import icons { Icon }
 import ../rules/odds { chance_of_signal }
+import ../rules/rule { Rule, kind_of }
 import ../rules/rulebook { Listing, Preset, Rulebook }
 import ../rules/sketch { chart_length }
 import ../state/saved
 import ../state/undoable { remove_rule, use_preset }
-import ../words/rule_words { about_percent, definition, kind_of, refusal_text }
+import ../words/rule_words { about_percent, definition, refusal_text }
+import ./rule_dialog { RuleDialog }
 import ./sparkline { RulePicture }
 
+type Editor = closed | adding | editing(Rule)
+
 pub view RulebookScreen() {
+  var editor = Editor.closed
   live chance = chance_of_signal(saved.rules)
 
   <div class="screen">
@@ -29,6 +34,9 @@ pub view RulebookScreen() {
           </button>
         }
       </div>
+      <button class="primary" on.click={@editor = :adding}>
+        <Icon name={icons.plus}/>"Add a rule"
+      </button>
     </header>
     <div class="panel odds">
       <div class="hundred" aria-hidden="true">
@@ -42,12 +50,19 @@ pub view RulebookScreen() {
       </p>
     </div>
     <ul class="listings" tabindex="-1">
-      for listing in saved.rulebook.listings key listing.rule { <ListingCard listing={listing}/> }
+      for listing in saved.rulebook.listings key listing.rule {
+        <ListingCard listing={listing} on.revise={@editor = :editing(listing.rule)}/>
+      }
     </ul>
+    match @editor {
+      :closed => {}
+      :adding => <RuleDialog original={none} on.close={@editor = :closed}/>
+      :editing(rule) => <RuleDialog original={rule} on.close={@editor = :closed}/>
+    }
   </div>
 }
 
-view ListingCard(listing: Listing) {
+view ListingCard(listing: Listing, on.revise) {
   live rule = listing.rule
   live words = definition(@rule)
   live chance = chance_of_signal([@rule])
@@ -71,6 +86,14 @@ view ListingCard(listing: Listing) {
     </p>
     <footer>
       <small>"By chance: {about_percent(@chance)} of charts"</small>
+      <button
+        class="ghost icon small"
+        aria-label="Edit {@words}"
+        data-tip="Edit"
+        on.click={on.revise()}
+      >
+        <Icon name={icons.pencil}/>
+      </button>
       <button
         class="ghost icon small"
         aria-label="Remove {@words}"
