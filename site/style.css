@@ -20,6 +20,7 @@
 html { background: var(--floor) }
 
 .panel {
+  --background: var(--card);
   background: var(--card);
   border: 1px solid var(--border);
   border-radius: 12px;

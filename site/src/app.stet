@@ -2,7 +2,9 @@ import widgets/tabs
 import widgets/toasts
 import widgets/tooltips
 import ./state/navigation { Screen }
+import ./state/saved
 import ./views/drill_screen { DrillScreen }
+import ./views/report_screen { ReportScreen }
 import ./views/rulebook_screen { RulebookScreen }
 
 view Page() {
@@ -24,6 +26,7 @@ view Page() {
         match navigation.screen {
           :drill => <DrillScreen/>
           :rulebook => <RulebookScreen/>
+          :report => <ReportScreen learner={saved.learner} rules={saved.rules}/>
         }
       </tabs.Panel>
     </main>

@@ -3,6 +3,9 @@ import json { Json }
 import test_tabs { BrowserTab, css, open_blank_tab }
 import ./rules/chart { Plan }
 import ./rules/circle { Circle }
+import ./rules/habits { Entry }
+import ./rules/marking { Verdict }
+import ./rules/rule { Reading, Rule }
 
 pub fn gauge(tab: BrowserTab) -> Text { tab.texts(css(".gauge")).join("") }
 
@@ -32,13 +35,28 @@ pub fn stop_for(tab: BrowserTab, numbers: [Int]) {
   tab.click("Check my call")
 }
 
-data Wrapped is Json { plan: Plan }
+data Wrapped is Json { plan: Plan = :scatter, log: List<Entry> = [] }
 
 // Opens the page with a first chart that follows this plan.
 pub fn open_with(plan: Plan) -> BrowserTab {
   due = json.parse(json.encode(Wrapped { plan })).at("plan").json()
   tab = open_blank_tab()
   tab.store(:local, "circle", json.encode(Circle()).replace("[null,", "[{due},"))
+  tab.visit("/")
+  tab
+}
+
+// Opens the page for a learner who has finished these charts, each of which showed twelve points.
+pub fn open_after(calls: [(Verdict, Rule?)]) -> BrowserTab {
+  shown: List<Reading> = [3, -8, 12, -4, 6, -15, 2, 9, 14, 7, 11, 18]
+  log = List.filled_by(calls.size, at => Entry { number: at + 1, verdict: calls[at].0, rule: calls[at].1, shown })
+  entries = json.parse(json.encode(Wrapped { log })).at("log").json()
+  circle = json.encode(Circle())
+    .replace(`"log":[]`, "\"log\":{entries}")
+    .replace(`"finished":0`, "\"finished\":{log.size}")
+
+  tab = open_blank_tab()
+  tab.store(:local, "circle", circle)
   tab.visit("/")
   tab
 }

@@ -16,7 +16,7 @@ pub type Circle {
 pub Circle is Json
 
 pub fn Circle.new() -> Circle {
-  Circle { rulebook: Rulebook.of(:starter), members: [Member(1, "Me")], turn: 0, next_id: 2 }
+  Circle { rulebook: Rulebook.of(:starter), members: [Member(1, "Guest")], turn: 0, next_id: 2 }
 }
 
 pub fn Circle.learner(self) -> read Member { @members[@turn] }

@@ -1,0 +1,73 @@
+import test_tabs { BrowserTab, css, open_tab }
+import ../helpers { open_after, percent, stop_for }
+
+with test_tabs
+
+fn open_report() -> BrowserTab {
+  tab = open_after([
+    (:stopped(1, :sound), :run(8)),
+    (:false_alarm, :climb(6)),
+    (:missed(7), :run(8)),
+    (:cleared, none),
+    (:stopped(4, :sound), :run(8)),
+    (:stopped(0, :sound), :spike(3)),
+    (:cleared, none),
+    (:stopped(0, :lacking), :climb(6)),
+    (:stopped(2, :padded), :zigzag(14)),
+    (:cleared, none),
+  ])
+  tab.click("Report")
+  tab
+}
+
+test "the report counts each kind of mistake, and names the habit" {
+  tab = open_report()
+  expect tab.is_visible("From the latest 10 charts.")
+  expect tab.texts(css(".diagnosis h3")) == ["Overlooks slow changes"]
+  expect tab.texts(css(".diagnosis dl > div")) == [
+    "False alarms 1 of 4",
+    "Slow changes overlooked 3 of 5",
+    "Spikes overlooked 0 of 1",
+    "Average points late 1.4",
+  ]
+  expect tab.texts(css(".habit dt")) == ["Slow changes overlooked"]
+  expect tab.attribute(css(".habit .bar i"), "style") == "width: 60%;"
+  expect tab.attribute(css(".spot"), "style") == "left: 25%; bottom: 60%;"
+}
+
+test "each active rule has its own figures" {
+  tab = open_report()
+  expect tab.texts(css(".by-rule tbody tr")) == [
+    "Spike 1 point beyond 3σ 1 1 0.0 0",
+    "Long run 8 in a row on one side of the center line 3 1 2.5 0",
+    "Steady climb 6 in a row, all rising or all falling 1 0 0.0 1",
+    "Cluster 2 of 3 in a row beyond 2σ, on the same side 0 0 – 0",
+  ]
+}
+
+test "the logbook has the latest chart first, with a dot where its signal was complete" {
+  tab = open_report()
+  rows = tab.texts(css(".logbook tbody tr"))
+  expect rows.size == 10 and rows[0] == "10 Rightly passed"
+  expect rows[7] == "3 Missed signal 8 in a row on one side of the center line 7"
+  expect rows[8] == "2 False alarm 6 in a row, all rising or all falling"
+
+  // Seven points before the twelfth is the fifth, which is 18% of the way across.
+  expect percent(tab, ".logbook tbody tr:nth-child(8) circle", "cx") == 18.0
+  expect tab.count(css(".logbook circle")) == 6
+}
+
+test "a report starts empty, and learns from the drill" {
+  tab = open_tab("/")
+  tab.click("Report")
+  tab.click("Go to the drill")
+  for count in 1..=3 {
+    stop_for(tab, [1])
+    tab.click("Report")
+    expect tab.texts(css(".diagnosis h3"))
+      == [if count < 3 { "Too early to tell" } else { "Chases noise" }]
+    expect tab.count(css(".pin.provisional")) == if count < 3 { 0 } else { 1 }
+    tab.click("Drill")
+    tab.click("Next chart")
+  }
+}
