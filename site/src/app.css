@@ -31,10 +31,18 @@ header :global([role="tab"]) {
 header :global([role="tab"]:hover) { background: #ffffff1a }
 header :global([role="tab"][aria-selected="true"]) { background: var(--hazard); color: var(--steel); outline-color: #fff }
 
+select { width: 9.5rem; margin-inline-start: auto; text-overflow: ellipsis }
+
 main :global([role="tabpanel"]) { margin: 0; padding: 0 }
 main { padding: 1rem max(1.25rem, 50% - 41rem) 1.5rem }
 
 @media (max-width: 640px) {
   header, main { padding-inline: 0.5rem }
+  header { display: grid; grid-template-columns: minmax(0, 1fr) auto; gap: 0.4rem 0.5rem }
+  h1 { font-size: 1rem; white-space: nowrap }
+  h1 img { display: none }
+  select { grid-area: 1 / 2; width: 6.5rem }
+  header :global([role="tablist"]) { grid-column: 1 / 3 }
+  header :global([role="tab"]) { flex: 1; justify-content: center; padding: 0 }
   main { padding-top: 0.5rem }
 }

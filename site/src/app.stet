@@ -1,8 +1,10 @@
+import widgets/dialog
 import widgets/tabs
 import widgets/toasts
 import widgets/tooltips
 import ./state/navigation { Screen }
 import ./state/saved
+import ./views/circle_screen { CircleScreen }
 import ./views/drill_screen { DrillScreen }
 import ./views/report_screen { ReportScreen }
 import ./views/rulebook_screen { RulebookScreen }
@@ -20,6 +22,11 @@ view Page() {
       >
         view label(screen) { {screen.label} }
       </tabs.Tabs>
+      <select aria-label="Whose turn" value={saved.learner.id} on.change={saved.give_turn(value)}>
+        for member in saved.members key member.id {
+          <option value={member.id}>{member.name}</option>
+        }
+      </select>
     </header>
     <main>
       <tabs.Panel id="screens">
@@ -27,10 +34,12 @@ view Page() {
           :drill => <DrillScreen/>
           :rulebook => <RulebookScreen/>
           :report => <ReportScreen learner={saved.learner} rules={saved.rules}/>
+          :circle => <CircleScreen/>
         }
       </tabs.Panel>
     </main>
     <tooltips.Tooltips/>
     <toasts.ToastList/>
+    <dialog.ConfirmDialog/>
   </div>
 }

@@ -49,7 +49,13 @@ pub fn open_with(plan: Plan) -> BrowserTab {
 // Opens the page for a learner who has finished these charts, each of which showed twelve points.
 pub fn open_after(calls: [(Verdict, Rule?)]) -> BrowserTab {
   shown: List<Reading> = [3, -8, 12, -4, 6, -15, 2, 9, 14, 7, 11, 18]
-  log = List.filled_by(calls.size, at => Entry { number: at + 1, verdict: calls[at].0, rule: calls[at].1, shown })
+  log = List.filled_by(calls.size, at => Entry {
+    number: at + 1,
+    verdict: calls[at].0,
+    rule: calls[at].1,
+    shown,
+  })
+
   entries = json.parse(json.encode(Wrapped { log })).at("log").json()
   circle = json.encode(Circle())
     .replace(`"log":[]`, "\"log\":{entries}")

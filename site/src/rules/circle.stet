@@ -1,8 +1,10 @@
 // All that's saved: a quality circle's members, who take turns at one screen, and their rules.
 import json { Json }
-import ./member { Delay, Member }
+import ./member { Delay, Member, Name }
 import ./rulebook { Rulebook }
 import ./trial { Review }
+
+pub data NameTaken {}
 
 pub type Circle {
   pub rulebook: Rulebook,
@@ -21,8 +23,35 @@ pub fn Circle.new() -> Circle {
 
 pub fn Circle.learner(self) -> read Member { @members[@turn] }
 
+fn Circle.position_of(self, id: Int) -> Size? { @members.find_where(member => member.id == id) }
+
+// Another tab may have removed a member, so these do nothing for an id that has gone.
+
 pub fn Circle.record(edit self, id: Int, review: Review, delay: Delay) {
-  if edit @members.first_where(member => member.id == id) is some(member) {
-    member.record(review, delay)
-  }
+  at = @position_of(id) else return
+  @members[at].record(review, delay)
+}
+
+pub fn Circle.give_turn(edit self, id: Int) { @turn = @position_of(id) else return }
+
+pub fn Circle.rename(edit self, id: Int, name: Name) {
+  at = @position_of(id) else return
+  if @members.any(member => member.id != id and member.is_called(name)) { fail NameTaken {} }
+  @members[at].name = name
+}
+
+// The last member stays. If it was the leaver's turn, it passes to the first member.
+pub fn Circle.remove(edit self, id: Int) {
+  claim if (old self).learner().id != id { @learner() == (old self).learner() }
+
+  at = @position_of(id) else return
+  if @members.size == 1 { return }
+  @turn = if at == @turn { 0 } else if at < @turn { @turn - 1 } else { @turn }
+  _ = @members.remove(at)
+}
+
+pub fn Circle.add(edit self, name: Name) {
+  if @members.any(member => member.is_called(name)) { fail NameTaken {} }
+  @members.push(Member(@next_id, name))
+  @next_id += 1
 }

@@ -3,7 +3,8 @@ import ./drill
 pub table Screen | label: Str {
   drill          | "Drill"
   rulebook       | "Rules"
-  report | "Report"
+  report         | "Report"
+  circle         | "Circle"
 }
 
 pub var screen = Screen.drill

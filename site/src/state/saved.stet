@@ -1,7 +1,7 @@
 // The circle as this browser keeps it. Every tab shows the same one.
 import storage
 import ../rules/circle { Circle }
-import ../rules/member { follow_up_window }
+import ../rules/member { Name, follow_up_window }
 import ../rules/rule { Rule }
 import ../rules/rulebook { Rulebook }
 import ../rules/trial { Review }
@@ -10,6 +10,7 @@ live slot = storage.slot("circle", Circle())
 
 pub live rulebook = @slot.value.rulebook
 pub live rules = @rulebook.active()
+pub live members = @slot.value.members
 pub live learner = @slot.value.learner()
 
 pub fn record(id: Int, review: Review) {
@@ -28,3 +29,8 @@ pub fn remove_rule(rule: Rule) { @slot.change(circle => circle.rulebook.remove(r
 pub fn put_rule(rule: Rule, replaced: Rule?) {
   @slot.change(circle => circle.rulebook.put(rule, replaced))
 }
+
+pub fn add_member(name: Name) { @slot.change(circle => circle.add(name)) }
+pub fn rename_member(id: Int, name: Name) { @slot.change(circle => circle.rename(id, name)) }
+pub fn remove_member(id: Int) { @slot.change(circle => circle.remove(id)) }
+pub fn give_turn(id: Int) { @slot.change(circle => circle.give_turn(id)) }

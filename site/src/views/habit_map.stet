@@ -48,7 +48,13 @@ view Pin(member: Member) {
   live habits = member.habits()
   live label = "{member.name}: {tally_text(@habits.quiet)} false alarms, {tally_text(@habits.slow)} slow changes overlooked"
 
-  <span class="pin" class.provisional={is_provisional(member)} role="img" aria-label={@label} data-tip={@label}>
+  <span
+    class="pin"
+    class.provisional={is_provisional(member)}
+    role="img"
+    aria-label={@label}
+    data-tip={@label}
+  >
     <Avatar name={member.name}/>
   </span>
 }

@@ -1,5 +1,5 @@
-import extra/data_table { column }
 import fields
+import extra/data_table { column }
 import ../rules/habits { Entry, record_of }
 import ../rules/rule { Rule }
 import ../rules/sketch { chart_length }
@@ -8,7 +8,15 @@ import ../words/rule_words { definition, title }
 import ../words/verdict_words { headline, tone }
 import ./sparkline { Sparkline }
 
-data RuleRow { title: Text, definition: Text, signals: Int, in_time: Int, lateness: Int?, false_alarms: Int }
+data RuleRow {
+  title: Text,
+  definition: Text,
+  signals: Int,
+  in_time: Int,
+  lateness: Int?,
+  false_alarms: Int,
+}
+
 RuleRow is fields.Fields
 
 fn rule_row(rule: Rule, log: [Entry]) -> RuleRow {
@@ -31,7 +39,8 @@ pub view RuleTable(rules: [Rule], log: [Entry]) {
     column("lateness", "Average points late"),
     column("false_alarms", "False alarms"),
   ]
-  live table = data_table.table(rules.map(rule => rule_row(rule, log)), row => row.definition, @columns)
+  live table =
+    data_table.table(rules.map(rule => rule_row(rule, log)), row => row.definition, @columns)
 
   <data_table.Table table={@table} label="Results by rule" class="by-rule">
     view cell(row, field) {
@@ -49,7 +58,12 @@ LogRow is fields.Fields
 
 fn log_row(entry: Entry) -> LogRow {
   rule = entry.rule.map(rule => definition(rule)) else ""
-  LogRow { number: entry.number, call: headline(entry.verdict), rule, late: entry.verdict.late().map(late => Int(late)) }
+  LogRow {
+    number: entry.number,
+    call: headline(entry.verdict),
+    rule,
+    late: entry.verdict.late().map(late => Int(late)),
+  }
 }
 
 pub view Logbook(log: [Entry]) {
@@ -60,7 +74,8 @@ pub view Logbook(log: [Entry]) {
     column("rule", "Rule met, or nearest", cell_class: "wrap"),
     column("late", "Points late"),
   ]
-  live table = data_table.table(log.map(log_row), row => "{row.number}", @columns, default_sort: "-number")
+  live table =
+    data_table.table(log.map(log_row), row => "{row.number}", @columns, default_sort: "-number")
 
   <data_table.Table table={@table} label="Logbook" class="logbook">
     view cell(row, field) {
@@ -77,7 +92,11 @@ pub view Logbook(log: [Entry]) {
 
 // The dot is on the point that completed the first signal.
 view Trace(entry: Entry) {
-  live marked: List<Size> = if entry.verdict.late() is some(late) { [entry.shown.size - late - 1] } else { [] }
+  live marked: List<Size> = if entry.verdict.late() is some(late) {
+    [entry.shown.size - late - 1]
+  } else {
+    []
+  }
 
   <div class="trace"><Sparkline points={entry.shown} marked={@marked} columns={chart_length}/></div>
 }
