@@ -20,12 +20,14 @@
 html { background: var(--floor) }
 
 .panel {
-  --background: var(--card);
   background: var(--card);
   border: 1px solid var(--border);
   border-radius: 12px;
   padding: 1rem 1.25rem;
 }
+
+.panel tr { --row-background: var(--card) }
+.panel thead th { background: var(--card) }
 
 .eyebrow {
   margin: 0;

@@ -2,6 +2,7 @@ import widgets/dialog
 import widgets/tabs
 import widgets/toasts
 import widgets/tooltips
+import ./state/keys
 import ./state/navigation { Screen }
 import ./state/saved
 import ./views/circle_screen { CircleScreen }
@@ -10,7 +11,7 @@ import ./views/report_screen { ReportScreen }
 import ./views/rulebook_screen { RulebookScreen }
 
 view Page() {
-  <div class="page">
+  <div class="page" on.keydown={keys.press(event)}>
     <header>
       <h1><img src="/favicon.svg" alt=""/>"Signal " <span>"or Ordinary Scatter"</span></h1>
       <tabs.Tabs

@@ -40,3 +40,13 @@ test "saved data that breaks a rule is set aside" {
   tab.reload()
   expect heading(tab) == "Chart 1: Gear hobbing"
 }
+
+test "the instructions make way for the second point, and don't come back" {
+  tab = open_tab("/")
+  expect tab.is_visible("Would you know when to stop the line?")
+  tab.click("Next point")
+  expect not tab.is_visible(css(".welcome"))
+  stop_for(tab, [1])
+  tab.click("Next chart")
+  expect not tab.is_visible(css(".welcome"))
+}

@@ -36,7 +36,12 @@ fn new_turn() -> Turn {
   Turn { learner_id: learner.id, number: learner.next_number(), trial }
 }
 
-pub fn deal() {
+pub fn next_chart() {
+  deal()
+  Window.focus("next-point")
+}
+
+fn deal() {
   pause_feed()
   @turn = new_turn()
 }
@@ -63,7 +68,10 @@ pub fn stop() {
   @turn.trial.stop()
 }
 
-pub fn resume() { @turn.trial.resume() }
+pub fn resume() {
+  @turn.trial.resume()
+  Window.focus("next-point")
+}
 
 pub fn set_picked(from: Int, to: Int, is_picked: Bool) {
   @turn.trial.set_picked(from, to, is_picked)

@@ -7,7 +7,8 @@ import ./controls { PickControls, WatchControls }
 import ./conveyor { Conveyor }
 import ./debrief { Debrief }
 import ./picker { Picker }
-import ./sidebar { RecentCalls, RuleCard }
+import ./sidebar { KeyCard, RecentCalls, RuleCard }
+import ./welcome { Welcome }
 
 pub view DrillScreen() {
   <div class="drill">
@@ -15,6 +16,7 @@ pub view DrillScreen() {
     <aside>
       <RuleCard rules={drill.current.rules()}/>
       <RecentCalls log={saved.learner.log}/>
+      <KeyCard is_picking={drill.current.phase is :picking(_)}/>
     </aside>
   </div>
 }
@@ -40,11 +42,16 @@ view Bench() {
           picks={picks}
           on.sweep={drill.set_picked(value.from, value.to, value.is_picked)}
         />
+      } else if drill.number == 1
+          and @shown.size == 1
+          and @review is none
+          and not drill.is_feeding {
+        <Welcome/>
       }
     </ControlChart>
     if @review is some(review) {
       <Legend review={review}/>
-      <Debrief review={review} on.next={drill.deal()}/>
+      <Debrief review={review} on.next={drill.next_chart()}/>
     } else if drill.current.phase is :picking(picks) {
       <PickControls pick_count={picks.size}/>
     } else {

@@ -22,3 +22,9 @@ ul, ol, p, li { margin: 0; padding: 0; list-style: none }
 .calls .call-success { background: var(--success) }
 .calls .call-warning { background: var(--warning) }
 .calls .call-danger { background: var(--destructive) }
+
+.keys { gap: 0.35rem }
+
+@media (hover: none), (max-width: 640px) {
+  .keys { display: none }
+}

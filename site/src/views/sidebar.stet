@@ -1,7 +1,9 @@
 // What the learner keeps in view while drilling: the rules, and how the last few charts went.
 import icons { Icon }
+import widgets/shortcuts
 import ../rules/habits { Entry, streak }
 import ../rules/rule { Rule }
+import ../state/keys
 import ../words/rule_words { definition, title }
 import ../words/verdict_words { headline, tone }
 import ./sparkline { RulePicture }
@@ -44,5 +46,17 @@ pub view RecentCalls(log: [Entry]) {
         "{streak(log)} right in a row{if streak(log) == log.size and log[0].number > 1 { ", or more" } else { "" }}."
       }
     </p>
+  </section>
+}
+
+pub view KeyCard(is_picking: Bool) {
+  <section class="panel keys">
+    <h2 class="eyebrow">"Keys"</h2>
+    <shortcuts.Sheet commands={keys.commands}/>
+    if is_picking {
+      <p class="hint">
+        "The arrows move between points, Space selects one, and Shift with an arrow selects more."
+      </p>
+    }
   </section>
 }
