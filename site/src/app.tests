@@ -1,5 +1,8 @@
-import test_tabs { css, open_tab }
-import ./helpers { heading, show_up_to, stop_for }
+import test_tabs { BrowserTab, css, open_tab }
+import ./helpers {
+  heading, latest_reading, open_after, open_with, pass, percent, reasons, show_up_to, stop_for,
+  verdict, watch_for_signal,
+}
 
 with test_tabs
 
@@ -49,4 +52,65 @@ test "the instructions make way for the second point, and don't come back" {
   stop_for(tab, [1])
   tab.click("Next chart")
   expect not tab.is_visible(css(".welcome"))
+}
+
+// Plays a chart as a careful learner would, and returns the reasons that it's given.
+fn play_carefully(tab: BrowserTab) -> Text {
+  tab.click("Next chart")
+  if watch_for_signal(tab) is some(numbers) { stop_for(tab, numbers) } else { pass(tab) }
+  reasons(tab)
+}
+
+// How far the furthest point of the marked signal is from the center line, in tenths of a sigma.
+fn furthest_of_signal(tab: BrowserTab) -> F64 {
+  var furthest = 0.0
+  for nth in 1..=tab.count(css("circle.fit")) {
+    height = percent(tab, "circle:nth-child({nth} of .fit)", "cy")
+    furthest = max(furthest, (50.0 - height).abs() / 1.25)
+  }
+
+  furthest
+}
+
+test "a missed run is back within three charts, closer to the center line" {
+  tab = open_with(:signal(:run(8), :subtle))
+  pass(tab)
+  expect furthest_of_signal(tab) > 5.0
+
+  // Only a follow-up is ever this faint.
+  var has_returned = false
+  for _ in 0..3 {
+    if play_carefully(tab).starts_with("Long run") and furthest_of_signal(tab) <= 5.0 {
+      has_returned = true
+    }
+  }
+
+  expect has_returned
+}
+
+test "a false alarm for a spike brings one that falls just short within three charts" {
+  tab = open_with(:near_miss(:spike(3)))
+  while latest_reading(tab).abs() < 27 { tab.click("Next point") }
+  stop_for(tab, [tab.count(css(".dot"))])
+  expect verdict(tab) == "False alarm"
+
+  var told = ""
+  for _ in 0..3 { told += play_carefully(tab) }
+  expect told.contains("It came close to “1 point beyond 3σ”")
+}
+
+test "every screen fits a small phone" {
+  set_time_limit(2m)
+  tab = open_after([(:missed(3), :run(8)), (:false_alarm, :climb(6))])
+  tab.resize(340, 700)
+  stop_for(tab, [1])
+  for screen in ["Drill", "Rules", "Report", "Circle"] {
+    tab.click(screen)
+    expect not tab.overflows_horizontally(css("html"))
+  }
+}
+
+test "nothing breaks under random use" {
+  set_time_limit(3m)
+  open_after([(:missed(3), :run(8))]).run_random_steps(120)
 }

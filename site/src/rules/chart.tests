@@ -61,3 +61,25 @@ test "ordinary scatter keeps its chance signals, and has the spread that the lin
   // About two thirds of 10,000 points should be within one standard deviation.
   expect 6400 < charts.sum(chart => chart.points.count(point => point.abs() < 10)) < 7100
 }
+
+// This list leaves so little room that most charts would break it within a few points.
+const strictest: List<Rule> = [
+  :spike(2),
+  :run(5),
+  :run(16),
+  :climb(5),
+  :climb(16),
+  :zigzag(5),
+  :zigzag(16),
+  :hugging(5),
+  :hugging(16),
+  :straddle(5),
+  :cluster(Cluster { needed: 2, among: 7, sigmas: 1 }),
+  :cluster(Cluster { needed: 7, among: 7, sigmas: 2 }),
+]
+
+test "even the strictest list gets its signals and near misses" {
+  rule = strictest[each(0..12)]
+  expect dealt(strictest, :signal(rule, :faint), 1).design is :signal(_, _)
+  expect dealt(strictest, :near_miss(rule), 1).design is :near_miss(_)
+}
