@@ -1,7 +1,7 @@
 // Turns a plan into a chart. Sketches are drawn at random until one passes the checks here.
 import random { Rng }
 import ./form { Form, falls_just_short, prominence, reach }
-import ./meaning { is_quiet }
+import ./meaning { is_quiet, is_satisfied }
 import ./rule { Reading, Rule }
 import ./signals { Stretch }
 import ./sketch { chart_length }
@@ -28,7 +28,7 @@ pub type Chart {
   // A planted signal is really there, and stands out no more than its form allows.
   claim if @design is :signal(stretch, form) {
     stretch.end <= @points.size
-      and stretch.is_signal(@points)
+      and is_satisfied(stretch.rule, @points[..stretch.end])
       and prominence(stretch, @points) <= reach(stretch.rule, form)
   }
 

@@ -6,11 +6,11 @@ import ./signals { Stretch }
 pub const whisker = 3
 
 // The forms go from the easiest to see to the hardest.
-pub table Form | label: Str | subtler: Form {
-  bold         | "bold"     | :clear
-  clear        | "clear"    | :subtle
-  subtle       | "subtle"   | :faint
-  faint        | "faint"    | :faint
+pub table Form | subtler: Form {
+  bold         | :clear
+  clear        | :subtle
+  subtle       | :faint
+  faint        | :faint
 }
 
 // The largest margin that any point has in a signal of this form.

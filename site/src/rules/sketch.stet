@@ -1,4 +1,4 @@
-// Makes up the points of a chart. Nothing here is trusted: chart.stet checks every sketch.
+// Makes up the points of a chart. Nothing here is trusted: chart.stet checks every pattern.
 import random { Rng }
 import ./form { Form, reach, whisker }
 import ./rule { Reading, Rule, Way, chart_edge, sigma }

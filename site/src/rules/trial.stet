@@ -3,6 +3,7 @@
 import ./chart { Chart }
 import ./lookalike { lookalike }
 import ./marking { Answer, Verdict, mark }
+import ./meaning { is_satisfied }
 import ./rule { Reading, Rule }
 import ./signals { Stretch }
 
@@ -43,6 +44,20 @@ pub fn Trial.picks(self) -> List<Size> {
     :picking(picks) | :marked(:stop(picks), _) => picks
     :watching | :marked(:pass, _) => []
   }
+}
+
+// Whatever a chart holds beyond the points shown, and however it was made, the mark is the same.
+pub proof fn the_unseen_never_counts(one: Trial, other: Trial) {
+  require one.rules() == other.rules() and one.shown() == other.shown()
+  claim if one.phase is :marked(answer, verdict) and other.phase is :marked(same, other_verdict) {
+    answer != same or verdict == other_verdict
+  }
+}
+
+// Passing a near miss is never marked wrong, and stopping for one is never marked right.
+pub proof fn a_near_miss_is_no_signal(trial: Trial) {
+  require trial.chart.design is :near_miss(_)
+  claim if trial.phase is :marked(_, verdict) { verdict is :cleared | :false_alarm }
 }
 
 // Each step below does nothing unless the trial is in the phase that it belongs to.
@@ -93,7 +108,10 @@ pub fn Trial.submit(edit self) -> Bool {
 pub fn Trial.review(self) -> Review? {
   claim (result is not none) == (@phase is :marked(_, _))
   claim if result is some(review) and review.verdict.late() is some(late) {
-    review.subject is some(first) and first.end == @shown_count - late
+    review.subject is some(first)
+      and first.end == @shown_count - late
+      and @chart.rules.has(first.rule)
+      and is_satisfied(first.rule, @chart.points[..first.end])
   }
 
   :marked(_, verdict) = @phase else return none
