@@ -1,9 +1,11 @@
 // One member of the circle, with their recent charts and the follow-ups that they're owed.
 import json { Json }
+import random { Rng }
 import unicode
 import ./chart { Plan }
 import ./coach
 import ./habits { Entry, Habits }
+import ./rule { Rule }
 import ./trial { Review }
 
 // Only the latest charts are kept, so that a habit that's been broken stops showing.
@@ -34,6 +36,10 @@ pub fn Member.habits(self) -> Habits { Habits.of(@log) }
 
 pub fn Member.is_called(self, name: Str) -> Bool {
   unicode.name_key(@name) == unicode.name_key(name)
+}
+
+pub fn Member.next_plan(self, rules: [Rule], edit rng: Rng) -> Plan {
+  coach.next_plan(rules, @upcoming[0], @habits().tendency(), edit rng)
 }
 
 // Logs a finished chart. Its follow-up, if it has one, takes the first free place after `delay`.

@@ -1,5 +1,4 @@
 import random
-import ./rule { Rule }
 import ./trial { Trial }
 
 // A stop at the first point, which is a false alarm for any of these rules.
@@ -25,4 +24,12 @@ test "the log keeps the latest thirty charts, and the count goes on" {
   var member = Member(1, "Ana")
   for _ in 0..32 { member.record(false_alarm(:run(5)), 1) }
   expect member.log.size == 30 and member.log[0].number == 3 and member.next_number() == 33
+}
+
+test "a member's habit shapes their charts, and a follow-up for an unlisted rule is passed over" {
+  var member = Member(1, "Ana"), rng = random.new(2)
+  for _ in 0..3 { member.record(false_alarm(:run(5)), 0) }
+  expect member.next_plan([:run(5), :run(8)], edit rng) == :near_miss(:run(5))
+  plans = List.filled_by(1000, _ => member.next_plan([:run(8)], edit rng))
+  expect 400 < plans.count(plan => plan == :near_miss(:run(8))) < 500
 }

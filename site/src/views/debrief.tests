@@ -15,8 +15,10 @@ fn at_a_run() -> (BrowserTab, List<Int>) {
 // The numbers of the points that these circles are drawn on.
 fn circled(tab: BrowserTab, class: Str) -> List<Int> {
   List.filled_by(tab.count(css("circle.{class}")), at => {
-    across = percent(tab, "circle:nth-child({at + 1} of .{class})", "cx")
-    ((across + 2.0) / 4.0).round().to_int_clamped(0, 99)
+    circle = "circle:nth-child({at + 1} of .{class})"
+    number = ((percent(tab, circle, "cx") + 2.0) / 4.0).round().to_int_clamped(0, 99)
+    expect percent(tab, circle, "cy") == percent(tab, ".dot:nth-of-type({number})", "cy")
+    number
   })
 }
 
@@ -60,6 +62,11 @@ test "a stop one point early is a false alarm, whatever was about to come" {
     .contains("in points {run[0] - 1} to {run[6]}, the pattern breaks at point {run[0] - 1}.")
   expect reasons(tab).contains("A signal would have come at point {run[7]},")
   expect circled(tab, "break") == [run[0] - 1]
+
+  // The first point never shown is the one that would have finished the run.
+  next = percent(tab, ".unseen circle:first-of-type", "cy")
+  expect next == percent(tab, ".unseen line:first-of-type", "y2")
+  expect (next < 50.0) == (latest_reading(tab) > 0)
   expect tab.is_visible("A pattern that falls just short will come within 3 charts.")
 }
 

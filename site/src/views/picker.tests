@@ -1,5 +1,5 @@
 import test_tabs { BrowserTab, css, open_tab }
-import ../helpers { point, show_up_to }
+import ../helpers { latest_reading, point, show_up_to }
 
 with test_tabs
 
@@ -82,4 +82,15 @@ test "restarting the line forgets the picks, and shows nothing new" {
   expect tab.count(css(".dot")) == 4 and tab.count(css(".picker")) == 0
   tab.click("Stop the line")
   expect picked(tab) == []
+}
+
+test "a point's button names its reading and rings its dot, while the lamp is red" {
+  tab = stopped_after(3)
+  reading = latest_reading(tab)
+  top = tab.attribute(css(".picker button:last-child span"), "style") else ""
+  expect top.replace("top: ", "").replace("%;", "").to_float() == 50.0 - 1.25 * F64(reading)
+  expect tab.name_of(point(3)) == "Point 3, {tab.texts(css(".gauge small:last-child"))[0]}"
+  expect tab.count(css(".conveyor.stopped")) == 1
+  tab.click("Restart line")
+  expect tab.count(css(".conveyor.stopped")) == 0
 }

@@ -55,6 +55,9 @@ test "the logbook has the latest chart first, with a dot where its signal was co
   // Seven points before the twelfth is the fifth, which is 18% of the way across.
   expect percent(tab, ".logbook tbody tr:nth-child(8) circle", "cx") == 18.0
   expect tab.count(css(".logbook circle")) == 6
+
+  // Its reading is 6, on a scale that reaches 5 past the largest reading of 18.
+  expect percent(tab, ".logbook tbody tr:nth-child(8) circle", "cy").to_fixed(1) == "37.0"
 }
 
 test "a report starts empty, and learns from the drill" {

@@ -1,0 +1,30 @@
+import random
+import ../rules/chart
+import ../rules/rule { Reading, Rule }
+
+const rules: List<Rule> = [:spike(3), :run(5)]
+
+// What's said of a stop after these points, on a chart that had a signal planted.
+fn told(shown: List<Reading>, picks: List<Size>) -> List<Text> {
+  var rng = random.new(1)
+  explanation(Review {
+    chart: chart.deal(rules, :signal(:spike(3), :bold), edit rng),
+    shown,
+    picks,
+    verdict: marking.mark(rules, shown, :stop(picks)),
+    subject: signals.first_signal(rules, shown),
+  })
+}
+
+test "someone who picks a later signal is told about both" {
+  expect told([-34, 1, 2, 1, 3, 2], [1, 2, 3, 4, 5]) == [
+    "Spike: point 1 was below −3σ.",
+    "The signal was complete at point 1.",
+    "You stopped at point 6, 5 points late.",
+    "You selected another signal: points 2 to 6 were all above the center line.",
+  ]
+}
+
+test "a later part of the same run isn't another signal" {
+  expect told([4, 1, 2, 1, 3, 2], [1, 2, 3, 4, 5]).last() == "You stopped at point 6, 1 point late."
+}
