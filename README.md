@@ -41,7 +41,7 @@ These hold for all readings, and for every list of rules that can be made.
 - **Marking.** A pass is marked as clear, and a stop as a false alarm, exactly when no rule was met in the points shown. Two charts that have shown the same points give the same mark for the same answer. Whether the selected points justify a stop is only tested.
 - **Lateness** leads back to a moment that had a signal, and no earlier moment had one.
 - **Near misses.** A chart that's dealt as a near miss meets none of the rules that it was dealt for, and stopping on it is always a false alarm. A chart with a planted signal does meet that rule. Both are checked on every deal, and a chart that fails is drawn again, with ordinary scatter as the last resort. That the dealer succeeds is only tested.
-- **Follow-ups.** An overlooked signal calls for the same rule in the next form, which must stand out less unless it was already the faintest. A false alarm calls for a near miss of the rule that it resembled. Each follow-up gets one of the next three places, moves up with every chart, and is planned when it's due if its rule is still active. The measure of standing out is the code's own, and choosing the rule that a false alarm resembled is only tested.
+- **Follow-ups.** An overlooked signal calls for the same rule in the next form, which must stand out less unless it was already the faintest. A false alarm calls for a near miss of the rule that it resembled. Each follow-up gets one of the next three places, moves up with every chart, and is planned when it's due if its rule is still active. The measure of standing out is the code's own. Deciding which marks count as overlooking, and which rule a false alarm resembled, are only tested.
 - **Habits.** Nobody is said to chase noise, or to overlook signals, on fewer than two such mistakes.
 - **The list** always has an active rule, and never has the same rule twice.
 

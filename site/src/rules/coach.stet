@@ -57,7 +57,7 @@ pub fn next_plan(rules: [Rule], due: Plan?, tendency: Tendency, edit rng: Rng) -
   }
 }
 
-fn is_about_listed_rule(plan: Plan, rules: [Rule]) -> Bool {
+pub fn is_about_listed_rule(plan: Plan, rules: [Rule]) -> Bool {
   match plan {
     :scatter => true
     :signal(rule, _) | :near_miss(rule) => rules.has(rule)

@@ -39,6 +39,8 @@ pub fn Member.is_called(self, name: Str) -> Bool {
 }
 
 pub fn Member.next_plan(self, rules: [Rule], edit rng: Rng) -> Plan {
+  claim if @upcoming[0] is some(due) and coach.is_about_listed_rule(due, rules) { result == due }
+
   coach.next_plan(rules, @upcoming[0], @habits().tendency(), edit rng)
 }
 
