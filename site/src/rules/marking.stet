@@ -1,6 +1,7 @@
 // Marks an answer. Marking is given the listed rules and the points that were shown, and nothing
 // else, so it can't know what was planted or what would have come next.
-import ./meaning { has_signal_at, is_quiet }
+import ./agreement
+import ./meaning { has_signal_at, holds_a_signal, is_in_a_signal, is_quiet }
 import ./rule { Reading, Rule }
 import ./signals { Stretch }
 
@@ -57,6 +58,17 @@ pub fn mark(rules: [Rule], shown: [Reading], answer: Answer) -> Verdict {
       and every earlier in 0..shown.size - late { not has_signal_at(rules, shown, earlier) }
   }
 
+  // A selection is right if it holds a whole signal, and no point outside every signal.
+  claim if answer is :stop(picks) and result is :stopped(_, evidence) {
+    if not holds_a_signal(rules, shown, picks) {
+      evidence == :lacking
+    } else if every point in picks { is_in_a_signal(rules, shown, point) } {
+      evidence == :sound
+    } else {
+      evidence == :padded
+    }
+  }
+
   first = signals.first_signal(rules, shown) else {
     return if answer is :pass { :cleared } else { :false_alarm }
   }
@@ -75,14 +87,25 @@ fn weigh(rules: [Rule], shown: [Reading], picks: [Size]) -> Evidence {
 
 // The earliest signal that the picked points are enough to show.
 pub fn picked_signal(rules: [Rule], shown: [Reading], picks: [Size]) -> Stretch? {
-  signals.all_signals(rules, shown).first_where(signal => {
-    signal.fitting(shown).count(point => picks.has(point)) >= signal.rule.needed()
-  })
+  claim (result is not none) == holds_a_signal(rules, shown, picks)
+
+  proof agreement.on_whole_signals(rules, shown, picks)
+  signals.all_signals(rules, shown).first_where(signal => signal.is_shown_by(shown, picks))
 }
 
 // The picks that are outside every signal. A point in a gap of a cluster isn't one, since people
 // who see "two out of three" often pick all three.
 pub fn strays(rules: [Rule], shown: [Reading], picks: [Size]) -> List<Size> {
+  claim every point: Size {
+    result.has(point) == (picks.has(point) and not is_in_a_signal(rules, shown, point))
+  }
+
   found = signals.all_signals(rules, shown)
+  prove every point in picks {
+    found.any(signal => signal.has(point)) == is_in_a_signal(rules, shown, point)
+  } by {
+    agreement.on_points_in_signals(rules, shown, point)
+  }
+
   picks.filter(point => not found.any(signal => signal.has(point)))
 }

@@ -40,6 +40,28 @@ test "picking everything isn't sound" {
   expect strays(rules, with_run[..7], [0, 1, 2, 3, 4, 5, 6]) == [0, 1]
 }
 
+test "the picks may take in signals of several rules, whole or in part" {
+  // Position 0 is a spike, and 3 to 7 make a run.
+  shown: List<Reading> = [35, -2, -6, 4, 1, 7, 3, 5]
+  expect mark(rules, shown, :stop([0, 3, 4, 5, 6, 7])) == :stopped(7, :sound)
+  expect mark(rules, shown, :stop([0, 4, 5])) == :stopped(7, :sound)
+  expect mark(rules, shown, :stop([0, 2, 3, 4, 5, 6, 7])) == :stopped(7, :padded)
+  expect strays(rules, shown, [0, 2, 3, 4, 5, 6, 7]) == [2]
+}
+
+test "parts of two signals don't add up to a whole one" {
+  shown: List<Reading> = [-22, -25, 4, 1, 7, 3, 5]
+  expect mark(rules, shown, :stop([1, 3, 4, 5, 6])) == :stopped(5, :lacking)
+}
+
+test "a climb or a zigzag has to be picked from its first point" {
+  turns = [Rule.climb(5), :zigzag(5)]
+  shown: List<Reading> = if each(true, false) { [7, 7, 6, 5, 4, 3] } else { [1, 2, 9, 3, 8, 4] }
+  expect mark(turns, shown, :stop([1, 2, 3, 4, 5])) == :stopped(0, :sound)
+  expect mark(turns, shown, :stop([2, 3, 4, 5])) == :stopped(0, :lacking)
+  expect mark(turns, shown, :stop([0, 1, 2, 3, 4, 5])) == :stopped(0, :padded)
+}
+
 test "a cluster can be picked with or without its gap" {
   shown: List<Reading> = [3, -22, 4, -25]
   expect mark(rules, shown, :stop([1, 3])) == :stopped(0, :sound)

@@ -38,3 +38,47 @@ pub spec fn has_signal_at(rules: [Rule], points: [Reading], count: Int) -> Bool 
 pub spec fn is_quiet(rules: [Rule], points: [Reading]) -> Bool {
   every count in 0..=points.size { not has_signal_at(rules, points, count) }
 }
+
+// How many of the latest points a rule is about, counting a cluster's gaps.
+pub spec fn width(rule: Rule) -> Int {
+  match rule {
+    :spike(_) => 1
+    :cluster(cluster) => cluster.among
+    :run(length) | :climb(length) | :zigzag(length) | :hugging(length) | :straddle(length) => length
+  }
+}
+
+// Whether the points at the positions `picks` are enough to show that the rule is satisfied at the
+// latest of `points`. That takes every point of the pattern, but not the gaps in a cluster.
+pub spec fn is_shown_by(rule: Rule, points: [Reading], picks: [Size]) -> Bool {
+  end = points.size
+  match rule {
+    :cluster(cluster) => {
+      latest = range_list(max(0, end - cluster.among), end)
+      line = cluster.sigmas * 10
+      latest.count(i => is_picked(picks, i) and points[i] > line) >= cluster.needed
+        or latest.count(i => is_picked(picks, i) and points[i] < -line) >= cluster.needed
+    }
+    else => is_satisfied(rule, points) and every i in end - width(rule)..end { is_picked(picks, i) }
+  }
+}
+
+pub spec fn is_picked(picks: [Size], at: Int) -> Bool {
+  any point in picks { point == at }
+}
+
+// Whether the picks hold the whole of some signal, of any listed rule and at any moment.
+pub spec fn holds_a_signal(rules: [Rule], points: [Reading], picks: [Size]) -> Bool {
+  any count in 0..=points.size {
+    any rule in rules { is_shown_by(rule, points[..count], picks) }
+  }
+}
+
+// Whether the point at position `at` is within some signal, of any listed rule and at any moment.
+pub spec fn is_in_a_signal(rules: [Rule], points: [Reading], at: Size) -> Bool {
+  any count in 0..=points.size {
+    any rule in rules {
+      is_satisfied(rule, points[..count]) and count - width(rule) <= at < count
+    }
+  }
+}

@@ -1,4 +1,5 @@
 // Finds the signals among a chart's points, whether they were planted or came by chance.
+import ./agreement { picked_count }
 import ./meaning { has_signal_at, is_quiet, is_satisfied }
 import ./rule { Reading, Rule, Way }
 
@@ -14,6 +15,7 @@ pub fn Stretch.has(self, point: Int) -> Bool { @start() <= point < @end }
 // The margin of each of the stretch's points, in order.
 pub fn Stretch.margins(self, points: [Reading]) -> List<Int> {
   require @end <= points.size
+  claim never panics
 
   window = points[@start()..@end]
   List.filled_by(window.size, at => @rule.margin(@way, window, at))
@@ -44,6 +46,22 @@ fn Stretch.positions_where(self, points: [Reading], is_wanted: fn(Int) -> Bool) 
   }
 
   found
+}
+
+// Whether enough of the points that fit have been picked to make a signal.
+pub fn Stretch.is_shown_by(self, points: [Reading], picks: [Size]) -> Bool {
+  require @end <= points.size
+  claim result == (picked_count(@margins(points), @start(), @end, picks) >= @rule.needed())
+
+  margins = @margins(points)
+  var count = 0
+  for point in @start()..@end {
+    invariant count == picked_count(margins, @start(), point, picks)
+
+    if margins[point - @start()] > 0 and picks.has(point) { count += 1 }
+  }
+
+  count >= @rule.needed()
 }
 
 // The signal of this rule that's complete when `end` points have been shown, if there is one.
@@ -97,10 +115,25 @@ pub fn first_signal(rules: [Rule], points: [Reading]) -> Stretch? {
 
 // Everything that the rules look at as `count` points are shown, from the earliest to the latest.
 pub fn all_stretches(rules: [Rule], count: Size) -> List<Stretch> {
+  claim every stretch: Stretch {
+    result.has(stretch) == (rules.has(stretch.rule) and 1 <= stretch.end <= count)
+  }
+
   var found = List<Stretch>()
-  for end in 1..=count {
-    for rule in rules {
-      for way in Way.all { found.push(Stretch { rule, way, end }) }
+  for end in 1..count + 1 {
+    invariant every stretch: Stretch {
+      found.has(stretch) == (rules.has(stretch.rule) and 1 <= stretch.end < end)
+    }
+
+    for at, rule in rules {
+      invariant every stretch: Stretch {
+        found.has(stretch)
+          == (rules.has(stretch.rule) and 1 <= stretch.end < end
+            or rules[..at].has(stretch.rule) and stretch.end == end)
+      }
+
+      found.push(Stretch { rule, way: :up, end })
+      found.push(Stretch { rule, way: :down, end })
     }
   }
 
@@ -109,5 +142,10 @@ pub fn all_stretches(rules: [Rule], count: Size) -> List<Stretch> {
 
 // Every signal, in the order they were complete. A run that goes on gives one for each new point.
 pub fn all_signals(rules: [Rule], points: [Reading]) -> List<Stretch> {
+  claim every stretch: Stretch {
+    result.has(stretch)
+      == (rules.has(stretch.rule) and stretch.end <= points.size and stretch.is_signal(points))
+  }
+
   all_stretches(rules, points.size).filter(stretch => stretch.is_signal(points))
 }
