@@ -18,7 +18,7 @@ pub type Chart {
   pub readonly points: List<Reading>,
   pub readonly design: Design,
 }
-  claim @points.size == chart_length
+  claim @points.size == chart_length and not @rules.is_empty()
 
   // A near miss never satisfies any of the rules, anywhere on the chart.
   claim if @design is :near_miss(stretch) {
@@ -35,6 +35,7 @@ pub type Chart {
 // Some lists rule a plan out. With runs of both 6 and 9 listed, nothing can fall just short of 9.
 // The chart is then a near miss of another rule, or failing that, ordinary scatter.
 pub fn deal(rules: [Rule], plan: Plan, edit rng: Rng) -> Chart {
+  require not rules.is_empty()
   claim result.rules == rules
   claim if result.design is :signal(stretch, form) { plan == :signal(stretch.rule, form) }
 
@@ -48,6 +49,8 @@ pub fn deal(rules: [Rule], plan: Plan, edit rng: Rng) -> Chart {
 }
 
 fn with_signal(rules: [Rule], rule: Rule, form: Form, edit rng: Rng) -> Chart? {
+  require not rules.is_empty()
+
   // The signal should be the chart's first, but another rule on the list may always get in sooner.
   for avoided in [rules, [rule]] {
     for _ in 0..tries_for_a_chart {
@@ -67,6 +70,8 @@ fn with_signal(rules: [Rule], rule: Rule, form: Form, edit rng: Rng) -> Chart? {
 }
 
 fn with_any_near_miss(rules: [Rule], wanted: Rule, edit rng: Rng) -> Chart? {
+  require not rules.is_empty()
+
   for rule in [wanted] + rules.filter(other => other != wanted) {
     for _ in 0..tries_for_a_chart {
       stretch = sketch.place(rule, edit rng)

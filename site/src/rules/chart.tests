@@ -17,6 +17,15 @@ fn dealt(rules: [Rule], plan: Plan, seed: Int) -> Chart {
   deal(rules, plan, edit rng)
 }
 
+// A chart that begins with these points, as if their first signal had been planted. The rest of its
+// points meet none of the presets' rules.
+pub fn starting_with(rules: [Rule], start: [Reading]) -> Chart {
+  filler: [Reading] = [-13, -4, 14, 6]
+  points = start + List.filled_by(chart_length - start.size, at => filler[at % 4])
+  first = signals.first_signal(rules, points) else return Chart { rules, points, design: :scatter }
+  Chart { rules, points, design: :signal(first, form.form_of(first, points)) }
+}
+
 test "with Nelson's list, each rule in each form is the chart's first signal" {
   (rule, wanted) = (all_kinds[each(0..8)], Form.all[each(0..4)])
   for seed in 0..20 {

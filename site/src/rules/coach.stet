@@ -4,20 +4,24 @@ import ./chart { Plan }
 import ./form { Form, form_of }
 import ./habits { Tendency }
 import ./rule { Rule }
+import ./signals
 import ./trial { Review }
 
 // What a mistake brings back. An overlooked signal returns one form subtler than it was seen to be,
 // and a false alarm brings a near miss of the rule that it resembled.
 pub fn follow_up(review: Review) -> Plan? {
-  claim if review.subject is some(subject) and subject.end <= review.shown.size {
-    if review.verdict.is_oversight() {
-      result == :signal(subject.rule, form_of(subject, review.shown).subtler)
-    } else if review.verdict is :false_alarm {
-      result == :near_miss(subject.rule)
-    } else {
-      result is none
-    }
+  claim never panics
+  claim if review.verdict.is_oversight() {
+    signals.first_signal(review.chart.rules, review.shown) is some(first)
+      and result == :signal(first.rule, form_of(first, review.shown).subtler)
+  } else if review.verdict is :false_alarm {
+    review.subject is some(nearest) and result == :near_miss(nearest.rule)
+  } else {
+    result is none
   }
+
+  // No follow-up is lost for being about a rule that wasn't on the list.
+  claim if result is some(plan) { is_about_listed_rule(plan, review.chart.rules) }
 
   subject = try review.subject
   match review.verdict {

@@ -5,6 +5,9 @@ import ./signals { Stretch }
 
 // The stretch that's most like the picked points. Of equals, it's the latest one.
 pub fn lookalike(rules: [Rule], shown: [Reading], picks: [Size]) -> Stretch? {
+  claim (result is none) == (rules.is_empty() or shown.is_empty())
+  claim if result is some(nearest) { rules.has(nearest.rule) and nearest.end <= shown.size }
+
   signals.all_stretches(rules, shown.size).max_by(stretch => {
     (likeness(stretch, shown, picks), stretch.fitting(shown).size, stretch.end)
   })

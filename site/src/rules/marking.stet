@@ -30,6 +30,8 @@ pub fn Verdict.late(self) -> Size? {
 }
 
 pub fn Verdict.is_right(self) -> Bool {
+  claim result == (self is :cleared | :stopped(0..=2, :sound))
+
   match self {
     :cleared => true
     :false_alarm | :missed(_) => false
@@ -39,6 +41,9 @@ pub fn Verdict.is_right(self) -> Bool {
 
 // Whether a signal got past the learner. One who stops for the wrong points hasn't seen it either.
 pub fn Verdict.is_oversight(self) -> Bool {
+  // Any signal is overlooked, unless the stop is at most 2 points late and holds a whole one.
+  claim result == (self is not :cleared | :false_alarm | :stopped(0..=2, :sound | :padded))
+
   match self {
     :cleared | :false_alarm => false
     :missed(_) => true
@@ -46,28 +51,40 @@ pub fn Verdict.is_oversight(self) -> Bool {
   }
 }
 
+// Whether the answer deserves this verdict, by the definitions in meaning.stet alone.
+pub spec fn is_deserved(verdict: Verdict, rules: [Rule], shown: [Reading], answer: Answer) -> Bool {
+  match verdict {
+    :cleared => answer is :pass and is_quiet(rules, shown)
+    :false_alarm => answer is :stop(_) and is_quiet(rules, shown)
+    :missed(late) => answer is :pass and is_late_by(late, rules, shown)
+    :stopped(late, evidence) => answer is :stop(picks)
+      and is_late_by(late, rules, shown)
+      and evidence == evidence_of(picks, rules, shown)
+  }
+}
+
+// Going back by the lateness reaches a moment that had a signal, and no earlier moment had one.
+spec fn is_late_by(late: Size, rules: [Rule], shown: [Reading]) -> Bool {
+  has_signal_at(rules, shown, shown.size - late)
+    and every earlier in 0..shown.size - late { not has_signal_at(rules, shown, earlier) }
+}
+
+// A selection is right if it holds a whole signal, and no point outside every signal.
+spec fn evidence_of(picks: [Size], rules: [Rule], shown: [Reading]) -> Evidence {
+  has_strays = any point in picks { not is_in_a_signal(rules, shown, point) }
+  if not holds_a_signal(rules, shown, picks) {
+    :lacking
+  } else if has_strays {
+    :padded
+  } else {
+    :sound
+  }
+}
+
 pub fn mark(rules: [Rule], shown: [Reading], answer: Answer) -> Verdict {
-  spec was_quiet = is_quiet(rules, shown)
-  claim (result is :cleared) == (answer is :pass and was_quiet)
-  claim (result is :false_alarm) == (answer is :stop(_) and was_quiet)
-  claim (result is :missed(_)) == (answer is :pass and not was_quiet)
-
-  // Going back by the lateness reaches a moment that had a signal, and no earlier moment had one.
-  claim if result.late() is some(late) {
-    has_signal_at(rules, shown, shown.size - late)
-      and every earlier in 0..shown.size - late { not has_signal_at(rules, shown, earlier) }
-  }
-
-  // A selection is right if it holds a whole signal, and no point outside every signal.
-  claim if answer is :stop(picks) and result is :stopped(_, evidence) {
-    if not holds_a_signal(rules, shown, picks) {
-      evidence == :lacking
-    } else if every point in picks { is_in_a_signal(rules, shown, point) } {
-      evidence == :sound
-    } else {
-      evidence == :padded
-    }
-  }
+  claim never panics
+  claim terminates
+  claim is_deserved(result, rules, shown, answer)
 
   first = signals.first_signal(rules, shown) else {
     return if answer is :pass { :cleared } else { :false_alarm }

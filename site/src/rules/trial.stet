@@ -2,7 +2,7 @@
 // a point early.
 import ./chart { Chart }
 import ./lookalike { lookalike }
-import ./marking { Answer, Verdict, mark }
+import ./marking { Answer, Verdict, is_deserved, mark }
 import ./meaning { is_satisfied }
 import ./rule { Reading, Rule }
 import ./signals { Stretch }
@@ -17,21 +17,40 @@ pub type Trial { chart: Chart, pub readonly shown_count: Size, pub readonly phas
     every point in picks { point < @shown_count }
   }
 
-  // The mark comes from the listed rules and the points shown, and a pass needs them all shown.
+  // The mark comes from the listed rules and the points shown. A pass needs them all shown, and a
+  // stop needs a pick.
   claim if @phase is :marked(answer, verdict) {
-    verdict == mark(@chart.rules, @chart.points[..@shown_count], answer)
-      and (answer is :stop(_) or @shown_count == @chart.points.size)
+    is_deserved(verdict, @chart.rules, @chart.points[..@shown_count], answer)
+      and if answer is :stop(picks) {
+        not picks.is_empty()
+      } else {
+        @shown_count == @chart.points.size
+      }
   }
 
-// All that's known once a trial is over.
-pub data Review {
-  chart: Chart,
-  shown: List<Reading>,
-  picks: List<Size>,
-  verdict: Verdict,
+// All that's known once a trial is over. Only a marked trial can make one.
+pub type Review {
+  pub readonly chart: Chart,
+  pub readonly shown: List<Reading>,
+  pub readonly picks: List<Size>,
+  pub readonly verdict: Verdict,
   // This is the first signal, or after a false alarm, whatever the picks looked most like.
-  subject: Stretch?,
+  pub readonly subject: Stretch?,
 }
+  claim @shown.size <= @chart.points.size and @shown == @chart.points[..@shown.size]
+  claim is_deserved(
+    @verdict,
+    @chart.rules,
+    @shown,
+    if @picks.is_empty() { :pass } else { :stop(@picks) },
+  )
+
+  // Every verdict but a rightful pass has a subject, of a listed rule and among the points shown.
+  claim (@subject is none) == (@verdict is :cleared)
+  claim if @subject is some(subject) {
+    @chart.rules.has(subject.rule) and subject.end <= @shown.size
+  }
+  claim @verdict is :false_alarm or @subject == signals.first_signal(@chart.rules, @shown)
 
 pub fn Trial.new(take chart: Chart) -> Trial { Trial { chart, shown_count: 1, phase: :watching } }
 
@@ -107,6 +126,13 @@ pub fn Trial.submit(edit self) -> Bool {
 
 pub fn Trial.review(self) -> Review? {
   claim (result is not none) == (@phase is :marked(_, _))
+  claim if result is some(review) and @phase is :marked(_, verdict) {
+    review.verdict == verdict
+      and review.chart == @chart
+      and review.shown == @shown()
+      and review.picks == @picks()
+  }
+
   claim if result is some(review) and review.verdict.late() is some(late) {
     review.subject is some(first)
       and first.end == @shown_count - late

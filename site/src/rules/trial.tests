@@ -7,6 +7,15 @@ fn after_showing(count: Int) -> Trial {
   trial
 }
 
+pub fn stopped(take dealt: Chart, count: Int, picks: [Size]) -> Review {
+  var trial = Trial(dealt)
+  for _ in 1..count { trial.show_next() }
+  trial.stop()
+  for point in picks { trial.set_picked(point, point, true) }
+  _ = trial.submit()
+  trial.review() else panic("the trial wasn't marked")
+}
+
 test "a batch can be passed only when all of it has been seen, and only once" {
   var trial = after_showing(24)
   expect not trial.submit() and trial.review() is none

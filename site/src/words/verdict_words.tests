@@ -1,19 +1,12 @@
-import random
 import ../rules/chart
 import ../rules/rule { Reading, Rule }
+import ../rules/trial
 
 const rules: List<Rule> = [:spike(3), :run(5)]
 
 // What's said of a stop after these points, on a chart that had a signal planted.
 fn told(shown: List<Reading>, picks: List<Size>) -> List<Text> {
-  var rng = random.new(1)
-  explanation(Review {
-    chart: chart.deal(rules, :signal(:spike(3), :bold), edit rng),
-    shown,
-    picks,
-    verdict: marking.mark(rules, shown, :stop(picks)),
-    subject: signals.first_signal(rules, shown),
-  })
+  explanation(trial.stopped(chart.starting_with(rules, shown), shown.size, picks))
 }
 
 test "someone who picks a later signal is told about both" {
