@@ -52,7 +52,11 @@ pub type Review {
   }
   claim @verdict is :false_alarm or @subject == signals.first_signal(@chart.rules, @shown)
 
-pub fn Trial.new(take chart: Chart) -> Trial { Trial { chart, shown_count: 1, phase: :watching } }
+pub fn Trial.new(take chart: Chart) -> Trial {
+  claim result.chart == chart and result.shown_count == 1 and result.phase == :watching
+
+  Trial { chart, shown_count: 1, phase: :watching }
+}
 
 pub fn Trial.rules(self) -> [Rule] { @chart.rules }
 pub fn Trial.shown(self) -> [Reading] { @chart.points[..@shown_count] }
@@ -84,20 +88,37 @@ pub proof fn a_near_miss_is_no_signal(trial: Trial) {
 pub fn Trial.show_next(edit self) {
   spec can_go_on = old @phase is :watching and not (old self).is_all_shown()
   claim @shown_count == old @shown_count + (if can_go_on { 1 } else { 0 })
+  claim @chart == old @chart and @phase == old @phase
 
   if @phase is :watching and not @is_all_shown() { @shown_count += 1 }
 }
 
 pub fn Trial.stop(edit self) {
+  claim @chart == old @chart and @shown_count == old @shown_count
+  claim if old @phase is :watching { @phase is :picking([]) } else { @phase == old @phase }
+
   if @phase is :watching { @phase = :picking([]) }
 }
 
 pub fn Trial.resume(edit self) {
+  claim @chart == old @chart and @shown_count == old @shown_count
+  claim if old @phase is :picking(_) { @phase is :watching } else { @phase == old @phase }
+
   if @phase is :picking(_) { @phase = :watching }
 }
 
 // Picks or unpicks the points from one position to another, in either order.
 pub fn Trial.set_picked(edit self, from: Int, to: Int, is_picked: Bool) {
+  claim @chart == old @chart and @shown_count == old @shown_count
+  claim if old @phase is :picking(before) {
+    @phase is :picking(after) and every point in 0..@shown_count {
+      after.has(point)
+        == if from <= point <= to or to <= point <= from { is_picked } else { before.has(point) }
+    }
+  } else {
+    @phase == old @phase
+  }
+
   :picking(before) = @phase else return
   var picks = List<Size>()
   for point in 0..@shown_count {
@@ -113,6 +134,16 @@ pub fn Trial.set_picked(edit self, from: Int, to: Int, is_picked: Bool) {
 pub fn Trial.submit(edit self) -> Bool {
   claim result == (@phase is :marked(_, _) and old @phase is not :marked(_, _))
   claim result or identical(self, old self)
+  claim @chart == old @chart and @shown_count == old @shown_count
+
+  // What's marked is the answer that was given, and no answer that's allowed is refused.
+  claim if old @phase is :picking(picks) and not picks.is_empty() {
+    @phase is :marked(:stop(marked_picks), _) and marked_picks == picks
+  } else if old @phase is :watching and @is_all_shown() {
+    @phase is :marked(:pass, _)
+  } else {
+    not result
+  }
 
   answer: Answer = match @phase {
     :watching if @is_all_shown() => :pass
