@@ -15,6 +15,13 @@ pub type Circle {
 }
   claim @turn < @members.size
 
+  // No id is ever used twice, so a chart can't be put down to the wrong member.
+  claim every member in @members { member.id < @next_id }
+  // allow(slow-guard): A circle is the few people who share one screen.
+  claim every later in 0..@members.size {
+    every earlier in 0..later { @members[earlier].id < @members[later].id }
+  }
+
 pub Circle is Json
 
 pub fn Circle.new() -> Circle {
@@ -28,11 +35,31 @@ fn Circle.position_of(self, id: Int) -> Size? { @members.find_where(member => me
 // Another tab may have removed a member, so these do nothing for an id that has gone.
 
 pub fn Circle.record(edit self, id: Int, review: Review, delay: Delay) {
+  claim @rulebook == old @rulebook and @turn == old @turn and @members.size == old @members.size
+
+  // The verdict goes to the member that the chart was dealt to, and to nobody else.
+  claim every at, before in old @members {
+    if before.id == id {
+      @members[at].has_taken_in(review) and @members[at].finished == before.finished + 1
+    } else {
+      @members[at] == before
+    }
+  }
+
   at = @position_of(id) else return
   @members[at].record(review, delay)
 }
 
-pub fn Circle.give_turn(edit self, id: Int) { @turn = @position_of(id) else return }
+pub fn Circle.give_turn(edit self, id: Int) {
+  claim @members == old @members and @rulebook == old @rulebook
+  claim if any member in @members { member.id == id } {
+    @learner().id == id
+  } else {
+    @turn == old @turn
+  }
+
+  @turn = @position_of(id) else return
+}
 
 pub fn Circle.rename(edit self, id: Int, name: Name) {
   at = @position_of(id) else return
@@ -43,6 +70,10 @@ pub fn Circle.rename(edit self, id: Int, name: Name) {
 // The last member stays. If it was the leaver's turn, it passes to the first member.
 pub fn Circle.remove(edit self, id: Int) {
   claim if (old self).learner().id != id { @learner() == (old self).learner() }
+  claim every member: Member {
+    @members.has(member)
+      == ((old @members).has(member) and (member.id != id or old @members.size == 1))
+  }
 
   at = @position_of(id) else return
   if @members.size == 1 { return }

@@ -44,18 +44,38 @@ pub fn Member.next_plan(self, rules: [Rule], edit rng: Rng) -> Plan {
   coach.next_plan(rules, @upcoming[0], @habits().tendency(), edit rng)
 }
 
+// The log ends with the verdict that was marked, and a mistake's follow-up has been given a place.
+pub spec fn Member.has_taken_in(self, review: Review) -> Bool {
+  @log.last() is some(entry)
+    and entry.number == @finished
+    and entry.verdict == review.verdict
+    and entry.rule == review.subject?.rule
+    and entry.shown == review.shown
+    and if coach.follow_up(review) is some(plan) {
+      any place in @upcoming { place == plan }
+    } else {
+      true
+    }
+}
+
 // Logs a finished chart. Its follow-up, if it has one, takes the first free place after `delay`.
 pub fn Member.record(edit self, review: Review, delay: Delay) {
-  claim @finished == old @finished + 1 and @id == old @id
+  claim @finished == old @finished + 1 and @id == old @id and @name == old @name
 
-  // A mistake's follow-up is always given a place, and those that were waiting each move up one.
-  claim if coach.follow_up(review) is some(plan) {
-    any place in @upcoming { place == plan }
-  }
+  claim @has_taken_in(review)
 
+  // The log only ever loses its oldest chart, and only once it has 30.
+  claim @log[..@log.size - 1] == (old @log)[if old @log.size < 30 { 0 } else { 1 }..]
+
+  // The follow-ups that were waiting each move up one.
   claim every i in 1..follow_up_window {
     if old @upcoming[i] is some(waiting) { @upcoming[i - 1] == waiting }
   }
+
+  // Nothing else is queued, so a follow-up is dealt just once.
+  claim @upcoming.count(place => place is not none)
+    == (old @upcoming)[1..].count(place => place is not none)
+      + Int(coach.follow_up(review) is not none)
 
   @finished += 1
   @log.push(Entry {

@@ -1,5 +1,7 @@
 import test_tabs { BrowserTab, css, open_tab }
-import ../helpers { open_after, percent, stop_for }
+import ../helpers {
+  open_after, open_with, percent, show_up_to, stop_for, verdict, watch_for_signal,
+}
 
 with test_tabs
 
@@ -73,4 +75,23 @@ test "a report starts empty, and learns from the drill" {
     tab.click("Drill")
     tab.click("Next chart")
   }
+}
+
+test "the logbook has the verdict, the rule and the lateness that the drill gave" {
+  tab = open_with(:signal(:run(8), :bold))
+  run = watch_for_signal(tab) else panic("there was no signal")
+  (late, picks, expected) = each(
+    (1, run, "Caught, 1 point late"),
+    (3, run, "Too slow, 3 points late"),
+    (2, run[1..], "Right stop, wrong points"),
+    (0, [1] + run, "Right stop, extra points"),
+  )
+
+  show_up_to(tab, run[7] + late)
+  stop_for(tab, picks)
+  expect verdict(tab) == expected
+  tab.reload()
+  tab.click("Report")
+  expect tab.texts(css(".logbook tbody tr"))
+    == ["1 {expected} 8 in a row on one side of the center line {late}"]
 }
