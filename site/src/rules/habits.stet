@@ -56,6 +56,61 @@ pub fn Habits.tendency(self) -> Tendency {
   }
 }
 
+// What the tallies count, said from the log alone.
+spec fn false_alarms(log: [Entry]) -> Int { log.count(entry => entry.verdict is :false_alarm) }
+spec fn passes(log: [Entry]) -> Int { log.count(entry => entry.verdict is :cleared) }
+
+spec fn overlooked(log: [Entry], of_spikes: Bool) -> Int {
+  log.count(entry => is_about(entry, of_spikes) and entry.verdict.is_oversight())
+}
+
+spec fn in_time(log: [Entry], of_spikes: Bool) -> Int {
+  log.count(
+    entry => is_about(entry, of_spikes) and entry.verdict is :stopped(0..=2, :sound | :padded)
+  )
+}
+
+spec fn is_about(entry: Entry, spikes: Bool) -> Bool {
+  entry.rule is some(rule) and (rule is :spike(_)) == spikes
+}
+
+spec fn Tally.counts(self, wrong: Int, right: Int) -> Bool {
+  @wrong == wrong and @out_of == wrong + right
+}
+
+pub proof fn the_tallies_count_the_log(log: [Entry]) {
+  spec habits = Habits.of(log)
+  claim habits.quiet.counts(false_alarms(log), passes(log))
+  claim habits.slow.counts(overlooked(log, false), in_time(log, false))
+  claim habits.sudden.counts(overlooked(log, true), in_time(log, true))
+
+  if log.size > 0 { the_tallies_count_the_log(log[..log.size - 1]) }
+}
+
+// A habit is going wrong on more than a third of at least three charts of one kind.
+spec fn is_often(wrong: Int, right: Int) -> Bool { wrong + right >= 3 and 2 * wrong > right }
+
+// Everyone who has a habit is told so, and nobody else is. Overlooking spikes is named only if
+// there's no other habit.
+pub proof fn a_habit_is_named_just_when_it_shows(log: [Entry]) {
+  spec tendency = Habits.of(log).tendency()
+  spec chases = is_often(false_alarms(log), passes(log))
+  spec overlooks_slow = is_often(overlooked(log, false), in_time(log, false))
+  spec overlooks_spikes = is_often(overlooked(log, true), in_time(log, true))
+  claim (tendency is :chases_noise | :both) == chases
+  claim (tendency is :overlooks_slow | :both) == overlooks_slow
+  claim (tendency is :overlooks_spikes) == (overlooks_spikes and not chases and not overlooks_slow)
+
+  // Without a habit, being called steady takes three charts with a signal and three without.
+  spec signals =
+    overlooked(log, false) + in_time(log, false) + overlooked(log, true) + in_time(log, true)
+  claim if tendency is :steady | :unknown {
+    (tendency is :steady) == (signals >= 3 and false_alarms(log) + passes(log) >= 3)
+  }
+
+  the_tallies_count_the_log(log)
+}
+
 // Nobody is told that they have a habit because of one slip, or one that they've never shown.
 pub proof fn a_habit_takes_two_lapses(log: [Entry]) {
   spec tendency = Habits.of(log).tendency()

@@ -26,6 +26,19 @@ test "the log keeps the latest thirty charts, and the count goes on" {
   expect member.log.size == 30 and member.log[0].number == 3 and member.next_number() == 33
 }
 
+test "a habit goes once it's down to a third of the latest thirty charts" {
+  var member = Member(1, "Ana"), quiet = Trial(chart.starting_with([:run(5)], []))
+  while not quiet.is_all_shown() { quiet.show_next() }
+  _ = quiet.submit()
+  passed = quiet.review() else panic("the trial wasn't marked")
+
+  for _ in 0..30 { member.record(false_alarm(:run(5)), 0) }
+  for _ in 0..19 { member.record(passed, 0) }
+  expect member.habits().tendency() == :chases_noise
+  member.record(passed, 0)
+  expect member.habits().tendency() == :unknown
+}
+
 test "a member's habit shapes their charts, and a follow-up for an unlisted rule is passed over" {
   var member = Member(1, "Ana"), rng = random.new(2)
   for _ in 0..3 { member.record(false_alarm(:run(5)), 0) }
