@@ -1,7 +1,7 @@
 // Turns a plan into a chart. Sketches are drawn at random until one passes the checks here.
 import random { Rng }
 import ./form { Form, falls_just_short, prominence, reach }
-import ./meaning { is_quiet, is_satisfied }
+import ./meaning { is_legible, is_quiet, is_satisfied }
 import ./rule { Reading, Rule }
 import ./signals { Stretch }
 import ./sketch { chart_length }
@@ -19,6 +19,7 @@ pub type Chart {
   pub readonly design: Design,
 }
   claim @points.size == chart_length and not @rules.is_empty()
+  claim is_legible(@points)
 
   // A near miss never satisfies any of the rules, anywhere on the chart.
   claim if @design is :near_miss(stretch) {
@@ -56,8 +57,7 @@ fn with_signal(rules: [Rule], rule: Rule, form: Form, edit rng: Rng) -> Chart? {
     for _ in 0..tries_for_a_chart {
       stretch = sketch.place(rule, edit rng)
       points = sketch.signal(stretch, form, avoided, edit rng)
-      if is_presentable(points)
-          and signals.first_signal(avoided, points) is some(first)
+      if signals.first_signal(avoided, points) is some(first)
           and (first.rule, first.end) == (rule, stretch.end)
           and stretch.is_signal(points)
           and prominence(stretch, points) <= reach(rule, form) {
@@ -76,21 +76,11 @@ fn with_any_near_miss(rules: [Rule], wanted: Rule, edit rng: Rng) -> Chart? {
     for _ in 0..tries_for_a_chart {
       stretch = sketch.place(rule, edit rng)
       points = sketch.near_miss(stretch, rules, edit rng)
-      if is_presentable(points)
-          and falls_just_short(stretch, points)
-          and signals.first_signal(rules, points) is none {
+      if falls_just_short(stretch, points) and signals.first_signal(rules, points) is none {
         return Chart { rules, points, design: :near_miss(stretch) }
       }
     }
   }
 
   none
-}
-
-fn is_presentable(points: [Reading]) -> Bool {
-  for count in 1..=points.size {
-    if not sketch.ends_legibly(points[..count]) { return false }
-  }
-
-  points.size == chart_length
 }

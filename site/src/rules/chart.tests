@@ -71,6 +71,12 @@ test "ordinary scatter keeps its chance signals, and has the spread that the lin
   expect 6400 < charts.sum(chart => chart.points.count(point => point.abs() < 10)) < 7100
 }
 
+test "no chart has a point on a line, or a level step" (rule: Rule, wanted: Form, seed: u16) {
+  points = dealt([rule], each(Plan.scatter, :signal(rule, wanted), :near_miss(rule)), seed).points
+  expect not points.any(point => [0, 10, 20, 30, 40].has(point.abs()))
+  for at in 1..points.size { expect points[at] != points[at - 1] }
+}
+
 // This list leaves so little room that most charts would break it within a few points.
 const strictest: List<Rule> = [
   :spike(2),

@@ -39,6 +39,13 @@ pub spec fn is_quiet(rules: [Rule], points: [Reading]) -> Bool {
   every count in 0..=points.size { not has_signal_at(rules, points, count) }
 }
 
+// Whether the chart can be read without judging by a pixel. No point is on a line, of which there's
+// one at each standard deviation, and no step is level.
+pub spec fn is_legible(points: [Reading]) -> Bool {
+  every point in points { point % 10 != 0 }
+    and every i in 1..points.size { points[i] != points[i - 1] }
+}
+
 // How many of the latest points a rule is about, counting a cluster's gaps.
 pub spec fn width(rule: Rule) -> Int {
   match rule {

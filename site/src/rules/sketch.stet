@@ -1,6 +1,8 @@
-// Makes up the points of a chart. Nothing here is trusted: chart.stet checks every pattern.
+// Makes up the points of a chart. They're always legible, but may not have the pattern that was
+// wanted, so chart.stet checks that.
 import random { Rng }
 import ./form { Form, reach, whisker }
+import ./meaning { is_legible }
 import ./rule { Reading, Rule, Way, chart_edge, sigma }
 import ./signals { Stretch }
 
@@ -78,27 +80,39 @@ fn pattern_aims(stretch: Stretch, form: Form, edit rng: Rng) -> List<Aim> {
 
 // Draws a point for each aim. The first `quiet_count` of them try to satisfy no avoided rule.
 fn follow(aims: [Aim], avoided: [Rule], quiet_count: Int, edit rng: Rng) -> List<Reading> {
+  claim result.size == aims.size and is_legible(result)
+
   var points = List<Reading>()
   for at, aim in aims {
-    for tries in 1..=tries_for_a_point {
-      points.push(draw(aim, points, edit rng).clamp(1 - chart_edge, chart_edge - 1))
-      is_good = ends_legibly(points)
-        and (at >= quiet_count or signals.signal_at(avoided, points, points.size) is none)
-      if is_good or tries == tries_for_a_point { break }
-      points.pop()
-    }
+    invariant points.size == at and is_legible(points)
+
+    points.push(next_point(aim, points, if at < quiet_count { avoided } else { [] }, edit rng))
   }
 
   points
 }
 
-// Nobody should have to judge by eye whether a point is just on a line or level with the last.
-pub fn ends_legibly(points: [Reading]) -> Bool {
-  match points {
-    [.., before, last] => last % sigma != 0 and last != before
-    [only] => only % sigma != 0
-    [] => true
+// Draws until a point is legible and satisfies no avoided rule. If none is, legibility comes first.
+fn next_point(aim: Aim, before: [Reading], avoided: [Rule], edit rng: Rng) -> Reading {
+  claim is_legible_after(before, result)
+
+  var point: Reading = 0
+  for _ in 0..tries_for_a_point {
+    point = draw(aim, before, edit rng).clamp(1 - chart_edge, chart_edge - 1)
+    if is_legible_after(before, point)
+        and signals.signal_at(avoided, before + [point], before.size + 1) is none {
+      return point
+    }
   }
+
+  inward = if point > 0 { -1 } else { 1 }
+  while not is_legible_after(before, point) { point += inward }
+  point
+}
+
+// Nobody should have to judge by eye whether a point is just on a line or level with the last.
+fn is_legible_after(before: [Reading], point: Reading) -> Bool {
+  point % sigma != 0 and before.last() != point
 }
 
 fn draw(aim: Aim, before: [Reading], edit rng: Rng) -> Int {
@@ -130,4 +144,11 @@ fn with_margin(stretch: Stretch, margin: Int, before: [Reading], edit rng: Rng) 
       if is_rising { last + margin } else { last - margin }
     }
   }
+}
+
+test "an aim that can only land on a line, or level, is moved just off it" {
+  run = Stretch { rule: :run(5), way: :up, end: 5 }
+  var rng = random.new(1)
+  aims = [10, 10, 10, 1, 1, 0].map(margin => Aim.margin(run, margin, margin))
+  expect follow(aims, [], 0, edit rng) == [9, 8, 9, 1, -1, 1]
 }
