@@ -82,31 +82,49 @@ fn pattern_aims(stretch: Stretch, form: Form, edit rng: Rng) -> List<Aim> {
 fn follow(aims: [Aim], avoided: [Rule], quiet_count: Int, edit rng: Rng) -> List<Reading> {
   claim result.size == aims.size and is_legible(result)
 
-  var points = List<Reading>()
+  var points = List<Reading>(), is_spoiled = false
   for at, aim in aims {
     invariant points.size == at and is_legible(points)
 
-    points.push(next_point(aim, points, if at < quiet_count { avoided } else { [] }, edit rng))
+    rules = if at < quiet_count and not is_spoiled { avoided } else { [] }
+    if quiet_point(aim, points, rules, edit rng) is some(point) {
+      points.push(point)
+    } else {
+      // The dealer is likely to throw this sketch away, so no more time goes on keeping it quiet.
+      is_spoiled = true
+      points.push(legible_point(aim, points, edit rng))
+    }
   }
 
   points
 }
 
-// Draws until a point is legible and satisfies no avoided rule. If none is, legibility comes first.
-fn next_point(aim: Aim, before: [Reading], avoided: [Rule], edit rng: Rng) -> Reading {
-  claim is_legible_after(before, result)
+// Draws until a point is legible and satisfies no avoided rule.
+fn quiet_point(aim: Aim, before: [Reading], avoided: [Rule], edit rng: Rng) -> Reading? {
+  claim if result is some(point) { is_legible_after(before, point) }
 
-  var point: Reading = 0
   for _ in 0..tries_for_a_point {
-    point = draw(aim, before, edit rng).clamp(1 - chart_edge, chart_edge - 1)
+    point = draw(aim, before, edit rng)
     if is_legible_after(before, point)
-        and signals.signal_at(avoided, before + [point], before.size + 1) is none {
+        and (avoided.is_empty()
+          or signals.signal_at(avoided, before + [point], before.size + 1) is none) {
       return point
     }
   }
 
-  inward = if point > 0 { -1 } else { 1 }
-  while not is_legible_after(before, point) { point += inward }
+  none
+}
+
+// Draws once, and moves the point inward until it's legible.
+fn legible_point(aim: Aim, before: [Reading], edit rng: Rng) -> Reading {
+  claim is_legible_after(before, result)
+
+  drawn = draw(aim, before, edit rng)
+  var point = drawn
+  while not is_legible_after(before, point) {
+    point += if drawn > 0 { -1 } else { 1 }
+  }
+
   point
 }
 
@@ -115,13 +133,15 @@ fn is_legible_after(before: [Reading], point: Reading) -> Bool {
   point % sigma != 0 and before.last() != point
 }
 
-fn draw(aim: Aim, before: [Reading], edit rng: Rng) -> Int {
-  match aim {
+fn draw(aim: Aim, before: [Reading], edit rng: Rng) -> Reading {
+  reading = match aim {
     :scatter(mean) =>
       mean + (rng.normal() * F64(sigma)).round().to_int_clamped(-chart_edge, chart_edge)
     :margin(stretch, least, most) =>
       with_margin(stretch, rng.between(least, most), before, edit rng)
   }
+
+  reading.clamp(1 - chart_edge, chart_edge - 1)
 }
 
 // The reading that would have this margin if it came next, which is `Rule.margin` in reverse.
