@@ -7,11 +7,21 @@ import ./signals { Stretch }
 import ./sketch { chart_length }
 
 const tries_for_a_chart = 60
+const tries_for_a_limit = 10
 
-pub type Plan = scatter | signal(rule: Rule, form: Form) | near_miss(rule: Rule)
+// A comeback is an overlooked signal's return. `missed` has the points up to where it was complete.
+pub type Plan =
+  | scatter
+  | signal(rule: Rule, form: Form)
+  | near_miss(rule: Rule)
+  | comeback(rule: Rule, form: Form, missed: List<Reading>)
 
 // What was put into a chart. It's only for the story that's told afterward, and never for marking.
-pub type Design = scatter | signal(stretch: Stretch, form: Form) | near_miss(stretch: Stretch)
+pub type Design =
+  | scatter
+  | signal(stretch: Stretch, form: Form)
+  | near_miss(stretch: Stretch)
+  | comeback(stretch: Stretch)
 
 pub type Chart {
   pub readonly rules: List<Rule>,
@@ -33,16 +43,49 @@ pub type Chart {
       and prominence(stretch, @points) <= reach(stretch.rule, form)
   }
 
+  // A signal that comes back is the one that its chart is marked by.
+  claim if @design is :comeback(stretch) { signals.first_signal(@rules, @points) == stretch }
+
+// Whether the chart's first signal is of this rule, and has no margin over `limit`.
+pub spec fn Chart.leads_with(self, rule: Rule, limit: Int) -> Bool {
+  @design is :comeback(first) and first.rule == rule and prominence(first, @points) <= limit
+}
+
+// What's owed to a comeback. It's in the form that was asked for if that can come first. If not, it
+// stands out no more than it did, unless the list has changed so that it wouldn't have been first.
+pub spec fn Chart.brings_back(self, rule: Rule, form: Form, missed: [Reading]) -> Bool {
+  if can_come_first(@rules, rule, form) {
+    @leads_with(rule, reach(rule, form))
+  } else if signals.first_signal(@rules, missed) is some(before)
+      and before.rule == rule
+      and missed.size <= chart_length
+      and is_legible(missed) {
+    @leads_with(rule, max(reach(rule, form), prominence(before, missed)))
+  } else {
+    true
+  }
+}
+
 // Some lists rule a plan out. With runs of both 6 and 9 listed, nothing can fall just short of 9.
 // The chart is then a near miss of another rule, or failing that, ordinary scatter.
 pub fn deal(rules: [Rule], plan: Plan, edit rng: Rng) -> Chart {
   require not rules.is_empty()
+  claim never panics
+  claim terminates
   claim result.rules == rules
-  claim if result.design is :signal(stretch, form) { plan == :signal(stretch.rule, form) }
+  claim if result.design is :signal(stretch, form) {
+    plan is :signal(rule, wanted) | :comeback(rule, wanted, _)
+      and rule == stretch.rule
+      and wanted == form
+  }
+
+  claim if plan is :comeback(rule, form, missed) { result.brings_back(rule, form, missed) }
 
   planned = match plan {
     :scatter => none
     :signal(rule, form) => with_signal(rules, rule, form, edit rng)
+    :comeback(rule, form, missed) => with_comeback(rules, rule, form, missed, edit rng)
+      else with_signal(rules, rule, form, edit rng)
     :near_miss(rule) => with_any_near_miss(rules, rule, edit rng)
   }
 
@@ -56,13 +99,87 @@ fn with_signal(rules: [Rule], rule: Rule, form: Form, edit rng: Rng) -> Chart? {
   for avoided in [rules, [rule]] {
     for _ in 0..tries_for_a_chart {
       stretch = sketch.place(rule, edit rng)
-      points = sketch.signal(stretch, form, avoided, edit rng)
+      points = sketch.signal(stretch, form, reach(rule, form), avoided, edit rng)
       if signals.first_signal(avoided, points) is some(first)
           and (first.rule, first.end) == (rule, stretch.end)
           and stretch.is_signal(points)
           and prominence(stretch, points) <= reach(rule, form) {
         return Chart { rules, points, design: :signal(stretch, form) }
       }
+    }
+  }
+
+  none
+}
+
+// Whether the dealer can make a signal of this form the first on a chart. Another rule may always
+// get in sooner, as hugging of 9 does before a subtle run of 12.
+pub fn can_come_first(rules: [Rule], rule: Rule, form: Form) -> Bool {
+  require not rules.is_empty()
+  claim never panics
+  claim terminates
+
+  specimen(rules, rule, form) is not none
+}
+
+// This is the same chart each time, so the page can tell beforehand what the dealer is sure of.
+fn specimen(rules: [Rule], rule: Rule, form: Form) -> Chart? {
+  require not rules.is_empty()
+  claim if result is some(chart) {
+    chart.rules == rules and chart.leads_with(rule, reach(rule, form))
+  }
+
+  var rng = random.new(1)
+  with_first(rules, rule, form, reach(rule, form), tries_for_a_chart, edit rng)
+}
+
+fn with_comeback(
+  rules: [Rule],
+  rule: Rule,
+  form: Form,
+  missed: [Reading],
+  edit rng: Rng,
+) -> Chart? {
+  require not rules.is_empty()
+
+  if specimen(rules, rule, form) is some(fallback) {
+    return with_first(rules, rule, form, reach(rule, form), tries_for_a_chart, edit rng)
+      else fallback
+  }
+
+  // The other rules don't let it be so subtle, so it's let out a step at a time, up to what it was.
+  before = try signals.first_signal(rules, missed)
+  if before.rule != rule { return none }
+  for limit in reach(rule, form)..=prominence(before, missed) {
+    if with_first(rules, rule, form, limit, tries_for_a_limit, edit rng) is some(chart) {
+      return chart
+    }
+  }
+
+  // The points that were missed are one way that's known to work.
+  points = try sketch.continued(missed, edit rng)
+  proof signals.first_is_final(rules, missed, points)
+  Chart { rules, points, design: :comeback(before) }
+}
+
+fn with_first(
+  rules: [Rule],
+  rule: Rule,
+  form: Form,
+  limit: Int,
+  tries: Int,
+  edit rng: Rng,
+) -> Chart? {
+  require not rules.is_empty()
+  claim if result is some(chart) { chart.rules == rules and chart.leads_with(rule, limit) }
+
+  for _ in 0..tries {
+    stretch = sketch.place(rule, edit rng)
+    points = sketch.signal(stretch, form, limit, rules, edit rng)
+    if signals.first_signal(rules, points) is some(first)
+        and (first.rule, first.end) == (rule, stretch.end)
+        and prominence(first, points) <= limit {
+      return Chart { rules, points, design: :comeback(first) }
     }
   }
 

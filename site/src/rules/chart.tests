@@ -1,5 +1,6 @@
 import random
 import ./rule { Cluster }
+import ./rulebook { Preset, Rulebook }
 
 const all_kinds: List<Rule> = [
   :spike(3),
@@ -24,6 +25,43 @@ pub fn starting_with(rules: [Rule], start: [Reading]) -> Chart {
   points = start + List.filled_by(chart_length - start.size, at => filler[at % 4])
   first = signals.first_signal(rules, points) else return Chart { rules, points, design: :scatter }
   Chart { rules, points, design: :signal(first, form.form_of(first, points)) }
+}
+
+// A list of up to 12 rules, of any kinds and sizes.
+pub fn drawn_list(edit rng: Rng) -> List<Rule> {
+  var rules = List<Rule>()
+  for _ in 0..rng.between(1, 12) {
+    (length, among) = (rng.between(5, 16), rng.between(3, 7))
+    choices: [Rule] = [
+      :spike(rng.between(2, 3)),
+      :cluster(Cluster { needed: rng.between(2, among), among, sigmas: rng.between(1, 2) }),
+      :run(length),
+      :climb(length),
+      :zigzag(length),
+      :hugging(length),
+      :straddle(length),
+    ]
+    rule = choices[rng.below(choices.size)]
+    if not rules.has(rule) { rules.push(rule) }
+  }
+
+  rules
+}
+
+test "with any preset, every rule can come back first in every form" {
+  rules = Rulebook.of(each(Preset.all)).active()
+  for rule in rules {
+    expect Form.all.all(wanted => can_come_first(rules, rule, wanted))
+  }
+}
+
+test "drawn lists all get a near miss, and a planted signal" {
+  var rng = random.new(3)
+  for seed in 0..150 {
+    rules = drawn_list(edit rng)
+    expect dealt(rules, :near_miss(rules[0]), seed).design is :near_miss(_)
+    expect dealt(rules, :signal(rules[0], Form.all[seed % 4]), seed).design is :signal(_, _)
+  }
 }
 
 test "with Nelson's list, each rule in each form is the chart's first signal" {

@@ -1,7 +1,7 @@
 // Decides what a learner should see next.
 import random { Rng }
 import ./chart { Plan }
-import ./form { Form, form_of }
+import ./form { Form, form_of, prominence }
 import ./habits { Tendency }
 import ./rule { Rule }
 import ./signals
@@ -13,7 +13,8 @@ pub fn follow_up(review: Review) -> Plan? {
   claim never panics
   claim if review.verdict.is_oversight() {
     signals.first_signal(review.chart.rules, review.shown) is some(first)
-      and result == :signal(first.rule, form_of(first, review.shown).subtler)
+      and result
+        == :comeback(first.rule, form_of(first, review.shown).subtler, review.shown[..first.end])
   } else if review.verdict is :false_alarm {
     review.subject is some(nearest) and result == :near_miss(nearest.rule)
   } else {
@@ -27,9 +28,48 @@ pub fn follow_up(review: Review) -> Plan? {
   match review.verdict {
     :false_alarm => :near_miss(subject.rule)
     verdict if verdict.is_oversight() =>
-      :signal(subject.rule, form_of(subject, review.shown).subtler)
+      :comeback(subject.rule, form_of(subject, review.shown).subtler, review.shown[..subject.end])
     else => none
   }
+}
+
+// Whether an overlooked signal is sure to stand out less when it comes back.
+pub fn will_be_subtler(review: Review) -> Bool {
+  claim never panics
+  claim terminates
+
+  first = review.subject else return false
+  form = form_of(first, review.shown)
+  form != :faint and chart.can_come_first(review.chart.rules, first.rule, form.subtler)
+}
+
+// From one review to the next. If the list hasn't changed, an overlooked signal is the one that its
+// comeback is marked by. It stands out less whenever that was promised. Otherwise a faint one stays
+// faint, and any other stands out no more than it did.
+pub proof fn a_missed_signal_returns(missed: Review, again: Review) {
+  require missed.verdict.is_oversight() and again.chart.rules == missed.chart.rules
+  require follow_up(missed) is some(:comeback(rule, form, points))
+    and again.chart.brings_back(rule, form, points)
+
+  claim again.verdict is not :cleared
+  claim if again.verdict is not :false_alarm {
+    missed.subject is some(before)
+      and again.subject is some(after)
+      and after.rule == before.rule
+      and if will_be_subtler(missed) {
+        prominence(after, again.shown) < prominence(before, missed.shown)
+      } else if form_of(before, missed.shown) == :faint {
+        form_of(after, again.shown) == :faint
+      } else {
+        prominence(after, again.shown) <= prominence(before, missed.shown)
+      }
+  }
+
+  if missed.subject is some(before) {
+    signals.first_is_final(missed.chart.rules, missed.shown[..before.end], missed.shown)
+  }
+
+  signals.first_is_final(again.chart.rules, again.shown, again.chart.points)
 }
 
 // Out of a hundred charts that follow up nothing, how many have a signal planted, and how many a
@@ -64,7 +104,7 @@ pub fn next_plan(rules: [Rule], due: Plan?, tendency: Tendency, edit rng: Rng) -
 pub fn is_about_listed_rule(plan: Plan, rules: [Rule]) -> Bool {
   match plan {
     :scatter => true
-    :signal(rule, _) | :near_miss(rule) => rules.has(rule)
+    :signal(rule, _) | :near_miss(rule) | :comeback(rule, _, _) => rules.has(rule)
   }
 }
 

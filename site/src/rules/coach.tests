@@ -1,11 +1,16 @@
 import random
+import ./rule { Reading }
 import ./trial { Trial }
 
 const rules: List<Rule> = [:spike(3), :run(8), :climb(6)]
 
-fn at_end_of(plan: Plan, seed: Int) -> Trial {
+fn at_end_of(plan: Plan, seed: Int, listed: [Rule] = rules) -> Trial {
   var rng = random.new(seed)
-  var trial = Trial(chart.deal(rules, plan, edit rng))
+  all_shown(chart.deal(listed, plan, edit rng))
+}
+
+fn all_shown(take dealt: chart.Chart) -> Trial {
+  var trial = Trial(dealt)
   while not trial.is_all_shown() { trial.show_next() }
   trial
 }
@@ -18,7 +23,7 @@ fn review_of(take trial: Trial) -> Review {
 test "a signal that's missed again and again stands out less each time, until it's faint" {
   (rule, seed) = (rules[each(0..3)], each(0..10))
   var plan = Plan.signal(rule, :bold), last_prominence = 99
-  while plan != :signal(rule, :faint) {
+  while plan is not :comeback(_, :faint, _) {
     review = review_of(at_end_of(plan, seed))
     subject = review.subject else panic("there was no signal")
     prominence = form.prominence(subject, review.shown)
@@ -27,7 +32,78 @@ test "a signal that's missed again and again stands out less each time, until it
     plan = follow_up(review) else panic("nothing came back")
   }
 
-  expect follow_up(review_of(at_end_of(plan, seed))) == plan
+  expect follow_up(review_of(at_end_of(plan, seed))) is :comeback(same, :faint, _) and same == rule
+}
+
+// The rule that a chart was marked by, and how much its signal stood out.
+fn marked_by(review: Review) -> (Rule, Int) {
+  first = review.subject else panic("there was no signal")
+  (first.rule, prominence(first, review.shown))
+}
+
+fn comeback_of(missed: Review, listed: [Rule], seed: Int) -> Review {
+  review_of(at_end_of(follow_up(missed) else panic("nothing came back"), seed, listed: listed))
+}
+
+const run_and_hugging: List<Rule> = [:run(12), :hugging(9)]
+
+// A run of 12 that doesn't hug the center, because two of its points are at `peak`.
+fn missed_run(peak: Int) -> Review {
+  review_of(all_shown(chart.starting_with(run_and_hugging, [
+    3,
+    5,
+    2,
+    peak,
+    4,
+    7,
+    1,
+    6,
+    peak,
+    2,
+    8,
+    3,
+  ])))
+}
+
+test "a run that hugging would get in before comes back as subtle as it can be and still be first" {
+  missed = missed_run(each(13, 12, 11))
+  expect not will_be_subtler(missed)
+  again = comeback_of(missed, run_and_hugging, each(0..10))
+  expect marked_by(again) == (:run(12), 11) and again.shown[..12] != missed.shown[..12]
+}
+
+test "if no sketch gets past the other rules, the points that were missed come back" {
+  // This climb has to cross the center in as few points as it can, so its steps leave no choice.
+  listed = [Rule.climb(13), :hugging(8), :run(8)]
+  start: List<Reading> = [-17, -14, -11, -8, -5, -2, 1, 4, 7, 9, 12, 15, 18]
+  again = comeback_of(review_of(all_shown(chart.starting_with(listed, start))), listed, 0)
+  expect marked_by(again) == (:climb(13), 3) and again.shown[..13] == start
+}
+
+test "if a stricter rule has been listed since, the signal is still planted, and marked by that" {
+  again = comeback_of(missed_run(19), [:run(12), :run(6)], each(0..5))
+  expect again.chart.design is :signal(planted, :clear) and planted.rule == :run(12)
+  expect marked_by(again).0 == :run(6)
+}
+
+test "on drawn lists a missed signal always comes back first, and nearly always subtler" {
+  var returns = 0, held_back = 0
+  for seed in 0..400 {
+    var rng = random.new(seed)
+    listed = chart.drawn_list(edit rng)
+    missed = review_of(at_end_of(next_plan(listed, none, :steady, edit rng), seed, listed: listed))
+    first = missed.subject else continue
+    (rule, before) = marked_by(missed)
+    (returned, after) = marked_by(comeback_of(missed, listed, seed + 1))
+    expect returned == rule
+    if form_of(first, missed.shown) == :faint { continue }
+
+    expect after < before or (after == before and not will_be_subtler(missed))
+    returns += 1
+    if after == before { held_back += 1 }
+  }
+
+  expect returns > 200 and 50 * held_back < returns
 }
 
 test "falling for a near miss brings another of the same rule, and passing it brings nothing" {

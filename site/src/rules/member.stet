@@ -87,7 +87,7 @@ pub fn Member.record(edit self, review: Review, delay: Delay) {
 
   if @log.size > log_length { _ = @log.remove(0) }
 
-  @upcoming = [@upcoming[1], @upcoming[2], none]
+  @upcoming = [copy @upcoming[1], copy @upcoming[2], none]
   var place: Int = delay
   while @upcoming[place] is not none { place += 1 }
   @upcoming[place] = coach.follow_up(review)

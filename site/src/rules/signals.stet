@@ -106,11 +106,25 @@ pub fn first_signal(rules: [Rule], points: [Reading]) -> Stretch? {
       and every earlier in 0..signal.end { not has_signal_at(rules, points, earlier) }
   }
 
+  claim if result is some(signal) { result == signal_at(rules, points[..signal.end], signal.end) }
+
   for end in 0..=points.size {
-    if signal_at(rules, points, end) is some(signal) { return signal }
+    if signal_at(rules, points[..end], end) is some(signal) { return signal }
   }
 
   none
+}
+
+// Once a signal is the first, it stays the first whatever points come after it.
+pub proof fn first_is_final(rules: [Rule], start: [Reading], points: [Reading]) {
+  require start.size <= points.size and points[..start.size] == start
+  claim if first_signal(rules, points) is some(first) and first.end <= start.size {
+    first_signal(rules, start) == first
+  }
+
+  claim if first_signal(rules, start) is some(first) {
+    first_signal(rules, points) == first and first.margins(points) == first.margins(start)
+  }
 }
 
 // Everything that the rules look at as `count` points are shown, from the earliest to the latest.

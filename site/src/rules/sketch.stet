@@ -18,8 +18,11 @@ const tries_for_a_point = 24
 // How far a climb may travel in all, so that a long one stays on the chart.
 const longest_rise = 44
 
+// No step is longer than the chart is tall.
+type Margin = Int where -2 * chart_edge <= it <= 2 * chart_edge
+
 // What a point is drawn from.
-type Aim = scatter(mean: Int) | margin(stretch: Stretch, least: Int, most: Int)
+type Aim = scatter(mean: Reading) | margin(stretch: Stretch, least: Margin, most: Margin)
 
 // Where a pattern should go, chosen at random.
 pub fn place(rule: Rule, edit rng: Rng) -> Stretch {
@@ -34,9 +37,40 @@ pub fn scatter(edit rng: Rng) -> List<Reading> {
   follow(List.filled(chart_length, Aim.scatter(0)), [], 0, edit rng)
 }
 
-// Points that should have a signal at `stretch`, and none of the `avoided` rules before that.
-pub fn signal(stretch: Stretch, form: Form, avoided: [Rule], edit rng: Rng) -> List<Reading> {
-  var aims = pattern_aims(stretch, form, edit rng)
+// These points, and then ordinary scatter, unless they couldn't be the start of a chart.
+pub fn continued(start: [Reading], edit rng: Rng) -> List<Reading>? {
+  claim (result is not none) == (start.size <= chart_length and is_legible(start))
+  claim if result is some(points) {
+    points.size == chart_length and points[..start.size] == start and is_legible(points)
+  }
+
+  if start.size > chart_length { return none }
+  for at, point in start {
+    if not is_legible_after(start[..at], point) { return none }
+  }
+
+  var points: List<Reading> = start
+  while points.size < chart_length {
+    invariant start.size <= points.size <= chart_length
+      and points[..start.size] == start
+      and is_legible(points)
+
+    points.push(legible_point(:scatter(0), points, edit rng))
+  }
+
+  points
+}
+
+// Points that should have a signal at `stretch` with no margin over `limit`, and none of the
+// `avoided` rules before that.
+pub fn signal(
+  stretch: Stretch,
+  form: Form,
+  limit: Int,
+  avoided: [Rule],
+  edit rng: Rng,
+) -> List<Reading> {
+  var aims = pattern_aims(stretch, form, limit, edit rng)
 
   // A process that has shifted or drifted stays that way until somebody stops it.
   shift = if stretch.rule is :run(_) | :climb(_) | :cluster(_) { 10 - 2 * Int(form) } else { 0 }
@@ -46,7 +80,8 @@ pub fn signal(stretch: Stretch, form: Form, avoided: [Rule], edit rng: Rng) -> L
 
 // Points that should fall just short at `stretch`, and satisfy none of the `avoided` rules.
 pub fn near_miss(stretch: Stretch, avoided: [Rule], edit rng: Rng) -> List<Reading> {
-  var aims = pattern_aims(stretch, if rng.chance(0.5) { :bold } else { :clear }, edit rng)
+  form = if rng.chance(0.5) { Form.bold } else { :clear }
+  var aims = pattern_aims(stretch, form, reach(stretch.rule, form), edit rng)
 
   // The pattern is spoiled at its last point, or else partway along.
   can_break_early = stretch.rule is not :spike(_) | :cluster(_)
@@ -57,13 +92,9 @@ pub fn near_miss(stretch: Stretch, avoided: [Rule], edit rng: Rng) -> List<Readi
 }
 
 // An aim for each point up to the end of the stretch.
-fn pattern_aims(stretch: Stretch, form: Form, edit rng: Rng) -> List<Aim> {
+fn pattern_aims(stretch: Stretch, form: Form, limit: Int, edit rng: Rng) -> List<Aim> {
   (rule, span) = (stretch.rule, stretch.rule.span())
-  most = if rule is :climb(_) {
-    min(reach(rule, form), longest_rise / (span - 1) + 1)
-  } else {
-    reach(rule, form)
-  }
+  most = if rule is :climb(_) { min(limit, longest_rise / (span - 1) + 1) } else { limit }
 
   least = match rule {
     :spike(_) => if form == :faint { 1 } else { reach(rule, form.subtler) + 1 }
@@ -120,12 +151,9 @@ fn legible_point(aim: Aim, before: [Reading], edit rng: Rng) -> Reading {
   claim is_legible_after(before, result)
 
   drawn = draw(aim, before, edit rng)
-  var point = drawn
-  while not is_legible_after(before, point) {
-    point += if drawn > 0 { -1 } else { 1 }
-  }
-
-  point
+  step = if drawn > 0 { -1 } else { 1 }
+  if is_legible_after(before, drawn) { return drawn }
+  if is_legible_after(before, drawn + step) { drawn + step } else { drawn + 2 * step }
 }
 
 // Nobody should have to judge by eye whether a point is just on a line or level with the last.
@@ -145,7 +173,7 @@ fn draw(aim: Aim, before: [Reading], edit rng: Rng) -> Reading {
 }
 
 // The reading that would have this margin if it came next, which is `Rule.margin` in reverse.
-fn with_margin(stretch: Stretch, margin: Int, before: [Reading], edit rng: Rng) -> Int {
+fn with_margin(stretch: Stretch, margin: Margin, before: [Reading], edit rng: Rng) -> Int {
   (way, at) = (stretch.way, before.size - stretch.start())
   either_way = if rng.chance(0.5) { Way.up } else { :down }
   match stretch.rule {
@@ -155,8 +183,8 @@ fn with_margin(stretch: Stretch, margin: Int, before: [Reading], edit rng: Rng) 
     :hugging(_) => either_way.signed(sigma - margin)
     :straddle(_) => either_way.signed(sigma + margin)
     // A climb or a zigzag starts back from the center line, so that it's spread across it.
-    :climb(length) if at == 0 => way.signed(-min(margin * length / 2, 19))
-    :zigzag(_) if at == 0 => way.signed(-margin / 2)
+    :climb(length) if at <= 0 => way.signed(-min(margin * length / 2, 19))
+    :zigzag(_) if at <= 0 => way.signed(-margin / 2)
     :climb(_) => before[before.size - 1] + way.signed(margin)
     :zigzag(_) => {
       last = before[before.size - 1]

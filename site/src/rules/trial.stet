@@ -38,6 +38,7 @@ pub type Review {
   pub readonly subject: Stretch?,
 }
   claim @shown.size <= @chart.points.size and @shown == @chart.points[..@shown.size]
+  claim not @picks.is_empty() or @shown.size == @chart.points.size
   claim is_deserved(
     @verdict,
     @chart.rules,

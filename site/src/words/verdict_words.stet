@@ -53,11 +53,14 @@ pub fn explanation(review: Review) -> List<Text> {
 pub fn outlook(review: Review) -> Text? {
   soon = "within {follow_up_window} charts"
   match try coach.follow_up(review) {
-    :signal(_, _) if form.form_of(try review.subject, review.shown) == :faint =>
+    :comeback(_, _, _) if coach.will_be_subtler(review) =>
+      "This signal will be back {soon}, in a subtler form."
+    :comeback(_, _, _) if form.form_of(try review.subject, review.shown) == :faint =>
       "This signal will be back {soon}. It's already as faint as they come."
-    :signal(_, _) => "This signal will be back {soon}, in a subtler form."
+    :comeback(_, _, _) =>
+      "This signal will be back {soon}. Your other rules leave little room to make it subtler."
     :near_miss(_) => "A pattern that falls just short will come {soon}."
-    :scatter => none
+    :scatter | :signal(_, _) => none
   }
 }
 

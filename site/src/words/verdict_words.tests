@@ -21,3 +21,19 @@ test "someone who picks a later signal is told about both" {
 test "a later part of the same run isn't another signal" {
   expect told([4, 1, 2, 1, 3, 2], [1, 2, 3, 4, 5]).last() == "You stopped at point 6, 1 point late."
 }
+
+test "a subtler return is promised only if there's room for one" {
+  (peak, ending) = each(
+    (19, ", in a subtler form."),
+    (13, ". Your other rules leave little room to make it subtler."),
+  )
+
+  run: List<Reading> = [3, 5, 2, peak, 4, 7, 1, 6, peak, 2, 8, 3]
+  missed = trial.stopped(chart.starting_with([:run(12), :hugging(9)], run), 12, [0])
+  expect outlook(missed) == "This signal will be back within 3 charts{ending}"
+}
+
+test "a faint signal isn't promised to be any subtler" {
+  expect outlook(trial.stopped(chart.starting_with(rules, [31]), 5, [0]))
+    == "This signal will be back within 3 charts. It's already as faint as they come."
+}
