@@ -40,7 +40,9 @@ pub fn Circle.record(edit self, id: Int, review: Review, delay: Delay) {
   // The verdict goes to the member that the chart was dealt to, and to nobody else.
   claim every at, before in old @members {
     if before.id == id {
-      @members[at].has_taken_in(review) and @members[at].finished == before.finished + 1
+      @members[at].has_taken_in(review)
+        and @members[at].has_moved_on_from(before)
+        and @members[at].finished == before.finished + 1
     } else {
       @members[at] == before
     }

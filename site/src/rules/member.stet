@@ -2,7 +2,7 @@
 import json { Json }
 import random { Rng }
 import unicode
-import ./chart { Plan }
+import ./chart { Chart, Plan }
 import ./coach
 import ./habits { Entry, Habits }
 import ./rule { Rule }
@@ -40,8 +40,28 @@ pub fn Member.is_called(self, name: Str) -> Bool {
 
 pub fn Member.next_plan(self, rules: [Rule], edit rng: Rng) -> Plan {
   claim if @upcoming[0] is some(due) and coach.is_about_listed_rule(due, rules) { result == due }
+  claim coach.is_about_listed_rule(result, rules)
 
   coach.next_plan(rules, @upcoming[0], @habits().tendency(), edit rng)
+}
+
+pub fn Member.next_chart(self, rules: [Rule], edit rng: Rng) -> Chart {
+  claim result.rules == rules
+
+  // A follow-up that's due is dealt if its rule is active. Nothing is dealt for a rule that isn't.
+  claim if @upcoming[0] is some(:comeback(rule, form, missed)) and rules.has(rule) {
+    result.brings_back(rule, form, missed)
+  }
+
+  claim if @upcoming[0] is some(:near_miss(rule)) and rules.has(rule) {
+    result.design is :near_miss(_) | :scatter
+  }
+
+  claim if result.design is :signal(stretch, _) | :near_miss(stretch) | :comeback(stretch) {
+    rules.has(stretch.rule)
+  }
+
+  chart.deal(rules, @next_plan(rules, edit rng), edit rng)
 }
 
 // The log ends with the verdict that was marked, and a mistake's follow-up has been given a place.
@@ -58,19 +78,36 @@ pub spec fn Member.has_taken_in(self, review: Review) -> Bool {
     }
 }
 
+// The follow-ups that were waiting have each moved up one.
+pub spec fn Member.has_moved_on_from(self, before: Member) -> Bool {
+  every i in 1..follow_up_window {
+    if before.upcoming[i] is some(waiting) { @upcoming[i - 1] == waiting }
+  }
+}
+
+// Whatever happens on the charts between, a mistake's follow-up is due on one of the next three.
+pub proof fn a_follow_up_is_due_within_three(
+  review: Review,
+  first: Member,
+  second: Member,
+  third: Member,
+) {
+  require first.has_taken_in(review)
+    and second.has_moved_on_from(first)
+    and third.has_moved_on_from(second)
+  claim if coach.follow_up(review) is some(plan) {
+    first.upcoming[0] == plan or second.upcoming[0] == plan or third.upcoming[0] == plan
+  }
+}
+
 // Logs a finished chart. Its follow-up, if it has one, takes the first free place after `delay`.
 pub fn Member.record(edit self, review: Review, delay: Delay) {
   claim @finished == old @finished + 1 and @id == old @id and @name == old @name
 
-  claim @has_taken_in(review)
+  claim @has_taken_in(review) and @has_moved_on_from(old self)
 
   // The log only ever loses its oldest chart, and only once it has 30.
   claim @log[..@log.size - 1] == (old @log)[if old @log.size < 30 { 0 } else { 1 }..]
-
-  // The follow-ups that were waiting each move up one.
-  claim every i in 1..follow_up_window {
-    if old @upcoming[i] is some(waiting) { @upcoming[i - 1] == waiting }
-  }
 
   // Nothing else is queued, so a follow-up is dealt just once.
   claim @upcoming.count(place => place is not none)

@@ -1,6 +1,5 @@
 // The chart that's on the screen. It isn't saved, so a reload deals another in its place.
 import random
-import ../rules/chart
 import ../rules/trial { Trial }
 import ./saved
 
@@ -30,8 +29,7 @@ task keep_up_to_date {
 fn new_turn() -> Turn {
   var rng = random.new(Random.bytes(8).load_le64(0))
   learner = saved.learner
-  plan = learner.next_plan(saved.rules, edit rng)
-  trial = Trial(chart.deal(saved.rules, plan, edit rng))
+  trial = Trial(learner.next_chart(saved.rules, edit rng))
   Turn { learner_id: learner.id, number: learner.next_number(), trial }
 }
 
