@@ -63,13 +63,37 @@ pub fn Rulebook.is_last_active(self, rule: Rule) -> Bool {
   not @listings.any(listing => listing.is_active and listing.rule != rule)
 }
 
+spec fn Rulebook.is_only_active(self, rule: Rule) -> Bool {
+  every listing in @listings { listing.is_active == (listing.rule == rule) }
+}
+
 pub fn Rulebook.set_active(edit self, rule: Rule, is_active: Bool) {
+  claim fails == (not is_active and (old self).is_only_active(rule))
+  claim if fails {
+    identical(self, old self)
+  } else {
+    @listings == old @listings.map(listing => if listing.rule == rule {
+      Listing { rule, is_active }
+    } else {
+      listing
+    })
+  }
+
   at = @position_of(rule) else return
   if not is_active and @is_last_active(rule) { fail Refusal.last_active }
   @listings[at].is_active = is_active
 }
 
 pub fn Rulebook.remove(edit self, rule: Rule) {
+  claim fails == (old self).is_only_active(rule)
+  claim if fails {
+    identical(self, old self)
+  } else {
+    every listing: Listing {
+      @listings.has(listing) == (old @listings.has(listing) and listing.rule != rule)
+    }
+  }
+
   at = @position_of(rule) else return
   if @is_last_active(rule) { fail Refusal.last_active }
   _ = @listings.remove(at)
@@ -85,6 +109,22 @@ pub fn Rulebook.refusal_of(self, rule: Rule, replaced: Rule?) -> Refusal? {
 // Puts `rule` in the place of `replaced`. If that isn't on the list, it's added and switched on.
 pub fn Rulebook.put(edit self, rule: Rule, replaced: Rule?) {
   claim if fails { identical(self, old self) } else { @has(rule) }
+
+  // It's refused only for a repeat, or for a thirteenth rule.
+  spec is_edit = any listing in old @listings { listing.rule == replaced }
+  spec is_repeat = replaced != rule and any listing in old @listings { listing.rule == rule }
+  claim fails == (is_repeat or (not is_edit and old @listings.size == 12))
+  claim if succeeds and not is_edit {
+    @listings == old @listings + [Listing { rule, is_active: true }]
+  }
+
+  claim if succeeds and is_edit {
+    @listings == old @listings.map(listing => if listing.rule == replaced {
+      Listing { ..listing, rule }
+    } else {
+      listing
+    })
+  }
 
   if @refusal_of(rule, replaced) is some(refusal) { fail refusal }
   if replaced is some(previous) and @position_of(previous) is some(at) {
