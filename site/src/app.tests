@@ -1,8 +1,10 @@
+import json
 import test_tabs { BrowserTab, css, open_tab }
 import ./helpers {
   heading, latest_reading, open_after, open_with, pass, percent, reasons, show_up_to, stop_for,
   verdict, watch_for_signal,
 }
+import ./rules/circle { Circle }
 
 with test_tabs
 
@@ -97,6 +99,20 @@ test "a false alarm for a spike brings one that falls just short within three ch
   var told = ""
   for _ in 0..3 { told += play_carefully(tab) }
   expect told.contains("It came close to “1 point beyond 3σ”")
+}
+
+test "a follow-up may be any of the next three charts" {
+  tab = open_tab("/")
+  var places = Set<Int>()
+  for _ in 0..20 {
+    tab.store(:local, "circle", json.encode(Circle()))
+    tab.reload()
+    stop_for(tab, [1])
+    circle = json.decode<Circle>(tab.stored(:local, "circle") else panic("nothing was saved"))
+    places.add(circle.learner().upcoming.find_where(place => place is not none) else -1)
+  }
+
+  expect places == Set.of([0, 1, 2])
 }
 
 test "every screen fits a small phone" {

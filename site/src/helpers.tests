@@ -37,11 +37,13 @@ pub fn stop_for(tab: BrowserTab, numbers: [Int]) {
 
 data Wrapped is Json { plan: Plan = :scatter, log: List<Entry> = [] }
 
-// Opens the page with a first chart that follows this plan.
-pub fn open_with(plan: Plan) -> BrowserTab {
+// Opens the page with this plan due for the circle's last member.
+pub fn open_with(plan: Plan, circle: Circle = Circle()) -> BrowserTab {
   due = json.parse(json.encode(Wrapped { plan })).at("plan").json()
+  pieces = json.encode(circle).split_text("[null,").list()
+  last = pieces.size - 1
   tab = open_blank_tab()
-  tab.store(:local, "circle", json.encode(Circle()).replace("[null,", "[{due},"))
+  tab.store(:local, "circle", "{pieces[..last].join("[null,")}[{due},{pieces[last]}")
   tab.visit("/")
   tab
 }

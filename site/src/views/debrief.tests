@@ -91,6 +91,13 @@ test "passing a batch that had a signal is a miss" {
   expect not reasons(tab).contains("by chance")
 }
 
+test "a signal that comes back is marked like any other, and isn't put down to chance" {
+  tab = open_with(:comeback(:run(8), :faint, [3, 5, 2, 8, 4, 7, 1, 6]))
+  stop_for(tab, watch_for_signal(tab) else panic("there was no signal"))
+  expect verdict(tab) == "Caught on the dot"
+  expect reasons(tab).starts_with("Long run") and not reasons(tab).contains("by chance")
+}
+
 test "a near miss meets no rule, and is pointed out afterward" {
   tab = open_with(:near_miss(:climb(6)))
   expect watch_for_signal(tab) is none

@@ -38,6 +38,15 @@ test "a near miss is dealt again when a rule is switched on, and kept if nothing
   expect verdict(tab) == "Rightly passed"
 }
 
+test "editing a rule in another tab replaces a near miss that would now be a signal" {
+  (tab, other) = (open_with(:near_miss(:spike(3))), open_rules())
+  show_up_to(tab, 25)
+  other.click("Edit {spike}")
+  other.type("Beyond", "2σ, the warning lines")
+  other.click("Save")
+  expect tab.count(css(".dot")) == 1 and tab.is_visible("1 point beyond 2σ")
+}
+
 test "the last active rule can't be switched off or removed" {
   tab = open_rules()
   for rule in [run, climb, cluster] { tab.click(role(:switch, rule)) }
