@@ -134,3 +134,22 @@ test "someone who overlooks slow changes gets more of them" {
     < plans_for(:overlooks_slow).count(plan => plan is :signal(:run(_) | :climb(_), _))
     < 590
 }
+
+test "someone who overlooks spikes gets more of them" {
+  expect 130 < plans_for(:unknown).count(plan => plan is :signal(:spike(_), _)) < 210
+  expect 380 < plans_for(:overlooks_spikes).count(plan => plan is :signal(:spike(_), _)) < 480
+}
+
+test "someone who has both habits gets more slow changes, at the expense of spikes" {
+  expect 380 < plans_for(:both).count(plan => plan is :signal(:run(_) | :climb(_), _)) < 460
+  expect 50 < plans_for(:both).count(plan => plan is :signal(:spike(_), _)) < 120
+}
+
+test "a steady hand gets more near misses, and signals that start subtler" {
+  expect 300 < plans_for(:steady).count(plan => plan is :near_miss(_)) < 400
+  tendency = each(Tendency.all)
+  forms = Set.of(plans_for(tendency)
+    .filter_map(plan => if plan is :signal(_, form) { form } else { none }))
+  expect forms
+    == Set.of(if tendency == :steady { [Form.clear, :subtle] } else { [Form.bold, :clear] })
+}

@@ -84,3 +84,22 @@ test "falling just short means one point, and not by much" {
   expect not falls_just_short(run, [4, -1, -3, 2, 9])
   expect not falls_just_short(run, [4, 8, 3, 2, 9])
 }
+
+test "each kind of signal stands out by its own measure" {
+  two_of_three = Rule.cluster(rule.Cluster { needed: 2, among: 3, sigmas: 2 })
+  cases: [(Rule, List<Reading>, Int)] = [
+    (:spike(3), [5, -34], 4),  // This is how far a point is past the line.
+    (two_of_three, [27, -35, 22], 7),
+    (:run(5), [-30, 1, 12, 5, 3, 2], 12),
+    (:straddle(5), [11, -16, 12, 13, -11], 6),
+    (:hugging(5), [9, -4, 7, 8, -9], 6),       // This is how far one is inside it.
+    (:climb(5), [-30, 21, 19, 12, 11, 8], 7),  // This is the longest step.
+    (:zigzag(5), [1, 4, -7, 2, 1], 11),
+    (:zigzag(5), [1, -2, 7, 2, 4], 9),
+    (:zigzag(5), [-8, 4, 1, 3, 2], 12),
+  ]
+
+  (listed, points, expected) = each(cases)
+  signal = signals.first_signal([listed], points) else panic("there's no signal")
+  expect prominence(signal, points) == expected
+}

@@ -38,6 +38,18 @@ test "lateness is averaged over stops, and a miss isn't one" {
   expect mean_lateness(log_of([:cleared, :missed(9)])) is none
 }
 
+test "a stop with extra points is still in time for its rule" {
+  log = log_of([
+    caught,
+    :stopped(2, :padded),
+    :stopped(3, :sound),
+    :stopped(0, :lacking),
+    :false_alarm,
+  ])
+  expect record_of(:run(8), log)
+    == RuleRecord { rule: :run(8), signals: 4, in_time: 2, false_alarms: 1, mean_lateness: 13 }
+}
+
 test "a streak counts back from the latest chart" {
   expect streak(log_of([caught, :false_alarm, :cleared, caught])) == 2
   expect streak(log_of([caught, :missed(1)])) == 0

@@ -20,3 +20,7 @@ test "the same chart suggests whichever pattern was picked" {
 test "any pick suggests some listed rule" (first: Reading, rest: List<Reading>) {
   expect suggested([first] + rest, [0]) is some(rule) and rules.has(rule)
 }
+
+test "of two stretches that are alike, the later is suggested" {
+  expect lookalike([:spike(3)], [28, 3, 28], [0, 2])?.end == 3
+}

@@ -55,4 +55,10 @@ test "a cluster is made of just the points that are beyond its line" {
   expect signal.fitting([-25, -21, 5, -22]) == [1, 3]
 }
 
+test "a point on the line is one that breaks a pattern" {
+  stretch = Stretch { rule: :run(5), way: :up, end: 6 }
+  points: List<Reading> = [-9, 4, 0, 2, -1, 3]
+  expect stretch.fitting(points) == [1, 3, 5] and stretch.breaking(points) == [2, 4]
+}
+
 expect first_signal([:spike(3), :run(5)], []) is none
