@@ -1,5 +1,5 @@
 import random
-import ./rule { Cluster }
+import ./rule { Cluster, Way }
 import ./rulebook { Preset, Rulebook }
 
 const all_kinds: List<Rule> = [
@@ -53,6 +53,17 @@ test "with any preset, every rule can come back first in every form" {
   for rule in rules {
     expect Form.all.all(wanted => can_come_first(rules, rule, wanted))
   }
+}
+
+test "a signal can't be found by where it was last time, or which way it went" {
+  plan = each(
+    Plan.signal(:run(9), :subtle),
+    :comeback(:run(9), :subtle, List.filled_by(9, at => 1 + at % 3 * 6)),
+  )
+  firsts =
+    List.filled_by(20, seed => signals.first_signal(all_kinds, dealt(all_kinds, plan, seed).points))
+  expect Set.of(firsts.map(first => first?.end)).size >= 6
+  expect Way.all.all(way => firsts.any(first => first?.way == way))
 }
 
 test "drawn lists all get a near miss, and a planted signal" {
