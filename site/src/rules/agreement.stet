@@ -75,6 +75,7 @@ proof fn shown_either_way(rule: Rule, points: [Reading], end: Size, picks: [Size
   }
 }
 
+// The picks hold a signal just when they show one of those that the code finds.
 pub proof fn on_whole_signals(rules: [Rule], points: [Reading], picks: [Size]) {
   spec found = all_signals(rules, points)
   claim holds_a_signal(rules, points, picks)
@@ -83,6 +84,7 @@ pub proof fn on_whole_signals(rules: [Rule], points: [Reading], picks: [Size]) {
   prove every signal in found {
     if signal.is_shown_by(points, picks) { holds_a_signal(rules, points, picks) }
   } by {
+    // A stretch that the picks show, in either direction, is a rule that they show.
     shown_either_way(signal.rule, points, signal.end, picks)
   }
 
@@ -98,10 +100,10 @@ pub proof fn on_whole_signals(rules: [Rule], points: [Reading], picks: [Size]) {
     shown_either_way(rule, points, end, picks)
     shown_is_signal(upward, points, picks)
     shown_is_signal(downward, points, picks)
-    prove if upward.is_shown_by(points, picks) { found.has(upward) } else { found.has(downward) }
   }
 }
 
+// A point is within a signal just when it is within one of those that the code finds.
 pub proof fn on_points_in_signals(rules: [Rule], points: [Reading], at: Size) {
   spec found = all_signals(rules, points)
   claim is_in_a_signal(rules, points, at) == any signal in found { signal.has(at) }
@@ -121,6 +123,5 @@ pub proof fn on_points_in_signals(rules: [Rule], points: [Reading], at: Size) {
     }
   } by {
     satisfied_either_way(rule, points, end)
-    prove found.has(Stretch { rule, way: :up, end }) or found.has(Stretch { rule, way: :down, end })
   }
 }

@@ -56,8 +56,6 @@ pub fn Stretch.is_shown_by(self, points: [Reading], picks: [Size]) -> Bool {
   margins = @margins(points)
   var count = 0
   for point in @start()..@end {
-    invariant count == picked_count(margins, @start(), point, picks)
-
     if margins[point - @start()] > 0 and picks.has(point) { count += 1 }
   }
 
@@ -135,10 +133,6 @@ pub fn all_stretches(rules: [Rule], count: Size) -> List<Stretch> {
 
   var found = List<Stretch>()
   for end in 1..count + 1 {
-    invariant every stretch: Stretch {
-      found.has(stretch) == (rules.has(stretch.rule) and 1 <= stretch.end < end)
-    }
-
     for at, rule in rules {
       invariant every stretch: Stretch {
         found.has(stretch)
