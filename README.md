@@ -13,6 +13,10 @@ It has no server, and keeps everything in the browser. It's written in Stet, who
     stet prove          # proves the claims
     stet release        # writes the site to site/dist
 
+## An open question
+
+The brief says that a missed signal returns in a subtler form, but some lists leave no room for one. With hugging of 9 on, a run of 12 is the first signal only if it has a point beyond 1σ. The drill puts being first ahead of being subtler, since a chart is marked by its first signal. Should the Rules screen warn of such lists?
+
 ## The rules that it keeps
 
 From the brief:
@@ -24,36 +28,46 @@ From the brief:
 
 Where the brief is silent:
 
-- A point on a line is on neither side of it, and a level step is neither up nor down. The dealer steers clear of both, so that nothing has to be judged by a pixel.
+- A point on a line is on neither side of it, and a level step is neither up nor down. No chart that's dealt has either, so that nothing has to be judged by a pixel.
 - Lengths count points, so a climb of 6 has 5 steps. A cluster at the start of a chart is complete as soon as enough points are beyond its line. A straddle's points may all be on one side, which is looser than Nelson's eighth rule.
 - A selection is right if it holds a whole signal, and no point outside every signal. The gap in a cluster may be selected or not.
 - A stop up to 2 points late is in time. A signal is *overlooked* if it's passed, stopped for later than that, or stopped for with no whole signal selected. Only a chart's first signal returns.
-- Signals come in four forms, by how far their most prominent point clears the rule. An overlooked one returns one form subtler, and the faintest returns as it was.
-- A follow-up is one of the next three charts, so that you can't count on which. It's dealt once, and is passed over if its rule has been edited or switched off. If the list makes a rule's near miss impossible, as a run of 6 does for a run of 9, another rule's is dealt. If a stricter rule always gets in before a planted signal, the chart is marked by the stricter one.
-- A habit is going wrong on more than a third of at least three charts of one kind, among your latest 30. Every pattern but a spike counts as a slow change.
+- Signals come in four forms, by how far their most prominent point clears the rule. An overlooked one returns one form subtler, and the faintest returns in the same form.
+- A returning signal is the one that its chart is marked by. If other rules would get in before the subtler form, it returns as subtle as the dealer can make it, and no bolder than it was. The last resort is the very points that were missed, with a new ending. The page promises "a subtler form" only when the dealer is sure of one.
+- A follow-up is one of the next three charts, so that you can't count on which. It's dealt once, and is passed over if its rule has been edited or switched off. If the dealer can't find a rule's near miss, as with a run of 9 when a run of 6 is on, another rule's is dealt. If a stricter rule always gets in before a new signal, the chart is marked by the stricter one. That happens to a returning signal only if the list has changed since it was missed.
+- A habit is going wrong on more than a third of at least three charts of one kind, among your latest 30. Every pattern but a spike counts as a slow change, and overlooking spikes is named only if there's no other habit.
 - Changing the active rules or the member, or reloading, deals a new chart at no cost. The list holds up to 12 rules, and one always stays on.
 
 ## What's proved
 
-These hold for all readings, and for every list of rules that can be made.
+These hold for all readings, and for every list of rules that can be made. They rest on the plain definitions in [meaning.stet](site/src/rules/meaning.stet), and on the claims of Stet's own libraries. They're about calls that return, and assume that memory doesn't run out. Dealing, marking and working out a follow-up are also proved never to panic, and `stet prove` lists no function of this program as assumed to return.
 
-- **Finding signals.** The code finds a signal exactly when the plain definitions in [meaning.stet](site/src/rules/meaning.stet) say that there is one.
-- **Marking.** A pass is marked as clear, and a stop as a false alarm, exactly when no rule was met in the points shown. Two charts that have shown the same points give the same mark for the same answer. Whether the selected points justify a stop is only tested.
-- **Lateness** leads back to a moment that had a signal, and no earlier moment had one.
-- **Near misses.** A chart that's dealt as a near miss meets none of the rules that it was dealt for, and stopping on it is always a false alarm. A chart with a planted signal does meet that rule. Both are checked on every deal, and a chart that fails is drawn again, with ordinary scatter as the last resort. That the dealer succeeds is only tested.
-- **Follow-ups.** An overlooked signal calls for the same rule in the next form, which must stand out less unless it was already the faintest. A false alarm calls for a near miss of the rule that it resembled. Each follow-up gets one of the next three places, moves up with every chart, and is planned when it's due if its rule is still active. The measure of standing out is the code's own. Deciding which marks count as overlooking, and which rule a false alarm resembled, are only tested.
-- **Habits.** Nobody is said to chase noise, or to overlook signals, on fewer than two such mistakes.
-- **The list** always has an active rule, and never has the same rule twice.
+- **Finding signals.** The code finds a signal exactly when the definitions say that there is one.
+- **Marking.** A pass is marked as clear, and a stop as a false alarm, exactly when no rule was met in the points shown. A selection is right exactly when it holds a whole signal and no point outside every signal, of any active rule. Two charts that have shown the same points give the same mark for the same answer.
+- **Answering.** What's marked is the points that were picked, on the chart that was dealt, and only once. A stop with a pick is always taken, and so is a pass after the last point.
+- **Lateness** leads back to a moment that had a signal, and no earlier moment had one. A signal counts as overlooked exactly as the rule above says.
+- **Charts.** No chart has a point on a line or a level step, including ordinary scatter.
+- **Near misses.** A chart that's dealt as a near miss meets none of the rules that it was dealt for, and stopping on it is always a false alarm. A chart with a planted signal does meet that rule. Both are checked on every deal, and a chart that fails is drawn again, with ordinary scatter as the last resort. That the dealer finds a near miss or a new signal is only tested.
+- **Follow-ups.** Every overlooked signal calls for its own return, and every false alarm for a near miss of an active rule. The follow-up is due on one of the member's next three charts, whatever happens between, and it's planned then if its rule is still active. Which rule a false alarm resembled is only tested.
+- **A missed signal's return.** If the list hasn't changed, the chart that's dealt for it always has that rule as its first signal, so a learner who gets that far is marked by it. It stands out less whenever `will_be_subtler` says so, which is what the page's promise goes by. Otherwise a faint one stays faint, and any other stands out no more than it did. That there's room to be subtler is only tested: there is for every rule of every preset, and on drawn lists fewer than 1 return in 50 stays as it was.
+- **The log.** Recording a chart adds the verdict that was marked to that member's log, and changes no other member. The log drops only its oldest chart, once it has 30.
+- **Habits.** The three tallies count what's in the log. A member is said to chase noise, or to overlook slow changes or spikes, exactly when the rule above says so, and never on fewer than two such mistakes.
+- **The list** always has an active rule, has at most 12, and never has the same rule twice. Switching, adding, editing and removing change just the rule that's named. They're refused only where they would break one of those three.
+
+Saved data is checked against the claims on the list and the circle when it's read, and is set aside if it breaks one.
 
 ## What's only tested
 
-Everything on the screen: the drawings, the wording, the report's figures, picking by mouse, finger and keys, saving, two tabs at once, and dealing a new chart when the rules change. Page tests play whole charts against a careful learner that's written apart from the rules. The odds of a chance signal are estimates from 1,000 simulated charts.
+- **The measures.** The claims take from the code how far a signal stands out, where each form ends, and what falls just short. Tests have examples worked by hand, for how far each of the seven kinds stands out and for the forms and near misses of a run.
+- **The page's wiring.** The proofs stop at rules/. Tests show that the page deals for the active rules and the member whose turn it is, deals again when either changes, logs each chart once, varies a follow-up's place, and promises a subtler form at the right times.
+- **The coach's mix** of new signals, near misses and scatter for each habit.
+- **Everything on the screen:** the drawings, the wording, the report's other figures, picking by mouse, finger and keys, saving, and two tabs at once. Page tests play whole charts against a careful learner that's written apart from the rules. The odds of a chance signal are estimates from 1,000 simulated charts.
 
 ## The code
 
 | In site/src | |
 |-|-|
-| rules/ | Plain types and functions, with the claims. Start at meaning.stet, marking.stet and coach.stet |
+| rules/ | Plain types and functions, with the claims. Start at meaning.stet, marking.stet and coach.stet. agreement.stet has only lemmas |
 | words/ | The sentences that the page says about rules, verdicts and habits |
 | state/ | The page's vars, and what's saved |
 | views/ | The screens, each with its styles and tests |
