@@ -25,6 +25,12 @@ test "being steady takes charts both with and without signals" {
   expect tendency_of([caught, caught, :missed(4), :cleared, :cleared, :false_alarm]) == :steady
 }
 
+test "someone who passes every batch isn't steady, though no one kind has shown a habit yet" {
+  slow = log_of([:cleared, :cleared, :cleared, :missed(9), :missed(4)])
+  spikes = log_of([:missed(6), :missed(12)], rule: :spike(3))
+  expect Habits.of(slow + spikes).tendency() == :unknown
+}
+
 test "a very late stop counts as overlooking, and spikes are counted apart" {
   verdicts = [caught, :stopped(3, :sound), :missed(0)]
   expect tendency_of(verdicts) == :overlooks_slow
