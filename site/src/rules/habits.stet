@@ -123,6 +123,18 @@ pub proof fn a_habit_takes_two_lapses(log: [Entry]) {
   }
 }
 
+// Nobody is praised as steady who goes wrong on more than a third of their signals, of whatever
+// kinds, or of their charts without one.
+pub proof fn being_steady_is_earned(log: [Entry]) {
+  spec lapses = overlooked(log, false) + overlooked(log, true)
+  spec catches = in_time(log, false) + in_time(log, true)
+  claim if Habits.of(log).tendency() is :steady {
+    catches >= max(2, 2 * lapses) and passes(log) >= max(2, 2 * false_alarms(log))
+  }
+
+  the_tallies_count_the_log(log)
+}
+
 // The mean lateness of the stops that had a signal, in tenths of a point.
 pub fn mean_lateness(log: [Entry]) -> Int? {
   stops =
