@@ -50,8 +50,10 @@ pub fn Habits.tendency(self) -> Tendency {
     (false, true) => :overlooks_slow
     (false, false) if @sudden.is_habit() => :overlooks_spikes
     (false, false) => {
-      has_seen_enough = min(@quiet.out_of, @slow.out_of + @sudden.out_of) >= fewest_charts
-      if has_seen_enough { :steady } else { :unknown }
+      // Lapses that are too few to be a habit of either kind may still be most of the signals.
+      (lapses, signals) = (@slow.wrong + @sudden.wrong, @slow.out_of + @sudden.out_of)
+      has_seen_enough = min(@quiet.out_of, signals) >= fewest_charts
+      if has_seen_enough and 3 * lapses <= signals { :steady } else { :unknown }
     }
   }
 }
@@ -101,11 +103,15 @@ pub proof fn a_habit_is_named_just_when_it_shows(log: [Entry]) {
   claim (tendency is :overlooks_slow | :both) == overlooks_slow
   claim (tendency is :overlooks_spikes) == (overlooks_spikes and not chases and not overlooks_slow)
 
-  // Without a habit, being called steady takes three charts with a signal and three without.
-  spec signals =
-    overlooked(log, false) + in_time(log, false) + overlooked(log, true) + in_time(log, true)
+  // Without a habit, being called steady takes three charts with a signal and three without, and
+  // overlooking no more than a third of all signals.
+  spec lapses = overlooked(log, false) + overlooked(log, true)
+  spec catches = in_time(log, false) + in_time(log, true)
   claim if tendency is :steady | :unknown {
-    (tendency is :steady) == (signals >= 3 and false_alarms(log) + passes(log) >= 3)
+    (tendency is :steady)
+      == (lapses + catches >= 3
+        and false_alarms(log) + passes(log) >= 3
+        and not is_often(lapses, catches))
   }
 
   the_tallies_count_the_log(log)
