@@ -85,6 +85,7 @@ test "the logbook has the verdict, the rule and the lateness that the drill gave
     (3, run, "Too slow, 3 points late"),
     (2, run[1..], "Right stop, wrong points"),
     (0, [1] + run, "Right stop, extra points"),
+    (3, [1] + run, "Too slow, 3 points late"),
   )
 
   show_up_to(tab, run[7] + late)
