@@ -9,6 +9,13 @@ fn told(shown: List<Reading>, picks: List<Size>) -> List<Text> {
   explanation(trial.stopped(chart.starting_with(rules, shown), shown.size, picks))
 }
 
+test "a stop is called too slow just when it's over 2 points late, whatever was selected" {
+  late = each(0..25)
+  said = headline(:stopped(late, each(marking.Evidence.all)))
+  expect said.starts_with("Too slow, {late} points late") == (late > 2)
+  expect (said.starts_with("Right") or said.starts_with("Caught")) == (late <= 2)
+}
+
 test "someone who picks a later signal is told about both" {
   expect told([-34, 1, 2, 1, 3, 2], [1, 2, 3, 4, 5]) == [
     "Spike: point 1 was below −3σ.",
