@@ -31,7 +31,7 @@ Where the brief is silent:
 - A point on a line is on neither side of it, and a level step is neither up nor down. No chart that's dealt has either, so that nothing has to be judged by a pixel.
 - Lengths count points, so a climb of 6 has 5 steps. A cluster at the start of a chart is complete as soon as enough points are beyond its line. A straddle's points may all be on one side, which is looser than Nelson's eighth rule.
 - A selection is right if it holds a whole signal, and no point outside every signal. The gap in a cluster may be selected or not.
-- A stop up to 2 points late is in time. A signal is *overlooked* if it's passed, stopped for later than that, or stopped for with no whole signal selected. Only a chart's first signal returns.
+- A stop up to 2 points late is in time, and a later one is too slow, whatever is selected. A signal is *overlooked* if it's passed, stopped for later than that, or stopped for with no whole signal selected. Only a chart's first signal returns.
 - Signals come in four forms, by how far their most prominent point clears the rule. An overlooked one returns one form subtler, and the faintest returns in the same form.
 - A returning signal is the one that its chart is marked by. If other rules would get in before the subtler form, it returns as subtle as the dealer can make it, and no bolder than it was. The last resort is the very points that were missed, with a new ending. The page promises "a subtler form" only when the dealer is sure of one.
 - A follow-up is one of the next three charts, so that you can't count on which. It's dealt once, and is passed over if its rule has been edited or switched off. If the dealer can't find a rule's near miss, as with a run of 9 when a run of 6 is on, another rule's is dealt. If a stricter rule always gets in before a new signal, the chart is marked by the stricter one. That happens to a returning signal only if the list has changed since it was missed.

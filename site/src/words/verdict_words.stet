@@ -1,6 +1,6 @@
 // What the learner is told about a finished chart.
 import ../rules/coach
-import ../rules/marking { Verdict }
+import ../rules/marking { Verdict, grace_points }
 import ../rules/member { follow_up_window }
 import ../rules/signals { Stretch }
 import ../rules/trial { Review }
@@ -12,11 +12,11 @@ pub fn headline(verdict: Verdict) -> Text {
     :cleared => "Rightly passed"
     :false_alarm => "False alarm"
     :missed(_) => "Missed signal"
+    :stopped(late, _) if late > grace_points => "Too slow, {count_points(late)} late"
     :stopped(_, :lacking) => "Right stop, wrong points"
     :stopped(_, :padded) => "Right stop, extra points"
     :stopped(0, :sound) => "Caught on the dot"
-    :stopped(late, :sound) if verdict.is_right() => "Caught, {count_points(late)} late"
-    :stopped(late, :sound) => "Too slow, {count_points(late)} late"
+    :stopped(late, :sound) => "Caught, {count_points(late)} late"
   }
 }
 
