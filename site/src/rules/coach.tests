@@ -72,6 +72,13 @@ test "a run that hugging would get in before comes back as subtle as it can be a
   expect marked_by(again) == (:run(12), 11) and again.shown[..12] != missed.shown[..12]
 }
 
+test "a faint signal comes back no bolder than it was" {
+  start: List<Reading> = [1, 3, 2, 1, 2, 3, 1, 2]
+  missed = review_of(all_shown(chart.starting_with(rules, start)))
+  again = comeback_of(missed, rules, each(0..10))
+  expect marked_by(again) is (:run(8), 2 | 3) and again.shown[..8] != start
+}
+
 test "if no sketch gets past the other rules, the points that were missed come back" {
   // This climb has to cross the center in as few points as it can, so its steps leave no choice.
   listed = [Rule.climb(13), :hugging(8), :run(8)]
