@@ -44,8 +44,8 @@ pub fn will_be_subtler(review: Review) -> Bool {
 }
 
 // From one review to the next. If the list hasn't changed, an overlooked signal is the one that its
-// comeback is marked by. It stands out less whenever that was promised. Otherwise a faint one stays
-// faint, and any other stands out no more than it did.
+// comeback is marked by. It never stands out more than it did, and stands out less whenever that
+// was promised.
 pub proof fn a_missed_signal_returns(missed: Review, again: Review) {
   require missed.verdict.is_oversight() and again.chart.rules == missed.chart.rules
   require follow_up(missed) is some(:comeback(rule, form, points))
@@ -58,8 +58,6 @@ pub proof fn a_missed_signal_returns(missed: Review, again: Review) {
       and after.rule == before.rule
       and if will_be_subtler(missed) {
         prominence(after, again.shown) < prominence(before, missed.shown)
-      } else if form_of(before, missed.shown) == :faint {
-        form_of(after, again.shown) == :faint
       } else {
         prominence(after, again.shown) <= prominence(before, missed.shown)
       }

@@ -102,7 +102,7 @@ test "on drawn lists a missed signal always comes back first, and nearly always 
     first = missed.subject else continue
     (rule, before) = marked_by(missed)
     (returned, after) = marked_by(comeback_of(missed, listed, seed + 1))
-    expect returned == rule
+    expect returned == rule and after <= before
     if form_of(first, missed.shown) == :faint { continue }
 
     expect after < before or (after == before and not will_be_subtler(missed))
