@@ -32,7 +32,7 @@ Where the brief is silent:
 - Lengths count points, so a climb of 6 has 5 steps. A cluster at the start of a chart is complete as soon as enough points are beyond its line. A straddle's points may all be on one side, which is looser than Nelson's eighth rule.
 - A selection is right if it holds a whole signal, and no point outside every signal. The gap in a cluster may be selected or not.
 - A stop up to 2 points late is in time, and a later one is too slow, whatever is selected. A signal is *overlooked* if it's passed, stopped for later than that, or stopped for with no whole signal selected. Only a chart's first signal returns.
-- Signals come in four forms, by how far their most prominent point clears the rule. An overlooked one returns one form subtler, and the faintest returns in the same form.
+- Signals come in four forms, by how far their most prominent point clears the rule. An overlooked one returns one form subtler, and the faintest returns in the same form, but no bolder.
 - A returning signal is the one that its chart is marked by. If other rules would get in before the subtler form, it returns as subtle as the dealer can make it, and no bolder than it was. The last resort is the very points that were missed, with a new ending. The page promises "a subtler form" only when the dealer is sure of one.
 - A follow-up is one of the next three charts, so that you can't count on which. It's dealt once, and is passed over if its rule has been edited or switched off. If the dealer can't find a rule's near miss, as with a run of 9 when a run of 6 is on, another rule's is dealt. If a stricter rule always gets in before a new signal, the chart is marked by the stricter one. That happens to a returning signal only if the list has changed since it was missed.
 - A habit is going wrong on more than a third of at least three charts of one kind, among your latest 30. Every pattern but a spike counts as a slow change, and overlooking spikes is named only if there's no other habit. A *steady hand* has no habit, three charts with a signal and three without, and has overlooked no more than a third of all those signals.
@@ -49,7 +49,7 @@ These hold for all readings, and for every list of rules that can be made. They 
 - **Charts.** No chart has a point on a line or a level step, including ordinary scatter.
 - **Near misses.** A chart that's dealt as a near miss meets none of the rules that it was dealt for, and stopping on it is always a false alarm. A chart with a planted signal does meet that rule. Both are checked on every deal, and a chart that fails is drawn again, with ordinary scatter as the last resort. That the dealer finds a near miss or a new signal is only tested.
 - **Follow-ups.** Every overlooked signal calls for its own return, and every false alarm for a near miss of an active rule. The follow-up is due on one of the member's next three charts, whatever happens between, and it's planned then if its rule is still active. Which rule a false alarm resembled is only tested.
-- **A missed signal's return.** If the list hasn't changed, the chart that's dealt for it always has that rule as its first signal, so a learner who gets that far is marked by it. It stands out less whenever `will_be_subtler` says so, which is what the page's promise goes by. Otherwise a faint one stays faint, and any other stands out no more than it did. That there's room to be subtler is only tested: there is for every rule of every preset, and on drawn lists fewer than 1 return in 50 stays as it was.
+- **A missed signal's return.** If the list hasn't changed, the chart that's dealt for it always has that rule as its first signal, so a learner who gets that far is marked by it. It never stands out more than it did, and it stands out less whenever `will_be_subtler` says so, which is what the page's promise goes by. That there's room to be subtler is only tested: there is for every rule of every preset, and on drawn lists fewer than 1 return in 50 stays as it was.
 - **The log.** Recording a chart adds the verdict that was marked to that member's log, and changes no other member. The log drops only its oldest chart, once it has 30.
 - **Habits.** The three tallies count what's in the log. A member is said to chase noise, or to overlook slow changes or spikes, exactly when the rule above says so, and never on fewer than two such mistakes. Nobody is called steady who gets more than a third of their signals wrong, or of their other charts.
 - **The list** always has an active rule, has at most 12, and never has the same rule twice. Switching, adding, editing and removing change just the rule that's named. They're refused only where they would break one of those three.

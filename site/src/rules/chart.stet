@@ -2,7 +2,7 @@
 import random { Rng }
 import ./form { Form, falls_just_short, prominence, reach }
 import ./meaning { is_legible, is_quiet, is_satisfied }
-import ./rule { Reading, Rule }
+import ./rule { Reading, Rule, chart_edge }
 import ./signals { Stretch }
 import ./sketch { chart_length }
 
@@ -51,19 +51,18 @@ pub spec fn Chart.leads_with(self, rule: Rule, limit: Int) -> Bool {
   @design is :comeback(first) and first.rule == rule and prominence(first, @points) <= limit
 }
 
-// What's owed to a comeback. It's in the form that was asked for if that can come first. If not, it
+// What's owed to a comeback. It's in the form that was asked for if that can come first. It also
 // stands out no more than it did, unless the list has changed so that it wouldn't have been first.
 pub spec fn Chart.brings_back(self, rule: Rule, form: Form, missed: [Reading]) -> Bool {
-  if can_come_first(@rules, rule, form) {
-    @leads_with(rule, reach(rule, form))
-  } else if signals.first_signal(@rules, missed) is some(before)
+  is_in_form = if can_come_first(@rules, rule, form) { @leads_with(rule, reach(rule, form)) }
+  is_no_bolder = if signals.first_signal(@rules, missed) is some(before)
       and before.rule == rule
       and missed.size <= chart_length
       and is_legible(missed) {
-    @leads_with(rule, max(reach(rule, form), prominence(before, missed)))
-  } else {
-    true
+    @leads_with(rule, prominence(before, missed))
   }
+
+  is_in_form and is_no_bolder
 }
 
 // Some lists rule a plan out. With runs of both 6 and 9 listed, nothing can fall just short of 9.
@@ -142,24 +141,40 @@ fn with_comeback(
 ) -> Chart? {
   require not rules.is_empty()
 
-  if specimen(rules, rule, form) is some(fallback) {
+  (replay, was) = replayed(rules, rule, missed, edit rng) else {
     return with_first(rules, rule, form, reach(rule, form), tries_for_a_chart, edit rng)
-      else fallback
+      else specimen(rules, rule, form)
   }
 
+  // A faint signal may have been well within the reach of its form already.
+  limit = min(reach(rule, form), was)
+  if with_first(rules, rule, form, limit, tries_for_a_chart, edit rng) is some(chart) {
+    return chart
+  }
+
+  if limit == reach(rule, form) and specimen(rules, rule, form) is some(chart) { return chart }
+
   // The other rules don't let it be so subtle, so it's let out a step at a time, up to what it was.
-  before = try signals.first_signal(rules, missed)
-  if before.rule != rule { return none }
-  for limit in reach(rule, form)..=prominence(before, missed) {
-    if with_first(rules, rule, form, limit, tries_for_a_limit, edit rng) is some(chart) {
+  for wider in limit + 1..=was {
+    if with_first(rules, rule, form, wider, tries_for_a_limit, edit rng) is some(chart) {
       return chart
     }
   }
 
-  // The points that were missed are one way that's known to work.
+  replay
+}
+
+// The very points that were missed with a new ending, which is one way that's known to work, and
+// how far their signal stands out. It's none if that signal would no longer be the first.
+fn replayed(rules: [Rule], rule: Rule, missed: [Reading], edit rng: Rng) -> (Chart, Int)? {
+  require not rules.is_empty()
+  claim if result is some((_, was)) { 1 <= was <= 2 * chart_edge }
+
+  before = try signals.first_signal(rules, missed)
+  if before.rule != rule { return none }
   points = try sketch.continued(missed, edit rng)
   proof signals.first_is_final(rules, missed, points)
-  Chart { rules, points, design: :comeback(before) }
+  (Chart { rules, points, design: :comeback(before) }, prominence(before, missed))
 }
 
 fn with_first(

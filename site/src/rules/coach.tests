@@ -79,6 +79,13 @@ test "a faint signal comes back no bolder than it was" {
   expect marked_by(again) is (:run(8), 2 | 3) and again.shown[..8] != start
 }
 
+test "the slowest climb comes back just as slow, and on new points" {
+  start: List<Reading> = [2, 3, 4, 5, 6, 7]
+  missed = review_of(all_shown(chart.starting_with(rules, start)))
+  again = comeback_of(missed, rules, each(0..10))
+  expect marked_by(again) == (:climb(6), 1) and again.shown[..6] != start
+}
+
 test "if no sketch gets past the other rules, the points that were missed come back" {
   // This climb has to cross the center in as few points as it can, so its steps leave no choice.
   listed = [Rule.climb(13), :hugging(8), :run(8)]

@@ -97,7 +97,7 @@ fn pattern_aims(stretch: Stretch, form: Form, limit: Int, edit rng: Rng) -> List
   most = if rule is :climb(_) { min(limit, longest_rise / (span - 1) + 1) } else { limit }
 
   least = match rule {
-    :spike(_) => if form == :faint { 1 } else { reach(rule, form.subtler) + 1 }
+    :spike(_) => if form == :faint { 1 } else { min(most, reach(rule, form.subtler) + 1) }
     else => max(1, most / 3)
   }
 
@@ -182,8 +182,9 @@ fn with_margin(stretch: Stretch, margin: Margin, before: [Reading], edit rng: Rn
     :run(_) => way.signed(margin)
     :hugging(_) => either_way.signed(sigma - margin)
     :straddle(_) => either_way.signed(sigma + margin)
-    // A climb or a zigzag starts back from the center line, so that it's spread across it.
-    :climb(length) if at <= 0 => way.signed(-min(margin * length / 2, 19))
+    // A climb or a zigzag starts back from the center line, so that it's spread across it. The
+    // slowest climb can't step over that line, so it starts far enough back to stop short of it.
+    :climb(length) if at <= 0 => way.signed(-min(max(2, margin) * length / 2, 19))
     :zigzag(_) if at <= 0 => way.signed(-margin / 2)
     :climb(_) => before[before.size - 1] + way.signed(margin)
     :zigzag(_) => {
