@@ -147,3 +147,15 @@ test "even the strictest list gets its signals and near misses" {
   expect dealt(strictest, :signal(rule, :faint), 1).design is :signal(_, _)
   expect dealt(strictest, :near_miss(rule), 1).design is :near_miss(_)
 }
+
+// Few sketches get past all of these, and with these seeds none of the dealer's first tries do.
+test "a list that leaves little room still gets its near miss" {
+  tight: List<Rule> = [
+    :run(5),
+    :climb(5),
+    :zigzag(5),
+    :hugging(5),
+    :cluster(Cluster { needed: 2, among: 7, sigmas: 1 }),
+  ]
+  expect dealt(tight, :near_miss(:run(5)), each(256, 700, 993)).design is :near_miss(_)
+}
