@@ -8,6 +8,7 @@ import ./sketch { chart_length }
 
 const tries_for_a_chart = 60
 const tries_for_a_limit = 10
+const tries_for_a_spare = 10
 
 // A comeback is an overlooked signal's return. `missed` has the points up to where it was complete.
 pub type Plan =
@@ -79,6 +80,7 @@ pub fn deal(rules: [Rule], plan: Plan, edit rng: Rng) -> Chart {
   }
 
   claim if plan is :comeback(rule, form, missed) { result.brings_back(rule, form, missed) }
+  claim if plan is :near_miss(_) and can_fall_short(rules) { result.design is :near_miss(_) }
 
   planned = match plan {
     :scatter => none
@@ -196,6 +198,27 @@ fn with_first(
         and prominence(first, points) <= limit {
       return Chart { rules, points, design: :comeback(first) }
     }
+  }
+
+  none
+}
+
+// Whether the dealer is sure of a near miss on this list. No list is known on which it isn't.
+pub fn can_fall_short(rules: [Rule]) -> Bool {
+  require not rules.is_empty()
+  claim never panics
+  claim terminates
+
+  spare_near_miss(rules) is not none
+}
+
+// Like a specimen, this is the same chart each time.
+fn spare_near_miss(rules: [Rule]) -> Chart? {
+  require not rules.is_empty()
+
+  var rng = random.new(1)
+  for _ in 0..tries_for_a_spare {
+    if with_any_near_miss(rules, rules[0], edit rng) is some(chart) { return chart }
   }
 
   none

@@ -70,6 +70,7 @@ test "drawn lists all get a near miss, and a planted signal" {
   var rng = random.new(3)
   for seed in 0..150 {
     rules = drawn_list(edit rng)
+    expect can_fall_short(rules)
     expect dealt(rules, :near_miss(rules[0]), seed).design is :near_miss(_)
     expect dealt(rules, :signal(rules[0], Form.all[seed % 4]), seed).design is :signal(_, _)
   }
@@ -141,6 +142,18 @@ const strictest: List<Rule> = [
   :cluster(Cluster { needed: 2, among: 7, sigmas: 1 }),
   :cluster(Cluster { needed: 7, among: 7, sigmas: 2 }),
 ]
+
+test "the dealer is sure of a near miss on any list of the shortest rules" {
+  shortest = strictest.filter(rule => rule.needed() <= 5)
+  for chosen in 1..(1 << shortest.size) {
+    var rules = List<Rule>()
+    for at, rule in shortest {
+      if (chosen >> at) & 1 == 1 { rules.push(rule) }
+    }
+
+    expect can_fall_short(rules)
+  }
+}
 
 test "even the strictest list gets its signals and near misses" {
   rule = strictest[each(0..12)]

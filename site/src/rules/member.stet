@@ -54,7 +54,8 @@ pub fn Member.next_chart(self, rules: [Rule], edit rng: Rng) -> Chart {
   }
 
   claim if @upcoming[0] is some(:near_miss(rule)) and rules.has(rule) {
-    result.design is :near_miss(_) | :scatter
+    result.design is :near_miss(_)
+      or (result.design is :scatter and not chart.can_fall_short(rules))
   }
 
   claim if result.design is :signal(stretch, _) | :near_miss(stretch) | :comeback(stretch) {
