@@ -47,7 +47,7 @@ These hold for all readings, and for every list of rules that can be made. They 
 - **Answering.** What's marked is the points that were picked, on the chart that was dealt, and only once. A stop with a pick is always taken, and so is a pass after the last point.
 - **Lateness** leads back to a moment that had a signal, and no earlier moment had one. A signal counts as overlooked exactly as the rule above says.
 - **Charts.** No chart has a point on a line or a level step, including ordinary scatter.
-- **Near misses.** A chart that's dealt as a near miss meets none of the rules that it was dealt for, and stopping on it is always a false alarm. A chart with a planted signal does meet that rule. Both are checked on every deal, and a chart that fails is drawn again, with ordinary scatter as the last resort. That the dealer finds a near miss or a new signal is only tested.
+- **Near misses.** A chart that's dealt as a near miss meets none of the rules that it was dealt for, and stopping on it is always a false alarm. A chart with a planted signal does meet that rule. Both are checked on every deal, and a chart that fails is drawn again, with ordinary scatter as the last resort. A near miss that's due is dealt whenever `can_fall_short` says so of the list, and the page promises one only then. That it says so of every list, and that the dealer finds a new signal, are only tested.
 - **Follow-ups.** Every overlooked signal calls for its own return, and every false alarm for a near miss of an active rule. The follow-up is due on one of the member's next three charts, whatever happens between, and it's planned then if its rule is still active. Which rule a false alarm resembled is only tested.
 - **A missed signal's return.** If the list hasn't changed, the chart that's dealt for it always has that rule as its first signal, so a learner who gets that far is marked by it. It never stands out more than it did, and it stands out less whenever `will_be_subtler` says so, which is what the page's promise goes by. That there's room to be subtler is only tested: there is for every rule of every preset, and on drawn lists fewer than 1 return in 50 stays as it was.
 - **The log.** Recording a chart adds the verdict that was marked to that member's log, and changes no other member. The log drops only its oldest chart, once it has 30.

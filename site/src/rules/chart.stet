@@ -67,7 +67,7 @@ pub spec fn Chart.brings_back(self, rule: Rule, form: Form, missed: [Reading]) -
 }
 
 // Some lists rule a plan out. With runs of both 6 and 9 listed, nothing can fall just short of 9.
-// The chart is then a near miss of another rule, or failing that, ordinary scatter.
+// The chart is then a near miss of another rule. Ordinary scatter is the last resort of any plan.
 pub fn deal(rules: [Rule], plan: Plan, edit rng: Rng) -> Chart {
   require not rules.is_empty()
   claim never panics
@@ -87,7 +87,7 @@ pub fn deal(rules: [Rule], plan: Plan, edit rng: Rng) -> Chart {
     :signal(rule, form) => with_signal(rules, rule, form, edit rng)
     :comeback(rule, form, missed) => with_comeback(rules, rule, form, missed, edit rng)
       else with_signal(rules, rule, form, edit rng)
-    :near_miss(rule) => with_any_near_miss(rules, rule, edit rng)
+    :near_miss(rule) => with_any_near_miss(rules, rule, edit rng) else spare_near_miss(rules)
   }
 
   planned else Chart { rules, points: sketch.scatter(edit rng), design: :scatter }

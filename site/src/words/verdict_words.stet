@@ -1,4 +1,5 @@
 // What the learner is told about a finished chart.
+import ../rules/chart
 import ../rules/coach
 import ../rules/marking { Verdict, grace_points }
 import ../rules/member { follow_up_window }
@@ -59,8 +60,9 @@ pub fn outlook(review: Review) -> Text? {
       "This signal will be back {soon}. It's already as faint as they come."
     :comeback(_, _, _) =>
       "This signal will be back {soon}. Your other rules leave little room to make it subtler."
-    :near_miss(_) => "A pattern that falls just short will come {soon}."
-    :scatter | :signal(_, _) => none
+    :near_miss(_) if chart.can_fall_short(review.chart.rules) =>
+      "A pattern that falls just short will come {soon}."
+    :near_miss(_) | :scatter | :signal(_, _) => none
   }
 }
 
