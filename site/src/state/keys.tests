@@ -1,5 +1,7 @@
-import test_tabs { css, open_tab, wait }
-import ../helpers { heading, verdict }
+import test_tabs { BrowserTab, css, open_tab, wait }
+import ../helpers { heading, open_with, verdict }
+import ../rules/circle { Circle }
+import ../rules/member { Name }
 
 with test_tabs
 
@@ -33,5 +35,25 @@ test "a key that's held reveals one point, and keys do nothing on other screens"
   tab.click("Rules")
   tab.press("n")
   tab.click("Drill")
+  expect tab.count(css(".dot")) == 2
+}
+
+// Gives the turn to Bo, whose id is 2, and leaves the focus on the list of names.
+fn after_choosing_bo() -> BrowserTab {
+  var circle = Circle()
+  for name in ["Bo", "Ana", "Cy", "Mia", "Nina", "Pat", "Sam"] {
+    circle.add(Name.of(name) else panic("that's no name"))
+  }
+
+  tab = open_with(:scatter, circle: circle)
+  tab.type("Whose turn", "Bo")
+  expect tab.is_focused("Whose turn")
+  tab
+}
+
+test "just after a member is chosen, N shows their next point, and doesn't choose Nina" {
+  tab = after_choosing_bo()
+  tab.press("n")
+  expect tab.value("Whose turn") == "2"
   expect tab.count(css(".dot")) == 2
 }
