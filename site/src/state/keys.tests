@@ -57,3 +57,25 @@ test "just after a member is chosen, N shows their next point, and doesn't choos
   expect tab.value("Whose turn") == "2"
   expect tab.count(css(".dot")) == 2
 }
+
+// P and C don't apply yet, and M is a slip of the finger.
+test "on the drill, a letter does the same from the list of names as from anywhere else" {
+  key = each("n", "s", "a", "p", "c", "m")
+  tab = after_choosing_bo()
+  tab.key_down(key)
+  tab.key_repeat(key)
+  tab.key_up(key)
+  expect tab.value("Whose turn") == "2"
+  expect tab.count(css(".dot")) == if key == "n" { 2 } else { 1 }
+  expect tab.is_visible(css(".picker")) == (key == "s")
+  expect tab.is_visible(css(`.buttons [aria-pressed="true"]`)) == (key == "a")
+}
+
+test "the list of names keeps its arrows on the drill, and its letters on other screens" {
+  tab = after_choosing_bo()
+  tab.press("down")
+  expect tab.value("Whose turn") == "3"
+  tab.click("Report")
+  tab.press_in("Whose turn", "s")
+  expect tab.is_visible("Report for Sam")
+}
