@@ -26,10 +26,17 @@ pub live commands: List<Command<Step>> = match drill.current.phase {
 }
 
 pub fn press(event: KeyEvent) {
-  // A key that's held down would race through a chart before anyone could read it.
-  if navigation.screen != :drill or event.repeat { return }
+  if navigation.screen != :drill { return }
 
-  step = @listener.press(event, @commands) else return
+  // The drill's only field is the list of names, which has the focus once a member has been chosen.
+  // It would take a letter as the start of a name, and give the turn to someone else.
+  is_letter = event.key.char_count() == 1 and event.key != " " and not event.alt
+  if event.in_text_field and is_letter { event.prevent_default() }
+
+  // A key that's held down would race through a chart before anyone could read it.
+  if event.repeat { return }
+
+  step = @listener.press(KeyEvent { ..event, in_text_field: false }, @commands) else return
   match step {
     :next_point => drill.show_next()
     :feed => drill.toggle_feed()
