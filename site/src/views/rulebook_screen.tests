@@ -77,6 +77,18 @@ test "a preset and a removal can each be undone" {
   expect active_titles(tab) == ["Spike", "Long run", "Cluster"]
 }
 
+const own_run = "7 in a row on one side of the center line"
+
+test "looking at a preset doesn't lose a rule that the circle made" {
+  tab = open_rules()
+  tab.click("Add a rule")
+  tab.click("Save")
+  tab.click("Nelson")
+  tab.press("escape")
+  tab.reload()
+  expect tab.is_visible(css(".rules p", showing: own_run))
+}
+
 test "Undo is withdrawn once the list changes again, even in another tab" {
   (tab, other) = (open_rules(), open_rules())
   tab.click("Remove {climb}")
