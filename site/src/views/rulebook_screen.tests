@@ -1,5 +1,6 @@
 import test_tabs { BrowserTab, css, open_tab, role, wait }
 import ../helpers { open_with, pass, show_up_to, verdict }
+import ../rules/rulebook { Preset }
 
 with test_tabs
 
@@ -87,6 +88,32 @@ test "looking at a preset doesn't lose a rule that the circle made" {
   tab.press("escape")
   tab.reload()
   expect tab.is_visible(css(".rules p", showing: own_run))
+}
+
+test "every preset names a rule of the circle's own before removing it, however it was made" {
+  (preset, opener) = (each(Preset.all), each("Add a rule", "Edit {run}"))
+  tab = open_rules()
+  tab.click(opener)
+  tab.type("Points in a row", "7")
+  tab.click("Save")
+  if each(true, false) { tab.click(role(:switch, own_run)) }
+  before = tab.stored(:local, "circle")
+
+  tab.click(preset.label)
+  expect tab.stored(:local, "circle") == before
+  expect tab.has_text(css("dialog"), "This removes “{own_run}”.")
+  tab.click("Replace the list")
+  expect tab.attribute(preset.label, "aria-pressed") == "true"
+  tab.click("Undo")
+  expect tab.stored(:local, "circle") == before
+}
+
+test "going from one preset to another asks nothing" {
+  tab = open_rules()
+  for preset in [each(Preset.all), each(Preset.all)] {
+    tab.click(preset.label)
+    expect tab.attribute(preset.label, "aria-pressed") == "true"
+  }
 }
 
 test "Undo is withdrawn once the list changes again, even in another tab" {
