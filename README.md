@@ -37,7 +37,7 @@ Where the brief is silent:
 - A follow-up is one of the next three charts, so that you can't count on which. It's dealt once, and is passed over if its rule has been edited or switched off. If the dealer can't find a rule's near miss, as with a run of 9 when a run of 6 is on, another rule's is dealt. If a stricter rule always gets in before a new signal, the chart is marked by the stricter one. That happens to a returning signal only if the list has changed since it was missed.
 - A habit is going wrong on more than a third of at least three charts of one kind, among your latest 30. Every pattern but a spike counts as a slow change, and overlooking spikes is named only if there's no other habit. A *steady hand* has no habit, three charts with a signal and three without, and has overlooked no more than a third of all those signals.
 - On the drill, letters are shortcuts even while the list of names has the focus, so there they don't choose a member.
-- Changing the active rules or the member, or reloading, deals a new chart at no cost. The list holds up to 12 rules, and one always stays on.
+- Changing the active rules or the member, or reloading, deals a new chart at no cost. The list holds up to 12 rules, and one always stays on. A preset replaces the whole list, so it asks first if that would remove a rule that no preset has.
 
 ## What's proved
 

@@ -53,6 +53,12 @@ pub fn Rulebook.active(self) -> List<Rule> {
   @listings.filter(listing => listing.is_active).map(listing => listing.rule)
 }
 
+// The rules that the circle has added or edited, which no preset would bring back.
+pub fn Rulebook.own_rules(self) -> List<Rule> {
+  rules = @listings.map(listing => listing.rule)
+  rules.filter(rule => not Preset.all.any(preset => Rulebook.of(preset).has(rule)))
+}
+
 pub fn Rulebook.has(self, rule: Rule) -> Bool { @position_of(rule) is not none }
 
 fn Rulebook.position_of(self, rule: Rule) -> Size? {

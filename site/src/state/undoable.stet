@@ -1,4 +1,5 @@
 // The changes that throw rules away, and so can be undone.
+import widgets/dialog
 import widgets/toasts
 import ../rules/rule { Rule }
 import ../rules/rulebook { Preset, Rulebook }
@@ -7,7 +8,22 @@ import ./saved
 
 var after_change: Rulebook? = none
 
-pub fn use_preset(preset: Preset) {
+pub action use_preset(preset: Preset) {
+  skip if running
+
+  // Undo is soon gone, and the circle's own rules would then have to be made again from memory.
+  lost = saved.rulebook.own_rules().map(rule => "“{definition(rule)}”")
+  if not lost.is_empty() {
+    is_agreed = await dialog.confirm(
+      "Replace the list with the {preset.label} set?",
+      detail: "This removes {lost.join(" and ")}.",
+      accept: "Replace the list",
+      is_destructive: true,
+    )
+
+    if not is_agreed { return }
+  }
+
   before = copy saved.rulebook
   if before == Rulebook.of(preset) { return }
   saved.set_rulebook(Rulebook.of(preset))

@@ -5,7 +5,7 @@ import ../rules/rule { Rule, kind_of }
 import ../rules/rulebook { Listing, Preset, Rulebook }
 import ../rules/sketch { chart_length }
 import ../state/saved
-import ../state/undoable { remove_rule, use_preset }
+import ../state/undoable
 import ../words/rule_words { about_percent, definition, refusal_text }
 import ./rule_dialog { RuleDialog }
 import ./sparkline { RulePicture }
@@ -28,7 +28,7 @@ pub view RulebookScreen() {
         for preset in Preset.all {
           <button
             aria-pressed={saved.rulebook == Rulebook.of(preset)}
-            on.click={use_preset(preset)}
+            on.click={undoable.use_preset(preset)}
           >
             {preset.label}
           </button>
@@ -99,7 +99,7 @@ view ListingCard(listing: Listing, on.revise) {
         aria-label="Remove {@words}"
         data-tip="Remove"
         disabled={@is_needed}
-        on.click={remove_rule(@rule)}
+        on.click={undoable.remove_rule(@rule)}
       >
         <Icon name={icons.trash_2}/>
       </button>

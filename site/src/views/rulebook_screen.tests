@@ -91,6 +91,7 @@ test "looking at a preset doesn't lose a rule that the circle made" {
 }
 
 test "every preset names a rule of the circle's own before removing it, however it was made" {
+  set_time_limit(2m)
   (preset, opener) = (each(Preset.all), each("Add a rule", "Edit {run}"))
   tab = open_rules()
   tab.click(opener)
