@@ -46,6 +46,22 @@ test "saved data that breaks a rule is set aside" {
   expect heading(tab) == "Chart 1: Gear hobbing"
 }
 
+test "a circle that can't be read is said to be so, and its text is kept" {
+  tab = open_tab("/")
+  stop_for(tab, [1])
+  expect not tab.is_visible(css("main > .alert"))
+  saved = tab.stored(:local, "circle") else panic("nothing was saved")
+
+  // A later version of the page might save a kind of follow-up that this one doesn't know.
+  unknown = saved.replace("near_miss", "rematch")
+  tab.store(:local, "circle", unknown)
+  tab.reload()
+  expect tab.has_text(css("main > .alert"), "couldn't be read")
+  stop_for(tab, [1])
+  expect not tab.is_visible(css("main > .alert"))
+  expect tab.stored(:local, "circle.unread") == unknown
+}
+
 test "the instructions make way for the second point, and don't come back" {
   tab = open_tab("/")
   expect tab.is_visible("Would you know when to stop the line?")
