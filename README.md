@@ -55,7 +55,7 @@ These hold for all readings, and for every list of rules that can be made. They 
 - **Habits.** The three tallies count what's in the log. A member is said to chase noise, or to overlook slow changes or spikes, exactly when the rule above says so, and never on fewer than two such mistakes. Nobody is called steady who gets more than a third of their signals wrong, or of their other charts.
 - **The list** always has an active rule, has at most 12, and never has the same rule twice. Switching, adding, editing and removing change just the rule that's named. They're refused only where they would break one of those three.
 
-Saved data is checked against the claims on the list and the circle when it's read, and is set aside if it breaks one.
+Saved data is checked against the claims on the list and the circle when it's read, and is set aside if it breaks one. The page then says so, and the next save keeps the old text under `circle.unread`.
 
 ## What's only tested
 

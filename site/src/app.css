@@ -34,6 +34,7 @@ header :global([role="tab"][aria-selected="true"]) { background: var(--hazard); 
 select { width: 9.5rem; margin-inline-start: auto; text-overflow: ellipsis }
 
 main :global([role="tabpanel"]) { margin: 0; padding: 0 }
+main > .alert { margin: 0 0 1rem }
 main { padding: 1rem max(1.25rem, 50% - 41rem) 1.5rem }
 
 @media (max-width: 640px) {

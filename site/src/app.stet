@@ -30,6 +30,11 @@ view Page() {
       </select>
     </header>
     <main>
+      if saved.is_unreadable {
+        <p class="alert warning" role="alert">
+          "The circle that was saved here couldn't be read, perhaps because another version of this page saved it. If you carry on, a new circle takes its place."
+        </p>
+      }
       <tabs.Panel id="screens">
         match navigation.screen {
           :drill => <DrillScreen/>

@@ -8,6 +8,7 @@ import ../rules/trial { Review }
 
 live slot = storage.slot("circle", Circle())
 
+pub live is_unreadable = @slot.is_unreadable
 pub live rulebook = @slot.value.rulebook
 pub live rules = @rulebook.active()
 pub live members = @slot.value.members
