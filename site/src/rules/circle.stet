@@ -64,6 +64,11 @@ pub fn Circle.give_turn(edit self, id: Int) {
 }
 
 pub fn Circle.rename(edit self, id: Int, name: Name) {
+  claim @rulebook == old @rulebook and @turn == old @turn and @members.size == old @members.size
+  claim every at, before in old @members {
+    @members[at] == if succeeds and before.id == id { before.renamed(name) } else { before }
+  }
+
   at = @position_of(id) else return
   if @members.any(member => member.id != id and member.is_called(name)) { fail NameTaken {} }
   @members[at].name = name
@@ -71,6 +76,7 @@ pub fn Circle.rename(edit self, id: Int, name: Name) {
 
 // The last member stays. If it was the leaver's turn, it passes to the first member.
 pub fn Circle.remove(edit self, id: Int) {
+  claim @rulebook == old @rulebook
   claim if (old self).learner().id != id { @learner() == (old self).learner() }
   claim every member: Member {
     @members.has(member)
@@ -84,6 +90,9 @@ pub fn Circle.remove(edit self, id: Int) {
 }
 
 pub fn Circle.add(edit self, name: Name) {
+  claim @rulebook == old @rulebook and @turn == old @turn
+  claim @members == if fails { old @members } else { old @members + [Member(old @next_id, name)] }
+
   if @members.any(member => member.is_called(name)) { fail NameTaken {} }
   @members.push(Member(@next_id, name))
   @next_id += 1

@@ -34,6 +34,8 @@ pub fn Member.new(id: Int, take name: Name) -> Member { Member { id, name } }
 pub fn Member.next_number(self) -> Int { @finished + 1 }
 pub fn Member.habits(self) -> Habits { Habits.of(@log) }
 
+pub spec fn Member.renamed(self, name: Name) -> Member { Member { ..self, name } }
+
 pub fn Member.is_called(self, name: Str) -> Bool {
   unicode.name_key(@name) == unicode.name_key(name)
 }
@@ -46,6 +48,8 @@ pub fn Member.next_plan(self, rules: [Rule], edit rng: Rng) -> Plan {
 }
 
 pub fn Member.next_chart(self, rules: [Rule], edit rng: Rng) -> Chart {
+  require not rules.is_empty()
+  claim never panics
   claim result.rules == rules
 
   // A follow-up that's due is dealt if its rule is active. Nothing is dealt for a rule that isn't.

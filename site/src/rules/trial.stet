@@ -157,6 +157,7 @@ pub fn Trial.submit(edit self) -> Bool {
 }
 
 pub fn Trial.review(self) -> Review? {
+  claim never panics
   claim (result is not none) == (@phase is :marked(_, _))
   claim if result is some(review) and @phase is :marked(_, verdict) {
     review.verdict == verdict
