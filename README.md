@@ -13,9 +13,14 @@ It has no server, and keeps everything in the browser. It's written in Stet, who
     stet prove          # proves the claims
     stet release        # writes the site to site/dist
 
-## An open question
+## Open questions
 
-The brief says that a missed signal returns in a subtler form, but some lists leave no room for one. With hugging of 9 on, a run of 12 is the first signal only if it has a point beyond 1σ. The drill puts being first ahead of being subtler, since a chart is marked by its first signal. Should the Rules screen warn of such lists?
+The brief says that a missed signal returns in a subtler form. In these four cases it may not, and the claims allow that.
+
+1. **Should a return that's never seen be dealt again?** A learner who raises a false alarm before the returning signal is complete gets a near miss, and the return is used up, though the page said that it would be back. That falls hardest on someone with both habits. Keeping it would leave two follow-ups from one chart, so "within 3 charts" could no longer always be kept.
+2. **Should a follow-up wait while its rule is off?** It's dropped if its rule is off or edited when it's due. Going from Starter to Nelson changes the run from 8 to 9, which drops a missed run. It could wait for the rule, or follow the edit.
+3. **Is the most prominent point the right measure of subtlety?** A run that came by chance often has one far point and many near ones. About 4 in 10 such runs return with a lower peak but further from the center line on average, and the page calls that subtler. Going by the average would mean new bounds for each form.
+4. **Should the Rules screen warn of lists that leave no room?** With hugging of 9 on, a run of 12 is the first signal only if it has a point beyond 1σ. The drill puts being first ahead of being subtler, since a chart is marked by its first signal.
 
 ## The rules that it keeps
 
@@ -48,7 +53,7 @@ These hold for all readings, and for every list of rules that can be made. They 
 - **Answering.** What's marked is the points that were picked, on the chart that was dealt, and only once. A stop with a pick is always taken, and so is a pass after the last point.
 - **Lateness** leads back to a moment that had a signal, and no earlier moment had one. A signal counts as overlooked exactly as the rule above says.
 - **Charts.** No chart has a point on a line or a level step, including ordinary scatter.
-- **Near misses.** A chart that's dealt as a near miss meets none of the rules that it was dealt for, and stopping on it is always a false alarm. A chart with a planted signal does meet that rule. Both are checked on every deal, and a chart that fails is drawn again, with ordinary scatter as the last resort. A near miss that's due is dealt whenever `can_fall_short` says so of the list, and the page promises one only then. That it says so of every list, and that the dealer finds a new signal, are only tested.
+- **Near misses.** A chart that's dealt as a near miss meets none of the rules that it was dealt for, and stopping on it is always a false alarm. A chart with a planted signal does meet that rule. Both are checked on every deal, and a chart that fails is drawn again, with ordinary scatter as the last resort. When a near miss is due, one of some active rule is dealt whenever `can_fall_short` says so of the list, which is what the page's promise goes by. That it does say so, that the near miss is of the rule that was wanted, and that the dealer finds a new signal are only tested.
 - **Follow-ups.** Every overlooked signal calls for its own return, and every false alarm for a near miss of an active rule. The follow-up is due on one of the member's next three charts, whatever happens between, and it's planned then if its rule is still active. Which rule a false alarm resembled is only tested.
 - **A missed signal's return.** If the list hasn't changed, the chart that's dealt for it always has that rule as its first signal, so a learner who gets that far is marked by it. It never stands out more than it did, and it stands out less whenever `will_be_subtler` says so, which is what the page's promise goes by. That there's room to be subtler is only tested: there is for every rule of every preset, and on drawn lists fewer than 1 return in 50 stays as it was.
 - **The log.** Recording a chart adds the verdict that was marked to that member's log, and changes no other member. The log drops only its oldest chart, once it has 30.
@@ -61,7 +66,7 @@ Saved data is checked against the claims on the list and the circle when it's re
 ## What's only tested
 
 - **The measures.** The claims take from the code how far a signal stands out, where each form ends, and what falls just short. Tests have examples worked by hand, for how far each of the seven kinds stands out and for the forms and near misses of a run.
-- **The page's wiring.** The proofs stop at rules/. Tests show that the page deals for the active rules and the member whose turn it is, deals again when either changes, logs each chart once, varies a follow-up's place, and promises a subtler form at the right times.
+- **The page's wiring.** The proofs stop at rules/. Tests show that the page deals for the active rules and the member whose turn it is, deals again when either changes, logs each chart once, varies a follow-up's place, asks before a preset removes the circle's own rules, and promises a subtler form at the right times.
 - **The coach's mix** of new signals, near misses and scatter for each habit.
 - **Everything on the screen:** the drawings, the wording, the report's other figures, picking by mouse, finger and keys, saving, and two tabs at once. Page tests play whole charts against a careful learner that's written apart from the rules. The odds of a chance signal are estimates from 1,000 simulated charts.
 
