@@ -13,15 +13,6 @@ It has no server, and keeps everything in the browser. It's written in Stet, who
     stet prove          # proves the claims
     stet release        # writes the site to site/dist
 
-## Open questions
-
-The brief says that a missed signal returns in a subtler form. In these four cases it may not, and the claims allow that.
-
-1. **Should a return that's never seen be dealt again?** A learner who raises a false alarm before the returning signal is complete gets a near miss, and the return is used up, though the page said that it would be back. That falls hardest on someone with both habits. Keeping it would leave two follow-ups from one chart, so "within 3 charts" could no longer always be kept.
-2. **Should a follow-up wait while its rule is off?** It's dropped if its rule is off or edited when it's due. Going from Starter to Nelson changes the run from 8 to 9, which drops a missed run. It could wait for the rule, or follow the edit.
-3. **Is the most prominent point the right measure of subtlety?** A run that came by chance often has one far point and many near ones. About 4 in 10 such runs return with a lower peak but further from the center line on average, and the page calls that subtler. Going by the average would mean new bounds for each form.
-4. **Should the Rules screen warn of lists that leave no room?** With hugging of 9 on, a run of 12 is the first signal only if it has a point beyond 1σ. The drill puts being first ahead of being subtler, since a chart is marked by its first signal.
-
 ## The rules that it keeps
 
 From the brief:
@@ -31,15 +22,23 @@ From the brief:
 3. Lateness is counted in whole points from the first moment that any signal was complete, whichever signal you select.
 4. A missed signal returns in a subtler form, and a false alarm brings a sequence that falls just short.
 
-Where the brief is silent:
+From the owner:
+
+5. **A return that's cut short by a false alarm waits,** and the verdict says that it's still to come, with no number of charts. The false alarm is marked and logged like any other, and brings its near miss within 3 charts. A waiting return takes that member's next chart on which no follow-up is due, in the form that it was owed, so it never delays a follow-up. Several go in the order that they began waiting, and one that's cut short again goes to the back. At most one waits for each of the seven kinds of rule, and the one that's already waiting stays. Waiting returns are saved.
+6. **What's owed outlasts an edit of its rule.** When the turn of a follow-up or a waiting return comes and its rule isn't active, it passes to the first active rule of the same kind on the list. A return keeps the form that it was owed, as far as the new list allows. If no rule of that kind is on, a return is dropped, and a near miss becomes one of some active rule.
+7. **With the list unchanged, no return stands out more than what was missed,** at its peak or on average. The average uses each kind's own measure, over the signal's points, or its steps for a climb or a zigzag, and leaves out a cluster's gaps. "A subtler form" promises a lower peak and an average that's no higher, and the page says it only when the dealer is sure.
+8. **Being first comes ahead of being subtler.** The verdict says so when the other rules leave no room, and the Rules screen gives no warning.
+9. **A pattern that's only too short isn't said to break.** If a false alarm's nearest pattern is unbroken up to the latest point, the reason says how many in a row there were, and how many the rule needs. That doesn't apply to spikes and clusters.
+
+Where they're both silent:
 
 - A point on a line is on neither side of it, and a level step is neither up nor down. No chart that's dealt has either, so that nothing has to be judged by a pixel.
 - Lengths count points, so a climb of 6 has 5 steps. A cluster at the start of a chart is complete as soon as enough points are beyond its line. A straddle's points may all be on one side, which is looser than Nelson's eighth rule.
 - A selection is right if it holds a whole signal, and no point outside every signal. The gap in a cluster may be selected or not.
 - A stop up to 2 points late is in time, and a later one is too slow, whatever is selected. A signal is *overlooked* if it's passed, stopped for later than that, or stopped for with no whole signal selected. Only a chart's first signal returns.
 - Signals come in four forms, by how far their most prominent point clears the rule. An overlooked one returns one form subtler, and the faintest returns in the same form, but no bolder.
-- A returning signal is the one that its chart is marked by. If other rules would get in before the subtler form, it returns as subtle as the dealer can make it, and no bolder than it was. The last resort is the very points that were missed, with a new ending. The page promises "a subtler form" only when the dealer is sure of one.
-- A follow-up is one of the next three charts, so that you can't count on which. It's dealt once, and is passed over if its rule has been edited or switched off. If the dealer can't find a rule's near miss, as with a run of 9 when a run of 6 is on, another rule's is dealt. If a stricter rule always gets in before a new signal, the chart is marked by the stricter one. That happens to a returning signal only if the list has changed since it was missed.
+- A returning signal is the one that its chart is marked by. If other rules would get in before the subtler form, it returns as subtle as the dealer can make it, and no bolder than it was. The last resort is the very points that were missed, with a new ending.
+- A follow-up is one of the next three charts, so that you can't count on which. If the dealer can't find a rule's near miss, as with a run of 9 when a run of 6 is on, another rule's is dealt. If a stricter rule always gets in before a new signal, the chart is marked by the stricter one. That happens to a returning signal only if the list has changed since it was missed.
 - A habit is going wrong on more than a third of at least three charts of one kind, among your latest 30. Every pattern but a spike counts as a slow change, and overlooking spikes is named only if there's no other habit. A *steady hand* has no habit, three charts with a signal and three without, and has overlooked no more than a third of all those signals.
 - On the drill, letters are shortcuts even while the list of names has the focus, so there they don't choose a member.
 - Changing the active rules or the member, or reloading, deals a new chart at no cost. The list holds up to 12 rules, and one always stays on. A preset replaces the whole list, so it asks first if that would remove a rule that no preset has.
