@@ -4,7 +4,9 @@ import ./helpers {
   heading, latest_reading, open_after, open_with, pass, percent, reasons, show_up_to, stop_for,
   verdict, watch_for_signal,
 }
+import ./rules/chart { Plan }
 import ./rules/circle { Circle }
+import ./rules/member { Member }
 
 with test_tabs
 
@@ -117,6 +119,45 @@ test "a false alarm for a spike brings one that falls just short within three ch
   expect told.contains("It came close to “1 point beyond 3σ”")
 }
 
+const clear_run = Plan.comeback(:run(8), :clear, [-4, 6, 1, 3, 24, 7, 5, 1, 2])
+
+fn saved_learner(tab: BrowserTab) -> Member {
+  json.decode<Circle>(tab.stored(:local, "circle") else panic("nothing was saved")).learner()
+}
+
+fn stop_at_point_2(tab: BrowserTab) {
+  show_up_to(tab, 2)
+  stop_for(tab, [2])
+  expect verdict(tab) == "False alarm"
+}
+
+fn expect_clear_run_next(tab: BrowserTab) {
+  expect play_carefully(tab).starts_with("Long run") and furthest_of_signal(tab) <= 13.0
+}
+
+test "a return that's cut short is on the first chart that isn't the near miss" {
+  tab = open_with(clear_run)
+  for _ in 0..each(0..4) { tab.reload() }  // This varies the near miss's place.
+  stop_at_point_2(tab)
+  expect tab.texts(css(".outlook")) == [
+    "A pattern that falls just short will come within 3 charts.",
+    "The signal that you missed earlier is still to come.",
+  ]
+
+  near_miss_at =
+    saved_learner(tab).upcoming.find_where(place => place is not none) else panic("none is due")
+  run_at = if near_miss_at == 0 { 1 } else { 0 }
+  for at in 0..=max(near_miss_at, run_at) {
+    if at == run_at {
+      expect_clear_run_next(tab)
+    } else {
+      expect play_carefully(tab).contains("It came close to") or at != near_miss_at
+    }
+  }
+
+  expect saved_learner(tab).upcoming == [none, none, none]
+}
+
 test "a follow-up may be any of the next three charts" {
   tab = open_tab("/")
   var places = Set<Int>()
@@ -124,8 +165,7 @@ test "a follow-up may be any of the next three charts" {
     tab.store(:local, "circle", json.encode(Circle()))
     tab.reload()
     stop_for(tab, [1])
-    circle = json.decode<Circle>(tab.stored(:local, "circle") else panic("nothing was saved"))
-    places.add(circle.learner().upcoming.find_where(place => place is not none) else -1)
+    places.add(saved_learner(tab).upcoming.find_where(place => place is not none) else -1)
   }
 
   expect places == Set.of([0, 1, 2])
