@@ -2,7 +2,7 @@
 import random { Rng }
 import ./form { Form, falls_just_short, prominence, reach }
 import ./meaning { is_legible, is_quiet, is_satisfied }
-import ./rule { Reading, Rule, chart_edge }
+import ./rule { Kind, Reading, Rule, chart_edge, kind_of }
 import ./signals { Stretch }
 import ./sketch { chart_length }
 
@@ -16,6 +16,12 @@ pub type Plan =
   | signal(rule: Rule, form: Form)
   | near_miss(rule: Rule)
   | comeback(rule: Rule, form: Form, missed: List<Reading>)
+
+// The kind of signal that a follow-up brings back, if it's a return. Older saves have a return as a
+// plain signal.
+pub fn Plan.returning(self) -> Kind? {
+  if self is :comeback(rule, _, _) | :signal(rule, _) { kind_of(rule) } else { none }
+}
 
 // What was put into a chart. It's only for the story that's told afterward, and never for marking.
 pub type Design =

@@ -5,7 +5,7 @@ import unicode
 import ./chart { Chart, Plan }
 import ./coach
 import ./habits { Entry, Habits }
-import ./rule { Rule }
+import ./rule { Kind, Rule, kind_of }
 import ./trial { Review }
 
 // Only the latest charts are kept, so that a habit that's been broken stops showing.
@@ -105,6 +105,10 @@ pub proof fn a_follow_up_is_due_within_three(
   }
 }
 
+spec fn Member.is_owed_a_return_of(self, kind: Kind) -> Bool {
+  any place in @upcoming { place?.returning() == kind }
+}
+
 // Logs a finished chart. Its follow-up, if it has one, takes the first free place after `delay`.
 pub fn Member.record(edit self, review: Review, delay: Delay) {
   claim @finished == old @finished + 1 and @id == old @id and @name == old @name
@@ -118,6 +122,13 @@ pub fn Member.record(edit self, review: Review, delay: Delay) {
   claim @upcoming.count(place => place is not none)
     == (old @upcoming)[1..].count(place => place is not none)
       + Int(coach.follow_up(review) is not none)
+
+  // A false alarm never costs a return of a kind that's active, wherever it was in line.
+  claim if review.verdict is :false_alarm {
+    every rule in review.chart.rules {
+      if (old self).is_owed_a_return_of(kind_of(rule)) { @is_owed_a_return_of(kind_of(rule)) }
+    }
+  }
 
   @finished += 1
   @log.push(Entry {
