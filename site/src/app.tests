@@ -1,8 +1,8 @@
 import json
 import test_tabs { BrowserTab, css, open_tab }
 import ./helpers {
-  heading, latest_reading, open_after, open_with, pass, percent, reasons, show_up_to, stop_for,
-  verdict, watch_for_signal,
+  heading, latest_reading, open_after, open_owed, open_with, pass, percent, reasons, show_up_to,
+  stop_for, verdict, watch_for_signal,
 }
 import ./rules/chart { Plan }
 import ./rules/circle { Circle }
@@ -131,6 +131,10 @@ fn stop_at_point_2(tab: BrowserTab) {
   expect verdict(tab) == "False alarm"
 }
 
+fn expect_nothing_owed(tab: BrowserTab) {
+  expect saved_learner(tab).upcoming == [none, none, none] and saved_learner(tab).waiting.is_empty()
+}
+
 fn expect_clear_run_next(tab: BrowserTab) {
   expect play_carefully(tab).starts_with("Long run") and furthest_of_signal(tab) <= 13.0
 }
@@ -155,7 +159,45 @@ test "a return that's cut short is on the first chart that isn't the near miss" 
     }
   }
 
-  expect saved_learner(tab).upcoming == [none, none, none]
+  expect_nothing_owed(tab)
+}
+
+test "a waiting return lets the follow-ups go first, through a reload and another's turn" {
+  var circle = Circle()
+  circle.add("Ana")
+  circle.give_turn(2)
+  tab = open_owed([clear_run, :near_miss(:spike(3)), :comeback(:climb(6), :clear, [])], circle)
+  stop_at_point_2(tab)
+  tab.reload()
+  pass(tab)
+  expect reasons(tab).contains("It came close to “1 point beyond 3σ”")
+
+  tab.type("Whose turn", "Guest")
+  stop_for(tab, [1])
+  expect tab.count(css(".outlook")) == 1
+  tab.type("Whose turn", "Ana")
+  stop_for(tab, watch_for_signal(tab) else panic("there was no signal"))
+  expect reasons(tab).starts_with("Steady")
+  expect play_carefully(tab).contains("It came close to")
+  expect_clear_run_next(tab)
+  expect_nothing_owed(tab)
+}
+
+test "a return that's open in two tabs is cut short once, and the other tab moves on" {
+  first = open_owed([clear_run, none, none], Circle())
+  second = open_tab("/")
+  show_up_to(second, 2)
+  second.click("Stop the line")
+  stop_at_point_2(first)
+  expect saved_learner(second).waiting == [clear_run] and second.count(css(".dot")) == 1
+  if saved_learner(second).upcoming[0] is not none {
+    pass(second)
+    second.click("Next chart")
+  }
+
+  stop_at_point_2(second)
+  expect second.is_visible("The signal that you missed earlier is still to come.")
+  expect saved_learner(first).waiting == [clear_run]
 }
 
 test "a follow-up may be any of the next three charts" {

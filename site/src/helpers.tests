@@ -35,15 +35,21 @@ pub fn stop_for(tab: BrowserTab, numbers: [Int]) {
   tab.click("Check my call")
 }
 
-data Wrapped is Json { plan: Plan = :scatter, log: List<Entry> = [] }
+data Wrapped is Json { upcoming: List<Plan?> = [], log: List<Entry> = [] }
 
 // Opens the page with this plan due for the circle's last member.
 pub fn open_with(plan: Plan, circle: Circle = Circle()) -> BrowserTab {
-  due = json.parse(json.encode(Wrapped { plan })).at("plan").json()
-  pieces = json.encode(circle).split_text("[null,").list()
+  open_owed([plan, none, none], circle)
+}
+
+// Opens the page with these follow-ups on the next three charts of the circle's last member.
+pub fn open_owed(upcoming: List<Plan?>, circle: Circle) -> BrowserTab {
+  (nothing, owed) =
+    ("[null,null,null]", json.parse(json.encode(Wrapped { upcoming })).at("upcoming").json())
+  pieces = json.encode(circle).split_text(nothing).list()
   last = pieces.size - 1
   tab = open_blank_tab()
-  tab.store(:local, "circle", "{pieces[..last].join("[null,")}[{due},{pieces[last]}")
+  tab.store(:local, "circle", "{pieces[..last].join(nothing)}{owed}{pieces[last]}")
   tab.visit("/")
   tab
 }

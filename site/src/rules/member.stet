@@ -25,7 +25,14 @@ pub type Member {
   pub readonly log: List<Entry> = [],
   // There's a place here for each of the next charts, which may hold a follow-up.
   pub readonly upcoming: [Plan?; follow_up_window] = [none, none, none],
+  // The returns that were cut short by a false alarm, in the order that they began waiting.
+  pub readonly waiting: List<Plan> = [],
 }
+  claim every plan in @waiting { plan.returning() is not none }
+  // allow(slow-guard): There are only seven kinds.
+  claim every later in 0..@waiting.size {
+    every earlier in 0..later { @waiting[earlier].returning() != @waiting[later].returning() }
+  }
 
 pub Member is Json
 
@@ -40,11 +47,31 @@ pub fn Member.is_called(self, name: Str) -> Bool {
   unicode.name_key(@name) == unicode.name_key(name)
 }
 
+fn Member.has_follow_up_due(self, rules: [Rule]) -> Bool {
+  @upcoming[0] is some(plan) and coach.is_about_listed_rule(plan, rules)
+}
+
+// What the next chart is owed. A waiting return only takes a chart on which no follow-up is due.
+fn Member.owed_next(self, rules: [Rule]) -> Plan? {
+  if @has_follow_up_due(rules) { return @upcoming[0] }
+  @waiting.first_where(plan => coach.is_about_listed_rule(plan, rules))
+}
+
+pub fn Member.is_due_a_return(self, rules: [Rule]) -> Bool {
+  @owed_next(rules)?.returning() is not none
+}
+
 pub fn Member.next_plan(self, rules: [Rule], edit rng: Rng) -> Plan {
   claim if @upcoming[0] is some(due) and coach.is_about_listed_rule(due, rules) { result == due }
+  claim if @upcoming[0] is none
+      and @waiting.first() is some(first)
+      and coach.is_about_listed_rule(first, rules) {
+    result == first
+  }
+
   claim coach.is_about_listed_rule(result, rules)
 
-  coach.next_plan(rules, @upcoming[0], @habits().tendency(), edit rng)
+  coach.next_plan(rules, @owed_next(rules), @habits().tendency(), edit rng)
 }
 
 pub fn Member.next_chart(self, rules: [Rule], edit rng: Rng) -> Chart {
@@ -107,6 +134,27 @@ pub proof fn a_follow_up_is_due_within_three(
 
 spec fn Member.is_owed_a_return_of(self, kind: Kind) -> Bool {
   any place in @upcoming { place?.returning() == kind }
+    or any plan in @waiting { plan.returning() == kind }
+}
+
+// Waiting returns leave the line once their turn has come. One that's cut short joins it at the
+// back, unless one of its kind is there already.
+fn Member.waiting_after(self, review: Review) -> List<Plan> {
+  rules = review.chart.rules
+  var line = copy @waiting
+  if not @has_follow_up_due(rules) {
+    dealt_at = line.find_where(plan => coach.is_about_listed_rule(plan, rules))
+    line.remove_range(0, if dealt_at is some(at) { at + 1 } else { line.size })
+  }
+
+  if review.verdict is :false_alarm
+      and @owed_next(rules) is some(dealt)
+      and dealt.returning() is some(kind)
+      and not line.any(plan => plan.returning() == kind) {
+    line.push(dealt)
+  }
+
+  line
 }
 
 // Logs a finished chart. Its follow-up, if it has one, takes the first free place after `delay`.
@@ -118,7 +166,7 @@ pub fn Member.record(edit self, review: Review, delay: Delay) {
   // The log only ever loses its oldest chart, and only once it has 30.
   claim @log[..@log.size - 1] == (old @log)[if old @log.size < 30 { 0 } else { 1 }..]
 
-  // Nothing else is queued, so a follow-up is dealt just once.
+  // Nothing else is given a place, so a follow-up is due just once.
   claim @upcoming.count(place => place is not none)
     == (old @upcoming)[1..].count(place => place is not none)
       + Int(coach.follow_up(review) is not none)
@@ -130,6 +178,7 @@ pub fn Member.record(edit self, review: Review, delay: Delay) {
     }
   }
 
+  @waiting = @waiting_after(review)
   @finished += 1
   @log.push(Entry {
     number: @finished,

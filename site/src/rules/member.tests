@@ -1,4 +1,5 @@
 import random
+import ./rulebook { Rulebook }
 import ./trial { Trial }
 
 // A stop at the first point, which is a false alarm for any of these rules.
@@ -45,4 +46,85 @@ test "a member's habit shapes their charts, and a follow-up for an unlisted rule
   expect member.next_plan([:run(5), :run(8)], edit rng) == :near_miss(:run(5))
   plans = List.filled_by(1000, _ => member.next_plan([:run(8)], edit rng))
   expect 400 < plans.count(plan => plan == :near_miss(:run(8))) < 500
+}
+
+const starter: List<Rule> = Rulebook.of(:starter).active()
+const clear_run = Plan.comeback(:run(8), :clear, [-4, 6, 1, 3, 24, 7, 5, 1, 2])
+const faint_run = Plan.comeback(:run(8), :faint, [3, 5, 2, 8, 4, 7, 1, 6])
+const clear_climb = Plan.comeback(:climb(6), :clear, [-19, -11, -3, 5, 13, 21])
+
+fn owed(take upcoming: [Plan?; 3], take waiting: List<Plan> = []) -> Member {
+  Member { id: 1, name: "Ana", upcoming, waiting }
+}
+
+// What's recorded goes by the list and the verdict, so these stand for the answer to any chart.
+fn too_soon(rules: [Rule]) -> Review { trial.stopped(chart.starting_with(rules, []), 2, [1]) }
+
+fn rightly(rules: [Rule]) -> Review {
+  var quiet = Trial(chart.starting_with(rules, []))
+  while not quiet.is_all_shown() { quiet.show_next() }
+  _ = quiet.submit()
+  quiet.review() else panic("the trial wasn't marked")
+}
+
+// What each of the next charts is owed, if they're all answered rightly.
+fn next_charts(take member: Member, count: Int, rules: [Rule] = starter) -> List<Plan?> {
+  var plans = List<Plan?>()
+  for _ in 0..count {
+    plans.push(member.owed_next(rules))
+    member.record(rightly(rules), 0)
+  }
+
+  plans
+}
+
+test "a return that's cut short takes the first chart that the near miss leaves free" {
+  near_miss = coach.follow_up(too_soon(starter))
+  (delay, expected): (Delay, List<Plan?>) = each(
+    (0, [near_miss, clear_run, none, none]),
+    (1, [clear_run, near_miss, none, none]),
+    (2, [clear_run, none, near_miss, none]),
+  )
+
+  var member = owed([clear_run, none, none])
+  member.record(too_soon(starter), delay)
+  expect next_charts(member, 4) == expected
+}
+
+test "returns wait in order, and one that's cut short again goes to the back" {
+  var member = owed([clear_run, clear_climb, none])
+  for _ in 0..2 { member.record(too_soon(starter), 2) }
+  expect member.waiting == [clear_run, clear_climb]
+  member.record(too_soon(starter), 2)
+  expect member.waiting == [clear_climb, clear_run]
+}
+
+test "of two returns of a kind, the one that's waiting stays, and keeps its place" {
+  var member = owed([faint_run, none, none], waiting: [clear_run, clear_climb])
+  member.record(too_soon(starter), 0)
+  expect member.waiting == [clear_run, clear_climb]
+}
+
+test "a return that's missed again is a new follow-up, and no longer waits" {
+  var member = owed([none, none, none], waiting: [clear_run])
+  missed = trial.stopped(chart.starting_with(starter, [3, 5, 2, 12, 4, 7, 1, 6]), 12, [0])
+  member.record(missed, 0)
+  expect next_charts(member, 2) == [:comeback(:run(8), :subtle, missed.shown[..8]), none]
+}
+
+test "a hundred false alarms each bring a near miss, and leave one return waiting" {
+  var member = owed([clear_run, none, none]), rng = random.new(each(0..5))
+  for _ in 0..100 {
+    alarm = trial.stopped(member.next_chart(starter, edit rng), 2, [1])
+    (near_miss, before) = (
+      coach.follow_up(alarm),
+      next_charts(member, 3)[1..].count(plan => plan is some(:near_miss(_))),
+    )
+    member.record(alarm, rng.below(3))
+    expect alarm.verdict == :false_alarm and next_charts(member, 3).has(near_miss)
+    expect next_charts(member, 3).count(plan => plan is some(:near_miss(_))) == before + 1
+  }
+
+  expect member.waiting == [clear_run]
+  expect next_charts(member, 4).count(plan => plan == clear_run) == 1
 }

@@ -5,14 +5,15 @@ import ./saved
 
 const feed_beat = 1200ms
 
-// A trial, and whom it was dealt to.
-data Turn { learner_id: Int, number: Int, trial: Trial }
+// A trial, whom it was dealt to, and whether it brings back a signal that they missed.
+data Turn { learner_id: Int, number: Int, trial: Trial, is_return: Bool }
 
 var turn = new_turn()
 pub var is_feeding = false
 
 pub live current = @turn.trial
 pub live number = @turn.number
+pub live is_return = @turn.is_return
 
 // A chart is only fair for the rules and the learner that it was dealt for. One that hasn't been
 // marked is also out of date once another tab has finished the chart with its number.
@@ -30,7 +31,12 @@ fn new_turn() -> Turn {
   var rng = random.new(Random.bytes(8).load_le64(0))
   learner = saved.learner
   trial = Trial(learner.next_chart(saved.rules, edit rng))
-  Turn { learner_id: learner.id, number: learner.next_number(), trial }
+  Turn {
+    learner_id: learner.id,
+    number: learner.next_number(),
+    trial,
+    is_return: learner.is_due_a_return(saved.rules),
+  }
 }
 
 pub fn next_chart() {

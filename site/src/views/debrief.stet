@@ -3,7 +3,7 @@ import icons { Icon }
 import ../rules/trial { Review }
 import ../words/verdict_words { explanation, headline, outlook, tone }
 
-pub view Debrief(review: Review, on.next) {
+pub view Debrief(review: Review, is_return: Bool, on.next) {
   <div class="debrief tone-{tone(review.verdict)}">
     <span class="seal">
       <Icon name={if review.verdict.is_right() { icons.check } else { icons.triangle_alert }}/>
@@ -11,7 +11,7 @@ pub view Debrief(review: Review, on.next) {
     <div id="verdict">
       <h2>{headline(review.verdict)}</h2>
       <p class="reasons">{explanation(review).join(" ")}</p>
-      if outlook(review) is some(sentence) {
+      for sentence in outlook(review, is_return) {
         <p class="outlook"><Icon name={icons.repeat}/>{sentence}</p>
       }
     </div>

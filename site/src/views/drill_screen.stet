@@ -51,7 +51,7 @@ view Bench() {
     </ControlChart>
     if @review is some(review) {
       <Legend review={review}/>
-      <Debrief review={review} on.next={drill.next_chart()}/>
+      <Debrief review={review} is_return={drill.is_return} on.next={drill.next_chart()}/>
     } else if drill.current.phase is :picking(picks) {
       <PickControls pick_count={picks.size}/>
     } else {

@@ -50,8 +50,18 @@ pub fn explanation(review: Review) -> List<Text> {
   }
 }
 
-// What the learner can expect because of this chart.
-pub fn outlook(review: Review) -> Text? {
+// What the learner can expect because of this chart, which may have been a missed signal's return.
+pub fn outlook(review: Review, is_return: Bool) -> List<Text> {
+  var sentences = List<Text>()
+  if promise(review) is some(sentence) { sentences.push(sentence) }
+  if is_return and review.verdict is :false_alarm {
+    sentences.push("The signal that you missed earlier is still to come.")
+  }
+
+  sentences
+}
+
+fn promise(review: Review) -> Text? {
   soon = "within {follow_up_window} charts"
   match try coach.follow_up(review) {
     :comeback(_, _, _) if coach.will_be_subtler(review) =>

@@ -37,10 +37,10 @@ test "a subtler return is promised only if there's room for one" {
 
   run: List<Reading> = [3, 5, 2, peak, 4, 7, 1, 6, peak, 2, 8, 3]
   missed = trial.stopped(chart.starting_with([:run(12), :hugging(9)], run), 12, [0])
-  expect outlook(missed) == "This signal will be back within 3 charts{ending}"
+  expect promise(missed) == "This signal will be back within 3 charts{ending}"
 }
 
 test "a faint signal isn't promised to be any subtler" {
-  expect outlook(trial.stopped(chart.starting_with(rules, [31]), 5, [0]))
+  expect promise(trial.stopped(chart.starting_with(rules, [31]), 5, [0]))
     == "This signal will be back within 3 charts. It's already as faint as they come."
 }
