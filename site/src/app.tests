@@ -200,6 +200,14 @@ test "a return that's open in two tabs is cut short once, and the other tab move
   expect saved_learner(first).waiting == [clear_run]
 }
 
+test "a missed run of 8 comes back as a run of 9 once Nelson is chosen" {
+  tab = open_with(clear_run)
+  for control in ["Rules", "Nelson", "Drill"] { tab.click(control) }
+  pass(tab)
+  expect reasons(tab).starts_with("Long run") and tab.count(css("circle.fit")) == 9
+  expect furthest_of_signal(tab) <= 13.0
+}
+
 test "a follow-up may be any of the next three charts" {
   tab = open_tab("/")
   var places = Set<Int>()
