@@ -3,7 +3,7 @@ import random { Rng }
 import ./chart { Plan }
 import ./form { Form, form_of, prominence }
 import ./habits { Tendency }
-import ./rule { Rule }
+import ./rule { Rule, kind_of }
 import ./signals
 import ./trial { Review }
 
@@ -79,10 +79,37 @@ table mix(tendency: Tendency) -> (Int, Int) {
   :overlooks_slow or :overlooks_spikes => (65, 15)
 }
 
+// Whether `heir` is the rule itself, or if that isn't active, the first active one of its kind.
+pub spec fn takes_over(heir: Rule, rule: Rule, rules: [Rule]) -> Bool {
+  if rules.has(rule) { return heir == rule }
+  kind_of(heir) == kind_of(rule) and any at in 0..rules.size {
+    rules[at] == heir and every earlier in 0..at { kind_of(rules[earlier]) != kind_of(rule) }
+  }
+}
+
+// Whether the plan gives what was owed, however the list has changed. A return keeps its form, and
+// is let off only if no rule of its kind is on. A near miss is never let off.
+pub spec fn honors(plan: Plan, owed: Plan, rules: [Rule]) -> Bool {
+  match owed {
+    :scatter => true
+    :near_miss(rule) =>
+      plan is :near_miss(heir) and (takes_over(heir, rule, rules) or not has_kind_of(rule, rules))
+    :comeback(rule, form, _) | :signal(rule, form) => not has_kind_of(rule, rules)
+      or (plan is :comeback(heir, kept, _) | :signal(heir, kept)
+        and takes_over(heir, rule, rules)
+        and kept == form)
+  }
+}
+
+spec fn has_kind_of(rule: Rule, rules: [Rule]) -> Bool {
+  any other in rules { kind_of(other) == kind_of(rule) }
+}
+
 // `due` is the follow-up whose turn it is. One for a rule that's no longer listed is passed over.
 pub fn next_plan(rules: [Rule], due: Plan?, tendency: Tendency, edit rng: Rng) -> Plan {
   require not rules.is_empty()
   claim if due is some(plan) and is_about_listed_rule(plan, rules) { result == plan }
+  claim if due is some(owed) { honors(result, owed, rules) }
   claim is_about_listed_rule(result, rules)
 
   if due is some(plan) and is_about_listed_rule(plan, rules) { return plan }
