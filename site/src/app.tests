@@ -1,5 +1,5 @@
 import json
-import test_tabs { BrowserTab, css, open_tab }
+import test_tabs { BrowserTab, css, open_tab, role }
 import ./helpers {
   heading, latest_reading, open_after, open_owed, open_with, pass, percent, reasons, show_up_to,
   stop_for, verdict, watch_for_signal,
@@ -206,6 +206,17 @@ test "a missed run of 8 comes back as a run of 9 once Nelson is chosen" {
   pass(tab)
   expect reasons(tab).starts_with("Long run") and tab.count(css("circle.fit")) == 9
   expect furthest_of_signal(tab) <= 13.0
+}
+
+test "a return whose kind of rule is off for its chart is no longer owed" {
+  tab = open_with(clear_run)
+  run_switch = role(:switch, "8 in a row on one side of the center line")
+  for control in ["Rules", run_switch, "Drill"] { tab.click(control) }
+  while watch_for_signal(tab) is not none { tab.reload() }
+  pass(tab)
+  expect verdict(tab) == "Rightly passed"
+  for control in ["Rules", run_switch, "Drill"] { tab.click(control) }
+  expect_nothing_owed(tab)
 }
 
 test "a follow-up may be any of the next three charts" {

@@ -152,6 +152,7 @@ fn with_comeback(
   (replay, was) = replayed(rules, rule, missed, edit rng) else {
     return with_first(rules, rule, form, reach(rule, form), tries_for_a_chart, edit rng)
       else specimen(rules, rule, form)
+      else let_out(rules, rule, form, reach(rule, form), reach(rule, :bold), edit rng)
   }
 
   // A faint signal may have been well within the reach of its form already.
@@ -162,14 +163,27 @@ fn with_comeback(
 
   if limit == reach(rule, form) and specimen(rules, rule, form) is some(chart) { return chart }
 
-  // The other rules don't let it be so subtle, so it's let out a step at a time, up to what it was.
-  for wider in limit + 1..=was {
+  let_out(rules, rule, form, limit, was, edit rng) else replay
+}
+
+// When the other rules don't let a signal be first within `limit`, it's let out a step at a time.
+fn let_out(
+  rules: [Rule],
+  rule: Rule,
+  form: Form,
+  limit: Int,
+  widest: Int,
+  edit rng: Rng,
+) -> Chart? {
+  require not rules.is_empty()
+
+  for wider in limit + 1..=widest {
     if with_first(rules, rule, form, wider, tries_for_a_limit, edit rng) is some(chart) {
       return chart
     }
   }
 
-  replay
+  none
 }
 
 // The very points that were missed with a new ending, which is one way that's known to work, and

@@ -105,14 +105,34 @@ spec fn has_kind_of(rule: Rule, rules: [Rule]) -> Bool {
   any other in rules { kind_of(other) == kind_of(rule) }
 }
 
-// `due` is the follow-up whose turn it is. One for a rule that's no longer listed is passed over.
+// What's owed, as a plan for this list. It's none for a return that has to be dropped.
+pub fn handed_on(owed: Plan, rules: [Rule]) -> Plan? {
+  require not rules.is_empty()
+  claim (result is none)
+    == (owed is :comeback(rule, _, _) | :signal(rule, _) and not has_kind_of(rule, rules))
+
+  if is_about_listed_rule(owed, rules) { return owed }
+  match owed {
+    :scatter => owed
+    :near_miss(rule) => :near_miss(first_of_kind(rule, rules) else rules[0])
+    // The points that were missed met another rule, so they say nothing about this one.
+    :comeback(rule, form, _) | :signal(rule, form) =>
+      :comeback(try first_of_kind(rule, rules), form, [])
+  }
+}
+
+fn first_of_kind(rule: Rule, rules: [Rule]) -> Rule? {
+  rules.first_where(other => kind_of(other) == kind_of(rule))
+}
+
+// `due` is the follow-up or waiting return whose turn it is.
 pub fn next_plan(rules: [Rule], due: Plan?, tendency: Tendency, edit rng: Rng) -> Plan {
   require not rules.is_empty()
   claim if due is some(plan) and is_about_listed_rule(plan, rules) { result == plan }
   claim if due is some(owed) { honors(result, owed, rules) }
   claim is_about_listed_rule(result, rules)
 
-  if due is some(plan) and is_about_listed_rule(plan, rules) { return plan }
+  if due is some(owed) and handed_on(owed, rules) is some(plan) { return plan }
 
   (signals, near_misses) = mix(tendency)
   rule = choose_rule(rules, tendency, edit rng)

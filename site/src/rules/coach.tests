@@ -100,6 +100,22 @@ test "if a stricter rule has been listed since, the signal is still planted, and
   expect marked_by(again).0 == :run(6)
 }
 
+// What the chart is marked by, when this return is due on a list without its rule.
+fn handed_to(listed: [Rule], owed: Plan, seed: Int) -> (Rule, Int) {
+  plan = handed_on(owed, listed) else panic("it was dropped")
+  marked_by(review_of(at_end_of(plan, seed, listed: listed)))
+}
+
+test "a return that passes to another rule keeps its form, whatever that rule makes of its points" {
+  owed = Plan.comeback(:run(9), :clear, [1, 2, 1, 2, 1, 2, 1, 2, 25])
+  expect handed_to(rules, owed, each(0..10)) is (:run(8), 9..=13)
+}
+
+test "if the new list doesn't allow a return's form, it's as subtle as it can be and still be first" {
+  owed = Plan.comeback(:run(8), :faint, [3, 5, 2, 8, 4, 7, 1, 6])
+  expect handed_to(run_and_hugging, owed, each(0..10)) == (:run(12), 11)
+}
+
 test "on drawn lists a missed signal always comes back first, and nearly always subtler" {
   var returns = 0, held_back = 0
   for seed in 0..400 {

@@ -47,14 +47,17 @@ pub fn Member.is_called(self, name: Str) -> Bool {
   unicode.name_key(@name) == unicode.name_key(name)
 }
 
+fn can_be_dealt(owed: Plan, rules: [Rule]) -> Bool { coach.handed_on(owed, rules) is not none }
+
 fn Member.has_follow_up_due(self, rules: [Rule]) -> Bool {
-  @upcoming[0] is some(plan) and coach.is_about_listed_rule(plan, rules)
+  @upcoming[0] is some(plan) and can_be_dealt(plan, rules)
 }
 
-// What the next chart is owed. A waiting return only takes a chart on which no follow-up is due.
+// What the next chart is owed. A waiting return only takes a chart on which no follow-up is due,
+// and a return that's dropped takes none.
 fn Member.owed_next(self, rules: [Rule]) -> Plan? {
   if @has_follow_up_due(rules) { return @upcoming[0] }
-  @waiting.first_where(plan => coach.is_about_listed_rule(plan, rules))
+  @waiting.first_where(plan => can_be_dealt(plan, rules))
 }
 
 pub fn Member.is_due_a_return(self, rules: [Rule]) -> Bool {
@@ -63,10 +66,12 @@ pub fn Member.is_due_a_return(self, rules: [Rule]) -> Bool {
 
 pub fn Member.next_plan(self, rules: [Rule], edit rng: Rng) -> Plan {
   claim if @upcoming[0] is some(due) and coach.is_about_listed_rule(due, rules) { result == due }
-  claim if @upcoming[0] is none
-      and @waiting.first() is some(first)
-      and coach.is_about_listed_rule(first, rules) {
-    result == first
+  claim if @upcoming[0] is some(due) { coach.honors(result, due, rules) }
+
+  // A chart that has no follow-up goes to the return that has waited longest.
+  claim if @upcoming[0] is none and @waiting.first() is some(first) {
+    coach.honors(result, first, rules)
+      and (result == first or not coach.is_about_listed_rule(first, rules))
   }
 
   claim coach.is_about_listed_rule(result, rules)
@@ -79,12 +84,17 @@ pub fn Member.next_chart(self, rules: [Rule], edit rng: Rng) -> Chart {
   claim never panics
   claim result.rules == rules
 
-  // A follow-up that's due is dealt if its rule is active. Nothing is dealt for a rule that isn't.
+  // What's owed is dealt, and nothing is dealt for a rule that isn't active.
   claim if @upcoming[0] is some(:comeback(rule, form, missed)) and rules.has(rule) {
     result.brings_back(rule, form, missed)
   }
 
-  claim if @upcoming[0] is some(:near_miss(rule)) and rules.has(rule) {
+  claim if @owed_next(rules) is some(owed)
+      and coach.handed_on(owed, rules) is some(:comeback(rule, form, missed)) {
+    result.brings_back(rule, form, missed)
+  }
+
+  claim if @upcoming[0] is some(:near_miss(_)) {
     result.design is :near_miss(_)
       or (result.design is :scatter and not chart.can_fall_short(rules))
   }
@@ -143,7 +153,7 @@ fn Member.waiting_after(self, review: Review) -> List<Plan> {
   rules = review.chart.rules
   var line = copy @waiting
   if not @has_follow_up_due(rules) {
-    dealt_at = line.find_where(plan => coach.is_about_listed_rule(plan, rules))
+    dealt_at = line.find_where(plan => can_be_dealt(plan, rules))
     line.remove_range(0, if dealt_at is some(at) { at + 1 } else { line.size })
   }
 

@@ -1,6 +1,7 @@
 import random
 import ./rulebook { Rulebook }
 import ./trial { Trial }
+import ./signals
 
 // A stop at the first point, which is a false alarm for any of these rules.
 fn false_alarm(rule: Rule) -> Review {
@@ -40,10 +41,11 @@ test "a habit goes once it's down to a third of the latest thirty charts" {
   expect member.habits().tendency() == :unknown
 }
 
-test "a member's habit shapes their charts, and a follow-up for an unlisted rule is passed over" {
+test "a member's habit shapes the charts that aren't follow-ups" {
   var member = Member(1, "Ana"), rng = random.new(2)
   for _ in 0..3 { member.record(false_alarm(:run(5)), 0) }
   expect member.next_plan([:run(5), :run(8)], edit rng) == :near_miss(:run(5))
+  member.record(rightly([:run(5)]), 0)
   plans = List.filled_by(1000, _ => member.next_plan([:run(8)], edit rng))
   expect 400 < plans.count(plan => plan == :near_miss(:run(8))) < 500
 }
@@ -127,4 +129,48 @@ test "a hundred false alarms each bring a near miss, and leave one return waitin
 
   expect member.waiting == [clear_run]
   expect next_charts(member, 4).count(plan => plan == clear_run) == 1
+}
+
+const without_run: List<Rule> = starter.filter(rule => rule is not :run(_))
+
+test "what's owed passes to the first active rule of its kind, unless its own is active" {
+  var rng = random.new(1)
+  runs: List<Rule> = [:spike(3), :run(10), :run(9)]
+  member = each(owed([clear_run, none, none]), owed([none, none, none], waiting: [clear_run]))
+  expect member.next_plan(runs, edit rng) == :comeback(:run(10), :clear, [])
+  expect member.next_plan(runs + [:run(8)], edit rng) == clear_run
+  expect owed([:near_miss(:run(8)), none, none]).next_plan(runs, edit rng) == :near_miss(:run(10))
+}
+
+test "a return that has passed to another rule and is cut short waits as it was owed" {
+  var member = owed([clear_run, none, none])
+  member.record(too_soon([:run(9)]), 0)
+  expect member.waiting == [clear_run]
+}
+
+test "with no rule of its kind on, a return is dropped when its turn comes, and not before" {
+  var member = owed([clear_run, clear_run, none])
+  expect not member.is_due_a_return(without_run)
+  member.record(rightly(without_run), 0)
+  expect next_charts(member, 4) == [clear_run, none, none, none]
+  member.record(rightly(without_run), 0)
+  expect next_charts(member, 4) == [none, none, none, none]
+}
+
+test "a return that's dropped leaves its chart to the next one that's waiting" {
+  var member = each(
+    owed([clear_run, none, none], waiting: [clear_climb]),
+    owed([none, none, none], waiting: [clear_run, clear_climb]),
+  )
+
+  expect member.owed_next(without_run) == clear_climb
+  member.record(rightly(without_run), 0)
+  expect next_charts(member, 4) == [none, none, none, none]
+}
+
+test "with no rule of its kind on, a near miss is of another active rule" {
+  var rng = random.new(each(0..20))
+  dealt = owed([:near_miss(:run(8)), none, none]).next_chart(without_run, edit rng)
+  expect dealt.design is :near_miss(decoy) and without_run.has(decoy.rule)
+  expect signals.first_signal(without_run, dealt.points) is none
 }
