@@ -1,5 +1,6 @@
 import random
 import ./rule { Reading }
+import ./rulebook { Rulebook }
 import ./trial { Trial }
 
 const rules: List<Rule> = [:spike(3), :run(8), :climb(6)]
@@ -77,6 +78,19 @@ test "a faint signal comes back no bolder than it was" {
   missed = review_of(all_shown(chart.starting_with(rules, start)))
   again = comeback_of(missed, rules, each(0..10))
   expect marked_by(again) is (:run(8), 2 | 3) and again.shown[..8] != start
+}
+
+test "a run with one far point comes back with a lower peak, and no further out on average" {
+  starter = Rulebook.of(:starter).active()
+  missed = review_of(all_shown(chart.starting_with(starter, [-4, 6, 1, 3, 24, 7, 5, 1, 2])))
+  expect missed.subject?.end == 9 and will_be_subtler(missed)
+  for seed in 0..200 {
+    again = comeback_of(missed, starter, seed)
+    run = again.subject else panic("there was no signal")
+    distances = again.shown[run.end - 8..run.end].map(point => point.abs())
+    expect run.rule == :run(8) and distances.all(distance => distance <= 13)
+    expect distances.sum() <= 49
+  }
 }
 
 test "the slowest climb comes back just as slow, and on new points" {
