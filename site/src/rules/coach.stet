@@ -1,7 +1,7 @@
 // Decides what a learner should see next.
 import random { Rng }
 import ./chart { Plan }
-import ./form { Form, form_of, prominence }
+import ./form { Form, average, form_of, prominence }
 import ./habits { Tendency }
 import ./rule { Rule, kind_of }
 import ./signals
@@ -44,8 +44,8 @@ pub fn will_be_subtler(review: Review) -> Bool {
 }
 
 // From one review to the next. If the list hasn't changed, an overlooked signal is the one that its
-// comeback is marked by. It never stands out more than it did, and stands out less whenever that
-// was promised.
+// comeback is marked by. It never stands out more than it did, at its peak or on average, and its
+// peak is lower whenever that was promised.
 pub proof fn a_missed_signal_returns(missed: Review, again: Review) {
   require missed.verdict.is_oversight() and again.chart.rules == missed.chart.rules
   require follow_up(missed) is some(:comeback(rule, form, points))
@@ -56,6 +56,7 @@ pub proof fn a_missed_signal_returns(missed: Review, again: Review) {
     missed.subject is some(before)
       and again.subject is some(after)
       and after.rule == before.rule
+      and average(after, again.shown).is_at_most(average(before, missed.shown))
       and if will_be_subtler(missed) {
         prominence(after, again.shown) < prominence(before, missed.shown)
       } else {

@@ -43,6 +43,29 @@ pub fn prominence(signal: Stretch, points: [Reading]) -> Int {
   signal.margins(points).max() else 0
 }
 
+// A mean margin. It's kept as a fraction, so that two compare exactly.
+pub data Average { total: u16, count: u8 }
+
+pub fn Average.is_at_most(self, other: Average) -> Bool {
+  Int(@total) * other.count <= Int(other.total) * @count
+}
+
+// How far a signal stands out on average, over its points or its steps. A cluster's gaps don't
+// count.
+pub fn average(signal: Stretch, points: [Reading]) -> Average {
+  require signal.end <= points.size
+
+  var total = 0, count = 0
+  for at, margin in signal.margins(points) {
+    if margin > 0 and (at > 0 or not signal.rule.goes_by_steps()) {
+      total += margin
+      count += 1
+    }
+  }
+
+  Average { total: u16(total), count: u8(count) }
+}
+
 // The subtlest form that the signal has. This is measured, so one that came by chance has a form
 // too.
 pub fn form_of(signal: Stretch, points: [Reading]) -> Form {
@@ -85,21 +108,22 @@ test "falling just short means one point, and not by much" {
   expect not falls_just_short(run, [4, 8, 3, 2, 9])
 }
 
-test "each kind of signal stands out by its own measure" {
+test "each kind of signal stands out by its own measure, at its peak and on average" {
   two_of_three = Rule.cluster(rule.Cluster { needed: 2, among: 3, sigmas: 2 })
-  cases: [(Rule, List<Reading>, Int)] = [
-    (:spike(3), [5, -34], 4),  // This is how far a point is past the line.
-    (two_of_three, [27, -35, 22], 7),
-    (:run(5), [-30, 1, 12, 5, 3, 2], 12),
-    (:straddle(5), [11, -16, 12, 13, -11], 6),
-    (:hugging(5), [9, -4, 7, 8, -9], 6),       // This is how far one is inside it.
-    (:climb(5), [-30, 21, 19, 12, 11, 8], 7),  // This is the longest step.
-    (:zigzag(5), [1, 4, -7, 2, 1], 11),
-    (:zigzag(5), [1, -2, 7, 2, 4], 9),
-    (:zigzag(5), [-8, 4, 1, 3, 2], 12),
+  cases: [(Rule, List<Reading>, Int, (u16, u8))] = [
+    (:spike(3), [5, -34], 4, (4, 1)),  // This is how far a point is past the line.
+    (two_of_three, [27, -35, 22], 7, (9, 2)),
+    (two_of_three, [-21, -25], 5, (6, 2)),
+    (:run(5), [-30, 1, 12, 5, 3, 2], 12, (23, 5)),
+    (:straddle(5), [11, -16, 12, 13, -11], 6, (13, 5)),
+    (:hugging(5), [9, -4, 7, 8, -9], 6, (13, 5)),       // This is how far one is inside it.
+    (:climb(5), [-30, 21, 19, 12, 11, 8], 7, (13, 4)),  // This is the length of a step.
+    (:zigzag(5), [1, 4, -7, 2, 1], 11, (24, 4)),
+    (:zigzag(5), [1, -2, 7, 2, 4], 9, (19, 4)),
+    (:zigzag(5), [-8, 4, 1, 3, 2], 12, (18, 4)),
   ]
 
-  (listed, points, expected) = each(cases)
+  (listed, points, peak, (total, count)) = each(cases)
   signal = signals.first_signal([listed], points) else panic("there's no signal")
-  expect prominence(signal, points) == expected
+  expect prominence(signal, points) == peak and average(signal, points) == Average { total, count }
 }

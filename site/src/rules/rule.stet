@@ -99,3 +99,6 @@ fn turn(window: [Reading], at: Size) -> Int {
 
 // A slow change takes several points to show, where a spike shows in one.
 pub fn Rule.is_slow(self) -> Bool { self is not :spike(_) }
+
+// A climb and a zigzag are measured from one point to the next, so their first point has no step.
+pub fn Rule.goes_by_steps(self) -> Bool { self is :climb(_) | :zigzag(_) }
