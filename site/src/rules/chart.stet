@@ -1,13 +1,13 @@
 // Turns a plan into a chart. Sketches are drawn at random until one passes the checks here.
 import random { Rng }
-import ./form { Form, falls_just_short, prominence, reach }
+import ./form { Average, Bounds, Form, falls_just_short, prominence, reach }
 import ./meaning { is_legible, is_quiet, is_satisfied }
 import ./rule { Kind, Reading, Rule, chart_edge, kind_of }
 import ./signals { Stretch }
 import ./sketch { chart_length }
 
 const tries_for_a_chart = 60
-const tries_for_a_limit = 10
+const tries_for_a_limit = 20
 const tries_for_a_spare = 10
 
 // A comeback is an overlooked signal's return. `missed` has the points up to where it was complete.
@@ -53,23 +53,30 @@ pub type Chart {
   // A signal that comes back is the one that its chart is marked by.
   claim if @design is :comeback(stretch) { signals.first_signal(@rules, @points) == stretch }
 
-// Whether the chart's first signal is of this rule, and has no margin over `limit`.
-pub spec fn Chart.leads_with(self, rule: Rule, limit: Int) -> Bool {
-  @design is :comeback(first) and first.rule == rule and prominence(first, @points) <= limit
+// Whether the chart's first signal is of this rule, and within these bounds.
+pub spec fn Chart.leads_with(self, rule: Rule, bounds: Bounds) -> Bool {
+  @design is :comeback(first) and first.rule == rule and bounds.admits(first, @points)
 }
 
-// What's owed to a comeback. It's in the form that was asked for if that can come first. It also
-// stands out no more than it did, unless the list has changed so that it wouldn't have been first.
+// What's owed to a comeback. It stands out no more than it did, at its peak or on average, unless
+// the list has changed so that it wouldn't have been first. Within that, it's in the form that was
+// asked for if that can come first.
 pub spec fn Chart.brings_back(self, rule: Rule, form: Form, missed: [Reading]) -> Bool {
-  is_in_form = if can_come_first(@rules, rule, form) { @leads_with(rule, reach(rule, form)) }
-  is_no_bolder = if signals.first_signal(@rules, missed) is some(before)
+  if signals.first_signal(@rules, missed) is some(before)
       and before.rule == rule
       and missed.size <= chart_length
       and is_legible(missed) {
-    @leads_with(rule, prominence(before, missed))
+    was = Bounds.met_by(before, missed)
+    @leads_with(rule, was) and @is_in_form_if_possible(rule, form, was.average)
+  } else {
+    @is_in_form_if_possible(rule, form, none)
   }
+}
 
-  is_in_form and is_no_bolder
+spec fn Chart.is_in_form_if_possible(self, rule: Rule, form: Form, average: Average?) -> Bool {
+  if can_come_first(@rules, rule, form, average) {
+    @leads_with(rule, Bounds { peak: reach(rule, form), average })
+  }
 }
 
 // Some lists rule a plan out. With runs of both 6 and 9 listed, nothing can fall just short of 9.
@@ -106,7 +113,7 @@ fn with_signal(rules: [Rule], rule: Rule, form: Form, edit rng: Rng) -> Chart? {
   for avoided in [rules, [rule]] {
     for _ in 0..tries_for_a_chart {
       stretch = sketch.place(rule, edit rng)
-      points = sketch.signal(stretch, form, reach(rule, form), avoided, edit rng)
+      points = sketch.signal(stretch, form, Bounds { peak: reach(rule, form) }, avoided, edit rng)
       if signals.first_signal(avoided, points) is some(first)
           and (first.rule, first.end) == (rule, stretch.end)
           and stretch.is_signal(points)
@@ -119,25 +126,26 @@ fn with_signal(rules: [Rule], rule: Rule, form: Form, edit rng: Rng) -> Chart? {
   none
 }
 
-// Whether the dealer can make a signal of this form the first on a chart. Another rule may always
-// get in sooner, as hugging of 9 does before a subtle run of 12.
-pub fn can_come_first(rules: [Rule], rule: Rule, form: Form) -> Bool {
+// Whether the dealer can make a signal of this form the first on a chart, with no more than this
+// average. Another rule may always get in sooner, as hugging of 9 does before a subtle run of 12.
+pub fn can_come_first(rules: [Rule], rule: Rule, form: Form, average: Average?) -> Bool {
   require not rules.is_empty()
   claim never panics
   claim terminates
 
-  specimen(rules, rule, form) is not none
+  specimen(rules, rule, form, average) is not none
 }
 
 // This is the same chart each time, so the page can tell beforehand what the dealer is sure of.
-fn specimen(rules: [Rule], rule: Rule, form: Form) -> Chart? {
+fn specimen(rules: [Rule], rule: Rule, form: Form, average: Average?) -> Chart? {
   require not rules.is_empty()
   claim if result is some(chart) {
-    chart.rules == rules and chart.leads_with(rule, reach(rule, form))
+    chart.rules == rules and chart.leads_with(rule, Bounds { peak: reach(rule, form), average })
   }
 
   var rng = random.new(1)
-  with_first(rules, rule, form, reach(rule, form), tries_for_a_chart, edit rng)
+  bounds = Bounds { peak: reach(rule, form), average }
+  with_first(rules, rule, form, bounds, tries_for_a_chart, edit rng)
 }
 
 fn with_comeback(
@@ -149,36 +157,31 @@ fn with_comeback(
 ) -> Chart? {
   require not rules.is_empty()
 
-  (replay, was) = replayed(rules, rule, missed, edit rng) else {
-    return with_first(rules, rule, form, reach(rule, form), tries_for_a_chart, edit rng)
-      else specimen(rules, rule, form)
-      else let_out(rules, rule, form, reach(rule, form), reach(rule, :bold), edit rng)
-  }
+  (replay, was) = replayed(rules, rule, missed, edit rng)
+    else return subtlest(rules, rule, form, Bounds { peak: reach(rule, :bold) }, edit rng)
+
+  subtlest(rules, rule, form, was, edit rng) else replay
+}
+
+// A chart whose first signal is within `widest`, and as near to this form as the dealer can get.
+fn subtlest(rules: [Rule], rule: Rule, form: Form, widest: Bounds, edit rng: Rng) -> Chart? {
+  require not rules.is_empty()
 
   // A faint signal may have been well within the reach of its form already.
-  limit = min(reach(rule, form), was)
-  if with_first(rules, rule, form, limit, tries_for_a_chart, edit rng) is some(chart) {
+  limit = min(reach(rule, form), widest.peak)
+  if with_first(rules, rule, form, Bounds { ..widest, peak: limit }, tries_for_a_chart, edit rng)
+      is some(chart) {
     return chart
   }
 
-  if limit == reach(rule, form) and specimen(rules, rule, form) is some(chart) { return chart }
+  if limit == reach(rule, form) and specimen(rules, rule, form, widest.average) is some(chart) {
+    return chart
+  }
 
-  let_out(rules, rule, form, limit, was, edit rng) else replay
-}
-
-// When the other rules don't let a signal be first within `limit`, it's let out a step at a time.
-fn let_out(
-  rules: [Rule],
-  rule: Rule,
-  form: Form,
-  limit: Int,
-  widest: Int,
-  edit rng: Rng,
-) -> Chart? {
-  require not rules.is_empty()
-
-  for wider in limit + 1..=widest {
-    if with_first(rules, rule, form, wider, tries_for_a_limit, edit rng) is some(chart) {
+  // The other rules don't let it be so subtle, so it's let out a step at a time.
+  for peak in limit + 1..=widest.peak {
+    if with_first(rules, rule, form, Bounds { ..widest, peak }, tries_for_a_limit, edit rng)
+        is some(chart) {
       return chart
     }
   }
@@ -188,34 +191,34 @@ fn let_out(
 
 // The very points that were missed with a new ending, which is one way that's known to work, and
 // how far their signal stands out. It's none if that signal would no longer be the first.
-fn replayed(rules: [Rule], rule: Rule, missed: [Reading], edit rng: Rng) -> (Chart, Int)? {
+fn replayed(rules: [Rule], rule: Rule, missed: [Reading], edit rng: Rng) -> (Chart, Bounds)? {
   require not rules.is_empty()
-  claim if result is some((_, was)) { 1 <= was <= 2 * chart_edge }
+  claim if result is some((_, was)) { 1 <= was.peak <= 2 * chart_edge }
 
   before = try signals.first_signal(rules, missed)
   if before.rule != rule { return none }
   points = try sketch.continued(missed, edit rng)
   proof signals.first_is_final(rules, missed, points)
-  (Chart { rules, points, design: :comeback(before) }, prominence(before, missed))
+  (Chart { rules, points, design: :comeback(before) }, Bounds.met_by(before, missed))
 }
 
 fn with_first(
   rules: [Rule],
   rule: Rule,
   form: Form,
-  limit: Int,
+  bounds: Bounds,
   tries: Int,
   edit rng: Rng,
 ) -> Chart? {
   require not rules.is_empty()
-  claim if result is some(chart) { chart.rules == rules and chart.leads_with(rule, limit) }
+  claim if result is some(chart) { chart.rules == rules and chart.leads_with(rule, bounds) }
 
   for _ in 0..tries {
     stretch = sketch.place(rule, edit rng)
-    points = sketch.signal(stretch, form, limit, rules, edit rng)
+    points = sketch.signal(stretch, form, bounds, rules, edit rng)
     if signals.first_signal(rules, points) is some(first)
         and (first.rule, first.end) == (rule, stretch.end)
-        and prominence(first, points) <= limit {
+        and bounds.admits(first, points) {
       return Chart { rules, points, design: :comeback(first) }
     }
   }

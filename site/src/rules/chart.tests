@@ -51,7 +51,7 @@ pub fn drawn_list(edit rng: Rng) -> List<Rule> {
 test "with any preset, every rule can come back first in every form" {
   rules = Rulebook.of(each(Preset.all)).active()
   for rule in rules {
-    expect Form.all.all(wanted => can_come_first(rules, rule, wanted))
+    expect Form.all.all(wanted => can_come_first(rules, rule, wanted, none))
   }
 }
 

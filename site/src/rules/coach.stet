@@ -1,11 +1,12 @@
 // Decides what a learner should see next.
 import random { Rng }
 import ./chart { Plan }
-import ./form { Form, average, form_of, prominence }
+import ./form { Bounds, Form, average, form_of, prominence, same_margins_stand_out_alike }
 import ./habits { Tendency }
 import ./rule { Rule, kind_of }
 import ./signals
 import ./trial { Review }
+import ./meaning
 
 // What a mistake brings back. An overlooked signal returns one form subtler than it was seen to be,
 // and a false alarm brings a near miss of the rule that it resembled.
@@ -33,14 +34,20 @@ pub fn follow_up(review: Review) -> Plan? {
   }
 }
 
-// Whether an overlooked signal is sure to stand out less when it comes back.
+// Whether an overlooked signal is sure to come back with a lower peak, and no higher an average.
 pub fn will_be_subtler(review: Review) -> Bool {
   claim never panics
   claim terminates
 
   first = review.subject else return false
   form = form_of(first, review.shown)
-  form != :faint and chart.can_come_first(review.chart.rules, first.rule, form.subtler)
+  form != :faint
+    and chart.can_come_first(
+      review.chart.rules,
+      first.rule,
+      form.subtler,
+      average(first, review.shown),
+    )
 }
 
 // From one review to the next. If the list hasn't changed, an overlooked signal is the one that its
@@ -64,11 +71,21 @@ pub proof fn a_missed_signal_returns(missed: Review, again: Review) {
       }
   }
 
-  if missed.subject is some(before) {
-    signals.first_is_final(missed.chart.rules, missed.shown[..before.end], missed.shown)
-  }
-
   signals.first_is_final(again.chart.rules, again.shown, again.chart.points)
+  if missed.subject is some(before) {
+    spec start = missed.shown[..before.end]
+    signals.first_is_final(missed.chart.rules, start, missed.shown)
+    same_margins_stand_out_alike(before, start, missed.shown)
+    prove signals.first_signal(again.chart.rules, start) == before
+    prove meaning.is_legible(start)
+    prove again.chart.brings_back(before.rule, form_of(before, missed.shown).subtler, start)
+    prove again.chart.leads_with(before.rule, Bounds.met_by(before, start))
+    if again.verdict is not :false_alarm and again.subject is some(after) {
+      prove again.chart.design == :comeback(after)
+      same_margins_stand_out_alike(after, again.shown, again.chart.points)
+      prove Bounds.met_by(before, start).admits(after, again.chart.points)
+    }
+  }
 }
 
 // Out of a hundred charts that follow up nothing, how many have a signal planted, and how many a

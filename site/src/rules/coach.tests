@@ -88,8 +88,46 @@ test "a run with one far point comes back with a lower peak, and no further out 
     again = comeback_of(missed, starter, seed)
     run = again.subject else panic("there was no signal")
     distances = again.shown[run.end - 8..run.end].map(point => point.abs())
-    expect run.rule == :run(8) and distances.all(distance => distance <= 13)
+    expect run.rule == :run(8) and distances.max() is some(9..=13)
     expect distances.sum() <= 49
+  }
+}
+
+// One of Nelson's signals with a far point or a long step, and the rest as faint as they can be.
+const lopsided: List<List<Reading>> = [
+  [1, 2, 1, 2, 21, 1, 2, 1, 2],
+  [-7, -6, -5, 3, 4, 5],
+  [21, 3, 29],
+  [11, 12, 11, 19],
+  [-9, 11, 1, 3, 2, 3, -1, 1, -1, 1, -1, 1, -1, 1],
+  [9, 8, 9, -9, -8, -9, 1, 9, 8, 9, -9, -8, -9, 9, 8],
+  [11, 12, -11, -12, 11, 25, -11, -12],
+]
+
+test "a lopsided signal of any kind is promised a subtler form, and gets it on new points" {
+  (nelson, start) = (Rulebook.of(:nelson).active(), each(lopsided))
+  missed = review_of(all_shown(chart.starting_with(nelson, start)))
+  before = missed.subject else panic("there was no signal")
+  expect before.end == start.size and form_of(before, start) == :bold and will_be_subtler(missed)
+
+  var returns = Set<List<Reading>>()
+  for seed in 0..20 {
+    again = comeback_of(missed, nelson, seed)
+    after = again.subject else panic("there was no signal")
+    expect after.rule == before.rule and form_of(after, again.shown) != :bold
+    expect average(after, again.shown).is_at_most(average(before, start))
+    returns.add(again.shown)
+  }
+
+  expect returns.size == 20
+}
+
+test "with any preset, a signal that came by chance is promised a subtler form unless it's faint" {
+  listed = Rulebook.of(each(rulebook.Preset.all)).active()
+  for seed in 0..500 {
+    missed = review_of(at_end_of(:scatter, seed, listed: listed))
+    first = missed.subject else continue
+    expect will_be_subtler(missed) == (form_of(first, missed.shown) != :faint)
   }
 }
 
@@ -131,7 +169,7 @@ test "if the new list doesn't allow a return's form, it's as subtle as it can be
 }
 
 test "on drawn lists a missed signal always comes back first, and nearly always subtler" {
-  var returns = 0, held_back = 0
+  var returns = 0, held_back = 0, unpromised = 0
   for seed in 0..400 {
     var rng = random.new(seed)
     listed = chart.drawn_list(edit rng)
@@ -145,9 +183,10 @@ test "on drawn lists a missed signal always comes back first, and nearly always 
     expect after < before or (after == before and not will_be_subtler(missed))
     returns += 1
     if after == before { held_back += 1 }
+    if not will_be_subtler(missed) { unpromised += 1 }
   }
 
-  expect returns > 200 and 50 * held_back < returns
+  expect returns > 200 and 50 * held_back < returns and 20 * unpromised < returns
 }
 
 test "falling for a near miss brings another of the same rule, and passing it brings nothing" {

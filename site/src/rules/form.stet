@@ -15,7 +15,7 @@ pub table Form | subtler: Form {
 
 // The largest margin that any point has in a signal of this form.
 pub fn reach(rule: Rule, form: Form) -> Int {
-  claim result >= 1
+  claim 1 <= result <= 30
 
   (bold, clear, subtle, faint) = reaches(rule)
   match form {
@@ -55,15 +55,35 @@ pub fn Average.is_at_most(self, other: Average) -> Bool {
 pub fn average(signal: Stretch, points: [Reading]) -> Average {
   require signal.end <= points.size
 
-  var total = 0, count = 0
-  for at, margin in signal.margins(points) {
-    if margin > 0 and (at > 0 or not signal.rule.goes_by_steps()) {
-      total += margin
-      count += 1
-    }
-  }
+  margins = signal.margins(points)
+  skipped = if signal.rule.goes_by_steps() { min(1, margins.size) } else { 0 }
+  fitting = margins[skipped..].filter(margin => margin > 0)
+  Average { total: u16(fitting.sum()), count: u8(fitting.size) }
+}
 
-  Average { total: u16(total), count: u8(count) }
+// How far a signal may stand out at its most prominent point, and perhaps on average.
+pub data Bounds { peak: Int, average: Average? = none }
+
+pub fn Bounds.met_by(signal: Stretch, points: [Reading]) -> Bounds {
+  require signal.end <= points.size
+
+  Bounds { peak: prominence(signal, points), average: average(signal, points) }
+}
+
+pub fn Bounds.admits(self, signal: Stretch, points: [Reading]) -> Bool {
+  require signal.end <= points.size
+
+  if prominence(signal, points) > @peak { return false }
+  most = @average else return true
+  average(signal, points).is_at_most(most)
+}
+
+// How far a signal stands out goes by its own points, and not by those that come after it.
+pub proof fn same_margins_stand_out_alike(signal: Stretch, start: [Reading], points: [Reading]) {
+  require signal.end <= start.size <= points.size
+    and signal.margins(start) == signal.margins(points)
+  claim prominence(signal, start) == prominence(signal, points)
+  claim average(signal, start) == average(signal, points)
 }
 
 // The subtlest form that the signal has. This is measured, so one that came by chance has a form

@@ -65,6 +65,7 @@ pub fn Member.is_due_a_return(self, rules: [Rule]) -> Bool {
 }
 
 pub fn Member.next_plan(self, rules: [Rule], edit rng: Rng) -> Plan {
+  require not rules.is_empty()
   claim if @upcoming[0] is some(due) and coach.is_about_listed_rule(due, rules) { result == due }
   claim if @upcoming[0] is some(due) { coach.honors(result, due, rules) }
 

@@ -1,7 +1,7 @@
 // Finds the signals among a chart's points, whether they were planted or came by chance.
 import ./agreement { picked_count }
 import ./meaning { has_signal_at, is_quiet, is_satisfied }
-import ./rule { Reading, Rule, Way }
+import ./rule { Reading, Rule, Way, chart_edge, longest_length }
 
 // The points that one rule looks at when `end` points have been shown. It's a signal if enough of
 // them fit.
@@ -16,6 +16,7 @@ pub fn Stretch.has(self, point: Int) -> Bool { @start() <= point < @end }
 pub fn Stretch.margins(self, points: [Reading]) -> List<Int> {
   require @end <= points.size
   claim never panics
+  claim result.size <= longest_length and every margin in result { margin <= 2 * chart_edge }
 
   window = points[@start()..@end]
   List.filled_by(window.size, at => @rule.margin(@way, window, at))

@@ -1,7 +1,7 @@
 // Makes up the points of a chart. They're always legible, but may not have the pattern that was
 // wanted, so chart.stet checks that.
 import random { Rng }
-import ./form { Form, reach, whisker }
+import ./form { Average, Bounds, Form, reach, whisker }
 import ./meaning { is_legible }
 import ./rule { Reading, Rule, Way, chart_edge, sigma }
 import ./signals { Stretch }
@@ -21,8 +21,11 @@ const longest_rise = 44
 // No step is longer than the chart is tall.
 type Margin = Int where -2 * chart_edge <= it <= 2 * chart_edge
 
-// What a point is drawn from.
-type Aim = scatter(mean: Reading) | margin(stretch: Stretch, least: Margin, most: Margin)
+// What a point is drawn from. One that's held down goes over `top` only if it has to.
+type Aim =
+  | scatter(mean: Reading)
+  | margin(stretch: Stretch, least: Margin, most: Margin)
+  | held_down(stretch: Stretch, top: Margin, most: Margin)
 
 // Where a pattern should go, chosen at random.
 pub fn place(rule: Rule, edit rng: Rng) -> Stretch {
@@ -61,16 +64,17 @@ pub fn continued(start: [Reading], edit rng: Rng) -> List<Reading>? {
   points
 }
 
-// Points that should have a signal at `stretch` with no margin over `limit`, and none of the
-// `avoided` rules before that.
+// Points that should have a signal at `stretch` within `bounds`, and none of the `avoided` rules
+// before that.
 pub fn signal(
   stretch: Stretch,
   form: Form,
-  limit: Int,
+  bounds: Bounds,
   avoided: [Rule],
   edit rng: Rng,
 ) -> List<Reading> {
-  var aims = pattern_aims(stretch, form, limit, edit rng)
+  var aims = pattern_aims(stretch, form, bounds.peak, edit rng)
+  if bounds.average is some(average) { hold_down(edit aims, average, edit rng) }
 
   // A process that has shifted or drifted stays that way until somebody stops it.
   shift = if stretch.rule is :run(_) | :climb(_) | :cluster(_) { 10 - 2 * Int(form) } else { 0 }
@@ -109,6 +113,29 @@ fn pattern_aims(stretch: Stretch, form: Form, limit: Int, edit rng: Rng) -> List
   List.filled(stretch.start(), Aim.scatter(0)) + body + [fitting]
 }
 
+// Lowers a pattern's aims if they'd tend to overshoot this average. One point still stands out as
+// far as it may, and the others share what's left.
+fn hold_down(edit aims: [Aim], average: Average, edit rng: Rng) {
+  last = aims.size - 1
+  fitting = copy aims[last]
+  :margin(stretch, least, most) = fitting else return
+  rule = stretch.rule
+  count = rule.needed() - Int(rule.goes_by_steps())
+  if count < 2 or (least + most) * average.count <= 2 * Int(average.total) { return }
+
+  // Margins from 1 to `top` tend to come just under what's left. A point needs a choice of two, so
+  // that it's not level with the last.
+  left = Int(average.total) * count / average.count - most
+  top = min(most, max(2 * left / (count - 1) - 2, if rule.goes_by_steps() { 1 } else { 2 }))
+  drawn_at = last - rng.below(count)
+  peak_at = if aims[drawn_at] == fitting { drawn_at } else { last }
+  for edit aim in aims {
+    if aim == fitting { aim = :held_down(stretch, top, most) }
+  }
+
+  aims[peak_at] = :margin(stretch, most, most)
+}
+
 // Draws a point for each aim. The first `quiet_count` of them try to satisfy no avoided rule.
 fn follow(aims: [Aim], avoided: [Rule], quiet_count: Int, edit rng: Rng) -> List<Reading> {
   claim result.size == aims.size and is_legible(result)
@@ -134,8 +161,13 @@ fn follow(aims: [Aim], avoided: [Rule], quiet_count: Int, edit rng: Rng) -> List
 fn quiet_point(aim: Aim, before: [Reading], avoided: [Rule], edit rng: Rng) -> Reading? {
   claim if result is some(point) { is_legible_after(before, point) }
 
-  for _ in 0..tries_for_a_point {
-    point = draw(aim, before, edit rng)
+  for tried in 0..tries_for_a_point {
+    point = if aim is :held_down(stretch, top, most) and tried >= tries_for_a_point / 2 {
+      draw(:margin(stretch, top, most), before, edit rng)
+    } else {
+      draw(aim, before, edit rng)
+    }
+
     if is_legible_after(before, point)
         and (avoided.is_empty()
           or signals.signal_at(avoided, before + [point], before.size + 1) is none) {
@@ -167,6 +199,7 @@ fn draw(aim: Aim, before: [Reading], edit rng: Rng) -> Reading {
       mean + (rng.normal() * F64(sigma)).round().to_int_clamped(-chart_edge, chart_edge)
     :margin(stretch, least, most) =>
       with_margin(stretch, rng.between(least, most), before, edit rng)
+    :held_down(stretch, top, _) => with_margin(stretch, rng.between(1, top), before, edit rng)
   }
 
   reading.clamp(1 - chart_edge, chart_edge - 1)
