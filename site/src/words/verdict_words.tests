@@ -1,5 +1,6 @@
 import ../rules/chart
 import ../rules/rule { Reading, Rule }
+import ../rules/rulebook { Rulebook }
 import ../rules/trial
 
 const rules: List<Rule> = [:spike(3), :run(5)]
@@ -43,4 +44,21 @@ test "a subtler return is promised only if there's room for one" {
 test "a faint signal isn't promised to be any subtler" {
   expect promise(trial.stopped(chart.starting_with(rules, [31]), 5, [0]))
     == "This signal will be back within 3 charts. It's already as faint as they come."
+}
+
+const starter: List<Rule> = Rulebook.of(:starter).active()
+
+// Why a stop after these points is a false alarm, if they're all picked from position `from` on.
+fn why_not(listed: [Rule], shown: List<Reading>, from: Size) -> Text {
+  picks = List.filled_by(shown.size - from, at => Size(from + at))
+  review = trial.stopped(chart.starting_with(listed, shown), shown.size, picks)
+  expect review.verdict == :false_alarm
+  explanation(review)[1].cut_text("”, but ").1 else panic("there's no reason")
+}
+
+test "a run that's a point short isn't said to break, and one that does break is" {
+  expect why_not(starter, [-4, 6, 1, 3, 14, 7, 5, 8], 1)
+    == "points 2 to 8 are 7 in a row and the rule needs 8."
+  expect why_not(starter, [6, 1, 3, 14, -2, 7, 5, 8], 0)
+    == "in points 1 to 8, the pattern breaks at point 5."
 }
