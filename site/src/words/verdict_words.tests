@@ -62,3 +62,27 @@ test "a run that's a point short isn't said to break, and one that does break is
   expect why_not(starter, [6, 1, 3, 14, -2, 7, 5, 8], 0)
     == "in points 1 to 8, the pattern breaks at point 5."
 }
+
+// Each is seven points of a pattern that needs 8, after two that lead up to it. The second of those
+// doesn't belong, though the first would have.
+const unfinished: List<(Rule, List<Reading>)> = [
+  (:run(8), [5, -4, 6, 1, 3, 14, 7, 5, 8]),
+  (:climb(8), [-5, 3, -12, -8, -3, 2, 6, 9, 14]),
+  (:zigzag(8), [4, -9, -2, 5, -3, 7, 1, 8, 2]),
+  (:hugging(8), [5, 17, 6, -1, 3, -4, 7, -5, 8]),
+  (:straddle(8), [15, 4, 16, -11, 13, -14, 17, 12, -18]),
+]
+
+test "a pattern of any kind that only lacks length is counted, wherever it starts" {
+  (rule, points) = each(unfinished)
+  (lead, length, sign) = (each(0..=2), each(3..=7), each(1, -1))
+  shown: List<Reading> = points[2 - lead..2 + length].map(point => sign * point)
+  expect why_not([rule], shown, lead)
+    == "points {lead + 1} to {lead + length} are {length} in a row and the rule needs 8."
+}
+
+test "a selection of any kind that reaches across a break is told of the break" {
+  (rule, points) = each(unfinished)
+  expect why_not([rule], points[..8], 0)
+    .starts_with("in points 1 to 8, the pattern breaks at point ")
+}
