@@ -25,3 +25,25 @@ fn likeness(stretch: Stretch, shown: [Reading], picks: [Size]) -> Int {
   shared = min(quarters, 4 * stretch.rule.needed())
   1000 * shared / (4 * (stretch.rule.needed() + picks.size) - shared)
 }
+
+// The positions of a lookalike's latest points, if they're a pattern that only lacks length. It's
+// none if the pattern does break, either at the latest point or partway through the picks.
+pub fn too_short(nearest: Stretch, shown: [Reading], picks: [Size]) -> List<Size>? {
+  if nearest.rule is :spike(_) | :cluster(_) or nearest.end != shown.size { return none }
+
+  var start = nearest.start()
+  if nearest.breaking(shown).last() is some(misfit) {
+    if misfit == shown.size - 1 { return none }
+
+    // A climb starts again from the point that broke it, and a zigzag from the step that did.
+    start = match nearest.rule {
+      :climb(_) => misfit
+      :zigzag(_) => misfit - 1
+      else => misfit + 1
+    }
+  }
+
+  // The point just before the start is the odd one out, so picking it too changes nothing.
+  if nearest.fitting(shown).any(point => point < start - 1 and picks.has(point)) { return none }
+  List.filled_by(shown.size - start, at => Size(start + at))
+}

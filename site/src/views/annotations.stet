@@ -1,4 +1,5 @@
 // What's added to the chart once it has been marked.
+import ../rules/lookalike { too_short }
 import ../rules/signals { Stretch }
 import ../rules/trial { Review }
 import ../words/rule_words
@@ -11,6 +12,17 @@ fn featured(review: Review) -> Stretch? {
   } else {
     review.subject
   }
+}
+
+// The points that fit and those that don't, as the verdict's reasons count them.
+fn fits_and_misfits(review: Review, stretch: Stretch) -> (List<Size>, List<Size>) {
+  if review.verdict is :false_alarm
+      and too_short(stretch, review.shown, review.picks) is some(in_a_row) {
+    start = in_a_row[0]
+    return (in_a_row, if start > 0 { [start - 1] } else { [] })
+  }
+
+  (stretch.fitting(review.shown), stretch.breaking(review.shown))
 }
 
 // Shades the featured stretch, and counts off the points that came after a signal.
@@ -70,11 +82,12 @@ pub view Marks(review: Review) {
     }
   </g>
   if featured(review) is some(stretch) {
+    (fitting, breaking) = fits_and_misfits(review, stretch)
     <g class={if is_signal { "signal" } else { "near" }}>
-      for point in stretch.fitting(points) {
+      for point in fitting {
         <circle class="fit" cx="{across(point)}%" cy="{down(points[point])}%" r="6"/>
       }
-      for point in stretch.breaking(points) if not is_signal {
+      for point in breaking if not is_signal {
         <circle class="break" cx="{across(point)}%" cy="{down(points[point])}%" r="5.5"/>
       }
     </g>

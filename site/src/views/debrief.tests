@@ -59,15 +59,34 @@ test "a stop one point early is a false alarm, whatever was about to come" {
   stop_for(tab, run[..7])
   expect verdict(tab) == "False alarm"
   expect reasons(tab)
-    .contains("in points {run[0] - 1} to {run[6]}, the pattern breaks at point {run[0] - 1}.")
+    .contains("but points {run[0]} to {run[6]} are 7 in a row and the rule needs 8.")
   expect reasons(tab).contains("A signal would have come at point {run[7]},")
-  expect circled(tab, "break") == [run[0] - 1]
+  expect not reasons(tab).contains("break")
+  expect circled(tab, "fit") == run[..7] and circled(tab, "break") == [run[0] - 1]
 
   // The first point never shown is the one that would have finished the run.
   next = percent(tab, ".unseen circle:first-of-type", "cy")
   expect next == percent(tab, ".unseen line:first-of-type", "y2")
   expect (next < 50.0) == (latest_reading(tab) > 0)
   expect tab.is_visible("A pattern that falls just short will come within 3 charts.")
+}
+
+test "a climb that's a point short is marked on the chart as its reason counts it" {
+  tab = open_with(:comeback(:climb(6), :bold, []))
+  var in_a_row = 1, last_step = 0
+  while in_a_row < 5 {
+    before = latest_reading(tab)
+    tab.click("Next point")
+    step = latest_reading(tab) - before
+    in_a_row = if step * last_step > 0 { in_a_row + 1 } else { 2 }
+    last_step = step
+  }
+
+  climb = List.filled_by(5, at => tab.count(css(".dot")) - 4 + at)
+  stop_for(tab, climb)
+  expect reasons(tab)
+    .contains("points {climb[0]} to {climb[4]} are 5 in a row and the rule needs 6.")
+  expect circled(tab, "fit") == climb and circled(tab, "break") == [climb[0] - 1]
 }
 
 test "the wrong points, or too many, are named" {

@@ -73,9 +73,15 @@ pub fn shortfall(stretch: Stretch, points: [Reading]) -> Text {
       verb = if fitting.size > 1 { "are" } else { "is" }
       "in {all}, {these} {verb} {beyond(stretch.way, cluster.sigmas)}"
     }
-    _ if breaking.is_empty() => "the chart had only {stretch.end.with_noun("point", "points")}"
     else => "in {all}, the pattern breaks at {name_points(breaking)}"
   }
+}
+
+// Why an unbroken pattern isn't a signal, such as "points 2 to 8 are 7 in a row and the rule needs
+// 8".
+pub fn lack_of_length(rule: Rule, in_a_row: [Size]) -> Text {
+  verb = if in_a_row.size > 1 { "are" } else { "is" }
+  "{name_points(in_a_row)} {verb} {in_a_row.size} in a row and the rule needs {rule.needed()}"
 }
 
 fn beyond(way: Way, sigmas: Int) -> Text {

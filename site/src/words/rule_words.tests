@@ -28,7 +28,8 @@ test "a signal is described by its own points and side" {
 
 test "a shortfall says what's missing" {
   expect told(:spike(3), :up, [4, 29]) == "point 2, at +2.9σ, isn't beyond 3σ"
-  expect told(:run(5), :up, [4, 2, 3]) == "the chart had only 3 points"
+  expect lack_of_length(:run(5), [0, 1, 2]) == "points 1 to 3 are 3 in a row and the rule needs 5"
+  expect lack_of_length(:climb(6), [0]) == "point 1 is 1 in a row and the rule needs 6"
   expect told(:climb(5), :up, [9, 1, 2, 4, 3, 5])
     == "in points 2 to 6, the pattern breaks at point 5"
   expect told(two_of_three, :up, [1, 22, 3, 19]) == "in points 2 to 4, only point 2 is above +2σ"

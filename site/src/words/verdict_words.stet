@@ -1,12 +1,15 @@
 // What the learner is told about a finished chart.
 import ../rules/chart
 import ../rules/coach
+import ../rules/lookalike { too_short }
 import ../rules/marking { Verdict, grace_points }
 import ../rules/member { follow_up_window }
 import ../rules/signals { Stretch }
 import ../rules/trial { Review }
 import ../rules/form
-import ./rule_words { definition, name_points, shortfall, signal_title, what_happened }
+import ./rule_words {
+  definition, lack_of_length, name_points, shortfall, signal_title, what_happened,
+}
 
 pub fn headline(verdict: Verdict) -> Text {
   match verdict {
@@ -106,9 +109,15 @@ fn about_picks(review: Review, first: Stretch) -> List<Text> {
 }
 
 fn about_false_alarm(review: Review, nearest: Stretch) -> List<Text> {
+  reason = if too_short(nearest, review.shown, review.picks) is some(in_a_row) {
+    lack_of_length(nearest.rule, in_a_row)
+  } else {
+    shortfall(nearest, review.shown)
+  }
+
   var sentences: List<Text> = [
     "No listed rule had been met.",
-    "The nearest is “{definition(nearest.rule)}”, but {shortfall(nearest, review.shown)}.",
+    "The nearest is “{definition(nearest.rule)}”, but {reason}.",
   ]
   if signals.first_signal(review.chart.rules, review.chart.points) is some(later) {
     sentences.push(

@@ -1,3 +1,4 @@
+import random
 import ../rules/chart
 import ../rules/rule { Reading, Rule }
 import ../rules/rulebook { Rulebook }
@@ -85,4 +86,22 @@ test "a selection of any kind that reaches across a break is told of the break" 
   (rule, points) = each(unfinished)
   expect why_not([rule], points[..8], 0)
     .starts_with("in points 1 to 8, the pattern breaks at point ")
+}
+
+test "a false alarm never names a break at no point, or counts as many as the rule needs" {
+  for seed in 0..300 {
+    var rng = random.new(seed)
+    listed = chart.drawn_list(edit rng)
+    count = rng.between(1, 12)
+    (one, other) = (rng.below(count), rng.below(count))
+    picks = List.filled_by((one - other).abs() + 1, at => Size(min(one, other) + at))
+    review = trial.stopped(chart.deal(listed, :scatter, edit rng), count, picks)
+    if review.verdict is not :false_alarm { continue }
+
+    nearest = review.subject else panic("nothing was nearest")
+    expect not explanation(review)[1].contains("no points")
+    if too_short(nearest, review.shown, picks) is some(in_a_row) {
+      expect in_a_row.size < nearest.rule.needed()
+    }
+  }
 }
