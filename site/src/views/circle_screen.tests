@@ -1,4 +1,4 @@
-import test_tabs { BrowserTab, css, open_tab, role }
+import test_tabs { BrowserTab, css, open_blank_tab, open_tab, role }
 import ../helpers { heading, open_with, pass, reasons, show_up_to, stop_for }
 import ../rules/circle { Circle }
 
@@ -105,4 +105,73 @@ test "removing a member asks first, leaves the turn where it was, and spares the
   tab.click("Remove Ana")
   tab.click("Remove")
   expect names(tab) == ["Bo"] and tab.value("Whose turn") == "3" and tab.is_disabled("Remove Bo")
+}
+
+// This is as the page saved it before returns could wait.
+const earlier_save: List<Text> = [
+  `{"rulebook":{"listings":[{"rule":{"spike":3},"is_active":true},`,
+  `{"rule":{"run":7},"is_active":true},{"rule":{"climb":6},"is_active":true},`,
+  `{"rule":{"cluster":{"needed":2,"among":3,"sigmas":2}},"is_active":true},`,
+  `{"rule":{"cluster":{"needed":4,"among":5,"sigmas":1}},"is_active":false},`,
+  `{"rule":{"zigzag":14},"is_active":false},{"rule":{"hugging":15},"is_active":false},`,
+  `{"rule":{"straddle":8},"is_active":false}]},`,
+  `"members":[`,
+  `{"id":1,"name":"WWWWWWWWWWWWWWWWWWWWWWWW","finished":1,"log":[`,
+  `{"number":1,"verdict":"false_alarm","rule":{"climb":6},"shown":[6,1]}],`,
+  `"upcoming":[null,{"near_miss":{"climb":6}},null]},`,
+  `{"id":2,"name":"Bo","finished":9,"log":[`,
+  `{"number":1,"verdict":"cleared",`,
+  `"shown":[-13,-4,14,6,-13,-4,14,6,-13,-4,14,6,-13,-4,14,6,-13,-4,14,6,-13,-4,14,6,-13]},`,
+  `{"number":2,"verdict":"cleared",`,
+  `"shown":[-13,-4,14,6,-13,-4,14,6,-13,-4,14,6,-13,-4,14,6,-13,-4,14,6,-13,-4,14,6,-13]},`,
+  `{"number":3,"verdict":{"stopped":[0,"sound"]},"rule":{"run":7},"shown":[6,1,3,24,7,5,1]},`,
+  `{"number":4,"verdict":{"stopped":[0,"sound"]},"rule":{"run":7},"shown":[6,1,3,24,7,5,1]},`,
+  `{"number":5,"verdict":{"stopped":[0,"sound"]},"rule":{"run":7},"shown":[6,1,3,24,7,5,1]},`,
+  `{"number":6,"verdict":{"stopped":[0,"lacking"]},"rule":{"run":7},"shown":[6,1,3,24,7,5,1]},`,
+  `{"number":7,"verdict":{"stopped":[0,"lacking"]},"rule":{"run":7},"shown":[6,1,3,24,7,5,1]},`,
+  `{"number":8,"verdict":{"stopped":[0,"lacking"]},"rule":{"run":7},"shown":[6,1,3,24,7,5,1]},`,
+  `{"number":9,"verdict":{"stopped":[0,"lacking"]},"rule":{"run":7},"shown":[6,1,3,24,7,5,1]}],`,
+  `"upcoming":[{"comeback":[{"run":7},"clear",[6,1,3,24,7,5,1]]},null,null]}],`,
+  `"turn":0,"next_id":3}`,
+]
+
+fn open_earlier_save() -> BrowserTab {
+  tab = open_blank_tab()
+  tab.store(:local, "circle", earlier_save.join(""))
+  tab.visit("/")
+  tab.click("Circle")
+  tab
+}
+
+test "a circle that was saved before returns could wait opens as it was" {
+  tab = open_earlier_save()
+  expect names(tab) == ["W".repeat(24), "Bo"]
+  expect tab.texts(css("tbody tr"))[1].ends_with("0 of 2 4 of 7")
+
+  // Saving it again shows all that was read.
+  tab.click("Drill as Bo")
+  expect tab.stored(:local, "circle")?.replace(`,"waiting":[]`, "")
+    == earlier_save.join("").replace(`"turn":0`, `"turn":1`)
+}
+
+fn right_edge(tab: BrowserTab, target: Str) -> F64 {
+  tab.bounding_box(target).x + tab.bounding_box(target).width
+}
+
+fn expect_buttons_in_view(tab: BrowserTab) {
+  for name in names(tab) {
+    expect right_edge(tab, "Remove {name}") <= right_edge(tab, css("section.panel")) - 20.0
+  }
+}
+
+test "a long name leaves every row's buttons in view" {
+  tab = open_earlier_save()
+  tab.resize(1280, 800)
+  expect_buttons_in_view(tab)
+}
+
+test "a pin at 0% is clear of the axis label" {
+  tab = open_earlier_save()
+  tab.resize(1280, 800)
+  expect tab.bounding_box(css(".pin")).x >= right_edge(tab, css(".up")) + 4.0
 }
