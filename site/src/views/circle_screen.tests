@@ -1,3 +1,4 @@
+import json
 import test_tabs { BrowserTab, css, open_blank_tab, open_tab, role }
 import ../helpers { heading, open_with, pass, reasons, show_up_to, stop_for }
 import ../rules/circle { Circle }
@@ -174,4 +175,58 @@ test "a pin at 0% is clear of the axis label" {
   tab = open_earlier_save()
   tab.resize(1280, 800)
   expect tab.bounding_box(css(".pin")).x >= right_edge(tab, css(".up")) + 4.0
+}
+
+test "a long name fits at any width, here and on the report" {
+  set_time_limit(2m)
+  tab = open_earlier_save()
+  add(tab, "Maximiliana Wolfeschlege")
+  add(tab, "品".repeat(24))
+  for width in [1600, 1280, 1151, 1150, 800, 700, 340] {
+    tab.resize(width, 800)
+    expect_buttons_in_view(tab)
+    tab.click("Report")
+    expect not tab.overflows_horizontally(css("html"))
+    tab.click("Circle")
+  }
+}
+
+// A log of three quiet charts and three runs, with this many of each called wrongly.
+fn log_with(alarms: Int, oversights: Int) -> Text {
+  quiet = List.filled_by(3, at => if at < alarms { `"false_alarm"` } else { `"cleared"` })
+  runs = List.filled_by(3, at => if at < oversights {
+    `{"missed":0}`
+  } else {
+    `{"stopped":[0,"sound"]}`
+  })
+
+  verdicts = quiet + runs
+  entries = List.filled_by(
+    6,
+    at => "\{\"number\":{at + 1},\"verdict\":{verdicts[at]},\"rule\":\{\"run\":8},\"shown\":[1]}",
+  )
+  "\"log\":[{entries.join(",")}]"
+}
+
+test "pins at any edge of the map, alone or together, are clear of both labels" {
+  set_time_limit(2m)
+  tab = open_blank_tab()
+  tab.resize(1280, 800)
+  for (alarms, oversights, count) in [(0, 2, 1), (0, 2, 4), (2, 0, 1), (0, 0, 4), (3, 3, 4)] {
+    var circle = Circle()
+    for number in 1..count { circle.add("Member {number}") }
+    tab.store(
+      :local,
+      "circle",
+      json.encode(circle).replace(`"log":[]`, log_with(alarms, oversights)),
+    )
+    tab.visit("/")
+    tab.click("Circle")
+    for nth in 1..=count {
+      pin = tab.bounding_box(css(".pin:nth-child({nth})"))
+      expect pin.x >= right_edge(tab, css(".up")) + 4.0
+      expect pin.y + pin.height + 4.0 <= tab.bounding_box(css(".along")).y
+      expect pin.x + pin.width <= right_edge(tab, css("div.panel"))
+    }
+  }
 }
