@@ -46,5 +46,5 @@ html { background: var(--floor) }
 .screen { display: grid; grid-template-columns: minmax(0, 1fr); gap: 1rem }
 .screen > header { display: flex; flex-wrap: wrap; align-items: center; gap: 0.75rem }
 .screen > header hgroup { flex: 1 1 20rem }
-.screen > header h2 { margin: 0; font-size: 1.4rem }
+.screen > header h2 { margin: 0; font-size: 1.4rem; overflow-wrap: anywhere }
 .screen > header p { margin: 0.15rem 0 0; color: var(--muted-foreground) }

@@ -177,12 +177,20 @@ test "a pin at 0% is clear of the axis label" {
   expect tab.bounding_box(css(".pin")).x >= right_edge(tab, css(".up")) + 4.0
 }
 
+test "an ordinary name stays on one line, though the habits beside it have to wrap" {
+  tab = open_earlier_save()
+  add(tab, "Maximiliana")
+  tab.resize(each(1280, 1170), 800)
+  expect tab.bounding_box(css(".who b", text: "Maximiliana")).height
+    == tab.bounding_box(css(".who b", text: "Bo")).height
+}
+
 test "a long name fits at any width, here and on the report" {
   set_time_limit(2m)
   tab = open_earlier_save()
   add(tab, "Maximiliana Wolfeschlege")
   add(tab, "品".repeat(24))
-  for width in [1600, 1280, 1151, 1150, 800, 700, 340] {
+  for width in [1600, 1280, 1151, 1150, 769, 768, 340] {
     tab.resize(width, 800)
     expect_buttons_in_view(tab)
     tab.click("Report")

@@ -1,7 +1,7 @@
 .map { display: grid; grid-template-columns: auto minmax(0, 1fr); margin: 0; padding: 1rem 1rem 0 0 }
 .up, .along, figcaption { color: var(--muted-foreground); font-size: 0.8rem; text-align: center }
-.up { padding-left: 1.1rem; rotate: 180deg; writing-mode: vertical-rl }
-.along { grid-column: 2; padding-top: 1.1rem }
+.up { margin-right: 1.5rem; rotate: 180deg; writing-mode: vertical-rl }
+.along { grid-column: 2; margin-top: 1.5rem }
 .up, .along { color: var(--foreground); font-weight: 600 }
 figcaption { grid-column: 2; margin: 0.2rem 0 0 }
 
@@ -21,7 +21,10 @@ figcaption { grid-column: 2; margin: 0.2rem 0 0 }
 .overlooks, .steady { border-right: 1px dashed var(--input) }
 .overlooks, .both { border-bottom: 1px dashed var(--input) }
 
-.spot { position: absolute; display: flex; translate: -50% 50% }
+/* A spot runs from its first pin's center to its last's, so only half a pin can overhang the field. */
+.spot { position: absolute; display: flex; --overhang: calc(-1rem - 2px) }
 .pin { display: flex; border: 2px solid var(--foreground); border-radius: 50%; background: var(--card) }
+.pin:first-child { margin-left: var(--overhang) }
+.pin:last-child { margin-right: var(--overhang) }
 .pin + .pin { margin-left: -0.5rem }
 .provisional { border-style: dashed }
