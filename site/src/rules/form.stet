@@ -54,6 +54,8 @@ pub fn Average.is_at_most(self, other: Average) -> Bool {
 // count.
 pub fn average(signal: Stretch, points: [Reading]) -> Average {
   require signal.end <= points.size
+  claim never panics
+  claim terminates
 
   margins = signal.margins(points)
   skipped = if signal.rule.goes_by_steps() { min(1, margins.size) } else { 0 }
@@ -66,12 +68,16 @@ pub data Bounds { peak: Int, average: Average? = none }
 
 pub fn Bounds.met_by(signal: Stretch, points: [Reading]) -> Bounds {
   require signal.end <= points.size
+  claim never panics
+  claim terminates
 
   Bounds { peak: prominence(signal, points), average: average(signal, points) }
 }
 
 pub fn Bounds.admits(self, signal: Stretch, points: [Reading]) -> Bool {
   require signal.end <= points.size
+  claim never panics
+  claim terminates
 
   if prominence(signal, points) > @peak { return false }
   most = @average else return true

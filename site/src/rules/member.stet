@@ -56,6 +56,10 @@ fn Member.has_follow_up_due(self, rules: [Rule]) -> Bool {
 // What the next chart is owed. A waiting return only takes a chart on which no follow-up is due,
 // and a return that's dropped takes none.
 fn Member.owed_next(self, rules: [Rule]) -> Plan? {
+  require not rules.is_empty()
+  claim never panics
+  claim terminates
+
   if @has_follow_up_due(rules) { return @upcoming[0] }
   @waiting.first_where(plan => can_be_dealt(plan, rules))
 }
@@ -187,6 +191,17 @@ pub fn Member.record(edit self, review: Review, delay: Delay) {
     every rule in review.chart.rules {
       if (old self).is_owed_a_return_of(kind_of(rule)) { @is_owed_a_return_of(kind_of(rule)) }
     }
+  }
+
+  // While follow-ups are due, every waiting return keeps its place in the line.
+  claim if (old self).has_follow_up_due(review.chart.rules) {
+    @waiting.size >= (old @waiting).size and @waiting[..(old @waiting).size] == old @waiting
+  }
+
+  // Only a false alarm adds to the line, and what it adds is the return just as it was owed.
+  claim every at, plan in @waiting {
+    (old @waiting).has(plan)
+      or (review.verdict is :false_alarm and old @upcoming[0] == plan and at == @waiting.size - 1)
   }
 
   @waiting = @waiting_after(review)

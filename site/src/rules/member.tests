@@ -174,3 +174,40 @@ test "with no rule of its kind on, a near miss is of another active rule" {
   expect dealt.design is :near_miss(decoy) and without_run.has(decoy.rule)
   expect signals.first_signal(without_run, dealt.points) is none
 }
+
+// A learner's answer to one chart, and the list that it was dealt for.
+data Move { list: Int, is_false_alarm: Bool, delay: Delay } where 0 <= list < 4
+
+const lists: List<List<Rule>> = [starter, without_run, [:spike(2), :run(9)], [:climb(5)]]
+
+test "the waiting line matches a plain model, whatever the answers and the lists" (
+  moves: List<Move>,
+) {
+  spike = Plan.signal(:spike(3), :subtle)  // An older save has a return in this way.
+  var member = each(
+    owed([clear_run, clear_climb, spike]),
+    owed([faint_run, none, spike], waiting: [clear_climb, clear_run]),
+  )
+
+  var line = copy member.waiting
+  for move in moves {
+    rules = lists[move.list]
+    kinds = rules.map(rule => kind_of(rule))
+    var dealt = copy member.upcoming[0]
+    while dealt is none or (dealt?.returning() is some(kind) and not kinds.has(kind)) {
+      dealt = if line.is_empty() { none } else { line.remove(0) }
+      if dealt is none { break }
+    }
+
+    expect member.owed_next(rules) == dealt
+    if move.is_false_alarm
+        and dealt is some(plan)
+        and plan is not :near_miss(_)
+        and line.all(other => other.returning() != plan.returning()) {
+      line.push(plan)
+    }
+
+    member.record(if move.is_false_alarm { too_soon(rules) } else { rightly(rules) }, move.delay)
+    expect member.waiting == line
+  }
+}

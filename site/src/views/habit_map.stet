@@ -26,7 +26,12 @@ pub view HabitMap(members: [Member]) {
       <span class="region chases">"Chases noise"</span>
       // People who share a spot stand side by side.
       for spot in @spots key spot {
-        <div class="spot" style.left="{spot.0}%" style.bottom="{spot.1}%" style.translate="{-spot.0}% 50%">
+        <div
+          class="spot"
+          style.left="{spot.0}%"
+          style.bottom="{spot.1}%"
+          style.translate="{-spot.0}% 50%"
+        >
           for member in @placed if spot_of(member) == spot key member.id { <Pin member={member}/> }
         </div>
       }
