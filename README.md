@@ -38,7 +38,10 @@ Where they're both silent:
 - A stop up to 2 points late is in time, and a later one is too slow, whatever is selected. A signal is *overlooked* if it's passed, stopped for later than that, or stopped for with no whole signal selected. Only a chart's first signal returns.
 - Signals come in four forms, by how far their most prominent point clears the rule. An overlooked one returns one form subtler, and the faintest returns in the same form, but no bolder.
 - A returning signal is the one that its chart is marked by. If other rules would get in before the subtler form, it returns as subtle as the dealer can make it, and no bolder than it was. The last resort is the very points that were missed, with a new ending.
-- A follow-up is one of the next three charts, so that you can't count on which. If the dealer can't find a rule's near miss, as with a run of 9 when a run of 6 is on, another rule's is dealt. If a stricter rule always gets in before a new signal, the chart is marked by the stricter one. That happens to a returning signal only if the list has changed since it was missed.
+- A return is dropped only once the chart that it would have had is answered, so switching a rule off and on again costs nothing. It leaves that chart to the next return that's waiting. One that has passed to another rule and is then cut short waits under its own.
+- If the list has changed so that the missed points no longer have their signal first, the return is held only to its form. Where that can't come first, it's let out as far as the boldest form.
+- A pattern does break if the selection has fitting points on both sides of the break. Selecting just the odd point before a pattern doesn't count as that.
+- A follow-up is one of the next three charts, so that you can't count on which. If the dealer can't find a rule's near miss, as with a run of 9 when a run of 6 is on, another rule's is dealt. If a stricter rule always gets in before a new signal, the chart is marked by the stricter one. That happens to a returning signal only if the list has changed since it was missed, and no form can come first.
 - A habit is going wrong on more than a third of at least three charts of one kind, among your latest 30. Every pattern but a spike counts as a slow change, and overlooking spikes is named only if there's no other habit. A *steady hand* has no habit, three charts with a signal and three without, and has overlooked no more than a third of all those signals.
 - On the drill, letters are shortcuts even while the list of names has the focus, so there they don't choose a member.
 - Changing the active rules or the member, or reloading, deals a new chart at no cost. The list holds up to 12 rules, and one always stays on. A preset replaces the whole list, so it asks first if that would remove a rule that no preset has.
@@ -53,10 +56,11 @@ These hold for all readings, and for every list of rules that can be made. They 
 - **Lateness** leads back to a moment that had a signal, and no earlier moment had one. A signal counts as overlooked exactly as the rule above says.
 - **Charts.** No chart has a point on a line or a level step, including ordinary scatter.
 - **Near misses.** A chart that's dealt as a near miss meets none of the rules that it was dealt for, and stopping on it is always a false alarm. A chart with a planted signal does meet that rule. Both are checked on every deal, and a chart that fails is drawn again, with ordinary scatter as the last resort. When a near miss is due, one of some active rule is dealt whenever `can_fall_short` says so of the list, which is what the page's promise goes by. That it does say so, that the near miss is of the rule that was wanted, and that the dealer finds a new signal are only tested.
-- **Follow-ups.** Every overlooked signal calls for its own return, and every false alarm for a near miss of an active rule. The follow-up is due on one of the member's next three charts, whatever happens between, and it's planned then if its rule is still active. Which rule a false alarm resembled is only tested.
-- **A missed signal's return.** If the list hasn't changed, the chart that's dealt for it always has that rule as its first signal, so a learner who gets that far is marked by it. It never stands out more than it did, and it stands out less whenever `will_be_subtler` says so, which is what the page's promise goes by. That there's room to be subtler is only tested: there is for every rule of every preset, and on drawn lists fewer than 1 return in 50 stays as it was.
+- **Follow-ups.** Every overlooked signal calls for its own return, and every false alarm for a near miss of an active rule. The follow-up is due on one of the member's next three charts, whatever happens between and whatever is waiting. It's planned then, for its own rule or else the first active one of its kind, and a return keeps its form. Only a return with no rule of its kind on is dropped, and a near miss never is. Which rule a false alarm resembled is only tested.
+- **Waiting returns.** After a false alarm, every active kind that was owed a return still is. At most one of a kind waits, just as it was owed, and they keep their places while follow-ups are due. A chart with no follow-up is planned for the first in line, if a rule of its kind is on. How the line moves up after that is only tested, against a plain model.
+- **A missed signal's return.** If the list hasn't changed, the chart that's dealt for it always has that rule as its first signal, so a learner who gets that far is marked by it. It never stands out more than it did, at its peak or on average, and its peak is lower whenever `will_be_subtler` says so, which is what the page's promise goes by. That there's room to be subtler is only tested: there is for every rule of every preset, and on drawn lists fewer than 1 return in 50 keeps its peak. A return that has passed to another rule comes first in its form whenever `can_come_first` says that it can, and letting it out is only tested.
 - **The log.** Recording a chart adds the verdict that was marked to that member's log, and changes no other member. The log drops only its oldest chart, once it has 30.
-- **Members.** Adding, renaming or removing one changes no other member, and a new name leaves the log and follow-ups as they were.
+- **Members.** Adding, renaming or removing one changes no other member, and a new name leaves the log and all that's owed as they were.
 - **Habits.** The three tallies count what's in the log. A member is said to chase noise, or to overlook slow changes or spikes, exactly when the rule above says so, and never on fewer than two such mistakes. Nobody is called steady who gets more than a third of their signals wrong, or of their other charts.
 - **The list** always has an active rule, has at most 12, and never has the same rule twice. Switching, adding, editing and removing change just the rule that's named. They're refused only where they would break one of those three.
 
@@ -64,8 +68,8 @@ Saved data is checked against the claims on the list and the circle when it's re
 
 ## What's only tested
 
-- **The measures.** The claims take from the code how far a signal stands out, where each form ends, and what falls just short. Tests have examples worked by hand, for how far each of the seven kinds stands out and for the forms and near misses of a run.
-- **The page's wiring.** The proofs stop at rules/. Tests show that the page deals for the active rules and the member whose turn it is, deals again when either changes, logs each chart once, varies a follow-up's place, asks before a preset removes the circle's own rules, and promises a subtler form at the right times.
+- **The measures.** The claims take from the code how far a signal stands out at its peak and on average, where each form ends, and what falls just short. Tests have examples worked by hand, for how far each of the seven kinds stands out and for the forms and near misses of a run.
+- **The page's wiring.** The proofs stop at rules/. Tests show that the page deals for the active rules and the member whose turn it is, deals again when either changes, logs each chart once, varies a follow-up's place, asks before a preset removes the circle's own rules, and promises a subtler form, or says that a return is still to come, at the right times.
 - **The coach's mix** of new signals, near misses and scatter for each habit.
 - **Everything on the screen:** the drawings, the wording, the report's other figures, picking by mouse, finger and keys, saving, and two tabs at once. Page tests play whole charts against a careful learner that's written apart from the rules. The odds of a chance signal are estimates from 1,000 simulated charts.
 
