@@ -1,7 +1,11 @@
-import test_tabs { BrowserTab, css, open_tab }
+import json
+import test_tabs { BrowserTab, css, open_blank_tab, open_tab }
 import ../helpers {
-  open_after, open_with, percent, show_up_to, stop_for, verdict, watch_for_signal,
+  open_after, open_with, pass, percent, reasons, show_up_to, stop_for, verdict, watch_for_signal,
 }
+import ../rules/chart
+import ../rules/circle { Circle }
+import ../rules/trial
 
 with test_tabs
 
@@ -95,4 +99,25 @@ test "the logbook has the verdict, the rule and the lateness that the drill gave
   tab.click("Report")
   expect tab.texts(css(".logbook tbody tr"))
     == ["1 {expected} 8 in a row on one side of the center line {late}"]
+}
+
+test "a stop that's a point early on a climb is logged against the climb, and owed its near miss" {
+  var circle = Circle()
+  dealt = chart.starting_with(circle.rulebook.active(), [12, 19, 2, 4, 7, -6, -4, -2, -1, 1])
+  circle.record(1, trial.stopped(dealt, 10, [5, 6, 7, 8, 9]), 0)
+  tab = open_blank_tab()
+  tab.store(:local, "circle", json.encode(circle))
+  tab.visit("/")
+
+  tab.click("Report")
+  expect tab.texts(css(".logbook tbody tr"))
+    == ["1 False alarm 6 in a row, all rising or all falling"]
+  expect tab.texts(css(".by-rule tbody tr"))[1..3] == [
+    "Long run 8 in a row on one side of the center line 0 0 – 0",
+    "Steady climb 6 in a row, all rising or all falling 0 0 – 1",
+  ]
+
+  tab.click("Drill")
+  pass(tab)
+  expect reasons(tab).contains("It came close to “6 in a row, all rising or all falling”")
 }

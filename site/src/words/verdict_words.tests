@@ -105,3 +105,20 @@ test "a false alarm never names a break at no point, or counts as many as the ru
     }
   }
 }
+
+// What's said to be nearest after a stop at the last of these points, which is a false alarm. The
+// selection goes from one point's number to another's.
+fn nearest_to(listed: [Rule], shown: List<Reading>, first: Int, last: Int) -> Text {
+  picks = List.filled_by(last - first + 1, at => Size(first - 1 + at))
+  review = trial.stopped(chart.starting_with(listed, shown), shown.size, picks)
+  expect review.verdict == :false_alarm
+  explanation(review)[1]
+}
+
+const the_climb = "The nearest is “6 in a row, all rising or all falling”"
+const early_climb: List<Reading> = [12, 19, 2, 4, 7, -6, -4, -2, -1, 1]
+
+test "a stop that's a point early on a climb is put down to the climb, and not to a run" {
+  expect nearest_to(starter, early_climb, 6, 10)
+    == "{the_climb}, but points 6 to 10 are 5 in a row and the rule needs 6."
+}
