@@ -89,3 +89,39 @@ pub spec fn is_in_a_signal(rules: [Rule], points: [Reading], at: Size) -> Bool {
     }
   }
 }
+
+// Whether all of these points, taken by themselves, are the rule's pattern, however few they are.
+// A spike and a cluster aren't patterns of points in a row.
+pub spec fn is_unbroken(rule: Rule, points: [Reading]) -> Bool {
+  end = points.size
+  match rule {
+    :spike(_) | :cluster(_) => false
+    :run(_) => every i in 0..end { points[i] > 0 } or every i in 0..end { points[i] < 0 }
+    :climb(_) => every i in 1..end { points[i] > points[i - 1] }
+      or every i in 1..end { points[i] < points[i - 1] }
+    :zigzag(_) => every i in 2..end {
+      (points[i - 1] > points[i - 2] and points[i - 1] > points[i])
+        or (points[i - 1] < points[i - 2] and points[i - 1] < points[i])
+    }
+    :hugging(_) => every i in 0..end { points[i].abs() < 10 }
+    :straddle(_) => every i in 0..end { points[i].abs() > 10 }
+  }
+}
+
+// Whether the picks are the points from `start` up to `end`, and no others.
+pub spec fn are_just(picks: [Size], start: Int, end: Int) -> Bool {
+  every point in picks { start <= point < end } and every i in start..end { is_picked(picks, i) }
+}
+
+// Whether the picks are next to each other, are the rule's pattern unbroken, and number exactly one
+// fewer than it needs.
+spec fn is_one_short(rule: Rule, points: [Reading], picks: [Size]) -> Bool {
+  count = width(rule) - 1
+  any end in count..=points.size {
+    are_just(picks, end - count, end) and is_unbroken(rule, points[end - count..end])
+  }
+}
+
+pub spec fn first_one_short(rules: [Rule], points: [Reading], picks: [Size]) -> Rule? {
+  rules.first_where(rule => is_one_short(rule, points, picks))
+}

@@ -3,7 +3,7 @@
 import ./chart { Chart }
 import ./lookalike { lookalike }
 import ./marking { Answer, Verdict, is_deserved, mark }
-import ./meaning { is_satisfied }
+import ./meaning { first_one_short, is_satisfied }
 import ./rule { Reading, Rule }
 import ./signals { Stretch }
 
@@ -52,6 +52,11 @@ pub type Review {
     @chart.rules.has(subject.rule) and subject.end <= @shown.size
   }
   claim @verdict is :false_alarm or @subject == signals.first_signal(@chart.rules, @shown)
+
+  // A false alarm whose picks are one short of a listed rule is put down to the first such rule.
+  claim if @verdict is :false_alarm and first_one_short(@chart.rules, @shown, @picks) is some(rule) {
+    @subject?.rule == rule
+  }
 
 pub fn Trial.new(take chart: Chart) -> Trial {
   claim result.chart == chart and result.shown_count == 1 and result.phase == :watching

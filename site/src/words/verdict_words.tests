@@ -1,7 +1,7 @@
 import random
 import ../rules/chart
 import ../rules/rule { Reading, Rule }
-import ../rules/rulebook { Rulebook }
+import ../rules/rulebook { Preset, Rulebook }
 import ../rules/trial
 
 const rules: List<Rule> = [:spike(3), :run(5)]
@@ -121,4 +121,19 @@ const early_climb: List<Reading> = [12, 19, 2, 4, 7, -6, -4, -2, -1, 1]
 test "a stop that's a point early on a climb is put down to the climb, and not to a run" {
   expect nearest_to(starter, early_climb, 6, 10)
     == "{the_climb}, but points 6 to 10 are 5 in a row and the rule needs 6."
+}
+
+test "a selection that's a point short of any dealt pattern is told about that pattern" {
+  listed = Rulebook.of(each(Preset.all)).active()
+  for rule in listed.filter(rule => rule is not :spike(_) | :cluster(_)) {
+    for seed in 0..40 {
+      var rng = random.new(seed)
+      dealt = chart.deal(listed, :signal(rule, form.Form.all[seed % 4]), edit rng)
+      :signal(planted, _) = dealt.design else panic("nothing was planted")
+      (first, last) = (planted.start() + 1, planted.end - 1)
+      expect nearest_to(listed, dealt.points[..last], first, last)
+        == "The nearest is “{definition(rule)}”, but points {first} to {last} are "
+          + "{rule.needed() - 1} in a row and the rule needs {rule.needed()}."
+    }
+  }
 }
