@@ -1,12 +1,55 @@
 // Works out what someone who raised a false alarm thought they had seen.
 import ./form { whisker }
-import ./rule { Reading, Rule }
+import ./meaning { first_one_short, is_one_short }
+import ./rule { Reading, Rule, Way }
 import ./signals { Stretch }
 
-// The stretch that's most like the picked points. Of equals, it's the latest one.
+// The stretch of the rule that the picks are one short of. For any other picks, it's a best guess.
 pub fn lookalike(rules: [Rule], shown: [Reading], picks: [Size]) -> Stretch? {
+  require every point in picks { point < shown.size }
   claim (result is none) == (rules.is_empty() or shown.is_empty())
   claim if result is some(nearest) { rules.has(nearest.rule) and nearest.end <= shown.size }
+  claim if first_one_short(rules, shown, picks) is some(rule) {
+    result?.rule == rule
+  } else {
+    result == best_guess(rules, shown, picks)
+  }
+
+  for rule in rules {
+    if one_short_of(rule, shown, picks) is some(stretch) { return stretch }
+  }
+
+  best_guess(rules, shown, picks)
+}
+
+// If the picks are one short of the rule, this is the stretch that has them and the point after
+// them. If there's no such point yet, it ends with them.
+fn one_short_of(rule: Rule, shown: [Reading], picks: [Size]) -> Stretch? {
+  require every point in picks { point < shown.size }
+  claim (result is not none) == is_one_short(rule, shown, picks)
+  claim if result is some(stretch) { stretch.rule == rule and stretch.end <= shown.size }
+
+  if rule is :spike(_) | :cluster(_) { return none }
+  (start, end) = (try picks.min(), (try picks.max()) + 1)
+  if end - start != rule.needed() - 1 { return none }
+  for point in start..end {
+    if not picks.has(point) { return none }
+  }
+
+  picked = shown[start..end]
+  way = try Way.all.first_where(way => {
+    Stretch { rule, way, end: picked.size }.margins(picked).all(margin => margin > 0)
+  })
+
+  Stretch { rule, way, end: min(end + 1, shown.size) }
+}
+
+// The stretch that's most like the picked points. Of equals, it's the latest one.
+fn best_guess(rules: [Rule], shown: [Reading], picks: [Size]) -> Stretch? {
+  claim never panics
+  claim terminates
+  claim (result is none) == (rules.is_empty() or shown.is_empty())
+  claim if result is some(guess) { rules.has(guess.rule) and guess.end <= shown.size }
 
   signals.all_stretches(rules, shown.size).max_by(stretch => {
     (likeness(stretch, shown, picks), stretch.fitting(shown).size, stretch.end)

@@ -115,7 +115,7 @@ pub spec fn are_just(picks: [Size], start: Int, end: Int) -> Bool {
 
 // Whether the picks are next to each other, are the rule's pattern unbroken, and number exactly one
 // fewer than it needs.
-spec fn is_one_short(rule: Rule, points: [Reading], picks: [Size]) -> Bool {
+pub spec fn is_one_short(rule: Rule, points: [Reading], picks: [Size]) -> Bool {
   count = width(rule) - 1
   any end in count..=points.size {
     are_just(picks, end - count, end) and is_unbroken(rule, points[end - count..end])

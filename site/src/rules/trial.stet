@@ -13,7 +13,7 @@ pub type Trial { chart: Chart, pub readonly shown_count: Size, pub readonly phas
   claim 1 <= @shown_count <= @chart.points.size
 
   // Only points that have been shown can be picked.
-  claim if @phase is :picking(picks) {
+  claim if @phase is :picking(picks) | :marked(:stop(picks), _) {
     every point in picks { point < @shown_count }
   }
 
@@ -34,7 +34,7 @@ pub type Review {
   pub readonly shown: List<Reading>,
   pub readonly picks: List<Size>,
   pub readonly verdict: Verdict,
-  // This is the first signal, or after a false alarm, whatever the picks looked most like.
+  // This is the first signal, or after a false alarm, what was nearest to the picks.
   pub readonly subject: Stretch?,
 }
   claim @shown.size <= @chart.points.size and @shown == @chart.points[..@shown.size]
@@ -54,8 +54,8 @@ pub type Review {
   claim @verdict is :false_alarm or @subject == signals.first_signal(@chart.rules, @shown)
 
   // A false alarm whose picks are one short of a listed rule is put down to the first such rule.
-  claim if @verdict is :false_alarm and first_one_short(@chart.rules, @shown, @picks) is some(rule) {
-    @subject?.rule == rule
+  claim if first_one_short(@chart.rules, @shown, @picks) is some(rule) {
+    @verdict is not :false_alarm or @subject?.rule == rule
   }
 
 pub fn Trial.new(take chart: Chart) -> Trial {

@@ -123,6 +123,56 @@ test "a stop that's a point early on a climb is put down to the climb, and not t
     == "{the_climb}, but points 6 to 10 are 5 in a row and the rule needs 6."
 }
 
+test "a selection that's one short, and ends before the latest point, breaks at the point after it" {
+  expect nearest_to(starter, early_climb + each([Reading(-5)], [-5, 3, 8]), 6, 10)
+    == "{the_climb}, but in points 6 to 11, the pattern breaks at point 11."
+}
+
+test "five falling points are a climb, but with the point before them they're a run" {
+  shown: List<Reading> = [-8, 4, 12, 9, 7, 3, 2]
+  expect nearest_to(starter, shown, 3, 7)
+    == "{the_climb}, but points 3 to 7 are 5 in a row and the rule needs 6."
+  expect nearest_to(starter, shown, 2, 7)
+    == "The nearest is “8 in a row on one side of the center line”, "
+      + "but points 2 to 7 are 6 in a row and the rule needs 8."
+}
+
+test "on Nelson, a zigzag and hugging that are one short aren't taken for each other" {
+  nelson = Rulebook.of(:nelson).active()
+  expect nearest_to(nelson, [16, 11, 3, -2, 3, -9, -1, -6, 1, -6, 5, -7, 2, -8, -1], 3, 15)
+    == "The nearest is “14 in a row, going up and down in turn”, "
+      + "but points 3 to 15 are 13 in a row and the rule needs 14."
+  expect nearest_to(nelson, [1, 12, -8, -9, 7, -7, 8, -9, 8, -8, 8, -9, 8, -7, -8, 9], 3, 16)
+    == "The nearest is “15 in a row within 1σ of the center line”, "
+      + "but points 3 to 16 are 14 in a row and the rule needs 15."
+}
+
+test "a rise that's one short isn't taken for a broken fall" {
+  expect nearest_to([:climb(5)], [4, 17, -5, -3, -2, -1], 3, 6)
+    == "The nearest is “5 in a row, all rising or all falling”, "
+      + "but points 3 to 6 are 4 in a row and the rule needs 5."
+}
+
+test "a selection that's one short of two rules is put down to the first on the list" {
+  shown: List<Reading> = [-4, 16, 14, 11, 7, 5]
+  reason = "but points 2 to 6 are 5 in a row and the rule needs 6."
+  var book = Rulebook.of(:starter)
+  book.put(:run(6), :run(8))
+  expect nearest_to(book.active(), shown, 2, 6)
+    == "The nearest is “6 in a row on one side of the center line”, {reason}"
+
+  book.remove(:run(6))
+  book.put(:run(6), none)
+  expect nearest_to(book.active(), shown, 2, 6) == "{the_climb}, {reason}"
+}
+
+test "a selection that's one short of nothing gets the best guess" {
+  expect nearest_to(starter, [-5, 9, 2, 5, 8, 7, 11, 14], 3, 8)
+    == "{the_climb}, but in points 3 to 8, the pattern breaks at point 6."
+  expect nearest_to(starter, [6, -11, -27], 3, 3)
+    == "The nearest is “1 point beyond 3σ”, but point 3, at −2.7σ, isn't beyond 3σ."
+}
+
 test "a selection that's a point short of any dealt pattern is told about that pattern" {
   listed = Rulebook.of(each(Preset.all)).active()
   for rule in listed.filter(rule => rule is not :spike(_) | :cluster(_)) {
