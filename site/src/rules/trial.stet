@@ -52,6 +52,8 @@ pub type Review {
     @chart.rules.has(subject.rule) and subject.end <= @shown.size
   }
   claim @verdict is :false_alarm or @subject == signals.first_signal(@chart.rules, @shown)
+  claim every point in @picks { point < @shown.size }
+  claim @verdict is not :false_alarm or @subject == lookalike(@chart.rules, @shown, @picks)
 
   // A false alarm whose picks are one short of a listed rule is put down to the first such rule.
   claim if first_one_short(@chart.rules, @shown, @picks) is some(rule) {
@@ -81,6 +83,12 @@ pub proof fn the_unseen_never_counts(one: Trial, other: Trial) {
   claim if one.phase is :marked(answer, verdict) and other.phase is :marked(same, other_verdict) {
     answer != same or verdict == other_verdict
   }
+}
+
+// Nor does it change what the learner is told about, whether that's a signal or the nearest rule.
+pub proof fn the_unseen_is_never_the_subject(one: Review, other: Review) {
+  require one.chart.rules == other.chart.rules and one.shown == other.shown
+  claim one.picks != other.picks or one.subject == other.subject
 }
 
 // Passing a near miss is never marked wrong, and stopping for one is never marked right.
