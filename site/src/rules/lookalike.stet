@@ -1,6 +1,6 @@
 // Works out what someone who raised a false alarm thought they had seen.
 import ./form { whisker }
-import ./meaning { first_one_short, is_one_short }
+import ./meaning { are_just, first_one_short, is_one_short, is_quiet }
 import ./rule { Reading, Rule, Way }
 import ./signals { Stretch }
 
@@ -10,7 +10,7 @@ pub fn lookalike(rules: [Rule], shown: [Reading], picks: [Size]) -> Stretch? {
   claim (result is none) == (rules.is_empty() or shown.is_empty())
   claim if result is some(nearest) { rules.has(nearest.rule) and nearest.end <= shown.size }
   claim if first_one_short(rules, shown, picks) is some(rule) {
-    result?.rule == rule
+    result?.rule == rule and result == one_short_of(rule, shown, picks)
   } else {
     result == best_guess(rules, shown, picks)
   }
@@ -28,6 +28,13 @@ fn one_short_of(rule: Rule, shown: [Reading], picks: [Size]) -> Stretch? {
   require every point in picks { point < shown.size }
   claim (result is not none) == is_one_short(rule, shown, picks)
   claim if result is some(stretch) { stretch.rule == rule and stretch.end <= shown.size }
+  claim if result is some(stretch) and picks.min() is some(first) and picks.max() is some(last) {
+    stretch.end == min(last + 2, shown.size)
+      and last - first + 2 == rule.needed()
+      and every at in 0..last + 1 - first {
+        rule.margin(stretch.way, shown[first..last + 1], at) > 0
+      }
+  }
 
   if rule is :spike(_) | :cluster(_) { return none }
   (start, end) = (try picks.min(), (try picks.max()) + 1)
@@ -89,4 +96,60 @@ pub fn too_short(nearest: Stretch, shown: [Reading], picks: [Size]) -> List<Size
   // The point just before the start is the odd one out, so picking it too changes nothing.
   if nearest.fitting(shown).any(point => point < start - 1 and picks.has(point)) { return none }
   List.filled_by(shown.size - start, at => Size(start + at))
+}
+
+// Someone whose picks are one short is never told that one of them doesn't fit, or that any other
+// point does. The picks are counted if they reach the latest point, and else break at the next.
+pub proof fn one_short_picks_all_fit(
+  rules: [Rule],
+  shown: [Reading],
+  picks: [Size],
+  start: Size,
+  end: Size,
+) {
+  require start < end <= shown.size and are_just(picks, start, end)
+  require is_quiet(rules, shown) and first_one_short(rules, shown, picks) is not none
+
+  claim lookalike(rules, shown, picks) is some(nearest)
+    and if end == shown.size {
+      too_short(nearest, shown, picks) is some(in_a_row)
+        and in_a_row.size == end - start
+        and every at, point in in_a_row { point == start + at }
+    } else {
+      too_short(nearest, shown, picks) is none
+        and are_just(nearest.fitting(shown), start, end)
+        and are_just(nearest.breaking(shown), end, end + 1)
+    }
+
+  if first_one_short(rules, shown, picks) is some(rule)
+      and one_short_of(rule, shown, picks) is some(nearest) {
+    prove picks.min() == start and picks.max() == end - 1
+    prove not meaning.has_signal_at(rules, shown, nearest.end)
+    prove not meaning.is_satisfied(rule, shown[..nearest.end])
+    prove rule is not :spike(_) | :cluster(_)
+    if end < shown.size {
+      prove nearest.start() == start
+      prove every point in start..end { nearest.fits_at(shown, point) }
+      prove not nearest.fits_at(shown, end)
+      prove nearest.breaking(shown).has(end)
+      prove nearest.breaking(shown).last() == end
+      prove are_just(nearest.fitting(shown), start, end)
+      prove are_just(nearest.breaking(shown), end, end + 1)
+    } else if start == 0 {
+      prove every point in start..end { nearest.fits_at(shown, point) }
+      prove nearest.breaking(shown).is_empty()
+    } else {
+      spec misfit = match rule {
+        :climb(_) => start
+        :zigzag(_) => start + 1
+        else => start - 1
+      }
+
+      prove nearest.start() == start - 1
+      prove every point in misfit + 1..end { nearest.fits_at(shown, point) }
+      prove not nearest.fits_at(shown, misfit)
+      prove nearest.breaking(shown).has(misfit)
+      prove nearest.breaking(shown).last() == misfit
+    }
+  }
 }

@@ -30,12 +30,30 @@ pub fn Stretch.is_signal(self, points: [Reading]) -> Bool {
 
 // The positions on the chart of the points that fit the rule.
 pub fn Stretch.fitting(self, points: [Reading]) -> List<Size> {
+  require @end <= points.size
+  claim every point: Size {
+    result.has(point) == (@has(point) and @fits_at(points, point))
+  }
+
   @positions_where(points, margin => margin > 0)
 }
 
 // The positions of those that don't.
 pub fn Stretch.breaking(self, points: [Reading]) -> List<Size> {
+  require @end <= points.size
+  claim every point: Size {
+    result.has(point) == (@has(point) and not @fits_at(points, point))
+  }
+
+  claim if result.last() is some(last) {
+    every point in result { point <= last }
+  }
+
   @positions_where(points, margin => margin <= 0)
+}
+
+pub spec fn Stretch.fits_at(self, points: [Reading], point: Int) -> Bool {
+  @margins(points)[point - @start()] > 0
 }
 
 fn Stretch.positions_where(self, points: [Reading], is_wanted: fn(Int) -> Bool) -> List<Size> {
@@ -43,6 +61,15 @@ fn Stretch.positions_where(self, points: [Reading], is_wanted: fn(Int) -> Bool) 
 
   var found = List<Size>()
   for at, margin in @margins(points) {
+    invariant every point: Size {
+      found.has(point)
+        == (@start() <= point < @start() + at and is_wanted(@margins(points)[point - @start()]))
+    }
+
+    invariant if found.last() is some(last) {
+      every point in found { point <= last }
+    }
+
     if is_wanted(margin) { found.push(@start() + at) }
   }
 

@@ -128,6 +128,14 @@ test "a selection that's one short, and ends before the latest point, breaks at 
     == "{the_climb}, but in points 6 to 11, the pattern breaks at point 11."
 }
 
+test "a pattern of any kind that ends one short breaks at the next point, whichever way it goes" {
+  (rule, points) = each(unfinished)
+  sign = each(1, -1)
+  shown: List<Reading> = points.reversed()[..each(8, 9)].map(point => sign * point)
+  expect nearest_to([rule], shown, 1, 7)
+    == "The nearest is “{definition(rule)}”, but in points 1 to 8, the pattern breaks at point 8."
+}
+
 test "five falling points are a climb, but with the point before them they're a run" {
   shown: List<Reading> = [-8, 4, 12, 9, 7, 3, 2]
   expect nearest_to(starter, shown, 3, 7)
