@@ -1,6 +1,6 @@
 // Works out what someone who raised a false alarm thought they had seen.
 import ./form { whisker }
-import ./meaning { are_just, first_one_short, is_one_short, is_quiet }
+import ./meaning { are_just, first_one_short, is_one_short, is_quiet, is_satisfied }
 import ./rule { Reading, Rule, Way }
 import ./signals { Stretch }
 
@@ -124,21 +124,19 @@ pub proof fn one_short_picks_all_fit(
   if first_one_short(rules, shown, picks) is some(rule)
       and one_short_of(rule, shown, picks) is some(nearest) {
     prove picks.min() == start and picks.max() == end - 1
-    prove not meaning.has_signal_at(rules, shown, nearest.end)
-    prove not meaning.is_satisfied(rule, shown[..nearest.end])
+
+    // The point next to the picks can't fit as well, or there would have been a signal.
+    prove not is_satisfied(rule, shown[..nearest.end])
     prove rule is not :spike(_) | :cluster(_)
     if end < shown.size {
       prove nearest.start() == start
       prove every point in start..end { nearest.fits_at(shown, point) }
       prove not nearest.fits_at(shown, end)
-      prove nearest.breaking(shown).has(end)
       prove nearest.breaking(shown).last() == end
       prove are_just(nearest.fitting(shown), start, end)
       prove are_just(nearest.breaking(shown), end, end + 1)
-    } else if start == 0 {
-      prove every point in start..end { nearest.fits_at(shown, point) }
-      prove nearest.breaking(shown).is_empty()
-    } else {
+    } else if start > 0 {
+      // A climb's break shows at the first pick, and a zigzag's at the second.
       spec misfit = match rule {
         :climb(_) => start
         :zigzag(_) => start + 1
@@ -148,8 +146,6 @@ pub proof fn one_short_picks_all_fit(
       prove nearest.start() == start - 1
       prove every point in misfit + 1..end { nearest.fits_at(shown, point) }
       prove not nearest.fits_at(shown, misfit)
-      prove nearest.breaking(shown).has(misfit)
-      prove nearest.breaking(shown).last() == misfit
     }
   }
 }
