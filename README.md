@@ -29,6 +29,8 @@ From the owner:
 7. **With the list unchanged, no return stands out more than what was missed,** at its peak or on average. The average uses each kind's own measure, over the signal's points, or its steps for a climb or a zigzag, and leaves out a cluster's gaps. "A subtler form" promises a lower peak and an average that's no higher, and the page says it only when the dealer is sure.
 8. **Being first comes ahead of being subtler.** The verdict says so when the other rules leave no room, and the Rules screen gives no warning.
 9. **A pattern that's only too short isn't said to break.** If a false alarm's nearest pattern is unbroken up to the latest point, the reason says how many in a row there were, and how many the rule needs. That doesn't apply to spikes and clusters.
+10. **A false alarm that's one short of a rule is put down to that rule.** A selection is *one short* of an active run, climb, zigzag, hugging or straddle rule if its points are next to each other, are that pattern unbroken when taken by themselves, and number exactly one fewer than the rule needs. The first such rule on the list is the nearest, and the near miss, the logbook and the report go by it. The reason and the marks are about the selected points: they're counted if they end at the latest point, and otherwise the pattern breaks at the point after them.
+11. **For any other selection, the nearest rule is a best guess,** since the page can't know what a learner meant. It goes by how much the selection overlaps the points that fit each rule. Logs and follow-ups that are already saved keep the rule that they were given.
 
 Where they're both silent:
 
@@ -41,6 +43,7 @@ Where they're both silent:
 - A return is dropped only once the chart that it would have had is answered, so switching a rule off and on again costs nothing. It leaves that chart to the next return that's waiting. One that has passed to another rule and is then cut short waits under its own.
 - If the list has changed so that the missed points no longer have their signal first, the return is held only to its form. Where that can't come first, it's let out as far as the boldest form.
 - A pattern does break if the selection has fitting points on both sides of the break. Selecting just the odd point before a pattern doesn't count as that.
+- When points are counted as too few, the point just before them is ringed as not fitting, whether or not they're one short.
 - A follow-up is one of the next three charts, so that you can't count on which. If the dealer can't find a rule's near miss, as with a run of 9 when a run of 6 is on, another rule's is dealt. If a stricter rule always gets in before a new signal, the chart is marked by the stricter one. That happens to a returning signal only if the list has changed since it was missed, and no form can come first.
 - A habit is going wrong on more than a third of at least three charts of one kind, among your latest 30. Every pattern but a spike counts as a slow change, and overlooking spikes is named only if there's no other habit. A *steady hand* has no habit, three charts with a signal and three without, and has overlooked no more than a third of all those signals.
 - On the drill, letters are shortcuts even while the list of names has the focus, so there they don't choose a member.
@@ -52,14 +55,15 @@ These hold for all readings, and for every list of rules that can be made. They 
 
 - **Finding signals.** The code finds a signal exactly when the definitions say that there is one.
 - **Marking.** A pass is marked as clear, and a stop as a false alarm, exactly when no rule was met in the points shown. A selection is right exactly when it holds a whole signal and no point outside every signal, of any active rule. Two charts that have shown the same points give the same mark for the same answer.
+- **The nearest rule.** A false alarm whose selection is one short of an active rule is put down to the first such rule on the list. The selected points are then the ones that fit, and no others. They're counted if they end at the latest point, and otherwise the pattern breaks at the next point and nowhere else. Two charts that have shown the same points give the same nearest rule for the same list and selection. Which rule the best guess names is only tested.
 - **Answering.** What's marked is the points that were picked, on the chart that was dealt, and only once. A stop with a pick is always taken, and so is a pass after the last point.
 - **Lateness** leads back to a moment that had a signal, and no earlier moment had one. A signal counts as overlooked exactly as the rule above says.
 - **Charts.** No chart has a point on a line or a level step, including ordinary scatter.
 - **Near misses.** A chart that's dealt as a near miss meets none of the rules that it was dealt for, and stopping on it is always a false alarm. A chart with a planted signal does meet that rule. Both are checked on every deal, and a chart that fails is drawn again, with ordinary scatter as the last resort. When a near miss is due, one of some active rule is dealt whenever `can_fall_short` says so of the list, which is what the page's promise goes by. That it does say so, that the near miss is of the rule that was wanted, and that the dealer finds a new signal are only tested.
-- **Follow-ups.** Every overlooked signal calls for its own return, and every false alarm for a near miss of an active rule. The follow-up is due on one of the member's next three charts, whatever happens between and whatever is waiting. It's planned then, for its own rule or else the first active one of its kind, and a return keeps its form. Only a return with no rule of its kind on is dropped, and a near miss never is. Which rule a false alarm resembled is only tested.
+- **Follow-ups.** Every overlooked signal calls for its own return, and every false alarm for a near miss of its nearest rule, which is an active one. The follow-up is due on one of the member's next three charts, whatever happens between and whatever is waiting. It's planned then, for its own rule or else the first active one of its kind, and a return keeps its form. Only a return with no rule of its kind on is dropped, and a near miss never is.
 - **Waiting returns.** After a false alarm, every active kind that was owed a return still is. At most one of a kind waits, just as it was owed, and they keep their places while follow-ups are due. A chart with no follow-up is planned for the first in line, if a rule of its kind is on. How the line moves up after that is only tested, against a plain model.
 - **A missed signal's return.** If the list hasn't changed, the chart that's dealt for it always has that rule as its first signal, so a learner who gets that far is marked by it. It never stands out more than it did, at its peak or on average, and its peak is lower whenever `will_be_subtler` says so, which is what the page's promise goes by. That there's room to be subtler is only tested: there is for every rule of every preset, and on drawn lists fewer than 1 return in 50 keeps its peak. A return that has passed to another rule comes first in its form whenever `can_come_first` says that it can, and letting it out is only tested.
-- **The log.** Recording a chart adds the verdict that was marked to that member's log, and changes no other member. The log drops only its oldest chart, once it has 30.
+- **The log.** Recording a chart adds the verdict that was marked, and the rule that was met or nearest, to that member's log, and changes no other member. The log drops only its oldest chart, once it has 30.
 - **Members.** Adding, renaming or removing one changes no other member, and a new name leaves the log and all that's owed as they were.
 - **Habits.** The three tallies count what's in the log. A member is said to chase noise, or to overlook slow changes or spikes, exactly when the rule above says so, and never on fewer than two such mistakes. Nobody is called steady who gets more than a third of their signals wrong, or of their other charts.
 - **The list** always has an active rule, has at most 12, and never has the same rule twice. Switching, adding, editing and removing change just the rule that's named. They're refused only where they would break one of those three.
