@@ -31,10 +31,16 @@ From the owner:
 9. **A pattern that's only too short isn't said to break.** If a false alarm's nearest pattern is unbroken up to the latest point, the reason says how many in a row there were, and how many the rule needs. That doesn't apply to spikes and clusters.
 10. **A false alarm that's one short of a rule is put down to that rule.** A selection is *one short* of an active run, climb, zigzag, hugging or straddle rule if its points are next to each other, are that pattern unbroken when taken by themselves, and number exactly one fewer than the rule needs. The first such rule on the list is the nearest, and the near miss, the logbook and the report go by it. The reason and the marks are about the selected points: they're counted if they end at the latest point, and otherwise the pattern breaks at the point after them.
 11. **For any other selection, the nearest rule is a best guess,** since the page can't know what a learner meant. It goes by how much the selection overlaps the points that fit each rule. Logs and follow-ups that are already saved keep the rule that they were given.
+12. **Sheets** hold the circle's own measurements. There are up to 8, each with a name under the same rules as a member's, an optional unit, a center line, an upper limit above it, and 5 to 500 measurements, one to a row. The lower limit mirrors the upper, and σ is a third of the way to a limit. A figure has an optional sign, and up to 6 digits before the decimal point and 4 after. Blank rows and surrounding spaces are skipped. Anything else is refused: the first bad row is named, nothing is saved, and the text stays.
+13. **No member skips a batch, or has two calls for one.** A sheet is cut in order into batches of 25, each judged alone, and a shorter last one is passed at its last point. The circle's choice of sheet is saved, and so is each member's place, down to the point. A change of the active rules restarts unanswered batches from point 1. A member who has finished the sheet is told so, and is dealt made-up charts.
+14. **A batch is marked by its figures exactly as typed.** No rounding ever makes, hides or moves a signal. The chart is labeled in the sheet's figures, and any shown point's can be read by mouse, finger or keys. A point on a line and a level step are marked as such, and a reason says so when one breaks the pattern. A point beyond 4σ is drawn at the edge, with its figure. Nothing on Drill gives away an unseen point before the answer, and the page never puts a batch or its signal down to chance.
+15. **A signal that's missed on a sheet returns as any other does, and no bolder,** going by the exact figures. A batch is logged with its sheet and number, counts toward habits, and brings follow-ups. What's owed takes its usual turn as a made-up chart, and the sheet then resumes. If no made-up chart can be as faint, the batch itself comes again. It's logged like any return, and leaves the member's call and place as they were.
+16. **A batch's calls are hidden until the member whose turn it is has answered it.** Each sheet's table gives every member's verdict on each batch, and the point where they stopped. It outlasts the logbook, changing the rules alters no call, and a removed member leaves it.
+17. **Changing a sheet's measurements, center line or limit** asks first, and then clears its calls and places. Changing its name or unit clears nothing. Removing it asks first, and if it was chosen, Drill goes back to made-up charts. Logs and what's owed stay in every case.
 
 Where they're both silent:
 
-- A point on a line is on neither side of it, and a level step is neither up nor down. No chart that's dealt has either, so that nothing has to be judged by a pixel.
+- A point on a line is on neither side of it, and a level step is neither up nor down. No made-up chart has either, so that nothing has to be judged by a pixel.
 - Lengths count points, so a climb of 6 has 5 steps. A cluster at the start of a chart is complete as soon as enough points are beyond its line. A straddle's points may all be on one side, which is looser than Nelson's eighth rule.
 - A selection is right if it holds a whole signal, and no point outside every signal. The gap in a cluster may be selected or not.
 - A stop up to 2 points late is in time, and a later one is too slow, whatever is selected. A signal is *overlooked* if it's passed, stopped for later than that, or stopped for with no whole signal selected. Only a chart's first signal returns.
@@ -47,7 +53,7 @@ Where they're both silent:
 - A follow-up is one of the next three charts, so that you can't count on which. If the dealer can't find a rule's near miss, as with a run of 9 when a run of 6 is on, another rule's is dealt. If a stricter rule always gets in before a new signal, the chart is marked by the stricter one. That happens to a returning signal only if the list has changed since it was missed, and no form can come first.
 - A habit is going wrong on more than a third of at least three charts of one kind, among your latest 30. Every pattern but a spike counts as a slow change, and overlooking spikes is named only if there's no other habit. A *steady hand* has no habit, three charts with a signal and three without, and has overlooked no more than a third of all those signals.
 - On the drill, letters are shortcuts even while the list of names has the focus, so there they don't choose a member.
-- Changing the active rules or the member, or reloading, deals a new chart at no cost. The list holds up to 12 rules, and one always stays on. A preset replaces the whole list, so it asks first if that would remove a rule that no preset has.
+- Changing the active rules or the member, or reloading, deals a new made-up chart at no cost. The list holds up to 12 rules, and one always stays on. A preset replaces the whole list, so it asks first if that would remove a rule that no preset has.
 
 ## What's proved
 
