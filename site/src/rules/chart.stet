@@ -2,7 +2,7 @@
 import random { Rng }
 import ./form { Average, Bounds, Form, falls_just_short, prominence, reach }
 import ./meaning { is_legible, is_quiet, is_satisfied }
-import ./rule { Kind, Reading, Rule, chart_edge, kind_of }
+import ./rule { Kind, Reading, Rule, Sigma, chart_edge, kind_of, tenths }
 import ./signals { Stretch }
 import ./sketch { chart_length }
 
@@ -40,18 +40,24 @@ pub type Chart {
 
   // A near miss never satisfies any of the rules, anywhere on the chart.
   claim if @design is :near_miss(stretch) {
-    is_quiet(@rules, @points) and stretch.end <= @points.size and falls_just_short(stretch, @points)
+    is_quiet(@rules, tenths, @points)
+      and stretch.end <= @points.size
+      and falls_just_short(stretch, @points)
   }
 
   // A planted signal is really there, and stands out no more than its form allows.
   claim if @design is :signal(stretch, form) {
     stretch.end <= @points.size
-      and is_satisfied(stretch.rule, @points[..stretch.end])
+      and is_satisfied(stretch.rule, tenths, @points[..stretch.end])
       and prominence(stretch, @points) <= reach(stretch.rule, form)
   }
 
   // A signal that comes back is the one that its chart is marked by.
-  claim if @design is :comeback(stretch) { signals.first_signal(@rules, @points) == stretch }
+  claim if @design is :comeback(stretch) {
+    signals.first_signal(@rules, tenths, @points) == stretch
+  }
+
+pub fn Chart.sigma(self) -> Sigma { tenths }
 
 // Whether the chart's first signal is of this rule, and within these bounds.
 pub spec fn Chart.leads_with(self, rule: Rule, bounds: Bounds) -> Bool {
@@ -62,7 +68,7 @@ pub spec fn Chart.leads_with(self, rule: Rule, bounds: Bounds) -> Bool {
 // the list has changed so that it wouldn't have been first. Within that, it's in the form that was
 // asked for if that can come first.
 pub spec fn Chart.brings_back(self, rule: Rule, form: Form, missed: [Reading]) -> Bool {
-  if signals.first_signal(@rules, missed) is some(before)
+  if signals.first_signal(@rules, tenths, missed) is some(before)
       and before.rule == rule
       and missed.size <= chart_length
       and is_legible(missed) {
@@ -114,7 +120,7 @@ fn with_signal(rules: [Rule], rule: Rule, form: Form, edit rng: Rng) -> Chart? {
     for _ in 0..tries_for_a_chart {
       stretch = sketch.place(rule, edit rng)
       points = sketch.signal(stretch, form, Bounds { peak: reach(rule, form) }, avoided, edit rng)
-      if signals.first_signal(avoided, points) is some(first)
+      if signals.first_signal(avoided, tenths, points) is some(first)
           and (first.rule, first.end) == (rule, stretch.end)
           and stretch.is_signal(points)
           and prominence(stretch, points) <= reach(rule, form) {
@@ -195,10 +201,10 @@ fn replayed(rules: [Rule], rule: Rule, missed: [Reading], edit rng: Rng) -> (Cha
   require not rules.is_empty()
   claim if result is some((_, was)) { 1 <= was.peak <= 2 * chart_edge }
 
-  before = try signals.first_signal(rules, missed)
+  before = try signals.first_signal(rules, tenths, missed)
   if before.rule != rule { return none }
   points = try sketch.continued(missed, edit rng)
-  proof signals.first_is_final(rules, missed, points)
+  proof signals.first_is_final(rules, tenths, missed, points)
   (Chart { rules, points, design: :comeback(before) }, Bounds.met_by(before, missed))
 }
 
@@ -216,7 +222,7 @@ fn with_first(
   for _ in 0..tries {
     stretch = sketch.place(rule, edit rng)
     points = sketch.signal(stretch, form, bounds, rules, edit rng)
-    if signals.first_signal(rules, points) is some(first)
+    if signals.first_signal(rules, tenths, points) is some(first)
         and (first.rule, first.end) == (rule, stretch.end)
         and bounds.admits(first, points) {
       return Chart { rules, points, design: :comeback(first) }
@@ -254,7 +260,7 @@ fn with_any_near_miss(rules: [Rule], wanted: Rule, edit rng: Rng) -> Chart? {
     for _ in 0..tries_for_a_chart {
       stretch = sketch.place(rule, edit rng)
       points = sketch.near_miss(stretch, rules, edit rng)
-      if falls_just_short(stretch, points) and signals.first_signal(rules, points) is none {
+      if falls_just_short(stretch, points) and signals.first_signal(rules, tenths, points) is none {
         return Chart { rules, points, design: :near_miss(stretch) }
       }
     }

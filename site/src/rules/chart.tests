@@ -23,7 +23,8 @@ fn dealt(rules: [Rule], plan: Plan, seed: Int) -> Chart {
 pub fn starting_with(rules: [Rule], start: [Reading]) -> Chart {
   filler: [Reading] = [-13, -4, 14, 6]
   points = start + List.filled_by(chart_length - start.size, at => filler[at % 4])
-  first = signals.first_signal(rules, points) else return Chart { rules, points, design: :scatter }
+  first = signals.first_signal(rules, tenths, points)
+    else return Chart { rules, points, design: :scatter }
   Chart { rules, points, design: :signal(first, form.form_of(first, points)) }
 }
 
@@ -60,8 +61,10 @@ test "a signal can't be found by where it was last time, or which way it went" {
     Plan.signal(:run(9), :subtle),
     :comeback(:run(9), :subtle, List.filled_by(9, at => 1 + at % 3 * 6)),
   )
-  firsts =
-    List.filled_by(20, seed => signals.first_signal(all_kinds, dealt(all_kinds, plan, seed).points))
+  firsts = List.filled_by(
+    20,
+    seed => signals.first_signal(all_kinds, tenths, dealt(all_kinds, plan, seed).points),
+  )
   expect Set.of(firsts.map(first => first?.end)).size >= 6
   expect Way.all.all(way => firsts.any(first => first?.way == way))
 }
@@ -81,7 +84,7 @@ test "with Nelson's list, each rule in each form is the chart's first signal" {
   for seed in 0..20 {
     chart = dealt(all_kinds, :signal(rule, wanted), seed)
     :signal(stretch, _) = chart.design else panic("nothing was planted")
-    expect signals.first_signal(all_kinds, chart.points)?.end == stretch.end
+    expect signals.first_signal(all_kinds, tenths, chart.points)?.end == stretch.end
     expect Int(form.form_of(stretch, chart.points)) >= Int(wanted)
   }
 }
@@ -110,12 +113,14 @@ test "any rule by itself has a near miss" (rule: Rule, seed: u16) {
 test "a near miss that would satisfy a shorter rule gives way to one of that rule" {
   chart = dealt([:run(9), :run(6)], :near_miss(:run(9)), each(0..10))
   expect chart.design is :near_miss(stretch)
-  expect signals.first_signal([:run(6)], chart.points) is none
+  expect signals.first_signal([:run(6)], tenths, chart.points) is none
 }
 
 test "ordinary scatter keeps its chance signals, and has the spread that the lines say" {
   charts = List.filled_by(400, seed => dealt(all_kinds, :scatter, seed))
-  expect 50 < charts.count(chart => signals.first_signal(all_kinds, chart.points) is not none) < 150
+  expect 50
+    < charts.count(chart => signals.first_signal(all_kinds, tenths, chart.points) is not none)
+    < 150
 
   // About two thirds of 10,000 points should be within one standard deviation.
   expect 6400 < charts.sum(chart => chart.points.count(point => point.abs() < 10)) < 7100

@@ -13,7 +13,7 @@ import ./meaning
 pub fn follow_up(review: Review) -> Plan? {
   claim never panics
   claim if review.verdict.is_oversight() {
-    signals.first_signal(review.chart.rules, review.shown) is some(first)
+    signals.first_signal(review.chart.rules, review.chart.sigma(), review.shown) is some(first)
       and result
         == :comeback(first.rule, form_of(first, review.shown).subtler, review.shown[..first.end])
   } else if review.verdict is :false_alarm {
@@ -71,12 +71,12 @@ pub proof fn a_missed_signal_returns(missed: Review, again: Review) {
       }
   }
 
-  signals.first_is_final(again.chart.rules, again.shown, again.chart.points)
+  signals.first_is_final(again.chart.rules, again.chart.sigma(), again.shown, again.chart.points)
   if missed.subject is some(before) {
     spec start = missed.shown[..before.end]
-    signals.first_is_final(missed.chart.rules, start, missed.shown)
+    signals.first_is_final(missed.chart.rules, missed.chart.sigma(), start, missed.shown)
     same_margins_stand_out_alike(before, start, missed.shown)
-    prove signals.first_signal(again.chart.rules, start) == before
+    prove signals.first_signal(again.chart.rules, again.chart.sigma(), start) == before
     prove meaning.is_legible(start)
     prove again.chart.brings_back(before.rule, form_of(before, missed.shown).subtler, start)
     prove again.chart.leads_with(before.rule, Bounds.met_by(before, start))

@@ -1,7 +1,7 @@
 // A few points that show what a rule means.
 import random
 import ./chart
-import ./rule { Reading, Rule }
+import ./rule { Reading, Rule, tenths }
 import ./signals
 
 const fewest_points = 9
@@ -25,7 +25,7 @@ test "an example meets its rule at its last point, with just the points that it 
   rule: Rule,
 ) {
   example = example_of(rule)
-  signal = signals.first_signal([rule], example.points) else panic("there's no signal")
+  signal = signals.first_signal([rule], tenths, example.points) else panic("there's no signal")
   expect signal.end == example.points.size and signal.fitting(example.points) == example.fitting
   expect example.fitting.size == rule.needed()
 }

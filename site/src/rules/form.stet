@@ -1,8 +1,8 @@
 // How subtle a signal is, and what it means to fall just short of one.
-import ./rule { Reading, Rule }
+import ./rule { Reading, Rule, tenths }
 import ./signals { Stretch }
 
-// A point that's within this much of fitting only just fails to.
+// A point that's within this many tenths of fitting only just fails to.
 pub const whisker = 3
 
 // The forms go from the easiest to see to the hardest.
@@ -13,7 +13,7 @@ pub table Form | subtler: Form {
   faint        | :faint
 }
 
-// The largest margin that any point has in a signal of this form.
+// The largest margin that any point has in a signal of this form, in tenths.
 pub fn reach(rule: Rule, form: Form) -> Int {
   claim 1 <= result <= 30
 
@@ -44,10 +44,11 @@ pub fn prominence(signal: Stretch, points: [Reading]) -> Int {
 }
 
 // A mean margin. It's kept as a fraction, so that two compare exactly.
-pub data Average { total: u16, count: u8 }
+pub data Average { total: Total, count: u8 }
+pub type Total = Int where 0 <= it < 1 << 50
 
 pub fn Average.is_at_most(self, other: Average) -> Bool {
-  Int(@total) * other.count <= Int(other.total) * @count
+  @total * other.count <= other.total * @count
 }
 
 // How far a signal stands out on average, over its points or its steps. A cluster's gaps don't
@@ -60,7 +61,7 @@ pub fn average(signal: Stretch, points: [Reading]) -> Average {
   margins = signal.margins(points)
   skipped = if signal.rule.goes_by_steps() { min(1, margins.size) } else { 0 }
   fitting = margins[skipped..].filter(margin => margin > 0)
-  Average { total: u16(fitting.sum()), count: u8(fitting.size) }
+  Average { total: fitting.sum(), count: u8(fitting.size) }
 }
 
 // How far a signal may stand out at its most prominent point, and perhaps on average.
@@ -98,7 +99,9 @@ pub fn form_of(signal: Stretch, points: [Reading]) -> Form {
   require signal.end <= points.size
 
   largest = prominence(signal, points)
-  [Form.faint, :subtle, :clear].first_where(form => largest <= reach(signal.rule, form)) else :bold
+  [Form.faint, :subtle, :clear].first_where(
+    form => largest * tenths <= reach(signal.rule, form) * signal.sigma
+  ) else :bold
 }
 
 // A signal that's within the reach of the next form stands out less than the one it follows.
@@ -106,7 +109,8 @@ pub proof fn next_form_is_subtler(signal: Stretch, points: [Reading]) {
   require signal.end <= points.size
 
   spec form = form_of(signal, points)
-  claim form == :faint or reach(signal.rule, form.subtler) < prominence(signal, points)
+  claim form == :faint
+    or reach(signal.rule, form.subtler) * signal.sigma < prominence(signal, points) * tenths
 }
 
 // Whether the stretch is one point short of a signal, and misses with that point by a whisker.
@@ -115,19 +119,24 @@ pub fn falls_just_short(stretch: Stretch, points: [Reading]) -> Bool {
 
   margins = stretch.margins(points)
   margins.count(margin => margin > 0) == stretch.rule.needed() - 1
-    and margins.any(margin => -whisker <= margin <= 0)
+    and margins.any(margin => -whisker * stretch.sigma <= margin * tenths <= 0)
 }
 
 test "a signal's form goes by its most prominent point" {
-  run = Stretch { rule: :run(5), way: :down, end: 6 }
+  run = Stretch { rule: :run(5), sigma: tenths, way: :down, end: 6 }
   expect form_of(run, [30, -1, -2, -5, -3, -1]) == :faint
   expect form_of(run, [30, -1, -2, -6, -3, -1]) == :subtle
   expect form_of(run, [30, -1, -2, -13, -3, -1]) == :clear
   expect form_of(run, [30, -1, -2, -28, -3, -1]) == :bold
 }
 
+test "a form goes by standard deviations, and isn't rounded to a tenth of one" {
+  spike = Stretch { rule: :spike(3), sigma: 1000, way: :up, end: 1 }
+  expect [3001, 3100, 3101].map(point => form_of(spike, [point])) == [Form.faint, :faint, :subtle]
+}
+
 test "falling just short means one point, and not by much" {
-  run = Stretch { rule: :run(5), way: :up, end: 5 }
+  run = Stretch { rule: :run(5), sigma: tenths, way: :up, end: 5 }
   expect falls_just_short(run, [4, 8, -3, 2, 9])
   expect not falls_just_short(run, [4, 8, -4, 2, 9])
   expect not falls_just_short(run, [4, -1, -3, 2, 9])
@@ -136,7 +145,7 @@ test "falling just short means one point, and not by much" {
 
 test "each kind of signal stands out by its own measure, at its peak and on average" {
   two_of_three = Rule.cluster(rule.Cluster { needed: 2, among: 3, sigmas: 2 })
-  cases: [(Rule, List<Reading>, Int, (u16, u8))] = [
+  cases: [(Rule, List<Reading>, Int, (Total, u8))] = [
     (:spike(3), [5, -34], 4, (4, 1)),  // This is how far a point is past the line.
     (two_of_three, [27, -35, 22], 7, (9, 2)),
     (two_of_three, [-21, -25], 5, (6, 2)),
@@ -150,6 +159,6 @@ test "each kind of signal stands out by its own measure, at its peak and on aver
   ]
 
   (listed, points, peak, (total, count)) = each(cases)
-  signal = signals.first_signal([listed], points) else panic("there's no signal")
+  signal = signals.first_signal([listed], tenths, points) else panic("there's no signal")
   expect prominence(signal, points) == peak and average(signal, points) == Average { total, count }
 }

@@ -1,38 +1,41 @@
 // Works out what someone who raised a false alarm thought they had seen.
 import ./form { whisker }
 import ./meaning { are_just, first_one_short, is_one_short, is_quiet, is_satisfied }
-import ./rule { Reading, Rule, Way }
+import ./rule { Reading, Rule, Sigma, Way, tenths }
 import ./signals { Stretch }
 
 // The stretch of the rule that the picks are one short of. For any other picks, it's a best guess.
-pub fn lookalike(rules: [Rule], shown: [Reading], picks: [Size]) -> Stretch? {
+pub fn lookalike(rules: [Rule], sigma: Sigma, shown: [Reading], picks: [Size]) -> Stretch? {
   require every point in picks { point < shown.size }
   claim (result is none) == (rules.is_empty() or shown.is_empty())
   claim if result is some(nearest) { rules.has(nearest.rule) and nearest.end <= shown.size }
-  claim if first_one_short(rules, shown, picks) is some(rule) {
-    result?.rule == rule and result == one_short_of(rule, shown, picks)
+  claim if first_one_short(rules, sigma, shown, picks) is some(rule) {
+    result?.rule == rule and result == one_short_of(rule, sigma, shown, picks)
   } else {
-    result == best_guess(rules, shown, picks)
+    result == best_guess(rules, sigma, shown, picks)
   }
 
   for rule in rules {
-    if one_short_of(rule, shown, picks) is some(stretch) { return stretch }
+    if one_short_of(rule, sigma, shown, picks) is some(stretch) { return stretch }
   }
 
-  best_guess(rules, shown, picks)
+  best_guess(rules, sigma, shown, picks)
 }
 
 // If the picks are one short of the rule, this is the stretch that has them and the point after
 // them. If there's no such point yet, it ends with them.
-fn one_short_of(rule: Rule, shown: [Reading], picks: [Size]) -> Stretch? {
+fn one_short_of(rule: Rule, sigma: Sigma, shown: [Reading], picks: [Size]) -> Stretch? {
   require every point in picks { point < shown.size }
-  claim (result is not none) == is_one_short(rule, shown, picks)
-  claim if result is some(stretch) { stretch.rule == rule and stretch.end <= shown.size }
+  claim (result is not none) == is_one_short(rule, sigma, shown, picks)
+  claim if result is some(stretch) {
+    stretch.rule == rule and stretch.sigma == sigma and stretch.end <= shown.size
+  }
+
   claim if result is some(stretch) and picks.min() is some(first) and picks.max() is some(last) {
     stretch.end == min(last + 2, shown.size)
       and last - first + 2 == rule.needed()
       and every at in 0..last + 1 - first {
-        rule.margin(stretch.way, shown[first..last + 1], at) > 0
+        rule.margin(stretch.way, sigma, shown[first..last + 1], at) > 0
       }
   }
 
@@ -45,20 +48,20 @@ fn one_short_of(rule: Rule, shown: [Reading], picks: [Size]) -> Stretch? {
 
   picked = shown[start..end]
   way = try Way.all.first_where(way => {
-    Stretch { rule, way, end: picked.size }.margins(picked).all(margin => margin > 0)
+    Stretch { rule, sigma, way, end: picked.size }.margins(picked).all(margin => margin > 0)
   })
 
-  Stretch { rule, way, end: min(end + 1, shown.size) }
+  Stretch { rule, sigma, way, end: min(end + 1, shown.size) }
 }
 
 // The stretch that's most like the picked points. Of equals, it's the latest one.
-fn best_guess(rules: [Rule], shown: [Reading], picks: [Size]) -> Stretch? {
+fn best_guess(rules: [Rule], sigma: Sigma, shown: [Reading], picks: [Size]) -> Stretch? {
   claim never panics
   claim terminates
   claim (result is none) == (rules.is_empty() or shown.is_empty())
   claim if result is some(guess) { rules.has(guess.rule) and guess.end <= shown.size }
 
-  signals.all_stretches(rules, shown.size).max_by(stretch => {
+  signals.all_stretches(rules, sigma, shown.size).max_by(stretch => {
     (likeness(stretch, shown, picks), stretch.fitting(shown).size, stretch.end)
   })
 }
@@ -69,7 +72,13 @@ fn likeness(stretch: Stretch, shown: [Reading], picks: [Size]) -> Int {
   var quarters = 0
   for at, margin in stretch.margins(shown) {
     if not picks.has(stretch.start() + at) { continue }
-    quarters += if margin > 0 { 4 } else if margin >= -whisker { 3 } else { 0 }
+    quarters += if margin > 0 {
+      4
+    } else if margin * tenths >= -whisker * stretch.sigma {
+      3
+    } else {
+      0
+    }
   }
 
   shared = min(quarters, 4 * stretch.rule.needed())
@@ -102,15 +111,16 @@ pub fn too_short(nearest: Stretch, shown: [Reading], picks: [Size]) -> List<Size
 // point does. The picks are counted if they reach the latest point, and else break at the next.
 pub proof fn one_short_picks_all_fit(
   rules: [Rule],
+  sigma: Sigma,
   shown: [Reading],
   picks: [Size],
   start: Size,
   end: Size,
 ) {
   require start < end <= shown.size and are_just(picks, start, end)
-  require is_quiet(rules, shown) and first_one_short(rules, shown, picks) is not none
+  require is_quiet(rules, sigma, shown) and first_one_short(rules, sigma, shown, picks) is not none
 
-  claim lookalike(rules, shown, picks) is some(nearest)
+  claim lookalike(rules, sigma, shown, picks) is some(nearest)
     and if end == shown.size {
       too_short(nearest, shown, picks) is some(in_a_row)
         and in_a_row.size == end - start
@@ -121,12 +131,12 @@ pub proof fn one_short_picks_all_fit(
         and are_just(nearest.breaking(shown), end, end + 1)
     }
 
-  if first_one_short(rules, shown, picks) is some(rule)
-      and one_short_of(rule, shown, picks) is some(nearest) {
+  if first_one_short(rules, sigma, shown, picks) is some(rule)
+      and one_short_of(rule, sigma, shown, picks) is some(nearest) {
     prove picks.min() == start and picks.max() == end - 1
 
     // The point next to the picks can't fit as well, or there would have been a signal.
-    prove not is_satisfied(rule, shown[..nearest.end])
+    prove not is_satisfied(rule, sigma, shown[..nearest.end])
     prove rule is not :spike(_) | :cluster(_)
     if end < shown.size {
       prove nearest.start() == start

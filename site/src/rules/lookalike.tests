@@ -3,7 +3,9 @@ import ./rule { Cluster }
 const two_of_three = Rule.cluster(Cluster { needed: 2, among: 3, sigmas: 2 })
 const rules: List<Rule> = [:spike(3), two_of_three, :run(8), :climb(6)]
 
-fn suggested(shown: [Reading], picks: [Size]) -> Rule? { lookalike(rules, shown, picks)?.rule }
+fn suggested(shown: [Reading], picks: [Size]) -> Rule? {
+  lookalike(rules, tenths, shown, picks)?.rule
+}
 
 test "one point just inside a limit looks like a spike, and two high ones like a cluster" {
   expect suggested([3, -5, -28], [2]) == :spike(3)
@@ -13,8 +15,8 @@ test "one point just inside a limit looks like a spike, and two high ones like a
 test "the same chart suggests whichever pattern was picked" {
   shown: List<Reading> = [5, 2, 7, 3, 8, 2, 6, -12, -8, -3, 2, 9]
   expect suggested(shown, [0, 1, 2, 3, 4, 5, 6]) == :run(8)
-  expect lookalike(rules, shown, [7, 8, 9, 10, 11])
-    == Stretch { rule: :climb(6), way: :up, end: 12 }
+  expect lookalike(rules, tenths, shown, [7, 8, 9, 10, 11])
+    == Stretch { rule: :climb(6), sigma: tenths, way: :up, end: 12 }
 }
 
 test "any pick suggests some listed rule" (first: Reading, rest: List<Reading>) {
@@ -22,5 +24,5 @@ test "any pick suggests some listed rule" (first: Reading, rest: List<Reading>) 
 }
 
 test "of two stretches that are alike, the later is suggested" {
-  expect lookalike([:spike(3)], [28, 3, 28], [0, 2])?.end == 3
+  expect lookalike([:spike(3)], tenths, [28, 3, 28], [0, 2])?.end == 3
 }

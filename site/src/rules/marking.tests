@@ -1,4 +1,4 @@
-import ./rule { Cluster }
+import ./rule { Cluster, tenths }
 
 const rules: List<Rule> = [:spike(3), :run(5), :cluster(Cluster { needed: 2, among: 3, sigmas: 2 })]
 
@@ -6,7 +6,7 @@ const rules: List<Rule> = [:spike(3), :run(5), :cluster(Cluster { needed: 2, amo
 const with_run: List<Reading> = [4, -3, 2, 5, 3, 8, 1, 6, 2, -4]
 
 fn stop_after(count: Size, picks: List<Size>) -> Verdict {
-  mark(rules, with_run[..count], :stop(picks))
+  mark(rules, tenths, with_run[..count], :stop(picks))
 }
 
 test "a stop one point early is a false alarm, though the next point would have made a signal" {
@@ -25,7 +25,7 @@ test "any whole part of a long run justifies a stop, but lateness is still from 
 }
 
 test "picking a later signal doesn't hide that an earlier one went by" {
-  expect mark(rules, [35, -2, 4, -33], :stop([3])) == :stopped(3, :sound)
+  expect mark(rules, tenths, [35, -2, 4, -33], :stop([3])) == :stopped(3, :sound)
 }
 
 test "picks have to hold a whole signal" {
@@ -37,41 +37,41 @@ test "picks have to hold a whole signal" {
 
 test "picking everything isn't sound" {
   expect stop_after(7, [0, 1, 2, 3, 4, 5, 6]) == :stopped(0, :padded)
-  expect strays(rules, with_run[..7], [0, 1, 2, 3, 4, 5, 6]) == [0, 1]
+  expect strays(rules, tenths, with_run[..7], [0, 1, 2, 3, 4, 5, 6]) == [0, 1]
 }
 
 test "the picks may take in signals of several rules, whole or in part" {
   // Position 0 is a spike, and 3 to 7 make a run.
   shown: List<Reading> = [35, -2, -6, 4, 1, 7, 3, 5]
-  expect mark(rules, shown, :stop([0, 3, 4, 5, 6, 7])) == :stopped(7, :sound)
-  expect mark(rules, shown, :stop([0, 4, 5])) == :stopped(7, :sound)
-  expect mark(rules, shown, :stop([0, 2, 3, 4, 5, 6, 7])) == :stopped(7, :padded)
-  expect strays(rules, shown, [0, 2, 3, 4, 5, 6, 7]) == [2]
+  expect mark(rules, tenths, shown, :stop([0, 3, 4, 5, 6, 7])) == :stopped(7, :sound)
+  expect mark(rules, tenths, shown, :stop([0, 4, 5])) == :stopped(7, :sound)
+  expect mark(rules, tenths, shown, :stop([0, 2, 3, 4, 5, 6, 7])) == :stopped(7, :padded)
+  expect strays(rules, tenths, shown, [0, 2, 3, 4, 5, 6, 7]) == [2]
 }
 
 test "parts of two signals don't add up to a whole one" {
   shown: List<Reading> = [-22, -25, 4, 1, 7, 3, 5]
-  expect mark(rules, shown, :stop([1, 3, 4, 5, 6])) == :stopped(5, :lacking)
+  expect mark(rules, tenths, shown, :stop([1, 3, 4, 5, 6])) == :stopped(5, :lacking)
 }
 
 test "a climb or a zigzag has to be picked from its first point" {
   turns = [Rule.climb(5), :zigzag(5)]
   shown: List<Reading> = if each(true, false) { [7, 7, 6, 5, 4, 3] } else { [1, 2, 9, 3, 8, 4] }
-  expect mark(turns, shown, :stop([1, 2, 3, 4, 5])) == :stopped(0, :sound)
-  expect mark(turns, shown, :stop([2, 3, 4, 5])) == :stopped(0, :lacking)
-  expect mark(turns, shown, :stop([0, 1, 2, 3, 4, 5])) == :stopped(0, :padded)
+  expect mark(turns, tenths, shown, :stop([1, 2, 3, 4, 5])) == :stopped(0, :sound)
+  expect mark(turns, tenths, shown, :stop([2, 3, 4, 5])) == :stopped(0, :lacking)
+  expect mark(turns, tenths, shown, :stop([0, 1, 2, 3, 4, 5])) == :stopped(0, :padded)
 }
 
 test "a cluster can be picked with or without its gap" {
   shown: List<Reading> = [3, -22, 4, -25]
-  expect mark(rules, shown, :stop([1, 3])) == :stopped(0, :sound)
-  expect mark(rules, shown, :stop([1, 2, 3])) == :stopped(0, :sound)
-  expect mark(rules, shown, :stop([2, 3])) == :stopped(0, :lacking)
+  expect mark(rules, tenths, shown, :stop([1, 3])) == :stopped(0, :sound)
+  expect mark(rules, tenths, shown, :stop([1, 2, 3])) == :stopped(0, :sound)
+  expect mark(rules, tenths, shown, :stop([2, 3])) == :stopped(0, :lacking)
 }
 
 test "a pass is right only if no listed rule was satisfied" {
-  expect mark(rules, with_run, :pass) == :missed(3)
-  expect mark([:spike(3)], with_run, :pass) == :cleared
+  expect mark(rules, tenths, with_run, :pass) == :missed(3)
+  expect mark([:spike(3)], tenths, with_run, :pass) == :cleared
 }
 
 test "a stop is in time for two points after the signal" {
@@ -87,6 +87,6 @@ test "extra picks aren't right, but only lacking ones mean that the signal was o
 
 test "if a cluster is on both sides at once, either side justifies a stop" {
   two_of_four = [Rule.cluster(Cluster { needed: 2, among: 4, sigmas: 1 })]
-  expect mark(two_of_four, [15, 16, -15, -16], :stop([0, 1])) == :stopped(2, :sound)
-  expect mark(two_of_four, [15, 16, -15, -16], :stop([2, 3])) == :stopped(2, :sound)
+  expect mark(two_of_four, tenths, [15, 16, -15, -16], :stop([0, 1])) == :stopped(2, :sound)
+  expect mark(two_of_four, tenths, [15, 16, -15, -16], :stop([2, 3])) == :stopped(2, :sound)
 }

@@ -1,4 +1,5 @@
 import random
+import ./rule { tenths }
 import ./rulebook { Rulebook }
 import ./trial { Trial }
 import ./signals
@@ -172,7 +173,7 @@ test "with no rule of its kind on, a near miss is of another active rule" {
   var rng = random.new(each(0..20))
   dealt = owed([:near_miss(:run(8)), none, none]).next_chart(without_run, edit rng)
   expect dealt.design is :near_miss(decoy) and without_run.has(decoy.rule)
-  expect signals.first_signal(without_run, dealt.points) is none
+  expect signals.first_signal(without_run, tenths, dealt.points) is none
 }
 
 // A learner's answer to one chart, and the list that it was dealt for.

@@ -1,6 +1,6 @@
 // How often rules are met when nothing is wrong, which is the price of listing them.
 import random
-import ./rule { Rule }
+import ./rule { Rule, tenths }
 import ./signals
 import ./sketch
 
@@ -11,7 +11,7 @@ const sample_size = 1000
 pub fn chance_of_signal(rules: [Rule]) -> Int {
   var rng = random.new(1), hits = 0
   for _ in 0..sample_size {
-    if signals.first_signal(rules, sketch.scatter(edit rng)) is not none { hits += 1 }
+    if signals.first_signal(rules, tenths, sketch.scatter(edit rng)) is not none { hits += 1 }
   }
 
   (100 * hits + sample_size / 2) / sample_size

@@ -1,10 +1,17 @@
 // The rules that a circle can put on its list, and how each one measures a point.
 
-// A reading is a distance from the center line, in tenths of a standard deviation. Whole numbers
-// make "on the line" and "level with the last point" exact.
-pub const sigma = 10
+// A reading is a distance from the center line, in units of which a standard deviation is a whole
+// number, `sigma`. Whole numbers make "on the line" and "level with the last point" exact. The
+// bounds leave room for any figures that a sheet can have.
+pub const furthest_reading = 60_000_000_000
+pub type Reading = Int where -furthest_reading <= it <= furthest_reading
+pub type Sigma = Int where 1 <= it <= furthest_reading / 3
+
+// A made-up chart's readings are in tenths of a standard deviation, so this is its sigma.
+pub const tenths = 10
+
+// How far the drawing reaches from the center line, in tenths.
 pub const chart_edge = 40
-pub type Reading = Int where -chart_edge <= it <= chart_edge
 
 pub const shortest_length = 5
 pub const longest_length = 16
@@ -72,7 +79,7 @@ pub fn Rule.needed(self) -> Size {
 // How far the point at `at` goes toward the pattern, within the points that the rule is looking at.
 // A point fits if its margin is above zero. Finding signals, judging how subtle they are and
 // explaining false alarms all go by this one measure.
-pub fn Rule.margin(self, way: Way, window: [Reading], at: Size) -> Int {
+pub fn Rule.margin(self, way: Way, sigma: Sigma, window: [Reading], at: Size) -> Int {
   require at < window.size
 
   reading = window[at]

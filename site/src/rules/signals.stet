@@ -1,11 +1,11 @@
 // Finds the signals among a chart's points, whether they were planted or came by chance.
 import ./agreement { picked_count }
 import ./meaning { has_signal_at, is_quiet, is_satisfied }
-import ./rule { Reading, Rule, Way, chart_edge, longest_length }
+import ./rule { Reading, Rule, Sigma, Way, furthest_reading, longest_length }
 
 // The points that one rule looks at when `end` points have been shown. It's a signal if enough of
-// them fit.
-pub data Stretch { rule: Rule, way: Way, end: Size }
+// them fit. `sigma` is that of the chart, and margins are in the units of its readings.
+pub data Stretch { rule: Rule, sigma: Sigma, way: Way, end: Size }
 
 // Near the start of a chart, a stretch has fewer points than its rule's span.
 pub fn Stretch.start(self) -> Size { max(0, @end - @rule.span()) }
@@ -16,10 +16,10 @@ pub fn Stretch.has(self, point: Int) -> Bool { @start() <= point < @end }
 pub fn Stretch.margins(self, points: [Reading]) -> List<Int> {
   require @end <= points.size
   claim never panics
-  claim result.size <= longest_length and every margin in result { margin <= 2 * chart_edge }
+  claim result.size <= longest_length and every margin in result { margin <= 2 * furthest_reading }
 
   window = points[@start()..@end]
-  List.filled_by(window.size, at => @rule.margin(@way, window, at))
+  List.filled_by(window.size, at => @rule.margin(@way, @sigma, window, at))
 }
 
 pub fn Stretch.is_signal(self, points: [Reading]) -> Bool {
@@ -91,13 +91,15 @@ pub fn Stretch.is_shown_by(self, points: [Reading], picks: [Size]) -> Bool {
 }
 
 // The signal of this rule that's complete when `end` points have been shown, if there is one.
-pub fn signal_of(rule: Rule, points: [Reading], end: Size) -> Stretch? {
+pub fn signal_of(rule: Rule, sigma: Sigma, points: [Reading], end: Size) -> Stretch? {
   require end <= points.size
-  claim (result is not none) == is_satisfied(rule, points[..end])
-  claim if result is some(signal) { signal.rule == rule and signal.end == end }
+  claim (result is not none) == is_satisfied(rule, sigma, points[..end])
+  claim if result is some(signal) {
+    signal.rule == rule and signal.sigma == sigma and signal.end == end
+  }
 
-  upward = Stretch { rule, way: :up, end }
-  downward = Stretch { rule, way: :down, end }
+  upward = Stretch { rule, sigma, way: :up, end }
+  downward = Stretch { rule, sigma, way: :down, end }
   if upward.is_signal(points) {
     upward
   } else if downward.is_signal(points) {
@@ -108,55 +110,62 @@ pub fn signal_of(rule: Rule, points: [Reading], end: Size) -> Stretch? {
 }
 
 // If several rules are satisfied at this moment, this is the signal of the first on the list.
-pub fn signal_at(rules: [Rule], points: [Reading], end: Size) -> Stretch? {
+pub fn signal_at(rules: [Rule], sigma: Sigma, points: [Reading], end: Size) -> Stretch? {
   require end <= points.size
-  claim (result is not none) == has_signal_at(rules, points, end)
+  claim (result is not none) == has_signal_at(rules, sigma, points, end)
   claim if result is some(signal) {
-    signal.end == end and rules.has(signal.rule) and is_satisfied(signal.rule, points[..end])
+    signal.end == end
+      and signal.sigma == sigma
+      and rules.has(signal.rule)
+      and is_satisfied(signal.rule, sigma, points[..end])
   }
 
   for rule in rules {
-    if signal_of(rule, points, end) is some(signal) { return signal }
+    if signal_of(rule, sigma, points, end) is some(signal) { return signal }
   }
 
   none
 }
 
 // The signal that was complete before any other.
-pub fn first_signal(rules: [Rule], points: [Reading]) -> Stretch? {
-  claim (result is none) == is_quiet(rules, points)
+pub fn first_signal(rules: [Rule], sigma: Sigma, points: [Reading]) -> Stretch? {
+  claim (result is none) == is_quiet(rules, sigma, points)
   claim if result is some(signal) {
     signal.end <= points.size
+      and signal.sigma == sigma
       and rules.has(signal.rule)
-      and is_satisfied(signal.rule, points[..signal.end])
-      and every earlier in 0..signal.end { not has_signal_at(rules, points, earlier) }
+      and is_satisfied(signal.rule, sigma, points[..signal.end])
+      and every earlier in 0..signal.end { not has_signal_at(rules, sigma, points, earlier) }
   }
 
-  claim if result is some(signal) { result == signal_at(rules, points[..signal.end], signal.end) }
+  claim if result is some(signal) {
+    result == signal_at(rules, sigma, points[..signal.end], signal.end)
+  }
 
   for end in 0..=points.size {
-    if signal_at(rules, points[..end], end) is some(signal) { return signal }
+    if signal_at(rules, sigma, points[..end], end) is some(signal) { return signal }
   }
 
   none
 }
 
 // Once a signal is the first, it stays the first whatever points come after it.
-pub proof fn first_is_final(rules: [Rule], start: [Reading], points: [Reading]) {
+pub proof fn first_is_final(rules: [Rule], sigma: Sigma, start: [Reading], points: [Reading]) {
   require start.size <= points.size and points[..start.size] == start
-  claim if first_signal(rules, points) is some(first) and first.end <= start.size {
-    first_signal(rules, start) == first
+  claim if first_signal(rules, sigma, points) is some(first) and first.end <= start.size {
+    first_signal(rules, sigma, start) == first
   }
 
-  claim if first_signal(rules, start) is some(first) {
-    first_signal(rules, points) == first and first.margins(points) == first.margins(start)
+  claim if first_signal(rules, sigma, start) is some(first) {
+    first_signal(rules, sigma, points) == first and first.margins(points) == first.margins(start)
   }
 }
 
 // Everything that the rules look at as `count` points are shown, from the earliest to the latest.
-pub fn all_stretches(rules: [Rule], count: Size) -> List<Stretch> {
+pub fn all_stretches(rules: [Rule], sigma: Sigma, count: Size) -> List<Stretch> {
   claim every stretch: Stretch {
-    result.has(stretch) == (rules.has(stretch.rule) and 1 <= stretch.end <= count)
+    result.has(stretch)
+      == (rules.has(stretch.rule) and stretch.sigma == sigma and 1 <= stretch.end <= count)
   }
 
   var found = List<Stretch>()
@@ -164,12 +173,13 @@ pub fn all_stretches(rules: [Rule], count: Size) -> List<Stretch> {
     for at, rule in rules {
       invariant every stretch: Stretch {
         found.has(stretch)
-          == (rules.has(stretch.rule) and 1 <= stretch.end < end
-            or rules[..at].has(stretch.rule) and stretch.end == end)
+          == (stretch.sigma == sigma
+            and (rules.has(stretch.rule) and 1 <= stretch.end < end
+              or rules[..at].has(stretch.rule) and stretch.end == end))
       }
 
-      found.push(Stretch { rule, way: :up, end })
-      found.push(Stretch { rule, way: :down, end })
+      found.push(Stretch { rule, sigma, way: :up, end })
+      found.push(Stretch { rule, sigma, way: :down, end })
     }
   }
 
@@ -177,11 +187,14 @@ pub fn all_stretches(rules: [Rule], count: Size) -> List<Stretch> {
 }
 
 // Every signal, in the order they were complete. A run that goes on gives one for each new point.
-pub fn all_signals(rules: [Rule], points: [Reading]) -> List<Stretch> {
+pub fn all_signals(rules: [Rule], sigma: Sigma, points: [Reading]) -> List<Stretch> {
   claim every stretch: Stretch {
     result.has(stretch)
-      == (rules.has(stretch.rule) and stretch.end <= points.size and stretch.is_signal(points))
+      == (rules.has(stretch.rule)
+        and stretch.sigma == sigma
+        and stretch.end <= points.size
+        and stretch.is_signal(points))
   }
 
-  all_stretches(rules, points.size).filter(stretch => stretch.is_signal(points))
+  all_stretches(rules, sigma, points.size).filter(stretch => stretch.is_signal(points))
 }

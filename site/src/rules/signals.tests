@@ -1,9 +1,9 @@
-import ./rule { Cluster }
+import ./rule { Cluster, tenths }
 
 const two_of_three = Rule.cluster(Cluster { needed: 2, among: 3, sigmas: 2 })
 
 // How many points had been shown when the rule was first satisfied.
-fn complete_at(rule: Rule, points: [Reading]) -> Int? { first_signal([rule], points)?.end }
+fn complete_at(rule: Rule, points: [Reading]) -> Int? { first_signal([rule], tenths, points)?.end }
 
 test "a spike has to be past its limit, on either side" {
   expect complete_at(:spike(3), [30, -30, 29]) is none
@@ -45,20 +45,28 @@ test "a point on the one-sigma line neither hugs the center nor avoids it" {
 test "the first signal is the earliest, and not that of the first rule" {
   rules = [Rule.spike(3), :run(5)]
   points: List<Reading> = [1, 2, 3, 4, 5, 35]
-  expect first_signal(rules, points) == Stretch { rule: :run(5), way: :up, end: 5 }
-  expect all_signals(rules, points).map(signal => (signal.rule, signal.end))
+  expect first_signal(rules, tenths, points)
+    == Stretch { rule: :run(5), sigma: tenths, way: :up, end: 5 }
+  expect all_signals(rules, tenths, points).map(signal => (signal.rule, signal.end))
     == [(Rule.run(5), 5), (:spike(3), 6), (:run(5), 6)]
 }
 
 test "a cluster is made of just the points that are beyond its line" {
-  signal = Stretch { rule: two_of_three, way: :down, end: 4 }
+  signal = Stretch { rule: two_of_three, sigma: tenths, way: :down, end: 4 }
   expect signal.fitting([-25, -21, 5, -22]) == [1, 3]
 }
 
 test "a point on the line is one that breaks a pattern" {
-  stretch = Stretch { rule: :run(5), way: :up, end: 6 }
+  stretch = Stretch { rule: :run(5), sigma: tenths, way: :up, end: 6 }
   points: List<Reading> = [-9, 4, 0, 2, -1, 3]
   expect stretch.fitting(points) == [1, 3, 5] and stretch.breaking(points) == [2, 4]
 }
 
-expect first_signal([:spike(3), :run(5)], []) is none
+expect first_signal([:spike(3), :run(5)], tenths, []) is none
+
+test "the lines are wherever the chart's own sigma puts them" {
+  expect first_signal([:spike(3)], 300, [900, -900, 31, 901])?.end == 4
+  expect first_signal([two_of_three], 1, [2, 2, 3, 0, 3])?.end == 5
+  expect first_signal([:hugging(5)], 7, [7, 6, -6, 0, 1, 2])?.end == 6
+  expect first_signal([:straddle(5)], 7, [-7, 8, -8, 9, 8, -9])?.end == 6
+}

@@ -3,7 +3,7 @@
 import random { Rng }
 import ./form { Average, Bounds, Form, reach, whisker }
 import ./meaning { is_legible }
-import ./rule { Reading, Rule, Way, chart_edge, sigma }
+import ./rule { Reading, Rule, Way, chart_edge, tenths }
 import ./signals { Stretch }
 
 // Every chart is this long, so that its length gives nothing away.
@@ -29,10 +29,15 @@ type Aim =
 
 // Where a pattern should go, chosen at random.
 pub fn place(rule: Rule, edit rng: Rng) -> Stretch {
-  claim result.rule == rule and result.end <= chart_length
+  claim result.rule == rule and result.sigma == tenths and result.end <= chart_length
 
   way = if rng.chance(0.5) { Way.up } else { :down }
-  Stretch { rule, way, end: rng.between(max(earliest_end, rule.span() + 2), latest_end) }
+  Stretch {
+    rule,
+    sigma: tenths,
+    way,
+    end: rng.between(max(earliest_end, rule.span() + 2), latest_end),
+  }
 }
 
 // Ordinary scatter, with nothing added and no signal taken out.
@@ -121,11 +126,11 @@ fn hold_down(edit aims: [Aim], average: Average, edit rng: Rng) {
   :margin(stretch, least, most) = fitting else return
   rule = stretch.rule
   count = rule.needed() - Int(rule.goes_by_steps())
-  if count < 2 or (least + most) * average.count <= 2 * Int(average.total) { return }
+  if count < 2 or (least + most) * average.count <= 2 * average.total { return }
 
   // Margins from 1 to `top` tend to come just under what's left. A point needs a choice of two, so
   // that it's not level with the last.
-  left = Int(average.total) * count / average.count - most
+  left = average.total * count / average.count - most
   top = min(most, max(2 * left / (count - 1) - 2, if rule.goes_by_steps() { 1 } else { 2 }))
   drawn_at = last - rng.below(count)
   peak_at = if aims[drawn_at] == fitting { drawn_at } else { last }
@@ -170,7 +175,7 @@ fn quiet_point(aim: Aim, before: [Reading], avoided: [Rule], edit rng: Rng) -> R
 
     if is_legible_after(before, point)
         and (avoided.is_empty()
-          or signals.signal_at(avoided, before + [point], before.size + 1) is none) {
+          or signals.signal_at(avoided, tenths, before + [point], before.size + 1) is none) {
       return point
     }
   }
@@ -190,13 +195,13 @@ fn legible_point(aim: Aim, before: [Reading], edit rng: Rng) -> Reading {
 
 // Nobody should have to judge by eye whether a point is just on a line or level with the last.
 fn is_legible_after(before: [Reading], point: Reading) -> Bool {
-  point % sigma != 0 and before.last() != point
+  point.abs() < chart_edge and point % tenths != 0 and before.last() != point
 }
 
 fn draw(aim: Aim, before: [Reading], edit rng: Rng) -> Reading {
   reading = match aim {
     :scatter(mean) =>
-      mean + (rng.normal() * F64(sigma)).round().to_int_clamped(-chart_edge, chart_edge)
+      mean + (rng.normal() * F64(tenths)).round().to_int_clamped(-chart_edge, chart_edge)
     :margin(stretch, least, most) =>
       with_margin(stretch, rng.between(least, most), before, edit rng)
     :held_down(stretch, top, _) => with_margin(stretch, rng.between(1, top), before, edit rng)
@@ -210,11 +215,11 @@ fn with_margin(stretch: Stretch, margin: Margin, before: [Reading], edit rng: Rn
   (way, at) = (stretch.way, before.size - stretch.start())
   either_way = if rng.chance(0.5) { Way.up } else { :down }
   match stretch.rule {
-    :spike(sigmas) => way.signed(sigmas * sigma + margin)
-    :cluster(cluster) => way.signed(cluster.sigmas * sigma + margin)
+    :spike(sigmas) => way.signed(sigmas * tenths + margin)
+    :cluster(cluster) => way.signed(cluster.sigmas * tenths + margin)
     :run(_) => way.signed(margin)
-    :hugging(_) => either_way.signed(sigma - margin)
-    :straddle(_) => either_way.signed(sigma + margin)
+    :hugging(_) => either_way.signed(tenths - margin)
+    :straddle(_) => either_way.signed(tenths + margin)
     // A climb or a zigzag starts back from the center line, so that it's spread across it. The
     // slowest climb can't step over that line, so it starts far enough back to stop short of it.
     :climb(length) if at <= 0 => way.signed(-min(max(2, margin) * length / 2, 19))
@@ -229,7 +234,7 @@ fn with_margin(stretch: Stretch, margin: Margin, before: [Reading], edit rng: Rn
 }
 
 test "an aim that can only land on a line, or level, is moved just off it" {
-  run = Stretch { rule: :run(5), way: :up, end: 5 }
+  run = Stretch { rule: :run(5), sigma: tenths, way: :up, end: 5 }
   var rng = random.new(1)
   aims = [10, 10, 10, 1, 1, 0].map(margin => Aim.margin(run, margin, margin))
   expect follow(aims, [], 0, edit rng) == [9, 8, 9, 1, -1, 1]

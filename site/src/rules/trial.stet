@@ -4,7 +4,7 @@ import ./chart { Chart }
 import ./lookalike { lookalike }
 import ./marking { Answer, Verdict, is_deserved, mark }
 import ./meaning { first_one_short, is_satisfied }
-import ./rule { Reading, Rule }
+import ./rule { Reading, Rule, Sigma }
 import ./signals { Stretch }
 
 pub type Phase = watching | picking(picks: List<Size>) | marked(answer: Answer, verdict: Verdict)
@@ -20,7 +20,7 @@ pub type Trial { chart: Chart, pub readonly shown_count: Size, pub readonly phas
   // The mark comes from the listed rules and the points shown. A pass needs them all shown, and a
   // stop needs a pick.
   claim if @phase is :marked(answer, verdict) {
-    is_deserved(verdict, @chart.rules, @chart.points[..@shown_count], answer)
+    is_deserved(verdict, @chart.rules, @chart.sigma(), @chart.points[..@shown_count], answer)
       and if answer is :stop(picks) {
         not picks.is_empty()
       } else {
@@ -42,6 +42,7 @@ pub type Review {
   claim is_deserved(
     @verdict,
     @chart.rules,
+    @chart.sigma(),
     @shown,
     if @picks.is_empty() { :pass } else { :stop(@picks) },
   )
@@ -51,12 +52,14 @@ pub type Review {
   claim if @subject is some(subject) {
     @chart.rules.has(subject.rule) and subject.end <= @shown.size
   }
-  claim @verdict is :false_alarm or @subject == signals.first_signal(@chart.rules, @shown)
+  claim @verdict is :false_alarm
+    or @subject == signals.first_signal(@chart.rules, @chart.sigma(), @shown)
   claim every point in @picks { point < @shown.size }
-  claim @verdict is not :false_alarm or @subject == lookalike(@chart.rules, @shown, @picks)
+  claim @verdict is not :false_alarm
+    or @subject == lookalike(@chart.rules, @chart.sigma(), @shown, @picks)
 
   // A false alarm whose picks are one short of a listed rule is put down to the first such rule.
-  claim if first_one_short(@chart.rules, @shown, @picks) is some(rule) {
+  claim if first_one_short(@chart.rules, @chart.sigma(), @shown, @picks) is some(rule) {
     @verdict is not :false_alarm or @subject?.rule == rule
   }
 
@@ -67,6 +70,7 @@ pub fn Trial.new(take chart: Chart) -> Trial {
 }
 
 pub fn Trial.rules(self) -> [Rule] { @chart.rules }
+pub fn Trial.sigma(self) -> Sigma { @chart.sigma() }
 pub fn Trial.shown(self) -> [Reading] { @chart.points[..@shown_count] }
 pub fn Trial.is_all_shown(self) -> Bool { @shown_count == @chart.points.size }
 
@@ -79,7 +83,9 @@ pub fn Trial.picks(self) -> List<Size> {
 
 // Whatever a chart holds beyond the points shown, and however it was made, the mark is the same.
 pub proof fn the_unseen_never_counts(one: Trial, other: Trial) {
-  require one.rules() == other.rules() and one.shown() == other.shown()
+  require one.rules() == other.rules()
+    and one.sigma() == other.sigma()
+    and one.shown() == other.shown()
   claim if one.phase is :marked(answer, verdict) and other.phase is :marked(same, other_verdict) {
     answer != same or verdict == other_verdict
   }
@@ -87,7 +93,9 @@ pub proof fn the_unseen_never_counts(one: Trial, other: Trial) {
 
 // Nor does it change what the learner is told about, whether that's a signal or the nearest rule.
 pub proof fn the_unseen_is_never_the_subject(one: Review, other: Review) {
-  require one.chart.rules == other.chart.rules and one.shown == other.shown
+  require one.chart.rules == other.chart.rules
+    and one.chart.sigma() == other.chart.sigma()
+    and one.shown == other.shown
   claim one.picks != other.picks or one.subject == other.subject
 }
 
@@ -165,7 +173,7 @@ pub fn Trial.submit(edit self) -> Bool {
     else => return false
   }
 
-  @phase = :marked(answer, mark(@chart.rules, @shown(), answer))
+  @phase = :marked(answer, mark(@chart.rules, @chart.sigma(), @shown(), answer))
   true
 }
 
@@ -183,14 +191,14 @@ pub fn Trial.review(self) -> Review? {
     review.subject is some(first)
       and first.end == @shown_count - late
       and @chart.rules.has(first.rule)
-      and is_satisfied(first.rule, @chart.points[..first.end])
+      and is_satisfied(first.rule, @chart.sigma(), @chart.points[..first.end])
   }
 
   :marked(_, verdict) = @phase else return none
   subject = if verdict is :false_alarm {
-    lookalike(@rules(), @shown(), @picks())
+    lookalike(@rules(), @chart.sigma(), @shown(), @picks())
   } else {
-    signals.first_signal(@rules(), @shown())
+    signals.first_signal(@rules(), @chart.sigma(), @shown())
   }
 
   Review { chart: @chart, shown: @shown(), picks: @picks(), verdict, subject }

@@ -1,6 +1,6 @@
 // The control chart. Everything is placed in percentages, so the drawing fills any box while its
 // dots and words keep their size.
-import ../rules/rule { Reading, chart_edge, sigma }
+import ../rules/rule { Reading, chart_edge, tenths }
 import ../rules/sketch { chart_length }
 import ../rules/station { Station }
 
@@ -46,7 +46,7 @@ pub view ControlChart(
 
 view Paper(station: Station, shown_count: Size) {
   for sigmas in [3, 2, 1] {
-    top = down(sigmas * sigma)
+    top = down(sigmas * tenths)
     <rect class="zone" x="0" y="{top}%" width="100%" height="{100.0 - 2.0 * top}%"/>
   }
 
@@ -65,10 +65,10 @@ view Paper(station: Station, shown_count: Size) {
   }
 
   for sigmas in -3..=3 {
-    y = down(sigmas * sigma)
+    y = down(sigmas * tenths)
     <g class="level" class.limit={sigmas.abs() == 3} class.center={sigmas == 0}>
       <line x1="0" y1="{y}%" x2="100%" y2="{y}%"/>
-      <text class="figure" x="-8" y="{y}%">{station.figure(sigmas * sigma)}</text>
+      <text class="figure" x="-8" y="{y}%">{station.figure(sigmas * tenths)}</text>
       <text class="name" x="100%" dx="6" y="{y}%">{line_name(sigmas)}</text>
     </g>
   }

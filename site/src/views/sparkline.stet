@@ -1,6 +1,6 @@
 // Small charts with no labels.
 import ../rules/example { example_of }
-import ../rules/rule { Reading, Rule, sigma }
+import ../rules/rule { Reading, Rule, tenths }
 
 // `columns` is how many points would fill the width. The height fits the points that there are.
 pub view Sparkline(points: [Reading], marked: [Size], columns: Int, lines: [Int] = []) {
@@ -15,9 +15,9 @@ pub view Sparkline(points: [Reading], marked: [Size], columns: Int, lines: [Int]
       <line
         class="level"
         x1="0"
-        y1="{down(sigmas * sigma)}%"
+        y1="{down(sigmas * tenths)}%"
         x2="100%"
-        y2="{down(sigmas * sigma)}%"
+        y2="{down(sigmas * tenths)}%"
       />
     }
     for at in 1..points.size {

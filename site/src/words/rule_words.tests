@@ -1,4 +1,4 @@
-import ../rules/rule { Cluster }
+import ../rules/rule { Cluster, tenths }
 
 const two_of_three = Rule.cluster(Cluster { needed: 2, among: 3, sigmas: 2 })
 
@@ -10,7 +10,7 @@ test "points are named from 1, with a range only if it has no gaps" {
 }
 
 fn told(rule: Rule, way: Way, points: [Reading]) -> Text {
-  stretch = Stretch { rule, way, end: points.size }
+  stretch = Stretch { rule, sigma: tenths, way, end: points.size }
   if stretch.is_signal(points) {
     what_happened(stretch, points)
   } else {

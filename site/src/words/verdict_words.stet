@@ -92,8 +92,9 @@ fn about_signal(review: Review, first: Stretch) -> List<Text> {
 }
 
 fn about_picks(review: Review, first: Stretch) -> List<Text> {
-  (rules, shown, picks) = (review.chart.rules, review.shown, review.picks)
-  picked = marking.picked_signal(rules, shown, picks) else {
+  (rules, sigma) = (review.chart.rules, review.chart.sigma())
+  (shown, picks) = (review.shown, review.picks)
+  picked = marking.picked_signal(rules, sigma, shown, picks) else {
     left_out = first.fitting(shown).filter(point => not picks.has(point))
     return ["Your selection left out {name_points(left_out)}."]
   }
@@ -103,7 +104,7 @@ fn about_picks(review: Review, first: Stretch) -> List<Text> {
     sentences.push("You selected another signal: {what_happened(picked, shown)}.")
   }
 
-  strays = marking.strays(rules, shown, picks)
+  strays = marking.strays(rules, sigma, shown, picks)
   if not strays.is_empty() { sentences.push("No signal includes {name_points(strays)}.") }
   sentences
 }
@@ -119,7 +120,8 @@ fn about_false_alarm(review: Review, nearest: Stretch) -> List<Text> {
     "No listed rule had been met.",
     "The nearest is “{definition(nearest.rule)}”, but {reason}.",
   ]
-  if signals.first_signal(review.chart.rules, review.chart.points) is some(later) {
+  if signals.first_signal(review.chart.rules, review.chart.sigma(), review.chart.points)
+      is some(later) {
     sentences.push(
       "A signal would have come at point {later.end}, but only the points shown count."
     )
