@@ -1,5 +1,7 @@
-// All that's saved: a quality circle's members, who take turns at one screen, and their rules.
+// All that's saved: a quality circle's members, who take turns at one screen, their rules and
+// their sheets.
 import json { Json }
+import ./binder { Binder }
 import ./member { Delay, Member, Name }
 import ./rulebook { Rulebook }
 import ./trial { Review }
@@ -12,6 +14,7 @@ pub type Circle {
   // The position of the member whose turn it is.
   turn: Size,
   next_id: Int,
+  pub binder: Binder = Binder(),
 }
   claim @turn < @members.size
 

@@ -151,7 +151,8 @@ test "a circle that was saved before returns could wait opens as it was" {
 
   // Saving it again shows all that was read.
   tab.click("Drill as Bo")
-  expect tab.stored(:local, "circle")?.replace(`,"waiting":[]`, "")
+  no_sheets = `,"binder":{"sheets":[],"next_id":1}`
+  expect tab.stored(:local, "circle")?.replace(`,"waiting":[]`, "").replace(no_sheets, "")
     == earlier_save.join("").replace(`"turn":0`, `"turn":1`)
 }
 

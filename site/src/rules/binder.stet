@@ -1,0 +1,82 @@
+// The circle's sheets, and which of them it's drilling on.
+import json { Json }
+import ./sheet { Contents, Sheet }
+
+pub const most_sheets = 8
+
+pub type Refusal = full | name_taken
+
+pub type Binder {
+  pub readonly sheets: List<Sheet> = [],
+  // It's none for made-up charts.
+  pub readonly chosen_id: Int? = none,
+  next_id: Int = 1,
+}
+  claim @sheets.size <= most_sheets
+
+  // No id is ever used twice, so a call can't be put down to the wrong sheet.
+  claim every sheet in @sheets { sheet.id < @next_id }
+  // allow(slow-guard): The claim above keeps the list short.
+  claim every later in 0..@sheets.size {
+    every earlier in 0..later { @sheets[earlier].id < @sheets[later].id }
+  }
+
+pub Binder is Json
+
+pub fn Binder.new() -> Binder { Binder {} }
+
+fn Binder.position_of(self, id: Int) -> Size? { @sheets.find_where(sheet => sheet.id == id) }
+
+pub fn Binder.sheet(self, id: Int) -> read Sheet? { @sheets.first_where(sheet => sheet.id == id) }
+pub fn Binder.chosen(self) -> read Sheet? { @sheet(try @chosen_id) }
+pub fn Binder.is_full(self) -> Bool { @sheets.size >= most_sheets }
+
+pub fn Binder.add(edit self, contents: Contents) {
+  spec is_taken = any sheet in old @sheets { sheet.is_called(contents.name) }
+  claim fails == (old @sheets.size == 8 or is_taken)
+  claim @sheets == if fails { old @sheets } else { old @sheets + [Sheet(old @next_id, contents)] }
+  claim @chosen_id == old @chosen_id
+
+  if @is_full() { fail Refusal.full }
+  if @sheets.any(sheet => sheet.is_called(contents.name)) { fail Refusal.name_taken }
+  @sheets.push(Sheet(@next_id, contents))
+  @next_id += 1
+}
+
+// Another tab may have removed a sheet, so these do nothing for an id that has gone.
+
+pub fn Binder.revise(edit self, id: Int, contents: Contents) {
+  claim @chosen_id == old @chosen_id and @sheets.size == old @sheets.size
+  claim every at, before in old @sheets {
+    if succeeds and before.id == id {
+      @sheets[at].contents == contents
+    } else {
+      @sheets[at] == before
+    }
+  }
+
+  at = @position_of(id) else return
+  if @sheets.any(sheet => sheet.id != id and sheet.is_called(contents.name)) {
+    fail Refusal.name_taken
+  }
+
+  @sheets[at].revise(contents)
+}
+
+pub fn Binder.remove(edit self, id: Int) {
+  claim every sheet: Sheet {
+    @sheets.has(sheet) == ((old @sheets).has(sheet) and sheet.id != id)
+  }
+
+  claim @chosen_id == if old @chosen_id == id { none } else { old @chosen_id }
+
+  if @chosen_id == id { @chosen_id = none }
+  _ = @sheets.remove(@position_of(id) else return)
+}
+
+pub fn Binder.choose(edit self, id: Int?) {
+  claim @sheets == old @sheets
+  claim @chosen_id == if any sheet in @sheets { sheet.id == id } { id } else { none }
+
+  @chosen_id = if @sheets.any(sheet => sheet.id == id) { id } else { none }
+}
