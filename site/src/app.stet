@@ -9,6 +9,7 @@ import ./views/circle_screen { CircleScreen }
 import ./views/drill_screen { DrillScreen }
 import ./views/report_screen { ReportScreen }
 import ./views/rulebook_screen { RulebookScreen }
+import ./views/sheets_screen { SheetsScreen }
 
 view Page() {
   <div class="page" on.keydown={keys.press(event)}>
@@ -39,6 +40,7 @@ view Page() {
         match navigation.screen {
           :drill => <DrillScreen/>
           :rulebook => <RulebookScreen/>
+          :sheets => <SheetsScreen/>
           :report => <ReportScreen learner={saved.learner} rules={saved.rules}/>
           :circle => <CircleScreen/>
         }

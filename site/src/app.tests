@@ -237,7 +237,7 @@ test "every screen fits a small phone" {
   tab = open_after([(:missed(3), :run(8)), (:false_alarm, :climb(6))])
   tab.resize(340, 700)
   stop_for(tab, [1])
-  for screen in ["Drill", "Rules", "Report", "Circle"] {
+  for screen in ["Drill", "Rules", "Sheets", "Report", "Circle"] {
     tab.click(screen)
     expect not tab.overflows_horizontally(css("html"))
   }

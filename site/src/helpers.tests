@@ -6,6 +6,7 @@ import ./rules/circle { Circle }
 import ./rules/habits { Entry }
 import ./rules/marking { Verdict }
 import ./rules/rule { Reading, Rule }
+import ./rules/sheet_form { SheetForm }
 
 pub fn gauge(tab: BrowserTab) -> Text { tab.texts(css(".gauge")).join("") }
 
@@ -50,6 +51,21 @@ pub fn open_owed(upcoming: List<Plan?>, circle: Circle) -> BrowserTab {
   last = pieces.size - 1
   tab = open_blank_tab()
   tab.store(:local, "circle", "{pieces[..last].join(nothing)}{owed}{pieces[last]}")
+  tab.visit("/")
+  tab
+}
+
+// A new circle with these sheets, of which the first is chosen.
+pub fn circle_with(forms: [SheetForm]) -> Circle {
+  var circle = Circle()
+  for form in forms { circle.binder.add(form.contents()) }
+  circle.binder.choose(1)
+  circle
+}
+
+pub fn open_circle_as(circle: Circle) -> BrowserTab {
+  tab = open_blank_tab()
+  tab.store(:local, "circle", json.encode(circle))
   tab.visit("/")
   tab
 }

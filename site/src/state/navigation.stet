@@ -3,6 +3,7 @@ import ./drill
 pub table Screen | label: Str {
   drill          | "Drill"
   rulebook       | "Rules"
+  sheets         | "Sheets"
   report         | "Report"
   circle         | "Circle"
 }

@@ -4,6 +4,7 @@ import ../rules/circle { Circle }
 import ../rules/member { Name, follow_up_window }
 import ../rules/rule { Rule }
 import ../rules/rulebook { Rulebook }
+import ../rules/sheet { Contents }
 import ../rules/trial { Review }
 
 live slot = storage.slot("circle", Circle())
@@ -13,6 +14,7 @@ pub live rulebook = @slot.value.rulebook
 pub live rules = @rulebook.active()
 pub live members = @slot.value.members
 pub live learner = @slot.value.learner()
+pub live binder = @slot.value.binder
 
 pub fn record(id: Int, review: Review) {
   delay = Random.below(follow_up_window)
@@ -35,3 +37,10 @@ pub fn add_member(name: Name) { @slot.change(circle => circle.add(name)) }
 pub fn rename_member(id: Int, name: Name) { @slot.change(circle => circle.rename(id, name)) }
 pub fn remove_member(id: Int) { @slot.change(circle => circle.remove(id)) }
 pub fn give_turn(id: Int) { @slot.change(circle => circle.give_turn(id)) }
+
+pub fn add_sheet(contents: Contents) { @slot.change(circle => circle.binder.add(contents)) }
+pub fn remove_sheet(id: Int) { @slot.change(circle => circle.binder.remove(id)) }
+
+pub fn revise_sheet(id: Int, contents: Contents) {
+  @slot.change(circle => circle.binder.revise(id, contents))
+}

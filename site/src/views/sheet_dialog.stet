@@ -1,0 +1,74 @@
+// Takes a new sheet, or changes to one. Whatever is refused stays as it was typed, for mending.
+import widgets/dialog
+import ../rules/sheet { Contents, Sheet, fewest_measurements, most_measurements }
+import ../rules/sheet_form { SheetForm }
+import ../state/saved
+import ../words/sheet_words { flaw_text, refusal_text }
+
+pub view SheetDialog(original: Sheet?, on.close) {
+  var form = if original is some(sheet) { SheetForm.of(sheet.contents) } else { SheetForm {} }
+  var problem: Text? = none
+  live is_one_too_many = original is none and saved.binder.is_full()
+  live heading = if original is some(sheet) { "Edit {sheet.contents.name}" } else { "Add a sheet" }
+
+  action save() {
+    skip if running
+
+    contents = @form.contents() catch flaw {
+      @problem = flaw_text(flaw)
+      return
+    }
+
+    if original is some(sheet) and not await is_agreed(sheet.id, contents) { return }
+    store(original?.id, contents) catch refusal {
+      @problem = refusal_text(refusal)
+      return
+    }
+
+    await on.close()
+  }
+
+  <dialog.Dialog aria-label={@heading} on.close={on.close()}>
+    <form on.submit={save()} on.input={@problem = none}>
+      <h2>{@heading}</h2>
+      <div class="pairs">
+        <label>"Name" <input autocomplete="off" value={edit @form.name}/></label>
+        <label>"Unit, if any" <input autocomplete="off" value={edit @form.unit}/></label>
+        <label>"Center line" <input autocomplete="off" value={edit @form.center}/></label>
+        <label>"Upper limit" <input autocomplete="off" value={edit @form.limit}/></label>
+      </div>
+      <label>
+        "Measurements"
+        <textarea aria-label="Measurements" spellcheck="false" value={edit @form.rows}></textarea>
+        <small>
+          "Paste {fewest_measurements} to {most_measurements}, one to a row, in the order that they were taken. The lower limit mirrors the upper."
+        </small>
+      </label>
+      if @is_one_too_many {
+        <p class="alert warning" role="alert">{refusal_text(:full)}</p>
+      } else if @problem is some(message) {
+        <p class="alert warning" role="alert">{message}</p>
+      }
+      <footer>
+        <button type="button" on.click={on.close()}>"Cancel"</button>
+        <button class="primary" disabled={@is_one_too_many}>"Save"</button>
+      </footer>
+    </form>
+  </dialog.Dialog>
+}
+
+// It goes by the sheet as it's saved now, since another tab may have changed it.
+fn is_agreed(id: Int, contents: Contents) -> Bool {
+  before = copy (saved.binder.sheet(id)?.contents else return true)
+  if before.measures_like(contents) { return true }
+  await dialog.confirm(
+    "Change the figures of {before.name}?",
+    detail: "This clears its calls, and everyone starts it again from batch 1. Logbooks and follow-ups stay.",
+    accept: "Change and clear",
+    is_destructive: true,
+  )
+}
+
+fn store(id: Int?, contents: Contents) {
+  if id is some(known) { saved.revise_sheet(known, contents) } else { saved.add_sheet(contents) }
+}

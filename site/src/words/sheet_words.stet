@@ -1,0 +1,41 @@
+// How the page describes a sheet, and why it won't take one.
+import ../rules/binder { Refusal, most_sheets }
+import ../rules/figure { most_decimals, most_whole_digits }
+import ../rules/member { longest_name }
+import ../rules/sheet { Contents, fewest_measurements, most_measurements }
+import ../rules/sheet_form { Flaw }
+
+pub fn with_unit(figure: Str, unit: Str) -> Text {
+  if unit.is_empty() { figure } else { "{figure} {unit}" }
+}
+
+pub fn summary(contents: Contents) -> Text {
+  (scale, unit) = (contents.scale, contents.unit)
+  "{contents.figures.size} measurements. The center line is {with_unit(scale.line_text(0), unit)}, "
+    + "and the limits are {scale.line_text(-3)} and {with_unit(scale.line_text(3), unit)}."
+}
+
+pub fn flaw_text(flaw: Flaw) -> Text {
+  hint = "Write just a number, with up to {most_whole_digits} digits before a decimal point and {most_decimals} after, and no comma."
+  match flaw {
+    :bad_name => "Give a name of 1 to {longest_name} characters."
+    :bad_center => "The center line isn't a figure. {hint}"
+    :bad_limit => "The upper limit isn't a figure. {hint}"
+    :limit_too_low => "The upper limit has to be above the center line."
+    :bad_row(number, text) => "Row {number}, “{opening(text)}”, isn't a figure. {hint}"
+    :wrong_count(count) => "A sheet takes {fewest_measurements} to {most_measurements} measurements, and this has {count}."
+  }
+}
+
+// A whole sheet may have been pasted into one row.
+fn opening(row: Str) -> Text {
+  start = row.first_bytes(24)
+  if start == row { row } else { "{start}…" }
+}
+
+pub fn refusal_text(refusal: Refusal) -> Text {
+  match refusal {
+    :full => "The circle keeps {most_sheets} sheets at most. Remove one to make room."
+    :name_taken => "Another sheet already has that name."
+  }
+}
