@@ -1,5 +1,6 @@
 // Turns a plan into a chart. Sketches are drawn at random until one passes the checks here.
 import random { Rng }
+import ./batch { Batch, sigma_of }
 import ./form { Average, Bounds, Form, falls_just_short, prominence, reach }
 import ./meaning { is_legible, is_quiet, is_satisfied }
 import ./rule { Kind, Reading, Rule, Sigma, chart_edge, kind_of, tenths }
@@ -24,19 +25,27 @@ pub fn Plan.returning(self) -> Kind? {
 }
 
 // What was put into a chart. It's only for the story that's told afterward, and never for marking.
+// A batch that's taken in its turn is `measured`, and nobody knows what's in it.
 pub type Design =
   | scatter
   | signal(stretch: Stretch, form: Form)
   | near_miss(stretch: Stretch)
   | comeback(stretch: Stretch)
+  | measured
 
 pub type Chart {
   pub readonly rules: List<Rule>,
   pub readonly points: List<Reading>,
   pub readonly design: Design,
+  // It's none for a made-up chart.
+  pub readonly batch: Batch? = none,
 }
-  claim @points.size == chart_length and not @rules.is_empty()
-  claim is_legible(@points)
+  claim 1 <= @points.size <= chart_length and not @rules.is_empty()
+  claim if @batch is some(batch) {
+    @points == batch.readings() and @design is :measured | :comeback(_)
+  } else {
+    @points.size == chart_length and is_legible(@points) and @design is not :measured
+  }
 
   // A near miss never satisfies any of the rules, anywhere on the chart.
   claim if @design is :near_miss(stretch) {
@@ -54,10 +63,17 @@ pub type Chart {
 
   // A signal that comes back is the one that its chart is marked by.
   claim if @design is :comeback(stretch) {
-    signals.first_signal(@rules, tenths, @points) == stretch
+    signals.first_signal(@rules, sigma_of(@batch), @points) == stretch
   }
 
-pub fn Chart.sigma(self) -> Sigma { tenths }
+pub fn Chart.sigma(self) -> Sigma { sigma_of(@batch) }
+
+pub fn Chart.of_batch(rules: [Rule], batch: Batch) -> Chart {
+  require not rules.is_empty()
+  claim result.rules == rules and result.batch == batch and result.design == :measured
+
+  Chart { rules, points: batch.readings(), design: :measured, batch }
+}
 
 // Whether the chart's first signal is of this rule, and within these bounds.
 pub spec fn Chart.leads_with(self, rule: Rule, bounds: Bounds) -> Bool {

@@ -1,8 +1,10 @@
 // A sheet of the circle's own measurements.
 import json { Json }
 import unicode
+import ./batch { Batch }
 import ./figure { Figure, Scale }
 import ./member { Name }
+import ./sketch { chart_length }
 
 pub const fewest_measurements = 5
 pub const most_measurements = 500
@@ -26,6 +28,25 @@ pub fn Sheet.new(id: Int, take contents: Contents) -> Sheet { Sheet { id, conten
 
 pub fn Sheet.is_called(self, name: Str) -> Bool {
   unicode.name_key(@contents.name) == unicode.name_key(name)
+}
+
+pub fn Sheet.batch_count(self) -> Size { @contents.figures.size.ceil_div(chart_length) }
+
+pub fn Sheet.batch(self, number: Int) -> Batch {
+  require 1 <= number <= @batch_count()
+  claim result.sheet_id == @id and result.number == number and result.scale == @contents.scale
+  claim result.figures
+    == @contents.figures[25 * (number - 1)..min(25 * number, @contents.figures.size)]
+
+  rest = @contents.figures[(number - 1) * chart_length..]
+  Batch {
+    sheet_id: @id,
+    sheet_name: @contents.name,
+    number,
+    unit: @contents.unit,
+    scale: @contents.scale,
+    figures: rest[..min(chart_length, rest.size)],
+  }
 }
 
 pub fn Sheet.revise(edit self, take contents: Contents) {

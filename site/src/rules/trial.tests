@@ -16,6 +16,13 @@ pub fn stopped(take dealt: Chart, count: Int, picks: [Size]) -> Review {
   trial.review() else panic("the trial wasn't marked")
 }
 
+pub fn passed(take dealt: Chart) -> Review {
+  var trial = Trial(dealt)
+  while not trial.is_all_shown() { trial.show_next() }
+  _ = trial.submit()
+  trial.review() else panic("the trial wasn't marked")
+}
+
 test "a batch can be passed only when all of it has been seen, and only once" {
   var trial = after_showing(24)
   expect not trial.submit() and trial.review() is none
