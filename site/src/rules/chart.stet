@@ -12,16 +12,21 @@ const tries_for_a_limit = 20
 const tries_for_a_spare = 10
 
 // A comeback is an overlooked signal's return. `missed` has the points up to where it was complete.
+// One from a sheet keeps its whole batch, which may have to come again after the sheet has gone.
 pub type Plan =
   | scatter
   | signal(rule: Rule, form: Form)
   | near_miss(rule: Rule)
   | comeback(rule: Rule, form: Form, missed: List<Reading>)
+  | sheet_comeback(rule: Rule, form: Form, batch: Batch)
 
 // The kind of signal that a follow-up brings back, if it's a return. Older saves have a return as a
 // plain signal.
 pub fn Plan.returning(self) -> Kind? {
-  if self is :comeback(rule, _, _) | :signal(rule, _) { kind_of(rule) } else { none }
+  match self {
+    :comeback(rule, _, _) | :sheet_comeback(rule, _, _) | :signal(rule, _) => kind_of(rule)
+    :scatter | :near_miss(_) => none
+  }
 }
 
 // What was put into a chart. It's only for the story that's told afterward, and never for marking.
@@ -75,9 +80,12 @@ pub fn Chart.of_batch(rules: [Rule], batch: Batch) -> Chart {
   Chart { rules, points: batch.readings(), design: :measured, batch }
 }
 
-// Whether the chart's first signal is of this rule, and within these bounds.
+// Whether the chart is made up, and its first signal is of this rule and within these bounds.
 pub spec fn Chart.leads_with(self, rule: Rule, bounds: Bounds) -> Bool {
-  @design is :comeback(first) and first.rule == rule and bounds.admits(first, @points)
+  @batch is none
+    and @design is :comeback(first)
+    and first.rule == rule
+    and bounds.admits(first, @points)
 }
 
 // What's owed to a comeback. It stands out no more than it did, at its peak or on average, unless
@@ -90,6 +98,19 @@ pub spec fn Chart.brings_back(self, rule: Rule, form: Form, missed: [Reading]) -
       and is_legible(missed) {
     was = Bounds.met_by(before, missed)
     @leads_with(rule, was) and @is_in_form_if_possible(rule, form, was.average)
+  } else {
+    @is_in_form_if_possible(rule, form, none)
+  }
+}
+
+// What's owed to a signal that was missed on a sheet. It's the same, except that the batch itself
+// may come again if no made-up chart is sure to do.
+pub spec fn Chart.brings_back_from(self, batch: Batch, rule: Rule, form: Form) -> Bool {
+  if signals.first_signal(@rules, batch.scale.sigma(), batch.readings()) is some(before)
+      and before.rule == rule {
+    was = Bounds.in_tenths(before, batch.readings())
+    (@leads_with(rule, was) or (@batch == batch and @design == :comeback(before)))
+      and (was.peak < reach(rule, form) or @is_in_form_if_possible(rule, form, was.average))
   } else {
     @is_in_form_if_possible(rule, form, none)
   }
@@ -109,18 +130,27 @@ pub fn deal(rules: [Rule], plan: Plan, edit rng: Rng) -> Chart {
   claim terminates
   claim result.rules == rules
   claim if result.design is :signal(stretch, form) {
-    plan is :signal(rule, wanted) | :comeback(rule, wanted, _)
+    plan is :signal(rule, wanted) | :comeback(rule, wanted, _) | :sheet_comeback(rule, wanted, _)
       and rule == stretch.rule
       and wanted == form
   }
 
   claim if plan is :comeback(rule, form, missed) { result.brings_back(rule, form, missed) }
+  claim if plan is :sheet_comeback(rule, form, batch) {
+    result.brings_back_from(batch, rule, form)
+  } else {
+    result.batch is none
+  }
+
+  claim result.design is not :measured
   claim if plan is :near_miss(_) and can_fall_short(rules) { result.design is :near_miss(_) }
 
   planned = match plan {
     :scatter => none
     :signal(rule, form) => with_signal(rules, rule, form, edit rng)
     :comeback(rule, form, missed) => with_comeback(rules, rule, form, missed, edit rng)
+      else with_signal(rules, rule, form, edit rng)
+    :sheet_comeback(rule, form, batch) => with_sheet_comeback(rules, rule, form, batch, edit rng)
       else with_signal(rules, rule, form, edit rng)
     :near_miss(rule) => with_any_near_miss(rules, rule, edit rng) else spare_near_miss(rules)
   }
@@ -185,6 +215,44 @@ fn with_comeback(
   subtlest(rules, rule, form, was, edit rng) else replay
 }
 
+fn with_sheet_comeback(
+  rules: [Rule],
+  rule: Rule,
+  form: Form,
+  batch: Batch,
+  edit rng: Rng,
+) -> Chart? {
+  require not rules.is_empty()
+
+  points = batch.readings()
+  if signals.first_signal(rules, batch.scale.sigma(), points) is some(before)
+      and before.rule == rule {
+    return as_faint_as(rules, rule, form, Bounds.in_tenths(before, points), edit rng)
+      else Chart { rules, points, design: :comeback(before), batch }
+  }
+
+  subtlest(rules, rule, form, Bounds { peak: reach(rule, :bold) }, edit rng)
+}
+
+// A made-up chart within the bounds of a sheet's signal, which may be fainter than any can be.
+fn as_faint_as(rules: [Rule], rule: Rule, form: Form, was: Bounds, edit rng: Rng) -> Chart? {
+  require not rules.is_empty()
+
+  // Every made-up point that fits does so by at least a tenth.
+  if was.peak < 1 { return none }
+  if subtlest(rules, rule, form, was, edit rng) is some(chart) { return chart }
+
+  // A sheet's points may fit by less, so its average may leave no room for so high a peak.
+  for peak in reverse 1..min(reach(rule, form), was.peak) {
+    if with_first(rules, rule, form, Bounds { ..was, peak }, tries_for_a_chart, edit rng)
+        is some(chart) {
+      return chart
+    }
+  }
+
+  none
+}
+
 // A chart whose first signal is within `widest`, and as near to this form as the dealer can get.
 fn subtlest(rules: [Rule], rule: Rule, form: Form, widest: Bounds, edit rng: Rng) -> Chart? {
   require not rules.is_empty()
@@ -200,8 +268,9 @@ fn subtlest(rules: [Rule], rule: Rule, form: Form, widest: Bounds, edit rng: Rng
     return chart
   }
 
-  // The other rules don't let it be so subtle, so it's let out a step at a time.
-  for peak in limit + 1..=widest.peak {
+  // The other rules don't let it be so subtle, so it's let out a step at a time. No step is
+  // longer than the chart is tall.
+  for peak in limit + 1..=min(widest.peak, 2 * chart_edge) {
     if with_first(rules, rule, form, Bounds { ..widest, peak }, tries_for_a_limit, edit rng)
         is some(chart) {
       return chart
@@ -215,7 +284,7 @@ fn subtlest(rules: [Rule], rule: Rule, form: Form, widest: Bounds, edit rng: Rng
 // how far their signal stands out. It's none if that signal would no longer be the first.
 fn replayed(rules: [Rule], rule: Rule, missed: [Reading], edit rng: Rng) -> (Chart, Bounds)? {
   require not rules.is_empty()
-  claim if result is some((_, was)) { 1 <= was.peak <= 2 * chart_edge }
+  claim if result is some((_, was)) { 1 <= was.peak }
 
   before = try signals.first_signal(rules, tenths, missed)
   if before.rule != rule { return none }

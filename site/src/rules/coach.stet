@@ -15,7 +15,11 @@ pub fn follow_up(review: Review) -> Plan? {
   claim if review.verdict.is_oversight() {
     signals.first_signal(review.chart.rules, review.chart.sigma(), review.shown) is some(first)
       and result
-        == :comeback(first.rule, form_of(first, review.shown).subtler, review.shown[..first.end])
+        == if review.chart.batch is some(batch) {
+          :sheet_comeback(first.rule, form_of(first, review.shown).subtler, batch)
+        } else {
+          :comeback(first.rule, form_of(first, review.shown).subtler, review.shown[..first.end])
+        }
   } else if review.verdict is :false_alarm {
     review.subject is some(nearest) and result == :near_miss(nearest.rule)
   } else {
@@ -26,11 +30,13 @@ pub fn follow_up(review: Review) -> Plan? {
   claim if result is some(plan) { is_about_listed_rule(plan, review.chart.rules) }
 
   subject = try review.subject
-  match review.verdict {
-    :false_alarm => :near_miss(subject.rule)
-    verdict if verdict.is_oversight() =>
-      :comeback(subject.rule, form_of(subject, review.shown).subtler, review.shown[..subject.end])
-    else => none
+  if review.verdict is :false_alarm { return :near_miss(subject.rule) }
+  if not review.verdict.is_oversight() { return none }
+
+  form = form_of(subject, review.shown).subtler
+  match review.chart.batch {
+    some(batch) => :sheet_comeback(subject.rule, form, batch)
+    none => :comeback(subject.rule, form, review.shown[..subject.end])
   }
 }
 
@@ -46,7 +52,7 @@ pub fn will_be_subtler(review: Review) -> Bool {
       review.chart.rules,
       first.rule,
       form.subtler,
-      average(first, review.shown),
+      Bounds.in_tenths(first, review.shown).average,
     )
 }
 
@@ -112,10 +118,11 @@ pub spec fn honors(plan: Plan, owed: Plan, rules: [Rule]) -> Bool {
     :scatter => true
     :near_miss(rule) =>
       plan is :near_miss(heir) and (takes_over(heir, rule, rules) or not has_kind_of(rule, rules))
-    :comeback(rule, form, _) | :signal(rule, form) => not has_kind_of(rule, rules)
-      or (plan is :comeback(heir, kept, _) | :signal(heir, kept)
-        and takes_over(heir, rule, rules)
-        and kept == form)
+    :comeback(rule, form, _) | :sheet_comeback(rule, form, _) | :signal(rule, form) =>
+      not has_kind_of(rule, rules)
+        or (plan is :comeback(heir, kept, _) | :sheet_comeback(heir, kept, _) | :signal(heir, kept)
+          and takes_over(heir, rule, rules)
+          and kept == form)
   }
 }
 
@@ -127,14 +134,15 @@ spec fn has_kind_of(rule: Rule, rules: [Rule]) -> Bool {
 pub fn handed_on(owed: Plan, rules: [Rule]) -> Plan? {
   require not rules.is_empty()
   claim (result is none)
-    == (owed is :comeback(rule, _, _) | :signal(rule, _) and not has_kind_of(rule, rules))
+    == (owed is :comeback(rule, _, _) | :sheet_comeback(rule, _, _) | :signal(rule, _)
+      and not has_kind_of(rule, rules))
 
   if is_about_listed_rule(owed, rules) { return owed }
   match owed {
     :scatter => owed
     :near_miss(rule) => :near_miss(first_of_kind(rule, rules) else rules[0])
     // The points that were missed met another rule, so they say nothing about this one.
-    :comeback(rule, form, _) | :signal(rule, form) =>
+    :comeback(rule, form, _) | :sheet_comeback(rule, form, _) | :signal(rule, form) =>
       :comeback(try first_of_kind(rule, rules), form, [])
   }
 }
@@ -167,7 +175,8 @@ pub fn next_plan(rules: [Rule], due: Plan?, tendency: Tendency, edit rng: Rng) -
 pub fn is_about_listed_rule(plan: Plan, rules: [Rule]) -> Bool {
   match plan {
     :scatter => true
-    :signal(rule, _) | :near_miss(rule) | :comeback(rule, _, _) => rules.has(rule)
+    :signal(rule, _) | :near_miss(rule) | :comeback(rule, _, _) | :sheet_comeback(rule, _, _) =>
+      rules.has(rule)
   }
 }
 

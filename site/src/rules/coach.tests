@@ -1,7 +1,8 @@
 import random
+import ./batch { drawn_batch, first_batch }
 import ./rule { Reading }
 import ./rulebook { Rulebook }
-import ./trial { Trial }
+import ./trial { Trial, passed }
 
 const rules: List<Rule> = [:spike(3), :run(8), :climb(6)]
 
@@ -235,4 +236,105 @@ test "a steady hand gets more near misses, and signals that start subtler" {
     .filter_map(plan => if plan is :signal(_, form) { form } else { none }))
   expect forms
     == Set.of(if tendency == :steady { [Form.clear, :subtle] } else { [Form.bold, :clear] })
+}
+
+const starter_list: List<Rule> = Rulebook.of(:starter).active()
+
+test "a sheet's signal that's fainter than any made-up one comes back as the batch itself" {
+  missed = passed(
+    each(
+      first_batch("25", "25.03", "25.01 25.03 24.99 24.995 25.0301"),
+      first_batch("0", "1", "0.6667 0 0.6667 0 0"),
+      // A made-up run has no level steps, so it can't stay a tenth from the center line.
+      first_batch("0", "3", "0.1 ".repeat(8)),
+      // The peak of this one would do, but not its average.
+      first_batch("0", "3", "0.9 {"0.01 ".repeat(7)}"),
+    )
+  )
+
+  again = comeback_of(missed, starter_list, each(0..3))
+  expect not will_be_subtler(missed) and again.chart.design is :comeback(_)
+  expect again.chart.batch == missed.chart.batch and again.subject == missed.subject
+  expect follow_up(again) == follow_up(missed)
+}
+
+test "any other comes back made up, and subtler if that was promised" {
+  (measurements, rule, peak, is_promised) = each<(Str, Rule, Int, Bool)>(
+    ("0 0 3.1 0 0", :spike(3), 1, false),
+    ("0 0 3.1999 0 0", :spike(3), 1, true),
+    ("0 0 -999999 0 0", :spike(3), 6, true),
+    ("0.2 0.1 0.2 0.1 0.2 0.1 0.2 0.1", :run(8), 2, false),
+    // Only five steps of a tenth are within this climb's average.
+    ("0 0.01 0.02 0.53 0.54 0.55", :climb(6), 1, false),
+  )
+
+  missed = passed(first_batch("0", "3", measurements))
+  again = comeback_of(missed, starter_list, each(0..5))
+  expect again.chart.batch is none and will_be_subtler(missed) == is_promised
+  expect marked_by(again).0 == rule and marked_by(again).1 <= peak
+}
+
+test "a sheet's return passes to another rule of its kind, as any other does" {
+  owed = follow_up(passed(first_batch("0", "3", "1.5 ".repeat(8)))) else panic("nothing came back")
+  expect handed_to([:run(9)], owed, each(0..5)) is (:run(9), 9..=13)
+  expect handed_on(owed, [:spike(3)]) is none
+}
+
+// How far a signal stands out at its peak and in all, as multiples of 1 / `sigma`.
+fn peak_and_total(review: Review) -> (Int, Int) {
+  first = review.subject else panic("there was no signal")
+  (prominence(first, review.shown), average(first, review.shown).total)
+}
+
+test "on drawn batches and lists, a return is first, and no bolder by the exact figures" {
+  set_time_limit(2m)
+  var rng = random.new(2), made_up = 0, repeated = 0
+  for seed in 0..400 {
+    listed = chart.drawn_list(edit rng)
+    missed = passed(chart.Chart.of_batch(listed, drawn_batch(rng.between(3, 300), 1, edit rng)))
+    if missed.verdict is :cleared { continue }
+
+    again = comeback_of(missed, listed, seed)
+    ((peak, total), (new_peak, new_total)) = (peak_and_total(missed), peak_and_total(again))
+    (sigma, new_sigma) = (missed.chart.sigma(), again.chart.sigma())
+    expect again.subject?.rule == missed.subject?.rule
+    expect new_peak * sigma <= peak * new_sigma and new_total * sigma <= total * new_sigma
+    if will_be_subtler(missed) { expect new_peak * sigma < peak * new_sigma }
+    if again.chart.batch is none { made_up += 1 } else { repeated += 1 }
+  }
+
+  expect made_up > 100 and repeated > 5
+}
+
+test "on Starter, the batch comes again only if no made-up chart could be as faint" {
+  set_time_limit(2m)
+
+  // Each rule's faintest made-up signal, by its peak and its total in tenths.
+  (rule, least_peak, least_total) = each<(Rule, Int, Int)>(
+    (starter_list[0], 1, 1),
+    (:run(8), 2, 12),
+    (:climb(6), 1, 5),
+    (starter_list[3], 1, 2),
+  )
+
+  var rng = random.new(4), repeated = 0
+  for seed in 0..80 {
+    // These are in hundredths of a standard deviation.
+    margins = List.filled_by(8, _ => rng.between(1, [5, 20, 60][rng.below(3)]))
+    figures: List<Int> = match rule {
+      :spike(_) => [300 + margins[0], 0, 0, 0, 0]
+      :run(_) => margins
+      :climb(_) => List.filled_by(6, at => margins[..at].sum())
+      else => [200 + margins[0], 200 + margins[1], 0, 0, 0]
+    }
+
+    missed = passed(first_batch("0", "300", figures.map(figure => "{figure}").join(" ")))
+    if missed.subject?.rule != rule { continue }
+    ((peak, total), sigma) = (peak_and_total(missed), missed.chart.sigma())
+    is_too_faint = 10 * peak < least_peak * sigma or 10 * total < least_total * sigma
+    expect (comeback_of(missed, starter_list, seed).chart.batch is not none) == is_too_faint
+    if is_too_faint { repeated += 1 }
+  }
+
+  expect 3 < repeated < 60
 }

@@ -75,6 +75,20 @@ pub fn Bounds.met_by(signal: Stretch, points: [Reading]) -> Bounds {
   Bounds { peak: prominence(signal, points), average: average(signal, points) }
 }
 
+// The same for a signal on any chart, as bounds on a made-up one. They're rounded down to tenths,
+// so they admit nothing that stands out more.
+pub fn Bounds.in_tenths(signal: Stretch, points: [Reading]) -> Bounds {
+  require signal.end <= points.size
+  claim never panics
+  claim terminates
+
+  mean = average(signal, points)
+  Bounds {
+    peak: (prominence(signal, points) * tenths).floor_div(signal.sigma),
+    average: Average { ..mean, total: mean.total * tenths / signal.sigma },
+  }
+}
+
 pub fn Bounds.admits(self, signal: Stretch, points: [Reading]) -> Bool {
   require signal.end <= points.size
   claim never panics

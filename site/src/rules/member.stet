@@ -99,6 +99,10 @@ pub fn Member.next_chart(self, rules: [Rule], edit rng: Rng) -> Chart {
     result.brings_back(rule, form, missed)
   }
 
+  claim if @owed_next(rules) is some(:sheet_comeback(rule, form, batch)) and rules.has(rule) {
+    result.brings_back_from(batch, rule, form)
+  }
+
   claim if @upcoming[0] is some(:near_miss(_)) {
     result.design is :near_miss(_)
       or (result.design is :scatter and not chart.can_fall_short(rules))
