@@ -1,8 +1,10 @@
 // How the page names rules, and describes what the points in a stretch did.
+import ../rules/batch { Batch }
 import ../rules/rule { Reading, Rule, Way, kind_of }
 import ../rules/rulebook { Refusal, most_rules }
 import ../rules/signals { Stretch }
 import ../rules/station { in_sigmas }
+import ./sheet_words { measurement }
 
 pub fn title(rule: Rule) -> Text { kind_of(rule).title }
 
@@ -62,12 +64,17 @@ pub fn what_happened(signal: Stretch, points: [Reading]) -> Text {
   }
 }
 
-// Why a stretch isn't a signal, such as "in points 3 to 10, the pattern breaks at point 7".
-pub fn shortfall(stretch: Stretch, points: [Reading]) -> Text {
+// Why a stretch isn't a signal, such as "in points 3 to 10, the pattern breaks at point 7". A
+// batch's point is given by its figure, since tenths of σ would round it.
+pub fn shortfall(stretch: Stretch, points: [Reading], batch: Batch?) -> Text {
   (fitting, breaking) = (stretch.fitting(points), stretch.breaking(points))
   all = name_points((fitting + breaking).sorted())
   match stretch.rule {
-    :spike(sigmas) => "{all}, at {in_sigmas(points[stretch.start()])}, isn't beyond {sigmas}σ"
+    :spike(sigmas) => {
+      at = stretch.start()
+      figure = if batch is some(own) { measurement(own, at) } else { in_sigmas(points[at]) }
+      "{all}, at {figure}, isn't beyond {sigmas}σ"
+    }
     :cluster(cluster) => {
       these = if fitting.is_empty() { "nothing" } else { "only {name_points(fitting)}" }
       verb = if fitting.size > 1 { "are" } else { "is" }
@@ -82,6 +89,34 @@ pub fn shortfall(stretch: Stretch, points: [Reading]) -> Text {
 pub fn lack_of_length(rule: Rule, in_a_row: [Size]) -> Text {
   verb = if in_a_row.size > 1 { "are" } else { "is" }
   "{name_points(in_a_row)} {verb} {in_a_row.size} in a row and the rule needs {rule.needed()}"
+}
+
+// Says that these points are on the pattern's line, or level, such as "Point 8 is on the center
+// line, so it's on neither side."
+pub fn tie_text(pattern: Stretch, tied: [Size]) -> Text? {
+  first = try tied.first()
+  is_one = tied.size == 1
+  these = "P{name_points(tied)[1..]} {if is_one { "is" } else { "are" }}"
+  match pattern.rule {
+    :climb(_) | :zigzag(_) => {
+      before = if is_one { "point {first}" } else { "the point before" }
+      "{these} level with {before}, which is neither up nor down."
+    }
+    :run(_) => "{these} on the center line, which is on neither side."
+    :spike(sigmas) => "{these} on {line_title(pattern.way.signed(sigmas))}, and not beyond it."
+    :cluster(cluster) =>
+      "{these} on {line_title(pattern.way.signed(cluster.sigmas))}, and not beyond it."
+    :hugging(_) => "{these} on a 1σ line, and not within it."
+    :straddle(_) => "{these} on a 1σ line, and not beyond it."
+  }
+}
+
+pub table line_title(sigmas: Int) -> Text {
+  3     => "the upper limit"
+  1..=2 => "the +{sigmas}σ line"
+  0     => "the center line"
+  -3    => "the lower limit"
+  else  => "the −{-sigmas}σ line"
 }
 
 fn beyond(way: Way, sigmas: Int) -> Text {

@@ -1,12 +1,17 @@
 // How the page describes a sheet, and why it won't take one.
+import ../rules/batch { Batch }
 import ../rules/binder { Refusal, most_sheets }
 import ../rules/figure { most_decimals, most_whole_digits }
 import ../rules/member { longest_name }
 import ../rules/sheet { Contents, fewest_measurements, most_measurements }
 import ../rules/sheet_form { Flaw }
 
-pub fn with_unit(figure: Str, unit: Str) -> Text {
+fn with_unit(figure: Str, unit: Str) -> Text {
   if unit.is_empty() { figure } else { "{figure} {unit}" }
+}
+
+pub fn measurement(batch: Batch, at: Size) -> Text {
+  with_unit(batch.figures[at].text(), batch.unit)
 }
 
 pub fn summary(contents: Contents) -> Text {

@@ -5,10 +5,11 @@ import ../rules/lookalike { too_short }
 import ../rules/marking { Verdict, grace_points }
 import ../rules/member { follow_up_window }
 import ../rules/signals { Stretch }
+import ../rules/ties { ties }
 import ../rules/trial { Review }
 import ../rules/form
 import ./rule_words {
-  definition, lack_of_length, name_points, shortfall, signal_title, what_happened,
+  definition, lack_of_length, name_points, shortfall, signal_title, tie_text, what_happened,
 }
 
 pub fn headline(verdict: Verdict) -> Text {
@@ -48,6 +49,7 @@ pub fn explanation(review: Review) -> List<Text> {
     (:stopped(late, _), some(first)) => about_signal(review, first)
       + ["You stopped at point {review.shown.size}, {count_points(late)} late."]
       + about_picks(review, first)
+      + about_picked_ties(review, first)
     (:false_alarm, some(nearest)) => about_false_alarm(review, nearest)
     else => about_quiet_chart(review)
   }
@@ -56,6 +58,10 @@ pub fn explanation(review: Review) -> List<Text> {
 // What the learner can expect because of this chart, which may have been a missed signal's return.
 pub fn outlook(review: Review, is_return: Bool) -> List<Text> {
   var sentences = List<Text>()
+  if is_return and review.chart.batch is not none {
+    sentences.push("This batch came again as a return, so it changes no call on the sheet.")
+  }
+
   if promise(review) is some(sentence) { sentences.push(sentence) }
   if is_return and review.verdict is :false_alarm {
     sentences.push("The signal that you missed earlier is still to come.")
@@ -111,17 +117,29 @@ fn about_picks(review: Review, first: Stretch) -> List<Text> {
   sentences
 }
 
+// A selection may be wrong because it takes in a point that's on a line, or a level step.
+fn about_picked_ties(review: Review, first: Stretch) -> List<Text> {
+  if review.verdict is :stopped(_, :sound) { return [] }
+  about_ties(review, first, review.picks[0], review.picks[review.picks.size - 1] + 1)
+}
+
+fn about_ties(review: Review, pattern: Stretch, start: Size, end: Size) -> List<Text> {
+  if tie_text(pattern, ties(pattern, review.shown, start, end)) is some(text) { [text] } else { [] }
+}
+
 fn about_false_alarm(review: Review, nearest: Stretch) -> List<Text> {
-  reason = if too_short(nearest, review.shown, review.picks) is some(in_a_row) {
-    lack_of_length(nearest.rule, in_a_row)
+  // A pattern that's too short may have been cut off by the point just before it.
+  (reason, start) = if too_short(nearest, review.shown, review.picks) is some(in_a_row) {
+    (lack_of_length(nearest.rule, in_a_row), max(0, in_a_row[0] - 1))
   } else {
-    shortfall(nearest, review.shown)
+    (shortfall(nearest, review.shown, review.chart.batch), nearest.start())
   }
 
   var sentences: List<Text> = [
     "No listed rule had been met.",
     "The nearest is “{definition(nearest.rule)}”, but {reason}.",
   ]
+  sentences += about_ties(review, nearest, start, nearest.end)
   if signals.first_signal(review.chart.rules, review.chart.sigma(), review.chart.points)
       is some(later) {
     sentences.push(
@@ -133,6 +151,11 @@ fn about_false_alarm(review: Review, nearest: Stretch) -> List<Text> {
 }
 
 fn about_quiet_chart(review: Review) -> List<Text> {
+  // Nobody knows what was behind a sheet's measurements.
+  if review.chart.batch is not none {
+    return ["No listed rule was ever met.", "You were right to let the line run."]
+  }
+
   :near_miss(decoy) = review.chart.design else return [
     "No listed rule was ever met.",
     "This was ordinary scatter, and you left it alone.",
@@ -140,7 +163,7 @@ fn about_quiet_chart(review: Review) -> List<Text> {
 
   [
     "No listed rule was ever met.",
-    "It came close to “{definition(decoy.rule)}”, but {shortfall(decoy, review.shown)}.",
+    "It came close to “{definition(decoy.rule)}”, but {shortfall(decoy, review.shown, none)}.",
   ]
 }
 

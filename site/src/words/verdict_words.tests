@@ -1,6 +1,7 @@
 import random
+import ../rules/batch { first_batch }
 import ../rules/chart
-import ../rules/rule { Reading, Rule }
+import ../rules/rule { Cluster, Reading, Rule }
 import ../rules/rulebook { Preset, Rulebook }
 import ../rules/trial
 
@@ -193,5 +194,98 @@ test "a selection that's a point short of any dealt pattern is told about that p
         == "The nearest is “{definition(rule)}”, but points {first} to {last} are "
           + "{rule.needed() - 1} in a row and the rule needs {rule.needed()}."
     }
+  }
+}
+
+// What's said of a stop at the last of these measurements, on a sheet where σ is 2. The selection
+// goes from one point's number to another's.
+fn told_of_sheet(measurements: Str, first: Int, last: Int, listed: [Rule] = starter) -> List<Text> {
+  dealt = first_batch("50", "56", "{measurements} 49 51 49 51", rules: listed)
+  picks = List.filled_by(last - first + 1, at => Size(first - 1 + at))
+  explanation(trial.stopped(dealt, measurements.words().list().size, picks))
+}
+
+test "a run that breaks on the center line, and a climb on a level step, are said to" {
+  expect told_of_sheet("51 52 51 53 51 52 51 50", 1, 7) == [
+    "No listed rule had been met.",
+    "The nearest is “8 in a row on one side of the center line”, "
+      + "but in points 1 to 8, the pattern breaks at point 8.",
+    "Point 8 is on the center line, which is on neither side.",
+  ]
+  expect told_of_sheet("47 48 49 51 52 52", 1, 5)[1..] == [
+    "{the_climb}, but in points 1 to 6, the pattern breaks at point 6.",
+    "Point 6 is level with point 5, which is neither up nor down.",
+  ]
+}
+
+test "a point that's merely close isn't said to be on a line, or level" {
+  expect told_of_sheet("51 52 51 53 51 52 51 49.9999", 1, 7).size == 2
+  expect told_of_sheet("47 48 49 51 52 51.9999", 1, 5).size == 2
+  expect told_of_sheet("55.9999", 1, 1)[1..]
+    == ["The nearest is “1 point beyond 3σ”, but point 1, at 55.9999 mm, isn't beyond 3σ."]
+}
+
+test "every kind of rule names the line or the level step that breaks it" {
+  two_of_three = Rule.cluster(Cluster { needed: 2, among: 3, sigmas: 2 })
+  (rule, measurements, said) = each<(Rule, Str, Str)>(
+    (:spike(3), "56", "Point 1 is on the upper limit, and not beyond it."),
+    (:spike(3), "44", "Point 1 is on the lower limit, and not beyond it."),
+    (:spike(2), "54", "Point 1 is on the +2σ line, and not beyond it."),
+    (two_of_three, "45 46", "Point 2 is on the −2σ line, and not beyond it."),
+    (:hugging(5), "50 52 51 48 49", "Points 2 and 4 are on a 1σ line, and not within it."),
+    (:straddle(5), "53 47 48 53 53", "Point 3 is on a 1σ line, and not beyond it."),
+    (:zigzag(5), "49 52 52 48 51", "Point 3 is level with point 2, which is neither up nor down."),
+    (
+      :climb(5),
+      "47 48 48 48 49",
+      "Points 3 and 4 are level with the point before, which is neither up nor down.",
+    ),
+  )
+
+  count = measurements.words().list().size
+  expect told_of_sheet(measurements, 1, count, listed: [rule])[2] == said
+}
+
+test "a tie is named when it keeps a pattern too short, or spoils a selection" {
+  expect told_of_sheet("50 49 50 51 52 51 53 51 52 51", 4, 10)[2]
+    == "Point 3 is on the center line, which is on neither side."
+  expect told_of_sheet("47 47 48 49 51 52", 2, 6)[2].starts_with("Point 2 is level with point 1,")
+  expect told_of_sheet("50 51 52 51 53 51 52 51 52", 1, 9)[3..]
+    == ["No signal includes point 1.", "Point 1 is on the center line, which is on neither side."]
+}
+
+test "a batch isn't called ordinary scatter, and its signal isn't put down to chance" {
+  quiet = first_batch("50", "56", each("51 52 51 53 51 52 51 50", "47 48 49 51 52 52 53"))
+  expect explanation(trial.passed(quiet))
+    == ["No listed rule was ever met.", "You were right to let the line run."]
+  expect explanation(trial.passed(first_batch("25", "25.03", "25.01 25.03 24.99 24.995 25.0301")))
+    == [
+      "Spike: point 5 was above +3σ.",
+      "The signal was complete at point 5.",
+      "That was the batch's last point.",
+    ]
+}
+
+test "a sheet's signal is promised a subtler form only if a made-up chart can have one" {
+  (measurements, ending) = each(
+    ("1.5 ".repeat(8), ", in a subtler form."),
+    ("1.5 {"0.01 ".repeat(7)}", ", and no bolder."),
+    ("0.01 ".repeat(8), ". It's already as faint as they come."),
+  )
+
+  expect promise(trial.passed(first_batch("0", "3", measurements)))
+    == "This signal will be back within 3 charts{ending}"
+}
+
+test "any answer to any batch gets its reasons" {
+  var rng = random.new(6)
+  for _ in 0..500 {
+    listed = chart.drawn_list(edit rng)
+    dealt = chart.Chart.of_batch(listed, batch.drawn_batch(rng.between(1, 9), 1, edit rng))
+    count = rng.between(1, dealt.points.size)
+    (one, other) = (rng.below(count), rng.below(count))
+    picks = List.filled_by((one - other).abs() + 1, at => Size(min(one, other) + at))
+    said = explanation(trial.stopped(dealt, count, picks)).join(" ")
+    expect not ["no points", "chance", "scatter"].any(words => said.contains(words))
   }
 }
