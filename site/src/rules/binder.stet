@@ -1,6 +1,7 @@
 // The circle's sheets, and which of them it's drilling on.
 import json { Json }
-import ./sheet { Contents, Sheet }
+import ./sheet { Contents, Place, Sheet }
+import ./trial { Review }
 
 pub const most_sheets = 8
 
@@ -79,4 +80,21 @@ pub fn Binder.choose(edit self, id: Int?) {
   claim @chosen_id == if any sheet in @sheets { sheet.id == id } { id } else { none }
 
   @chosen_id = if @sheets.any(sheet => sheet.id == id) { id } else { none }
+}
+
+pub fn Binder.reach(edit self, member: Int, place: Place) {
+  at = @position_of(place.batch.sheet_id) else return
+  @sheets[at].reach(member, place)
+}
+
+pub fn Binder.take_call(edit self, member: Int, review: Review) {
+  for edit sheet in @sheets { sheet.take_call(member, review) }
+}
+
+pub fn Binder.restart(edit self) {
+  for edit sheet in @sheets { sheet.restart() }
+}
+
+pub fn Binder.forget(edit self, member: Int) {
+  for edit sheet in @sheets { sheet.forget(member) }
 }

@@ -1,15 +1,18 @@
 // All that's saved: a quality circle's members, who take turns at one screen, their rules and
 // their sheets.
 import json { Json }
+import random { Rng }
 import ./binder { Binder }
+import ./chart { Chart }
 import ./member { Delay, Member, Name }
 import ./rulebook { Rulebook }
-import ./trial { Review }
+import ./sheet { Place }
+import ./trial { Review, Trial }
 
 pub data NameTaken {}
 
 pub type Circle {
-  pub rulebook: Rulebook,
+  pub readonly rulebook: Rulebook,
   pub readonly members: List<Member>,
   // The position of the member whose turn it is.
   turn: Size,
@@ -33,6 +36,25 @@ pub fn Circle.new() -> Circle {
 
 pub fn Circle.learner(self) -> read Member { @members[@turn] }
 
+// Where the learner is on the chosen sheet, if that's what comes next. What they're owed goes
+// first.
+pub fn Circle.due_place(self) -> Place? {
+  if @learner().is_due_a_chart(@rulebook.active()) { return none }
+  (try @binder.chosen()).place_of(@learner().id)
+}
+
+pub fn Circle.next_trial(self, edit rng: Rng) -> Trial {
+  rules = @rulebook.active()
+  place = @due_place() else return Trial(@learner().next_chart(rules, edit rng))
+  Trial(Chart.of_batch(rules, place.batch), shown_count: place.point)
+}
+
+// A change of the active rules restarts the batches that people are partway through.
+pub fn Circle.set_rulebook(edit self, take book: Rulebook) {
+  if book.active() != @rulebook.active() { @binder.restart() }
+  @rulebook = book
+}
+
 fn Circle.position_of(self, id: Int) -> Size? { @members.find_where(member => member.id == id) }
 
 // Another tab may have removed a member, so these do nothing for an id that has gone.
@@ -53,6 +75,11 @@ pub fn Circle.record(edit self, id: Int, review: Review, delay: Delay) {
 
   at = @position_of(id) else return
   @members[at].record(review, delay)
+  @binder.take_call(id, review)
+}
+
+pub fn Circle.reach(edit self, id: Int, place: Place) {
+  if @position_of(id) is not none { @binder.reach(id, place) }
 }
 
 pub fn Circle.give_turn(edit self, id: Int) {
@@ -90,6 +117,7 @@ pub fn Circle.remove(edit self, id: Int) {
   if @members.size == 1 { return }
   @turn = if at == @turn { 0 } else if at < @turn { @turn - 1 } else { @turn }
   _ = @members.remove(at)
+  @binder.forget(id)
 }
 
 pub fn Circle.add(edit self, name: Name) {

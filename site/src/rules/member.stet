@@ -64,6 +64,8 @@ fn Member.owed_next(self, rules: [Rule]) -> Plan? {
   @waiting.first_where(plan => can_be_dealt(plan, rules))
 }
 
+pub fn Member.is_due_a_chart(self, rules: [Rule]) -> Bool { @owed_next(rules) is not none }
+
 pub fn Member.is_due_a_return(self, rules: [Rule]) -> Bool {
   @owed_next(rules)?.returning() is not none
 }

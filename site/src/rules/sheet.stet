@@ -1,10 +1,12 @@
-// A sheet of the circle's own measurements.
+// A sheet of the circle's own measurements, with each member's calls and place.
 import json { Json }
 import unicode
 import ./batch { Batch }
 import ./figure { Figure, Scale }
+import ./marking { Verdict }
 import ./member { Name }
 import ./sketch { chart_length }
+import ./trial { Review }
 
 pub const fewest_measurements = 5
 pub const most_measurements = 500
@@ -20,7 +22,24 @@ pub fn Contents.measures_like(self, other: Contents) -> Bool {
     and @figures.map(figure => figure.units) == other.figures.map(figure => figure.units)
 }
 
-pub type Sheet { pub readonly id: Int, pub readonly contents: Contents }
+// A member's answer to a batch. `point` is how many points they had seen.
+pub data Call { verdict: Verdict, point: Size }
+
+// A batch, and how many of its points have been shown.
+pub data Place { batch: Batch, point: Size } where 1 <= point <= batch.figures.size
+
+// Both maps go by a member's id. Their calls are for batch 1, batch 2 and so on, so there's no way
+// to write a gap or a second call. Their point is in the batch after those, and starts at 1.
+pub type Sheet {
+  pub readonly id: Int,
+  pub readonly contents: Contents,
+  calls: Map<Int, List<Call>> = Map(),
+  points: Map<Int, Size> = Map(),
+}
+  claim every member, point in @points {
+    1 <= point <= chart_length
+      and (@calls.get(member)?.size else 0) * chart_length + point <= @contents.figures.size
+  }
 
 pub Sheet is Json
 
@@ -49,8 +68,102 @@ pub fn Sheet.batch(self, number: Int) -> Batch {
   }
 }
 
+// How many batches the member has answered.
+pub fn Sheet.answered(self, member: Int) -> Size { @calls.get(member)?.size else 0 }
+
+pub spec fn Sheet.calls_of(self, member: Int) -> List<Call> { @calls.get(member) else [] }
+pub fn Sheet.point_of(self, member: Int) -> Size { @points.get(member) else 1 }
+
+// The first batch that the member hasn't answered. It's none once they've finished the sheet.
+pub fn Sheet.place_of(self, member: Int) -> Place? {
+  claim never panics
+  claim (result is none) == (25 * @calls_of(member).size >= @contents.figures.size)
+  claim if result is some(place) {
+    place.batch == @batch(@calls_of(member).size + 1) and place.point == @point_of(member)
+  }
+
+  if @answered(member) >= @batch_count() { return none }
+  Place { batch: @batch(@answered(member) + 1), point: @point_of(member) }
+}
+
+// A place only moves forward, and a tab that's still on another batch can't move it.
+pub fn Sheet.reach(edit self, member: Int, place: Place) {
+  claim identical(self, Sheet { ..old self, points: @points })
+  claim every other: Int {
+    @point_of(other)
+      == if other == member and (old self).place_of(member)?.batch == place.batch {
+        max(place.point, (old self).point_of(other))
+      } else {
+        (old self).point_of(other)
+      }
+  }
+
+  if @place_of(member) is some(now) and now.batch == place.batch and now.point < place.point {
+    @points[member] = place.point
+  }
+}
+
+// Whether this is an answer to the member's next batch, taken in its turn and not as a return.
+pub fn Sheet.is_waiting_for(self, member: Int, review: Review) -> Bool {
+  review.chart.design is :measured and @place_of(member)?.batch == review.chart.batch
+}
+
+pub fn Sheet.take_call(edit self, member: Int, review: Review) {
+  claim @id == old @id and @contents == old @contents
+  claim if (old self).is_waiting_for(member, review) {
+    @calls_of(member)
+        == (old self).calls_of(member)
+          + [Call { verdict: review.verdict, point: review.shown.size }]
+      and @point_of(member) == 1
+  } else {
+    identical(self, old self)
+  }
+
+  claim every other: Int { other == member or @is_alike_for(other, old self) }
+
+  if not @is_waiting_for(member, review) { return }
+  @calls.get_or_insert(member, []).push(Call { verdict: review.verdict, point: review.shown.size })
+  @points.swap_remove(member)
+}
+
+pub spec fn Sheet.is_alike_for(self, member: Int, before: Sheet) -> Bool {
+  @calls_of(member) == before.calls_of(member) and @point_of(member) == before.point_of(member)
+}
+
+// Takes everyone back to point 1 of the batch that they're on.
+pub fn Sheet.restart(edit self) {
+  claim @id == old @id and @contents == old @contents
+  claim every member: Int {
+    @point_of(member) == 1 and @calls_of(member) == (old self).calls_of(member)
+  }
+
+  @points.clear()
+}
+
+pub fn Sheet.forget(edit self, member: Int) {
+  claim @id == old @id and @contents == old @contents and @calls_of(member).is_empty()
+  claim every other: Int { other == member or @is_alike_for(other, old self) }
+
+  @calls.swap_remove(member)
+  @points.swap_remove(member)
+}
+
 pub fn Sheet.revise(edit self, take contents: Contents) {
   claim @id == old @id and @contents == contents
+
+  // New figures clear every call and place, and nothing else clears any.
+  claim every member: Int {
+    if (old @contents).measures_like(contents) {
+      @is_alike_for(member, old self)
+    } else {
+      @calls_of(member).is_empty() and @point_of(member) == 1
+    }
+  }
+
+  if not @contents.measures_like(contents) {
+    @calls.clear()
+    @points.clear()
+  }
 
   @contents = contents
 }

@@ -63,10 +63,11 @@ pub type Review {
     @verdict is not :false_alarm or @subject?.rule == rule
   }
 
-pub fn Trial.new(take chart: Chart) -> Trial {
-  claim result.chart == chart and result.shown_count == 1 and result.phase == :watching
+pub fn Trial.new(take chart: Chart, shown_count: Size = 1) -> Trial {
+  require 1 <= shown_count <= chart.points.size
+  claim result.chart == chart and result.shown_count == shown_count and result.phase == :watching
 
-  Trial { chart, shown_count: 1, phase: :watching }
+  Trial { chart, shown_count, phase: :watching }
 }
 
 pub fn Trial.rules(self) -> [Rule] { @chart.rules }

@@ -21,17 +21,23 @@ pub fn record(id: Int, review: Review) {
   @slot.change(circle => circle.record(id, review, delay))
 }
 
-pub fn set_rulebook(book: Rulebook) { @slot.change(circle => circle.rulebook = copy book) }
+pub fn set_rulebook(book: Rulebook) { @slot.change(circle => circle.set_rulebook(book)) }
+
+fn change_rulebook<E>(change: pure fn(edit Rulebook) fails E) {
+  @slot.change(circle => {
+    var book = copy circle.rulebook
+    change(edit book)
+    circle.set_rulebook(book)
+  })
+}
 
 pub fn set_active(rule: Rule, is_active: Bool) {
-  @slot.change(circle => circle.rulebook.set_active(rule, is_active))
+  change_rulebook(book => book.set_active(rule, is_active))
 }
 
-pub fn remove_rule(rule: Rule) { @slot.change(circle => circle.rulebook.remove(rule)) }
+pub fn remove_rule(rule: Rule) { change_rulebook(book => book.remove(rule)) }
 
-pub fn put_rule(rule: Rule, replaced: Rule?) {
-  @slot.change(circle => circle.rulebook.put(rule, replaced))
-}
+pub fn put_rule(rule: Rule, replaced: Rule?) { change_rulebook(book => book.put(rule, replaced)) }
 
 pub fn add_member(name: Name) { @slot.change(circle => circle.add(name)) }
 pub fn rename_member(id: Int, name: Name) { @slot.change(circle => circle.rename(id, name)) }
