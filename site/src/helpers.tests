@@ -6,7 +6,7 @@ import ./rules/circle { Circle }
 import ./rules/habits { Entry }
 import ./rules/marking { Verdict }
 import ./rules/rule { Reading, Rule }
-import ./rules/sheet_form { SheetForm }
+import ./rules/sheet_form { SheetForm, form_of }
 
 pub fn gauge(tab: BrowserTab) -> Text { tab.texts(css(".gauge")).join("") }
 
@@ -61,6 +61,11 @@ pub fn circle_with(forms: [SheetForm]) -> Circle {
   for form in forms { circle.binder.add(form.contents()) }
   circle.binder.choose(1)
   circle
+}
+
+// Opens the drill on one sheet, whose measurements are written with spaces between them.
+pub fn open_sheet(center: Str, limit: Str, measurements: Str) -> BrowserTab {
+  open_circle_as(circle_with([form_of(center, limit, measurements)]))
 }
 
 pub fn open_circle_as(circle: Circle) -> BrowserTab {
@@ -121,7 +126,7 @@ pub fn watch_for_signal(tab: BrowserTab) -> List<Int>? {
 }
 
 pub fn pass(tab: BrowserTab) {
-  show_up_to(tab, 25)
+  while not tab.is_disabled("Next point") { tab.click("Next point") }
   tab.click("Pass the batch")
 }
 

@@ -1,5 +1,6 @@
 // One go at one chart. The chart is private until the answer has been marked, so no view can show
 // a point early.
+import ./batch { Batch }
 import ./chart { Chart }
 import ./lookalike { lookalike }
 import ./marking { Answer, Verdict, is_deserved, mark }
@@ -74,6 +75,18 @@ pub fn Trial.rules(self) -> [Rule] { @chart.rules }
 pub fn Trial.sigma(self) -> Sigma { @chart.sigma() }
 pub fn Trial.shown(self) -> [Reading] { @chart.points[..@shown_count] }
 pub fn Trial.is_all_shown(self) -> Bool { @shown_count == @chart.points.size }
+
+pub fn Trial.length(self) -> Size { @chart.points.size }
+
+// The batch with only the figures that have been shown. It's none for a made-up chart.
+pub fn Trial.batch_so_far(self) -> Batch? {
+  claim never panics
+  claim (result is none) == (@chart.batch is none)
+  claim if result is some(batch) { batch.readings() == @shown() }
+
+  batch = try @chart.batch
+  Batch { ..batch, figures: batch.figures[..@shown_count] }
+}
 
 pub fn Trial.picks(self) -> List<Size> {
   match @phase {

@@ -1,25 +1,45 @@
-// The chart that's on the screen. It isn't saved, so a reload deals another in its place.
+// The chart that's on the screen. Only a place on a sheet is saved, so after a reload any other
+// chart is dealt again.
 import random
+import ../rules/sheet { Place }
 import ../rules/trial { Trial }
 import ./saved
 
 const feed_beat = 1200ms
 
 // A trial, whom it was dealt to, and whether it brings back a signal that they missed.
-data Turn { learner_id: Int, number: Int, trial: Trial, is_return: Bool }
+// `sheet_id` is the sheet that was chosen, and `place` is the learner's on it, if this is that
+// batch.
+data Turn {
+  learner_id: Int,
+  number: Int,
+  trial: Trial,
+  is_return: Bool,
+  sheet_id: Int?,
+  place: Place?,
+}
 
 var turn = new_turn()
 pub var is_feeding = false
 
 pub live current = @turn.trial
+pub live batch = @current.batch_so_far()
 pub live number = @turn.number
 pub live is_return = @turn.is_return
 
-// A chart is only fair for the rules and the learner that it was dealt for. One that hasn't been
-// marked is also out of date once another tab has finished the chart with its number.
+// A chart is only fair for the rules, the learner and the sheet that it was dealt for. One that
+// hasn't been marked is also out of date once another tab has finished the chart with its number,
+// or once the learner's place has moved. One that has been is, if its call has been cleared.
 live is_out_of_date = @current.rules() != saved.rules
   or @turn.learner_id != saved.learner.id
-  or (@current.phase is not :marked(_, _) and @number != saved.learner.next_number())
+  or @turn.sheet_id != saved.binder.chosen_id
+  or if @current.phase is :marked(_, _) {
+    @turn.place is some(place)
+      and saved.binder.chosen() is some(sheet)
+      and sheet.answered(@turn.learner_id) < place.batch.number
+  } else {
+    @number != saved.learner.next_number() or @turn.place != saved.due_place
+  }
 
 task keep_up_to_date {
   run while @is_out_of_date
@@ -30,12 +50,13 @@ task keep_up_to_date {
 fn new_turn() -> Turn {
   var rng = random.new(Random.bytes(8).load_le64(0))
   learner = saved.learner
-  trial = Trial(learner.next_chart(saved.rules, edit rng))
   Turn {
     learner_id: learner.id,
     number: learner.next_number(),
-    trial,
+    trial: saved.next_trial(edit rng),
     is_return: learner.is_due_a_return(saved.rules),
+    sheet_id: saved.binder.chosen_id,
+    place: saved.due_place,
   }
 }
 
@@ -51,6 +72,12 @@ fn deal() {
 
 pub fn show_next() {
   @turn.trial.show_next()
+  if @turn.place is some(before) {
+    place = Place { ..before, point: @current.shown_count }
+    @turn.place = place
+    saved.reach(@turn.learner_id, place)
+  }
+
   if @current.is_all_shown() { pause_feed() }
 }
 

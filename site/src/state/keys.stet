@@ -28,8 +28,8 @@ pub live commands: List<Command<Step>> = match drill.current.phase {
 pub fn press(event: KeyEvent) {
   if navigation.screen != :drill { return }
 
-  // The drill's only field is the list of names, which has the focus once a member has been chosen.
-  // It would take a letter as the start of a name, and give the turn to someone else.
+  // The drill's only fields are the lists of members and sheets, which keep the focus once one has
+  // been chosen. They would take a letter as the start of a name, and choose another.
   is_letter = event.key.char_count() == 1 and event.key != " " and not event.alt
   if event.in_text_field and is_letter { event.prevent_default() }
 

@@ -1,11 +1,12 @@
 // The circle as this browser keeps it. Every tab shows the same one.
+import random { Rng }
 import storage
 import ../rules/circle { Circle }
 import ../rules/member { Name, follow_up_window }
 import ../rules/rule { Rule }
 import ../rules/rulebook { Rulebook }
-import ../rules/sheet { Contents }
-import ../rules/trial { Review }
+import ../rules/sheet { Contents, Place }
+import ../rules/trial { Review, Trial }
 
 live slot = storage.slot("circle", Circle())
 
@@ -15,6 +16,10 @@ pub live rules = @rulebook.active()
 pub live members = @slot.value.members
 pub live learner = @slot.value.learner()
 pub live binder = @slot.value.binder
+pub live due_place = @slot.value.due_place()
+
+pub fn next_trial(edit rng: Rng) -> Trial { @slot.value.next_trial(edit rng) }
+pub fn reach(id: Int, place: Place) { @slot.change(circle => circle.reach(id, place)) }
 
 pub fn record(id: Int, review: Review) {
   delay = Random.below(follow_up_window)
@@ -45,6 +50,7 @@ pub fn remove_member(id: Int) { @slot.change(circle => circle.remove(id)) }
 pub fn give_turn(id: Int) { @slot.change(circle => circle.give_turn(id)) }
 
 pub fn add_sheet(contents: Contents) { @slot.change(circle => circle.binder.add(contents)) }
+pub fn choose_sheet(id: Int?) { @slot.change(circle => circle.binder.choose(id)) }
 pub fn remove_sheet(id: Int) { @slot.change(circle => circle.binder.remove(id)) }
 
 pub fn revise_sheet(id: Int, contents: Contents) {

@@ -67,34 +67,34 @@ pub view Bands(review: Review) {
 
 // Marks the points that fit, those that didn't, those that were picked and those never shown.
 pub view Marks(review: Review) {
-  points = review.chart.points
+  (points, sigma) = (review.chart.points, review.chart.sigma())
   is_signal = review.verdict.late() is not none
 
   <g class="unseen">
     for point in review.shown.size..points.size {
       <line
         x1="{across(point - 1)}%"
-        y1="{down(points[point - 1])}%"
+        y1="{down(points[point - 1], sigma)}%"
         x2="{across(point)}%"
-        y2="{down(points[point])}%"
+        y2="{down(points[point], sigma)}%"
       />
-      <circle cx="{across(point)}%" cy="{down(points[point])}%" r="3"/>
+      <circle cx="{across(point)}%" cy="{down(points[point], sigma)}%" r="3"/>
     }
   </g>
   if featured(review) is some(stretch) {
     (fitting, breaking) = fits_and_misfits(review, stretch)
     <g class={if is_signal { "signal" } else { "near" }}>
       for point in fitting {
-        <circle class="fit" cx="{across(point)}%" cy="{down(points[point])}%" r="6"/>
+        <circle class="fit" cx="{across(point)}%" cy="{down(points[point], sigma)}%" r="6"/>
       }
       for point in breaking if not is_signal {
-        <circle class="break" cx="{across(point)}%" cy="{down(points[point])}%" r="5.5"/>
+        <circle class="break" cx="{across(point)}%" cy="{down(points[point], sigma)}%" r="5.5"/>
       }
     </g>
   }
 
   for point in review.picks {
-    <circle class="pick" cx="{across(point)}%" cy="{down(points[point])}%" r="10.5"/>
+    <circle class="pick" cx="{across(point)}%" cy="{down(points[point], sigma)}%" r="10.5"/>
   }
 }
 

@@ -4,7 +4,9 @@
   user-select: none;
 }
 
-.plot { position: relative; height: clamp(300px, 100dvh - 390px, 560px) }
+.own { padding-left: max(4.25rem, var(--all-labels) * 7.4px + 1.25rem) }
+
+.plot { position: relative; height: clamp(300px, 100dvh - 390px - var(--extra-rows, 0px), 560px) }
 svg { display: block; width: 100%; height: 100%; overflow: visible }
 text { fill: var(--muted-foreground); font: 12px var(--font-figures) }
 
@@ -31,6 +33,8 @@ text { fill: var(--muted-foreground); font: 12px var(--font-figures) }
   .chart { padding-inline: 0.4rem 2rem }
   .plot { height: 320px }
   .figure, .count.minor { display: none }
+  .own { padding-left: calc(var(--main-labels) * 6.8px + 0.75rem) }
+  .own .limit .figure, .own .center .figure { display: inline }
   .dot { r: 3.5px }
   text { font-size: 11px }
 }

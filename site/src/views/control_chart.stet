@@ -1,6 +1,8 @@
 // The control chart. Everything is placed in percentages, so the drawing fills any box while its
 // dots and words keep their size.
-import ../rules/rule { Reading, chart_edge, tenths }
+import ../rules/batch { Batch, sigma_of }
+import ../rules/figure { Scale }
+import ../rules/rule { Reading, Sigma, chart_edge, tenths }
 import ../rules/sketch { chart_length }
 import ../rules/station { Station }
 
@@ -8,33 +10,49 @@ import ../rules/station { Station }
 pub fn column_edge(point: Int) -> F64 { F64(point) * 100.0 / F64(chart_length) }
 
 pub fn across(point: Int) -> F64 { (column_edge(point) + column_edge(point + 1)) / 2.0 }
-pub fn down(reading: Int) -> F64 { F64(chart_edge - reading) * 50.0 / F64(chart_edge) }
+
+pub fn down(reading: Int, sigma: Sigma) -> F64 {
+  height = (F64(reading * tenths) / F64(sigma)).clamp(F64(-chart_edge), F64(chart_edge))
+  (F64(chart_edge) - height) * 50.0 / F64(chart_edge)
+}
 
 // `behind` is drawn under the points and `above` over them. `children` lie on top of the drawing.
+// A batch is labeled by its own figures, and a made-up chart by its station's.
 pub view ControlChart(
   station: Station,
+  batch: Batch?,
   shown: [Reading],
+  length: Size,
   behind: view() = view() {},
   above: view() = view() {},
   children: view(),
 ) {
-  <div class="chart">
+  live sigma = sigma_of(batch)
+  live labels = List.filled_by(7, at => line_label(station, batch?.scale, at - 3))
+
+  // A phone has room for just the center line's label and the limits'.
+  <div
+    class="chart"
+    class.own={batch is not none}
+    style.--all-labels={widest(@labels)}
+    style.--main-labels={widest([@labels[0], @labels[3], @labels[6]])}
+  >
     <div class="plot">
       <svg role="img" aria-label="Control chart with {shown.size.with_noun("point", "points")}">
-        <Paper station={station} shown_count={shown.size}/>
+        <Paper labels={@labels} length={length} shown_count={shown.size}/>
         behind()
         <g class="trace">
           for point in 1..shown.size {
             <line
               x1="{across(point - 1)}%"
-              y1="{down(shown[point - 1])}%"
+              y1="{down(shown[point - 1], @sigma)}%"
               x2="{across(point)}%"
-              y2="{down(shown[point])}%"
+              y2="{down(shown[point], @sigma)}%"
               pathLength="1"
             />
           }
           for point, reading in shown key point {
-            <circle class="dot" cx="{across(point)}%" cy="{down(reading)}%" r="5"/>
+            <circle class="dot" cx="{across(point)}%" cy="{down(reading, @sigma)}%" r="5"/>
           }
         </g>
         above()
@@ -44,13 +62,20 @@ pub view ControlChart(
   </div>
 }
 
-view Paper(station: Station, shown_count: Size) {
+fn line_label(station: Station, scale: Scale?, sigmas: Int) -> Text {
+  scale?.line_text(sigmas) else station.figure(sigmas * tenths)
+}
+
+fn widest(labels: [Text]) -> Int { labels.map(label => label.char_count()).max() else 0 }
+
+// `labels` go from the lower limit to the upper.
+view Paper(labels: [Text], length: Size, shown_count: Size) {
   for sigmas in [3, 2, 1] {
-    top = down(sigmas * tenths)
+    top = down(sigmas * tenths, tenths)
     <rect class="zone" x="0" y="{top}%" width="100%" height="{100.0 - 2.0 * top}%"/>
   }
 
-  for point in 0..chart_length {
+  for point in 0..length {
     <line class="column" x1="{across(point)}%" y1="0" x2="{across(point)}%" y2="100%"/>
     <text
       class="count"
@@ -65,10 +90,10 @@ view Paper(station: Station, shown_count: Size) {
   }
 
   for sigmas in -3..=3 {
-    y = down(sigmas * tenths)
+    y = down(sigmas * tenths, tenths)
     <g class="level" class.limit={sigmas.abs() == 3} class.center={sigmas == 0}>
       <line x1="0" y1="{y}%" x2="100%" y2="{y}%"/>
-      <text class="figure" x="-8" y="{y}%">{station.figure(sigmas * tenths)}</text>
+      <text class="figure" x="-8" y="{y}%">{labels[sigmas + 3]}</text>
       <text class="name" x="100%" dx="6" y="{y}%">{line_name(sigmas)}</text>
     </g>
   }

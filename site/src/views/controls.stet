@@ -4,6 +4,7 @@ import ../state/drill
 
 pub view WatchControls() {
   live is_at_end = drill.current.is_all_shown()
+  live is_made_up = drill.batch is none
 
   <div class="controls">
     <p>
@@ -11,7 +12,9 @@ pub view WatchControls() {
         <strong>"That's the whole batch."</strong>
         "Pass it if no listed rule was ever met. If one was, you can still stop."
       } else {
-        <strong>"Signal, or ordinary scatter?"</strong>
+        <strong>
+          if @is_made_up { "Signal, or ordinary scatter?" } else { "Is there a signal?" }
+        </strong>
         "Reveal the points, and stop the line as soon as a listed rule is met."
       }
     </p>

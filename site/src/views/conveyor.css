@@ -71,6 +71,11 @@
 .gauge small:last-child { text-align: end }
 .gauge b { grid-area: 2 / 1 / 3 / 3; font-size: 1.4rem; line-height: 1.2; text-align: end }
 
+/* A sheet's name, unit and figures may all be long. */
+.own .job div { min-width: 0; max-width: 16rem; overflow-wrap: anywhere }
+.own .job p, .own .gauge b { overflow: hidden; text-overflow: ellipsis; white-space: nowrap }
+.own .gauge b { font-size: 1.2rem }
+
 @media (max-width: 860px) {
   .conveyor { grid-template-columns: minmax(0, 1fr) auto; column-gap: 0.5rem; padding-inline: 0.75rem }
   .belt { display: none }
@@ -84,4 +89,5 @@
   .gauge { width: 9.25rem; gap: 0; padding-inline: 0.5rem }
   .gauge small { font-size: 0.65rem }
   .gauge b { font-size: 1.1rem }
+  .own .gauge b { font-size: 0.95rem }
 }

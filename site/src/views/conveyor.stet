@@ -1,34 +1,54 @@
 // The belt above the chart, which brings each part under the gauge.
 import icons { Icon }
+import ../rules/batch { Batch }
 import ../rules/rule { Reading }
-import ../rules/sketch { chart_length }
 import ../rules/station { Station, in_sigmas }
+import ../words/sheet_words { measurement }
 
-pub view Conveyor(number: Int, station: Station, shown: [Reading], is_stopped: Bool) {
+pub view Conveyor(
+  number: Int,
+  station: Station,
+  batch: Batch?,
+  shown: [Reading],
+  length: Size,
+  is_stopped: Bool,
+) {
   latest = shown.last() else return
 
-  <div class="conveyor" class.stopped={is_stopped}>
+  <div class="conveyor" class.stopped={is_stopped} class.own={batch is not none}>
     <div class="job">
       <span class="lamp"></span>
       <div>
-        <h2>"Chart {number}: {station.title}"</h2>
-        <p>"{station.measure}, {station.unit}"</p>
+        if batch is some(own) {
+          <h2>"Chart {number}: {own.sheet_name}"</h2>
+          <p>"Batch {own.number}{if own.unit.is_empty() { "" } else { ", {own.unit}" }}"</p>
+        } else {
+          <h2>"Chart {number}: {station.title}"</h2>
+          <p>"{station.measure}, {station.unit}"</p>
+        }
       </div>
     </div>
     <div class="belt" aria-hidden="true">
-      <div class="parts" style.translate="{-100.0 * (F64(shown.size) - 0.5) / F64(chart_length)}%">
-        for part in 0..chart_length {
-          <span class.measured={part < shown.size}><Icon name={part_icon(station)}/></span>
+      <div class="parts" style.translate="{-100.0 * (F64(shown.size) - 0.5) / F64(length)}%">
+        for part in 0..length {
+          <span class.measured={part < shown.size}>
+            <Icon name={if batch is none { part_icon(station) } else { icons.package }}/>
+          </span>
         }
       </div>
       <div class="gantry"></div>
     </div>
     <p class="gauge" role="status">
-      <small>"Point {shown.size} of {chart_length}"</small>
+      <small>"Point {shown.size} of {length}"</small>
       " "
-      <b>"{station.figure(latest)} {station.unit}"</b>
-      " "
-      <small>{in_sigmas(latest)}</small>
+      if batch is some(own) {
+        // Tenths of a standard deviation would round a point onto a line.
+        <b>{measurement(own, shown.size - 1)}</b>
+      } else {
+        <b>"{station.figure(latest)} {station.unit}"</b>
+        " "
+        <small>{in_sigmas(latest)}</small>
+      }
     </p>
   </div>
 }

@@ -5,9 +5,15 @@
   background: var(--card);
 }
 
+/* The chart gives up some height for the choice of sheet. */
+.has-sheets { --extra-rows: 48px }
+
 .drill { display: grid; grid-template-columns: minmax(0, 1fr) 19rem; align-items: start; gap: 1rem }
 aside { display: grid; gap: 1rem }
 
 @media (max-width: 1050px) {
-  .drill { grid-template-columns: minmax(0, 1fr) }
+  /* The chart gives up some height for the choice of sheet. */
+.has-sheets { --extra-rows: 48px }
+
+.drill { grid-template-columns: minmax(0, 1fr) }
 }

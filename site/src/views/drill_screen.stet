@@ -7,6 +7,7 @@ import ./controls { PickControls, WatchControls }
 import ./conveyor { Conveyor }
 import ./debrief { Debrief }
 import ./picker { Picker }
+import ./sheet_choice { SheetChoice }
 import ./sidebar { KeyCard, RecentCalls, RuleCard }
 import ./welcome { Welcome }
 
@@ -14,7 +15,7 @@ pub view DrillScreen() {
   <div class="drill">
     <Bench/>
     <aside>
-      <RuleCard rules={drill.current.rules()}/>
+      <RuleCard rules={drill.current.rules()} is_made_up={drill.batch is none}/>
       <RecentCalls log={saved.learner.log}/>
       <KeyCard is_picking={drill.current.phase is :picking(_)}/>
     </aside>
@@ -26,10 +27,24 @@ view Bench() {
   live shown = drill.current.shown()
   live review = drill.current.review()
   live is_stopped = drill.current.phase is :picking(_) | :marked(:stop(_), _)
+  live has_sheets = not saved.binder.sheets.is_empty()
 
-  <section class="bench" aria-label="The line">
-    <Conveyor number={drill.number} station={@place} shown={@shown} is_stopped={@is_stopped}/>
-    <ControlChart station={@place} shown={@shown}>
+  <section class="bench" class.has-sheets={@has_sheets} aria-label="The line">
+    if @has_sheets { <SheetChoice/> }
+    <Conveyor
+      number={drill.number}
+      station={@place}
+      batch={drill.batch}
+      shown={@shown}
+      length={drill.current.length()}
+      is_stopped={@is_stopped}
+    />
+    <ControlChart
+      station={@place}
+      batch={drill.batch}
+      shown={@shown}
+      length={drill.current.length()}
+    >
       view behind() {
         if @review is some(review) { <Bands review={review}/> }
       }
@@ -39,12 +54,14 @@ view Bench() {
       if drill.current.phase is :picking(picks) {
         <Picker
           shown={@shown}
+          batch={drill.batch}
           picks={picks}
           on.sweep={drill.set_picked(value.from, value.to, value.is_picked)}
         />
       } else if drill.number == 1
           and @shown.size == 1
           and @review is none
+          and drill.batch is none
           and not drill.is_feeding {
         <Welcome/>
       }

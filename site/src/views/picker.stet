@@ -1,15 +1,17 @@
 // Lets the learner pick points on a stopped chart. Each point has a button as tall as the chart, so
 // a finger only has to find the right column.
 import widgets/list_keys
+import ../rules/batch { Batch, sigma_of }
 import ../rules/rule { Reading }
 import ../rules/sketch { chart_length }
 import ../rules/station { in_sigmas }
+import ../words/sheet_words { measurement }
 import ./control_chart { down }
 
 // A range of points to pick or unpick.
 pub data Sweep { from: Int, to: Int, is_picked: Bool }
 
-pub view Picker(shown: [Reading], picks: [Size], on.sweep: Sweep) {
+pub view Picker(shown: [Reading], batch: Batch?, picks: [Size], on.sweep: Sweep) {
   // A sweep only counts once the pointer is let go, so one that's interrupted changes nothing.
   var sweep: Sweep? = none
   var cursor: Size = shown.size - 1
@@ -74,7 +76,7 @@ pub view Picker(shown: [Reading], picks: [Size], on.sweep: Sweep) {
         class="plain"
         id="point-{point}"
         style.width="{100.0 / F64(chart_length)}%"
-        aria-label="Point {point + 1}, {in_sigmas(reading)}"
+        aria-label="Point {point + 1}, {if batch is some(own) { measurement(own, point) } else { in_sigmas(reading) }}"
         aria-pressed={looks_picked(point)}
         tabindex={if point == @cursor { 0 } else { -1 }}
         autofocus={point == shown.size - 1}
@@ -82,7 +84,7 @@ pub view Picker(shown: [Reading], picks: [Size], on.sweep: Sweep) {
         on.pointermove={}
         on.click={if event.click_count == 0 { toggle(point) }}
       >
-        <span style.top="{down(reading)}%"></span>
+        <span style.top="{down(reading, sigma_of(batch))}%"></span>
       </button>
     }
   </div>

@@ -10,7 +10,7 @@ import ./sparkline { RulePicture }
 
 const recent_count = 8
 
-pub view RuleCard(rules: [Rule]) {
+pub view RuleCard(rules: [Rule], is_made_up: Bool) {
   <section class="panel">
     <h2 class="eyebrow">"Stop the line for"</h2>
     <ul class="rules">
@@ -21,7 +21,13 @@ pub view RuleCard(rules: [Rule]) {
         </li>
       }
     </ul>
-    <p class="hint">"σ is one standard deviation of ordinary scatter. The limits are at 3σ."</p>
+    <p class="hint">
+      if is_made_up {
+        "σ is one standard deviation of ordinary scatter. The limits are at 3σ."
+      } else {
+        "σ is a third of the way from the center line to a limit."
+      }
+    </p>
   </section>
 }
 

@@ -2,8 +2,8 @@
 import ../rules/batch { Batch }
 import ../rules/binder { Refusal, most_sheets }
 import ../rules/figure { most_decimals, most_whole_digits }
-import ../rules/member { longest_name }
-import ../rules/sheet { Contents, fewest_measurements, most_measurements }
+import ../rules/member { Member, longest_name }
+import ../rules/sheet { Contents, Sheet, fewest_measurements, most_measurements }
 import ../rules/sheet_form { Flaw }
 
 fn with_unit(figure: Str, unit: Str) -> Text {
@@ -18,6 +18,15 @@ pub fn summary(contents: Contents) -> Text {
   (scale, unit) = (contents.scale, contents.unit)
   "{contents.figures.size} measurements. The center line is {with_unit(scale.line_text(0), unit)}, "
     + "and the limits are {scale.line_text(-3)} and {with_unit(scale.line_text(3), unit)}."
+}
+
+pub fn progress_text(sheet: Sheet, member: Member) -> Text {
+  (answered, count) = (sheet.answered(member.id), sheet.batch_count())
+  if answered < count {
+    "{member.name} has answered {answered} of {count.with_noun("batch", "batches")}."
+  } else {
+    "{member.name} has finished this sheet, and now gets made-up charts."
+  }
 }
 
 pub fn flaw_text(flaw: Flaw) -> Text {

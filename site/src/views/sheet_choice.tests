@@ -1,0 +1,187 @@
+import test_tabs { BrowserTab, css, open_tab, role, wait }
+import ../helpers {
+  circle_with, gauge, heading, latest_reading, open_circle_as, open_sheet, pass, reasons,
+  show_up_to, stop_for, verdict, watch_for_signal,
+}
+import ../rules/circle { fifty_three }
+import ../rules/sheet_form { form_of }
+
+with test_tabs
+
+// What's being drilled on, and how far it has got, such as "Batch 1, mm: Point 7 of 25".
+pub fn place(tab: BrowserTab) -> Text {
+  "{tab.texts(css(".job p"))[0]}: {tab.texts(css(".gauge small"))[0]}"
+}
+
+// Guest and Bo, with the sheet Bore chosen and another beside it.
+pub fn open_pair() -> BrowserTab {
+  var pair = circle_with([
+    form_of("50", "56", fifty_three),
+    form_of("0", "3", "1 -1 1 -1 1", name: "Torque"),
+  ])
+
+  pair.add("Bo")
+  open_circle_as(pair)
+}
+
+const climb_switch = role(:switch, "6 in a row, all rising or all falling")
+
+test "a batch is labeled and read out in the sheet's own figures" {
+  tab = open_sheet("25", "25.03", "25.01 25.03 24.99 24.995 25.0301")
+  expect heading(tab) == "Chart 1: Bore" and not tab.is_visible(css(".welcome"))
+  expect tab.texts(css(".figure")).join(" ") == "24.97 24.98 24.99 25.00 25.01 25.02 25.03"
+  expect gauge(tab) == "Point 1 of 5 25.01 mm"
+  expect not tab.texts(css(".drill"))[0].contains("scatter")
+  show_up_to(tab, 5)
+  expect gauge(tab) == "Point 5 of 5 25.0301 mm"
+  stop_for(tab, [5])
+  expect verdict(tab) == "Caught on the dot"
+}
+
+test "a member takes the batches in order, is told when they've finished, and gets made-up charts" {
+  tab = open_sheet("50", "56", fifty_three)
+  for (number, size) in [(1, 25), (2, 25), (3, 3)] {
+    expect place(tab) == "Batch {number}, mm: Point 1 of {size}"
+    expect tab.texts(css(".progress")) == ["Guest has answered {number - 1} of 3 batches."]
+    pass(tab)
+    expect verdict(tab) == "Rightly passed"
+    tab.click("Next chart")
+  }
+
+  expect tab.is_visible("Guest has finished this sheet, and now gets made-up charts.")
+  expect heading(tab) == "Chart 4: Biscuit oven"
+}
+
+test "a place outlasts a reload and a change of member or sheet, but not of the active rules" {
+  tab = open_pair()
+  show_up_to(tab, 7)
+  tab.type("Whose turn", "Bo")
+  expect place(tab) == "Batch 1, mm: Point 1 of 25"
+  show_up_to(tab, 3)
+  tab.type("Whose turn", "Guest")
+  expect place(tab) == "Batch 1, mm: Point 7 of 25"
+  tab.reload()
+  expect place(tab) == "Batch 1, mm: Point 7 of 25"
+
+  for (choice, title) in [("Torque", "Torque"), ("Made-up charts", "Gear hobbing")] {
+    tab.type("Drill on", choice)
+    expect heading(tab) == "Chart 1: {title}"
+    tab.reload()
+    expect heading(tab) == "Chart 1: {title}"
+  }
+
+  // The list of sheets has the focus, and the keys still work.
+  tab.type("Drill on", "Bore")
+  tab.press("n")
+  expect place(tab) == "Batch 1, mm: Point 8 of 25"
+
+  for control in ["Rules", climb_switch, "Drill"] { tab.click(control) }
+  expect place(tab) == "Batch 1, mm: Point 1 of 25"
+  for control in ["Rules", climb_switch, "Drill"] { tab.click(control) }
+  tab.type("Whose turn", "Bo")
+  expect place(tab) == "Batch 1, mm: Point 1 of 25"
+}
+
+test "the feed runs through a batch, and its place is saved too" {
+  tab = open_pair()
+  tab.click("Auto-feed")
+  wait(3700ms)
+  tab.reload()
+  expect place(tab) == "Batch 1, mm: Point 4 of 25"
+}
+
+test "two tabs keep to one place, and give one call for a batch" {
+  (first, second) = (open_pair(), open_tab("/"))
+  show_up_to(first, 4)
+  second.click("Next point")
+  expect place(first) == "Batch 1, mm: Point 5 of 25"
+  second.click("Stop the line")
+  pass(first)
+  expect place(second) == "Batch 2, mm: Point 1 of 25" and verdict(first) == "Rightly passed"
+}
+
+test "a sheet goes on when nothing can be saved" {
+  tab = open_pair()
+  tab.set_storage_full(true)
+  pass(tab)
+  tab.click("Next chart")
+  expect place(tab) == "Batch 2, mm: Point 1 of 25"
+}
+
+// Answers a made-up chart as a careful learner would.
+fn play_carefully(tab: BrowserTab) {
+  if watch_for_signal(tab) is some(numbers) { stop_for(tab, numbers) } else { pass(tab) }
+}
+
+test "a false alarm's near miss takes any of the next three places, among the batches" {
+  set_time_limit(2m)
+  var orders = Set<Text>()
+  tab = open_pair()
+  for control in ["Rules", climb_switch, "Drill"] { tab.click(control) }
+  show_up_to(tab, 25)
+  saved = tab.stored(:local, "circle") else panic("nothing was saved")
+  for _ in 0..30 {
+    tab.store(:local, "circle", saved)
+    tab.reload()
+    stop_for(tab, [20, 21, 22, 23, 24, 25])
+    expect verdict(tab) == "False alarm"
+
+    var order = List<Text>()
+    for _ in 0..3 {
+      tab.click("Next chart")
+      pass(tab)
+      is_near_miss = reasons(tab).contains("It came close to “8 in a row on one side")
+      order.push(if is_near_miss { "Near miss" } else { place(tab).cut(',').0 })
+    }
+
+    orders.add(order.join(", "))
+    if orders.size == 3 { break }
+  }
+
+  expect orders == Set.of([
+    Text("Near miss, Batch 2, Batch 3"),
+    "Batch 2, Near miss, Batch 3",
+    "Batch 2, Batch 3, Near miss",
+  ])
+}
+
+test "a spike that's fainter than any made-up one is back within 3 charts, though its sheet has gone" {
+  tab = open_sheet("25", "25.03", "25.01 25.03 24.99 24.995 25.0301")
+  pass(tab)
+  expect verdict(tab) == "Missed signal" and not reasons(tab).contains("chance")
+  for control in ["Sheets", "Remove Bore", "Remove", "Drill"] { tab.click(control) }
+  expect not tab.is_visible("Drill on")
+
+  var waited = 0
+  while not heading(tab).ends_with("Bore") {
+    play_carefully(tab)
+    tab.click("Next chart")
+    waited += 1
+    expect waited < 3
+  }
+
+  show_up_to(tab, 5)
+  expect gauge(tab) == "Point 5 of 5 25.0301 mm"
+  stop_for(tab, [5])
+  expect verdict(tab) == "Caught on the dot"
+  expect tab.is_visible("This batch came again as a return, so it changes no call on the sheet.")
+}
+
+test "a bolder signal comes back made up, and the sheet then resumes" {
+  tab = open_sheet("50", "56", "500 {"49 51 ".repeat(49)}")
+  pass(tab)
+  var batches = List<Text>(), peaks = List<Int>()
+  for _ in 0..4 {
+    tab.click("Next chart")
+    if heading(tab).ends_with("Bore") {
+      batches.push(place(tab).cut(',').0)
+      pass(tab)
+    } else {
+      play_carefully(tab)
+      expect reasons(tab).starts_with("Spike")
+      peaks.push(latest_reading(tab).abs())
+    }
+  }
+
+  expect batches == ["Batch 2", "Batch 3", "Batch 4"] and peaks is [31..=36]
+}
