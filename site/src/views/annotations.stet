@@ -4,6 +4,7 @@ import ../rules/signals { Stretch }
 import ../rules/trial { Review }
 import ../words/rule_words
 import ./control_chart { across, column_edge, down }
+import ./exact_marks { ExactMarks, is_step_hidden }
 
 // The stretch to draw attention to. On a chart that was rightly passed, it's the near miss.
 fn featured(review: Review) -> Stretch? {
@@ -71,13 +72,16 @@ pub view Marks(review: Review) {
   is_signal = review.verdict.late() is not none
 
   <g class="unseen">
+    if review.chart.batch is some(own) { <ExactMarks batch={own} start={review.shown.size}/> }
     for point in review.shown.size..points.size {
-      <line
-        x1="{across(point - 1)}%"
-        y1="{down(points[point - 1], sigma)}%"
-        x2="{across(point)}%"
-        y2="{down(points[point], sigma)}%"
-      />
+      if not is_step_hidden(points[point - 1], points[point], sigma) {
+        <line
+          x1="{across(point - 1)}%"
+          y1="{down(points[point - 1], sigma)}%"
+          x2="{across(point)}%"
+          y2="{down(points[point], sigma)}%"
+        />
+      }
       <circle cx="{across(point)}%" cy="{down(points[point], sigma)}%" r="3"/>
     }
   </g>

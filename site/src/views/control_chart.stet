@@ -5,15 +5,27 @@ import ../rules/figure { Scale }
 import ../rules/rule { Reading, Sigma, chart_edge, tenths }
 import ../rules/sketch { chart_length }
 import ../rules/station { Station }
+import ./exact_marks { ExactMarks, is_step_hidden }
 
 // The left edge of the column that a point stands in.
 pub fn column_edge(point: Int) -> F64 { F64(point) * 100.0 / F64(chart_length) }
 
 pub fn across(point: Int) -> F64 { (column_edge(point) + column_edge(point + 1)) / 2.0 }
 
+// A point that's off the paper is drawn at its edge. One that's merely close to a line is drawn a
+// tenth of σ clear of it, as the closest made-up point is, so that its side can be seen.
 pub fn down(reading: Int, sigma: Sigma) -> F64 {
-  height = (F64(reading * tenths) / F64(sigma)).clamp(F64(-chart_edge), F64(chart_edge))
-  (F64(chart_edge) - height) * 50.0 / F64(chart_edge)
+  exact = F64(reading * tenths) / F64(sigma)
+  line = (exact / F64(tenths)).round().clamp(-3.0, 3.0) * F64(tenths)
+  height = if exact > line {
+    max(exact, line + 1.0)
+  } else if exact < line {
+    min(exact, line - 1.0)
+  } else {
+    line
+  }
+
+  ((F64(chart_edge) - height) * 50.0 / F64(chart_edge)).clamp(0.0, 100.0)
 }
 
 // `behind` is drawn under the points and `above` over them. `children` lie on top of the drawing.
@@ -42,7 +54,7 @@ pub view ControlChart(
         <Paper labels={@labels} length={length} shown_count={shown.size}/>
         behind()
         <g class="trace">
-          for point in 1..shown.size {
+          for point in 1..shown.size if not is_step_hidden(shown[point - 1], shown[point], @sigma) {
             <line
               x1="{across(point - 1)}%"
               y1="{down(shown[point - 1], @sigma)}%"
@@ -51,6 +63,7 @@ pub view ControlChart(
               pathLength="1"
             />
           }
+          if batch is some(own) { <ExactMarks batch={own}/> }
           for point, reading in shown key point {
             <circle class="dot" cx="{across(point)}%" cy="{down(reading, @sigma)}%" r="5"/>
           }

@@ -6,6 +6,7 @@ import ./control_chart { ControlChart }
 import ./controls { PickControls, WatchControls }
 import ./conveyor { Conveyor }
 import ./debrief { Debrief }
+import ./exact_marks { ExactLegend }
 import ./picker { Picker }
 import ./sheet_choice { SheetChoice }
 import ./sidebar { KeyCard, RecentCalls, RuleCard }
@@ -66,6 +67,7 @@ view Bench() {
         <Welcome/>
       }
     </ControlChart>
+    if drill.batch is not none { <ExactLegend/> }
     if @review is some(review) {
       <Legend review={review}/>
       <Debrief review={review} is_return={drill.is_return} on.next={drill.next_chart()}/>
