@@ -5,6 +5,7 @@ import ../rules/figure { Scale }
 import ../rules/rule { Reading, Sigma, chart_edge, tenths }
 import ../rules/sketch { chart_length }
 import ../rules/station { Station }
+import ../words/rule_words { line_name }
 import ./exact_marks { ExactMarks, is_step_hidden }
 
 // The left edge of the column that a point stands in.
@@ -110,8 +111,4 @@ view Paper(labels: [Text], length: Size, shown_count: Size) {
       <text class="name" x="100%" dx="6" y="{y}%">{line_name(sigmas)}</text>
     </g>
   }
-}
-
-fn line_name(sigmas: Int) -> Text {
-  if sigmas == 0 { "CL" } else if sigmas > 0 { "+{sigmas}σ" } else { "−{-sigmas}σ" }
 }

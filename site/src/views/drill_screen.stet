@@ -8,6 +8,7 @@ import ./conveyor { Conveyor }
 import ./debrief { Debrief }
 import ./exact_marks { ExactLegend }
 import ./picker { Picker }
+import ./reader { Reader, Readout }
 import ./sheet_choice { SheetChoice }
 import ./sidebar { KeyCard, RecentCalls, RuleCard }
 import ./welcome { Welcome }
@@ -18,7 +19,7 @@ pub view DrillScreen() {
     <aside>
       <RuleCard rules={drill.current.rules()} is_made_up={drill.batch is none}/>
       <RecentCalls log={saved.learner.log}/>
-      <KeyCard is_picking={drill.current.phase is :picking(_)}/>
+      <KeyCard is_picking={drill.current.phase is :picking(_)} is_made_up={drill.batch is none}/>
     </aside>
   </div>
 }
@@ -30,7 +31,26 @@ view Bench() {
   live is_stopped = drill.current.phase is :picking(_) | :marked(:stop(_), _)
   live has_sheets = not saved.binder.sheets.is_empty()
 
-  <section class="bench" class.has-sheets={@has_sheets} aria-label="The line">
+  // The point whose figure is being read. It's the latest, until another is pointed at.
+  var pointed: Size? = none
+  live cursor: Size = if @pointed is some(point) and point < @shown.size {
+    point
+  } else {
+    @shown.size - 1
+  }
+
+  task read_latest {
+    restart on drill.number, drill.batch
+
+    @pointed = none
+  }
+
+  <section
+    class="bench"
+    class.has-sheets={@has_sheets}
+    class.own={drill.batch is not none}
+    aria-label="The line"
+  >
     if @has_sheets { <SheetChoice/> }
     <Conveyor
       number={drill.number}
@@ -58,16 +78,21 @@ view Bench() {
           batch={drill.batch}
           picks={picks}
           on.sweep={drill.set_picked(value.from, value.to, value.is_picked)}
+          on.read={@pointed = value}
         />
+      } else if drill.batch is some(own) {
+        <Reader batch={own} cursor={@cursor} on.read={@pointed = value}/>
       } else if drill.number == 1
           and @shown.size == 1
           and @review is none
-          and drill.batch is none
           and not drill.is_feeding {
         <Welcome/>
       }
     </ControlChart>
-    if drill.batch is not none { <ExactLegend/> }
+    if drill.batch is some(own) {
+      <Readout batch={own} point={@cursor}/>
+      <ExactLegend/>
+    }
     if @review is some(review) {
       <Legend review={review}/>
       <Debrief review={review} is_return={drill.is_return} on.next={drill.next_chart()}/>

@@ -10,7 +10,7 @@ path { fill: none; stroke: var(--pen); stroke-width: 1.5; stroke-linejoin: round
 .step.high path { translate: 0 11px }
 
 /* Figures are turned on end, so that those of neighbors don't overlap. */
-.off-paper path { fill: var(--paper) }
+.off-paper path { fill: var(--pen) }
 .off-paper.low path { rotate: 180deg }
 .off-paper.low text { translate: 0 -14px; text-anchor: start }
 
@@ -45,5 +45,6 @@ path { fill: none; stroke: var(--pen); stroke-width: 1.5; stroke-linejoin: round
 @media (max-width: 640px) {
   g path { scale: 0.7 }
   .off-paper text { font-size: 10px; stroke-width: 2 }
-  .key { column-gap: 0.75rem }
+  .key { column-gap: 0.5rem; padding-inline: 0; font-size: 0.72rem }
+  .key li { gap: 0.15rem }
 }

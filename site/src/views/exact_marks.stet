@@ -33,7 +33,7 @@ table outline(step: Step) -> Literal {
 }
 
 const diamond = "M0 -10L10 0L0 10L-10 0Z"
-const arrowhead = "M0 -12L9 4H-9Z"
+const arrowhead = "M0 -7L8 6H-8Z"
 
 // Marks the batch's points from position `start` on.
 pub view ExactMarks(batch: Batch, start: Size = 0) {
@@ -75,6 +75,6 @@ pub view ExactLegend() {
       <svg class="fall" viewBox="-7 -7 14 14"><path d={outline(:fall)}/></svg>
       "Not level"
     </li>
-    <li><svg class="off-paper" viewBox="-12 -16 24 24"><path d={arrowhead}/></svg>"Beyond 4σ"</li>
+    <li><svg class="off-paper" viewBox="-12 -12 24 24"><path d={arrowhead}/></svg>"Beyond 4σ"</li>
   </ul>
 }

@@ -5,13 +5,13 @@ import ../rules/batch { Batch, sigma_of }
 import ../rules/rule { Reading }
 import ../rules/sketch { chart_length }
 import ../rules/station { in_sigmas }
-import ../words/sheet_words { measurement }
+import ../words/rule_words { point_text }
 import ./control_chart { down }
 
 // A range of points to pick or unpick.
 pub data Sweep { from: Int, to: Int, is_picked: Bool }
 
-pub view Picker(shown: [Reading], batch: Batch?, picks: [Size], on.sweep: Sweep) {
+pub view Picker(shown: [Reading], batch: Batch?, picks: [Size], on.sweep: Sweep, on.read: Size) {
   // A sweep only counts once the pointer is let go, so one that's interrupted changes nothing.
   var sweep: Sweep? = none
   var cursor: Size = shown.size - 1
@@ -76,10 +76,18 @@ pub view Picker(shown: [Reading], batch: Batch?, picks: [Size], on.sweep: Sweep)
         class="plain"
         id="point-{point}"
         style.width="{100.0 / F64(chart_length)}%"
-        aria-label="Point {point + 1}, {if batch is some(own) { measurement(own, point) } else { in_sigmas(reading) }}"
+        aria-label={
+          if batch is some(own) {
+            point_text(own, point)
+          } else {
+            "Point {point + 1}, {in_sigmas(reading)}"
+          }
+        }
         aria-pressed={looks_picked(point)}
         tabindex={if point == @cursor { 0 } else { -1 }}
         autofocus={point == shown.size - 1}
+        on.pointerenter={on.read(point)}
+        on.focus={on.read(point)}
         on.pointerdown={begin(point, event)}
         on.pointermove={}
         on.click={if event.click_count == 0 { toggle(point) }}

@@ -55,13 +55,17 @@ pub view RecentCalls(log: [Entry]) {
   </section>
 }
 
-pub view KeyCard(is_picking: Bool) {
+pub view KeyCard(is_picking: Bool, is_made_up: Bool) {
   <section class="panel keys">
     <h2 class="eyebrow">"Keys"</h2>
     <shortcuts.Sheet commands={keys.commands}/>
     if is_picking {
       <p class="hint">
         "The arrows move between points, Space selects one, and Shift with an arrow selects more."
+      </p>
+    } else if not is_made_up {
+      <p class="hint">
+        "To read any point's figure, point at it, or Tab to the chart and use the arrows."
       </p>
     }
   </section>

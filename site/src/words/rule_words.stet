@@ -4,6 +4,7 @@ import ../rules/rule { Reading, Rule, Way, kind_of }
 import ../rules/rulebook { Refusal, most_rules }
 import ../rules/signals { Stretch }
 import ../rules/station { in_sigmas }
+import ../rules/ties { line_under }
 import ./sheet_words { measurement }
 
 pub fn title(rule: Rule) -> Text { kind_of(rule).title }
@@ -111,12 +112,33 @@ pub fn tie_text(pattern: Stretch, tied: [Size]) -> Text? {
   }
 }
 
-pub table line_title(sigmas: Int) -> Text {
-  3     => "the upper limit"
-  1..=2 => "the +{sigmas}σ line"
-  0     => "the center line"
-  -3    => "the lower limit"
-  else  => "the −{-sigmas}σ line"
+// A batch's point, such as "Point 4: 24.995 mm, between CL and −1σ, down from point 3".
+pub fn point_text(batch: Batch, at: Size) -> Text {
+  (points, sigma) = (batch.readings(), batch.scale.sigma())
+  (inner, side) = (points[at].abs() / sigma, if points[at] > 0 { 1 } else { -1 })
+  zone = if line_under(points[at], sigma) is some(line) {
+    "on {line_title(line)}"
+  } else if inner >= 3 {
+    "beyond {line_name(side * 3)}"
+  } else {
+    "between {line_name(side * inner)} and {line_name(side * (inner + 1))}"
+  }
+
+  text = "Point {at + 1}: {measurement(batch, at)}, {zone}"
+  if at == 0 { return text }
+  step = points[at] - points[at - 1]
+  "{text}, {if step > 0 { "up from" } else if step < 0 { "down from" } else { "level with" }} point {at}"
+}
+
+pub fn line_name(sigmas: Int) -> Text {
+  if sigmas == 0 { "CL" } else if sigmas > 0 { "+{sigmas}σ" } else { "−{-sigmas}σ" }
+}
+
+table line_title(sigmas: Int) -> Text {
+  3    => "the upper limit"
+  0    => "the center line"
+  -3   => "the lower limit"
+  else => "the {line_name(sigmas)} line"
 }
 
 fn beyond(way: Way, sigmas: Int) -> Text {
