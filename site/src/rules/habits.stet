@@ -1,9 +1,19 @@
 // What a learner's recent charts say about them.
 import ./marking { Verdict }
-import ./rule { Reading, Rule }
+import ./rule { Reading, Rule, Sigma }
 
 // One finished chart. `rule` is that of the first signal, or the one that a false alarm resembled.
-pub data Entry { number: Int, verdict: Verdict, rule: Rule?, shown: List<Reading> }
+// `source` is none if it was made up.
+pub data Entry {
+  number: Int,
+  verdict: Verdict,
+  rule: Rule?,
+  shown: List<Reading>,
+  source: Source? = none,
+}
+
+// The batch that an entry is about, under the name that its sheet had then.
+pub data Source { sheet_name: Text, batch_number: Int, sigma: Sigma, is_return: Bool }
 
 // Fewer charts of a kind than this say nothing about a habit.
 pub const fewest_charts = 3

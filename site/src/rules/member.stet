@@ -4,7 +4,7 @@ import random { Rng }
 import unicode
 import ./chart { Chart, Plan }
 import ./coach
-import ./habits { Entry, Habits }
+import ./habits { Entry, Habits, Source }
 import ./rule { Kind, Rule, kind_of }
 import ./trial { Review }
 
@@ -124,6 +124,8 @@ pub spec fn Member.has_taken_in(self, review: Review) -> Bool {
     and entry.verdict == review.verdict
     and entry.rule == review.subject?.rule
     and entry.shown == review.shown
+    and entry.source?.sheet_name == review.chart.batch?.sheet_name
+    and entry.source?.batch_number == review.chart.batch?.number
     and if coach.follow_up(review) is some(plan) {
       any place in @upcoming { place == plan }
     } else {
@@ -178,6 +180,16 @@ fn Member.waiting_after(self, review: Review) -> List<Plan> {
   line
 }
 
+fn source_of(dealt: Chart) -> Source? {
+  batch = try dealt.batch
+  Source {
+    sheet_name: batch.sheet_name,
+    batch_number: batch.number,
+    sigma: dealt.sigma(),
+    is_return: dealt.design is :comeback(_),
+  }
+}
+
 // Logs a finished chart. Its follow-up, if it has one, takes the first free place after `delay`.
 pub fn Member.record(edit self, review: Review, delay: Delay) {
   claim @finished == old @finished + 1 and @id == old @id and @name == old @name
@@ -217,6 +229,7 @@ pub fn Member.record(edit self, review: Review, delay: Delay) {
     verdict: review.verdict,
     rule: review.subject?.rule,
     shown: review.shown,
+    source: source_of(review.chart),
   })
 
   if @log.size > log_length { _ = @log.remove(0) }

@@ -1,10 +1,11 @@
 import json
 import test_tabs { BrowserTab, css, open_blank_tab, open_tab }
 import ../helpers {
-  open_after, open_with, pass, percent, reasons, show_up_to, stop_for, verdict, watch_for_signal,
+  heading, open_after, open_sheet, open_with, pass, percent, reasons, show_up_to, stop_for, verdict,
+  watch_for_signal,
 }
 import ../rules/chart
-import ../rules/circle { Circle }
+import ../rules/circle { Circle, fifty_three }
 import ../rules/trial
 
 with test_tabs
@@ -120,4 +121,36 @@ test "a stop that's a point early on a climb is logged against the climb, and ow
   tab.click("Drill")
   pass(tab)
   expect reasons(tab).contains("It came close to “6 in a row, all rising or all falling”")
+}
+
+test "the logbook names a batch's sheet and number, and batches count toward habits" {
+  tab = open_sheet("50", "56", fifty_three)
+  for _ in 0..3 {
+    pass(tab)
+    tab.click("Next chart")
+  }
+
+  stop_for(tab, [1])
+  tab.click("Report")
+  rows = tab.texts(css(".logbook tbody tr"))
+  expect rows[0].starts_with("4 False alarm")
+  expect rows[1..] == [3, 2, 1].map(number => "{number} Bore, batch {number} Rightly passed")
+  expect tab.texts(css(".diagnosis dl > div"))[0] == "False alarms 1 of 4"
+}
+
+test "a batch that comes again is logged as a return, and is drawn to its own scale" {
+  tab = open_sheet("25", "25.03", "25.01 25.03 24.99 24.995 25.0301")
+  pass(tab)
+  for _ in 0..3 {
+    tab.click("Next chart")
+    pass(tab)
+    if heading(tab).ends_with("Bore") { break }
+  }
+
+  tab.click("Report")
+  expect tab.texts(css(".logbook tbody tr"))[0]
+    .ends_with(" Bore, batch 1, as a return Missed signal 1 point beyond 3σ 0")
+
+  // The spike is at 3.01σ, on a scale that reaches half a σ past it.
+  expect percent(tab, ".logbook tbody tr:first-child circle", "cy").to_fixed(1) == "7.1"
 }

@@ -1,10 +1,11 @@
 import fields
 import extra/data_table { column }
 import ../rules/habits { Entry, record_of }
-import ../rules/rule { Rule }
+import ../rules/rule { Rule, tenths }
 import ../rules/sketch { chart_length }
 import ../words/habit_words { lateness_text }
 import ../words/rule_words { definition, title }
+import ../words/sheet_words { source_text }
 import ../words/verdict_words { headline, tone }
 import ./sparkline { Sparkline }
 
@@ -53,13 +54,14 @@ pub view RuleTable(rules: [Rule], log: [Entry]) {
   </data_table.Table>
 }
 
-data LogRow { number: Int, call: Text, rule: Text, late: Int? }
+data LogRow { number: Int, source: Text, call: Text, rule: Text, late: Int? }
 LogRow is fields.Fields
 
 fn log_row(entry: Entry) -> LogRow {
   rule = entry.rule.map(rule => definition(rule)) else ""
   LogRow {
     number: entry.number,
+    source: entry.source.map(source => source_text(source)) else "",
     call: headline(entry.verdict),
     rule,
     late: entry.verdict.late().map(late => Int(late)),
@@ -69,6 +71,7 @@ fn log_row(entry: Entry) -> LogRow {
 pub view Logbook(log: [Entry]) {
   live columns = [
     column("number", "Chart"),
+    column("source", "Sheet", hidden: log.all(entry => entry.source is none), cell_class: "wrap"),
     column("points", "Points shown", has_data: false),
     column("call", "Call"),
     column("rule", "Rule met, or nearest", cell_class: "wrap"),
@@ -98,5 +101,12 @@ view Trace(entry: Entry) {
     []
   }
 
-  <div class="trace"><Sparkline points={entry.shown} marked={@marked} columns={chart_length}/></div>
+  <div class="trace">
+    <Sparkline
+      points={entry.shown}
+      sigma={entry.source?.sigma else tenths}
+      marked={@marked}
+      columns={chart_length}
+    />
+  </div>
 }

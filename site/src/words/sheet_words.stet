@@ -2,6 +2,7 @@
 import ../rules/batch { Batch }
 import ../rules/binder { Refusal, most_sheets }
 import ../rules/figure { most_decimals, most_whole_digits }
+import ../rules/habits { Source }
 import ../rules/member { Member, longest_name }
 import ../rules/sheet { Contents, Sheet, fewest_measurements, most_measurements }
 import ../rules/sheet_form { Flaw }
@@ -27,6 +28,10 @@ pub fn progress_text(sheet: Sheet, member: Member) -> Text {
   } else {
     "{member.name} has finished this sheet, and now gets made-up charts."
   }
+}
+
+pub fn source_text(source: Source) -> Text {
+  "{source.sheet_name}, batch {source.batch_number}{if source.is_return { ", as a return" } else { "" }}"
 }
 
 pub fn flaw_text(flaw: Flaw) -> Text {
