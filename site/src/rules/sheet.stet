@@ -25,6 +25,9 @@ pub fn Contents.measures_like(self, other: Contents) -> Bool {
 // A member's answer to a batch. `point` is how many points they had seen.
 pub data Call { verdict: Verdict, point: Size }
 
+// What one member may know of another's call.
+pub type SeenCall = hidden | unanswered | answered(Call)
+
 // A batch, and how many of its points have been shown.
 pub data Place { batch: Batch, point: Size } where 1 <= point <= batch.figures.size
 
@@ -73,6 +76,22 @@ pub fn Sheet.answered(self, member: Int) -> Size { @calls.get(member)?.size else
 
 pub spec fn Sheet.calls_of(self, member: Int) -> List<Call> { @calls.get(member) else [] }
 pub fn Sheet.point_of(self, member: Int) -> Size { @points.get(member) else 1 }
+
+// The calls are private, so this is all that a view can show of them.
+pub fn Sheet.call_seen_by(self, viewer: Int, member: Int, batch_number: Int) -> SeenCall {
+  require batch_number >= 1
+  claim (result is :hidden) == (@calls_of(viewer).size < batch_number)
+  claim (result is :answered(_))
+    == (batch_number <= min(@calls_of(viewer).size, @calls_of(member).size))
+  claim if result is :answered(call) { call == @calls_of(member)[batch_number - 1] }
+
+  if @answered(viewer) < batch_number { return :hidden }
+  if @calls.get(member)?.get(batch_number - 1) is some(call) {
+    :answered(call)
+  } else {
+    :unanswered
+  }
+}
 
 // The first batch that the member hasn't answered. It's none once they've finished the sheet.
 pub fn Sheet.place_of(self, member: Int) -> Place? {

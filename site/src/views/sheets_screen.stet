@@ -5,6 +5,7 @@ import ../rules/binder { most_sheets }
 import ../rules/sheet { Sheet }
 import ../state/saved
 import ../words/sheet_words { summary }
+import ./call_table { CallTable }
 import ./sheet_dialog { SheetDialog }
 
 type Editor = closed | adding | editing(Sheet)
@@ -61,6 +62,7 @@ view SheetCard(sheet: Sheet, on.revise) {
         <Icon name={icons.trash_2}/>
       </button>
     </header>
+    <CallTable sheet={sheet} members={saved.members} viewer={saved.learner}/>
   </section>
 }
 
