@@ -17,6 +17,9 @@ pub view CallTable(sheet: Sheet, members: [Member], viewer: Member) {
   live rows = List.filled_by(sheet.batch_count(), at => Row { batch: at + 1 })
   live table = data_table.table(@rows, row => "{row.batch}", @columns)
 
+  if sheet.answered(viewer.id) < sheet.batch_count() {
+    <small class="muted">"A batch's calls are hidden until {viewer.name} has answered it."</small>
+  }
   <data_table.Table table={@table} label="Calls on {sheet.contents.name}" class="pin-first">
     view cell(row, field) {
       if members.first_where(member => field_of(member) == field) is some(member) {
@@ -26,19 +29,19 @@ pub view CallTable(sheet: Sheet, members: [Member], viewer: Member) {
           :answered(call) => <CallBadge call={call}/>
         }
       } else {
-        "{row.batch}"
+        <span><span class="narrow-only">"Batch "</span>"{row.batch}"</span>
       }
     }
   </data_table.Table>
-  if sheet.answered(viewer.id) < sheet.batch_count() {
-    <small class="muted">"A batch's calls are hidden until {viewer.name} has answered it."</small>
-  }
 }
 
 view CallBadge(call: Call) {
   <span>
     <span class="badge {tone(call.verdict)}">{headline(call.verdict)}</span>
-    if call.verdict is :cleared | :missed(_) { " ran to" } else { " stopped at" }
-    " point {call.point}"
+    " "
+    <small class="point muted">
+      if call.verdict is :cleared | :missed(_) { "ran to" } else { "stopped at" }
+      " point {call.point}"
+    </small>
   </span>
 }

@@ -1,0 +1,1 @@
+.point { display: block; padding-inline: 0.45rem }
