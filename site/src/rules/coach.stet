@@ -77,6 +77,8 @@ pub proof fn a_missed_signal_returns(missed: Review, again: Review) {
       }
   }
 
+  prove missed.chart.batch is none
+
   signals.first_is_final(again.chart.rules, again.chart.sigma(), again.shown, again.chart.points)
   if missed.subject is some(before) {
     spec start = missed.shown[..before.end]
@@ -84,12 +86,23 @@ pub proof fn a_missed_signal_returns(missed: Review, again: Review) {
     same_margins_stand_out_alike(before, start, missed.shown)
     prove signals.first_signal(again.chart.rules, again.chart.sigma(), start) == before
     prove meaning.is_legible(start)
+    prove Bounds.in_tenths(before, missed.shown) == Bounds.met_by(before, start)
     prove again.chart.brings_back(before.rule, form_of(before, missed.shown).subtler, start)
     prove again.chart.leads_with(before.rule, Bounds.met_by(before, start))
     if again.verdict is not :false_alarm and again.subject is some(after) {
       prove again.chart.design == :comeback(after)
       same_margins_stand_out_alike(after, again.shown, again.chart.points)
       prove Bounds.met_by(before, start).admits(after, again.chart.points)
+      prove prominence(after, again.chart.points) <= prominence(before, start)
+      prove average(after, again.chart.points).is_at_most(average(before, start))
+      prove prominence(after, again.shown) <= prominence(before, missed.shown)
+      prove average(after, again.shown).is_at_most(average(before, missed.shown))
+      if will_be_subtler(missed) {
+        spec subtler = form_of(before, missed.shown).subtler
+        form.next_form_is_subtler(before, missed.shown)
+        prove chart.can_come_first(again.chart.rules, before.rule, subtler, average(before, start))
+        prove prominence(after, again.chart.points) <= form.reach(before.rule, subtler)
+      }
     }
   }
 }

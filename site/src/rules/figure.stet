@@ -50,6 +50,23 @@ pub data Scale { center: Figure, limit: Figure } where center.units < limit.unit
 pub fn Scale.sigma(self) -> Sigma { @limit.units - @center.units }
 pub fn Scale.reading(self, figure: Figure) -> Reading { 3 * (figure.units - @center.units) }
 
+// Every comparison that a rule makes of readings is that of the figures themselves.
+pub proof fn readings_are_exact(scale: Scale, figure: Figure, other: Figure) {
+  spec (center, limit) = (scale.center.units, scale.limit.units)
+  spec (reading, sigma) = (scale.reading(figure), scale.sigma())
+  claim (reading < scale.reading(other)) == (figure.units < other.units)
+  claim (reading > 0) == (figure.units > center) and (reading < 0) == (figure.units < center)
+  claim (reading > 3 * sigma) == (figure.units > limit)
+  claim (reading < -3 * sigma) == (figure.units < center - (limit - center))
+
+  // A line is `line` thirds of the way from the center line to the limit.
+  claim every line in -3..=3 {
+    spec tripled = (3 - line) * center + line * limit
+    (reading > line * sigma) == (3 * figure.units > tripled)
+      and (reading < line * sigma) == (3 * figure.units < tripled)
+  }
+}
+
 // The figure of the line that's this many standard deviations from the center. One that never ends
 // gets a digit more than can be typed, so that it's not taken for a figure that's beside it.
 pub fn Scale.line_text(self, sigmas: Int) -> Text {

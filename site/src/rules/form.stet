@@ -61,6 +61,10 @@ pub fn average(signal: Stretch, points: [Reading]) -> Average {
   margins = signal.margins(points)
   skipped = if signal.rule.goes_by_steps() { min(1, margins.size) } else { 0 }
   fitting = margins[skipped..].filter(margin => margin > 0)
+
+  // These keep the sum in range, so that proofs know that this returns.
+  prove fitting.size <= rule.longest_length
+  prove every margin in fitting { 0 < margin <= 2 * rule.furthest_reading }
   Average { total: fitting.sum(), count: u8(fitting.size) }
 }
 

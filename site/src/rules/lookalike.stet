@@ -51,6 +51,8 @@ fn one_short_of(rule: Rule, sigma: Sigma, shown: [Reading], picks: [Size]) -> St
     Stretch { rule, sigma, way, end: picked.size }.margins(picked).all(margin => margin > 0)
   })
 
+  prove every at in 0..picked.size { rule.margin(way, sigma, picked, at) > 0 }
+  prove are_just(picks, start, end) and meaning.is_unbroken(rule, sigma, shown[start..end])
   Stretch { rule, sigma, way, end: min(end + 1, shown.size) }
 }
 
