@@ -50,7 +50,7 @@ pub fn Binder.revise(edit self, id: Int, contents: Contents) {
   claim @chosen_id == old @chosen_id and @sheets.size == old @sheets.size
   claim every at, before in old @sheets {
     if succeeds and before.id == id {
-      @sheets[at].contents == contents
+      @sheets[at].contents == contents and @sheets[at].is_revision_of(before)
     } else {
       @sheets[at] == before
     }
@@ -83,18 +83,29 @@ pub fn Binder.choose(edit self, id: Int?) {
 }
 
 pub fn Binder.reach(edit self, member: Int, place: Place) {
-  at = @position_of(place.batch.sheet_id) else return
-  @sheets[at].reach(member, place)
+  claim @chosen_id == old @chosen_id and @sheets.size == old @sheets.size
+  claim every at, before in old @sheets { @sheets[at].has_reached(before, member, place) }
+
+  for edit sheet in @sheets { sheet.reach(member, place) }
 }
 
 pub fn Binder.take_call(edit self, member: Int, review: Review) {
+  claim @chosen_id == old @chosen_id and @sheets.size == old @sheets.size
+  claim every at, before in old @sheets { @sheets[at].has_taken_call(before, member, review) }
+
   for edit sheet in @sheets { sheet.take_call(member, review) }
 }
 
 pub fn Binder.restart(edit self) {
+  claim @chosen_id == old @chosen_id and @sheets.size == old @sheets.size
+  claim every at, before in old @sheets { @sheets[at].has_restarted(before) }
+
   for edit sheet in @sheets { sheet.restart() }
 }
 
 pub fn Binder.forget(edit self, member: Int) {
+  claim @chosen_id == old @chosen_id and @sheets.size == old @sheets.size
+  claim every at, before in old @sheets { @sheets[at].has_forgotten(before, member) }
+
   for edit sheet in @sheets { sheet.forget(member) }
 }

@@ -44,6 +44,22 @@ pub fn Circle.due_place(self) -> Place? {
 }
 
 pub fn Circle.next_trial(self, edit rng: Rng) -> Trial {
+  claim never panics
+  claim result.rules() == @rulebook.active() and result.phase == :watching
+
+  // With nothing owed, it's the first batch that the learner has no call for, at their place.
+  spec dealt = result.dealt()
+  spec id = @learner().id
+  claim if not @learner().is_due_a_chart(@rulebook.active())
+      and @binder.chosen() is some(sheet)
+      and 25 * sheet.calls_of(id).size < sheet.contents.figures.size {
+    dealt.design == :measured
+      and dealt.batch == sheet.batch(sheet.calls_of(id).size + 1)
+      and result.shown_count == sheet.point_of(id)
+  } else {
+    dealt.design != :measured and @learner().is_repaid_by(dealt) and result.shown_count == 1
+  }
+
   rules = @rulebook.active()
   place = @due_place() else return Trial(@learner().next_chart(rules, edit rng))
   Trial(Chart.of_batch(rules, place.batch), shown_count: place.point)
@@ -51,6 +67,13 @@ pub fn Circle.next_trial(self, edit rng: Rng) -> Trial {
 
 // A change of the active rules restarts the batches that people are partway through.
 pub fn Circle.set_rulebook(edit self, take book: Rulebook) {
+  claim @rulebook == book and @members == old @members and @turn == old @turn
+  claim if book.active() == (old @rulebook).active() {
+    @binder == old @binder
+  } else {
+    every at, before in old @binder.sheets { @binder.sheets[at].has_restarted(before) }
+  }
+
   if book.active() != @rulebook.active() { @binder.restart() }
   @rulebook = book
 }
@@ -73,17 +96,30 @@ pub fn Circle.record(edit self, id: Int, review: Review, delay: Delay) {
     }
   }
 
+  claim if any member in @members { member.id == id } {
+    every at, before in old @binder.sheets { @binder.sheets[at].has_taken_call(before, id, review) }
+  } else {
+    @binder == old @binder
+  }
+
   at = @position_of(id) else return
   @members[at].record(review, delay)
   @binder.take_call(id, review)
 }
 
 pub fn Circle.reach(edit self, id: Int, place: Place) {
+  claim @rulebook == old @rulebook and @members == old @members and @turn == old @turn
+  claim if any member in @members { member.id == id } {
+    every at, before in old @binder.sheets { @binder.sheets[at].has_reached(before, id, place) }
+  } else {
+    @binder == old @binder
+  }
+
   if @position_of(id) is not none { @binder.reach(id, place) }
 }
 
 pub fn Circle.give_turn(edit self, id: Int) {
-  claim @members == old @members and @rulebook == old @rulebook
+  claim @members == old @members and @rulebook == old @rulebook and @binder == old @binder
   claim if any member in @members { member.id == id } {
     @learner().id == id
   } else {
@@ -95,6 +131,7 @@ pub fn Circle.give_turn(edit self, id: Int) {
 
 pub fn Circle.rename(edit self, id: Int, name: Name) {
   claim @rulebook == old @rulebook and @turn == old @turn and @members.size == old @members.size
+  claim @binder == old @binder
   claim every at, before in old @members {
     @members[at] == if succeeds and before.id == id { before.renamed(name) } else { before }
   }
@@ -113,6 +150,12 @@ pub fn Circle.remove(edit self, id: Int) {
       == ((old @members).has(member) and (member.id != id or old @members.size == 1))
   }
 
+  claim if @members.size < old @members.size {
+    every at, before in old @binder.sheets { @binder.sheets[at].has_forgotten(before, id) }
+  } else {
+    @binder == old @binder
+  }
+
   at = @position_of(id) else return
   if @members.size == 1 { return }
   @turn = if at == @turn { 0 } else if at < @turn { @turn - 1 } else { @turn }
@@ -121,7 +164,7 @@ pub fn Circle.remove(edit self, id: Int) {
 }
 
 pub fn Circle.add(edit self, name: Name) {
-  claim @rulebook == old @rulebook and @turn == old @turn
+  claim @rulebook == old @rulebook and @turn == old @turn and @binder == old @binder
   claim @members == if fails { old @members } else { old @members + [Member(old @next_id, name)] }
 
   if @members.any(member => member.is_called(name)) { fail NameTaken {} }

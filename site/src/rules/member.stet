@@ -47,7 +47,13 @@ pub fn Member.is_called(self, name: Str) -> Bool {
   unicode.name_key(@name) == unicode.name_key(name)
 }
 
-fn can_be_dealt(owed: Plan, rules: [Rule]) -> Bool { coach.handed_on(owed, rules) is not none }
+fn can_be_dealt(owed: Plan, rules: [Rule]) -> Bool {
+  require not rules.is_empty()
+  claim never panics
+  claim terminates
+
+  coach.handed_on(owed, rules) is not none
+}
 
 fn Member.has_follow_up_due(self, rules: [Rule]) -> Bool {
   @upcoming[0] is some(plan) and can_be_dealt(plan, rules)
@@ -64,7 +70,14 @@ fn Member.owed_next(self, rules: [Rule]) -> Plan? {
   @waiting.first_where(plan => can_be_dealt(plan, rules))
 }
 
-pub fn Member.is_due_a_chart(self, rules: [Rule]) -> Bool { @owed_next(rules) is not none }
+pub fn Member.is_due_a_chart(self, rules: [Rule]) -> Bool {
+  require not rules.is_empty()
+  claim result
+    == (@upcoming[0] is some(due) and can_be_dealt(due, rules)
+      or any plan in @waiting { can_be_dealt(plan, rules) })
+
+  @owed_next(rules) is not none
+}
 
 pub fn Member.is_due_a_return(self, rules: [Rule]) -> Bool {
   @owed_next(rules)?.returning() is not none
@@ -86,6 +99,16 @@ pub fn Member.next_plan(self, rules: [Rule], edit rng: Rng) -> Plan {
   coach.next_plan(rules, @owed_next(rules), @habits().tendency(), edit rng)
 }
 
+// Whether the chart brings back the signal whose turn it is, if there is one.
+pub spec fn Member.is_repaid_by(self, dealt: Chart) -> Bool {
+  owed = @owed_next(dealt.rules) else return true
+  match coach.handed_on(owed, dealt.rules) {
+    some(:comeback(rule, form, missed)) => dealt.brings_back(rule, form, missed)
+    some(:sheet_comeback(rule, form, batch)) => dealt.brings_back_from(batch, rule, form)
+    else => true
+  }
+}
+
 pub fn Member.next_chart(self, rules: [Rule], edit rng: Rng) -> Chart {
   require not rules.is_empty()
   claim never panics
@@ -96,14 +119,11 @@ pub fn Member.next_chart(self, rules: [Rule], edit rng: Rng) -> Chart {
     result.brings_back(rule, form, missed)
   }
 
-  claim if @owed_next(rules) is some(owed)
-      and coach.handed_on(owed, rules) is some(:comeback(rule, form, missed)) {
-    result.brings_back(rule, form, missed)
-  }
-
-  claim if @owed_next(rules) is some(:sheet_comeback(rule, form, batch)) and rules.has(rule) {
+  claim if @upcoming[0] is some(:sheet_comeback(rule, form, batch)) and rules.has(rule) {
     result.brings_back_from(batch, rule, form)
   }
+
+  claim @is_repaid_by(result) and result.design != :measured
 
   claim if @upcoming[0] is some(:near_miss(_)) {
     result.design is :near_miss(_)

@@ -107,15 +107,7 @@ pub fn Sheet.place_of(self, member: Int) -> Place? {
 
 // A place only moves forward, and a tab that's still on another batch can't move it.
 pub fn Sheet.reach(edit self, member: Int, place: Place) {
-  claim identical(self, Sheet { ..old self, points: @points })
-  claim every other: Int {
-    @point_of(other)
-      == if other == member and (old self).place_of(member)?.batch == place.batch {
-        max(place.point, (old self).point_of(other))
-      } else {
-        (old self).point_of(other)
-      }
-  }
+  claim @has_reached(old self, member, place)
 
   if @place_of(member) is some(now) and now.batch == place.batch and now.point < place.point {
     @points[member] = place.point
@@ -128,56 +120,35 @@ pub fn Sheet.is_waiting_for(self, member: Int, review: Review) -> Bool {
 }
 
 pub fn Sheet.take_call(edit self, member: Int, review: Review) {
-  claim @id == old @id and @contents == old @contents
-  claim if (old self).is_waiting_for(member, review) {
-    @calls_of(member)
-        == (old self).calls_of(member)
-          + [Call { verdict: review.verdict, point: review.shown.size }]
-      and @point_of(member) == 1
-  } else {
-    identical(self, old self)
-  }
+  claim @has_taken_call(old self, member, review)
 
-  claim every other: Int { other == member or @is_alike_for(other, old self) }
+  // Nobody skips a batch or has two calls for one: a member's nth call is an answer to batch n.
+  claim if @calls_of(member) != (old self).calls_of(member) {
+    review.chart.batch == @batch(@calls_of(member).size)
+      and @calls_of(member)[..@calls_of(member).size - 1] == (old self).calls_of(member)
+  }
 
   if not @is_waiting_for(member, review) { return }
   @calls.get_or_insert(member, []).push(Call { verdict: review.verdict, point: review.shown.size })
   @points.swap_remove(member)
 }
 
-pub spec fn Sheet.is_alike_for(self, member: Int, before: Sheet) -> Bool {
-  @calls_of(member) == before.calls_of(member) and @point_of(member) == before.point_of(member)
-}
-
 // Takes everyone back to point 1 of the batch that they're on.
 pub fn Sheet.restart(edit self) {
-  claim @id == old @id and @contents == old @contents
-  claim every member: Int {
-    @point_of(member) == 1 and @calls_of(member) == (old self).calls_of(member)
-  }
+  claim @has_restarted(old self)
 
   @points.clear()
 }
 
 pub fn Sheet.forget(edit self, member: Int) {
-  claim @id == old @id and @contents == old @contents and @calls_of(member).is_empty()
-  claim every other: Int { other == member or @is_alike_for(other, old self) }
+  claim @has_forgotten(old self, member)
 
   @calls.swap_remove(member)
   @points.swap_remove(member)
 }
 
 pub fn Sheet.revise(edit self, take contents: Contents) {
-  claim @id == old @id and @contents == contents
-
-  // New figures clear every call and place, and nothing else clears any.
-  claim every member: Int {
-    if (old @contents).measures_like(contents) {
-      @is_alike_for(member, old self)
-    } else {
-      @calls_of(member).is_empty() and @point_of(member) == 1
-    }
-  }
+  claim @contents == contents and @is_revision_of(old self)
 
   if not @contents.measures_like(contents) {
     @calls.clear()
@@ -185,4 +156,53 @@ pub fn Sheet.revise(edit self, take contents: Contents) {
   }
 
   @contents = contents
+}
+
+// What each change does. The binder and the circle claim the same of theirs.
+
+// An answer that the sheet was waiting for is the member's next call. Any other changes nothing.
+pub spec fn Sheet.has_taken_call(self, before: Sheet, member: Int, review: Review) -> Bool {
+  if not before.is_waiting_for(member, review) { return self == before }
+  @changes_only(member, before)
+    and @point_of(member) == 1
+    and @calls_of(member)
+      == before.calls_of(member) + [Call { verdict: review.verdict, point: review.shown.size }]
+}
+
+pub spec fn Sheet.has_reached(self, before: Sheet, member: Int, place: Place) -> Bool {
+  if before.place_of(member)?.batch != place.batch { return self == before }
+  @changes_only(member, before)
+    and @point_of(member) == max(place.point, before.point_of(member))
+    and @calls_of(member) == before.calls_of(member)
+}
+
+pub spec fn Sheet.has_restarted(self, before: Sheet) -> Bool {
+  @id == before.id and @contents == before.contents and every member: Int {
+    @point_of(member) == 1 and @calls_of(member) == before.calls_of(member)
+  }
+}
+
+pub spec fn Sheet.has_forgotten(self, before: Sheet, member: Int) -> Bool {
+  @changes_only(member, before) and @calls_of(member).is_empty()
+}
+
+// New figures clear every call and place, and a new name or unit clears none.
+pub spec fn Sheet.is_revision_of(self, before: Sheet) -> Bool {
+  @id == before.id and every member: Int {
+    if before.contents.measures_like(@contents) {
+      @is_alike_for(member, before)
+    } else {
+      @calls_of(member).is_empty() and @point_of(member) == 1
+    }
+  }
+}
+
+spec fn Sheet.changes_only(self, member: Int, before: Sheet) -> Bool {
+  @id == before.id
+    and @contents == before.contents
+    and every other: Int { other == member or @is_alike_for(other, before) }
+}
+
+spec fn Sheet.is_alike_for(self, member: Int, before: Sheet) -> Bool {
+  @calls_of(member) == before.calls_of(member) and @point_of(member) == before.point_of(member)
 }

@@ -71,6 +71,8 @@ pub fn Trial.new(take chart: Chart, shown_count: Size = 1) -> Trial {
   Trial { chart, shown_count, phase: :watching }
 }
 
+pub spec fn Trial.dealt(self) -> Chart { @chart }
+
 pub fn Trial.rules(self) -> [Rule] { @chart.rules }
 pub fn Trial.sigma(self) -> Sigma { @chart.sigma() }
 pub fn Trial.shown(self) -> [Reading] { @chart.points[..@shown_count] }
