@@ -1,7 +1,9 @@
 // Decides what a learner should see next.
 import random { Rng }
 import ./chart { Plan }
-import ./form { Bounds, Form, average, form_of, prominence, same_margins_stand_out_alike }
+import ./form {
+  Bounds, Form, average, form_of, is_no_bolder, prominence, same_margins_stand_out_alike,
+}
 import ./habits { Tendency }
 import ./rule { Rule, kind_of }
 import ./signals
@@ -102,6 +104,67 @@ pub proof fn a_missed_signal_returns(missed: Review, again: Review) {
         form.next_form_is_subtler(before, missed.shown)
         prove chart.can_come_first(again.chart.rules, before.rule, subtler, average(before, start))
         prove prominence(after, again.chart.points) <= form.reach(before.rule, subtler)
+      }
+    }
+  }
+}
+
+// The same for a signal that's missed on a sheet, by its exact figures, whether it comes back on a
+// made-up chart or on the batch itself.
+pub proof fn a_sheets_signal_returns(missed: Review, again: Review) {
+  require missed.verdict.is_oversight() and again.chart.rules == missed.chart.rules
+  require follow_up(missed) is some(:sheet_comeback(rule, form, batch))
+    and again.chart.brings_back_from(batch, rule, form)
+
+  claim again.verdict is not :cleared
+  claim if again.verdict is not :false_alarm {
+    missed.subject is some(before)
+      and again.subject is some(after)
+      and after.rule == before.rule
+      and is_no_bolder(after, again.shown, before, missed.shown)
+      and (not will_be_subtler(missed)
+        or prominence(after, again.shown) * before.sigma
+          < prominence(before, missed.shown) * after.sigma)
+  }
+
+  signals.first_is_final(again.chart.rules, again.chart.sigma(), again.shown, again.chart.points)
+  signals.first_is_final(
+    missed.chart.rules,
+    missed.chart.sigma(),
+    missed.shown,
+    missed.chart.points,
+  )
+  if missed.subject is some(before) and missed.chart.batch is some(batch) {
+    spec was = Bounds.in_tenths(before, missed.shown)
+    spec subtler = form_of(before, missed.shown).subtler
+    same_margins_stand_out_alike(before, missed.shown, missed.chart.points)
+    prove signals.first_signal(again.chart.rules, batch.scale.sigma(), batch.readings()) == before
+    prove Bounds.in_tenths(before, batch.readings()) == was
+    prove again.chart.brings_back_from(batch, before.rule, subtler)
+    if will_be_subtler(missed) {
+      form.next_form_is_subtler(before, missed.shown)
+      prove was.peak >= form.reach(before.rule, subtler)
+      prove chart.can_come_first(again.chart.rules, before.rule, subtler, was.average)
+      prove again.chart.leads_with(before.rule, Bounds {
+        ..was,
+        peak: form.reach(before.rule, subtler),
+      })
+    }
+
+    if again.verdict is not :false_alarm and again.subject is some(after) {
+      prove again.chart.design == :comeback(after)
+      same_margins_stand_out_alike(after, again.shown, again.chart.points)
+      if again.chart.batch is none {
+        prove was.admits(after, again.chart.points)
+        prove was.admits(after, again.shown)
+        form.tenths_are_no_bolder(after, again.shown, before, missed.shown)
+        if will_be_subtler(missed) {
+          prove prominence(after, again.shown) <= form.reach(before.rule, subtler)
+        }
+      } else {
+        prove after == before and again.chart.points == missed.chart.points
+        prove prominence(after, again.shown) == prominence(before, missed.shown)
+        prove average(after, again.shown) == average(before, missed.shown)
       }
     }
   }

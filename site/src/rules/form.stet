@@ -86,11 +86,14 @@ pub fn Bounds.in_tenths(signal: Stretch, points: [Reading]) -> Bounds {
   claim never panics
   claim terminates
 
-  mean = average(signal, points)
-  Bounds {
-    peak: (prominence(signal, points) * tenths).floor_div(signal.sigma),
-    average: Average { ..mean, total: mean.total * tenths / signal.sigma },
-  }
+  (peak, mean) = (prominence(signal, points), average(signal, points))
+  total = mean.total * tenths / signal.sigma
+
+  // These keep the products in range, so that proofs know that this returns.
+  prove peak.abs() <= 2 * rule.furthest_reading
+  prove mean.total <= rule.longest_length * 2 * rule.furthest_reading
+  prove 0 <= total <= mean.total * tenths
+  Bounds { peak: (peak * tenths).floor_div(signal.sigma), average: Average { ..mean, total } }
 }
 
 pub fn Bounds.admits(self, signal: Stretch, points: [Reading]) -> Bool {
@@ -101,6 +104,31 @@ pub fn Bounds.admits(self, signal: Stretch, points: [Reading]) -> Bool {
   if prominence(signal, points) > @peak { return false }
   most = @average else return true
   average(signal, points).is_at_most(most)
+}
+
+// Whether one signal stands out no more than another, at its peak and on average. Their charts may
+// have different sigmas, so this multiplies out, and rounds nothing.
+pub spec fn is_no_bolder(
+  after: Stretch,
+  points: [Reading],
+  before: Stretch,
+  missed: [Reading],
+) -> Bool {
+  (mean, was) = (average(after, points), average(before, missed))
+  prominence(after, points) * before.sigma <= prominence(before, missed) * after.sigma
+    and mean.total * was.count * before.sigma <= was.total * mean.count * after.sigma
+}
+
+// Rounding a signal's bounds to tenths never lets a bolder one through.
+pub proof fn tenths_are_no_bolder(
+  after: Stretch,
+  points: [Reading],
+  before: Stretch,
+  missed: [Reading],
+) {
+  require after.end <= points.size and before.end <= missed.size and after.sigma == tenths
+  require Bounds.in_tenths(before, missed).admits(after, points)
+  claim is_no_bolder(after, points, before, missed)
 }
 
 // How far a signal stands out goes by its own points, and not by those that come after it.
