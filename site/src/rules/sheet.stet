@@ -17,6 +17,12 @@ pub data Contents { name: Name, unit: Text, scale: Scale, figures: Measurements 
 
 // Whether every chart would be the same. It goes by value, so 25.1 may be retyped as 25.10.
 pub fn Contents.measures_like(self, other: Contents) -> Bool {
+  claim result
+    == (@scale.center.units == other.scale.center.units
+      and @scale.limit.units == other.scale.limit.units
+      and @figures.size == other.figures.size
+      and every at, figure in @figures { figure.units == other.figures[at].units })
+
   @scale.center.units == other.scale.center.units
     and @scale.limit.units == other.scale.limit.units
     and @figures.map(figure => figure.units) == other.figures.map(figure => figure.units)
