@@ -24,7 +24,7 @@ pub view CallTable(sheet: Sheet, members: [Member], viewer: Member) {
     view cell(row, field) {
       if members.first_where(member => field_of(member) == field) is some(member) {
         match sheet.call_seen_by(viewer.id, member.id, row.batch) {
-          :hidden => <span class="muted">"Hidden"</span>
+          :hidden => <span class="muted" role="img" aria-label="Hidden">"–"</span>
           :unanswered => <span class="muted">"Not answered"</span>
           :answered(call) => <CallBadge call={call}/>
         }

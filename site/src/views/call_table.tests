@@ -35,14 +35,14 @@ fn after_both_calls() -> BrowserTab {
 test "a batch's calls are hidden until the member whose turn it is has answered it" {
   tab = after_false_alarm()
   show_up_to(tab, 25)
-  expect calls(tab) == ["Batch Guest Bo", "1 Hidden Hidden", "2 Hidden Hidden", "3 Hidden Hidden"]
+  expect calls(tab) == ["Batch Guest Bo", "1 – –", "2 – –", "3 – –"]
   tab.type("Whose turn", "Guest")
   expect calls(tab)[1] == "1 False alarm stopped at point 25 Not answered"
 
   tab.type("Whose turn", "Bo")
   tab.click("Drill")
   pass(tab)
-  expect calls(tab)[1..3] == [both_calls, "2 Hidden Hidden"]
+  expect calls(tab)[1..3] == [both_calls, "2 – –"]
 }
 
 fn revise(tab: BrowserTab, name: Str, field: Str, typed: Str) {
@@ -66,7 +66,7 @@ test "a new name keeps the calls, and a new limit clears them but not logs or wh
   tab.press("escape")
   expect saved_circle(tab) == before
   for control in ["Save", "Change and clear"] { tab.click(control) }
-  expect calls(tab)[1] == "1 Hidden Hidden"
+  expect calls(tab)[1] == "1 – –"
 
   after = saved_circle(tab)
   expect after.members == before.members and after.members[0].upcoming.has(:near_miss(:run(8)))
@@ -74,6 +74,8 @@ test "a new name keeps the calls, and a new limit clears them but not logs or wh
   tab.click("Drill")
   expect place(tab) == "Batch 1, mm: Point 1 of 25" and heading(tab) == "Chart 2: Shaft"
   expect tab.texts(css(".limit .figure")) == ["47", "53"]
+  pass(tab)
+  expect calls(tab)[1] == "1 Not answered Rightly passed ran to point 25"
 }
 
 test "a new name and unit keep a place, and show on the batch that's under way" {

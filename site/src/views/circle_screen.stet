@@ -119,7 +119,7 @@ view Actions(member: Member, on.rename) {
 action remove(id: Int, name: Text) {
   skip if running
 
-  detail = "Their report and follow-ups will be lost."
+  detail = "Their report, follow-ups and calls will be lost."
   if await dialog.confirm(
     "Remove {name}?",
     detail: detail,

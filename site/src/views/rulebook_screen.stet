@@ -21,7 +21,7 @@ pub view RulebookScreen() {
       <hgroup>
         <h2>"What counts as a signal"</h2>
         <p>
-          "Charts are marked by the rules that are switched on. Changing those deals a new chart."
+          "Charts are marked by the rules that are switched on. Changing those deals a new chart, and restarts unanswered batches."
         </p>
       </hgroup>
       <div class="segmented" role="group" aria-label="Presets">
