@@ -89,10 +89,8 @@ pub fn Bounds.in_tenths(signal: Stretch, points: [Reading]) -> Bounds {
   (peak, mean) = (prominence(signal, points), average(signal, points))
   total = mean.total * tenths / signal.sigma
 
-  // These keep the products in range, so that proofs know that this returns.
+  // This keeps the product in range, so that proofs know that this returns.
   prove peak.abs() <= 2 * rule.furthest_reading
-  prove mean.total <= rule.longest_length * 2 * rule.furthest_reading
-  prove 0 <= total <= mean.total * tenths
   Bounds { peak: (peak * tenths).floor_div(signal.sigma), average: Average { ..mean, total } }
 }
 

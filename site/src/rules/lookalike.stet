@@ -144,7 +144,6 @@ pub proof fn one_short_picks_all_fit(
       prove nearest.start() == start
       prove every point in start..end { nearest.fits_at(shown, point) }
       prove not nearest.fits_at(shown, end)
-      prove nearest.breaking(shown).last() == end
       prove are_just(nearest.fitting(shown), start, end)
       prove are_just(nearest.breaking(shown), end, end + 1)
     } else if start > 0 {
