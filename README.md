@@ -2,8 +2,9 @@
 
 A control chart drill for a factory's quality circle. Measurements arrive one at a time, and you decide whether to carry on or stop the line. It learns whether you chase noise or overlook slow changes, and deals your next charts to suit.
 
-- **Drill.** Press Next point, or turn on Auto-feed. As soon as a listed rule is met, press Stop the line and select the points that justify it, by clicking, dragging or the arrow keys. If none is met in 25 points, pass the batch. The chart then shows what happened.
+- **Drill.** Press Next point, or turn on Auto-feed. As soon as a listed rule is met, press Stop the line and select the points that justify it, by clicking, dragging or the arrow keys. If none is met by the last point, pass the batch. The chart then shows what happened.
 - **Rules.** Switch, edit, add and remove rules of seven kinds, or take the Western Electric or Nelson set. Each says how often ordinary scatter meets it by chance.
+- **Sheets** keeps the circle's own measurements, and compares everyone's calls on them. Once there's a sheet, Drill offers the choice between it and made-up charts.
 - **Report** names your habit, with results by rule and a logbook. **Circle** lets several people take turns, and puts them on one map.
 
 It has no server, and keeps everything in the browser. It's written in Stet, whose pages are experimental, and has been tried only in Chromium.
@@ -55,41 +56,57 @@ Where they're both silent:
 - On the drill, letters are shortcuts even while the list of names has the focus, so there they don't choose a member.
 - Changing the active rules or the member, or reloading, deals a new made-up chart at no cost. The list holds up to 12 rules, and one always stays on. A preset replaces the whole list, so it asks first if that would remove a rule that no preset has.
 
+And for sheets:
+
+- Rows are numbered as they were pasted, blank ones included. “5.” is a figure, and leading and trailing zeros count toward its digits. A unit may be any length.
+- A figure is shown with the decimals that were typed for it. The lines' labels go by the center line and the limit alone, and one that never ends is marked “≈” and given a fifth decimal. A phone labels just the center line and the limits.
+- A point on a line has a diamond, a level step has “=”, and a step that's too small to see has an arrow. A point within 0.1σ of a line is drawn 0.1σ from it, on its own side. That's only in the drawing.
+- Retyping a figure as the same number, such as 25.1 as 25.10, isn't a change of measurements. The logbook keeps the name that a sheet had when the batch was answered.
+- A batch that comes again looks like any batch until it's answered, and the verdict and the logbook then say that it was a return. Like other returns, it starts again after a reload. If it's missed again, it comes again.
+- As in rule 7, "no bolder" is for a list on which the batch still has that signal first. If the list has changed so that it doesn't, a sheet's return is made up and held only to its form, like any other.
+- What's owed goes ahead of a batch that's partway through, which then resumes at its point. Switching a rule off and on again still restarts that batch. Habits shape only the made-up charts.
+- A hidden row doesn't show who has answered. For a pass, the table gives the batch's last point.
+
 ## What's proved
 
 These hold for all readings, and for every list of rules that can be made. They rest on the plain definitions in [meaning.stet](site/src/rules/meaning.stet), and on the claims of Stet's own libraries. They're about calls that return, and assume that memory doesn't run out. Dealing, marking and working out a follow-up are also proved never to panic, and `stet prove` lists no function of this program as assumed to return.
 
 - **Finding signals.** The code finds a signal exactly when the definitions say that there is one.
-- **Marking.** A pass is marked as clear, and a stop as a false alarm, exactly when no rule was met in the points shown. A selection is right exactly when it holds a whole signal and no point outside every signal, of any active rule. Two charts that have shown the same points give the same mark for the same answer.
-- **The nearest rule.** A false alarm whose selection is one short of an active rule is put down to the first such rule on the list. The selected points are then the ones that fit, and no others. They're counted if they end at the latest point, and otherwise the pattern breaks at the next point and nowhere else. Two charts that have shown the same points give the same nearest rule for the same list and selection. Which rule the best guess names is only tested.
+- **Exact figures.** A batch's points are above, on or below each line, and above, level with or below each other, exactly when its saved figures are. So what's said here of signals and marking holds for batches too. Turning pasted text into figures is only tested.
+- **Marking.** A pass is marked as clear, and a stop as a false alarm, exactly when no rule was met in the points shown. A selection is right exactly when it holds a whole signal and no point outside every signal, of any active rule. Two charts that have shown the same points, on the same scale, give the same mark for the same answer.
+- **The nearest rule.** A false alarm whose selection is one short of an active rule is put down to the first such rule on the list. The selected points are then the ones that fit, and no others. They're counted if they end at the latest point, and otherwise the pattern breaks at the next point and nowhere else. Two charts that have shown the same points give the same nearest rule for the same scale, list and selection. Which rule the best guess names is only tested.
 - **Answering.** What's marked is the points that were picked, on the chart that was dealt, and only once. A stop with a pick is always taken, and so is a pass after the last point.
 - **Lateness** leads back to a moment that had a signal, and no earlier moment had one. A signal counts as overlooked exactly as the rule above says.
-- **Charts.** No chart has a point on a line or a level step, including ordinary scatter.
+- **Charts.** No made-up chart has a point on a line or a level step, including ordinary scatter.
 - **Near misses.** A chart that's dealt as a near miss meets none of the rules that it was dealt for, and stopping on it is always a false alarm. A chart with a planted signal does meet that rule. Both are checked on every deal, and a chart that fails is drawn again, with ordinary scatter as the last resort. When a near miss is due, one of some active rule is dealt whenever `can_fall_short` says so of the list, which is what the page's promise goes by. That it does say so, that the near miss is of the rule that was wanted, and that the dealer finds a new signal are only tested.
 - **Follow-ups.** Every overlooked signal calls for its own return, and every false alarm for a near miss of its nearest rule, which is an active one. The follow-up is due on one of the member's next three charts, whatever happens between and whatever is waiting. It's planned then, for its own rule or else the first active one of its kind, and a return keeps its form. Only a return with no rule of its kind on is dropped, and a near miss never is.
 - **Waiting returns.** After a false alarm, every active kind that was owed a return still is. At most one of a kind waits, just as it was owed, and they keep their places while follow-ups are due. A chart with no follow-up is planned for the first in line, if a rule of its kind is on. How the line moves up after that is only tested, against a plain model.
 - **A missed signal's return.** If the list hasn't changed, the chart that's dealt for it always has that rule as its first signal, so a learner who gets that far is marked by it. It never stands out more than it did, at its peak or on average, and its peak is lower whenever `will_be_subtler` says so, which is what the page's promise goes by. That there's room to be subtler is only tested: there is for every rule of every preset, and on drawn lists fewer than 1 return in 50 keeps its peak. A return that has passed to another rule comes first in its form whenever `can_come_first` says that it can, and letting it out is only tested.
-- **The log.** Recording a chart adds the verdict that was marked, and the rule that was met or nearest, to that member's log, and changes no other member. The log drops only its oldest chart, once it has 30.
+- **A sheet's missed signal** has the same promises, by its exact figures, whether it returns on a made-up chart or on the batch itself. That the batch comes again only when no made-up chart could do is only tested, on Starter. On a tighter list, the dealer may fail to find one that exists.
+- **Batches and calls.** Batch n is the sheet's nth 25 measurements. A member who is owed nothing is dealt the first batch that they have no call for, at their saved point, until there's none left. A call is added only for an answer to that very batch, so nobody skips one or has two. A batch that comes again changes no call or place. A place moves only forward within its batch, until the active rules or the sheet's figures change. A change of rules alters no call. The table is given a call only if the member whose turn it is has answered that batch.
+- **Sheets.** There are at most 8. Changing one's figures clears its calls and places, changing its name or unit clears none, and neither that nor removing it changes another sheet. Removing the chosen one goes back to made-up charts. Removing a member takes away their calls, and nobody else's.
+- **The log.** Recording a chart adds the verdict that was marked, the rule that was met or nearest, and any sheet's name and batch number to that member's log, and changes no other member. The log drops only its oldest chart, once it has 30.
 - **Members.** Adding, renaming or removing one changes no other member, and a new name leaves the log and all that's owed as they were.
 - **Habits.** The three tallies count what's in the log. A member is said to chase noise, or to overlook slow changes or spikes, exactly when the rule above says so, and never on fewer than two such mistakes. Nobody is called steady who gets more than a third of their signals wrong, or of their other charts.
 - **The list** always has an active rule, has at most 12, and never has the same rule twice. Switching, adding, editing and removing change just the rule that's named. They're refused only where they would break one of those three.
 
-Saved data is checked against the claims on the list and the circle when it's read, and is set aside if it breaks one. The page then says so, and the next save keeps the old text under `circle.unread`.
+Saved data is checked against the claims on the list, the sheets and the circle when it's read, and is set aside if it breaks one. The page then says so, and the next save keeps the old text under `circle.unread`.
 
 ## What's only tested
 
 - **The measures.** The claims take from the code how far a signal stands out at its peak and on average, where each form ends, and what falls just short. Tests have examples worked by hand, for how far each of the seven kinds stands out and for the forms and near misses of a run.
-- **The page's wiring.** The proofs stop at rules/. Tests show that the page deals for the active rules and the member whose turn it is, deals again when either changes, logs each chart once, varies a follow-up's place, asks before a preset removes the circle's own rules, and promises a subtler form, or says that a return is still to come, at the right times.
+- **Reading a sheet:** which text is a figure, its value, and which row is named. Whole batches from coarse gauges are also marked against a plain model.
+- **The page's wiring.** The proofs stop at rules/. Tests show that the page deals for the active rules and the member whose turn it is, deals again when either changes, logs each chart once, saves a place at each point, asks before a sheet is cleared or removed, keeps logs and what's owed when it is, varies a follow-up's place, asks before a preset removes the circle's own rules, and promises a subtler form, or says that a return is still to come, at the right times.
 - **The coach's mix** of new signals, near misses and scatter for each habit.
-- **Everything on the screen:** the drawings, the wording, the report's other figures, picking by mouse, finger and keys, saving, and two tabs at once. Page tests play whole charts against a careful learner that's written apart from the rules. The odds of a chance signal are estimates from 1,000 simulated charts.
+- **Everything on the screen:** the drawings, the wording, the report's other figures, picking and reading points by mouse, finger and keys, that a batch's unseen points don't show, saving, and two tabs at once. Page tests play whole charts against a careful learner that's written apart from the rules. The odds of a chance signal are estimates from 1,000 simulated charts.
 
 ## The code
 
 | In site/src | |
 |-|-|
-| rules/ | Plain types and functions, with the claims. Start at meaning.stet, marking.stet and coach.stet. agreement.stet has only lemmas |
-| words/ | The sentences that the page says about rules, verdicts and habits |
+| rules/ | Plain types and functions, with the claims. Start at meaning.stet, marking.stet and coach.stet, and for sheets at figure.stet and sheet.stet. agreement.stet has only lemmas |
+| words/ | The sentences that the page says about rules, verdicts, habits and sheets |
 | state/ | The page's vars, and what's saved |
 | views/ | The screens, each with its styles and tests |
 
-It uses Stet's look, icons, avatar, tabs, dialog, toasts, tooltips, shortcuts, list_keys and extra/data_table. It leaves out extra/sortable, since the order of the rules only breaks ties, and its `dragging`, since that makes a finger rest before it moves and a sweep across points should start at once. Stet has no part for charts, so those are plain SVG.
+It uses Stet's look, icons, avatar, tabs, dialog, toasts, tooltips, shortcuts, list_keys and extra/data_table. It leaves out extra/sortable, since the order of the rules only breaks ties, and its `dragging`, since that makes a finger rest before it moves and a sweep across points should start at once. A point's figure is in a line under the chart and not in a tooltip, since a tooltip is for a pointer that rests or the keyboard's focus, and a finger has to read it too. Stet has no part for charts, so those are plain SVG.
