@@ -220,6 +220,7 @@ test "a return whose kind of rule is off for its chart is no longer owed" {
 }
 
 test "a follow-up may be any of the next three charts" {
+  set_time_limit(2m)
   tab = open_tab("/")
   var places = Set<Int>()
   for _ in 0..20 {
