@@ -4,7 +4,7 @@ A control chart drill for a factory's quality circle. Measurements arrive one at
 
 - **Drill.** Press Next point, or turn on Auto-feed. As soon as a listed rule is met, press Stop the line and select the points that justify it, by clicking, dragging or the arrow keys. If none is met by the last point, pass the batch. The chart then shows what happened.
 - **Rules.** Switch, edit, add and remove rules of seven kinds, or take the Western Electric or Nelson set. Each says how often ordinary scatter meets it by chance.
-- **Sheets** keeps the circle's own measurements, and compares everyone's calls on them. Once there's a sheet, Drill offers the choice between it and made-up charts.
+- **Sheets** keeps the circle's own measurements, and compares everyone's calls on them. Press Add measurements to paste in each week's rows. Once there's a sheet, Drill offers the choice between it and made-up charts.
 - **Report** names your habit, with results by rule and a logbook. **Circle** lets several people take turns, and puts them on one map.
 
 It has no server, and keeps everything in the browser. It's written in Stet, whose pages are experimental, and has been tried only in Chromium.
@@ -13,6 +13,10 @@ It has no server, and keeps everything in the browser. It's written in Stet, who
     stet test           # runs the tests
     stet prove          # proves the claims
     stet release        # writes the site to site/dist
+
+## A question for the owner
+
+**What should added rows do to a short last batch?** The ticket's cases all start from whole batches. If nobody has answered the short batch, the new rows fill it, as rule 13 says. If anyone has, it stays short and the new rows start the next batch, so 53 rows and then 30 make batches of 25, 25, 3, 25 and 5. Filling it would leave that member with points that they never get, or with a call to make again. The cost is that a pattern which spans the two batches isn't a signal, so a few rows a week make batches that are too short for a run.
 
 ## The rules that it keeps
 
@@ -33,11 +37,14 @@ From the owner:
 10. **A false alarm that's one short of a rule is put down to that rule.** A selection is *one short* of an active run, climb, zigzag, hugging or straddle rule if its points are next to each other, are that pattern unbroken when taken by themselves, and number exactly one fewer than the rule needs. The first such rule on the list is the nearest, and the near miss, the logbook and the report go by it. The reason and the marks are about the selected points: they're counted if they end at the latest point, and otherwise the pattern breaks at the point after them.
 11. **For any other selection, the nearest rule is a best guess,** since the page can't know what a learner meant. It goes by how much the selection overlaps the points that fit each rule. Logs and follow-ups that are already saved keep the rule that they were given.
 12. **Sheets** hold the circle's own measurements. There are up to 8, each with a name under the same rules as a member's, an optional unit, a center line, an upper limit above it, and 5 to 500 measurements, one to a row. The lower limit mirrors the upper, and σ is a third of the way to a limit. A figure has an optional sign, and up to 6 digits before the decimal point and 4 after. Blank rows and surrounding spaces are skipped. Anything else is refused: the first bad row is named, nothing is saved, and the text stays.
-13. **No member skips a batch, or has two calls for one.** A sheet is cut in order into batches of 25, each judged alone, and a shorter last one is passed at its last point. The circle's choice of sheet is saved, and so is each member's place, down to the point. A change of the active rules restarts unanswered batches from point 1. A member who has finished the sheet is told so, and is dealt made-up charts.
-14. **A batch is marked by its figures exactly as typed.** No rounding ever makes, hides or moves a signal. The chart is labeled in the sheet's figures, and any shown point's can be read by mouse, finger or keys. A point on a line and a level step are marked as such, and a reason says so when one breaks the pattern. A point beyond 4σ is drawn at the edge, with its figure. Nothing on Drill gives away an unseen point before the answer, and the page never puts a batch or its signal down to chance.
+13. **No member skips a batch, or has two calls for one.** A sheet is cut in order into batches of 25, each judged alone, and a shorter one is passed at its last point. Only the last is shorter, unless rows were added after someone had answered it. The circle's choice of sheet is saved, and so is each member's place, down to the point. A change of the active rules restarts unanswered batches from point 1. A member who has finished the sheet is told so, and is dealt made-up charts.
+14. **A batch is marked by its figures exactly as typed.** No rounding ever makes, hides or moves a signal. The chart is labeled in the sheet's figures, and any shown point's can be read by mouse, finger or keys. A point on a line and a level step are marked as such, and a reason says so when one breaks the pattern. A point beyond 4σ is drawn at the edge, with its figure, which no line shows through and nothing beside it makes look negative. Nothing on Drill gives away an unseen point before the answer, and the page never puts a batch or its signal down to chance.
 15. **A signal that's missed on a sheet returns as any other does, and no bolder,** going by the exact figures. A batch is logged with its sheet and number, counts toward habits, and brings follow-ups. What's owed takes its usual turn as a made-up chart, and the sheet then resumes. If no made-up chart can be as faint, the batch itself comes again. It's logged like any return, and leaves the member's call and place as they were.
 16. **A batch's calls are hidden until the member whose turn it is has answered it.** Each sheet's table gives every member's verdict on each batch, and the point where they stopped. It outlasts the logbook, changing the rules alters no call, and a removed member leaves it.
-17. **Changing a sheet's measurements, center line or limit** asks first, and then clears its calls and places. Changing its name or unit clears nothing. Removing it asks first, and if it was chosen, Drill goes back to made-up charts. Logs and what's owed stay in every case.
+17. **Editing a sheet's measurements, center line or limit** asks first, and then clears its calls and places. Changing its name or unit clears nothing. Removing it asks first, and if it was chosen, Drill goes back to made-up charts. Logs and what's owed stay in every case.
+18. **Adding measurements changes no call, place, log or follow-up,** so it asks nothing. The rows go after the sheet's last, under the same center line and limit, and members come to them after the old ones. One who had finished goes back to the sheet at once, unless a follow-up or a waiting return is due. A made-up chart that gives way costs nothing.
+19. **Either every pasted measurement is added, in order and exactly as typed, or none is.** Rows are read as for a new sheet, and numbered within the text just pasted. One is enough. A bad row is named and refused. So is text with no measurement, or with enough to take the sheet past 500, where the page says how many more would fit. The text then stays.
+20. **A return is held only to its form** if the list has changed so that its batch no longer has the missed signal first, or if its rule has passed to another. It's then made up, like any other.
 
 Where they're both silent:
 
@@ -63,8 +70,9 @@ And for sheets:
 - A point on a line has a diamond, a level step has “=”, and a step that's too small to see has an arrow. A point within 0.1σ of a line is drawn 0.1σ from it, on its own side. That's only in the drawing.
 - Retyping a figure as the same number, such as 25.1 as 25.10, isn't a change of measurements. The logbook keeps the name that a sheet had when the batch was answered.
 - A batch that comes again looks like any batch until it's answered, and the verdict and the logbook then say that it was a return. Like other returns, it starts again after a reload. If it's missed again, it comes again.
-- As in rule 7, "no bolder" is for a list on which the batch still has that signal first. If the list has changed so that it doesn't, a sheet's return is made up and held only to its form, like any other.
 - What's owed goes ahead of a batch that's partway through, which then resumes at its point. Switching a rule off and on again still restarts that batch. Habits shape only the made-up charts.
+- Someone who is partway through a short batch that's filled keeps their point. A batch that was left short stays so through a change of name, unit, rules or members. An edit that clears the calls cuts the sheet into 25s again.
+- A verdict that's on the screen when rows are added stays until Next chart. Rows for a sheet that another tab has removed are refused.
 - A hidden row doesn't show who has answered. For a pass, the table gives the batch's last point.
 
 ## What's proved
