@@ -1,11 +1,15 @@
 // The circle's sheets, and which of them it's drilling on.
 import json { Json }
+import ./figure { Figure }
 import ./sheet { Contents, Place, Sheet }
 import ./trial { Review }
 
 pub const most_sheets = 8
 
 pub type Refusal = full | name_taken
+
+// Why measurements weren't added to a sheet.
+pub type NotAdded = sheet_gone | no_measurement | too_many(count: Size, room: Size)
 
 pub type Binder {
   pub readonly sheets: List<Sheet> = [],
@@ -42,6 +46,14 @@ pub fn Binder.add(edit self, contents: Contents) {
   if @sheets.any(sheet => sheet.is_called(contents.name)) { fail Refusal.name_taken }
   @sheets.push(Sheet(@next_id, contents))
   @next_id += 1
+}
+
+pub fn Binder.extend(edit self, id: Int, figures: [Figure]) {
+  at = @position_of(id) else fail NotAdded.sheet_gone
+  room = @sheets[at].room()
+  if figures.is_empty() { fail NotAdded.no_measurement }
+  if figures.size > room { fail NotAdded.too_many(figures.size, room) }
+  @sheets[at].extend(figures)
 }
 
 // Another tab may have removed a sheet, so these do nothing for an id that has gone.

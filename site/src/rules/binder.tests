@@ -28,3 +28,17 @@ test "removing the chosen sheet goes back to made-up charts, and its id isn't us
   binder.choose(2)
   expect binder.chosen_id is none
 }
+
+test "measurements are added up to 500, and a refusal adds none" {
+  var binder = Binder()
+  for name in ["Bore", "Torque"] { binder.add(named(name)) }
+  (before, six) = (copy binder, Figure { units: 60_000, decimals: 1 })
+  expect binder.extend(2, List.filled(496, six)) fails :too_many(496, 495)
+  expect binder.extend(2, []) fails :no_measurement
+  expect binder.extend(3, [six]) fails :sheet_gone
+  expect binder == before
+
+  binder.extend(2, List.filled(495, six))
+  expect binder.sheets[0] == before.sheets[0] and binder.sheets[1].contents.figures.size == 500
+  expect binder.extend(2, [six]) fails :too_many(1, 0)
+}

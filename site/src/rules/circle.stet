@@ -52,7 +52,7 @@ pub fn Circle.next_trial(self, edit rng: Rng) -> Trial {
   spec id = @learner().id
   claim if not @learner().is_due_a_chart(@rulebook.active())
       and @binder.chosen() is some(sheet)
-      and 25 * sheet.calls_of(id).size < sheet.contents.figures.size {
+      and sheet.end_of(sheet.calls_of(id).size) < sheet.contents.figures.size {
     dealt.design == :measured
       and dealt.batch == sheet.batch(sheet.calls_of(id).size + 1)
       and result.shown_count == sheet.point_of(id)

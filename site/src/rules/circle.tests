@@ -1,6 +1,7 @@
 import json
 import random
-import ./sheet_form { form_of }
+import ./sheet_form { form_of, read_rows }
+import ./figure
 
 test "a circle that was saved before follow-ups kept their points is still read" {
   saved = concat([
@@ -108,4 +109,93 @@ test "a removed member's calls and place aren't kept" {
   circle.record(1, review, 0)
   circle.reach(1, place)
   expect circle.binder == untouched
+}
+
+// This many rows, with 49 in the odd ones and 51 in the even ones.
+pub fn in_turn(count: Int) -> Text {
+  List.filled_by(count, at => if at % 2 == 0 { "49" } else { "51" }).join("\n")
+}
+
+fn batch_sizes(circle: Circle) -> List<Int> {
+  first = circle.binder.sheets[0]
+  List.filled_by(first.batch_count(), at => first.batch(at + 1).figures.size)
+}
+
+fn pass_batches(edit circle: Circle, count: Int) {
+  for _ in 0..count { circle.record(circle.learner().id, next_passed(circle), 0) }
+}
+
+test "added rows fill a short batch that nobody has answered, and a point in it stays" {
+  var circle = drilling_on("50", "56", fifty_three)
+  pass_batches(edit circle, 2)
+  go_to(edit circle, 3)
+  circle.binder.extend(1, read_rows(in_turn(30)))
+  expect batch_sizes(circle) == [25, 25, 25, 8] and due(circle) == (3, 3)
+}
+
+// Guest has answered all 53 rows, and Bo is at point 2 of the last three, when 30 are added.
+fn with_short_batch() -> Circle {
+  var circle = drilling_on("50", "56", fifty_three)
+  pass_batches(edit circle, 3)
+  circle.give_turn(2)
+  pass_batches(edit circle, 2)
+  go_to(edit circle, 2)
+  circle.binder.extend(1, read_rows(in_turn(30)))
+  circle
+}
+
+test "a short batch that someone has answered stays short for everyone" {
+  var circle = with_short_batch()
+  expect batch_sizes(circle) == [25, 25, 3, 25, 5] and due(circle) == (3, 2)
+  circle.give_turn(1)
+  expect due(circle) == (4, 1)
+
+  circle.remove(1)
+  circle.set_rulebook(Rulebook.of(:nelson))
+  circle.binder.extend(1, read_rows("50"))
+  expect batch_sizes(json.decode<Circle>(json.encode(circle))) == [25, 25, 3, 25, 6]
+}
+
+test "a new name keeps a short batch, and a new limit cuts the sheet into 25s again" {
+  var circle = with_short_batch()
+  measurements = "{fifty_three} {in_turn(30)}"
+  circle.binder.revise(1, form_of("50", "56", measurements, name: "Shaft").contents())
+  expect batch_sizes(circle) == [25, 25, 3, 25, 5] and due(circle) == (3, 2)
+  circle.binder.revise(1, form_of("50", "57", measurements).contents())
+  expect batch_sizes(circle) == [25, 25, 25, 8] and due(circle) == (1, 1)
+}
+
+test "a sheet that was saved before rows could be added keeps its batches, calls and places" {
+  var circle = drilling_on("50", "56", fifty_three)
+  pass_batches(edit circle, 2)
+  go_to(edit circle, 3)
+  saved = json.encode(circle).replace(`,"fixed_ends":[]`, "")
+  expect saved != json.encode(circle) and json.decode<Circle>(saved) == circle
+}
+
+test "however adding and answering are mixed, each member is given each measurement once, in order" {
+  var rng = random.new(1)
+  for _ in 0..100 {
+    var circle = drilling_on("50", "56", in_turn(5))
+    var pasted: List<figure.Figure> = read_rows(in_turn(5))
+    var given: List<List<figure.Figure>> = [[], []]
+    for step in 0..60 {
+      member = rng.below(2)
+      circle.give_turn(member + 1)
+      if step < 20 and rng.chance(0.4) {
+        // The rows swing up and down, so no signal brings a follow-up, and no two are the same.
+        rows = List.filled_by(rng.between(1, 40), at => {
+          "{if (pasted.size + at) % 2 == 0 { 48 } else { 51 }}.{(pasted.size + at).zero_pad(4)}"
+        })
+
+        circle.binder.extend(1, read_rows(rows.join("\n")))
+        pasted += read_rows(rows.join("\n"))
+      } else if circle.due_place() is some(place) {
+        given[member] += place.batch.figures
+        pass_batches(edit circle, 1)
+      }
+    }
+
+    expect given == [pasted, pasted]
+  }
 }

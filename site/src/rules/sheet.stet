@@ -44,11 +44,25 @@ pub type Sheet {
   pub readonly contents: Contents,
   calls: Map<Int, List<Call>> = Map(),
   points: Map<Int, Size> = Map(),
+  // Where the first batches end, once rows have been added after them. The rest are cut in 25s.
+  fixed_ends: List<Size> = [],
 }
+  claim every at, end in @fixed_ends {
+    1 <= end - cut_after(at, @fixed_ends) <= chart_length and end <= @contents.figures.size
+  }
   claim every member, point in @points {
     1 <= point <= chart_length
-      and (@calls.get(member)?.size else 0) * chart_length + point <= @contents.figures.size
+      and cut_after(@calls.get(member)?.size else 0, @fixed_ends) + point <= @contents.figures.size
+      and cut_after(@calls.get(member)?.size else 0, @fixed_ends) + point
+        <= cut_after((@calls.get(member)?.size else 0) + 1, @fixed_ends)
   }
+
+// How many measurements this many batches have room for.
+fn cut_after(count: Int, fixed_ends: [Size]) -> Int {
+  if 1 <= count <= fixed_ends.size { return fixed_ends[count - 1] }
+  if count < 1 { return 0 }
+  (fixed_ends.last() else 0) + (count - fixed_ends.size) * chart_length
+}
 
 pub Sheet is Json
 
@@ -58,22 +72,29 @@ pub fn Sheet.is_called(self, name: Str) -> Bool {
   unicode.name_key(@contents.name) == unicode.name_key(name)
 }
 
-pub fn Sheet.batch_count(self) -> Size { @contents.figures.size.ceil_div(chart_length) }
+pub fn Sheet.room(self) -> Size { most_measurements - @contents.figures.size }
+
+pub fn Sheet.batch_count(self) -> Size {
+  @fixed_ends.size + (@contents.figures.size - (@fixed_ends.last() else 0)).ceil_div(chart_length)
+}
+
+// How many measurements are in the batches up to this one.
+pub fn Sheet.end_of(self, number: Int) -> Size {
+  min(cut_after(number, @fixed_ends), @contents.figures.size)
+}
 
 pub fn Sheet.batch(self, number: Int) -> Batch {
   require 1 <= number <= @batch_count()
   claim result.sheet_id == @id and result.number == number and result.scale == @contents.scale
-  claim result.figures
-    == @contents.figures[25 * (number - 1)..min(25 * number, @contents.figures.size)]
+  claim result.figures == @contents.figures[@end_of(number - 1)..@end_of(number)]
 
-  rest = @contents.figures[(number - 1) * chart_length..]
   Batch {
     sheet_id: @id,
     sheet_name: @contents.name,
     number,
     unit: @contents.unit,
     scale: @contents.scale,
-    figures: rest[..min(chart_length, rest.size)],
+    figures: @contents.figures[@end_of(number - 1)..@end_of(number)],
   }
 }
 
@@ -102,7 +123,7 @@ pub fn Sheet.call_seen_by(self, viewer: Int, member: Int, batch_number: Int) -> 
 // The first batch that the member hasn't answered. It's none once they've finished the sheet.
 pub fn Sheet.place_of(self, member: Int) -> Place? {
   claim never panics
-  claim (result is none) == (25 * @calls_of(member).size >= @contents.figures.size)
+  claim (result is none) == (@end_of(@calls_of(member).size) == @contents.figures.size)
   claim if result is some(place) {
     place.batch == @batch(@calls_of(member).size + 1) and place.point == @point_of(member)
   }
@@ -159,9 +180,22 @@ pub fn Sheet.revise(edit self, take contents: Contents) {
   if not @contents.measures_like(contents) {
     @calls.clear()
     @points.clear()
+    @fixed_ends.clear()
   }
 
   @contents = contents
+}
+
+pub fn Sheet.extend(edit self, figures: [Figure]) {
+  require figures.size <= @room()
+
+  // If a batch grew after someone had answered it, they would never come to its new points.
+  count = @batch_count()
+  if @calls.any((_, made) => made.size >= count) {
+    @fixed_ends = List.filled_by(count, at => @end_of(at + 1))
+  }
+
+  @contents.figures += figures
 }
 
 // What each change does. The binder and the circle claim the same of theirs.

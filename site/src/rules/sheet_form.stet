@@ -38,14 +38,20 @@ pub fn SheetForm.contents(self) -> Contents {
   limit = Figure.read(@limit) else fail Flaw.bad_limit
   if limit.units <= center.units { fail Flaw.limit_too_low }
 
+  found = read_rows(@rows)
+  count = found.size
+  figures = Measurements.of(found) else fail Flaw.wrong_count(count)
+  Contents { name, unit: unicode.trim(@unit), scale: Scale { center, limit }, figures }
+}
+
+// Fails with the first bad row.
+pub fn read_rows(rows: Str) -> List<Figure> {
   var found = List<Figure>()
-  for at, row in @rows.lines() {
+  for at, row in rows.lines() {
     text = unicode.trim(row)
     if text.is_empty() { continue }
     found.push(Figure.read(text) else fail Flaw.bad_row(at + 1, text))
   }
 
-  count = found.size
-  figures = Measurements.of(found) else fail Flaw.wrong_count(count)
-  Contents { name, unit: unicode.trim(@unit), scale: Scale { center, limit }, figures }
+  found
 }
