@@ -2,6 +2,7 @@
 import random { Rng }
 import storage
 import ../rules/circle { Circle }
+import ../rules/figure { Figure }
 import ../rules/member { Name, follow_up_window }
 import ../rules/rule { Rule }
 import ../rules/rulebook { Rulebook }
@@ -52,6 +53,10 @@ pub fn give_turn(id: Int) { @slot.change(circle => circle.give_turn(id)) }
 pub fn add_sheet(contents: Contents) { @slot.change(circle => circle.binder.add(contents)) }
 pub fn choose_sheet(id: Int?) { @slot.change(circle => circle.binder.choose(id)) }
 pub fn remove_sheet(id: Int) { @slot.change(circle => circle.binder.remove(id)) }
+
+pub fn extend_sheet(id: Int, figures: [Figure]) {
+  @slot.change(circle => circle.binder.extend(id, figures))
+}
 
 pub fn revise_sheet(id: Int, contents: Contents) {
   @slot.change(circle => circle.binder.revise(id, contents))

@@ -10,7 +10,7 @@ import ./sheet_choice { open_pair, place }
 with test_tabs
 
 // The rows of the first sheet's table, with its header first.
-fn calls(tab: BrowserTab) -> List<Text> {
+pub fn calls(tab: BrowserTab) -> List<Text> {
   tab.click("Sheets")
   tab.texts(css(".sheet:first-of-type tr"))
 }
@@ -51,7 +51,7 @@ fn revise(tab: BrowserTab, name: Str, field: Str, typed: Str) {
   tab.click("Save")
 }
 
-fn saved_circle(tab: BrowserTab) -> Circle {
+pub fn saved_circle(tab: BrowserTab) -> Circle {
   json.decode<Circle>(tab.stored(:local, "circle") else panic("nothing was saved"))
 }
 

@@ -6,9 +6,10 @@ import ../rules/sheet { Sheet }
 import ../state/saved
 import ../words/sheet_words { summary }
 import ./call_table { CallTable }
+import ./measurements_dialog { MeasurementsDialog }
 import ./sheet_dialog { SheetDialog }
 
-type Editor = closed | adding | editing(Sheet)
+type Editor = closed | adding | editing(Sheet) | extending(Sheet)
 
 pub view SheetsScreen() {
   var editor = Editor.closed
@@ -29,22 +30,30 @@ pub view SheetsScreen() {
       </div>
     }
     for sheet in saved.binder.sheets key sheet.id {
-      <SheetCard sheet={sheet} on.revise={@editor = :editing(sheet)}/>
+      <SheetCard
+        sheet={sheet}
+        on.extend={@editor = :extending(sheet)}
+        on.revise={@editor = :editing(sheet)}
+      />
     }
     match @editor {
       :closed => {}
       :adding => <SheetDialog original={none} on.close={@editor = :closed}/>
       :editing(sheet) => <SheetDialog original={sheet} on.close={@editor = :closed}/>
+      :extending(sheet) => <MeasurementsDialog sheet={sheet} on.close={@editor = :closed}/>
     }
   </div>
 }
 
-view SheetCard(sheet: Sheet, on.revise) {
+view SheetCard(sheet: Sheet, on.extend, on.revise) {
   live name = sheet.contents.name
 
   <section class="panel sheet" aria-label={@name}>
     <header>
       <hgroup><h3>{@name}</h3><p>{summary(sheet.contents)}</p></hgroup>
+      <button class="extend small" aria-label="Add measurements to {@name}" on.click={on.extend()}>
+        <Icon name={icons.list_plus}/>"Add measurements"
+      </button>
       <button
         class="ghost icon small"
         aria-label="Edit {@name}"

@@ -1,6 +1,6 @@
-// How the page describes a sheet, and why it won't take one.
+// How the page describes a sheet, and why it won't take one or add to it.
 import ../rules/batch { Batch }
-import ../rules/binder { Refusal, most_sheets }
+import ../rules/binder { NotAdded, Refusal, most_sheets }
 import ../rules/figure { most_decimals, most_whole_digits }
 import ../rules/habits { Source }
 import ../rules/member { Member, longest_name }
@@ -56,5 +56,15 @@ pub fn refusal_text(refusal: Refusal) -> Text {
   match refusal {
     :full => "The circle keeps {most_sheets} sheets at most. Remove one to make room."
     :name_taken => "Another sheet already has that name."
+  }
+}
+
+pub fn not_added_text(reason: NotAdded) -> Text {
+  most = "A sheet takes up to {most_measurements} measurements"
+  match reason {
+    :sheet_gone => "This sheet has been removed, so nothing was added."
+    :no_measurement => "Paste at least one measurement."
+    :too_many(_, 0) => "{most}. This one is full, so no more would fit."
+    :too_many(count, room) => "{most}. You've pasted {count}, and only {room} more would fit."
   }
 }
