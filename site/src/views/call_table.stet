@@ -33,6 +33,11 @@ pub view CallTable(sheet: Sheet, members: [Member], viewer: Member) {
       }
     }
   </data_table.Table>
+
+  // Rows that come a few at a time can make more batches than a page holds.
+  if @table.page_count > 1 {
+    <data_table.Footer table={@table} label="Pages of calls on {sheet.contents.name}"/>
+  }
 }
 
 view CallBadge(call: Call) {

@@ -3,7 +3,7 @@ import test_tabs { BrowserTab, css }
 import ../helpers { circle_with, heading, open_circle_as, pass, show_up_to, stop_for }
 import ../rules/chart { Chart }
 import ../rules/circle { Circle, fifty_three }
-import ../rules/sheet_form { form_of }
+import ../rules/sheet_form { form_of, read_rows }
 import ../rules/trial
 import ./sheet_choice { open_pair, place }
 
@@ -106,6 +106,29 @@ test "a call outlasts the logbook's 30 charts" {
 
   expect kept.learner().log.all(entry => entry.source is none)
   expect calls(open_circle_as(kept))[1] == "1 False alarm stopped at point 9"
+}
+
+// A sheet that has had one row added after each of this many batches, which Guest has passed.
+pub fn grown_by_ones(count: Int) -> Circle {
+  var kept = circle_with([form_of("50", "56", "49 51 49 51 49")])
+  rules = kept.rulebook.active()
+  for number in 1..=count {
+    kept.record(1, trial.passed(Chart.of_batch(rules, kept.binder.sheets[0].batch(number))), 0)
+    kept.binder.extend(1, read_rows("51"))
+  }
+
+  kept
+}
+
+test "a sheet of many short batches has them all in its table, a page at a time" {
+  tab = open_circle_as(grown_by_ones(26))
+  expect calls(tab)[25..] == ["25 Rightly passed ran to point 1"]
+  tab.click("Next page")
+  expect calls(tab)[1..] == ["26 Rightly passed ran to point 1", "27 –"]
+
+  revise(tab, "Bore", "Upper limit", "57")
+  tab.click("Change and clear")
+  expect calls(tab)[1..] == ["1 –", "2 –"] and not tab.is_visible("Next page")
 }
 
 test "the longest names, unit and figures fit a small phone" {
