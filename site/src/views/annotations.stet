@@ -72,7 +72,6 @@ pub view Marks(review: Review) {
   is_signal = review.verdict.late() is not none
 
   <g class="unseen">
-    if review.chart.batch is some(own) { <ExactMarks batch={own} start={review.shown.size}/> }
     for point in review.shown.size..points.size {
       if not is_step_hidden(points[point - 1], points[point], sigma) {
         <line
@@ -82,6 +81,9 @@ pub view Marks(review: Review) {
           y2="{down(points[point], sigma)}%"
         />
       }
+    }
+    if review.chart.batch is some(own) { <ExactMarks batch={own} start={review.shown.size}/> }
+    for point in review.shown.size..points.size {
       <circle cx="{across(point)}%" cy="{down(points[point], sigma)}%" r="3"/>
     }
   </g>

@@ -6,7 +6,7 @@ import ./control_chart { ControlChart }
 import ./controls { PickControls, WatchControls }
 import ./conveyor { Conveyor }
 import ./debrief { Debrief }
-import ./exact_marks { ExactLegend }
+import ./exact_marks { ExactLegend, FigureTags }
 import ./picker { Picker }
 import ./reader { Reader, Readout }
 import ./sheet_choice { SheetChoice }
@@ -87,6 +87,9 @@ view Bench() {
           and @review is none
           and not drill.is_feeding {
         <Welcome/>
+      }
+      if (@review?.chart.batch else drill.batch) is some(known) {
+        <FigureTags batch={known} shown_count={@shown.size}/>
       }
     </ControlChart>
     if drill.batch is some(own) {

@@ -9,22 +9,34 @@ path { fill: none; stroke: var(--pen); stroke-width: 1.5; stroke-linejoin: round
 .step path { translate: 0 -11px }
 .step.high path { translate: 0 11px }
 
-/* Figures are turned on end, so that those of neighbors don't overlap. */
 .off-paper path { fill: var(--pen) }
+.off-paper .gap { fill: var(--paper); stroke: none }
 .off-paper.low path { rotate: 180deg }
-.off-paper.low text { translate: 0 -14px; text-anchor: start }
 
-.off-paper text {
-  fill: var(--pen);
-  stroke: var(--paper);
-  stroke-width: 4;
-  paint-order: stroke;
-  font: 700 12px var(--font-figures);
-  dominant-baseline: central;
-  text-anchor: end;
-  translate: 0 14px;
-  rotate: -90deg;
+/* A tag is turned on end and keeps to its column, so that it hides no other tag or point. */
+.figure-tag {
+  position: absolute;
+  top: 15px;
+  align-content: center;
+  width: clamp(8px, 4% - 1px, 18px);
+  padding: 5px 0;
+  border-radius: 3px;
+  background: var(--pen);
+  color: var(--paper);
+  font: 700 12px / 1 var(--font-figures);
+  text-box: trim-both cap alphabetic;
+  white-space: nowrap;
+  writing-mode: vertical-rl;
+  rotate: 180deg;
+  translate: -50%;
+  pointer-events: none;
+  print-color-adjust: exact;
 }
+
+.figure-tag.low { top: auto; bottom: 15px }
+
+/* It's paler, but stays solid. */
+.figure-tag.unseen { background: color-mix(in srgb, var(--pen) 20%, var(--paper)); color: var(--pen) }
 
 .key {
   display: flex;
@@ -44,7 +56,7 @@ path { fill: none; stroke: var(--pen); stroke-width: 1.5; stroke-linejoin: round
 
 @media (max-width: 640px) {
   g path { scale: 0.7 }
-  .off-paper text { font-size: 10px; stroke-width: 2 }
+  .figure-tag { font-size: 10px }
   .key { column-gap: 0.5rem; padding-inline: 0; font-size: 0.72rem }
   .key li { gap: 0.15rem }
 }

@@ -35,6 +35,9 @@ table outline(step: Step) -> Literal {
 const diamond = "M0 -10L10 0L0 10L-10 0Z"
 const arrowhead = "M0 -7L8 6H-8Z"
 
+// Blanks the trace between an arrowhead and its tag, which is just where a minus sign would be.
+const tag_gap = "M-7 6H7V22H-7Z"
+
 // Marks the batch's points from position `start` on.
 pub view ExactMarks(batch: Batch, start: Size = 0) {
   (points, sigma) = (batch.readings(), batch.scale.sigma())
@@ -47,8 +50,8 @@ pub view ExactMarks(batch: Batch, start: Size = 0) {
       }
       if is_off_paper(reading, sigma) {
         <svg class="off-paper" class.low={reading < 0} x="{across(point)}%" y="{y}%">
+          <path class="gap" d={tag_gap}/>
           <path d={arrowhead}/>
-          <text>{batch.figures[point].text()}</text>
         </svg>
       }
       if point > 0 and unclear_step(points[point - 1], reading, sigma) is some(step) {
@@ -63,6 +66,24 @@ pub view ExactMarks(batch: Batch, start: Size = 0) {
       }
     }
   </g>
+}
+
+// The figures of the points that are off the paper. They go over all else on the chart, each on a
+// solid tag, since a line that's through or beside a figure reads as a dash or a minus sign.
+pub view FigureTags(batch: Batch, shown_count: Size) {
+  for point, reading in batch.readings() key point {
+    if is_off_paper(reading, batch.scale.sigma()) {
+      <span
+        class="figure-tag"
+        class.low={reading < 0}
+        class.unseen={point >= shown_count}
+        style.left="{across(point)}%"
+        aria-hidden="true"
+      >
+        {batch.figures[point].text()}
+      </span>
+    }
+  }
 }
 
 // It's the same for every batch, so it says nothing of the points to come.
