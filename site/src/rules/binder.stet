@@ -49,6 +49,19 @@ pub fn Binder.add(edit self, contents: Contents) {
 }
 
 pub fn Binder.extend(edit self, id: Int, figures: [Figure]) {
+  claim succeeds == any sheet in old @sheets {
+    sheet.id == id and 1 <= figures.size <= 500 - sheet.contents.figures.size
+  }
+
+  claim @chosen_id == old @chosen_id and @sheets.size == old @sheets.size
+  claim every at, before in old @sheets {
+    if succeeds and before.id == id {
+      @sheets[at].is_extension_of(before, figures)
+    } else {
+      @sheets[at] == before
+    }
+  }
+
   at = @position_of(id) else fail NotAdded.sheet_gone
   room = @sheets[at].room()
   if figures.is_empty() { fail NotAdded.no_measurement }

@@ -48,25 +48,34 @@ pub type Sheet {
   fixed_ends: List<Size> = [],
 }
   claim every at, end in @fixed_ends {
-    1 <= end - cut_after(at, @fixed_ends) <= chart_length and end <= @contents.figures.size
+    1 <= end - cut_after(at, @fixed_ends) <= chart_length and end < @contents.figures.size
+  }
+
+  // Every call is for a batch that the sheet has, and every point is within its batch.
+  claim every _, made in @calls {
+    made.is_empty() or cut_after(made.size - 1, @fixed_ends) < @contents.figures.size
   }
   claim every member, point in @points {
+    answered = @calls.get(member)?.size else 0
     1 <= point <= chart_length
-      and cut_after(@calls.get(member)?.size else 0, @fixed_ends) + point <= @contents.figures.size
-      and cut_after(@calls.get(member)?.size else 0, @fixed_ends) + point
-        <= cut_after((@calls.get(member)?.size else 0) + 1, @fixed_ends)
+      and cut_after(answered, @fixed_ends) + point
+        <= (@fixed_ends.get(answered) else @contents.figures.size)
   }
 
 // How many measurements this many batches have room for.
-fn cut_after(count: Int, fixed_ends: [Size]) -> Int {
-  if 1 <= count <= fixed_ends.size { return fixed_ends[count - 1] }
-  if count < 1 { return 0 }
+fn cut_after(count: Size, fixed_ends: [Size]) -> Int {
+  if count == 0 { return 0 }
+  if count <= fixed_ends.size { return fixed_ends[count - 1] }
   (fixed_ends.last() else 0) + (count - fixed_ends.size) * chart_length
 }
 
 pub Sheet is Json
 
-pub fn Sheet.new(id: Int, take contents: Contents) -> Sheet { Sheet { id, contents } }
+pub fn Sheet.new(id: Int, take contents: Contents) -> Sheet {
+  claim result.is_cut_in_25s_after(0)
+
+  Sheet { id, contents }
+}
 
 pub fn Sheet.is_called(self, name: Str) -> Bool {
   unicode.name_key(@contents.name) == unicode.name_key(name)
@@ -75,11 +84,15 @@ pub fn Sheet.is_called(self, name: Str) -> Bool {
 pub fn Sheet.room(self) -> Size { most_measurements - @contents.figures.size }
 
 pub fn Sheet.batch_count(self) -> Size {
+  // The batches take in every measurement, and each has 1 to 25.
+  claim @end_of(0) == 0 and @end_of(result) == @contents.figures.size
+  claim every number in 1..=result { 1 <= @end_of(number) - @end_of(number - 1) <= 25 }
+
   @fixed_ends.size + (@contents.figures.size - (@fixed_ends.last() else 0)).ceil_div(chart_length)
 }
 
 // How many measurements are in the batches up to this one.
-pub fn Sheet.end_of(self, number: Int) -> Size {
+pub fn Sheet.end_of(self, number: Size) -> Size {
   min(cut_after(number, @fixed_ends), @contents.figures.size)
 }
 
@@ -187,7 +200,27 @@ pub fn Sheet.revise(edit self, take contents: Contents) {
 }
 
 pub fn Sheet.extend(edit self, figures: [Figure]) {
-  require figures.size <= @room()
+  require 1 <= figures.size <= @room()
+  claim @is_extension_of(old self, figures)
+
+  // No call comes to be about points that its member wasn't given.
+  claim every member: Int {
+    every number in 1..=@calls_of(member).size { @batch(number) == (old self).batch(number) }
+  }
+
+  // Whoever had finished starts at the first new measurement, and anyone else is on the same one.
+  claim every member: Int {
+    if (old self).place_of(member) is some(before) {
+      @place_of(member) is some(now)
+        and (now.batch.number, now.point) == (before.batch.number, before.point)
+        and now.batch.figures.size >= before.batch.figures.size
+        and now.batch.figures[..before.batch.figures.size] == before.batch.figures
+    } else {
+      @place_of(member) is some(now)
+        and now.point == 1
+        and now.batch.figures == figures[..min(25, figures.size)]
+    }
+  }
 
   // If a batch grew after someone had answered it, they would never come to its new points.
   count = @batch_count()
@@ -217,7 +250,7 @@ pub spec fn Sheet.has_reached(self, before: Sheet, member: Int, place: Place) ->
 }
 
 pub spec fn Sheet.has_restarted(self, before: Sheet) -> Bool {
-  @id == before.id and @contents == before.contents and every member: Int {
+  @id == before.id and @contents == before.contents and @is_cut_like(before) and every member: Int {
     @point_of(member) == 1 and @calls_of(member) == before.calls_of(member)
   }
 }
@@ -230,16 +263,39 @@ pub spec fn Sheet.has_forgotten(self, before: Sheet, member: Int) -> Bool {
 pub spec fn Sheet.is_revision_of(self, before: Sheet) -> Bool {
   @id == before.id and every member: Int {
     if before.contents.measures_like(@contents) {
-      @is_alike_for(member, before)
+      @is_alike_for(member, before) and @is_cut_like(before)
     } else {
-      @calls_of(member).is_empty() and @point_of(member) == 1
+      @calls_of(member).is_empty() and @point_of(member) == 1 and @is_cut_in_25s_after(0)
     }
   }
 }
 
+// The figures go on the end, and no call or point changes. The last batch is filled up unless
+// someone has answered it, and those before it stay as they were.
+pub spec fn Sheet.is_extension_of(self, before: Sheet, figures: [Figure]) -> Bool {
+  (now, was, last) = (@contents, before.contents, before.batch_count())
+  is_answered = any member: Int { before.calls_of(member).size == last }
+  kept = if is_answered { last } else { last - 1 }
+  @id == before.id
+    and (now.name, now.unit, now.scale) == (was.name, was.unit, was.scale)
+    and now.figures == was.figures + figures
+    and every member: Int { @is_alike_for(member, before) }
+    and every number in 0..=kept { @end_of(number) == before.end_of(number) }
+    and @is_cut_in_25s_after(kept)
+}
+
+pub spec fn Sheet.is_cut_in_25s_after(self, kept: Int) -> Bool {
+  every number in kept..=@batch_count() {
+    @end_of(number) == min(@end_of(kept) + 25 * (number - kept), @contents.figures.size)
+  }
+}
+
+spec fn Sheet.is_cut_like(self, before: Sheet) -> Bool { @fixed_ends == before.fixed_ends }
+
 spec fn Sheet.changes_only(self, member: Int, before: Sheet) -> Bool {
   @id == before.id
     and @contents == before.contents
+    and @is_cut_like(before)
     and every other: Int { other == member or @is_alike_for(other, before) }
 }
 

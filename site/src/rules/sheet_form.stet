@@ -46,12 +46,24 @@ pub fn SheetForm.contents(self) -> Contents {
 
 // Fails with the first bad row.
 pub fn read_rows(rows: Str) -> List<Figure> {
+  // Every row that isn't blank gives its figure, in order, or else none does.
+  claim succeeds == every figure in read_each(rows.lines()) { figure is not none }
+  claim if succeeds {
+    result.map(figure => some(figure)) == read_each(rows.lines())
+  }
+
   var found = List<Figure>()
   for at, row in rows.lines() {
+    invariant found.map(figure => some(figure)) == read_each(rows.lines()[..at])
+
     text = unicode.trim(row)
     if text.is_empty() { continue }
     found.push(Figure.read(text) else fail Flaw.bad_row(at + 1, text))
   }
 
   found
+}
+
+spec fn read_each(rows: [Str]) -> [Figure?] {
+  rows.filter(row => not unicode.trim(row).is_empty()).map(row => Figure.read(unicode.trim(row)))
 }
