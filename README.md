@@ -38,7 +38,7 @@ From the owner:
 11. **For any other selection, the nearest rule is a best guess,** since the page can't know what a learner meant. It goes by how much the selection overlaps the points that fit each rule. Logs and follow-ups that are already saved keep the rule that they were given.
 12. **Sheets** hold the circle's own measurements. There are up to 8, each with a name under the same rules as a member's, an optional unit, a center line, an upper limit above it, and 5 to 500 measurements, one to a row. The lower limit mirrors the upper, and σ is a third of the way to a limit. A figure has an optional sign, and up to 6 digits before the decimal point and 4 after. Blank rows and surrounding spaces are skipped. Anything else is refused: the first bad row is named, nothing is saved, and the text stays.
 13. **No member skips a batch, or has two calls for one.** A sheet is cut in order into batches of 25, each judged alone, and a shorter one is passed at its last point. Only the last is shorter, unless rows were added after someone had answered it. The circle's choice of sheet is saved, and so is each member's place, down to the point. A change of the active rules restarts unanswered batches from point 1. A member who has finished the sheet is told so, and is dealt made-up charts.
-14. **A batch is marked by its figures exactly as typed.** No rounding ever makes, hides or moves a signal. The chart is labeled in the sheet's figures, and any shown point's can be read by mouse, finger or keys. A point on a line and a level step are marked as such, and a reason says so when one breaks the pattern. A point beyond 4σ is drawn at the edge, with its figure, which no line shows through and nothing beside it makes look negative. Nothing on Drill gives away an unseen point before the answer, and the page never puts a batch or its signal down to chance.
+14. **A batch is marked by its figures exactly as typed.** No rounding ever makes, hides or moves a signal. The chart is labeled in the sheet's figures, and any shown point's can be read by mouse, finger or keys. A point on a line and a level step are marked as such, and a reason says so when one breaks the pattern. A point beyond 4σ is drawn at the edge, with its figure. No line shows through that figure, and nothing beside it looks like a minus sign. Nothing on Drill gives away an unseen point before the answer, and the page never puts a batch or its signal down to chance.
 15. **A signal that's missed on a sheet returns as any other does, and no bolder,** going by the exact figures. A batch is logged with its sheet and number, counts toward habits, and brings follow-ups. What's owed takes its usual turn as a made-up chart, and the sheet then resumes. If no made-up chart can be as faint, the batch itself comes again. It's logged like any return, and leaves the member's call and place as they were.
 16. **A batch's calls are hidden until the member whose turn it is has answered it.** Each sheet's table gives every member's verdict on each batch, and the point where they stopped. It outlasts the logbook, changing the rules alters no call, and a removed member leaves it.
 17. **Editing a sheet's measurements, center line or limit** asks first, and then clears its calls and places. Changing its name or unit clears nothing. Removing it asks first, and if it was chosen, Drill goes back to made-up charts. Logs and what's owed stay in every case.
@@ -67,13 +67,13 @@ And for sheets:
 
 - Rows are numbered as they were pasted, blank ones included. “5.” is a figure, and leading and trailing zeros count toward its digits. A unit may be any length.
 - A figure is shown with the decimals that were typed for it. The lines' labels go by the center line and the limit alone, and one that never ends is marked “≈” and given a fifth decimal. A phone labels just the center line and the limits.
-- A point on a line has a diamond, a level step has “=”, and a step that's too small to see has an arrow. A point within 0.1σ of a line is drawn 0.1σ from it, on its own side. That's only in the drawing.
+- A point on a line has a diamond, a level step has “=”, and a step that's too small to see has an arrow. A point within 0.1σ of a line is drawn 0.1σ from it, on its own side. That's only in the drawing. A figure beyond 4σ is on a solid tag, turned on end.
 - Retyping a figure as the same number, such as 25.1 as 25.10, isn't a change of measurements. The logbook keeps the name that a sheet had when the batch was answered.
 - A batch that comes again looks like any batch until it's answered, and the verdict and the logbook then say that it was a return. Like other returns, it starts again after a reload. If it's missed again, it comes again.
 - What's owed goes ahead of a batch that's partway through, which then resumes at its point. Switching a rule off and on again still restarts that batch. Habits shape only the made-up charts.
 - Someone who is partway through a short batch that's filled keeps their point. A batch that was left short stays so through a change of name, unit, rules or members. An edit that clears the calls cuts the sheet into 25s again.
 - A verdict that's on the screen when rows are added stays until Next chart. Rows for a sheet that another tab has removed are refused.
-- A hidden row doesn't show who has answered. For a pass, the table gives the batch's last point.
+- A hidden row doesn't show who has answered. For a pass, the table gives the batch's last point. A table of more than 25 batches is in pages.
 
 ## What's proved
 
@@ -91,8 +91,9 @@ These hold for all readings, and for every list of rules that can be made. They 
 - **Waiting returns.** After a false alarm, every active kind that was owed a return still is. At most one of a kind waits, just as it was owed, and they keep their places while follow-ups are due. A chart with no follow-up is planned for the first in line, if a rule of its kind is on. How the line moves up after that is only tested, against a plain model.
 - **A missed signal's return.** If the list hasn't changed, the chart that's dealt for it always has that rule as its first signal, so a learner who gets that far is marked by it. It never stands out more than it did, at its peak or on average, and its peak is lower whenever `will_be_subtler` says so, which is what the page's promise goes by. That there's room to be subtler is only tested: there is for every rule of every preset, and on drawn lists fewer than 1 return in 50 keeps its peak. A return that has passed to another rule comes first in its form whenever `can_come_first` says that it can, and letting it out is only tested.
 - **A sheet's missed signal** has the same promises, by its exact figures, whether it returns on a made-up chart or on the batch itself. That the batch comes again only when no made-up chart could do is only tested, on Starter. On a tighter list, the dealer may fail to find one that exists.
-- **Batches and calls.** Batch n is the sheet's nth 25 measurements. A member who is owed nothing is dealt the first batch that they have no call for, at their saved point, until there's none left. A call is added only for an answer to that very batch, so nobody skips one or has two. A batch that comes again changes no call or place. A place moves only forward within its batch, until the active rules or the sheet's figures change. A change of rules alters no call. The table is given a call only if the member whose turn it is has answered that batch.
-- **Sheets.** There are at most 8. Changing one's figures clears its calls and places, changing its name or unit clears none, and neither that nor removing it changes another sheet. Removing the chosen one goes back to made-up charts. Removing a member takes away their calls, and nobody else's.
+- **Batches and calls.** A sheet's batches take in all of its measurements, in order, and each has 1 to 25. A new sheet is cut in 25s, and so is one whose calls an edit has cleared. Only that edit or added rows change the cut. A member who is owed nothing is dealt the first batch that they have no call for, at their saved point, until there's none left. A call is added only for an answer to that very batch, so nobody skips one or has two. A batch that comes again changes no call or place. A place moves only forward within its batch, until the active rules change or the sheet's figures are edited. A change of rules alters no call. The table is given a call only if the member whose turn it is has answered that batch.
+- **Sheets.** There are at most 8. Editing one's figures clears its calls and places, changing its name or unit clears none, and neither that nor removing it changes another sheet. Removing the chosen one goes back to made-up charts. Removing a member takes away their calls, and nobody else's.
+- **Adding measurements.** Pasted text gives one figure for each row that isn't blank, in order, or is refused because one isn't a figure. They're added exactly when the sheet is there and they number at least one and fit within 500. They then all go on its end, and otherwise nothing changes. No call, point or other sheet changes, and nor does any batch that someone has answered. A member who had finished has their place at the first new measurement, and anyone else stays on the same one. The last batch is filled unless someone has answered it, and the rest are cut in 25s. Logs and follow-ups are kept outside the sheets, and that the page leaves them alone is only tested.
 - **The log.** Recording a chart adds the verdict that was marked, the rule that was met or nearest, and any sheet's name and batch number to that member's log, and changes no other member. The log drops only its oldest chart, once it has 30.
 - **Members.** Adding, renaming or removing one changes no other member, and a new name leaves the log and all that's owed as they were.
 - **Habits.** The three tallies count what's in the log. A member is said to chase noise, or to overlook slow changes or spikes, exactly when the rule above says so, and never on fewer than two such mistakes. Nobody is called steady who gets more than a third of their signals wrong, or of their other charts.
@@ -104,9 +105,9 @@ Saved data is checked against the claims on the list, the sheets and the circle 
 
 - **The measures.** The claims take from the code how far a signal stands out at its peak and on average, where each form ends, and what falls just short. Tests have examples worked by hand, for how far each of the seven kinds stands out and for the forms and near misses of a run.
 - **Reading a sheet:** which text is a figure, its value, and which row is named. Whole batches from coarse gauges are also marked against a plain model.
-- **The page's wiring.** The proofs stop at rules/. Tests show that the page deals for the active rules and the member whose turn it is, deals again when either changes, logs each chart once, saves a place at each point, asks before a sheet is cleared or removed, keeps logs and what's owed when it is, varies a follow-up's place, asks before a preset removes the circle's own rules, and promises a subtler form, or says that a return is still to come, at the right times.
+- **The page's wiring.** The proofs stop at rules/. Tests show that the page deals for the active rules and the member whose turn it is, deals again when either changes, logs each chart once, saves a place at each point, asks before a sheet is cleared or removed, keeps logs and what's owed when it is, adds just what was pasted and then goes back to the sheet, varies a follow-up's place, asks before a preset removes the circle's own rules, and promises a subtler form, or says that a return is still to come, at the right times.
 - **The coach's mix** of new signals, near misses and scatter for each habit.
-- **Everything on the screen:** the drawings, the wording, the report's other figures, picking and reading points by mouse, finger and keys, that a batch's unseen points don't show, saving, and two tabs at once. Page tests play whole charts against a careful learner that's written apart from the rules. The odds of a chance signal are estimates from 1,000 simulated charts.
+- **Everything on the screen:** the drawings, the wording, the report's other figures, picking and reading points by mouse, finger and keys, that a batch's unseen points don't show, saving, and two tabs at once. Tests check where a figure beyond 4σ is, and that it reads plainly was checked by eye. Page tests play whole charts against a careful learner that's written apart from the rules. The odds of a chance signal are estimates from 1,000 simulated charts.
 
 ## The code
 
