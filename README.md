@@ -77,26 +77,29 @@ And for sheets:
 
 ## What's proved
 
-These hold for all readings, and for every list of rules that can be made. They rest on the plain definitions in [meaning.stet](site/src/rules/meaning.stet), and on the claims of Stet's own libraries. They're about calls that return, and assume that memory doesn't run out. Dealing, marking and working out a follow-up are also proved never to panic, and `stet prove` lists no function of this program as assumed to return.
+These hold for all readings, and for every list of rules that can be made. They're about the code in rules/, and not the screens that use it. They rest on the plain definitions in [meaning.stet](site/src/rules/meaning.stet) and on the claims of Stet's own libraries, and assume that memory doesn't run out. Dealing, marking and working out a follow-up are also proved never to crash. Other code is proved right whenever it gives an answer.
+
+The *dealer* is the code that makes up charts. It draws them at random and checks each on every deal, and a chart that fails is drawn again. It's *sure* of a sort of chart once it has found one in a trial run that's always the same. The page promises a near miss, or a subtler form, only when the dealer is sure.
 
 - **Finding signals.** The code finds a signal exactly when the definitions say that there is one.
-- **Exact figures.** A batch's points are above, on or below each line, and above, level with or below each other, exactly when its saved figures are. So what's said here of signals and marking holds for batches too. Turning pasted text into figures is only tested.
-- **Marking.** A pass is marked as clear, and a stop as a false alarm, exactly when no rule was met in the points shown. A selection is right exactly when it holds a whole signal and no point outside every signal, of any active rule. Two charts that have shown the same points, on the same scale, give the same mark for the same answer.
-- **The nearest rule.** A false alarm whose selection is one short of an active rule is put down to the first such rule on the list. The selected points are then the ones that fit, and no others. They're counted if they end at the latest point, and otherwise the pattern breaks at the next point and nowhere else. Two charts that have shown the same points give the same nearest rule for the same scale, list and selection. Which rule the best guess names is only tested.
-- **Answering.** What's marked is the points that were picked, on the chart that was dealt, and only once. A stop with a pick is always taken, and so is a pass after the last point.
-- **Lateness** leads back to a moment that had a signal, and no earlier moment had one. A signal counts as overlooked exactly as the rule above says.
-- **Charts.** No made-up chart has a point on a line or a level step, including ordinary scatter.
-- **Near misses.** A chart that's dealt as a near miss meets none of the rules that it was dealt for, and stopping on it is always a false alarm. A chart with a planted signal does meet that rule. Both are checked on every deal, and a chart that fails is drawn again, with ordinary scatter as the last resort. When a near miss is due, one of some active rule is dealt whenever `can_fall_short` says so of the list, which is what the page's promise goes by. That it does say so, that the near miss is of the rule that was wanted, and that the dealer finds a new signal are only tested.
-- **Follow-ups.** Every overlooked signal calls for its own return, and every false alarm for a near miss of its nearest rule, which is an active one. The follow-up is due on one of the member's next three charts, whatever happens between and whatever is waiting. It's planned then, for its own rule or else the first active one of its kind, and a return keeps its form. Only a return with no rule of its kind on is dropped, and a near miss never is.
-- **Waiting returns.** After a false alarm, every active kind that was owed a return still is. At most one of a kind waits, just as it was owed, and they keep their places while follow-ups are due. A chart with no follow-up is planned for the first in line, if a rule of its kind is on. How the line moves up after that is only tested, against a plain model.
-- **A missed signal's return.** If the list hasn't changed, the chart that's dealt for it always has that rule as its first signal, so a learner who gets that far is marked by it. It never stands out more than it did, at its peak or on average, and its peak is lower whenever `will_be_subtler` says so, which is what the page's promise goes by. That there's room to be subtler is only tested: there is for every rule of every preset, and on drawn lists fewer than 1 return in 50 keeps its peak. A return that has passed to another rule comes first in its form whenever `can_come_first` says that it can, and letting it out is only tested.
+- **Exact figures.** A batch's points are above, on or below each line, and each other, exactly when its saved figures are. So what's said here of signals and marking holds for batches too.
+- **Marking.** A pass is right, and a stop is a false alarm, exactly when no rule was met in the points shown. A selection is right exactly when it holds a whole signal and no point outside every signal. Points that haven't been shown never change the mark.
+- **The nearest rule.** A false alarm whose selection is one short of an active rule is put down to the first such rule on the list. The selected points are then just the ones that fit. They're counted as too few if they end at the latest point, and otherwise the pattern breaks at the next point and nowhere else. Points that haven't been shown never change the nearest rule. Which rule is named for any other selection is only tested.
+- **Answering.** What's marked is the points that were selected, on the chart that was dealt, and only once. A stop with a selection is always taken, and so is a pass after the last point.
+- **Lateness** is counted from a moment that had a signal, and no earlier moment had one. A signal is overlooked exactly when it's passed, or the stop is over 2 points late or has no whole signal selected.
+- **Made-up charts** never have a point on a line or a level step. One with a planted signal does meet that rule. That the dealer manages to plant a new signal, and doesn't fall back on ordinary scatter, is only tested.
+- **Near misses** meet no active rule, so stopping on one is always a false alarm. When one is due and the dealer is sure, a near miss of some active rule is dealt. That the dealer is sure, and that it's of the rule that was wanted, are only tested.
+- **Follow-ups.** Every overlooked signal calls for its own return, and every false alarm for a near miss of its nearest rule. The follow-up is due on one of the member's next three charts, whatever happens between. It's for its own rule, or else the first active one of its kind, and a return keeps its form. Only a return with no rule of its kind on is dropped, and a near miss never is.
+- **Waiting returns.** After a false alarm, every active kind of rule that was owed a return still is. At most one of a kind waits, just as it was owed, and they keep their places while follow-ups are due. The first in line gets the next chart that has no follow-up, if a rule of its kind is on. How the line moves up after that is only tested.
+- **A missed signal's return.** If the list hasn't changed, the missed rule is the first signal on the chart that's dealt for it. It never stands out more than it did, at its peak or on average, and its peak is lower whenever the dealer is sure of a subtler form. How often the dealer is sure is only tested: it is for every rule of every preset, and on random lists fewer than 1 return in 50 keeps its peak. A return that has passed to another rule comes first, in its form, whenever the dealer is sure that it can. What's dealt otherwise is only tested.
 - **A sheet's missed signal** has the same promises, by its exact figures, whether it returns on a made-up chart or on the batch itself. That the batch comes again only when no made-up chart could do is only tested, on Starter. On a tighter list, the dealer may fail to find one that exists.
-- **Batches and calls.** A sheet's batches take in all of its measurements, in order, and each has 1 to 25. A new sheet is cut in 25s, and so is one whose calls an edit has cleared. Only that edit or added rows change the cut. A member who is owed nothing is dealt the first batch that they have no call for, at their saved point, until there's none left. A call is added only for an answer to that very batch, so nobody skips one or has two. A batch that comes again changes no call or place. A place moves only forward within its batch, until the active rules change or the sheet's figures are edited. A change of rules alters no call. The table is given a call only if the member whose turn it is has answered that batch.
-- **Sheets.** There are at most 8. Editing one's figures clears its calls and places, changing its name or unit clears none, and neither that nor removing it changes another sheet. Removing the chosen one goes back to made-up charts. Removing a member takes away their calls, and nobody else's.
-- **Adding measurements.** Pasted text gives one figure for each row that isn't blank, in order, or is refused because one isn't a figure. They're added exactly when the sheet is there and they number at least one and fit within 500. They then all go on its end, and otherwise nothing changes. No call, point or other sheet changes, and nor does any batch that someone has answered. A member who had finished has their place at the first new measurement, and anyone else stays on the same one. The last batch is filled unless someone has answered it, and the rest are cut in 25s. Logs and follow-ups are kept outside the sheets, and that the page leaves them alone is only tested.
-- **The log.** Recording a chart adds the verdict that was marked, the rule that was met or nearest, and any sheet's name and batch number to that member's log, and changes no other member. The log drops only its oldest chart, once it has 30.
-- **Members.** Adding, renaming or removing one changes no other member, and a new name leaves the log and all that's owed as they were.
-- **Habits.** The three tallies count what's in the log. A member is said to chase noise, or to overlook slow changes or spikes, exactly when the rule above says so, and never on fewer than two such mistakes. Nobody is called steady who gets more than a third of their signals wrong, or of their other charts.
+- **Batches.** A sheet's batches take in all of its measurements, in order, and each has 1 to 25. A new sheet is cut in 25s, and so is one whose calls an edit has cleared. Only that edit or added rows change the cut.
+- **Calls and places.** A member with no follow-up or return due is dealt the first batch that they have no call for, at their saved point, until there's none left. A call is added only for an answer to that very batch, so nobody skips one or has two. A batch that comes again changes no call or place. A place moves only forward within its batch, until the active rules change or the sheet's figures are edited. A change of rules alters no call. A member is given a batch's calls only once they've answered it.
+- **Sheets.** There are at most 8. Saving an edit clears the sheet's calls and places exactly when the form's measurements, center line or limit differ from the sheet's. That the form is up to date isn't proved: one that was opened before another tab added rows deletes those rows, even for a new name ([REVIEWS.md](REVIEWS.md)). Editing or removing a sheet changes no other. Removing the chosen one goes back to made-up charts.
+- **Adding measurements.** Pasted text gives one figure for each row that isn't blank, in order, or is refused because one isn't a figure. If the sheet is still there, and there's at least one figure and room for them all, they all go on its end. Otherwise nothing changes. No call, point, answered batch or other sheet changes. A member who had finished is placed at the first new measurement, and anyone else stays on the same one. The last batch is filled unless someone has answered it, and the rest are cut in 25s.
+- **The log.** A finished chart goes in its member's log, with its verdict, the rule that was met or nearest, and any sheet's name and batch number. No other member changes. The log drops only its oldest chart, once it has 30.
+- **Members.** Adding, renaming or removing one changes no other member. A new name leaves the log and all that's owed as they were. Removing a member takes away their calls, and nobody else's.
+- **Habits.** The counts of false alarms, overlooked slow changes and overlooked spikes match the log. A member is said to have a habit exactly when the rule above says so, and never on fewer than two such mistakes. Nobody is called steady who overlooks more than a third of their signals, or stops on more than a third of their other charts. A stop in time with extra points selected doesn't count against them.
 - **The list** always has an active rule, has at most 12, and never has the same rule twice. Switching, adding, editing and removing change just the rule that's named. They're refused only where they would break one of those three.
 
 Saved data is checked against the claims on the list, the sheets and the circle when it's read, and is set aside if it breaks one. The page then says so, and the next save keeps the old text under `circle.unread`.
@@ -104,8 +107,15 @@ Saved data is checked against the claims on the list, the sheets and the circle 
 ## What's only tested
 
 - **The measures.** The claims take from the code how far a signal stands out at its peak and on average, where each form ends, and what falls just short. Tests have examples worked by hand, for how far each of the seven kinds stands out and for the forms and near misses of a run.
-- **Reading a sheet:** which text is a figure, its value, and which row is named. Whole batches from coarse gauges are also marked against a plain model.
-- **The page's wiring.** The proofs stop at rules/. Tests show that the page deals for the active rules and the member whose turn it is, deals again when either changes, logs each chart once, saves a place at each point, asks before a sheet is cleared or removed, keeps logs and what's owed when it is, adds just what was pasted and then goes back to the sheet, varies a follow-up's place, asks before a preset removes the circle's own rules, and promises a subtler form, or says that a return is still to come, at the right times.
+- **Reading a sheet:** which text is a figure, that its value is exactly what was typed, which row is named, and that Edit gives back the figures that were saved. Whole batches from coarse gauges are also marked against a plain model.
+- **The page's wiring.** Tests show that the page:
+  - deals for the active rules and the member whose turn it is, and deals again when either changes
+  - logs each chart once, saves a place at each point, and varies which of the three charts has a follow-up
+  - hides a batch's calls from the member whose turn it is, until they've answered it
+  - adds just what was pasted, and then goes back to the sheet
+  - keeps logs and what's owed when a sheet is added to, cleared or removed
+  - asks before a sheet is cleared or removed, and before a preset removes the circle's own rules
+  - promises a subtler form, or says that a return is still to come, at the right times.
 - **The coach's mix** of new signals, near misses and scatter for each habit.
 - **Everything on the screen:** the drawings, the wording, the report's other figures, picking and reading points by mouse, finger and keys, that a batch's unseen points don't show, saving, and two tabs at once. Tests check where a figure beyond 4σ is, and that it reads plainly was checked by eye. Page tests play whole charts against a careful learner that's written apart from the rules. The odds of a chance signal are estimates from 1,000 simulated charts.
 
