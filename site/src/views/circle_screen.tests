@@ -94,6 +94,18 @@ test "renaming keeps the record, and may change just the case" {
   expect tab.texts(css("tbody tr"))[0].contains("Kim 3 Chases noise")
 }
 
+test "a rename is refused once another tab has renamed that member, and the text stays" {
+  (tab, other) = (open_circle(["Ana"]), open_tab("/"))
+  tab.click("Rename Ana")
+  for control in ["Circle", "Rename Ana"] { other.click(control) }
+  other.type("Name", "Anna")
+  other.click("Save")
+  tab.click("Save")
+  expect names(other) == ["Guest", "Anna"] and tab.value("Name") == "Ana"
+  expect tab.texts(role(:alert))
+    == ["This member has been renamed since you opened this form, so nothing was saved."]
+}
+
 test "removing a member asks first, leaves the turn where it was, and spares the last one" {
   tab = open_circle(["Ana", "Bo"])
   tab.type("Whose turn", "Ana")

@@ -63,6 +63,14 @@ test "a full list says why it takes no more" {
   expect tab.is_disabled("Save")
 }
 
+test "an edit doesn't bring back a rule that another tab has removed" {
+  (tab, other) = (open_dialog(edit_run), open_dialog(edit_run.replace("Edit", "Remove")))
+  tab.type("Points in a row", "11")
+  expect tab.texts(role(:alert))
+    == ["This rule has been changed or removed since you opened this form."]
+  expect tab.is_disabled("Save") and listed(other).size == 7
+}
+
 test "charts are marked by a rule that was added" {
   set_time_limit(2m)
   tab = open_dialog("Add a rule")

@@ -1,0 +1,67 @@
+import test_tabs { BrowserTab, css, open_tab, role }
+import ../helpers { open_sheet, pass }
+import ../rules/circle { in_turn }
+import ./call_table { calls }
+
+with test_tabs
+
+const changed = "This sheet has changed since you opened this form, so nothing was saved. Cancel, and edit it again."
+const gone = "This sheet has been removed, so nothing was saved."
+const first_call = "1 Rightly passed ran to point 25"
+
+fn open_edit(tab: BrowserTab) {
+  for control in ["Sheets", "Edit Bore"] { tab.click(control) }
+}
+
+fn add_rows(tab: BrowserTab, rows: Str) {
+  for control in ["Sheets", "Add measurements to Bore"] { tab.click(control) }
+  tab.type("Measurements", rows)
+  tab.click("Add")
+}
+
+// Such as "Bore 50 measurements".
+fn title(tab: BrowserTab) -> Text { tab.texts(css(".sheet hgroup")).join("").cut('.').0 }
+
+test "an edit is refused once another tab has added rows, even while its question is open" {
+  (field, typed, is_asking) =
+    each(("Name", "Shaft", false), ("Upper limit", "57", false), ("Upper limit", "57", true))
+
+  (tab, other) = (open_sheet("50", "56", in_turn(50)), open_tab("/"))
+  pass(tab)
+  open_edit(tab)
+  tab.type(field, typed)
+  if is_asking { tab.click("Save") }
+  add_rows(other, in_turn(30))
+  tab.click(if is_asking { "Change and clear" } else { "Save" })
+  expect not tab.is_visible("Change and clear")
+  expect tab.texts(role(:alert)) == [changed] and tab.value(field) == typed
+
+  tab.reload()
+  expect calls(tab)[1] == first_call and title(tab) == "Bore 80 measurements"
+  open_edit(tab)
+  tab.type("Name", "Shaft")
+  tab.click("Save")
+  expect calls(tab)[1] == first_call and title(tab) == "Shaft 80 measurements"
+}
+
+test "a call or a place that's made meanwhile doesn't hold up an edit" {
+  (tab, other) = (open_sheet("50", "56", in_turn(50)), open_tab("/"))
+  open_edit(tab)
+  pass(other)
+  for control in ["Next chart", "Next point"] { other.click(control) }
+  tab.type("Name", "Shaft")
+  tab.click("Save")
+  expect not tab.is_visible(css("dialog"))
+  expect calls(tab)[1] == first_call and title(tab) == "Shaft 50 measurements"
+}
+
+test "an edit of a sheet that another tab has removed is refused, and the text stays" {
+  (tab, other) = (open_sheet("50", "56", in_turn(50)), open_tab("/"))
+  open_edit(tab)
+  for control in ["Sheets", "Remove Bore", "Remove"] { other.click(control) }
+  tab.type("Name", "Shaft")
+  tab.click("Save")
+  expect tab.texts(role(:alert)) == [gone] and tab.value("Name") == "Shaft"
+  tab.click("Cancel")
+  expect tab.has_text(css(".empty"), "There are no sheets yet.")
+}
