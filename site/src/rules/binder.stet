@@ -71,7 +71,13 @@ pub fn Binder.extend(edit self, id: Int, figures: [Figure]) {
 
 // Another tab may have removed a sheet, so these do nothing for an id that has gone.
 
-pub fn Binder.revise(edit self, id: Int, contents: Contents) {
+// `shown` is what the edit's form was opened on.
+pub fn Binder.revise(edit self, id: Int, shown: Contents, contents: Contents) {
+  // An edit replaces only what its form showed. If that's still there, just a taken name stops it.
+  spec is_as_shown = any sheet in old @sheets { sheet.id == id and sheet.contents == shown }
+  spec is_taken = any sheet in old @sheets { sheet.id != id and sheet.is_called(contents.name) }
+  claim succeeds == (is_as_shown and not is_taken)
+
   claim @chosen_id == old @chosen_id and @sheets.size == old @sheets.size
   claim every at, before in old @sheets {
     if succeeds and before.id == id {

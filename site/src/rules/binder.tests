@@ -11,8 +11,8 @@ test "a binder takes eight sheets, each with a name of its own" {
   for number in 2..=8 { binder.add(named("Sheet {number}")) }
   expect binder.add(named("Ninth")) fails :full
 
-  expect binder.revise(2, named("sheet 3")) fails :name_taken
-  binder.revise(2, named("SHEET 2"))
+  expect binder.revise(2, named("Sheet 2"), named("sheet 3")) fails :name_taken
+  binder.revise(2, named("Sheet 2"), named("SHEET 2"))
   expect binder.sheets.size == 8 and binder.sheets[1].contents.name == "SHEET 2"
 }
 

@@ -129,7 +129,13 @@ pub fn Circle.give_turn(edit self, id: Int) {
   @turn = @position_of(id) else return
 }
 
-pub fn Circle.rename(edit self, id: Int, name: Name) {
+// `shown` is the name that the form was opened on.
+pub fn Circle.rename(edit self, id: Int, shown: Name, name: Name) {
+  // A new name replaces only the one that its form showed.
+  spec is_as_shown = any member in old @members { member.id == id and member.name == shown }
+  spec is_taken = any member in old @members { member.id != id and member.is_called(name) }
+  claim succeeds == (is_as_shown and not is_taken)
+
   claim @rulebook == old @rulebook and @turn == old @turn and @members.size == old @members.size
   claim @binder == old @binder
   claim every at, before in old @members {

@@ -1,6 +1,6 @@
 import json
 import random
-import ./sheet_form { form_of, read_rows }
+import ./sheet_form { SheetForm, form_of, read_rows }
 import ./figure
 
 test "a circle that was saved before follow-ups kept their points is still read" {
@@ -44,6 +44,11 @@ fn go_to(edit circle: Circle, point: Size) {
   circle.reach(circle.learner().id, Place { ..place, point })
 }
 
+fn revise(edit circle: Circle, form: SheetForm) {
+  shown = copy circle.binder.sheets[0].contents
+  circle.binder.revise(1, shown, form.contents())
+}
+
 test "a run that's in two batches is no run, and after the last batch charts are made up" {
   var circle = drilling_on("50", "56", fifty_three)
   for (number, size) in [(1, 25), (2, 25), (3, 3)] {
@@ -66,7 +71,7 @@ test "an answer or a point from a tab that's behind changes no call and no place
   circle.reach(1, Place { ..place, point: 9 })
   expect due(circle) == (2, 1)
 
-  circle.binder.revise(1, form_of("50", "53", fifty_three).contents())
+  revise(edit circle, form_of("50", "53", fifty_three))
   circle.record(1, first, 0)
   expect due(circle) == (1, 1)
 }
@@ -90,7 +95,7 @@ test "a batch that comes again is no call, even once the sheet is waiting for th
   var circle = drilling_on("25", "25.03", measurements)
   circle.record(1, next_passed(circle), 0)
   for limit in ["26", "25.03"] {
-    circle.binder.revise(1, form_of("25", limit, measurements).contents())
+    revise(edit circle, form_of("25", limit, measurements))
   }
 
   again = next_passed(circle)
@@ -159,9 +164,9 @@ test "a short batch that someone has answered stays short for everyone" {
 test "a new name keeps a short batch, and a new limit cuts the sheet into 25s again" {
   var circle = with_short_batch()
   measurements = "{fifty_three} {in_turn(30)}"
-  circle.binder.revise(1, form_of("50", "56", measurements, name: "Shaft").contents())
+  revise(edit circle, form_of("50", "56", measurements, name: "Shaft"))
   expect batch_sizes(circle) == [25, 25, 3, 25, 5] and due(circle) == (3, 2)
-  circle.binder.revise(1, form_of("50", "57", measurements).contents())
+  revise(edit circle, form_of("50", "57", measurements))
   expect batch_sizes(circle) == [25, 25, 25, 8] and due(circle) == (1, 1)
 }
 

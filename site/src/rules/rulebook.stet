@@ -116,6 +116,9 @@ pub fn Rulebook.refusal_of(self, rule: Rule, replaced: Rule?) -> Refusal? {
 pub fn Rulebook.put(edit self, rule: Rule, replaced: Rule?) {
   claim if fails { identical(self, old self) } else { @has(rule) }
 
+  // An edit never brings back a rule that has gone from the list.
+  claim if replaced is not none { @listings.size == old @listings.size }
+
   // It's refused only for a repeat, or for a thirteenth rule.
   spec is_edit = any listing in old @listings { listing.rule == replaced }
   spec is_repeat = replaced != rule and any listing in old @listings { listing.rule == rule }

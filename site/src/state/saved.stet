@@ -46,7 +46,11 @@ pub fn remove_rule(rule: Rule) { change_rulebook(book => book.remove(rule)) }
 pub fn put_rule(rule: Rule, replaced: Rule?) { change_rulebook(book => book.put(rule, replaced)) }
 
 pub fn add_member(name: Name) { @slot.change(circle => circle.add(name)) }
-pub fn rename_member(id: Int, name: Name) { @slot.change(circle => circle.rename(id, name)) }
+
+pub fn rename_member(id: Int, shown: Name, name: Name) {
+  @slot.change(circle => circle.rename(id, shown, name))
+}
+
 pub fn remove_member(id: Int) { @slot.change(circle => circle.remove(id)) }
 pub fn give_turn(id: Int) { @slot.change(circle => circle.give_turn(id)) }
 
@@ -58,6 +62,6 @@ pub fn extend_sheet(id: Int, figures: [Figure]) {
   @slot.change(circle => circle.binder.extend(id, figures))
 }
 
-pub fn revise_sheet(id: Int, contents: Contents) {
-  @slot.change(circle => circle.binder.revise(id, contents))
+pub fn revise_sheet(id: Int, shown: Contents, contents: Contents) {
+  @slot.change(circle => circle.binder.revise(id, shown, contents))
 }

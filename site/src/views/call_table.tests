@@ -136,7 +136,7 @@ test "the longest names, unit and figures fit a small phone" {
   (least, most) = ("-999999.9999", "999999.9998")
   form = form_of(least, most, "{least} {most} ".repeat(250), name: "W".repeat(24))
   var kept = circle_with([sheet_form.SheetForm { ..form, unit: "W".repeat(200) }])
-  kept.rename(1, "M".repeat(24))
+  kept.rename(1, "Guest", "M".repeat(24))
   tab = open_circle_as(kept)
   tab.resize(340, 700)
   stop_for(tab, [1])

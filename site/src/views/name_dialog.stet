@@ -39,5 +39,5 @@ pub view NameDialog(member: Member?, on.close) {
 }
 
 fn store(member: Member?, name: Name) {
-  if member is some(named) { saved.rename_member(named.id, name) } else { saved.add_member(name) }
+  if member is some(named) { saved.rename_member(named.id, named.name, name) } else { saved.add_member(name) }
 }

@@ -20,7 +20,7 @@ pub view SheetDialog(original: Sheet?, on.close) {
     }
 
     if original is some(sheet) and not await is_agreed(sheet.id, contents) { return }
-    store(original?.id, contents) catch refusal {
+    store(original, contents) catch refusal {
       @problem = refusal_text(refusal)
       return
     }
@@ -69,6 +69,10 @@ fn is_agreed(id: Int, contents: Contents) -> Bool {
   )
 }
 
-fn store(id: Int?, contents: Contents) {
-  if id is some(known) { saved.revise_sheet(known, contents) } else { saved.add_sheet(contents) }
+fn store(original: Sheet?, contents: Contents) {
+  if original is some(sheet) {
+    saved.revise_sheet(sheet.id, sheet.contents, contents)
+  } else {
+    saved.add_sheet(contents)
+  }
 }

@@ -1,6 +1,8 @@
+import json
 import test_tabs { BrowserTab, css, open_tab, role }
-import ../helpers { open_sheet, pass }
+import ../helpers { circle_with, open_sheet, pass }
 import ../rules/circle { in_turn }
+import ../rules/sheet_form { form_of }
 import ./call_table { calls }
 
 with test_tabs
@@ -64,4 +66,46 @@ test "an edit of a sheet that another tab has removed is refused, and the text s
   expect tab.texts(role(:alert)) == [gone] and tab.value("Name") == "Shaft"
   tab.click("Cancel")
   expect tab.has_text(css(".empty"), "There are no sheets yet.")
+}
+
+// The last of these only retypes a figure, which the form would undo all the same.
+const changes: List<(Text, Text)> = [
+  ("Name", "Crank"),
+  ("Unit, if any", "in"),
+  ("Center line", "49"),
+  ("Upper limit", "58"),
+  ("Measurements", in_turn(6)),
+  ("Measurements", "51\n51\n49\n51\n49"),
+  ("Upper limit", "56.0"),
+]
+
+fn save_and_agree(tab: BrowserTab) {
+  tab.click("Save")
+  if tab.is_visible("Change and clear") { tab.click("Change and clear") }
+}
+
+test "whatever another tab has changed, and whatever was typed, an edit saves nothing over it" {
+  set_time_limit(2m)
+  (theirs, ours) = (each(changes), each(("Name", "Shaft"), ("Center line", "51"), ("Name", "")))
+  (tab, other) = (open_sheet("50", "56", in_turn(5)), open_tab("/"))
+  for (editor, (field, typed)) in [(tab, ours), (other, theirs)] {
+    open_edit(editor)
+    editor.type(field, typed)
+  }
+
+  save_and_agree(other)
+  before = other.stored(:local, "circle")
+  tab.click("Save")
+  expect tab.texts(role(:alert)) == [changed] and not tab.is_visible("Change and clear")
+  expect tab.stored(:local, "circle") == before and tab.value(ours.0) == ours.1
+}
+
+test "a tab that slept through a change is refused too, and isn't asked first" {
+  tab = open_sheet("50", "56", in_turn(5))
+  open_edit(tab)
+  tab.type("Upper limit", "57")
+  longer = json.encode(circle_with([form_of("50", "56", in_turn(6))]))
+  tab.store(:local, "circle", longer, is_heard: false)
+  tab.click("Save")
+  expect tab.texts(role(:alert)) == [changed] and tab.stored(:local, "circle") == longer
 }
