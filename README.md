@@ -45,6 +45,7 @@ From the owner:
 18. **Adding measurements changes no call, place, log or follow-up,** so it asks nothing. The rows go after the sheet's last, under the same center line and limit, and members come to them after the old ones. One who had finished goes back to the sheet at once, unless a follow-up or a waiting return is due. A made-up chart that gives way costs nothing.
 19. **Either every pasted measurement is added, in order and exactly as typed, or none is.** Rows are read as for a new sheet, and numbered within the text just pasted. One is enough. A bad row is named and refused. So is text with no measurement, or with enough to take the sheet past 500, where the page says how many more would fit. The text then stays.
 20. **A return is held only to its form** if the list has changed so that its batch no longer has the missed signal first, or if its rule has passed to another. It's then made up, like any other.
+21. **Saving an edit never undoes a change that its form didn't show.** It's refused if the sheet's name, unit, center line, limit or measurements have changed since the form was opened, or if the sheet has been removed. The page says which, saves nothing and keeps what was typed. That comes in place of the question about clearing, and also applies if the change comes while the question is open. Calls and places that were made meanwhile aren't a change.
 
 Where they're both silent:
 
@@ -61,6 +62,7 @@ Where they're both silent:
 - A follow-up is one of the next three charts, so that you can't count on which. If the dealer can't find a rule's near miss, as with a run of 9 when a run of 6 is on, another rule's is dealt. If a stricter rule always gets in before a new signal, the chart is marked by the stricter one. That happens to a returning signal only if the list has changed since it was missed, and no form can come first.
 - A habit is going wrong on more than a third of at least three charts of one kind, among your latest 30. Every pattern but a spike counts as a slow change, and overlooking spikes is named only if there's no other habit. A *steady hand* has no habit, three charts with a signal and three without, and has overlooked no more than a third of all those signals.
 - On the drill, letters are shortcuts even while the list of names has the focus, so there they don't choose a member.
+- Rule 21 goes for the other forms too. A rename is refused if another tab has renamed or removed that member, and a rule's edit if another tab has changed or removed that rule.
 - Changing the active rules or the member, or reloading, deals a new made-up chart at no cost. The list holds up to 12 rules, and one always stays on. A preset replaces the whole list, so it asks first if that would remove a rule that no preset has.
 
 And for sheets:
@@ -68,7 +70,7 @@ And for sheets:
 - Rows are numbered as they were pasted, blank ones included. “5.” is a figure, and leading and trailing zeros count toward its digits. A unit may be any length.
 - A figure is shown with the decimals that were typed for it. The lines' labels go by the center line and the limit alone, and one that never ends is marked “≈” and given a fifth decimal. A phone labels just the center line and the limits.
 - A point on a line has a diamond, a level step has “=”, and a step that's too small to see has an arrow. A point within 0.1σ of a line is drawn 0.1σ from it, on its own side. That's only in the drawing. A figure beyond 4σ is on a solid tag, turned on end.
-- Retyping a figure as the same number, such as 25.1 as 25.10, isn't a change of measurements. The logbook keeps the name that a sheet had when the batch was answered.
+- Retyping a figure as the same number, such as 25.1 as 25.10, clears nothing, though it does put another tab's form out of date. A sheet that was changed and then changed back can be saved. The logbook keeps the name that a sheet had when the batch was answered.
 - A batch that comes again looks like any batch until it's answered, and the verdict and the logbook then say that it was a return. Like other returns, it starts again after a reload. If it's missed again, it comes again.
 - What's owed goes ahead of a batch that's partway through, which then resumes at its point. Switching a rule off and on again still restarts that batch. Habits shape only the made-up charts.
 - Someone who is partway through a short batch that's filled keeps their point. A batch that was left short stays so through a change of name, unit, rules or members. An edit that clears the calls cuts the sheet into 25s again.
@@ -95,12 +97,12 @@ The *dealer* is the code that makes up charts. It draws them at random and check
 - **A sheet's missed signal** has the same promises, by its exact figures, whether it returns on a made-up chart or on the batch itself. That the batch comes again only when no made-up chart could do is only tested, on Starter. On a tighter list, the dealer may fail to find one that exists.
 - **Batches.** A sheet's batches take in all of its measurements, in order, and each has 1 to 25. A new sheet is cut in 25s, and so is one whose calls an edit has cleared. Only that edit or added rows change the cut.
 - **Calls and places.** A member with no follow-up or return due is dealt the first batch that they have no call for, at their saved point, until there's none left. A call is added only for an answer to that very batch, so nobody skips one or has two. A batch that comes again changes no call or place. A place moves only forward within its batch, until the active rules change or the sheet's figures are edited. A change of rules alters no call. A member is given a batch's calls only once they've answered it.
-- **Sheets.** There are at most 8. Saving an edit clears the sheet's calls and places exactly when the form's measurements, center line or limit differ from the sheet's. That the form is up to date isn't proved: one that was opened before another tab added rows deletes those rows, even for a new name ([REVIEWS.md](REVIEWS.md)). Editing or removing a sheet changes no other. Removing the chosen one goes back to made-up charts.
+- **Sheets.** There are at most 8. An edit is saved exactly when the sheet is still what its form was opened on, and no other sheet has its name. Otherwise nothing changes. It clears the sheet's calls and places exactly when the form's measurements, center line or limit differ from the sheet's. Editing or removing a sheet changes no other. Removing the chosen one goes back to made-up charts.
 - **Adding measurements.** Pasted text gives one figure for each row that isn't blank, in order, or is refused because one isn't a figure. If the sheet is still there, and there's at least one figure and room for them all, they all go on its end. Otherwise nothing changes. No call, point, answered batch or other sheet changes. A member who had finished is placed at the first new measurement, and anyone else stays on the same one. The last batch is filled unless someone has answered it, and the rest are cut in 25s.
 - **The log.** A finished chart goes in its member's log, with its verdict, the rule that was met or nearest, and any sheet's name and batch number. No other member changes. The log drops only its oldest chart, once it has 30.
-- **Members.** Adding, renaming or removing one changes no other member. A new name leaves the log and all that's owed as they were. Removing a member takes away their calls, and nobody else's.
+- **Members.** Adding, renaming or removing one changes no other member. A rename is saved only if the member still has the name that its form was opened on. A new name leaves the log and all that's owed as they were. Removing a member takes away their calls, and nobody else's.
 - **Habits.** The counts of false alarms, overlooked slow changes and overlooked spikes match the log. A member is said to have a habit exactly when the rule above says so, and never on fewer than two such mistakes. Nobody is called steady who overlooks more than a third of their signals, or stops on more than a third of their other charts. A stop in time with extra points selected doesn't count against them.
-- **The list** always has an active rule, has at most 12, and never has the same rule twice. Switching, adding, editing and removing change just the rule that's named. They're refused only where they would break one of those three.
+- **The list** always has an active rule, has at most 12, and never has the same rule twice. Switching, adding, editing and removing change just the rule that's named. They're refused only where they would break one of those three, or for an edit of a rule that has gone.
 
 Saved data is checked against the claims on the list, the sheets and the circle when it's read, and is set aside if it breaks one. The page then says so, and the next save keeps the old text under `circle.unread`.
 
@@ -112,6 +114,7 @@ Saved data is checked against the claims on the list, the sheets and the circle 
   - deals for the active rules and the member whose turn it is, and deals again when either changes
   - logs each chart once, saves a place at each point, and varies which of the three charts has a follow-up
   - hides a batch's calls from the member whose turn it is, until they've answered it
+  - checks an edit against what its form was opened on, says why it's refused, and asks nothing first
   - adds just what was pasted, and then goes back to the sheet
   - keeps logs and what's owed when a sheet is added to, cleared or removed
   - asks before a sheet is cleared or removed, and before a preset removes the circle's own rules

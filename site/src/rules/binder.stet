@@ -6,7 +6,7 @@ import ./trial { Review }
 
 pub const most_sheets = 8
 
-pub type Refusal = full | name_taken
+pub type Refusal = full | name_taken | sheet_gone | sheet_changed
 
 // Why measurements weren't added to a sheet.
 pub type NotAdded = sheet_gone | no_measurement | too_many(count: Size, room: Size)
@@ -69,9 +69,14 @@ pub fn Binder.extend(edit self, id: Int, figures: [Figure]) {
   @sheets[at].extend(figures)
 }
 
-// Another tab may have removed a sheet, so these do nothing for an id that has gone.
+// `shown` is what an edit's form was opened on. Another tab may have changed the sheet since.
+pub fn Binder.check_unchanged(self, id: Int, shown: Contents) {
+  claim succeeds == any sheet in @sheets { sheet.id == id and sheet.contents == shown }
 
-// `shown` is what the edit's form was opened on.
+  sheet = @sheet(id) else fail Refusal.sheet_gone
+  if sheet.contents != shown { fail Refusal.sheet_changed }
+}
+
 pub fn Binder.revise(edit self, id: Int, shown: Contents, contents: Contents) {
   // An edit replaces only what its form showed. If that's still there, just a taken name stops it.
   spec is_as_shown = any sheet in old @sheets { sheet.id == id and sheet.contents == shown }
@@ -87,13 +92,16 @@ pub fn Binder.revise(edit self, id: Int, shown: Contents, contents: Contents) {
     }
   }
 
-  at = @position_of(id) else return
+  @check_unchanged(id, shown)
   if @sheets.any(sheet => sheet.id != id and sheet.is_called(contents.name)) {
     fail Refusal.name_taken
   }
 
+  at = @position_of(id) else panic("the sheet was just found")
   @sheets[at].revise(contents)
 }
+
+// Another tab may have removed a sheet, so these do nothing for an id that has gone.
 
 pub fn Binder.remove(edit self, id: Int) {
   claim every sheet: Sheet {

@@ -9,7 +9,7 @@ import ./rulebook { Rulebook }
 import ./sheet { Place }
 import ./trial { Review, Trial }
 
-pub data NameTaken {}
+pub type Refusal = name_taken | member_gone | member_renamed
 
 pub type Circle {
   pub readonly rulebook: Rulebook,
@@ -80,6 +80,25 @@ pub fn Circle.set_rulebook(edit self, take book: Rulebook) {
 
 fn Circle.position_of(self, id: Int) -> Size? { @members.find_where(member => member.id == id) }
 
+// `shown` is the name that the form was opened on.
+pub fn Circle.rename(edit self, id: Int, shown: Name, name: Name) {
+  // A new name replaces only the one that its form showed.
+  spec is_as_shown = any member in old @members { member.id == id and member.name == shown }
+  spec is_taken = any member in old @members { member.id != id and member.is_called(name) }
+  claim succeeds == (is_as_shown and not is_taken)
+
+  claim @rulebook == old @rulebook and @turn == old @turn and @members.size == old @members.size
+  claim @binder == old @binder
+  claim every at, before in old @members {
+    @members[at] == if succeeds and before.id == id { before.renamed(name) } else { before }
+  }
+
+  at = @position_of(id) else fail Refusal.member_gone
+  if @members[at].name != shown { fail Refusal.member_renamed }
+  if @members.any(member => member.id != id and member.is_called(name)) { fail Refusal.name_taken }
+  @members[at].name = name
+}
+
 // Another tab may have removed a member, so these do nothing for an id that has gone.
 
 pub fn Circle.record(edit self, id: Int, review: Review, delay: Delay) {
@@ -129,24 +148,6 @@ pub fn Circle.give_turn(edit self, id: Int) {
   @turn = @position_of(id) else return
 }
 
-// `shown` is the name that the form was opened on.
-pub fn Circle.rename(edit self, id: Int, shown: Name, name: Name) {
-  // A new name replaces only the one that its form showed.
-  spec is_as_shown = any member in old @members { member.id == id and member.name == shown }
-  spec is_taken = any member in old @members { member.id != id and member.is_called(name) }
-  claim succeeds == (is_as_shown and not is_taken)
-
-  claim @rulebook == old @rulebook and @turn == old @turn and @members.size == old @members.size
-  claim @binder == old @binder
-  claim every at, before in old @members {
-    @members[at] == if succeeds and before.id == id { before.renamed(name) } else { before }
-  }
-
-  at = @position_of(id) else return
-  if @members.any(member => member.id != id and member.is_called(name)) { fail NameTaken {} }
-  @members[at].name = name
-}
-
 // The last member stays. If it was the leaver's turn, it passes to the first member.
 pub fn Circle.remove(edit self, id: Int) {
   claim @rulebook == old @rulebook
@@ -173,7 +174,7 @@ pub fn Circle.add(edit self, name: Name) {
   claim @rulebook == old @rulebook and @turn == old @turn and @binder == old @binder
   claim @members == if fails { old @members } else { old @members + [Member(old @next_id, name)] }
 
-  if @members.any(member => member.is_called(name)) { fail NameTaken {} }
+  if @members.any(member => member.is_called(name)) { fail Refusal.name_taken }
   @members.push(Member(@next_id, name))
   @next_id += 1
 }

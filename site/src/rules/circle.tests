@@ -94,9 +94,7 @@ test "a batch that comes again is no call, even once the sheet is waiting for th
   measurements = "25.01 25.03 24.99 24.995 25.0301"
   var circle = drilling_on("25", "25.03", measurements)
   circle.record(1, next_passed(circle), 0)
-  for limit in ["26", "25.03"] {
-    revise(edit circle, form_of("25", limit, measurements))
-  }
+  for limit in ["26", "25.03"] { revise(edit circle, form_of("25", limit, measurements)) }
 
   again = next_passed(circle)
   expect due(circle) is none and again.chart.batch?.number == 1

@@ -6,7 +6,7 @@ import ./rule { Cluster, Rule }
 pub const most_rules = 12
 
 pub data Listing { rule: Rule, is_active: Bool }
-pub type Refusal = already_listed | full | last_active
+pub type Refusal = already_listed | full | last_active | rule_gone
 
 pub type Rulebook { pub readonly listings: List<Listing> }
   claim any listing in @listings { listing.is_active }
@@ -107,22 +107,22 @@ pub fn Rulebook.remove(edit self, rule: Rule) {
 
 // Why `put` would refuse, if it would.
 pub fn Rulebook.refusal_of(self, rule: Rule, replaced: Rule?) -> Refusal? {
+  if replaced is some(previous) and not @has(previous) { return :rule_gone }
   if replaced != rule and @has(rule) { return :already_listed }
-  takes_a_place = replaced is some(previous) and @has(previous)
-  if not takes_a_place and @listings.size >= most_rules { :full } else { none }
+  if replaced is none and @listings.size >= most_rules { :full } else { none }
 }
 
-// Puts `rule` in the place of `replaced`. If that isn't on the list, it's added and switched on.
+// Puts `rule` in the place of `replaced`. If that's none, it's added and switched on.
 pub fn Rulebook.put(edit self, rule: Rule, replaced: Rule?) {
   claim if fails { identical(self, old self) } else { @has(rule) }
 
   // An edit never brings back a rule that has gone from the list.
   claim if replaced is not none { @listings.size == old @listings.size }
 
-  // It's refused only for a repeat, or for a thirteenth rule.
+  // It's refused only for that, for a repeat, or for a thirteenth rule.
   spec is_edit = any listing in old @listings { listing.rule == replaced }
   spec is_repeat = replaced != rule and any listing in old @listings { listing.rule == rule }
-  claim fails == (is_repeat or (not is_edit and old @listings.size == 12))
+  claim fails == (is_repeat or (not is_edit and (replaced is not none or old @listings.size == 12)))
   claim if succeeds and not is_edit {
     @listings == old @listings + [Listing { rule, is_active: true }]
   }

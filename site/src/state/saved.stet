@@ -62,6 +62,12 @@ pub fn extend_sheet(id: Int, figures: [Figure]) {
   @slot.change(circle => circle.binder.extend(id, figures))
 }
 
+// It reads the circle again, since a tab that was asleep may not have heard of a change.
+pub fn check_sheet_unchanged(id: Int, shown: Contents) {
+  @slot.read_again()
+  @binder.check_unchanged(id, shown)
+}
+
 pub fn revise_sheet(id: Int, shown: Contents, contents: Contents) {
   @slot.change(circle => circle.binder.revise(id, shown, contents))
 }

@@ -1,6 +1,7 @@
 // Asks for a new member's name, or a member's new name.
 import unicode
 import widgets/dialog
+import ../rules/circle { Refusal }
 import ../rules/member { Member, Name, longest_name }
 import ../state/saved
 
@@ -15,8 +16,8 @@ pub view NameDialog(member: Member?, on.close) {
       return
     }
 
-    store(member, name) catch _ {
-      @problem = "Someone in the circle already has that name."
+    store(member, name) catch refusal {
+      @problem = refusal_text(refusal)
       return
     }
 
@@ -38,6 +39,19 @@ pub view NameDialog(member: Member?, on.close) {
   </dialog.Dialog>
 }
 
+fn refusal_text(refusal: Refusal) -> Text {
+  match refusal {
+    :name_taken => "Someone in the circle already has that name."
+    :member_gone => "This member has been removed, so nothing was saved."
+    :member_renamed =>
+      "This member has been renamed since you opened this form, so nothing was saved."
+  }
+}
+
 fn store(member: Member?, name: Name) {
-  if member is some(named) { saved.rename_member(named.id, named.name, name) } else { saved.add_member(name) }
+  if member is some(named) {
+    saved.rename_member(named.id, named.name, name)
+  } else {
+    saved.add_member(name)
+  }
 }

@@ -14,12 +14,20 @@ pub view SheetDialog(original: Sheet?, on.close) {
   action save() {
     skip if running
 
+    // Mending a row or answering the question would be in vain, if the form is out of date.
+    if original is some(sheet) {
+      saved.check_sheet_unchanged(sheet.id, sheet.contents) catch refusal {
+        @problem = refusal_text(refusal)
+        return
+      }
+    }
+
     contents = @form.contents() catch flaw {
       @problem = flaw_text(flaw)
       return
     }
 
-    if original is some(sheet) and not await is_agreed(sheet.id, contents) { return }
+    if original is some(sheet) and not await is_agreed(sheet.contents, contents) { return }
     store(original, contents) catch refusal {
       @problem = refusal_text(refusal)
       return
@@ -57,9 +65,7 @@ pub view SheetDialog(original: Sheet?, on.close) {
   </dialog.Dialog>
 }
 
-// It goes by the sheet as it's saved now, since another tab may have changed it.
-fn is_agreed(id: Int, contents: Contents) -> Bool {
-  before = copy (saved.binder.sheet(id)?.contents else return true)
+fn is_agreed(before: Contents, contents: Contents) -> Bool {
   if before.measures_like(contents) { return true }
   await dialog.confirm(
     "Change the figures of {before.name}?",

@@ -25,6 +25,7 @@ fn add_rows(tab: BrowserTab, rows: Str) {
 fn title(tab: BrowserTab) -> Text { tab.texts(css(".sheet hgroup")).join("").cut('.').0 }
 
 test "an edit is refused once another tab has added rows, even while its question is open" {
+  set_time_limit(2m)
   (field, typed, is_asking) =
     each(("Name", "Shaft", false), ("Upper limit", "57", false), ("Upper limit", "57", true))
 

@@ -99,17 +99,6 @@ test "a new name, a new unit or the same figure written another way asks nothing
     == ["Shaft 6 measurements. The center line is 25.000, and the limits are 24.970 and 25.030."]
 }
 
-test "a rename asks first if it would undo another tab's change of figures" {
-  (tab, other) = (open_sheets(forms: [bore]), open_tab("/"))
-  tab.click("Edit Bore")
-  for control in ["Sheets", "Edit Bore"] { other.click(control) }
-  other.type("Upper limit", "26")
-  for control in ["Save", "Change and clear"] { other.click(control) }
-  tab.type("Name", "Shaft")
-  tab.click("Save")
-  expect tab.is_visible("Change the figures of Bore?")
-}
-
 test "removing a sheet asks first" {
   tab = open_sheets(forms: [bore])
   tab.click("Remove Bore")

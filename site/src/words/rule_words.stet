@@ -31,6 +31,7 @@ pub fn refusal_text(refusal: Refusal) -> Text {
     :already_listed => "That rule is already on the list."
     :full => "The list holds {most_rules} rules at most. Remove one to make room."
     :last_active => "At least one rule has to stay on."
+    :rule_gone => "This rule has been changed or removed since you opened this form."
   }
 }
 

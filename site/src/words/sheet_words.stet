@@ -56,6 +56,8 @@ pub fn refusal_text(refusal: Refusal) -> Text {
   match refusal {
     :full => "The circle keeps {most_sheets} sheets at most. Remove one to make room."
     :name_taken => "Another sheet already has that name."
+    :sheet_gone => "This sheet has been removed, so nothing was saved."
+    :sheet_changed => "This sheet has changed since you opened this form, so nothing was saved. Cancel, and edit it again."
   }
 }
 
