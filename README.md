@@ -46,6 +46,7 @@ From the owner:
 19. **Either every pasted measurement is added, in order and exactly as typed, or none is.** Rows are read as for a new sheet, and numbered within the text just pasted. One is enough. A bad row is named and refused. So is text with no measurement, or with enough to take the sheet past 500, where the page says how many more would fit. The text then stays.
 20. **A return is held only to its form** if the list has changed so that its batch no longer has the missed signal first, or if its rule has passed to another. It's then made up, like any other.
 21. **Saving an edit never undoes a change that its form didn't show.** It's refused if the sheet's name, unit, center line, limit or measurements have changed since the form was opened, or if the sheet has been removed. The page says which, saves nothing and keeps what was typed. That comes in place of the question about clearing, and also applies if the change comes while the question is open. Calls and places that were made meanwhile aren't a change.
+22. **A press that's meant to pause or go on never gives an answer.** At the last point, Auto-feed and Next point stay where they were, switched off, on a wide screen or a phone. Pass the batch has a place of its own, and takes one press, of its button or its key.
 
 Where they're both silent:
 
@@ -120,7 +121,7 @@ Saved data is checked against the claims on the list, the sheets and the circle 
   - asks before a sheet is cleared or removed, and before a preset removes the circle's own rules
   - promises a subtler form, or says that a return is still to come, at the right times.
 - **The coach's mix** of new signals, near misses and scatter for each habit.
-- **Everything on the screen:** the drawings, the wording, the report's other figures, picking and reading points by mouse, finger and keys, that a batch's unseen points don't show, saving, and two tabs at once. Tests check where a figure beyond 4σ is, and that it reads plainly was checked by eye. Page tests play whole charts against a careful learner that's written apart from the rules. The odds of a chance signal are estimates from 1,000 simulated charts.
+- **Everything on the screen:** the drawings, the wording, the report's other figures, picking and reading points by mouse, finger and keys, that Pass the batch takes no other button's place, that a batch's unseen points don't show, saving, and two tabs at once. Tests check where a figure beyond 4σ is, and that it reads plainly was checked by eye. Page tests play whole charts against a careful learner that's written apart from the rules. The odds of a chance signal are estimates from 1,000 simulated charts.
 
 ## The code
 

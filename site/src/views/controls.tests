@@ -1,4 +1,4 @@
-import test_tabs { BoundingBox, BrowserTab, browser_only, css, open_tab, wait }
+import test_tabs { BoundingBox, BrowserTab, css, open_tab, wait }
 import ../helpers { circle_with, open_circle_as, open_sheet, show_up_to, stop_for, verdict }
 import ../rules/circle { in_turn }
 import ../rules/sheet_form { SheetForm, form_of }
@@ -121,7 +121,6 @@ test "a double click on Next chart doesn't pass a batch of one point" {
 
 test "a key that comes too late to pause or go on gives no answer, and P still passes" {
   set_time_limit(2m)
-  browser_only()
   tab = open_sheet("50", "56", in_turn(5))
   show_up_to(tab, 4)
   tab.click(each("Auto-feed", "Next point"))
