@@ -1,6 +1,6 @@
 import test_tabs { BrowserTab, css, open_tab }
 import ../helpers {
-  latest_reading, open_with, pass, percent, reasons, show_up_to, stop_for, verdict,
+  latest_reading, open_sheet, open_with, pass, percent, reasons, show_up_to, stop_for, verdict,
   watch_for_signal,
 }
 
@@ -87,6 +87,16 @@ test "a climb that's a point short is marked on the chart as its reason counts i
   expect reasons(tab)
     .contains("points {climb[0]} to {climb[4]} are 5 in a row and the rule needs 6.")
   expect circled(tab, "fit") == climb and circled(tab, "break") == [climb[0] - 1]
+}
+
+test "none of a gentle climb's points is ringed as not fitting" {
+  rows = each("51 49 51 49.2 49.7 50.2 50.7 49 51", "49 51 49 50.8 50.3 49.8 49.3 51 49")
+  (stop, misfit) = each((7, 3), (8, 8))
+  tab = open_sheet("50", "56", rows)
+  show_up_to(tab, stop)
+  stop_for(tab, [4, 5, 6, 7])
+  expect verdict(tab) == "False alarm"
+  expect circled(tab, "fit") == [4, 5, 6, 7] and circled(tab, "break") == [misfit]
 }
 
 test "the wrong points, or too many, are named" {

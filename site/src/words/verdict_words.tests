@@ -218,6 +218,22 @@ test "a run that breaks on the center line, and a climb on a level step, are sai
   ]
 }
 
+const gentle_climbs: List<Text> = [
+  "51 49 51 49.2 49.7 50.2 50.7 49",
+  "49 51 49 50.8 50.3 49.8 49.3 51",
+]
+
+test "a gentle climb or fall is counted, or breaks at the point after it, and never at its own steps" {
+  rows = each(gentle_climbs).words().list()
+  (stop, last, reason) = each(
+    (7, 7, "points 4 to 7 are 4 in a row and the rule needs 6"),
+    (6, 6, "points 4 to 6 are 3 in a row and the rule needs 6"),
+    (8, 7, "in points 4 to 8, the pattern breaks at point 8"),
+  )
+
+  expect told_of_sheet(rows[..stop].join(" "), 4, last)[1] == "{the_climb}, but {reason}."
+}
+
 test "a point that's merely close isn't said to be on a line, or level" {
   expect told_of_sheet("51 52 51 53 51 52 51 49.9999", 1, 7).size == 2
   expect told_of_sheet("47 48 49 51 52 51.9999", 1, 5).size == 2
