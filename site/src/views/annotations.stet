@@ -1,34 +1,22 @@
 // What's added to the chart once it has been marked.
-import ../rules/lookalike { too_short }
-import ../rules/signals { Stretch }
+import ../rules/account { Account }
 import ../rules/trial { Review }
 import ../words/rule_words
 import ./control_chart { across, column_edge, down }
 import ./exact_marks { ExactMarks, is_step_hidden }
 
-// The stretch to draw attention to. On a chart that was rightly passed, it's the near miss.
-fn featured(review: Review) -> Stretch? {
-  if review.verdict is :cleared and review.chart.design is :near_miss(decoy) {
-    decoy
-  } else {
-    review.subject
+// The pattern to draw attention to. On a chart that was rightly passed, it's the near miss.
+fn featured(review: Review) -> Account? {
+  match (review.verdict, review.chart.design) {
+    (:cleared, :near_miss(decoy)) => Account.of_stretch(decoy, review.shown)
+    (:false_alarm, _) => Account.of_false_alarm(try review.subject, review.shown, review.picks)
+    else => Account.of_stretch(try review.subject, review.shown)
   }
-}
-
-// The points that fit and those that don't, as the verdict's reasons count them.
-fn fits_and_misfits(review: Review, stretch: Stretch) -> (List<Size>, List<Size>) {
-  if review.verdict is :false_alarm
-      and too_short(stretch, review.shown, review.picks) is some(in_a_row) {
-    start = in_a_row[0]
-    return (in_a_row, if start > 0 { [start - 1] } else { [] })
-  }
-
-  (stretch.fitting(review.shown), stretch.breaking(review.shown))
 }
 
 // Shades the featured stretch, and counts off the points that came after a signal.
 pub view Bands(review: Review) {
-  stretch = featured(review) else return
+  stretch = featured(review)?.stretch else return
   lateness = review.verdict.late()
   start = if lateness is none { stretch.start() } else { stretch.fitting(review.shown)[0] }
 
@@ -87,13 +75,12 @@ pub view Marks(review: Review) {
       <circle cx="{across(point)}%" cy="{down(points[point], sigma)}%" r="3"/>
     }
   </g>
-  if featured(review) is some(stretch) {
-    (fitting, breaking) = fits_and_misfits(review, stretch)
+  if featured(review) is some(account) {
     <g class={if is_signal { "signal" } else { "near" }}>
-      for point in fitting {
+      for point in account.fitting {
         <circle class="fit" cx="{across(point)}%" cy="{down(points[point], sigma)}%" r="6"/>
       }
-      for point in breaking if not is_signal {
+      for point in account.breaking if not is_signal {
         <circle class="break" cx="{across(point)}%" cy="{down(points[point], sigma)}%" r="5.5"/>
       }
     </g>

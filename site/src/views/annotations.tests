@@ -8,7 +8,8 @@ const starter: List<Rule> = Rulebook.of(:starter).active()
 // The positions that are marked as fitting and as not, after a stop at the last of these points.
 fn marked(rules: [Rule], shown: [Reading], picks: [Size]) -> (List<Size>, List<Size>) {
   review = trial.stopped(chart.starting_with(rules, shown), shown.size, picks)
-  fits_and_misfits(review, featured(review) else panic("nothing was nearest"))
+  account = featured(review) else panic("nothing was nearest")
+  (account.fitting, account.breaking)
 }
 
 test "a selection that's one short is marked as fitting, beside the point that ends it" {

@@ -1,4 +1,5 @@
 // How the page names rules, and describes what the points in a stretch did.
+import ../rules/account { Account }
 import ../rules/batch { Batch }
 import ../rules/rule { Reading, Rule, Way, kind_of }
 import ../rules/rulebook { Refusal, most_rules }
@@ -68,8 +69,10 @@ pub fn what_happened(signal: Stretch, points: [Reading]) -> Text {
 
 // Why a stretch isn't a signal, such as "in points 3 to 10, the pattern breaks at point 7". A
 // batch's point is given by its figure, since tenths of σ would round it.
-pub fn shortfall(stretch: Stretch, points: [Reading], batch: Batch?) -> Text {
-  (fitting, breaking) = (stretch.fitting(points), stretch.breaking(points))
+pub fn shortfall(account: Account, points: [Reading], batch: Batch?) -> Text {
+  (stretch, fitting, breaking) = (account.stretch, account.fitting, account.breaking)
+  if account.is_too_short { return lack_of_length(stretch.rule, fitting) }
+
   all = name_points((fitting + breaking).sorted())
   match stretch.rule {
     :spike(sigmas) => {
@@ -88,7 +91,7 @@ pub fn shortfall(stretch: Stretch, points: [Reading], batch: Batch?) -> Text {
 
 // Why an unbroken pattern isn't a signal, such as "points 2 to 8 are 7 in a row and the rule needs
 // 8".
-pub fn lack_of_length(rule: Rule, in_a_row: [Size]) -> Text {
+fn lack_of_length(rule: Rule, in_a_row: [Size]) -> Text {
   verb = if in_a_row.size > 1 { "are" } else { "is" }
   "{name_points(in_a_row)} {verb} {in_a_row.size} in a row and the rule needs {rule.needed()}"
 }

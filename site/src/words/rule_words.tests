@@ -14,7 +14,7 @@ fn told(rule: Rule, way: Way, points: [Reading]) -> Text {
   if stretch.is_signal(points) {
     what_happened(stretch, points)
   } else {
-    shortfall(stretch, points, none)
+    shortfall(Account.of_stretch(stretch, points), points, none)
   }
 }
 

@@ -1,16 +1,14 @@
 // What the learner is told about a finished chart.
+import ../rules/account { Account }
 import ../rules/chart
 import ../rules/coach
-import ../rules/lookalike { too_short }
 import ../rules/marking { Verdict, grace_points }
 import ../rules/member { follow_up_window }
 import ../rules/signals { Stretch }
 import ../rules/ties { ties }
 import ../rules/trial { Review }
 import ../rules/form
-import ./rule_words {
-  definition, lack_of_length, name_points, shortfall, signal_title, tie_text, what_happened,
-}
+import ./rule_words { definition, name_points, shortfall, signal_title, tie_text, what_happened }
 
 pub fn headline(verdict: Verdict) -> Text {
   match verdict {
@@ -128,18 +126,14 @@ fn about_ties(review: Review, pattern: Stretch, start: Size, end: Size) -> List<
 }
 
 fn about_false_alarm(review: Review, nearest: Stretch) -> List<Text> {
-  // A pattern that's too short may have been cut off by the point just before it.
-  (reason, start) = if too_short(nearest, review.shown, review.picks) is some(in_a_row) {
-    (lack_of_length(nearest.rule, in_a_row), max(0, in_a_row[0] - 1))
-  } else {
-    (shortfall(nearest, review.shown, review.chart.batch), nearest.start())
-  }
-
+  account = Account.of_false_alarm(nearest, review.shown, review.picks)
+  reason = shortfall(account, review.shown, review.chart.batch)
   var sentences: List<Text> = [
     "No listed rule had been met.",
     "The nearest is “{definition(nearest.rule)}”, but {reason}.",
   ]
-  sentences += about_ties(review, nearest, start, nearest.end)
+  start = (account.fitting + account.breaking).min() else panic("the account has no points")
+  sentences += about_ties(review, account.stretch, start, account.stretch.end)
   if signals.first_signal(review.chart.rules, review.chart.sigma(), review.chart.points)
       is some(later) {
     sentences.push(
@@ -161,10 +155,8 @@ fn about_quiet_chart(review: Review) -> List<Text> {
     "This was ordinary scatter, and you left it alone.",
   ]
 
-  [
-    "No listed rule was ever met.",
-    "It came close to “{definition(decoy.rule)}”, but {shortfall(decoy, review.shown, none)}.",
-  ]
+  reason = shortfall(Account.of_stretch(decoy, review.shown), review.shown, none)
+  ["No listed rule was ever met.", "It came close to “{definition(decoy.rule)}”, but {reason}."]
 }
 
 fn count_points(count: Int) -> Text { count.with_noun("point", "points") }

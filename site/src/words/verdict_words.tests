@@ -101,9 +101,8 @@ test "a false alarm never names a break at no point, or counts as many as the ru
 
     nearest = review.subject else panic("nothing was nearest")
     expect not explanation(review)[1].contains("no points")
-    if too_short(nearest, review.shown, picks) is some(in_a_row) {
-      expect in_a_row.size < nearest.rule.needed()
-    }
+    account = Account.of_false_alarm(nearest, review.shown, picks)
+    if account.is_too_short { expect account.fitting.size < nearest.rule.needed() }
   }
 }
 
