@@ -47,6 +47,7 @@ From the owner:
 20. **A return is held only to its form** if the list has changed so that its batch no longer has the missed signal first, or if its rule has passed to another. It's then made up, like any other.
 21. **Saving an edit never undoes a change that its form didn't show.** It's refused if the sheet's name, unit, center line, limit or measurements have changed since the form was opened, or if the sheet has been removed. The page says which, saves nothing and keeps what was typed. That comes in place of the question about clearing, and also applies if the change comes while the question is open. Calls and places that were made meanwhile aren't a change.
 22. **A press that's meant to pause or go on never gives an answer.** At the last point, Auto-feed and Next point stay where they were, switched off, on a wide screen or a phone. Pass the batch has a place of its own, and takes one press, of its button or its key.
+23. **Selected points that make the named pattern unbroken are never said to break it between them,** by the reason or the rings, if there are three or more next to each other. If they end at the latest point, they're counted as too few, along with any earlier points that belong to the pattern. Which rule is named still goes by rules 10 and 11.
 
 Where they're both silent:
 
@@ -59,6 +60,7 @@ Where they're both silent:
 - A return is dropped only once the chart that it would have had is answered, so switching a rule off and on again costs nothing. It leaves that chart to the next return that's waiting. One that has passed to another rule and is then cut short waits under its own.
 - If the list has changed so that the missed points no longer have their signal first, the return is held only to its form. Where that can't come first, it's let out as far as the boldest form.
 - A pattern does break if the selection has fitting points on both sides of the break. Selecting just the odd point before a pattern doesn't count as that.
+- If a selection has other points as well, rule 23 keeps its longest unbroken stretch from being said to break. A rise and then a fall can't both fit, so the shorter may still be what breaks the longer. A break that's selected just before a zigzag shows at the zigzag's second point.
 - When points are counted as too few, the point just before them is ringed as not fitting, whether or not they're one short.
 - A follow-up is one of the next three charts, so that you can't count on which. If the dealer can't find a rule's near miss, as with a run of 9 when a run of 6 is on, another rule's is dealt. If a stricter rule always gets in before a new signal, the chart is marked by the stricter one. That happens to a returning signal only if the list has changed since it was missed, and no form can come first.
 - A habit is going wrong on more than a third of at least three charts of one kind, among your latest 30. Every pattern but a spike counts as a slow change, and overlooking spikes is named only if there's no other habit. A *steady hand* has no habit, three charts with a signal and three without, and has overlooked no more than a third of all those signals.
@@ -88,6 +90,7 @@ The *dealer* is the code that makes up charts. It draws them at random and check
 - **Exact figures.** A batch's points are above, on or below each line, and each other, exactly when its saved figures are. So what's said here of signals and marking holds for batches too.
 - **Marking.** A pass is right, and a stop is a false alarm, exactly when no rule was met in the points shown. A selection is right exactly when it holds a whole signal and no point outside every signal. Points that haven't been shown never change the mark.
 - **The nearest rule.** A false alarm whose selection is one short of an active rule is put down to the first such rule on the list. The selected points are then just the ones that fit. They're counted as too few if they end at the latest point, and otherwise the pattern breaks at the next point and nowhere else. Points that haven't been shown never change the nearest rule. Which rule is named for any other selection is only tested.
+- **Unbroken selections.** If a selection is three or more points next to each other, and is the named rule's pattern by itself, none after the first is counted as breaking it. If it ends at the latest point, it's counted as too few, from the earliest point that belongs to the pattern. A selection that has other points as well is only tested.
 - **Answering.** What's marked is the points that were selected, on the chart that was dealt, and only once. A stop with a selection is always taken, and so is a pass after the last point.
 - **Lateness** is counted from a moment that had a signal, and no earlier moment had one. A signal is overlooked exactly when it's passed, or the stop is over 2 points late or has no whole signal selected.
 - **Made-up charts** never have a point on a line or a level step. One with a planted signal does meet that rule. That the dealer manages to plant a new signal, and doesn't fall back on ordinary scatter, is only tested.

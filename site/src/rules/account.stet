@@ -1,7 +1,7 @@
 // Which points a verdict counts as fitting a pattern. Its reasons and its rings both go by this.
-import ./lookalike { too_short }
-import ./meaning { are_just, is_unbroken }
-import ./rule { Reading }
+import ./lookalike { lookalike, one_short_picks_all_fit, too_short }
+import ./meaning { are_just, first_one_short, is_picked, is_quiet, is_unbroken }
+import ./rule { Reading, Rule, Sigma, Way }
 import ./signals { Stretch }
 
 // If the pattern only lacks length, `breaking` has just the point before it, where there is one.
@@ -18,14 +18,122 @@ pub fn Account.of_stretch(stretch: Stretch, points: [Reading]) -> Account {
   Account { stretch, fitting: stretch.fitting(points), breaking: stretch.breaking(points) }
 }
 
+// `nearest` names the rule. It's a guess, and may take a gentle rise for a broken fall, so it gives
+// way to picks that are plainly that rule's pattern.
 pub fn Account.of_false_alarm(nearest: Stretch, shown: [Reading], picks: [Size]) -> Account {
   require nearest.end <= shown.size
   claim result.stretch.rule == nearest.rule
 
+  guessed = as_guessed(nearest, shown, picks)
+  row = longest_unbroken(nearest, shown, picks) else return guessed
+
+  // If the picks themselves break just before a zigzag, that shows at its second point.
+  is_after_break = nearest.rule is :zigzag(_) and picks.any(point => point + 1 == row.start)
+  first = if is_after_break { row.start + 1 } else { row.start }
+  is_said_to_break = guessed.breaking.any(point => first < point < row.end)
+  is_all_and_latest = row.end == shown.size and picks.all(point => point >= row.start)
+  if is_said_to_break or is_all_and_latest { around(row, nearest, shown) } else { guessed }
+}
+
+fn as_guessed(nearest: Stretch, shown: [Reading], picks: [Size]) -> Account {
+  require nearest.end <= shown.size
+
   in_a_row = too_short(nearest, shown, picks) else return Account.of_stretch(nearest, shown)
-  start = in_a_row[0]
+  Account.too_short(nearest, in_a_row[0], shown.size)
+}
+
+fn Account.too_short(stretch: Stretch, start: Size, end: Size) -> Account {
+  require start <= end
+
   breaking: List<Size> = if start > 0 { [start - 1] } else { [] }
-  Account { stretch: nearest, fitting: in_a_row, breaking, is_too_short: true }
+  Account { stretch, fitting: positions(start, end), breaking, is_too_short: true }
+}
+
+fn positions(start: Size, end: Size) -> List<Size> {
+  require start <= end
+  claim never panics
+  claim terminates
+  claim result.size == end - start and every at, point in result { point == start + at }
+  claim are_just(result, start, end)
+
+  List.filled_by(end - start, at => Size(start + at))
+}
+
+// Points next to each other that are a pattern by themselves. Any two would be a climb.
+data Row { start: Size, end: Size, way: Way } where start + 3 <= end
+
+// The longest row among the picks. Of equals, it's the latest that goes the way of the guess.
+fn longest_unbroken(nearest: Stretch, shown: [Reading], picks: [Size]) -> Row? {
+  claim never panics
+  claim terminates
+  claim if result is some(row) { is_row(nearest, shown, picks, row.start, row.end) }
+  claim every length in 3..=shown.size {
+    if has_row_of(length, nearest, shown, picks) {
+      result is some(row) and row.end - row.start >= length
+    }
+  }
+
+  for length in reverse 3..=shown.size {
+    rows = positions(0, shown.size - length + 1)
+      .filter_map(start => row_at(nearest, shown, picks, start, start + length))
+    if rows.max_by(row => (row.way == nearest.way, row.end)) is some(row) { return row }
+  }
+
+  none
+}
+
+fn row_at(nearest: Stretch, shown: [Reading], picks: [Size], start: Size, end: Size) -> Row? {
+  require start + 3 <= end <= shown.size
+  claim never panics
+  claim terminates
+  claim (result is not none) == is_row(nearest, shown, picks, start, end)
+  claim if result is some(row) { row.start == start and row.end == end }
+
+  for point in start..end {
+    if not picks.has(point) { return none }
+  }
+
+  Row { start, end, way: try unbroken_way(nearest, shown[start..end]) }
+}
+
+spec fn has_row_of(length: Int, nearest: Stretch, shown: [Reading], picks: [Size]) -> Bool {
+  any start in 0..=shown.size - length { is_row(nearest, shown, picks, start, start + length) }
+}
+
+spec fn is_row(nearest: Stretch, shown: [Reading], picks: [Size], start: Int, end: Int) -> Bool {
+  0 <= start
+    and start + 3 <= end <= shown.size
+    and every point in start..end { is_picked(picks, point) }
+    and is_unbroken(nearest.rule, nearest.sigma, shown[start..end])
+}
+
+// The way in which these points are the pattern of the stretch's rule, if they are.
+fn unbroken_way(stretch: Stretch, points: [Reading]) -> Way? {
+  require points.size >= 3
+  claim (result is not none) == is_unbroken(stretch.rule, stretch.sigma, points)
+
+  if stretch.rule is :spike(_) | :cluster(_) { return none }
+  Way.all.first_where(way => {
+    positions(0, points.size).all(at => stretch.rule.margin(way, stretch.sigma, points, at) > 0)
+  })
+}
+
+// The row, with the points on either side that carry it on. It's too short if it reaches the latest
+// point, and otherwise breaks at the next.
+fn around(row: Row, nearest: Stretch, shown: [Reading]) -> Account {
+  require row.end <= shown.size
+  proved require is_unbroken(nearest.rule, nearest.sigma, shown[row.start..row.end])
+  claim result.stretch.rule == nearest.rule
+  claim every point in result.breaking { point < row.start or point >= row.end }
+  claim if row.end == shown.size { result.counts_from(row.start, nearest, shown) }
+
+  var start = row.start, end = row.end
+  while start > 0 and unbroken_way(nearest, shown[start - 1..end]) is not none { start -= 1 }
+  while end < shown.size and unbroken_way(nearest, shown[start..end + 1]) is not none { end += 1 }
+
+  stretch = Stretch { ..nearest, way: row.way, end: min(end + 1, shown.size) }
+  if end == shown.size { return Account.too_short(stretch, start, end) }
+  Account { stretch, fitting: positions(start, end), breaking: [end] }
 }
 
 // Someone whose picks are the named pattern unbroken is never told that it breaks between them,
@@ -41,15 +149,61 @@ pub proof fn unbroken_picks_never_break(
   require are_just(picks, start, end)
     and is_unbroken(nearest.rule, nearest.sigma, shown[start..end])
 
-  spec account = Account.of_false_alarm(nearest, shown, picks)
-  claim every point in account.breaking { point <= start or point >= end }
-  claim if end == shown.size {
-    account.is_too_short
-      and account.fitting.first() is some(first)
-      and first <= start
-      and account.fitting.size == end - first
-      and every at, point in account.fitting { point == first + at }
-      and is_unbroken(nearest.rule, nearest.sigma, shown[first..end])
-      and (first == 0 or not is_unbroken(nearest.rule, nearest.sigma, shown[first - 1..end]))
+  claim if Account.of_false_alarm(nearest, shown, picks) returns account {
+    every point in account.breaking { point <= start or point >= end }
+      and (end < shown.size or account.counts_from(start, nearest, shown))
+  }
+
+  prove is_row(nearest, shown, picks, start, end)
+  prove has_row_of(end - start, nearest, shown, picks)
+
+  if longest_unbroken(nearest, shown, picks) is some(row) {
+    prove is_picked(picks, row.start) and is_picked(picks, row.end - 1)
+    prove row.start == start and row.end == end
+  }
+}
+
+// Whether it counts the points from `start` to the latest, and every earlier one that belongs.
+spec fn Account.counts_from(self, start: Size, nearest: Stretch, shown: [Reading]) -> Bool {
+  @is_too_short
+    and @fitting.first() is some(first)
+    and first <= start <= shown.size
+    and @fitting.size == shown.size - first
+    and every at, point in @fitting { point == first + at }
+    and is_unbroken(nearest.rule, nearest.sigma, shown[first..])
+    and (first == 0 or not is_unbroken(nearest.rule, nearest.sigma, shown[first - 1..]))
+}
+
+// Picks that are one short are just the points that fit. They're counted if they reach the latest
+// point, and otherwise the pattern breaks at the next and nowhere else.
+pub proof fn one_short_picks_are_the_account(
+  rules: [Rule],
+  sigma: Sigma,
+  shown: [Reading],
+  picks: [Size],
+  start: Size,
+  end: Size,
+) {
+  require start < end <= shown.size and are_just(picks, start, end)
+  require is_quiet(rules, sigma, shown) and first_one_short(rules, sigma, shown, picks) is not none
+
+  claim if lookalike(rules, sigma, shown, picks) returns some(nearest)
+      and Account.of_false_alarm(nearest, shown, picks) returns account {
+    are_just(account.fitting, start, end)
+      and account.is_too_short == (end == shown.size)
+      and (account.is_too_short or are_just(account.breaking, end, end + 1))
+  }
+
+  one_short_picks_all_fit(rules, sigma, shown, picks, start, end)
+  if lookalike(rules, sigma, shown, picks) is some(nearest) {
+    prove nearest.sigma == sigma and meaning.is_one_short(nearest.rule, sigma, shown, picks)
+    prove is_picked(picks, start) and is_picked(picks, end - 1)
+    prove end - start == meaning.width(nearest.rule) - 1
+    prove is_unbroken(nearest.rule, sigma, shown[start..end])
+    unbroken_picks_never_break(nearest, shown, picks, start, end)
+    if end == shown.size and start > 0 {
+      prove not meaning.is_satisfied(nearest.rule, sigma, shown[..end])
+      prove every first in 0..start { not is_unbroken(nearest.rule, sigma, shown[first..]) }
+    }
   }
 }

@@ -233,6 +233,13 @@ test "a gentle climb or fall is counted, or breaks at the point after it, and ne
   expect told_of_sheet(rows[..stop].join(" "), 4, last)[1] == "{the_climb}, but {reason}."
 }
 
+test "a gentle climb is found among more points, and takes in those that belong to it" {
+  expect told_of_sheet(gentle_climbs[0], 4, 8)[1]
+    == "{the_climb}, but in points 4 to 8, the pattern breaks at point 8."
+  expect told_of_sheet("51 49 51 49 49.2 49.7 50.2 50.7", 5, 8)[1]
+    == "{the_climb}, but points 4 to 8 are 5 in a row and the rule needs 6."
+}
+
 test "a point that's merely close isn't said to be on a line, or level" {
   expect told_of_sheet("51 52 51 53 51 52 51 49.9999", 1, 7).size == 2
   expect told_of_sheet("47 48 49 51 52 51.9999", 1, 5).size == 2
