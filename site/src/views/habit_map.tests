@@ -1,0 +1,63 @@
+import test_tabs { BrowserTab, css }
+import ../helpers { circle_with, open_circle_as }
+import ../rules/chart
+import ../rules/circle { Circle }
+import ../rules/member { Name }
+import ../rules/sheet_form { form_of }
+import ../rules/trial
+
+with test_tabs
+
+// No name is part of another.
+fn name_of(number: Int) -> Name {
+  Name.of("Member {number.zero_pad(2)}") else panic("that's no name")
+}
+
+fn with_members(take circle: Circle, count: Int) -> Circle {
+  circle.rename(1, "Guest", name_of(1))
+  for number in 2..=count { circle.add(name_of(number)) }
+  circle
+}
+
+// Members who each catch three runs on the dot, and then answer three quiet batches.
+fn alike(count: Int, has_false_alarm: Bool) -> Circle {
+  rows =
+    List.filled_by(150, at => if at % 2 == 1 or (at < 75 and at % 25 < 8) { "51" } else { "49" })
+  var circle = with_members(circle_with([form_of("50", "56", rows.join(" "))]), count)
+  for id in 1..=count {
+    for number in 1..=6 {
+      dealt = chart.Chart.of_batch(circle.rulebook.active(), circle.binder.sheets[0].batch(number))
+      review = match number {
+        1..=3 => trial.stopped(dealt, 8, [0, 1, 2, 3, 4, 5, 6, 7])
+        6 if has_false_alarm => trial.stopped(dealt, 2, [1])
+        else => trial.passed(dealt)
+      }
+
+      circle.record(id, review, 0)
+    }
+  }
+
+  circle
+}
+
+// The member's pin has its center in this part of the map, and is all on the page.
+fn expect_pinned(tab: BrowserTab, number: Int, part: Str) {
+  pin = tab.bounding_box(css(".field .pin[aria-label*='{name_of(number)}']"))
+  (area, page) = (tab.bounding_box(css(".region.{part}")), tab.bounding_box(css("html")))
+  expect area.x <= pin.x + pin.width / 2.0 <= area.x + area.width
+  expect area.y <= pin.y + pin.height / 2.0 <= area.y + area.height
+  expect page.x <= pin.x and pin.x + pin.width <= page.x + page.width
+}
+
+test "steady members who have the same score are all in Steady" {
+  set_time_limit(3m)
+  (count, has_false_alarm) = each((6, false), (6, true), (40, false))
+  tab = open_circle_as(alike(count, has_false_alarm))
+  tab.click("Circle")
+  expect tab.texts(css("tbody tr"))[0].ends_with("Steady hand {Int(has_false_alarm)} of 3 0 of 3")
+  for width in [1280, 390] {
+    tab.resize(width, 800)
+    for number in 1..=count { expect_pinned(tab, number, "steady") }
+    expect not tab.overflows_horizontally(css("html"))
+  }
+}
