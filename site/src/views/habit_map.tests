@@ -1,7 +1,10 @@
-import test_tabs { BrowserTab, css }
+import json
+import random
+import test_tabs { BrowserTab, css, open_blank_tab }
 import ../helpers { circle_with, open_circle_as }
 import ../rules/chart
 import ../rules/circle { Circle }
+import ../rules/habits { Tally }
 import ../rules/member { Name }
 import ../rules/sheet_form { form_of }
 import ../rules/trial
@@ -40,9 +43,11 @@ fn alike(count: Int, has_false_alarm: Bool) -> Circle {
   circle
 }
 
+fn pin_of(number: Int) -> Text { css(".field .pin[aria-label*='{name_of(number)}']") }
+
 // The member's pin has its center in this part of the map, and is all on the page.
 fn expect_pinned(tab: BrowserTab, number: Int, part: Str) {
-  pin = tab.bounding_box(css(".field .pin[aria-label*='{name_of(number)}']"))
+  pin = tab.bounding_box(pin_of(number))
   (area, page) = (tab.bounding_box(css(".region.{part}")), tab.bounding_box(css("html")))
   expect area.x <= pin.x + pin.width / 2.0 <= area.x + area.width
   expect area.y <= pin.y + pin.height / 2.0 <= area.y + area.height
@@ -59,5 +64,65 @@ test "steady members who have the same score are all in Steady" {
     tab.resize(width, 800)
     for number in 1..=count { expect_pinned(tab, number, "steady") }
     expect not tab.overflows_horizontally(css("html"))
+  }
+}
+
+// A saved log of charts without a signal and charts with a run, with these tallies.
+fn log_of(quiet: Tally, slow: Tally) -> Text {
+  verdicts = List.filled_by(quiet.out_of, at => if at < quiet.wrong {
+    `"false_alarm"`
+  } else {
+    `"cleared"`
+  })
+    + List.filled_by(slow.out_of, at => if at < slow.wrong {
+      `{"missed":0}`
+    } else {
+      `{"stopped":[0,"sound"]}`
+    })
+
+  entries = List.filled_by(
+    verdicts.size,
+    at => "\{\"number\":{at + 1},\"verdict\":{verdicts[at]},\"rule\":\{\"run\":8},\"shown\":[1]}",
+  )
+
+  "\"log\":[{entries.join(",")}]"
+}
+
+// Most are at an edge, on a line or just over one.
+fn drawn_tally(edit rng: random.Rng) -> Tally {
+  out_of = rng.between(3, 15)
+  wrong = [0, out_of, out_of / 3, out_of / 3 + 1, rng.between(0, out_of)][rng.below(5)]
+  Tally { wrong, out_of }
+}
+
+// Exactly one in three is on the steady side of a line.
+table part_of(often_alarmed: Bool, often_overlooking: Bool) -> Str {
+  false | false => "steady"
+  true  | false => "chases"
+  false | true  => "overlooks"
+  true  | true  => "both"
+}
+
+test "in drawn circles, everyone's pin is in the part that their figures give, and none is covered" {
+  set_time_limit(3m)
+  (seed, width) = each((1, 1280), (2, 1151), (3, 390), (4, 320))
+  var rng = random.new(seed), saved = json.encode(with_members(Circle(), 24)), parts = List<Text>()
+  for _ in 0..24 {
+    (quiet, slow) = (drawn_tally(edit rng), drawn_tally(edit rng))
+    (before, after) = saved.cut_text(`"log":[]`)
+    saved = "{before}{log_of(quiet, slow)}{after else panic("no log is empty")}"
+    parts.push(part_of(3 * quiet.wrong > quiet.out_of, 3 * slow.wrong > slow.out_of))
+  }
+
+  tab = open_blank_tab()
+  tab.resize(width, 800)
+  tab.store(:local, "circle", saved)
+  tab.visit("/")
+  tab.click("Circle")
+  for at, part in parts { expect_pinned(tab, at + 1, part) }
+  for at in 0..parts.size {
+    // This step fails if anything else is over the pin's center.
+    box = tab.bounding_box(pin_of(at + 1))
+    tab.point_at(pin_of(at + 1), box.width / 2.0, box.height / 2.0)
   }
 }
