@@ -48,6 +48,7 @@ From the owner:
 21. **Saving an edit never undoes a change that its form didn't show.** It's refused if the sheet's name, unit, center line, limit or measurements have changed since the form was opened, or if the sheet has been removed. The page says which, saves nothing and keeps what was typed. That comes in place of the question about clearing, and also applies if the change comes while the question is open. Calls and places that were made meanwhile aren't a change.
 22. **A press that's meant to pause or go on never gives an answer.** At the last point, Auto-feed and Next point stay where they were, switched off, on a wide screen or a phone. Pass the batch has a place of its own, and takes one press, of its button or its key.
 23. **Selected points that make the named pattern unbroken are never said to break it between them,** by the reason or the rings, if there are three or more next to each other. If they end at the latest point, they're counted as too few, along with any earlier points that belong to the pattern. Which rule is named still goes by rules 10 and 11.
+24. **Each pin's center is in the part of the map that its member's two figures give,** however many share a spot. Exactly one in three is on the steady side of a line. Every member on the map can be found there, and nothing runs off the page.
 
 Where they're both silent:
 
@@ -64,6 +65,7 @@ Where they're both silent:
 - When points are counted as too few, the point just before them is ringed as not fitting, whether or not they're one short.
 - A follow-up is one of the next three charts, so that you can't count on which. If the dealer can't find a rule's near miss, as with a run of 9 when a run of 6 is on, another rule's is dealt. If a stricter rule always gets in before a new signal, the chart is marked by the stricter one. That happens to a returning signal only if the list has changed since it was missed, and no form can come first.
 - A habit is going wrong on more than a third of at least three charts of one kind, among your latest 30. Every pattern but a spike counts as a slow change, and overlooking spikes is named only if there's no other habit. A *steady hand* has no habit, three charts with a signal and three without, and has overlooked no more than a third of all those signals.
+- On the map, a pin keeps a little way from the lines and the edges. Members whose pins would cover each other share one, which has their number and opens to list them. Someone for whom it's too early to tell has no pin.
 - On the drill, letters are shortcuts even while the list of names has the focus, so there they don't choose a member.
 - Rule 21 goes for the other forms too. A rename is refused if another tab has renamed or removed that member, and a rule's edit if another tab has changed or removed that rule.
 - Changing the active rules or the member, or reloading, deals a new made-up chart at no cost. The list holds up to 12 rules, and one always stays on. A preset replaces the whole list, so it asks first if that would remove a rule that no preset has.
@@ -106,6 +108,7 @@ The *dealer* is the code that makes up charts. It draws them at random and check
 - **The log.** A finished chart goes in its member's log, with its verdict, the rule that was met or nearest, and any sheet's name and batch number. No other member changes. The log drops only its oldest chart, once it has 30.
 - **Members.** Adding, renaming or removing one changes no other member. A rename is saved only if the member still has the name that its form was opened on. A new name leaves the log and all that's owed as they were. Removing a member takes away their calls, and nobody else's.
 - **Habits.** The counts of false alarms, overlooked slow changes and overlooked spikes match the log. A member is said to have a habit exactly when the rule above says so, and never on fewer than two such mistakes. Nobody is called steady who overlooks more than a third of their signals, or stops on more than a third of their other charts. A stop in time with extra points selected doesn't count against them.
+- **The map.** Each member who is put on it has a pin, which is past a line exactly when more than a third of at least three such charts went wrong. Any two pins are at least 11% of the map apart, across or up. That they're drawn there is only tested.
 - **The list** always has an active rule, has at most 12, and never has the same rule twice. Switching, adding, editing and removing change just the rule that's named. They're refused only where they would break one of those three, or for an edit of a rule that has gone.
 
 Saved data is checked against the claims on the list, the sheets and the circle when it's read, and is set aside if it breaks one. The page then says so, and the next save keeps the old text under `circle.unread`.
@@ -135,4 +138,4 @@ Saved data is checked against the claims on the list, the sheets and the circle 
 | state/ | The page's vars, and what's saved |
 | views/ | The screens, each with its styles and tests |
 
-It uses Stet's look, icons, avatar, tabs, dialog, toasts, tooltips, shortcuts, list_keys and extra/data_table. It leaves out extra/sortable, since the order of the rules only breaks ties, and its `dragging`, since that makes a finger rest before it moves and a sweep across points should start at once. A point's figure is in a line under the chart and not in a tooltip, since a tooltip is for a pointer that rests or the keyboard's focus, and a finger has to read it too. Stet has no part for charts, so those are plain SVG.
+It uses Stet's look, icons, avatar, tabs, dialog, toasts, tooltips, the popover from menus, shortcuts, list_keys and extra/data_table. It leaves out extra/sortable, since the order of the rules only breaks ties, and its `dragging`, since that makes a finger rest before it moves and a sweep across points should start at once. A point's figure is in a line under the chart and not in a tooltip, since a tooltip is for a pointer that rests or the keyboard's focus, and a finger has to read it too. Stet has no part for charts, so those are plain SVG.

@@ -39,7 +39,10 @@ test "each member has a record of their own" {
   expect tab.name_of(css(".pin")) == "Ana: 3 of 3 false alarms, 0 of 0 slow changes overlooked"
 
   chase_noise(tab, "Bo")
-  expect tab.count(css(".spot")) == 1 and tab.count(css(".pin")) == 2
+  expect tab.texts(css(".pin")) == ["2"]
+  tab.click("2 members: Ana, Bo")
+  expect tab.texts(css(".gathered p"))
+    == ["Ana", "Bo"].map(name => "{name} 3 of 3 false alarms, 0 of 0 slow changes overlooked")
 }
 
 test "a chart that one member began isn't handed to the next" {
@@ -243,8 +246,7 @@ test "pins at any edge of the map, alone or together, are clear of both labels" 
     )
     tab.visit("/")
     tab.click("Circle")
-    for nth in 1..=count {
-      pin = tab.bounding_box(css(".pin:nth-child({nth})"))
+    for pin in tab.bounding_boxes(css(".pin")) {
       expect pin.x >= right_edge(tab, css(".up")) + 4.0
       expect pin.y + pin.height + 4.0 <= tab.bounding_box(css(".along")).y
       expect pin.x + pin.width <= right_edge(tab, css("div.panel"))

@@ -21,10 +21,13 @@ figcaption { grid-column: 2; margin: 0.2rem 0 0 }
 .overlooks, .steady { border-right: 1px dashed var(--input) }
 .overlooks, .both { border-bottom: 1px dashed var(--input) }
 
-/* A spot runs from its first pin's center to its last's, so only half a pin can overhang the field. */
-.spot { position: absolute; display: flex; --overhang: calc(-1rem - 2px) }
-.pin { display: flex; border: 2px solid var(--foreground); border-radius: 50%; background: var(--card) }
-.pin:first-child { margin-left: var(--overhang) }
-.pin:last-child { margin-right: var(--overhang) }
-.pin + .pin { margin-left: -0.5rem }
+.spot { position: absolute; display: flex; translate: -50% 50% }
+.pin, .ring { display: flex; border: 2px solid var(--foreground); border-radius: 50%; background: var(--card) }
+button.pin { justify-content: center; width: calc(2rem + 4px); height: calc(2rem + 4px); min-height: 0; padding: 0; font-weight: 700 }
 .provisional { border-style: dashed }
+
+/* A long list is cut partway through a row, which shows that it scrolls. */
+.gathered { display: grid; gap: 0.5rem; max-height: min(18rem, 40dvh); margin: 0; padding: 0; overflow-y: auto }
+.gathered li { display: flex; align-items: center; gap: 0.6rem; margin: 0 }
+.gathered p { min-width: 0; margin: 0; overflow-wrap: anywhere }
+.gathered small { display: block; color: var(--muted-foreground) }

@@ -1,13 +1,10 @@
 // Places people by their two kinds of mistake.
 import avatar { Avatar }
+import widgets/menus
 import ../rules/habits { fewest_charts }
 import ../rules/member { Member }
+import ../rules/spots { spots_of }
 import ../words/habit_words { tally_text }
-
-// The percentages of false alarms and of slow changes overlooked, where there are enough charts.
-fn spot_of(member: Member) -> (Int, Int) {
-  (member.habits().quiet.percent() else 0, member.habits().slow.percent() else 0)
-}
 
 fn is_provisional(member: Member) -> Bool {
   member.habits().quiet.percent() is none or member.habits().slow.percent() is none
@@ -15,7 +12,7 @@ fn is_provisional(member: Member) -> Bool {
 
 pub view HabitMap(members: [Member]) {
   live placed = members.filter(member => member.habits().tendency() != :unknown)
-  live spots = Set.of(@placed.map(spot_of))
+  live spots = spots_of(@placed)
 
   <figure class="map">
     <span class="up">"Slow changes overlooked →"</span>
@@ -24,15 +21,13 @@ pub view HabitMap(members: [Member]) {
       <span class="region both">"Both"</span>
       <span class="region steady">"Steady"</span>
       <span class="region chases">"Chases noise"</span>
-      // People who share a spot stand side by side.
-      for spot in @spots key spot {
-        <div
-          class="spot"
-          style.left="{spot.0}%"
-          style.bottom="{spot.1}%"
-          style.translate="{-spot.0}% 50%"
-        >
-          for member in @placed if spot_of(member) == spot key member.id { <Pin member={member}/> }
+      for spot in @spots key (spot.across, spot.up) {
+        <div class="spot" style.left="{spot.across}%" style.bottom="{spot.up}%">
+          if spot.members is [only] {
+            <Pin member={only}/>
+          } else {
+            <Gathering members={spot.members}/>
+          }
         </div>
       }
     </div>
@@ -45,13 +40,18 @@ pub view HabitMap(members: [Member]) {
       } else {
         "The lines are at one chart in three."
       }
+      if @spots.size < @placed.size { " Press a number to see who's there." }
     </figcaption>
   </figure>
 }
 
+fn figures(member: Member) -> Text {
+  habits = member.habits()
+  "{tally_text(habits.quiet)} false alarms, {tally_text(habits.slow)} slow changes overlooked"
+}
+
 view Pin(member: Member) {
-  live habits = member.habits()
-  live label = "{member.name}: {tally_text(@habits.quiet)} false alarms, {tally_text(@habits.slow)} slow changes overlooked"
+  live label = "{member.name}: {figures(member)}"
 
   <span
     class="pin"
@@ -62,4 +62,28 @@ view Pin(member: Member) {
   >
     <Avatar name={member.name}/>
   </span>
+}
+
+// One pin for several members, which opens to say who they are.
+view Gathering(members: [Member]) {
+  live count = "{members.size} members"
+
+  <menus.Popover
+    class="pin"
+    class.provisional={members.all(is_provisional)}
+    aria-label="{@count}: {members.map(member => Text(member.name)).join(", ")}"
+    popup_label={@count}
+  >
+    view label() { "{members.size}" }
+    <ul class="gathered" tabindex="0">
+      for member in members key member.id {
+        <li>
+          <span class="ring" class.provisional={is_provisional(member)}>
+            <Avatar name={member.name}/>
+          </span>
+          <p><b>{member.name}</b>" "<small>{figures(member)}</small></p>
+        </li>
+      }
+    </ul>
+  </menus.Popover>
 }

@@ -64,6 +64,13 @@ test "steady members who have the same score are all in Steady" {
     tab.resize(width, 800)
     for number in 1..=count { expect_pinned(tab, number, "steady") }
     expect not tab.overflows_horizontally(css("html"))
+
+    tab.click(pin_of(count))
+    expect tab.texts(css(".gathered b")) == List.filled_by(count, at => Text(name_of(at + 1)))
+    list = tab.bounding_box(css(".gathered"))
+    expect 0.0 <= list.x and list.x + list.width <= F64(width)
+    expect 0.0 <= list.y and list.y + list.height <= 800.0
+    tab.press("escape")
   }
 }
 

@@ -39,7 +39,7 @@ test "the report counts each kind of mistake, and names the habit" {
   ]
   expect tab.texts(css(".habit dt")) == ["Slow changes overlooked"]
   expect tab.attribute(css(".habit .bar i"), "style") == "width: 60%;"
-  expect tab.attribute(css(".spot"), "style") == "left: 25%; bottom: 60%; translate: -25% 50%;"
+  expect tab.attribute(css(".spot"), "style") == "left: 25%; bottom: 60%;"
 }
 
 test "each active rule has its own figures" {
