@@ -4,7 +4,7 @@ import ../helpers {
   show_up_to, stop_for, verdict, watch_for_signal,
 }
 import ../rules/circle { fifty_three }
-import ../rules/sheet_form { form_of }
+import ../rules/sheet_form { SheetForm, form_of }
 
 with test_tabs
 
@@ -165,6 +165,55 @@ test "a spike that's fainter than any made-up one is back within 3 charts, thoug
   stop_for(tab, [5])
   expect verdict(tab) == "Caught on the dot"
   expect tab.is_visible("This batch came again as a return, so it changes no call on the sheet.")
+}
+
+// Passes a batch whose spike is fainter than any made-up one, so that the batch has to come again.
+fn after_missing_bore() -> BrowserTab {
+  bore = SheetForm { ..form_of("50", "56", "49 51 56.0001 51 49"), unit: "in" }
+  tab = open_circle_as(circle_with([bore]))
+  pass(tab)
+  tab
+}
+
+// Types these in the fields of the only sheet, and goes back to the drill.
+fn revise(tab: BrowserTab, fields: [(Str, Str)]) {
+  for control in ["Sheets", css(".sheet [data-tip=Edit]")] { tab.click(control) }
+  for (field, typed) in fields { tab.type(field, typed) }
+  tab.click("Save")
+  if tab.is_visible("Change and clear") { tab.click("Change and clear") }
+  tab.click("Drill")
+}
+
+// Answers whatever comes first, until the batch comes again.
+fn go_to_return(tab: BrowserTab) {
+  tab.type("Drill on", "Made-up charts")
+  for _ in 0..3 {
+    if place(tab).starts_with("Batch") { return }
+    play_carefully(tab)
+    tab.click("Next chart")
+  }
+
+  panic("the batch didn't come again")
+}
+
+// Catches the spike, and returns the logbook's rows.
+fn catch_return(tab: BrowserTab) -> List<Text> {
+  show_up_to(tab, 3)
+  stop_for(tab, [3])
+  expect verdict(tab) == "Caught on the dot"
+  tab.click("Report")
+  tab.texts(css(".logbook tbody tr"))
+}
+
+test "a batch that comes again has its sheet's present name and unit, unless the limit has changed" {
+  (limit, name, unit) = each(("56", "Shaft", "mm"), ("57", "Bore", "in"))
+  tab = after_missing_bore()
+  revise(tab, [("Name", "Shaft"), ("Unit, if any", "mm"), ("Upper limit", limit)])
+  go_to_return(tab)
+  expect heading(tab).ends_with(": {name}") and gauge(tab) == "Point 1 of 5 49 {unit}"
+  rows = catch_return(tab)
+  expect rows[0].contains(" {name}, batch 1, as a return Caught on the dot")
+  expect rows[rows.size - 1].starts_with("1 Bore, batch 1 Missed signal")
 }
 
 test "a bolder signal comes back made up, and the sheet then resumes" {
