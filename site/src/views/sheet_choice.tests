@@ -186,7 +186,7 @@ fn revise(tab: BrowserTab, fields: [(Str, Str)]) {
 
 // Answers whatever comes first, until the batch comes again.
 fn go_to_return(tab: BrowserTab) {
-  tab.type("Drill on", "Made-up charts")
+  if tab.is_visible("Drill on") { tab.type("Drill on", "Made-up charts") }
   for _ in 0..3 {
     if place(tab).starts_with("Batch") { return }
     play_carefully(tab)
@@ -214,6 +214,57 @@ test "a batch that comes again has its sheet's present name and unit, unless the
   rows = catch_return(tab)
   expect rows[0].contains(" {name}, batch 1, as a return Caught on the dot")
   expect rows[rows.size - 1].starts_with("1 Bore, batch 1 Missed signal")
+}
+
+fn remove_shaft(tab: BrowserTab) {
+  for control in ["Sheets", "Remove Shaft", "Remove", "Drill"] { tab.click(control) }
+}
+
+// What may happen to the sheet after it's renamed, and whether it then still has the batch.
+table Change  | keeps_batch: Bool | field: Str     | typed: Str {
+  retyped     | true              | "Measurements" | "49.0 51 56.0001 51 49"
+  rows_after  | true              | "Measurements" | "49 51 56.0001 51 49 51"
+  rows_before | true              | "Measurements" | "51 49 51 56.0001 51 49"
+  row_between | false             | "Measurements" | "49 51 56.0001 50 51 49"
+  new_figure  | false             | "Measurements" | "49 51 56.0001 51 48"
+  new_center  | false             | "Center line"  | "49.5"
+  new_limit   | false             | "Upper limit"  | "57"
+  removed     | false             | ""             | ""
+}
+
+test "whatever happens to its sheet, and even once it's on the screen, a return is named as it should be" {
+  set_time_limit(2m)
+  (change, is_under_way) = (each(Change.all), each(false, true))
+  tab = after_missing_bore()
+  if is_under_way {
+    go_to_return(tab)
+    show_up_to(tab, 2)
+  }
+
+  revise(tab, [("Name", "Shaft"), ("Unit, if any", "mm")])
+  if change == :removed {
+    remove_shaft(tab)
+  } else {
+    revise(tab, [(change.field, change.typed.replace(" ", "\n"))])
+  }
+
+  go_to_return(tab)
+  (name, unit) = if change.keeps_batch { ("Shaft", "mm") } else { ("Bore", "in") }
+  expect heading(tab).ends_with(": {name}")
+  expect place(tab) == "Batch 1, {unit}: Point {if is_under_way { 2 } else { 1 }} of 5"
+  expect catch_return(tab)[0].contains(" {name}, batch 1, as a return ")
+}
+
+test "a return that's missed again keeps the name that it had that time, once its sheet has gone" {
+  tab = after_missing_bore()
+  revise(tab, [("Name", "Shaft")])
+  go_to_return(tab)
+  pass(tab)
+  remove_shaft(tab)
+  expect verdict(tab) == "Missed signal" and heading(tab).ends_with(": Shaft")
+  tab.click("Next chart")
+  go_to_return(tab)
+  expect heading(tab).ends_with(": Shaft")
 }
 
 test "a bolder signal comes back made up, and the sheet then resumes" {
