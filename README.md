@@ -49,6 +49,7 @@ From the owner:
 22. **A press that's meant to pause or go on never gives an answer.** At the last point, Auto-feed and Next point stay where they were, switched off, on a wide screen or a phone. Pass the batch has a place of its own, and takes one press, of its button or its key.
 23. **Selected points that make the named pattern unbroken are never said to break it between them,** by the reason or the rings, if there are three or more next to each other. If they end at the latest point, they're counted as too few, along with any earlier points that belong to the pattern. Which rule is named still goes by rules 10 and 11.
 24. **Each pin's center is in the part of the map that its member's two figures give,** however many share a spot. Exactly one in three is on the steady side of a line. Every member on the map can be found there, and nothing runs off the page.
+25. **A batch that comes again has its sheet's present name and unit,** and is logged under that name. If the sheet has been removed, or no longer has that batch's figures, center line and limit, it keeps the name and unit that it had when it was missed.
 
 Where they're both silent:
 
@@ -76,7 +77,7 @@ And for sheets:
 - A figure is shown with the decimals that were typed for it. The lines' labels go by the center line and the limit alone, and one that never ends is marked “≈” and given a fifth decimal. A phone labels just the center line and the limits.
 - A point on a line has a diamond, a level step has “=”, and a step that's too small to see has an arrow. A point within 0.1σ of a line is drawn 0.1σ from it, on its own side. That's only in the drawing. A figure beyond 4σ is on a solid tag, turned on end.
 - Retyping a figure as the same number, such as 25.1 as 25.10, clears nothing, though it does put another tab's form out of date. A sheet that was changed and then changed back can be saved. The logbook keeps the name that a sheet had when the batch was answered.
-- A batch that comes again looks like any batch until it's answered, and the verdict and the logbook then say that it was a return. Like other returns, it starts again after a reload. If it's missed again, it comes again.
+- A batch that comes again looks like any batch until it's answered, and the verdict and the logbook then say that it was a return. Like other returns, it starts again after a reload. If it's missed again, it comes again. Its name and unit follow its sheet's even while it's on the screen, until it's answered. A sheet still has a batch's figures if they're anywhere on it, in a row.
 - What's owed goes ahead of a batch that's partway through, which then resumes at its point. Switching a rule off and on again still restarts that batch. Habits shape only the made-up charts.
 - Someone who is partway through a short batch that's filled keeps their point. A batch that was left short stays so through a change of name, unit, rules or members. An edit that clears the calls cuts the sheet into 25s again.
 - A verdict that's on the screen when rows are added stays until Next chart. Rows for a sheet that another tab has removed are refused.
@@ -101,6 +102,7 @@ The *dealer* is the code that makes up charts. It draws them at random and check
 - **Waiting returns.** After a false alarm, every active kind of rule that was owed a return still is. At most one of a kind waits, just as it was owed, and they keep their places while follow-ups are due. The first in line gets the next chart that has no follow-up, if a rule of its kind is on. How the line moves up after that is only tested.
 - **A missed signal's return.** If the list hasn't changed, the missed rule is the first signal on the chart that's dealt for it. It never stands out more than it did, at its peak or on average, and its peak is lower whenever the dealer is sure of a subtler form. How often the dealer is sure is only tested: it is for every rule of every preset, and on random lists fewer than 1 return in 50 keeps its peak. A return that has passed to another rule comes first, in its form, whenever the dealer is sure that it can. What's dealt otherwise is only tested.
 - **A sheet's missed signal** has the same promises, by its exact figures, whether it returns on a made-up chart or on the batch itself. That the batch comes again only when no made-up chart could do is only tested, on Starter. On a tighter list, the dealer may fail to find one that exists.
+- **A return's name.** Until it's answered, a batch takes its sheet's name and unit if that sheet is there, with the same center line and limit, and the batch's figures in a row. Otherwise it stays as it was dealt. Its points never change.
 - **Batches.** A sheet's batches take in all of its measurements, in order, and each has 1 to 25. A new sheet is cut in 25s, and so is one whose calls an edit has cleared. Only that edit or added rows change the cut.
 - **Calls and places.** A member with no follow-up or return due is dealt the first batch that they have no call for, at their saved point, until there's none left. A call is added only for an answer to that very batch, so nobody skips one or has two. A batch that comes again changes no call or place. A place moves only forward within its batch, until the active rules change or the sheet's figures are edited. A change of rules alters no call. A member is given a batch's calls only once they've answered it.
 - **Sheets.** There are at most 8. An edit is saved exactly when the sheet is still what its form was opened on, and no other sheet has its name. Otherwise nothing changes. It clears the sheet's calls and places exactly when the form's measurements, center line or limit differ from the sheet's. Editing or removing a sheet changes no other. Removing the chosen one goes back to made-up charts.
@@ -122,6 +124,7 @@ Saved data is checked against the claims on the list, the sheets and the circle 
   - logs each chart once, saves a place at each point, and varies which of the three charts has a follow-up
   - hides a batch's calls from the member whose turn it is, until they've answered it
   - checks an edit against what its form was opened on, says why it's refused, and asks nothing first
+  - shows and logs a return under the name that rule 25 gives
   - adds just what was pasted, and then goes back to the sheet
   - keeps logs and what's owed when a sheet is added to, cleared or removed
   - asks before a sheet is cleared or removed, and before a preset removes the circle's own rules

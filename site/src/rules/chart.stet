@@ -80,6 +80,13 @@ pub fn Chart.of_batch(rules: [Rule], batch: Batch) -> Chart {
   Chart { rules, points: batch.readings(), design: :measured, batch }
 }
 
+pub fn Chart.relabel(edit self, sheet_name: Str, unit: Str) {
+  if edit @batch is some(batch) {
+    batch.sheet_name = sheet_name
+    batch.unit = unit
+  }
+}
+
 // Whether the chart is made up, and its first signal is of this rule and within these bounds.
 pub spec fn Chart.leads_with(self, rule: Rule, bounds: Bounds) -> Bool {
   @batch is none

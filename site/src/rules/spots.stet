@@ -26,7 +26,10 @@ spec fn is_true_to(distance: Int, tally: Tally) -> Bool {
 
 pub fn spots_of(members: [Member]) -> List<Spot> {
   // Everyone has a pin, which is in the part that their two figures give, and no two pins crowd.
-  claim every member in members { any spot in result { spot.members.has(member) } }
+  claim every member in members {
+    any spot in result { spot.members.has(member) }
+  }
+
   claim every spot in result {
     every member in spot.members {
       is_true_to(spot.across, member.habits().quiet) and is_true_to(spot.up, member.habits().slow)
@@ -40,7 +43,8 @@ pub fn spots_of(members: [Member]) -> List<Spot> {
   var spots = List<Spot>()
   for member in members {
     invariant every spot in spots {
-      (5 <= spot.across <= 28 or 39 <= spot.across <= 95) and (5 <= spot.up <= 28 or 39 <= spot.up <= 95)
+      (5 <= spot.across <= 28 or 39 <= spot.across <= 95)
+        and (5 <= spot.up <= 28 or 39 <= spot.up <= 95)
     }
 
     habits = member.habits()

@@ -1,6 +1,7 @@
 // One go at one chart. The chart is private until the answer has been marked, so no view can show
 // a point early.
 import ./batch { Batch }
+import ./binder { Binder }
 import ./chart { Chart }
 import ./lookalike { lookalike }
 import ./marking { Answer, Verdict, is_deserved, mark }
@@ -88,6 +89,34 @@ pub fn Trial.batch_so_far(self) -> Batch? {
 
   batch = try @chart.batch
   Batch { ..batch, figures: batch.figures[..@shown_count] }
+}
+
+// Until it's answered, a batch goes by its sheet's present name and unit, if the sheet still has
+// it.
+pub fn Trial.labeled_by(self, binder: Binder) -> Trial {
+  claim never panics
+  claim result.shown_count == @shown_count and result.phase == @phase
+  claim result.rules() == @rules() and result.chart.points == @chart.points
+  claim result.chart.design == @chart.design
+  claim if @phase is not :marked(_, _)
+      and @chart.batch is some(batch)
+      and binder.sheet(batch.sheet_id) is some(sheet)
+      and sheet.contents.has(batch) {
+    result.chart.batch
+      == Batch { ..batch, sheet_name: sheet.contents.name, unit: sheet.contents.unit }
+  } else {
+    result == self
+  }
+
+  var labeled = copy self
+  if @phase is not :marked(_, _)
+      and @chart.batch is some(batch)
+      and binder.sheet(batch.sheet_id) is some(sheet)
+      and sheet.contents.has(batch) {
+    labeled.chart.relabel(sheet.contents.name, sheet.contents.unit)
+  }
+
+  labeled
 }
 
 pub fn Trial.picks(self) -> List<Size> {

@@ -22,7 +22,8 @@ data Turn {
 var turn = new_turn()
 pub var is_feeding = false
 
-pub live current = @turn.trial
+// A return is dealt as it was missed, and its sheet may be renamed at any time until it's answered.
+pub live current = @turn.trial.labeled_by(saved.binder)
 pub live batch = @current.batch_so_far()
 pub live number = @turn.number
 pub live is_return = @turn.is_return
@@ -108,7 +109,9 @@ pub fn set_picked(from: Int, to: Int, is_picked: Bool) {
 }
 
 pub fn submit() {
-  if @turn.trial.submit() and @current.review() is some(review) {
+  var answered = copy @current
+  if answered.submit() and answered.review() is some(review) {
+    @turn.trial = answered
     saved.record(@turn.learner_id, review)
   }
 }
