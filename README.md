@@ -14,10 +14,6 @@ It has no server, and keeps everything in the browser. It's written in Stet, who
     stet prove          # proves the claims
     stet release        # writes the site to site/dist
 
-## A question for the owner
-
-**What should added rows do to a short last batch?** The ticket's cases all start from whole batches. If nobody has answered the short batch, the new rows fill it, as rule 13 says. If anyone has, it stays short and the new rows start the next batch, so 53 rows and then 30 make batches of 25, 25, 3, 25 and 5. Filling it would leave that member with points that they never get, or with a call to make again. The cost is that a pattern which spans the two batches isn't a signal, so a few rows a week make batches that are too short for a run.
-
 ## The rules that it keeps
 
 From the brief:
@@ -50,6 +46,7 @@ From the owner:
 23. **Selected points that make the named pattern unbroken are never said to break it between them,** by the reason or the rings, if there are three or more next to each other. If they end at the latest point, they're counted as too few, along with any earlier points that belong to the pattern. Which rule is named still goes by rules 10 and 11.
 24. **Each pin's center is in the part of the map that its member's two figures give,** however many share a spot. Exactly one in three is on the steady side of a line. Every member on the map can be found there, and nothing runs off the page.
 25. **A batch that comes again has its sheet's present name and unit,** and is logged under that name. If the sheet has been removed, or no longer has that batch's figures, center line and limit, it keeps the name and unit that it had when it was missed.
+26. **A short batch that someone has answered stays short,** and added rows start the next batch. So 53 rows and then 30 make batches of 25, 25, 3, 25 and 5. If nobody has answered it, the new rows fill it. The cost is that a pattern which spans two batches isn't a signal, so a few rows a week can make batches that are too short for a run.
 
 Where they're both silent:
 

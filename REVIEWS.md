@@ -1,5 +1,7 @@
 # Reviews
 
+These are as they were written. Every bug below has since been fixed, except the second review's bug 4. So has the click that passed a batch, and the edit of a removed sheet. The short batch is settled, as README's rule 26.
+
 ## 2027-01-09, at c6e6207
 
 ### Bug: saving an edit deletes the rows that another tab has added
