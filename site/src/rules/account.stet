@@ -154,11 +154,12 @@ pub proof fn unbroken_picks_never_break(
       and (end < shown.size or account.counts_from(start, nearest, shown))
   }
 
-  prove is_row(nearest, shown, picks, start, end)
   prove has_row_of(end - start, nearest, shown, picks)
 
   if longest_unbroken(nearest, shown, picks) is some(row) {
     prove is_picked(picks, row.start) and is_picked(picks, row.end - 1)
+
+    // The longest row is within the picks and as long as they are, so it's all of them.
     prove row.start == start and row.end == end
   }
 }
@@ -199,11 +200,9 @@ pub proof fn one_short_picks_are_the_account(
     prove nearest.sigma == sigma and meaning.is_one_short(nearest.rule, sigma, shown, picks)
     prove is_picked(picks, start) and is_picked(picks, end - 1)
     prove end - start == meaning.width(nearest.rule) - 1
-    prove is_unbroken(nearest.rule, sigma, shown[start..end])
     unbroken_picks_never_break(nearest, shown, picks, start, end)
     if end == shown.size and start > 0 {
       prove not meaning.is_satisfied(nearest.rule, sigma, shown[..end])
-      prove every first in 0..start { not is_unbroken(nearest.rule, sigma, shown[first..]) }
     }
   }
 }
