@@ -59,7 +59,7 @@ Where they're both silent:
 - A return is dropped only once the chart that it would have had is answered, so switching a rule off and on again costs nothing. It leaves that chart to the next return that's waiting. One that has passed to another rule and is then cut short waits under its own.
 - If the list has changed so that the missed points no longer have their signal first, the return is held only to its form. Where that can't come first, it's let out as far as the boldest form.
 - A pattern does break if the selection has fitting points on both sides of the break. Selecting just the odd point before a pattern doesn't count as that.
-- If a selection has other points as well, rule 23 keeps its longest unbroken stretch from being said to break. A rise and then a fall can't both fit, so the shorter may still be what breaks the longer. A break that's selected just before a zigzag shows at the zigzag's second point.
+- Rule 23 also keeps three such points from being said to break when more are selected. The reason is then about the longest unbroken stretch of the selection. A rise and then a fall can't both fit, so the one is still ringed where it meets the other. A selection that reaches across a break may be told of that in place of a count, and in a zigzag the break shows a point later.
 - When points are counted as too few, the point just before them is ringed as not fitting, whether or not they're one short.
 - A follow-up is one of the next three charts, so that you can't count on which. If the dealer can't find a rule's near miss, as with a run of 9 when a run of 6 is on, another rule's is dealt. If a stricter rule always gets in before a new signal, the chart is marked by the stricter one. That happens to a returning signal only if the list has changed since it was missed, and no form can come first.
 - A habit is going wrong on more than a third of at least three charts of one kind, among your latest 30. Every pattern but a spike counts as a slow change, and overlooking spikes is named only if there's no other habit. A *steady hand* has no habit, three charts with a signal and three without, and has overlooked no more than a third of all those signals.

@@ -26,11 +26,8 @@ pub fn Account.of_false_alarm(nearest: Stretch, shown: [Reading], picks: [Size])
 
   guessed = as_guessed(nearest, shown, picks)
   row = longest_unbroken(nearest, shown, picks) else return guessed
-
-  // If the picks themselves break just before a zigzag, that shows at its second point.
-  is_after_break = nearest.rule is :zigzag(_) and picks.any(point => point + 1 == row.start)
-  first = if is_after_break { row.start + 1 } else { row.start }
-  is_said_to_break = guessed.breaking.any(point => first < point < row.end)
+  is_said_to_break =
+    guessed.breaking.any(point => is_reached_within_row(point, nearest, shown, picks))
   is_all_and_latest = row.end == shown.size and picks.all(point => point >= row.start)
   if is_said_to_break or is_all_and_latest { around(row, nearest, shown) } else { guessed }
 }
@@ -80,6 +77,17 @@ fn longest_unbroken(nearest: Stretch, shown: [Reading], picks: [Size]) -> Row? {
   }
 
   none
+}
+
+// Whether this point and the one before it are in the same row.
+fn is_reached_within_row(point: Size, nearest: Stretch, shown: [Reading], picks: [Size]) -> Bool {
+  if 2 <= point < shown.size and row_at(nearest, shown, picks, point - 2, point + 1) is not none {
+    return true
+  }
+
+  // If the picks themselves break just before a zigzag, that shows at its second point.
+  if nearest.rule is :zigzag(_) and point >= 2 and picks.has(point - 2) { return false }
+  1 <= point < shown.size - 1 and row_at(nearest, shown, picks, point - 1, point + 2) is not none
 }
 
 fn row_at(nearest: Stretch, shown: [Reading], picks: [Size], start: Size, end: Size) -> Row? {
@@ -155,6 +163,7 @@ pub proof fn unbroken_picks_never_break(
   }
 
   prove has_row_of(end - start, nearest, shown, picks)
+  prove every from in start..=end - 3 { is_row(nearest, shown, picks, from, from + 3) }
 
   if longest_unbroken(nearest, shown, picks) is some(row) {
     prove is_picked(picks, row.start) and is_picked(picks, row.end - 1)

@@ -240,6 +240,13 @@ test "a gentle climb is found among more points, and takes in those that belong 
     == "{the_climb}, but points 4 to 8 are 5 in a row and the rule needs 6."
 }
 
+test "of two unbroken stretches that go opposite ways, neither is said to break all along" {
+  expect told_of_sheet("52 53 52 53 48 47 48", 1, 7, listed: [:run(8)])[1]
+    .ends_with("but in points 1 to 5, the pattern breaks at point 5.")
+  expect told_of_sheet("46 48 51 53 51 48", 1, 6, listed: [:climb(6)])[1]
+    .ends_with("but in points 1 to 5, the pattern breaks at point 5.")
+}
+
 test "a point that's merely close isn't said to be on a line, or level" {
   expect told_of_sheet("51 52 51 53 51 52 51 49.9999", 1, 7).size == 2
   expect told_of_sheet("47 48 49 51 52 51.9999", 1, 5).size == 2
