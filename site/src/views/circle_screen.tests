@@ -109,6 +109,16 @@ test "a rename is refused once another tab has renamed that member, and the text
     == ["This member has been renamed since you opened this form, so nothing was saved."]
 }
 
+test "a rename is refused once another tab has removed that member, and the text stays" {
+  (tab, other) = (open_circle(["A"]), open_tab("/"))
+  tab.click("Rename A")
+  tab.type("Name", "B")
+  for control in ["Circle", "Remove A", "Remove"] { other.click(control) }
+  tab.click("Save")
+  expect tab.texts(role(:alert)) == ["This member has been removed, so nothing was saved."]
+  expect tab.value("Name") == "B" and names(tab) == ["Guest"]
+}
+
 test "removing a member asks first, leaves the turn where it was, and spares the last one" {
   tab = open_circle(["Ana", "Bo"])
   tab.type("Whose turn", "Ana")

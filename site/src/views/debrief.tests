@@ -99,6 +99,39 @@ test "none of a gentle climb's points is ringed as not fitting" {
   expect circled(tab, "fit") == [4, 5, 6, 7] and circled(tab, "break") == [misfit]
 }
 
+fn caption(tab: BrowserTab) -> Text { tab.texts(css(".caption")).join("") }
+
+test "a fall that's caught a point late is named in the reasons, on the chart and in the legend" {
+  tab = open_sheet("50", "56", "49 53 52 51 49 48 47 46.5 51")
+  show_up_to(tab, 8)
+  stop_for(tab, [2, 3, 4, 5, 6, 7])
+  expect verdict(tab) == "Caught, 1 point late" and caption(tab) == "Steady fall"
+  expect reasons(tab)
+    == "Steady fall: points 2 to 7 fell at every step. The signal was complete at point 7. "
+      + "You stopped at point 8, 1 point late."
+  expect tab.texts(css(".legend:has(.fit) li")) == ["First signal", "Your selection", "Never shown"]
+}
+
+const but_the_climb =
+  "No listed rule had been met. The nearest is “6 in a row, all rising or all falling”, but"
+
+test "two selected points are counted with the one before them that belongs to the pattern" {
+  tab = open_sheet("50", "56", "51 49 51 49 48 51")
+  show_up_to(tab, 5)
+  stop_for(tab, [4, 5])
+  expect verdict(tab) == "False alarm" and caption(tab) == "Falls short"
+  expect reasons(tab) == "{but_the_climb} points 3 to 5 are 3 in a row and the rule needs 6."
+  expect circled(tab, "fit") == [3, 4, 5] and circled(tab, "break") == [2]
+}
+
+test "a selected rise that ends before the latest point may be said to break on both sides" {
+  tab = open_sheet("50", "56", "51 48 49 51 52 49 51")
+  show_up_to(tab, 6)
+  stop_for(tab, [3, 4, 5])
+  expect verdict(tab) == "False alarm" and circled(tab, "break") == [2, 6]
+  expect reasons(tab) == "{but_the_climb} in points 1 to 6, the pattern breaks at points 2 and 6."
+}
+
 test "the wrong points, or too many, are named" {
   (tab, run) = at_a_run()
   if each(true, false) {

@@ -285,3 +285,23 @@ test "a bolder signal comes back made up, and the sheet then resumes" {
 
   expect batches == ["Batch 2", "Batch 3", "Batch 4"] and peaks is [31..=36]
 }
+
+test "a batch doesn't come again once another rule would be first in it, and its return is made up" {
+  cluster_switch = role(:switch, "2 of 3 in a row beyond 2σ, on the same side")
+  tab = open_sheet("50", "56", "55 55 49 56.0001 51")
+  for control in ["Rules", cluster_switch, "Drill"] { tab.click(control) }
+  pass(tab)
+  expect verdict(tab) == "Missed signal" and reasons(tab).starts_with("Spike: point 4 was above")
+  expect tab.has_text(css(".outlook"), "It's already as faint as they come.")
+  for control in ["Rules", cluster_switch, "Drill"] { tab.click(control) }
+
+  var has_returned = false
+  for _ in 0..3 {
+    expect not heading(tab).ends_with("Bore")
+    play_carefully(tab)
+    if reasons(tab).starts_with("Spike") and latest_reading(tab).abs() == 31 { has_returned = true }
+    tab.click("Next chart")
+  }
+
+  expect has_returned
+}

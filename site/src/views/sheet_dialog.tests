@@ -110,3 +110,20 @@ test "a tab that slept through a change is refused too, and isn't asked first" {
   tab.click("Save")
   expect tab.texts(role(:alert)) == [changed] and tab.stored(:local, "circle") == longer
 }
+
+test "a form that was refused can be saved once the other tab has changed the sheet back" {
+  (tab, other) = (open_sheet("50", "56", in_turn(5)), open_tab("/"))
+  open_edit(tab)
+  tab.type("Name", "Shaft")
+  for unit in ["in", "mm"] {
+    open_edit(other)
+    other.type("Unit, if any", unit)
+    other.click("Save")
+    tab.click("Save")
+    if unit == "in" { expect tab.texts(role(:alert)) == [changed] }
+  }
+
+  expect not tab.is_visible(css("dialog"))
+  expect tab.texts(css(".sheet hgroup"))
+    == ["Shaft 5 measurements. The center line is 50 mm, and the limits are 44 and 56 mm."]
+}

@@ -49,6 +49,24 @@ test "a bad row is named, nothing is saved, and the text stays for mending" {
     == ["Bore 6 measurements. The center line is 25.00 mm, and the limits are 24.97 and 25.03 mm."]
 }
 
+test "a form's flaws are named one at a time, and a long row is cut short" {
+  tab = open_tab("/")
+  tab.click("Sheets")
+  add(tab, form_of("5O", "56,0", "49,51,49,51,49,51,49,51,49,51"))
+  expect tab.texts(role(:alert))[0].starts_with("The center line isn't a figure.")
+  for (field, typed, next_flaw) in [
+    ("Center line", "50", "The upper limit isn't a figure."),
+    ("Upper limit", "56", "Row 1, “49,51,49,51,49,51,49,51,…”, isn't a figure."),
+  ] {
+    tab.type(field, typed)
+    expect not tab.is_visible(role(:alert))
+    tab.click("Save")
+    expect tab.texts(role(:alert))[0].starts_with(next_flaw)
+  }
+
+  expect tab.stored(:local, "circle") is none
+}
+
 test "too few or too many measurements, a limit on the center line and a taken name are refused" {
   (form, message) = each(
     (form_of("0", "1", "1 ".repeat(4)), "A sheet takes 5 to 500 measurements, and this has 4."),

@@ -1,5 +1,6 @@
 import test_tabs { css, open_tab }
-import ../helpers { pass, stop_for, watch_for_signal }
+import ../helpers { open_circle_as, pass, stop_for, watch_for_signal }
+import ./call_table { grown_by_ones }
 
 with test_tabs
 
@@ -27,4 +28,17 @@ test "recent calls are listed in order, with the streak" {
   expect tab.name_of(css(".calls li:first-child")) == "Chart 1: False alarm"
   expect tab.count(css(".calls .call-success")) == 2 and tab.count(css(".calls li")) == 8
   expect tab.is_visible("2 right in a row.")
+}
+
+test "a streak that's longer than the logbook is said to be 30 or more" {
+  tab = open_circle_as(grown_by_ones(29))
+  pass(tab)
+  expect tab.texts(css(".streak")) == ["30 right in a row."]
+  for control in ["Sheets", "Add measurements to Bore"] { tab.click(control) }
+  tab.type("Measurements", "51")
+  for control in ["Add", "Drill", "Next chart"] { tab.click(control) }
+  pass(tab)
+  expect tab.texts(css(".streak")) == ["30 right in a row, or more."]
+  tab.click("Report")
+  expect tab.is_visible("From the latest 30 charts.")
 }
