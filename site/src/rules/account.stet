@@ -1,7 +1,8 @@
 // Which points a verdict counts as fitting a pattern. Its reasons and its rings both go by this.
-import ./lookalike { lookalike, one_short_picks_all_fit, too_short }
-import ./meaning { are_just, first_one_short, is_picked, is_quiet, is_unbroken }
-import ./rule { Reading, Rule, Sigma, Way }
+import ./chain { Chain, is_picked_chain, picked_chains }
+import ./lookalike { lookalike }
+import ./meaning { are_just, first_one_short, is_picked, is_quiet, is_satisfied, is_unbroken }
+import ./rule { Reading, Rule, Sigma }
 import ./signals { Stretch }
 
 // If the pattern only lacks length, `breaking` has just the point before it, where there is one.
@@ -12,136 +13,88 @@ pub data Account {
   is_too_short: Bool = false,
 }
 
+// Why a stop was a false alarm. `nearest` names the rule, and the first of these that applies says
+// which points the reason is about.
+pub fn Account.of_false_alarm(nearest: Stretch, shown: [Reading], picks: [Size]) -> Account {
+  require nearest.end <= shown.size
+  claim result.stretch.rule == nearest.rule
+
+  picked = picked_chains(nearest.rule, nearest.sigma, shown, picks)
+  latest = latest_chain(nearest, shown, picks)
+
+  if picked.max_by(chain => (chain.size(), chain.way == nearest.way, chain.end)) is some(longest) {
+    // The whole selection is the pattern, up to the latest point, so it's only too short.
+    if longest.end == shown.size and picks.all(point => point >= longest.start) {
+      return Account.of_chain(longest, shown)
+    }
+
+    // `nearest` is a guess, and may take a gentle rise for a broken fall. So it isn't used if it
+    // would put a break between selected points that are plainly the pattern.
+    breaks = if latest is some(chain) { point_before(chain) } else { nearest.breaking(shown) }
+    if breaks.any(point => picked.any(chain => is_inside(chain, point, picks))) {
+      return Account.of_chain(longest, shown)
+    }
+  }
+
+  // The nearest pattern is unbroken up to the latest point, so it's only too short.
+  if latest is some(chain) { return Account.of_chain(chain, shown) }
+
+  // Otherwise it breaks wherever a point doesn't fit.
+  Account.of_stretch(nearest, shown)
+}
+
 pub fn Account.of_stretch(stretch: Stretch, points: [Reading]) -> Account {
   require stretch.end <= points.size
 
   Account { stretch, fitting: stretch.fitting(points), breaking: stretch.breaking(points) }
 }
 
-// `nearest` names the rule. It's a guess, and may take a gentle rise for a broken fall, so it gives
-// way to picks that are plainly that rule's pattern.
-pub fn Account.of_false_alarm(nearest: Stretch, shown: [Reading], picks: [Size]) -> Account {
+// All that carries the chain on fits. It's too short if it then reaches the latest point, and
+// otherwise breaks at the next.
+fn Account.of_chain(chain: Chain, shown: [Reading]) -> Account {
+  require chain.end <= shown.size
+  claim result.stretch.rule == chain.rule
+  claim every point in result.breaking { point < chain.start or point >= chain.end }
+  claim if chain.is_in(shown) and chain.size() >= 3 and chain.end == shown.size {
+    result.counts_from(chain.start, chain.rule, chain.sigma, shown)
+  }
+
+  whole = chain.grown(shown)
+  is_too_short = whole.end == shown.size
+  Account {
+    stretch: whole.stretch(shown),
+    fitting: List.filled_by(whole.size(), at => Size(whole.start + at)),
+    breaking: if is_too_short { point_before(whole) } else { [whole.end] },
+    is_too_short,
+  }
+}
+
+fn point_before(chain: Chain) -> List<Size> {
+  if chain.start > 0 { [chain.start - 1] } else { [] }
+}
+
+// The chain of the nearest pattern that reaches the latest point. It's none if that point doesn't
+// fit, or if the picks reach back across the pattern's last break.
+fn latest_chain(nearest: Stretch, shown: [Reading], picks: [Size]) -> Chain? {
   require nearest.end <= shown.size
-  claim result.stretch.rule == nearest.rule
+  claim if result is some(chain) { chain.rule == nearest.rule and chain.end == shown.size }
 
-  guessed = as_guessed(nearest, shown, picks)
-  row = longest_unbroken(nearest, shown, picks) else return guessed
-  is_said_to_break =
-    guessed.breaking.any(point => is_reached_within_row(point, nearest, shown, picks))
-  is_all_and_latest = row.end == shown.size and picks.all(point => point >= row.start)
-  if is_said_to_break or is_all_and_latest { around(row, nearest, shown) } else { guessed }
+  if nearest.rule is :spike(_) | :cluster(_) { return none }
+  fitting = nearest.fitting(shown)
+  if shown.is_empty() or not fitting.has(shown.size - 1) { return none }
+
+  Stretch { rule, sigma, way, end } = nearest
+  chain = Chain { rule, sigma, way, start: end - 1, end }.grown(shown)
+
+  // The point just before the chain is the odd one out, so picking it too changes nothing.
+  if fitting.any(point => point < chain.start - 1 and picks.has(point)) { none } else { chain }
 }
 
-fn as_guessed(nearest: Stretch, shown: [Reading], picks: [Size]) -> Account {
-  require nearest.end <= shown.size
-
-  in_a_row = too_short(nearest, shown, picks) else return Account.of_stretch(nearest, shown)
-  Account.too_short(nearest, in_a_row[0], shown.size)
-}
-
-fn Account.too_short(stretch: Stretch, start: Size, end: Size) -> Account {
-  require start <= end
-
-  breaking: List<Size> = if start > 0 { [start - 1] } else { [] }
-  Account { stretch, fitting: positions(start, end), breaking, is_too_short: true }
-}
-
-fn positions(start: Size, end: Size) -> List<Size> {
-  require start <= end
-  claim never panics
-  claim terminates
-  claim result.size == end - start and every at, point in result { point == start + at }
-  claim are_just(result, start, end)
-
-  List.filled_by(end - start, at => Size(start + at))
-}
-
-// Points next to each other that are a pattern by themselves. Any two would be a climb.
-data Row { start: Size, end: Size, way: Way } where start + 3 <= end
-
-// The longest row among the picks. Of equals, it's the latest that goes the way of the guess.
-fn longest_unbroken(nearest: Stretch, shown: [Reading], picks: [Size]) -> Row? {
-  claim never panics
-  claim terminates
-  claim if result is some(row) { is_row(nearest, shown, picks, row.start, row.end) }
-  claim every length in 3..=shown.size {
-    if has_row_of(length, nearest, shown, picks) {
-      result is some(row) and row.end - row.start >= length
-    }
-  }
-
-  for length in reverse 3..=shown.size {
-    rows = positions(0, shown.size - length + 1)
-      .filter_map(start => row_at(nearest, shown, picks, start, start + length))
-    if rows.max_by(row => (row.way == nearest.way, row.end)) is some(row) { return row }
-  }
-
-  none
-}
-
-// Whether this point and the one before it are in the same row.
-fn is_reached_within_row(point: Size, nearest: Stretch, shown: [Reading], picks: [Size]) -> Bool {
-  if 2 <= point < shown.size and row_at(nearest, shown, picks, point - 2, point + 1) is not none {
-    return true
-  }
-
-  // If the picks themselves break just before a zigzag, that shows at its second point.
-  if nearest.rule is :zigzag(_) and point >= 2 and picks.has(point - 2) { return false }
-  1 <= point < shown.size - 1 and row_at(nearest, shown, picks, point - 1, point + 2) is not none
-}
-
-fn row_at(nearest: Stretch, shown: [Reading], picks: [Size], start: Size, end: Size) -> Row? {
-  require start + 3 <= end <= shown.size
-  claim never panics
-  claim terminates
-  claim (result is not none) == is_row(nearest, shown, picks, start, end)
-  claim if result is some(row) { row.start == start and row.end == end }
-
-  for point in start..end {
-    if not picks.has(point) { return none }
-  }
-
-  Row { start, end, way: try unbroken_way(nearest, shown[start..end]) }
-}
-
-spec fn has_row_of(length: Int, nearest: Stretch, shown: [Reading], picks: [Size]) -> Bool {
-  any start in 0..=shown.size - length { is_row(nearest, shown, picks, start, start + length) }
-}
-
-spec fn is_row(nearest: Stretch, shown: [Reading], picks: [Size], start: Int, end: Int) -> Bool {
-  0 <= start
-    and start + 3 <= end <= shown.size
-    and every point in start..end { is_picked(picks, point) }
-    and is_unbroken(nearest.rule, nearest.sigma, shown[start..end])
-}
-
-// The way in which these points are the pattern of the stretch's rule, if they are.
-fn unbroken_way(stretch: Stretch, points: [Reading]) -> Way? {
-  require points.size >= 3
-  claim (result is not none) == is_unbroken(stretch.rule, stretch.sigma, points)
-
-  if stretch.rule is :spike(_) | :cluster(_) { return none }
-  Way.all.first_where(way => {
-    positions(0, points.size).all(at => stretch.rule.margin(way, stretch.sigma, points, at) > 0)
-  })
-}
-
-// The row, with the points on either side that carry it on. It's too short if it reaches the latest
-// point, and otherwise breaks at the next.
-fn around(row: Row, nearest: Stretch, shown: [Reading]) -> Account {
-  require row.end <= shown.size
-  proved require is_unbroken(nearest.rule, nearest.sigma, shown[row.start..row.end])
-  claim result.stretch.rule == nearest.rule
-  claim every point in result.breaking { point < row.start or point >= row.end }
-  claim if row.end == shown.size { result.counts_from(row.start, nearest, shown) }
-
-  var start = row.start, end = row.end
-  while start > 0 and unbroken_way(nearest, shown[start - 1..end]) is not none { start -= 1 }
-  while end < shown.size and unbroken_way(nearest, shown[start..end + 1]) is not none { end += 1 }
-
-  stretch = Stretch { ..nearest, way: row.way, end: min(end + 1, shown.size) }
-  if end == shown.size { return Account.too_short(stretch, start, end) }
-  Account { stretch, fitting: positions(start, end), breaking: [end] }
+// Whether a break at this point would come between two of the chain's. A zigzag's break shows a
+// point late, so one at its second point is fair if the point before the chain was picked too.
+fn is_inside(chain: Chain, point: Size, picks: [Size]) -> Bool {
+  is_lagging = chain.rule is :zigzag(_) and chain.start > 0 and picks.has(chain.start - 1)
+  chain.start + Int(is_lagging) < point < chain.end
 }
 
 // Someone whose picks are the named pattern unbroken is never told that it breaks between them,
@@ -159,29 +112,29 @@ pub proof fn unbroken_picks_never_break(
 
   claim if Account.of_false_alarm(nearest, shown, picks) returns account {
     every point in account.breaking { point <= start or point >= end }
-      and (end < shown.size or account.counts_from(start, nearest, shown))
+      and (end < shown.size or account.counts_from(start, nearest.rule, nearest.sigma, shown))
   }
 
-  prove has_row_of(end - start, nearest, shown, picks)
-  prove every from in start..=end - 3 { is_row(nearest, shown, picks, from, from + 3) }
+  prove is_picked_chain(nearest.rule, nearest.sigma, shown, picks, start, end)
 
-  if longest_unbroken(nearest, shown, picks) is some(row) {
-    prove is_picked(picks, row.start) and is_picked(picks, row.end - 1)
-
-    // The longest row is within the picks and as long as they are, so it's all of them.
-    prove row.start == start and row.end == end
+  // No chain goes beyond the picks, so the longest is all of them.
+  prove every chain in picked_chains(nearest.rule, nearest.sigma, shown, picks) {
+    is_picked(picks, chain.start)
+      and is_picked(picks, chain.end - 1)
+      and start <= chain.start
+      and chain.end <= end
   }
 }
 
 // Whether it counts the points from `start` to the latest, and every earlier one that belongs.
-spec fn Account.counts_from(self, start: Size, nearest: Stretch, shown: [Reading]) -> Bool {
+spec fn Account.counts_from(self, start: Size, rule: Rule, sigma: Sigma, shown: [Reading]) -> Bool {
   @is_too_short
     and @fitting.first() is some(first)
     and first <= start <= shown.size
     and @fitting.size == shown.size - first
     and every at, point in @fitting { point == first + at }
-    and is_unbroken(nearest.rule, nearest.sigma, shown[first..])
-    and (first == 0 or not is_unbroken(nearest.rule, nearest.sigma, shown[first - 1..]))
+    and is_unbroken(rule, sigma, shown[first..])
+    and (first == 0 or not is_unbroken(rule, sigma, shown[first - 1..]))
 }
 
 // Picks that are one short are just the points that fit. They're counted if they reach the latest
@@ -204,14 +157,26 @@ pub proof fn one_short_picks_are_the_account(
       and (account.is_too_short or are_just(account.breaking, end, end + 1))
   }
 
-  one_short_picks_all_fit(rules, sigma, shown, picks, start, end)
   if lookalike(rules, sigma, shown, picks) is some(nearest) {
     prove nearest.sigma == sigma and meaning.is_one_short(nearest.rule, sigma, shown, picks)
     prove is_picked(picks, start) and is_picked(picks, end - 1)
+    prove picks.min() == start and picks.max() == end - 1
     prove end - start == meaning.width(nearest.rule) - 1
     unbroken_picks_never_break(nearest, shown, picks, start, end)
-    if end == shown.size and start > 0 {
-      prove not meaning.is_satisfied(nearest.rule, sigma, shown[..end])
+
+    // The point next to the picks can't fit as well, or there would have been a signal.
+    prove not is_satisfied(nearest.rule, sigma, shown[..nearest.end])
+    if end < shown.size {
+      prove nearest.start() == start
+      prove every point in start..end { nearest.fits_at(shown, point) }
+      prove not nearest.fits_at(shown, end)
+      prove are_just(nearest.fitting(shown), start, end)
+      prove are_just(nearest.breaking(shown), end, end + 1)
+    } else if Account.of_false_alarm(nearest, shown, picks) returns account {
+      prove account.counts_from(start, nearest.rule, sigma, shown)
+      prove start == 0 or not is_unbroken(nearest.rule, sigma, shown[start - 1..])
+      prove account.fitting.first() == start
+      prove every point in start..end { account.fitting[point - start] == point }
     }
   }
 }

@@ -1,7 +1,8 @@
 // Works out what someone who raised a false alarm thought they had seen.
+import ./chain { picked_chain }
 import ./form { whisker }
-import ./meaning { are_just, first_one_short, is_one_short, is_quiet, is_satisfied }
-import ./rule { Reading, Rule, Sigma, Way, tenths }
+import ./meaning { are_just, first_one_short, is_one_short }
+import ./rule { Reading, Rule, Sigma, tenths }
 import ./signals { Stretch }
 
 // The stretch of the rule that the picks are one short of. For any other picks, it's a best guess.
@@ -42,18 +43,9 @@ fn one_short_of(rule: Rule, sigma: Sigma, shown: [Reading], picks: [Size]) -> St
   if rule is :spike(_) | :cluster(_) { return none }
   (start, end) = (try picks.min(), (try picks.max()) + 1)
   if end - start != rule.needed() - 1 { return none }
-  for point in start..end {
-    if not picks.has(point) { return none }
-  }
-
-  picked = shown[start..end]
-  way = try Way.all.first_where(way => {
-    Stretch { rule, sigma, way, end: picked.size }.margins(picked).all(margin => margin > 0)
-  })
-
-  prove every at in 0..picked.size { rule.margin(way, sigma, picked, at) > 0 }
-  prove are_just(picks, start, end) and meaning.is_unbroken(rule, sigma, shown[start..end])
-  Stretch { rule, sigma, way, end: min(end + 1, shown.size) }
+  chain = try picked_chain(rule, sigma, shown, picks, start, end)
+  prove are_just(picks, start, end)
+  chain.stretch(shown)
 }
 
 // The stretch that's most like the picked points. Of equals, it's the latest one.
@@ -85,78 +77,4 @@ fn likeness(stretch: Stretch, shown: [Reading], picks: [Size]) -> Int {
 
   shared = min(quarters, 4 * stretch.rule.needed())
   1000 * shared / (4 * (stretch.rule.needed() + picks.size) - shared)
-}
-
-// The positions of a lookalike's latest points, if they're a pattern that only lacks length. It's
-// none if the pattern does break, either at the latest point or partway through the picks.
-pub fn too_short(nearest: Stretch, shown: [Reading], picks: [Size]) -> List<Size>? {
-  if nearest.rule is :spike(_) | :cluster(_) or nearest.end != shown.size { return none }
-
-  var start = nearest.start()
-  if nearest.breaking(shown).last() is some(misfit) {
-    if misfit == shown.size - 1 { return none }
-
-    // A climb starts again from the point that broke it, and a zigzag from the step that did.
-    start = match nearest.rule {
-      :climb(_) => misfit
-      :zigzag(_) => misfit - 1
-      else => misfit + 1
-    }
-  }
-
-  // The point just before the start is the odd one out, so picking it too changes nothing.
-  if nearest.fitting(shown).any(point => point < start - 1 and picks.has(point)) { return none }
-  List.filled_by(shown.size - start, at => Size(start + at))
-}
-
-// Someone whose picks are one short is never told that one of them doesn't fit, or that any other
-// point does. The picks are counted if they reach the latest point, and else break at the next.
-pub proof fn one_short_picks_all_fit(
-  rules: [Rule],
-  sigma: Sigma,
-  shown: [Reading],
-  picks: [Size],
-  start: Size,
-  end: Size,
-) {
-  require start < end <= shown.size and are_just(picks, start, end)
-  require is_quiet(rules, sigma, shown) and first_one_short(rules, sigma, shown, picks) is not none
-
-  claim lookalike(rules, sigma, shown, picks) is some(nearest)
-    and if end == shown.size {
-      too_short(nearest, shown, picks) is some(in_a_row)
-        and in_a_row.size == end - start
-        and every at, point in in_a_row { point == start + at }
-    } else {
-      too_short(nearest, shown, picks) is none
-        and are_just(nearest.fitting(shown), start, end)
-        and are_just(nearest.breaking(shown), end, end + 1)
-    }
-
-  if first_one_short(rules, sigma, shown, picks) is some(rule)
-      and one_short_of(rule, sigma, shown, picks) is some(nearest) {
-    prove picks.min() == start and picks.max() == end - 1
-
-    // The point next to the picks can't fit as well, or there would have been a signal.
-    prove not is_satisfied(rule, sigma, shown[..nearest.end])
-    prove rule is not :spike(_) | :cluster(_)
-    if end < shown.size {
-      prove nearest.start() == start
-      prove every point in start..end { nearest.fits_at(shown, point) }
-      prove not nearest.fits_at(shown, end)
-      prove are_just(nearest.fitting(shown), start, end)
-      prove are_just(nearest.breaking(shown), end, end + 1)
-    } else if start > 0 {
-      // A climb's break shows at the first pick, and a zigzag's at the second.
-      spec misfit = match rule {
-        :climb(_) => start
-        :zigzag(_) => start + 1
-        else => start - 1
-      }
-
-      prove nearest.start() == start - 1
-      prove every point in misfit + 1..end { nearest.fits_at(shown, point) }
-      prove not nearest.fits_at(shown, misfit)
-    }
-  }
 }
