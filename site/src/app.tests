@@ -4,9 +4,9 @@ import ./helpers {
   heading, latest_reading, open_after, open_owed, open_with, pass, percent, reasons, show_up_to,
   stop_for, verdict, watch_for_signal,
 }
-import ./rules/chart { Plan }
 import ./rules/circle { Circle }
 import ./rules/member { Member }
+import ./rules/plan { Plan }
 
 with test_tabs
 

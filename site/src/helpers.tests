@@ -1,10 +1,10 @@
 // Steps and questions that the page tests share.
 import json { Json }
 import test_tabs { BrowserTab, css, open_blank_tab }
-import ./rules/chart { Plan }
 import ./rules/circle { Circle }
 import ./rules/habits { Entry }
 import ./rules/marking { Verdict }
+import ./rules/plan { Plan }
 import ./rules/rule { Reading, Rule }
 import ./rules/sheet_form { SheetForm, form_of }
 

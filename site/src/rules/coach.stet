@@ -1,14 +1,16 @@
 // Decides what a learner should see next.
 import random { Rng }
-import ./chart { Plan }
 import ./form {
   Bounds, Form, average, form_of, is_no_bolder, prominence, same_margins_stand_out_alike,
 }
 import ./habits { Tendency }
+import ./meaning
+import ./plan { Plan }
+import ./promises { brings_back, brings_back_from }
 import ./rule { Rule, kind_of }
+import ./search
 import ./signals
 import ./trial { Review }
-import ./meaning
 
 // What a mistake brings back. An overlooked signal returns one form subtler than it was seen to be,
 // and a false alarm brings a near miss of the rule that it resembled.
@@ -50,7 +52,7 @@ pub fn will_be_subtler(review: Review) -> Bool {
   first = review.subject else return false
   form = form_of(first, review.shown)
   form != :faint
-    and chart.can_come_first(
+    and search.can_come_first(
       review.chart.rules,
       first.rule,
       form.subtler,
@@ -64,7 +66,7 @@ pub fn will_be_subtler(review: Review) -> Bool {
 pub proof fn a_missed_signal_returns(missed: Review, again: Review) {
   require missed.verdict.is_oversight() and again.chart.rules == missed.chart.rules
   require follow_up(missed) is some(:comeback(rule, form, points))
-    and again.chart.brings_back(rule, form, points)
+    and brings_back(again.chart, rule, form, points)
 
   claim again.verdict is not :cleared
   claim if again.verdict is not :false_alarm {
@@ -89,7 +91,7 @@ pub proof fn a_missed_signal_returns(missed: Review, again: Review) {
     prove signals.first_signal(again.chart.rules, again.chart.sigma(), start) == before
     prove meaning.is_legible(start)
     prove Bounds.in_tenths(before, missed.shown) == Bounds.met_by(before, start)
-    prove again.chart.brings_back(before.rule, form_of(before, missed.shown).subtler, start)
+    prove brings_back(again.chart, before.rule, form_of(before, missed.shown).subtler, start)
     prove again.chart.leads_with(before.rule, Bounds.met_by(before, start))
     if again.verdict is not :false_alarm and again.subject is some(after) {
       prove again.chart.design == :comeback(after)
@@ -102,7 +104,7 @@ pub proof fn a_missed_signal_returns(missed: Review, again: Review) {
       if will_be_subtler(missed) {
         spec subtler = form_of(before, missed.shown).subtler
         form.next_form_is_subtler(before, missed.shown)
-        prove chart.can_come_first(again.chart.rules, before.rule, subtler, average(before, start))
+        prove search.can_come_first(again.chart.rules, before.rule, subtler, average(before, start))
         prove prominence(after, again.chart.points) <= form.reach(before.rule, subtler)
       }
     }
@@ -114,7 +116,7 @@ pub proof fn a_missed_signal_returns(missed: Review, again: Review) {
 pub proof fn a_sheets_signal_returns(missed: Review, again: Review) {
   require missed.verdict.is_oversight() and again.chart.rules == missed.chart.rules
   require follow_up(missed) is some(:sheet_comeback(rule, form, batch))
-    and again.chart.brings_back_from(batch, rule, form)
+    and brings_back_from(again.chart, batch, rule, form)
 
   claim again.verdict is not :cleared
   claim if again.verdict is not :false_alarm {
@@ -140,11 +142,11 @@ pub proof fn a_sheets_signal_returns(missed: Review, again: Review) {
     same_margins_stand_out_alike(before, missed.shown, missed.chart.points)
     prove signals.first_signal(again.chart.rules, batch.scale.sigma(), batch.readings()) == before
     prove Bounds.in_tenths(before, batch.readings()) == was
-    prove again.chart.brings_back_from(batch, before.rule, subtler)
+    prove brings_back_from(again.chart, batch, before.rule, subtler)
     if will_be_subtler(missed) {
       form.next_form_is_subtler(before, missed.shown)
       prove was.peak >= form.reach(before.rule, subtler)
-      prove chart.can_come_first(again.chart.rules, before.rule, subtler, was.average)
+      prove search.can_come_first(again.chart.rules, before.rule, subtler, was.average)
       prove again.chart.leads_with(before.rule, Bounds {
         ..was,
         peak: form.reach(before.rule, subtler),

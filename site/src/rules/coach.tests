@@ -1,5 +1,7 @@
 import random
 import ./batch { drawn_batch, first_batch }
+import ./chart
+import ./dealer
 import ./rule { Reading }
 import ./rulebook { Rulebook }
 import ./trial { Trial, passed }
@@ -8,7 +10,7 @@ const rules: List<Rule> = [:spike(3), :run(8), :climb(6)]
 
 fn at_end_of(plan: Plan, seed: Int, listed: [Rule] = rules) -> Trial {
   var rng = random.new(seed)
-  all_shown(chart.deal(listed, plan, edit rng))
+  all_shown(dealer.deal(listed, plan, edit rng))
 }
 
 fn all_shown(take dealt: chart.Chart) -> Trial {

@@ -1,6 +1,6 @@
 // A few points that show what a rule means.
 import random
-import ./chart
+import ./dealer
 import ./rule { Reading, Rule, tenths }
 import ./signals
 
@@ -12,7 +12,7 @@ pub data Example { points: List<Reading>, fitting: List<Size> }
 // complete.
 pub fn example_of(rule: Rule) -> Example {
   var rng = random.new(7)
-  dealt = chart.deal([rule], :signal(rule, :bold), edit rng)
+  dealt = dealer.deal([rule], :signal(rule, :bold), edit rng)
   :signal(signal, _) = dealt.design else panic("a rule by itself can always be planted")
   start = max(0, signal.end - max(fewest_points, rule.span() + 1))
   Example {

@@ -2,10 +2,14 @@
 import json { Json }
 import random { Rng }
 import unicode
-import ./chart { Chart, Plan }
+import ./chart { Chart }
 import ./coach
+import ./dealer
 import ./habits { Entry, Habits, Source }
+import ./plan { Plan }
+import ./promises { brings_back, brings_back_from }
 import ./rule { Kind, Rule, kind_of }
+import ./search
 import ./trial { Review }
 
 // Only the latest charts are kept, so that a habit that's been broken stops showing.
@@ -103,8 +107,8 @@ pub fn Member.next_plan(self, rules: [Rule], edit rng: Rng) -> Plan {
 pub spec fn Member.is_repaid_by(self, dealt: Chart) -> Bool {
   owed = @owed_next(dealt.rules) else return true
   match coach.handed_on(owed, dealt.rules) {
-    some(:comeback(rule, form, missed)) => dealt.brings_back(rule, form, missed)
-    some(:sheet_comeback(rule, form, batch)) => dealt.brings_back_from(batch, rule, form)
+    some(:comeback(rule, form, missed)) => brings_back(dealt, rule, form, missed)
+    some(:sheet_comeback(rule, form, batch)) => brings_back_from(dealt, batch, rule, form)
     else => true
   }
 }
@@ -116,25 +120,25 @@ pub fn Member.next_chart(self, rules: [Rule], edit rng: Rng) -> Chart {
 
   // What's owed is dealt, and nothing is dealt for a rule that isn't active.
   claim if @upcoming[0] is some(:comeback(rule, form, missed)) and rules.has(rule) {
-    result.brings_back(rule, form, missed)
+    brings_back(result, rule, form, missed)
   }
 
   claim if @upcoming[0] is some(:sheet_comeback(rule, form, batch)) and rules.has(rule) {
-    result.brings_back_from(batch, rule, form)
+    brings_back_from(result, batch, rule, form)
   }
 
   claim @is_repaid_by(result) and result.design != :measured
 
   claim if @upcoming[0] is some(:near_miss(_)) {
     result.design is :near_miss(_)
-      or (result.design is :scatter and not chart.can_fall_short(rules))
+      or (result.design is :scatter and not search.can_fall_short(rules))
   }
 
   claim if result.design is :signal(stretch, _) | :near_miss(stretch) | :comeback(stretch) {
     rules.has(stretch.rule)
   }
 
-  chart.deal(rules, @next_plan(rules, edit rng), edit rng)
+  dealer.deal(rules, @next_plan(rules, edit rng), edit rng)
 }
 
 // The log ends with the verdict that was marked, and a mistake's follow-up has been given a place.

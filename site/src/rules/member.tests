@@ -1,13 +1,14 @@
 import random
+import ./dealer
 import ./rule { tenths }
 import ./rulebook { Rulebook }
-import ./trial { Trial }
 import ./signals
+import ./trial { Trial }
 
 // A stop at the first point, which is a false alarm for any of these rules.
 fn false_alarm(rule: Rule) -> Review {
   var rng = random.new(1)
-  var trial = Trial(chart.deal([rule], :scatter, edit rng))
+  var trial = Trial(dealer.deal([rule], :scatter, edit rng))
   trial.stop()
   trial.set_picked(0, 0, true)
   _ = trial.submit()

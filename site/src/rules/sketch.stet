@@ -1,5 +1,5 @@
 // Makes up the points of a chart. They're always legible, but may not have the pattern that was
-// wanted, so chart.stet checks that.
+// wanted, so search.stet checks that.
 import random { Rng }
 import ./form { Average, Bounds, Form, reach, whisker }
 import ./meaning { is_legible }

@@ -1,8 +1,9 @@
 import random
+import ./dealer
 
 fn after_showing(count: Int) -> Trial {
   var rng = random.new(1)
-  var trial = Trial(chart.deal([:run(8)], :near_miss(:run(8)), edit rng))
+  var trial = Trial(dealer.deal([:run(8)], :near_miss(:run(8)), edit rng))
   for _ in 1..count { trial.show_next() }
   trial
 }

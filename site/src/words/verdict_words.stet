@@ -2,12 +2,13 @@
 import ../rules/account { Account }
 import ../rules/chart
 import ../rules/coach
+import ../rules/form
 import ../rules/marking { Verdict, grace_points }
 import ../rules/member { follow_up_window }
+import ../rules/search
 import ../rules/signals { Stretch }
 import ../rules/ties { ties }
 import ../rules/trial { Review }
-import ../rules/form
 import ./rule_words { definition, name_points, shortfall, signal_title, tie_text, what_happened }
 
 pub fn headline(verdict: Verdict) -> Text {
@@ -79,7 +80,7 @@ fn promise(review: Review) -> Text? {
     :comeback(_, _, _) =>
       "This signal will be back {soon}. Your other rules leave little room to make it subtler."
     :sheet_comeback(_, _, _) => "This signal will be back {soon}, and no bolder."
-    :near_miss(_) if chart.can_fall_short(review.chart.rules) =>
+    :near_miss(_) if search.can_fall_short(review.chart.rules) =>
       "A pattern that falls just short will come {soon}."
     :near_miss(_) | :scatter | :signal(_, _) => none
   }

@@ -1,6 +1,7 @@
 import random
 import ../rules/batch { first_batch }
 import ../rules/chart
+import ../rules/dealer
 import ../rules/rule { Cluster, Reading, Rule }
 import ../rules/rulebook { Preset, Rulebook }
 import ../rules/trial
@@ -96,7 +97,7 @@ test "a false alarm never names a break at no point, or counts as many as the ru
     count = rng.between(1, 12)
     (one, other) = (rng.below(count), rng.below(count))
     picks = List.filled_by((one - other).abs() + 1, at => Size(min(one, other) + at))
-    review = trial.stopped(chart.deal(listed, :scatter, edit rng), count, picks)
+    review = trial.stopped(dealer.deal(listed, :scatter, edit rng), count, picks)
     if review.verdict is not :false_alarm { continue }
 
     nearest = review.subject else panic("nothing was nearest")
@@ -186,7 +187,7 @@ test "a selection that's a point short of any dealt pattern is told about that p
   for rule in listed.filter(rule => rule is not :spike(_) | :cluster(_)) {
     for seed in 0..40 {
       var rng = random.new(seed)
-      dealt = chart.deal(listed, :signal(rule, form.Form.all[seed % 4]), edit rng)
+      dealt = dealer.deal(listed, :signal(rule, form.Form.all[seed % 4]), edit rng)
       :signal(planted, _) = dealt.design else panic("nothing was planted")
       (first, last) = (planted.start() + 1, planted.end - 1)
       expect nearest_to(listed, dealt.points[..last], first, last)
