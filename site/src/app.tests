@@ -6,7 +6,7 @@ import ./helpers {
 }
 import ./rules/circle { Circle }
 import ./rules/member { Member }
-import ./rules/plan { Plan }
+import ./rules/plan { passed_to, return_of }
 
 with test_tabs
 
@@ -119,7 +119,7 @@ test "a false alarm for a spike brings one that falls just short within three ch
   expect told.contains("It came close to “1 point beyond 3σ”")
 }
 
-const clear_run = Plan.comeback(:run(8), :clear, [-4, 6, 1, 3, 24, 7, 5, 1, 2])
+const clear_run = return_of(:run(8), :clear, [-4, 6, 1, 3, 24, 7, 5, 1, 2])
 
 fn saved_learner(tab: BrowserTab) -> Member {
   json.decode<Circle>(tab.stored(:local, "circle") else panic("nothing was saved")).learner()
@@ -166,7 +166,7 @@ test "a waiting return lets the follow-ups go first, through a reload and anothe
   var circle = Circle()
   circle.add("Ana")
   circle.give_turn(2)
-  tab = open_owed([clear_run, :near_miss(:spike(3)), :comeback(:climb(6), :clear, [])], circle)
+  tab = open_owed([clear_run, :near_miss(:spike(3)), passed_to(:climb(6), :clear)], circle)
   stop_at_point_2(tab)
   tab.reload()
   pass(tab)

@@ -12,7 +12,7 @@ pub type Design =
   | scatter
   | signal(stretch: Stretch, form: Form)
   | near_miss(stretch: Stretch)
-  | comeback(stretch: Stretch)
+  | returning(stretch: Stretch)
   | measured
 
 spec fn Design.is_true_of(self, rules: [Rule], sigma: Sigma, points: [Reading]) -> Bool {
@@ -27,7 +27,7 @@ spec fn Design.is_true_of(self, rules: [Rule], sigma: Sigma, points: [Reading]) 
       and is_satisfied(stretch.rule, sigma, points[..stretch.end])
       and prominence(stretch, points) <= reach(stretch.rule, form)
     // A signal that comes back is the one that its chart is marked by.
-    :comeback(stretch) => signals.first_signal(rules, sigma, points) == stretch
+    :returning(stretch) => signals.first_signal(rules, sigma, points) == stretch
   }
 }
 
@@ -40,7 +40,7 @@ pub type Chart {
 }
   claim 1 <= @points.size <= chart_length and not @rules.is_empty()
   claim if @batch is some(batch) {
-    @points == batch.readings() and @design is :measured | :comeback(_)
+    @points == batch.readings() and @design is :measured | :returning(_)
   } else {
     @points.size == chart_length and is_legible(@points) and @design is not :measured
   }
@@ -59,7 +59,7 @@ pub fn Chart.made_up(rules: [Rule], take points: List<Reading>, design: Design) 
 
 pub fn Chart.of_batch(rules: [Rule], batch: Batch, design: Design = :measured) -> Chart {
   require not rules.is_empty()
-  proved require design is :measured | :comeback(_)
+  proved require design is :measured | :returning(_)
     and design.is_true_of(rules, batch.scale.sigma(), batch.readings())
   claim result.rules == rules and result.batch == batch and result.design == design
 
@@ -76,7 +76,7 @@ pub fn Chart.relabel(edit self, sheet_name: Str, unit: Str) {
 // Whether the chart is made up, and its first signal is of this rule and within these bounds.
 pub spec fn Chart.leads_with(self, rule: Rule, bounds: Bounds) -> Bool {
   @batch is none
-    and @design is :comeback(first)
+    and @design is :returning(first)
     and first.rule == rule
     and bounds.admits(first, @points)
 }

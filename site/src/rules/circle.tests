@@ -1,7 +1,8 @@
 import json
 import random
-import ./sheet_form { SheetForm, form_of, read_rows }
 import ./figure
+import ./plan
+import ./sheet_form { SheetForm, form_of, read_rows }
 
 test "a circle that was saved before follow-ups kept their points is still read" {
   saved = concat([
@@ -11,7 +12,8 @@ test "a circle that was saved before follow-ups kept their points is still read"
     `"upcoming":[null,{"signal":[{"run":8},"subtle"]},null]}],"turn":1,"next_id":4}`,
   ])
 
-  expect json.decode<Circle>(saved).learner().upcoming[1] == :signal(:run(8), :subtle)
+  expect json.decode<Circle>(saved).learner().upcoming[1]
+    == :returning(plan.Return { rule: :run(8), form: :subtle, origin: :unrecorded })
 }
 
 // This has 49 in its odd rows and 51 in the even ones, except that rows 21 to 29 are all 51.

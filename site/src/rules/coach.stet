@@ -5,8 +5,8 @@ import ./form {
 }
 import ./habits { Tendency }
 import ./meaning
-import ./plan { Plan }
-import ./promises { brings_back, brings_back_from }
+import ./plan { Origin, Plan, Return }
+import ./promises { brings_back, is_in_form_if_possible }
 import ./rule { Rule, kind_of }
 import ./search
 import ./signals
@@ -18,12 +18,14 @@ pub fn follow_up(review: Review) -> Plan? {
   claim never panics
   claim if review.verdict.is_oversight() {
     signals.first_signal(review.chart.rules, review.chart.sigma(), review.shown) is some(first)
-      and result
-        == if review.chart.batch is some(batch) {
-          :sheet_comeback(first.rule, form_of(first, review.shown).subtler, batch)
-        } else {
-          :comeback(first.rule, form_of(first, review.shown).subtler, review.shown[..first.end])
-        }
+      and result is some(:returning(owed))
+      and owed.rule == first.rule
+      and owed.form == form_of(first, review.shown).subtler
+      and if review.chart.batch is some(batch) {
+        owed.origin == :sheet(batch)
+      } else {
+        owed.origin == :made_up(review.shown[..first.end])
+      }
   } else if review.verdict is :false_alarm {
     review.subject is some(nearest) and result == :near_miss(nearest.rule)
   } else {
@@ -37,11 +39,12 @@ pub fn follow_up(review: Review) -> Plan? {
   if review.verdict is :false_alarm { return :near_miss(subject.rule) }
   if not review.verdict.is_oversight() { return none }
 
-  form = form_of(subject, review.shown).subtler
-  match review.chart.batch {
-    some(batch) => :sheet_comeback(subject.rule, form, batch)
-    none => :comeback(subject.rule, form, review.shown[..subject.end])
+  origin: Origin = match review.chart.batch {
+    some(batch) => :sheet(batch)
+    none => :made_up(review.shown[..subject.end])
   }
+
+  :returning(Return { rule: subject.rule, form: form_of(subject, review.shown).subtler, origin })
 }
 
 // Whether an overlooked signal is sure to come back with a lower peak, and no higher an average.
@@ -61,12 +64,12 @@ pub fn will_be_subtler(review: Review) -> Bool {
 }
 
 // From one review to the next. If the list hasn't changed, an overlooked signal is the one that its
-// comeback is marked by. It never stands out more than it did, at its peak or on average, and its
+// return is marked by. It never stands out more than it did, at its peak or on average, and its
 // peak is lower whenever that was promised.
-pub proof fn a_missed_signal_returns(missed: Review, again: Review) {
+pub proof fn a_missed_signal_returns(missed: Review, owed: Return, again: Review) {
   require missed.verdict.is_oversight() and again.chart.rules == missed.chart.rules
-  require follow_up(missed) is some(:comeback(rule, form, points))
-    and brings_back(again.chart, rule, form, points)
+  require follow_up(missed) == :returning(owed) and owed.origin is :made_up(_)
+  require brings_back(again.chart, owed)
 
   claim again.verdict is not :cleared
   claim if again.verdict is not :false_alarm {
@@ -91,10 +94,14 @@ pub proof fn a_missed_signal_returns(missed: Review, again: Review) {
     prove signals.first_signal(again.chart.rules, again.chart.sigma(), start) == before
     prove meaning.is_legible(start)
     prove Bounds.in_tenths(before, missed.shown) == Bounds.met_by(before, start)
-    prove brings_back(again.chart, before.rule, form_of(before, missed.shown).subtler, start)
+    prove owed.rule == before.rule and owed.form == form_of(before, missed.shown).subtler
+    prove owed.origin is :made_up(points)
+      and points == start
+      and Bounds.met_by(before, points) == Bounds.met_by(before, start)
     prove again.chart.leads_with(before.rule, Bounds.met_by(before, start))
+    prove is_in_form_if_possible(again.chart, owed, average(before, start))
     if again.verdict is not :false_alarm and again.subject is some(after) {
-      prove again.chart.design == :comeback(after)
+      prove again.chart.design == :returning(after)
       same_margins_stand_out_alike(after, again.shown, again.chart.points)
       prove Bounds.met_by(before, start).admits(after, again.chart.points)
       prove prominence(after, again.chart.points) <= prominence(before, start)
@@ -113,10 +120,10 @@ pub proof fn a_missed_signal_returns(missed: Review, again: Review) {
 
 // The same for a signal that's missed on a sheet, by its exact figures, whether it comes back on a
 // made-up chart or on the batch itself.
-pub proof fn a_sheets_signal_returns(missed: Review, again: Review) {
+pub proof fn a_sheets_signal_returns(missed: Review, owed: Return, again: Review) {
   require missed.verdict.is_oversight() and again.chart.rules == missed.chart.rules
-  require follow_up(missed) is some(:sheet_comeback(rule, form, batch))
-    and brings_back_from(again.chart, batch, rule, form)
+  require follow_up(missed) == :returning(owed) and owed.origin is :sheet(_)
+  require brings_back(again.chart, owed)
 
   claim again.verdict is not :cleared
   claim if again.verdict is not :false_alarm {
@@ -142,7 +149,7 @@ pub proof fn a_sheets_signal_returns(missed: Review, again: Review) {
     same_margins_stand_out_alike(before, missed.shown, missed.chart.points)
     prove signals.first_signal(again.chart.rules, batch.scale.sigma(), batch.readings()) == before
     prove Bounds.in_tenths(before, batch.readings()) == was
-    prove brings_back_from(again.chart, batch, before.rule, subtler)
+    prove owed == Return { rule: before.rule, form: subtler, origin: :sheet(batch) }
     if will_be_subtler(missed) {
       form.next_form_is_subtler(before, missed.shown)
       prove was.peak >= form.reach(before.rule, subtler)
@@ -154,7 +161,7 @@ pub proof fn a_sheets_signal_returns(missed: Review, again: Review) {
     }
 
     if again.verdict is not :false_alarm and again.subject is some(after) {
-      prove again.chart.design == :comeback(after)
+      prove again.chart.design == :returning(after)
       same_margins_stand_out_alike(after, again.shown, again.chart.points)
       if again.chart.batch is none {
         prove was.admits(after, again.chart.points)
@@ -193,14 +200,13 @@ pub spec fn takes_over(heir: Rule, rule: Rule, rules: [Rule]) -> Bool {
 // is let off only if no rule of its kind is on. A near miss is never let off.
 pub spec fn honors(plan: Plan, owed: Plan, rules: [Rule]) -> Bool {
   match owed {
-    :scatter => true
+    :scatter | :signal(_, _) => true
     :near_miss(rule) =>
       plan is :near_miss(heir) and (takes_over(heir, rule, rules) or not has_kind_of(rule, rules))
-    :comeback(rule, form, _) | :sheet_comeback(rule, form, _) | :signal(rule, form) =>
-      not has_kind_of(rule, rules)
-        or (plan is :comeback(heir, kept, _) | :sheet_comeback(heir, kept, _) | :signal(heir, kept)
-          and takes_over(heir, rule, rules)
-          and kept == form)
+    :returning(was) => not has_kind_of(was.rule, rules)
+      or (plan is :returning(now)
+        and takes_over(now.rule, was.rule, rules)
+        and now.form == was.form)
   }
 }
 
@@ -211,17 +217,15 @@ spec fn has_kind_of(rule: Rule, rules: [Rule]) -> Bool {
 // What's owed, as a plan for this list. It's none for a return that has to be dropped.
 pub fn handed_on(owed: Plan, rules: [Rule]) -> Plan? {
   require not rules.is_empty()
-  claim (result is none)
-    == (owed is :comeback(rule, _, _) | :sheet_comeback(rule, _, _) | :signal(rule, _)
-      and not has_kind_of(rule, rules))
+  claim (result is none) == (owed is :returning(was) and not has_kind_of(was.rule, rules))
 
   if is_about_listed_rule(owed, rules) { return owed }
   match owed {
-    :scatter => owed
     :near_miss(rule) => :near_miss(first_of_kind(rule, rules) else rules[0])
-    // The points that were missed met another rule, so they say nothing about this one.
-    :comeback(rule, form, _) | :sheet_comeback(rule, form, _) | :signal(rule, form) =>
-      :comeback(try first_of_kind(rule, rules), form, [])
+    :returning(was) =>
+      :returning(Return { ..was, rule: try first_of_kind(was.rule, rules), origin: :other_rule })
+    // No mistake brings these.
+    :scatter | :signal(_, _) => :scatter
   }
 }
 
@@ -253,8 +257,8 @@ pub fn next_plan(rules: [Rule], due: Plan?, tendency: Tendency, edit rng: Rng) -
 pub fn is_about_listed_rule(plan: Plan, rules: [Rule]) -> Bool {
   match plan {
     :scatter => true
-    :signal(rule, _) | :near_miss(rule) | :comeback(rule, _, _) | :sheet_comeback(rule, _, _) =>
-      rules.has(rule)
+    :signal(rule, _) | :near_miss(rule) => rules.has(rule)
+    :returning(owed) => rules.has(owed.rule)
   }
 }
 

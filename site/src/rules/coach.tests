@@ -2,6 +2,7 @@ import random
 import ./batch { drawn_batch, first_batch }
 import ./chart
 import ./dealer
+import ./plan { return_of }
 import ./rule { Reading }
 import ./rulebook { Rulebook }
 import ./trial { Trial, passed }
@@ -27,7 +28,7 @@ fn review_of(take trial: Trial) -> Review {
 test "a signal that's missed again and again stands out less each time, until it's faint" {
   (rule, seed) = (rules[each(0..3)], each(0..10))
   var plan = Plan.signal(rule, :bold), last_prominence = 99
-  while plan is not :comeback(_, :faint, _) {
+  while plan is not :returning(Return { form: :faint, .. }) {
     review = review_of(at_end_of(plan, seed))
     subject = review.subject else panic("there was no signal")
     prominence = form.prominence(subject, review.shown)
@@ -36,7 +37,8 @@ test "a signal that's missed again and again stands out less each time, until it
     plan = follow_up(review) else panic("nothing came back")
   }
 
-  expect follow_up(review_of(at_end_of(plan, seed))) is :comeback(same, :faint, _) and same == rule
+  expect follow_up(review_of(at_end_of(plan, seed))) is :returning(owed)
+    and (owed.rule, owed.form) == (rule, :faint)
 }
 
 // The rule that a chart was marked by, and how much its signal stood out.
@@ -45,7 +47,7 @@ fn marked_by(review: Review) -> (Rule, Int) {
   (first.rule, prominence(first, review.shown))
 }
 
-fn comeback_of(missed: Review, listed: [Rule], seed: Int) -> Review {
+fn return_after(missed: Review, listed: [Rule], seed: Int) -> Review {
   review_of(at_end_of(follow_up(missed) else panic("nothing came back"), seed, listed: listed))
 }
 
@@ -72,14 +74,14 @@ fn missed_run(peak: Int) -> Review {
 test "a run that hugging would get in before comes back as subtle as it can be and still be first" {
   missed = missed_run(each(13, 12, 11))
   expect not will_be_subtler(missed)
-  again = comeback_of(missed, run_and_hugging, each(0..10))
+  again = return_after(missed, run_and_hugging, each(0..10))
   expect marked_by(again) == (:run(12), 11) and again.shown[..12] != missed.shown[..12]
 }
 
 test "a faint signal comes back no bolder than it was" {
   start: List<Reading> = [1, 3, 2, 1, 2, 3, 1, 2]
   missed = review_of(all_shown(chart.starting_with(rules, start)))
-  again = comeback_of(missed, rules, each(0..10))
+  again = return_after(missed, rules, each(0..10))
   expect marked_by(again) is (:run(8), 2 | 3) and again.shown[..8] != start
 }
 
@@ -88,7 +90,7 @@ test "a run with one far point comes back with a lower peak, and no further out 
   missed = review_of(all_shown(chart.starting_with(starter, [-4, 6, 1, 3, 24, 7, 5, 1, 2])))
   expect missed.subject?.end == 9 and will_be_subtler(missed)
   for seed in 0..200 {
-    again = comeback_of(missed, starter, seed)
+    again = return_after(missed, starter, seed)
     run = again.subject else panic("there was no signal")
     distances = again.shown[run.end - 8..run.end].map(point => point.abs())
     expect run.rule == :run(8) and distances.max() is some(9..=13)
@@ -115,7 +117,7 @@ test "a lopsided signal of any kind is promised a subtler form, and gets it on n
 
   var returns = Set<List<Reading>>()
   for seed in 0..20 {
-    again = comeback_of(missed, nelson, seed)
+    again = return_after(missed, nelson, seed)
     after = again.subject else panic("there was no signal")
     expect after.rule == before.rule and form_of(after, again.shown) != :bold
     expect average(after, again.shown).is_at_most(average(before, start))
@@ -137,7 +139,7 @@ test "with any preset, a signal that came by chance is promised a subtler form u
 test "the slowest climb comes back just as slow, and on new points" {
   start: List<Reading> = [2, 3, 4, 5, 6, 7]
   missed = review_of(all_shown(chart.starting_with(rules, start)))
-  again = comeback_of(missed, rules, each(0..10))
+  again = return_after(missed, rules, each(0..10))
   expect marked_by(again) == (:climb(6), 1) and again.shown[..6] != start
 }
 
@@ -145,12 +147,12 @@ test "if no sketch gets past the other rules, the points that were missed come b
   // This climb has to cross the center in as few points as it can, so its steps leave no choice.
   listed = [Rule.climb(13), :hugging(8), :run(8)]
   start: List<Reading> = [-17, -14, -11, -8, -5, -2, 1, 4, 7, 9, 12, 15, 18]
-  again = comeback_of(review_of(all_shown(chart.starting_with(listed, start))), listed, 0)
+  again = return_after(review_of(all_shown(chart.starting_with(listed, start))), listed, 0)
   expect marked_by(again) == (:climb(13), 3) and again.shown[..13] == start
 }
 
 test "if a stricter rule has been listed since, the signal is still planted, and marked by that" {
-  again = comeback_of(missed_run(19), [:run(12), :run(6)], each(0..5))
+  again = return_after(missed_run(19), [:run(12), :run(6)], each(0..5))
   expect again.chart.design is :signal(planted, :clear) and planted.rule == :run(12)
   expect marked_by(again).0 == :run(6)
 }
@@ -162,12 +164,12 @@ fn handed_to(listed: [Rule], owed: Plan, seed: Int) -> (Rule, Int) {
 }
 
 test "a return that passes to another rule keeps its form, whatever that rule makes of its points" {
-  owed = Plan.comeback(:run(9), :clear, [1, 2, 1, 2, 1, 2, 1, 2, 25])
+  owed = return_of(:run(9), :clear, [1, 2, 1, 2, 1, 2, 1, 2, 25])
   expect handed_to(rules, owed, each(0..10)) is (:run(8), 9..=13)
 }
 
 test "if the new list doesn't allow a return's form, it's as subtle as it can be and still be first" {
-  owed = Plan.comeback(:run(8), :faint, [3, 5, 2, 8, 4, 7, 1, 6])
+  owed = return_of(:run(8), :faint, [3, 5, 2, 8, 4, 7, 1, 6])
   expect handed_to(run_and_hugging, owed, each(0..10)) == (:run(12), 11)
 }
 
@@ -179,7 +181,7 @@ test "on drawn lists a missed signal always comes back first, and nearly always 
     missed = review_of(at_end_of(next_plan(listed, none, :steady, edit rng), seed, listed: listed))
     first = missed.subject else continue
     (rule, before) = marked_by(missed)
-    (returned, after) = marked_by(comeback_of(missed, listed, seed + 1))
+    (returned, after) = marked_by(return_after(missed, listed, seed + 1))
     expect returned == rule and after <= before
     if form_of(first, missed.shown) == :faint { continue }
 
@@ -254,8 +256,8 @@ test "a sheet's signal that's fainter than any made-up one comes back as the bat
     )
   )
 
-  again = comeback_of(missed, starter_list, each(0..3))
-  expect not will_be_subtler(missed) and again.chart.design is :comeback(_)
+  again = return_after(missed, starter_list, each(0..3))
+  expect not will_be_subtler(missed) and again.chart.design is :returning(_)
   expect again.chart.batch == missed.chart.batch and again.subject == missed.subject
   expect follow_up(again) == follow_up(missed)
 }
@@ -271,7 +273,7 @@ test "any other comes back made up, and subtler if that was promised" {
   )
 
   missed = passed(first_batch("0", "3", measurements))
-  again = comeback_of(missed, starter_list, each(0..5))
+  again = return_after(missed, starter_list, each(0..5))
   expect again.chart.batch is none and will_be_subtler(missed) == is_promised
   expect marked_by(again).0 == rule and marked_by(again).1 <= peak
 }
@@ -296,7 +298,7 @@ test "on drawn batches and lists, a return is first, and no bolder by the exact 
     missed = passed(chart.Chart.of_batch(listed, drawn_batch(rng.between(3, 300), 1, edit rng)))
     if missed.verdict is :cleared { continue }
 
-    again = comeback_of(missed, listed, seed)
+    again = return_after(missed, listed, seed)
     ((peak, total), (new_peak, new_total)) = (peak_and_total(missed), peak_and_total(again))
     (sigma, new_sigma) = (missed.chart.sigma(), again.chart.sigma())
     expect again.subject?.rule == missed.subject?.rule
@@ -334,7 +336,7 @@ test "on Starter, the batch comes again only if no made-up chart could be as fai
     if missed.subject?.rule != rule { continue }
     ((peak, total), sigma) = (peak_and_total(missed), missed.chart.sigma())
     is_too_faint = 10 * peak < least_peak * sigma or 10 * total < least_total * sigma
-    expect (comeback_of(missed, starter_list, seed).chart.batch is not none) == is_too_faint
+    expect (return_after(missed, starter_list, seed).chart.batch is not none) == is_too_faint
     if is_too_faint { repeated += 1 }
   }
 

@@ -1,10 +1,9 @@
 // Turns a plan into a chart, and decides what to settle for when the list rules it out.
 import random { Rng }
-import ./batch { Batch }
 import ./chart { Chart }
 import ./form { Bounds, Form, reach }
-import ./plan { Plan }
-import ./promises { brings_back, brings_back_from }
+import ./plan { Plan, Return }
+import ./promises { brings_back }
 import ./rule { Reading, Rule, chart_edge, tenths }
 import ./search {
   can_fall_short, spare_near_miss, specimen, tries_for_a_chart, with_any_near_miss, with_first,
@@ -23,65 +22,51 @@ pub fn deal(rules: [Rule], plan: Plan, edit rng: Rng) -> Chart {
   claim terminates
   claim result.rules == rules
   claim if result.design is :signal(stretch, form) {
-    plan is :signal(rule, wanted) | :comeback(rule, wanted, _) | :sheet_comeback(rule, wanted, _)
-      and rule == stretch.rule
-      and wanted == form
+    plan == :signal(stretch.rule, form)
+      or (plan is :returning(owed) and owed.rule == stretch.rule and owed.form == form)
   }
 
-  claim if plan is :comeback(rule, form, missed) { brings_back(result, rule, form, missed) }
-  claim if plan is :sheet_comeback(rule, form, batch) {
-    brings_back_from(result, batch, rule, form)
-  } else {
-    result.batch is none
-  }
-
+  claim if plan is :returning(owed) { brings_back(result, owed) }
+  claim result.batch is none or plan is :returning(Return { origin: :sheet(_), .. })
   claim result.design is not :measured
   claim if plan is :near_miss(_) and can_fall_short(rules) { result.design is :near_miss(_) }
 
   planned = match plan {
     :scatter => none
     :signal(rule, form) => with_signal(rules, rule, form, edit rng)
-    :comeback(rule, form, missed) => with_comeback(rules, rule, form, missed, edit rng)
-      else with_signal(rules, rule, form, edit rng)
-    :sheet_comeback(rule, form, batch) => with_sheet_comeback(rules, rule, form, batch, edit rng)
-      else with_signal(rules, rule, form, edit rng)
+    :returning(owed) =>
+      with_return(rules, owed, edit rng) else with_signal(rules, owed.rule, owed.form, edit rng)
     :near_miss(rule) => with_any_near_miss(rules, rule, edit rng) else spare_near_miss(rules)
   }
 
   planned else Chart.made_up(rules, sketch.scatter(edit rng), :scatter)
 }
 
-fn with_comeback(
-  rules: [Rule],
-  rule: Rule,
-  form: Form,
-  missed: [Reading],
-  edit rng: Rng,
-) -> Chart? {
+// A chart whose first signal is the one that's owed.
+fn with_return(rules: [Rule], owed: Return, edit rng: Rng) -> Chart? {
   require not rules.is_empty()
-
-  (replay, was) = replayed(rules, rule, missed, edit rng)
-    else return subtlest(rules, rule, form, Bounds { peak: reach(rule, :bold) }, edit rng)
-
-  subtlest(rules, rule, form, was, edit rng) else replay
-}
-
-fn with_sheet_comeback(
-  rules: [Rule],
-  rule: Rule,
-  form: Form,
-  batch: Batch,
-  edit rng: Rng,
-) -> Chart? {
-  require not rules.is_empty()
-
-  points = batch.readings()
-  if signals.first_signal(rules, batch.scale.sigma(), points) is some(before)
-      and before.rule == rule {
-    return as_faint_as(rules, rule, form, Bounds.in_tenths(before, points), edit rng)
-      else Chart.of_batch(rules, batch, design: :comeback(before))
+  claim if result is some(chart) {
+    chart.rules == rules and chart.design is :returning(first) and first.rule == owed.rule
   }
 
+  (rule, form) = (owed.rule, owed.form)
+  match owed.origin {
+    :made_up(points) => if replayed(rules, rule, points, edit rng) is some((replay, was)) {
+      return subtlest(rules, rule, form, was, edit rng) else replay
+    }
+    :sheet(batch) => {
+      points = batch.readings()
+      if signals.first_signal(rules, batch.scale.sigma(), points) is some(before)
+          and before.rule == rule {
+        return as_faint_as(rules, rule, form, Bounds.in_tenths(before, points), edit rng)
+          else Chart.of_batch(rules, batch, design: :returning(before))
+      }
+    }
+    :other_rule => {}
+    :unrecorded => return none
+  }
+
+  // What was missed is no guide on this list, so the return is held only to its form.
   subtlest(rules, rule, form, Bounds { peak: reach(rule, :bold) }, edit rng)
 }
 
@@ -145,5 +130,5 @@ fn replayed(rules: [Rule], rule: Rule, missed: [Reading], edit rng: Rng) -> (Cha
   // Some point of a signal fits, so it stands out by a tenth at least.
   prove before.is_signal(missed)
   prove any margin in before.margins(missed) { margin > 0 }
-  (Chart.made_up(rules, points, :comeback(before)), Bounds.met_by(before, missed))
+  (Chart.made_up(rules, points, :returning(before)), Bounds.met_by(before, missed))
 }

@@ -1,5 +1,6 @@
 import random
 import ./chart { drawn_list }
+import ./plan { return_of }
 import ./rule { Cluster, Way }
 import ./rulebook { Preset, Rulebook }
 import ./search { can_come_first }
@@ -30,7 +31,7 @@ test "with any preset, every rule can come back first in every form" {
 test "a signal can't be found by where it was last time, or which way it went" {
   plan = each(
     Plan.signal(:run(9), :subtle),
-    :comeback(:run(9), :subtle, List.filled_by(9, at => 1 + at % 3 * 6)),
+    return_of(:run(9), :subtle, List.filled_by(9, at => 1 + at % 3 * 6)),
   )
   firsts = List.filled_by(
     20,

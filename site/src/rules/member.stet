@@ -7,7 +7,7 @@ import ./coach
 import ./dealer
 import ./habits { Entry, Habits, Source }
 import ./plan { Plan }
-import ./promises { brings_back, brings_back_from }
+import ./promises { brings_back }
 import ./rule { Kind, Rule, kind_of }
 import ./search
 import ./trial { Review }
@@ -32,10 +32,12 @@ pub type Member {
   // The returns that were cut short by a false alarm, in the order that they began waiting.
   pub readonly waiting: List<Plan> = [],
 }
-  claim every plan in @waiting { plan.returning() is not none }
+  claim every plan in @waiting { plan.kind_of_return() is not none }
   // allow(slow-guard): There are only seven kinds.
   claim every later in 0..@waiting.size {
-    every earlier in 0..later { @waiting[earlier].returning() != @waiting[later].returning() }
+    every earlier in 0..later {
+      @waiting[earlier].kind_of_return() != @waiting[later].kind_of_return()
+    }
   }
 
 pub Member is Json
@@ -84,7 +86,7 @@ pub fn Member.is_due_a_chart(self, rules: [Rule]) -> Bool {
 }
 
 pub fn Member.is_due_a_return(self, rules: [Rule]) -> Bool {
-  @owed_next(rules)?.returning() is not none
+  @owed_next(rules)?.kind_of_return() is not none
 }
 
 pub fn Member.next_plan(self, rules: [Rule], edit rng: Rng) -> Plan {
@@ -106,11 +108,7 @@ pub fn Member.next_plan(self, rules: [Rule], edit rng: Rng) -> Plan {
 // Whether the chart brings back the signal whose turn it is, if there is one.
 pub spec fn Member.is_repaid_by(self, dealt: Chart) -> Bool {
   owed = @owed_next(dealt.rules) else return true
-  match coach.handed_on(owed, dealt.rules) {
-    some(:comeback(rule, form, missed)) => brings_back(dealt, rule, form, missed)
-    some(:sheet_comeback(rule, form, batch)) => brings_back_from(dealt, batch, rule, form)
-    else => true
-  }
+  if coach.handed_on(owed, dealt.rules) is some(:returning(due)) { brings_back(dealt, due) }
 }
 
 pub fn Member.next_chart(self, rules: [Rule], edit rng: Rng) -> Chart {
@@ -119,12 +117,8 @@ pub fn Member.next_chart(self, rules: [Rule], edit rng: Rng) -> Chart {
   claim result.rules == rules
 
   // What's owed is dealt, and nothing is dealt for a rule that isn't active.
-  claim if @upcoming[0] is some(:comeback(rule, form, missed)) and rules.has(rule) {
-    brings_back(result, rule, form, missed)
-  }
-
-  claim if @upcoming[0] is some(:sheet_comeback(rule, form, batch)) and rules.has(rule) {
-    brings_back_from(result, batch, rule, form)
+  claim if @upcoming[0] is some(:returning(due)) and rules.has(due.rule) {
+    brings_back(result, due)
   }
 
   claim @is_repaid_by(result) and result.design != :measured
@@ -134,7 +128,7 @@ pub fn Member.next_chart(self, rules: [Rule], edit rng: Rng) -> Chart {
       or (result.design is :scatter and not search.can_fall_short(rules))
   }
 
-  claim if result.design is :signal(stretch, _) | :near_miss(stretch) | :comeback(stretch) {
+  claim if result.design is :signal(stretch, _) | :near_miss(stretch) | :returning(stretch) {
     rules.has(stretch.rule)
   }
 
@@ -180,8 +174,8 @@ pub proof fn a_follow_up_is_due_within_three(
 }
 
 spec fn Member.is_owed_a_return_of(self, kind: Kind) -> Bool {
-  any place in @upcoming { place?.returning() == kind }
-    or any plan in @waiting { plan.returning() == kind }
+  any place in @upcoming { place?.kind_of_return() == kind }
+    or any plan in @waiting { plan.kind_of_return() == kind }
 }
 
 // Waiting returns leave the line once their turn has come. One that's cut short joins it at the
@@ -196,8 +190,8 @@ fn Member.waiting_after(self, review: Review) -> List<Plan> {
 
   if review.verdict is :false_alarm
       and @owed_next(rules) is some(dealt)
-      and dealt.returning() is some(kind)
-      and not line.any(plan => plan.returning() == kind) {
+      and dealt.kind_of_return() is some(kind)
+      and not line.any(plan => plan.kind_of_return() == kind) {
     line.push(dealt)
   }
 
@@ -210,7 +204,7 @@ fn source_of(dealt: Chart) -> Source? {
     sheet_name: batch.sheet_name,
     batch_number: batch.number,
     sigma: dealt.sigma(),
-    is_return: dealt.design is :comeback(_),
+    is_return: dealt.design is :returning(_),
   }
 }
 

@@ -1,5 +1,6 @@
 import random
 import ./dealer
+import ./plan { Return, passed_to, return_of }
 import ./rule { tenths }
 import ./rulebook { Rulebook }
 import ./signals
@@ -53,9 +54,9 @@ test "a member's habit shapes the charts that aren't follow-ups" {
 }
 
 const starter: List<Rule> = Rulebook.of(:starter).active()
-const clear_run = Plan.comeback(:run(8), :clear, [-4, 6, 1, 3, 24, 7, 5, 1, 2])
-const faint_run = Plan.comeback(:run(8), :faint, [3, 5, 2, 8, 4, 7, 1, 6])
-const clear_climb = Plan.comeback(:climb(6), :clear, [-19, -11, -3, 5, 13, 21])
+const clear_run = return_of(:run(8), :clear, [-4, 6, 1, 3, 24, 7, 5, 1, 2])
+const faint_run = return_of(:run(8), :faint, [3, 5, 2, 8, 4, 7, 1, 6])
+const clear_climb = return_of(:climb(6), :clear, [-19, -11, -3, 5, 13, 21])
 
 fn owed(take upcoming: [Plan?; 3], take waiting: List<Plan> = []) -> Member {
   Member { id: 1, name: "Ana", upcoming, waiting }
@@ -113,7 +114,7 @@ test "a return that's missed again is a new follow-up, and no longer waits" {
   var member = owed([none, none, none], waiting: [clear_run])
   missed = trial.stopped(chart.starting_with(starter, [3, 5, 2, 12, 4, 7, 1, 6]), 12, [0])
   member.record(missed, 0)
-  expect next_charts(member, 2) == [:comeback(:run(8), :subtle, missed.shown[..8]), none]
+  expect next_charts(member, 2) == [return_of(:run(8), :subtle, missed.shown[..8]), none]
 }
 
 test "a hundred false alarms each bring a near miss, and leave one return waiting" {
@@ -139,7 +140,7 @@ test "what's owed passes to the first active rule of its kind, unless its own is
   var rng = random.new(1)
   runs: List<Rule> = [:spike(3), :run(10), :run(9)]
   member = each(owed([clear_run, none, none]), owed([none, none, none], waiting: [clear_run]))
-  expect member.next_plan(runs, edit rng) == :comeback(:run(10), :clear, [])
+  expect member.next_plan(runs, edit rng) == passed_to(:run(10), :clear)
   expect member.next_plan(runs + [:run(8)], edit rng) == clear_run
   expect owed([:near_miss(:run(8)), none, none]).next_plan(runs, edit rng) == :near_miss(:run(10))
 }
@@ -185,7 +186,7 @@ const lists: List<List<Rule>> = [starter, without_run, [:spike(2), :run(9)], [:c
 test "the waiting line matches a plain model, whatever the answers and the lists" (
   moves: List<Move>,
 ) {
-  spike = Plan.signal(:spike(3), :subtle)  // An older save has a return in this way.
+  spike = Plan.returning(Return { rule: :spike(3), form: :subtle, origin: :unrecorded })
   var member = each(
     owed([clear_run, clear_climb, spike]),
     owed([faint_run, none, spike], waiting: [clear_climb, clear_run]),
@@ -196,7 +197,7 @@ test "the waiting line matches a plain model, whatever the answers and the lists
     rules = lists[move.list]
     kinds = rules.map(rule => kind_of(rule))
     var dealt = copy member.upcoming[0]
-    while dealt is none or (dealt?.returning() is some(kind) and not kinds.has(kind)) {
+    while dealt is none or (dealt?.kind_of_return() is some(kind) and not kinds.has(kind)) {
       dealt = if line.is_empty() { none } else { line.remove(0) }
       if dealt is none { break }
     }
@@ -205,7 +206,7 @@ test "the waiting line matches a plain model, whatever the answers and the lists
     if move.is_false_alarm
         and dealt is some(plan)
         and plan is not :near_miss(_)
-        and line.all(other => other.returning() != plan.returning()) {
+        and line.all(other => other.kind_of_return() != plan.kind_of_return()) {
       line.push(plan)
     }
 

@@ -1,44 +1,44 @@
 // What's promised of the chart that brings back a missed signal. None of this runs, and the dealer
 // is proved to keep to it.
-import ./batch { Batch }
 import ./chart { Chart }
-import ./form { Average, Bounds, Form, reach }
+import ./form { Average, Bounds, reach }
 import ./meaning { is_legible }
-import ./rule { Reading, Rule, tenths }
+import ./plan { Return }
+import ./rule { tenths }
 import ./search { can_come_first }
 import ./signals
 import ./sketch { chart_length }
 
-// What's owed to a comeback. It stands out no more than it did, at its peak or on average, unless
-// the list has changed so that it wouldn't have been first. Within that, it's in the form that was
-// asked for if that can come first.
-pub spec fn brings_back(dealt: Chart, rule: Rule, form: Form, missed: [Reading]) -> Bool {
-  if signals.first_signal(dealt.rules, tenths, missed) is some(before)
-      and before.rule == rule
-      and missed.size <= chart_length
-      and is_legible(missed) {
-    was = Bounds.met_by(before, missed)
-    dealt.leads_with(rule, was) and is_in_form_if_possible(dealt, rule, form, was.average)
-  } else {
-    is_in_form_if_possible(dealt, rule, form, none)
+// A return stands out no more than it did, at its peak or on average. Within that, it's in the form
+// that's owed if that can come first.
+pub spec fn brings_back(dealt: Chart, owed: Return) -> Bool {
+  match owed.origin {
+    :made_up(points)
+        if signals.first_signal(dealt.rules, tenths, points) is some(before)
+          and before.rule == owed.rule
+          and points.size <= chart_length
+          and is_legible(points) => {
+      was = Bounds.met_by(before, points)
+      dealt.leads_with(owed.rule, was) and is_in_form_if_possible(dealt, owed, was.average)
+    }
+    // The batch itself may come again, if no made-up chart is sure to do.
+    :sheet(batch)
+        if signals.first_signal(dealt.rules, batch.scale.sigma(), batch.readings()) is some(before)
+          and before.rule == owed.rule => {
+      was = Bounds.in_tenths(before, batch.readings())
+      is_repeated = dealt.batch == batch and dealt.design == :returning(before)
+      (dealt.leads_with(owed.rule, was) or is_repeated)
+        and (was.peak < reach(owed.rule, owed.form)
+          or is_in_form_if_possible(dealt, owed, was.average))
+    }
+    // The list has changed, so that what was missed wouldn't have been first.
+    :made_up(_) | :sheet(_) | :other_rule => is_in_form_if_possible(dealt, owed, none)
+    :unrecorded => true
   }
 }
 
-// What's owed to a signal that was missed on a sheet. It's the same, except that the batch itself
-// may come again if no made-up chart is sure to do.
-pub spec fn brings_back_from(dealt: Chart, batch: Batch, rule: Rule, form: Form) -> Bool {
-  if signals.first_signal(dealt.rules, batch.scale.sigma(), batch.readings()) is some(before)
-      and before.rule == rule {
-    was = Bounds.in_tenths(before, batch.readings())
-    (dealt.leads_with(rule, was) or (dealt.batch == batch and dealt.design == :comeback(before)))
-      and (was.peak < reach(rule, form) or is_in_form_if_possible(dealt, rule, form, was.average))
-  } else {
-    is_in_form_if_possible(dealt, rule, form, none)
-  }
-}
-
-spec fn is_in_form_if_possible(dealt: Chart, rule: Rule, form: Form, average: Average?) -> Bool {
-  if can_come_first(dealt.rules, rule, form, average) {
-    dealt.leads_with(rule, Bounds { peak: reach(rule, form), average })
+pub spec fn is_in_form_if_possible(dealt: Chart, owed: Return, average: Average?) -> Bool {
+  if can_come_first(dealt.rules, owed.rule, owed.form, average) {
+    dealt.leads_with(owed.rule, Bounds { peak: reach(owed.rule, owed.form), average })
   }
 }

@@ -46,7 +46,7 @@ pub fn with_first(
     if signals.first_signal(rules, tenths, points) is some(first)
         and (first.rule, first.end) == (rule, stretch.end)
         and bounds.admits(first, points) {
-      return Chart.made_up(rules, points, :comeback(first))
+      return Chart.made_up(rules, points, :returning(first))
     }
   }
 

@@ -3,6 +3,7 @@ import ../helpers {
   latest_reading, open_sheet, open_with, pass, percent, reasons, show_up_to, stop_for, verdict,
   watch_for_signal,
 }
+import ../rules/plan { passed_to, return_of }
 
 with test_tabs
 
@@ -72,7 +73,7 @@ test "a stop one point early is a false alarm, whatever was about to come" {
 }
 
 test "a climb that's a point short is marked on the chart as its reason counts it" {
-  tab = open_with(:comeback(:climb(6), :bold, []))
+  tab = open_with(passed_to(:climb(6), :bold))
   var in_a_row = 1, last_step = 0
   while in_a_row < 5 {
     before = latest_reading(tab)
@@ -154,7 +155,7 @@ test "passing a batch that had a signal is a miss" {
 }
 
 test "a signal that comes back is marked like any other, and isn't put down to chance" {
-  tab = open_with(:comeback(:run(8), :faint, [3, 5, 2, 8, 4, 7, 1, 6]))
+  tab = open_with(return_of(:run(8), :faint, [3, 5, 2, 8, 4, 7, 1, 6]))
   stop_for(tab, watch_for_signal(tab) else panic("there was no signal"))
   expect verdict(tab) == "Caught on the dot"
   expect reasons(tab).starts_with("Long run") and not reasons(tab).contains("by chance")

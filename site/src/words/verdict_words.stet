@@ -72,14 +72,14 @@ pub fn outlook(review: Review, is_return: Bool) -> List<Text> {
 fn promise(review: Review) -> Text? {
   soon = "within {follow_up_window} charts"
   match try coach.follow_up(review) {
-    :comeback(_, _, _) | :sheet_comeback(_, _, _) if coach.will_be_subtler(review) =>
+    :returning(_) if coach.will_be_subtler(review) =>
       "This signal will be back {soon}, in a subtler form."
-    :comeback(_, _, _) | :sheet_comeback(_, _, _)
-      if form.form_of(try review.subject, review.shown) == :faint =>
-        "This signal will be back {soon}. It's already as faint as they come."
-    :comeback(_, _, _) =>
+    :returning(_) if form.form_of(try review.subject, review.shown) == :faint =>
+      "This signal will be back {soon}. It's already as faint as they come."
+    :returning(owed) if owed.origin is :sheet(_) =>
+      "This signal will be back {soon}, and no bolder."
+    :returning(_) =>
       "This signal will be back {soon}. Your other rules leave little room to make it subtler."
-    :sheet_comeback(_, _, _) => "This signal will be back {soon}, and no bolder."
     :near_miss(_) if search.can_fall_short(review.chart.rules) =>
       "A pattern that falls just short will come {soon}."
     :near_miss(_) | :scatter | :signal(_, _) => none
