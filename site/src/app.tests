@@ -4,9 +4,9 @@ import ./helpers {
   heading, latest_reading, open_after, open_owed, open_with, pass, percent, reasons, show_up_to,
   stop_for, verdict, watch_for_signal,
 }
+import ./helpers/samples { clear_run, passed_to }
 import ./rules/circle { Circle }
 import ./rules/member { Member }
-import ./rules/plan { passed_to, return_of }
 
 with test_tabs
 
@@ -118,8 +118,6 @@ test "a false alarm for a spike brings one that falls just short within three ch
   for _ in 0..3 { told += play_carefully(tab) }
   expect told.contains("It came close to “1 point beyond 3σ”")
 }
-
-const clear_run = return_of(:run(8), :clear, [-4, 6, 1, 3, 24, 7, 5, 1, 2])
 
 fn saved_learner(tab: BrowserTab) -> Member {
   json.decode<Circle>(tab.stored(:local, "circle") else panic("nothing was saved")).learner()

@@ -1,12 +1,13 @@
 // Steps and questions that the page tests share.
 import json { Json }
 import test_tabs { BrowserTab, css, open_blank_tab }
+import ./helpers/samples { typed_sheet }
 import ./rules/circle { Circle }
 import ./rules/habits { Entry }
 import ./rules/marking { Verdict }
 import ./rules/plan { Plan }
 import ./rules/rule { Reading, Rule }
-import ./rules/sheet_form { SheetForm, form_of }
+import ./rules/sheet_form { SheetForm }
 
 pub fn gauge(tab: BrowserTab) -> Text { tab.texts(css(".gauge")).join("") }
 
@@ -65,7 +66,7 @@ pub fn circle_with(forms: [SheetForm]) -> Circle {
 
 // Opens the drill on one sheet, whose measurements are written with spaces between them.
 pub fn open_sheet(center: Str, limit: Str, measurements: Str) -> BrowserTab {
-  open_circle_as(circle_with([form_of(center, limit, measurements)]))
+  open_circle_as(circle_with([typed_sheet(center, limit, measurements)]))
 }
 
 pub fn open_circle_as(circle: Circle) -> BrowserTab {

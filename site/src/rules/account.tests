@@ -1,8 +1,8 @@
 import random
-import ./batch
+import ../helpers/answers { from_to, stopped }
+import ../helpers/samples { drawn_batch, drawn_list }
 import ./chart { Chart }
 import ./rule { Rule, Sigma }
-import ./trial
 
 // Whether these points are the rule's pattern by themselves. It's written apart from the rules.
 fn is_pattern(rule: Rule, sigma: Sigma, points: [Reading]) -> Bool {
@@ -18,15 +18,11 @@ fn is_pattern(rule: Rule, sigma: Sigma, points: [Reading]) -> Bool {
   }
 }
 
-fn from_to(start: Int, end: Int) -> List<Size> {
-  List.filled_by(end - start, at => Size(start + at))
-}
-
 test "on drawn lists and batches, unbroken picks never break, with or without a stray beside them" {
   set_time_limit(2m)
   var rng = random.new(1), tried = Map<rule.Kind, Int>()
   for _ in 0..20_000 {
-    dealt = Chart.of_batch(chart.drawn_list(edit rng), batch.drawn_batch(30, 1, edit rng))
+    dealt = Chart.of_batch(drawn_list(edit rng), drawn_batch(30, 1, edit rng))
     if dealt.points.size < 3 { continue }
     count = rng.between(3, dealt.points.size)
     end = max(3, count - rng.below(3))
@@ -34,7 +30,7 @@ test "on drawn lists and batches, unbroken picks never break, with or without a 
     stray: Size = rng.below(count)
     is_plain = rng.chance(0.5)
     picks = from_to(start, end) + if is_plain { [] } else { [stray] }
-    review = trial.stopped(dealt, count, picks)
+    review = stopped(dealt, count, picks)
     if review.verdict is not :false_alarm { continue }
 
     nearest = review.subject else panic("nothing was nearest")

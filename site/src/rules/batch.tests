@@ -1,19 +1,9 @@
 import random
+import ../helpers/answers { passed, stopped }
+import ../helpers/samples { drawn_batch, drawn_list, first_batch }
 import ./chart { Chart }
-import ./figure
 import ./marking { Verdict }
 import ./rule { Rule }
-import ./rulebook { Rulebook }
-import ./sheet { Sheet }
-import ./sheet_form { form_of }
-import ./trial { Review, passed, stopped }
-
-const starter: List<Rule> = Rulebook.of(:starter).active()
-
-// A sheet's first batch. Its measurements are written with spaces between them.
-pub fn first_batch(center: Str, limit: Str, measurements: Str, rules: [Rule] = starter) -> Chart {
-  Chart.of_batch(rules, Sheet(1, form_of(center, limit, measurements).contents()).batch(1))
-}
 
 test "a point on the limit is no spike, and one that's a ten-thousandth over it is" {
   dealt = first_batch("25", "25.03", "25.01 25.03 24.99 24.995 25.0301")
@@ -66,28 +56,10 @@ fn completes(rule: Rule, center: Int, limit: Int, figures: [Int]) -> Bool {
   })
 }
 
-// A batch from a gauge whose last digit is `digit` ten-thousandths, and which often repeats itself.
-pub fn drawn_batch(spread: Int, digit: Int, edit rng: random.Rng) -> Batch {
-  center = rng.between(-1_000_000, 1_000_000)
-  (shift, width) = (rng.normal() / 4.0, 0.05 + rng.float() / 2.0)
-  figures = List.filled_by(rng.between(1, 25), _ => {
-    digits =
-      ((shift + width * rng.normal()) * F64(spread)).round().to_int_clamped(-999_999, 999_999)
-    Figure { units: center + digit * digits, decimals: 4 }
-  })
-
-  scale = Scale {
-    center: Figure { units: center, decimals: 4 },
-    limit: Figure { units: center + digit * spread, decimals: 4 },
-  }
-
-  Batch { sheet_id: 1, sheet_name: "Bore", number: 1, unit: "", scale, figures }
-}
-
 test "on coarse gauges and drawn lists, a batch is marked as a plain model marks its figures" {
   var rng = random.new(1), signal_count = 0
   for _ in 0..3000 {
-    rules = chart.drawn_list(edit rng)
+    rules = drawn_list(edit rng)
     batch = drawn_batch(rng.between(1, 12), [1, 7, 100][rng.below(3)], edit rng)
     (center, limit) = (batch.scale.center.units, batch.scale.limit.units)
     figures: List<Int> = batch.figures.map(figure => Int(figure.units))

@@ -1,8 +1,6 @@
-import ./sheet_form
+import ../helpers/samples { typed_sheet }
 
-fn named(name: Str) -> Contents {
-  sheet_form.form_of("0", "1", "1 2 3 4 5", name: name).contents()
-}
+fn named(name: Str) -> Contents { typed_sheet("0", "1", "1 2 3 4 5", name: name).contents() }
 
 test "a binder takes eight sheets, each with a name of its own" {
   var binder = Binder()

@@ -1,8 +1,10 @@
 import json
 import random
+import ../helpers/answers { pass_rest }
+import ../helpers/samples { fifty_three, in_turn, typed_sheet }
 import ./figure
 import ./plan
-import ./sheet_form { SheetForm, form_of, read_rows }
+import ./sheet_form { SheetForm, read_rows }
 
 test "a circle that was saved before follow-ups kept their points is still read" {
   saved = concat([
@@ -16,25 +18,18 @@ test "a circle that was saved before follow-ups kept their points is still read"
     == :returning(plan.Return { rule: :run(8), form: :subtle, origin: :unrecorded })
 }
 
-// This has 49 in its odd rows and 51 in the even ones, except that rows 21 to 29 are all 51.
-pub const fifty_three: Text =
-  List.filled_by(53, at => if at % 2 == 1 or 20 <= at < 29 { "51" } else { "49" }).join(" ")
-
 // Guest and Bo, whose ids are 1 and 2, with this sheet chosen.
 fn drilling_on(center: Str, limit: Str, measurements: Str) -> Circle {
   var circle = Circle()
   circle.add("Bo")
-  circle.binder.add(form_of(center, limit, measurements).contents())
+  circle.binder.add(typed_sheet(center, limit, measurements).contents())
   circle.binder.choose(1)
   circle
 }
 
-fn next_passed(circle: Circle) -> Review {
+fn next_trial(circle: Circle) -> Trial {
   var rng = random.new(1)
-  var next = circle.next_trial(edit rng)
-  while not next.is_all_shown() { next.show_next() }
-  _ = next.submit()
-  next.review() else panic("the trial wasn't marked")
+  circle.next_trial(edit rng)
 }
 
 fn due(circle: Circle) -> (Int, Int)? {
@@ -54,18 +49,18 @@ fn revise(edit circle: Circle, form: SheetForm) {
 test "a run that's in two batches is no run, and after the last batch charts are made up" {
   var circle = drilling_on("50", "56", fifty_three)
   for (number, size) in [(1, 25), (2, 25), (3, 3)] {
-    review = next_passed(circle)
+    review = pass_rest(next_trial(circle))
     expect review.chart.batch?.number == number and review.shown.size == size
     expect review.verdict == :cleared
     circle.record(1, review, 0)
   }
 
-  expect next_passed(circle).chart.batch is none
+  expect pass_rest(next_trial(circle)).chart.batch is none
 }
 
 test "an answer or a point from a tab that's behind changes no call and no place" {
   var circle = drilling_on("50", "56", fifty_three)
-  (first, place) = (next_passed(circle), circle.due_place() else panic("no batch is due"))
+  (first, place) = (pass_rest(next_trial(circle)), circle.due_place() else panic("no batch is due"))
   go_to(edit circle, 7)
   go_to(edit circle, 3)
   expect due(circle) == (1, 7)
@@ -73,14 +68,14 @@ test "an answer or a point from a tab that's behind changes no call and no place
   circle.reach(1, Place { ..place, point: 9 })
   expect due(circle) == (2, 1)
 
-  revise(edit circle, form_of("50", "53", fifty_three))
+  revise(edit circle, typed_sheet("50", "53", fifty_three))
   circle.record(1, first, 0)
   expect due(circle) == (1, 1)
 }
 
 test "only a change of the active rules restarts a batch, even if it's changed back" {
   var circle = drilling_on("50", "56", fifty_three), book = Rulebook.of(:starter)
-  circle.record(1, next_passed(circle), 0)
+  circle.record(1, pass_rest(next_trial(circle)), 0)
   go_to(edit circle, 7)
   book.put(:zigzag(10), :zigzag(14))
   circle.set_rulebook(book)
@@ -95,10 +90,10 @@ test "only a change of the active rules restarts a batch, even if it's changed b
 test "a batch that comes again is no call, even once the sheet is waiting for that batch again" {
   measurements = "25.01 25.03 24.99 24.995 25.0301"
   var circle = drilling_on("25", "25.03", measurements)
-  circle.record(1, next_passed(circle), 0)
-  for limit in ["26", "25.03"] { revise(edit circle, form_of("25", limit, measurements)) }
+  circle.record(1, pass_rest(next_trial(circle)), 0)
+  for limit in ["26", "25.03"] { revise(edit circle, typed_sheet("25", limit, measurements)) }
 
-  again = next_passed(circle)
+  again = pass_rest(next_trial(circle))
   expect due(circle) is none and again.chart.batch?.number == 1
   circle.record(1, again, 2)
   expect due(circle) == (1, 1) and circle.learner().log.size == 2
@@ -107,18 +102,14 @@ test "a batch that comes again is no call, even once the sheet is waiting for th
 test "a removed member's calls and place aren't kept" {
   var circle = drilling_on("50", "56", fifty_three)
   untouched = copy circle.binder
-  circle.record(1, next_passed(circle), 0)
+  circle.record(1, pass_rest(next_trial(circle)), 0)
   go_to(edit circle, 7)
-  (review, place) = (next_passed(circle), circle.due_place() else panic("no batch is due"))
+  (review, place) =
+    (pass_rest(next_trial(circle)), circle.due_place() else panic("no batch is due"))
   circle.remove(1)
   circle.record(1, review, 0)
   circle.reach(1, place)
   expect circle.binder == untouched
-}
-
-// This many rows, with 49 in the odd ones and 51 in the even ones.
-pub fn in_turn(count: Int) -> Text {
-  List.filled_by(count, at => if at % 2 == 0 { "49" } else { "51" }).join("\n")
 }
 
 fn batch_sizes(circle: Circle) -> List<Int> {
@@ -127,7 +118,9 @@ fn batch_sizes(circle: Circle) -> List<Int> {
 }
 
 fn pass_batches(edit circle: Circle, count: Int) {
-  for _ in 0..count { circle.record(circle.learner().id, next_passed(circle), 0) }
+  for _ in 0..count {
+    circle.record(circle.learner().id, pass_rest(next_trial(circle)), 0)
+  }
 }
 
 test "added rows fill a short batch that nobody has answered, and a point in it stays" {
@@ -164,9 +157,9 @@ test "a short batch that someone has answered stays short for everyone" {
 test "a new name keeps a short batch, and a new limit cuts the sheet into 25s again" {
   var circle = with_short_batch()
   measurements = "{fifty_three} {in_turn(30)}"
-  revise(edit circle, form_of("50", "56", measurements, name: "Shaft"))
+  revise(edit circle, typed_sheet("50", "56", measurements, name: "Shaft"))
   expect batch_sizes(circle) == [25, 25, 3, 25, 5] and due(circle) == (3, 2)
-  revise(edit circle, form_of("50", "57", measurements))
+  revise(edit circle, typed_sheet("50", "57", measurements))
   expect batch_sizes(circle) == [25, 25, 25, 8] and due(circle) == (1, 1)
 }
 

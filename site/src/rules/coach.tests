@@ -1,35 +1,19 @@
 import random
-import ./batch { drawn_batch, first_batch }
+import ../helpers/answers { from_to, passed, stopped }
+import ../helpers/samples {
+  drawn_batch, drawn_list, first_batch, return_of, seeded, starter, starting_with,
+}
 import ./chart
-import ./dealer
-import ./plan { return_of }
 import ./rule { Reading }
 import ./rulebook { Rulebook }
-import ./trial { Trial, passed }
 
 const rules: List<Rule> = [:spike(3), :run(8), :climb(6)]
-
-fn at_end_of(plan: Plan, seed: Int, listed: [Rule] = rules) -> Trial {
-  var rng = random.new(seed)
-  all_shown(dealer.deal(listed, plan, edit rng))
-}
-
-fn all_shown(take dealt: chart.Chart) -> Trial {
-  var trial = Trial(dealt)
-  while not trial.is_all_shown() { trial.show_next() }
-  trial
-}
-
-fn review_of(take trial: Trial) -> Review {
-  _ = trial.submit()
-  trial.review() else panic("the trial wasn't marked")
-}
 
 test "a signal that's missed again and again stands out less each time, until it's faint" {
   (rule, seed) = (rules[each(0..3)], each(0..10))
   var plan = Plan.signal(rule, :bold), last_prominence = 99
   while plan is not :returning(Return { form: :faint, .. }) {
-    review = review_of(at_end_of(plan, seed))
+    review = passed(seeded(rules, plan, seed))
     subject = review.subject else panic("there was no signal")
     prominence = form.prominence(subject, review.shown)
     expect subject.rule == rule and prominence < last_prominence
@@ -37,7 +21,7 @@ test "a signal that's missed again and again stands out less each time, until it
     plan = follow_up(review) else panic("nothing came back")
   }
 
-  expect follow_up(review_of(at_end_of(plan, seed))) is :returning(owed)
+  expect follow_up(passed(seeded(rules, plan, seed))) is :returning(owed)
     and (owed.rule, owed.form) == (rule, :faint)
 }
 
@@ -48,27 +32,14 @@ fn marked_by(review: Review) -> (Rule, Int) {
 }
 
 fn return_after(missed: Review, listed: [Rule], seed: Int) -> Review {
-  review_of(at_end_of(follow_up(missed) else panic("nothing came back"), seed, listed: listed))
+  passed(seeded(listed, follow_up(missed) else panic("nothing came back"), seed))
 }
 
 const run_and_hugging: List<Rule> = [:run(12), :hugging(9)]
 
 // A run of 12 that doesn't hug the center, because two of its points are at `peak`.
 fn missed_run(peak: Int) -> Review {
-  review_of(all_shown(chart.starting_with(run_and_hugging, [
-    3,
-    5,
-    2,
-    peak,
-    4,
-    7,
-    1,
-    6,
-    peak,
-    2,
-    8,
-    3,
-  ])))
+  passed(starting_with(run_and_hugging, [3, 5, 2, peak, 4, 7, 1, 6, peak, 2, 8, 3]))
 }
 
 test "a run that hugging would get in before comes back as subtle as it can be and still be first" {
@@ -80,14 +51,13 @@ test "a run that hugging would get in before comes back as subtle as it can be a
 
 test "a faint signal comes back no bolder than it was" {
   start: List<Reading> = [1, 3, 2, 1, 2, 3, 1, 2]
-  missed = review_of(all_shown(chart.starting_with(rules, start)))
+  missed = passed(starting_with(rules, start))
   again = return_after(missed, rules, each(0..10))
   expect marked_by(again) is (:run(8), 2 | 3) and again.shown[..8] != start
 }
 
 test "a run with one far point comes back with a lower peak, and no further out on average" {
-  starter = Rulebook.of(:starter).active()
-  missed = review_of(all_shown(chart.starting_with(starter, [-4, 6, 1, 3, 24, 7, 5, 1, 2])))
+  missed = passed(starting_with(starter, [-4, 6, 1, 3, 24, 7, 5, 1, 2]))
   expect missed.subject?.end == 9 and will_be_subtler(missed)
   for seed in 0..200 {
     again = return_after(missed, starter, seed)
@@ -111,7 +81,7 @@ const lopsided: List<List<Reading>> = [
 
 test "a lopsided signal of any kind is promised a subtler form, and gets it on new points" {
   (nelson, start) = (Rulebook.of(:nelson).active(), each(lopsided))
-  missed = review_of(all_shown(chart.starting_with(nelson, start)))
+  missed = passed(starting_with(nelson, start))
   before = missed.subject else panic("there was no signal")
   expect before.end == start.size and form_of(before, start) == :bold and will_be_subtler(missed)
 
@@ -130,7 +100,7 @@ test "a lopsided signal of any kind is promised a subtler form, and gets it on n
 test "with any preset, a signal that came by chance is promised a subtler form unless it's faint" {
   listed = Rulebook.of(each(rulebook.Preset.all)).active()
   for seed in 0..500 {
-    missed = review_of(at_end_of(:scatter, seed, listed: listed))
+    missed = passed(seeded(listed, :scatter, seed))
     first = missed.subject else continue
     expect will_be_subtler(missed) == (form_of(first, missed.shown) != :faint)
   }
@@ -138,7 +108,7 @@ test "with any preset, a signal that came by chance is promised a subtler form u
 
 test "the slowest climb comes back just as slow, and on new points" {
   start: List<Reading> = [2, 3, 4, 5, 6, 7]
-  missed = review_of(all_shown(chart.starting_with(rules, start)))
+  missed = passed(starting_with(rules, start))
   again = return_after(missed, rules, each(0..10))
   expect marked_by(again) == (:climb(6), 1) and again.shown[..6] != start
 }
@@ -147,7 +117,7 @@ test "if no sketch gets past the other rules, the points that were missed come b
   // This climb has to cross the center in as few points as it can, so its steps leave no choice.
   listed = [Rule.climb(13), :hugging(8), :run(8)]
   start: List<Reading> = [-17, -14, -11, -8, -5, -2, 1, 4, 7, 9, 12, 15, 18]
-  again = return_after(review_of(all_shown(chart.starting_with(listed, start))), listed, 0)
+  again = return_after(passed(starting_with(listed, start)), listed, 0)
   expect marked_by(again) == (:climb(13), 3) and again.shown[..13] == start
 }
 
@@ -160,7 +130,7 @@ test "if a stricter rule has been listed since, the signal is still planted, and
 // What the chart is marked by, when this return is due on a list without its rule.
 fn handed_to(listed: [Rule], owed: Plan, seed: Int) -> (Rule, Int) {
   plan = handed_on(owed, listed) else panic("it was dropped")
-  marked_by(review_of(at_end_of(plan, seed, listed: listed)))
+  marked_by(passed(seeded(listed, plan, seed)))
 }
 
 test "a return that passes to another rule keeps its form, whatever that rule makes of its points" {
@@ -177,8 +147,8 @@ test "on drawn lists a missed signal always comes back first, and nearly always 
   var returns = 0, held_back = 0, unpromised = 0
   for seed in 0..400 {
     var rng = random.new(seed)
-    listed = chart.drawn_list(edit rng)
-    missed = review_of(at_end_of(next_plan(listed, none, :steady, edit rng), seed, listed: listed))
+    listed = drawn_list(edit rng)
+    missed = passed(seeded(listed, next_plan(listed, none, :steady, edit rng), seed))
     first = missed.subject else continue
     (rule, before) = marked_by(missed)
     (returned, after) = marked_by(return_after(missed, listed, seed + 1))
@@ -196,14 +166,11 @@ test "on drawn lists a missed signal always comes back first, and nearly always 
 
 test "falling for a near miss brings another of the same rule, and passing it brings nothing" {
   (rule, seed) = (rules[each(0..3)], each(0..10))
-  var trial = at_end_of(:near_miss(rule), seed)
-  passed = review_of(trial)
-  expect follow_up(passed) is none
+  dealt = seeded(rules, :near_miss(rule), seed)
+  expect follow_up(passed(dealt)) is none
 
-  :near_miss(stretch) = passed.chart.design else panic("there was no near miss")
-  trial.stop()
-  trial.set_picked(stretch.start(), stretch.end - 1, true)
-  expect follow_up(review_of(trial)) == :near_miss(rule)
+  :near_miss(stretch) = dealt.design else panic("there was no near miss")
+  expect follow_up(stopped(dealt, 25, from_to(stretch.start(), stretch.end))) == :near_miss(rule)
 }
 
 fn plans_for(tendency: Tendency) -> List<Plan> {
@@ -242,8 +209,6 @@ test "a steady hand gets more near misses, and signals that start subtler" {
     == Set.of(if tendency == :steady { [Form.clear, :subtle] } else { [Form.bold, :clear] })
 }
 
-const starter_list: List<Rule> = Rulebook.of(:starter).active()
-
 test "a sheet's signal that's fainter than any made-up one comes back as the batch itself" {
   missed = passed(
     each(
@@ -256,7 +221,7 @@ test "a sheet's signal that's fainter than any made-up one comes back as the bat
     )
   )
 
-  again = return_after(missed, starter_list, each(0..3))
+  again = return_after(missed, starter, each(0..3))
   expect not will_be_subtler(missed) and again.chart.design is :returning(_)
   expect again.chart.batch == missed.chart.batch and again.subject == missed.subject
   expect follow_up(again) == follow_up(missed)
@@ -273,7 +238,7 @@ test "any other comes back made up, and subtler if that was promised" {
   )
 
   missed = passed(first_batch("0", "3", measurements))
-  again = return_after(missed, starter_list, each(0..5))
+  again = return_after(missed, starter, each(0..5))
   expect again.chart.batch is none and will_be_subtler(missed) == is_promised
   expect marked_by(again).0 == rule and marked_by(again).1 <= peak
 }
@@ -294,7 +259,7 @@ test "on drawn batches and lists, a return is first, and no bolder by the exact 
   set_time_limit(2m)
   var rng = random.new(2), made_up = 0, repeated = 0
   for seed in 0..400 {
-    listed = chart.drawn_list(edit rng)
+    listed = drawn_list(edit rng)
     missed = passed(chart.Chart.of_batch(listed, drawn_batch(rng.between(3, 300), 1, edit rng)))
     if missed.verdict is :cleared { continue }
 
@@ -315,10 +280,10 @@ test "on Starter, the batch comes again only if no made-up chart could be as fai
 
   // Each rule's faintest made-up signal, by its peak and its total in tenths.
   (rule, least_peak, least_total) = each<(Rule, Int, Int)>(
-    (starter_list[0], 1, 1),
+    (starter[0], 1, 1),
     (:run(8), 2, 12),
     (:climb(6), 1, 5),
-    (starter_list[3], 1, 2),
+    (starter[3], 1, 2),
   )
 
   var rng = random.new(4), repeated = 0
@@ -336,7 +301,7 @@ test "on Starter, the batch comes again only if no made-up chart could be as fai
     if missed.subject?.rule != rule { continue }
     ((peak, total), sigma) = (peak_and_total(missed), missed.chart.sigma())
     is_too_faint = 10 * peak < least_peak * sigma or 10 * total < least_total * sigma
-    expect (return_after(missed, starter_list, seed).chart.batch is not none) == is_too_faint
+    expect (return_after(missed, starter, seed).chart.batch is not none) == is_too_faint
     if is_too_faint { repeated += 1 }
   }
 

@@ -1,6 +1,5 @@
 import random
-import ./chart { drawn_list }
-import ./plan { return_of }
+import ../helpers/samples { drawn_list, return_of, seeded }
 import ./rule { Cluster, Way }
 import ./rulebook { Preset, Rulebook }
 import ./search { can_come_first }
@@ -16,11 +15,6 @@ const all_kinds: List<Rule> = [
   :straddle(8),
 ]
 
-fn dealt(rules: [Rule], plan: Plan, seed: Int) -> Chart {
-  var rng = random.new(seed)
-  deal(rules, plan, edit rng)
-}
-
 test "with any preset, every rule can come back first in every form" {
   rules = Rulebook.of(each(Preset.all)).active()
   for rule in rules {
@@ -35,7 +29,7 @@ test "a signal can't be found by where it was last time, or which way it went" {
   )
   firsts = List.filled_by(
     20,
-    seed => signals.first_signal(all_kinds, tenths, dealt(all_kinds, plan, seed).points),
+    seed => signals.first_signal(all_kinds, tenths, seeded(all_kinds, plan, seed).points),
   )
   expect Set.of(firsts.map(first => first?.end)).size >= 6
   expect Way.all.all(way => firsts.any(first => first?.way == way))
@@ -46,15 +40,15 @@ test "drawn lists all get a near miss, and a planted signal" {
   for seed in 0..150 {
     rules = drawn_list(edit rng)
     expect can_fall_short(rules)
-    expect dealt(rules, :near_miss(rules[0]), seed).design is :near_miss(_)
-    expect dealt(rules, :signal(rules[0], Form.all[seed % 4]), seed).design is :signal(_, _)
+    expect seeded(rules, :near_miss(rules[0]), seed).design is :near_miss(_)
+    expect seeded(rules, :signal(rules[0], Form.all[seed % 4]), seed).design is :signal(_, _)
   }
 }
 
 test "with Nelson's list, each rule in each form is the chart's first signal" {
   (rule, wanted) = (all_kinds[each(0..8)], Form.all[each(0..4)])
   for seed in 0..20 {
-    chart = dealt(all_kinds, :signal(rule, wanted), seed)
+    chart = seeded(all_kinds, :signal(rule, wanted), seed)
     :signal(stretch, _) = chart.design else panic("nothing was planted")
     expect signals.first_signal(all_kinds, tenths, chart.points)?.end == stretch.end
     expect Int(form.form_of(stretch, chart.points)) >= Int(wanted)
@@ -64,7 +58,7 @@ test "with Nelson's list, each rule in each form is the chart's first signal" {
 test "with Nelson's list, each rule has its own near miss" {
   rule = all_kinds[each(0..8)]
   for seed in 0..40 {
-    expect dealt(all_kinds, :near_miss(rule), seed).design is :near_miss(stretch)
+    expect seeded(all_kinds, :near_miss(rule), seed).design is :near_miss(stretch)
       and stretch.rule == rule
   }
 }
@@ -75,21 +69,21 @@ test "any rule can be planted in any form, whatever else is listed" (
   wanted: Form,
   seed: u16,
 ) {
-  expect dealt([rule] + others, :signal(rule, wanted), seed).design is :signal(_, _)
+  expect seeded([rule] + others, :signal(rule, wanted), seed).design is :signal(_, _)
 }
 
 test "any rule by itself has a near miss" (rule: Rule, seed: u16) {
-  expect dealt([rule], :near_miss(rule), seed).design is :near_miss(_)
+  expect seeded([rule], :near_miss(rule), seed).design is :near_miss(_)
 }
 
 test "a near miss that would satisfy a shorter rule gives way to one of that rule" {
-  chart = dealt([:run(9), :run(6)], :near_miss(:run(9)), each(0..10))
+  chart = seeded([:run(9), :run(6)], :near_miss(:run(9)), each(0..10))
   expect chart.design is :near_miss(stretch)
   expect signals.first_signal([:run(6)], tenths, chart.points) is none
 }
 
 test "ordinary scatter keeps its chance signals, and has the spread that the lines say" {
-  charts = List.filled_by(400, seed => dealt(all_kinds, :scatter, seed))
+  charts = List.filled_by(400, seed => seeded(all_kinds, :scatter, seed))
   expect 50
     < charts.count(chart => signals.first_signal(all_kinds, tenths, chart.points) is not none)
     < 150
@@ -99,7 +93,7 @@ test "ordinary scatter keeps its chance signals, and has the spread that the lin
 }
 
 test "no chart has a point on a line, or a level step" (rule: Rule, wanted: Form, seed: u16) {
-  points = dealt([rule], each(Plan.scatter, :signal(rule, wanted), :near_miss(rule)), seed).points
+  points = seeded([rule], each(Plan.scatter, :signal(rule, wanted), :near_miss(rule)), seed).points
   expect not points.any(point => [0, 10, 20, 30, 40].has(point.abs()))
   for at in 1..points.size { expect points[at] != points[at - 1] }
 }
@@ -134,8 +128,8 @@ test "the dealer is sure of a near miss on any list of the shortest rules" {
 
 test "even the strictest list gets its signals and near misses" {
   rule = strictest[each(0..12)]
-  expect dealt(strictest, :signal(rule, :faint), 1).design is :signal(_, _)
-  expect dealt(strictest, :near_miss(rule), 1).design is :near_miss(_)
+  expect seeded(strictest, :signal(rule, :faint), 1).design is :signal(_, _)
+  expect seeded(strictest, :near_miss(rule), 1).design is :near_miss(_)
 }
 
 // Few sketches get past all of these, and with these seeds none of the dealer's first tries do.
@@ -147,5 +141,5 @@ test "a list that leaves little room still gets its near miss" {
     :hugging(5),
     :cluster(Cluster { needed: 2, among: 7, sigmas: 1 }),
   ]
-  expect dealt(tight, :near_miss(:run(5)), each(256, 700, 993)).design is :near_miss(_)
+  expect seeded(tight, :near_miss(:run(5)), each(256, 700, 993)).design is :near_miss(_)
 }

@@ -1,8 +1,4 @@
-pub fn figure_of(typed: Str) -> Figure { Figure.read(typed) else panic("{typed} is no figure") }
-
-pub fn scale_of(center: Str, limit: Str) -> Scale {
-  Scale { center: figure_of(center), limit: figure_of(limit) }
-}
+import ../helpers/samples { figure_of, scale_of }
 
 test "a figure is read exactly, and is shown with the decimals that were typed" {
   (typed, units, shown) = each(

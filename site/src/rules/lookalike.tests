@@ -1,6 +1,5 @@
-import ./rule { Cluster }
+import ../helpers/samples { two_of_three }
 
-const two_of_three = Rule.cluster(Cluster { needed: 2, among: 3, sigmas: 2 })
 const rules: List<Rule> = [:spike(3), two_of_three, :run(8), :climb(6)]
 
 fn suggested(shown: [Reading], picks: [Size]) -> Rule? {

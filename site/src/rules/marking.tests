@@ -1,6 +1,7 @@
+import ../helpers/samples { two_of_three }
 import ./rule { Cluster, tenths }
 
-const rules: List<Rule> = [:spike(3), :run(5), :cluster(Cluster { needed: 2, among: 3, sigmas: 2 })]
+const rules: List<Rule> = [:spike(3), :run(5), two_of_three]
 
 // Positions 2 to 6 make a run, which goes on to position 8.
 const with_run: List<Reading> = [4, -3, 2, 5, 3, 8, 1, 6, 2, -4]

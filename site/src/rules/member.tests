@@ -1,20 +1,12 @@
 import random
-import ./dealer
-import ./plan { Return, passed_to, return_of }
+import ../helpers/answers { passed, stopped }
+import ../helpers/samples { clear_run, passed_to, return_of, seeded, starter, starting_with }
+import ./plan { Return }
 import ./rule { tenths }
-import ./rulebook { Rulebook }
 import ./signals
-import ./trial { Trial }
 
 // A stop at the first point, which is a false alarm for any of these rules.
-fn false_alarm(rule: Rule) -> Review {
-  var rng = random.new(1)
-  var trial = Trial(dealer.deal([rule], :scatter, edit rng))
-  trial.stop()
-  trial.set_picked(0, 0, true)
-  _ = trial.submit()
-  trial.review() else panic("the trial wasn't marked")
-}
+fn false_alarm(rule: Rule) -> Review { stopped(seeded([rule], :scatter, 1), 1, [0]) }
 
 test "follow-ups wait their turn, and don't push each other out" {
   var member = Member(1, "Ana")
@@ -32,15 +24,12 @@ test "the log keeps the latest thirty charts, and the count goes on" {
 }
 
 test "a habit goes once it's down to a third of the latest thirty charts" {
-  var member = Member(1, "Ana"), quiet = Trial(chart.starting_with([:run(5)], []))
-  while not quiet.is_all_shown() { quiet.show_next() }
-  _ = quiet.submit()
-  passed = quiet.review() else panic("the trial wasn't marked")
-
+  var member = Member(1, "Ana")
+  right = passed(quiet([:run(5)]))
   for _ in 0..30 { member.record(false_alarm(:run(5)), 0) }
-  for _ in 0..19 { member.record(passed, 0) }
+  for _ in 0..19 { member.record(right, 0) }
   expect member.habits().tendency() == :chases_noise
-  member.record(passed, 0)
+  member.record(right, 0)
   expect member.habits().tendency() == :unknown
 }
 
@@ -48,13 +37,11 @@ test "a member's habit shapes the charts that aren't follow-ups" {
   var member = Member(1, "Ana"), rng = random.new(2)
   for _ in 0..3 { member.record(false_alarm(:run(5)), 0) }
   expect member.next_plan([:run(5), :run(8)], edit rng) == :near_miss(:run(5))
-  member.record(rightly([:run(5)]), 0)
+  member.record(passed(quiet([:run(5)])), 0)
   plans = List.filled_by(1000, _ => member.next_plan([:run(8)], edit rng))
   expect 400 < plans.count(plan => plan == :near_miss(:run(8))) < 500
 }
 
-const starter: List<Rule> = Rulebook.of(:starter).active()
-const clear_run = return_of(:run(8), :clear, [-4, 6, 1, 3, 24, 7, 5, 1, 2])
 const faint_run = return_of(:run(8), :faint, [3, 5, 2, 8, 4, 7, 1, 6])
 const clear_climb = return_of(:climb(6), :clear, [-19, -11, -3, 5, 13, 21])
 
@@ -62,22 +49,18 @@ fn owed(take upcoming: [Plan?; 3], take waiting: List<Plan> = []) -> Member {
   Member { id: 1, name: "Ana", upcoming, waiting }
 }
 
-// What's recorded goes by the list and the verdict, so these stand for the answer to any chart.
-fn too_soon(rules: [Rule]) -> Review { trial.stopped(chart.starting_with(rules, []), 2, [1]) }
+// What's recorded goes by the list and the verdict, so an answer to this stands for one to any
+// chart.
+fn quiet(rules: [Rule]) -> Chart { starting_with(rules, []) }
 
-fn rightly(rules: [Rule]) -> Review {
-  var quiet = Trial(chart.starting_with(rules, []))
-  while not quiet.is_all_shown() { quiet.show_next() }
-  _ = quiet.submit()
-  quiet.review() else panic("the trial wasn't marked")
-}
+fn too_soon(rules: [Rule]) -> Review { stopped(quiet(rules), 2, [1]) }
 
 // What each of the next charts is owed, if they're all answered rightly.
 fn next_charts(take member: Member, count: Int, rules: [Rule] = starter) -> List<Plan?> {
   var plans = List<Plan?>()
   for _ in 0..count {
     plans.push(member.owed_next(rules))
-    member.record(rightly(rules), 0)
+    member.record(passed(quiet(rules)), 0)
   }
 
   plans
@@ -112,7 +95,7 @@ test "of two returns of a kind, the one that's waiting stays, and keeps its plac
 
 test "a return that's missed again is a new follow-up, and no longer waits" {
   var member = owed([none, none, none], waiting: [clear_run])
-  missed = trial.stopped(chart.starting_with(starter, [3, 5, 2, 12, 4, 7, 1, 6]), 12, [0])
+  missed = stopped(starting_with(starter, [3, 5, 2, 12, 4, 7, 1, 6]), 12, [0])
   member.record(missed, 0)
   expect next_charts(member, 2) == [return_of(:run(8), :subtle, missed.shown[..8]), none]
 }
@@ -120,7 +103,7 @@ test "a return that's missed again is a new follow-up, and no longer waits" {
 test "a hundred false alarms each bring a near miss, and leave one return waiting" {
   var member = owed([clear_run, none, none]), rng = random.new(each(0..5))
   for _ in 0..100 {
-    alarm = trial.stopped(member.next_chart(starter, edit rng), 2, [1])
+    alarm = stopped(member.next_chart(starter, edit rng), 2, [1])
     (near_miss, before) = (
       coach.follow_up(alarm),
       next_charts(member, 3)[1..].count(plan => plan is some(:near_miss(_))),
@@ -154,9 +137,9 @@ test "a return that has passed to another rule and is cut short waits as it was 
 test "with no rule of its kind on, a return is dropped when its turn comes, and not before" {
   var member = owed([clear_run, clear_run, none])
   expect not member.is_due_a_return(without_run)
-  member.record(rightly(without_run), 0)
+  member.record(passed(quiet(without_run)), 0)
   expect next_charts(member, 4) == [clear_run, none, none, none]
-  member.record(rightly(without_run), 0)
+  member.record(passed(quiet(without_run)), 0)
   expect next_charts(member, 4) == [none, none, none, none]
 }
 
@@ -167,7 +150,7 @@ test "a return that's dropped leaves its chart to the next one that's waiting" {
   )
 
   expect member.owed_next(without_run) == clear_climb
-  member.record(rightly(without_run), 0)
+  member.record(passed(quiet(without_run)), 0)
   expect next_charts(member, 4) == [none, none, none, none]
 }
 
@@ -210,7 +193,10 @@ test "the waiting line matches a plain model, whatever the answers and the lists
       line.push(plan)
     }
 
-    member.record(if move.is_false_alarm { too_soon(rules) } else { rightly(rules) }, move.delay)
+    member.record(
+      if move.is_false_alarm { too_soon(rules) } else { passed(quiet(rules)) },
+      move.delay,
+    )
     expect member.waiting == line
   }
 }

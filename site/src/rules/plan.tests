@@ -1,15 +1,5 @@
 import json { Json }
-import ./figure { figure_of, scale_of }
-
-// The return of a signal that was missed on these made-up points.
-pub fn return_of(rule: Rule, form: Form, points: [Reading]) -> Plan {
-  :returning(Return { rule, form, origin: :made_up(points) })
-}
-
-// A return that has passed to this rule from another.
-pub fn passed_to(rule: Rule, form: Form) -> Plan {
-  :returning(Return { rule, form, origin: :other_rule })
-}
+import ../helpers/samples { figure_of, scale_of }
 
 data Owed is Json { plan: Plan }
 

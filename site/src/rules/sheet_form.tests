@@ -1,10 +1,7 @@
-// A form whose measurements are written with spaces between them.
-pub fn form_of(center: Str, limit: Str, measurements: Str, name: Str = "Bore") -> SheetForm {
-  SheetForm { name, unit: "mm", center, limit, rows: measurements.replace(" ", "\n") }
-}
+import ../helpers/samples { typed_sheet }
 
 fn with_row_4(row: Str) -> SheetForm {
-  SheetForm { ..form_of("25", "25.03", ""), rows: "25.01\n\n 25.02 \n{row}\n25.04\n25\n24.99" }
+  SheetForm { ..typed_sheet("25", "25.03", ""), rows: "25.01\n\n 25.02 \n{row}\n25.04\n25\n24.99" }
 }
 
 test "the first bad row is named, counting the blank ones" {
@@ -21,31 +18,31 @@ test "blank rows and surrounding spaces are skipped" {
 
 test "a sheet has 5 to 500 measurements" {
   for count in [5, 500] {
-    expect form_of("0", "1", "1 ".repeat(count)).contents().figures.size == count
+    expect typed_sheet("0", "1", "1 ".repeat(count)).contents().figures.size == count
   }
 
-  expect form_of("0", "1", "").contents() fails :wrong_count(0)
-  expect form_of("0", "1", "1  ".repeat(4)).contents() fails :wrong_count(4)
-  expect form_of("0", "1", "1 ".repeat(501)).contents() fails :wrong_count(501)
+  expect typed_sheet("0", "1", "").contents() fails :wrong_count(0)
+  expect typed_sheet("0", "1", "1  ".repeat(4)).contents() fails :wrong_count(4)
+  expect typed_sheet("0", "1", "1 ".repeat(501)).contents() fails :wrong_count(501)
 }
 
 const five = "1 2 3 4 5"
 
 test "the limit has to be a figure above the center line" {
-  expect form_of("25", each("25", "25.0000", "24.9999"), five).contents() fails :limit_too_low
-  expect form_of("25", "25,1", five).contents() fails :bad_limit
-  expect form_of("", "25", five).contents() fails :bad_center
-  expect form_of("-3", "-2.9999", five).contents().scale.sigma() == 1
+  expect typed_sheet("25", each("25", "25.0000", "24.9999"), five).contents() fails :limit_too_low
+  expect typed_sheet("25", "25,1", five).contents() fails :bad_limit
+  expect typed_sheet("", "25", five).contents() fails :bad_center
+  expect typed_sheet("-3", "-2.9999", five).contents().scale.sigma() == 1
 }
 
 test "a name is as a member's, and a unit is optional" {
-  expect form_of("0", "1", five, name: each(" ", "x".repeat(25))).contents() fails :bad_name
+  expect typed_sheet("0", "1", five, name: each(" ", "x".repeat(25))).contents() fails :bad_name
   contents =
-    SheetForm { ..form_of("0", "1", five), name: " {"é".repeat(24)} ", unit: " " }.contents()
+    SheetForm { ..typed_sheet("0", "1", five), name: " {"é".repeat(24)} ", unit: " " }.contents()
   expect contents.name == "é".repeat(24) and contents.unit == ""
 }
 
 test "opening a sheet and saving it changes nothing" {
-  contents = form_of("-.50", "+7", "25.10 -0 .0001 5. -999999.9999").contents()
+  contents = typed_sheet("-.50", "+7", "25.10 -0 .0001 5. -999999.9999").contents()
   expect SheetForm.of(contents).contents() == contents
 }

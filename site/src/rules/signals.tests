@@ -1,6 +1,5 @@
-import ./rule { Cluster, tenths }
-
-const two_of_three = Rule.cluster(Cluster { needed: 2, among: 3, sigmas: 2 })
+import ../helpers/samples { two_of_three }
+import ./rule { tenths }
 
 // How many points had been shown when the rule was first satisfied.
 fn complete_at(rule: Rule, points: [Reading]) -> Int? { first_signal([rule], tenths, points)?.end }

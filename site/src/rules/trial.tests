@@ -1,27 +1,9 @@
-import random
-import ./dealer
+import ../helpers/samples { seeded }
 
 fn after_showing(count: Int) -> Trial {
-  var rng = random.new(1)
-  var trial = Trial(dealer.deal([:run(8)], :near_miss(:run(8)), edit rng))
+  var trial = Trial(seeded([:run(8)], :near_miss(:run(8)), 1))
   for _ in 1..count { trial.show_next() }
   trial
-}
-
-pub fn stopped(take dealt: Chart, count: Int, picks: [Size]) -> Review {
-  var trial = Trial(dealt)
-  for _ in 1..count { trial.show_next() }
-  trial.stop()
-  for point in picks { trial.set_picked(point, point, true) }
-  _ = trial.submit()
-  trial.review() else panic("the trial wasn't marked")
-}
-
-pub fn passed(take dealt: Chart) -> Review {
-  var trial = Trial(dealt)
-  while not trial.is_all_shown() { trial.show_next() }
-  _ = trial.submit()
-  trial.review() else panic("the trial wasn't marked")
 }
 
 test "a batch can be passed only when all of it has been seen, and only once" {

@@ -1,13 +1,10 @@
-import ../rules/chart
+import ../helpers/answers { stopped }
+import ../helpers/samples { starter, starting_with }
 import ../rules/rule { Reading, Rule }
-import ../rules/rulebook { Rulebook }
-import ../rules/trial
-
-const starter: List<Rule> = Rulebook.of(:starter).active()
 
 // The positions that are marked as fitting and as not, after a stop at the last of these points.
 fn marked(rules: [Rule], shown: [Reading], picks: [Size]) -> (List<Size>, List<Size>) {
-  review = trial.stopped(chart.starting_with(rules, shown), shown.size, picks)
+  review = stopped(starting_with(rules, shown), shown.size, picks)
   account = featured(review) else panic("nothing was nearest")
   (account.fitting, account.breaking)
 }

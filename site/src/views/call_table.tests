@@ -1,10 +1,11 @@
 import json
 import test_tabs { BrowserTab, css }
 import ../helpers { circle_with, heading, open_circle_as, pass, show_up_to, stop_for }
+import ../helpers/answers { passed, stopped }
+import ../helpers/samples { fifty_three, starting_with, typed_sheet }
 import ../rules/chart { Chart }
-import ../rules/circle { Circle, fifty_three }
-import ../rules/sheet_form { form_of, read_rows }
-import ../rules/trial
+import ../rules/circle { Circle }
+import ../rules/sheet_form { read_rows }
 import ./sheet_choice { open_pair, place }
 
 with test_tabs
@@ -97,12 +98,10 @@ test "changing the rules alters no call, and a removed member leaves the table" 
 }
 
 test "a call outlasts the logbook's 30 charts" {
-  var kept = circle_with([form_of("50", "56", fifty_three)])
+  var kept = circle_with([typed_sheet("50", "56", fifty_three)])
   rules = kept.rulebook.active()
-  kept.record(1, trial.stopped(Chart.of_batch(rules, kept.binder.sheets[0].batch(1)), 9, [8]), 0)
-  for _ in 0..30 {
-    kept.record(1, trial.passed(chart.starting_with(rules, [])), 0)
-  }
+  kept.record(1, stopped(Chart.of_batch(rules, kept.binder.sheets[0].batch(1)), 9, [8]), 0)
+  for _ in 0..30 { kept.record(1, passed(starting_with(rules, [])), 0) }
 
   expect kept.learner().log.all(entry => entry.source is none)
   expect calls(open_circle_as(kept))[1] == "1 False alarm stopped at point 9"
@@ -110,10 +109,10 @@ test "a call outlasts the logbook's 30 charts" {
 
 // A sheet that has had one row added after each of this many batches, which Guest has passed.
 pub fn grown_by_ones(count: Int) -> Circle {
-  var kept = circle_with([form_of("50", "56", "49 51 49 51 49")])
+  var kept = circle_with([typed_sheet("50", "56", "49 51 49 51 49")])
   rules = kept.rulebook.active()
   for number in 1..=count {
-    kept.record(1, trial.passed(Chart.of_batch(rules, kept.binder.sheets[0].batch(number))), 0)
+    kept.record(1, passed(Chart.of_batch(rules, kept.binder.sheets[0].batch(number))), 0)
     kept.binder.extend(1, read_rows("51"))
   }
 
@@ -134,7 +133,7 @@ test "a sheet of many short batches has them all in its table, a page at a time"
 test "the longest names, unit and figures fit a small phone" {
   set_time_limit(2m)
   (least, most) = ("-999999.9999", "999999.9998")
-  form = form_of(least, most, "{least} {most} ".repeat(250), name: "W".repeat(24))
+  form = typed_sheet(least, most, "{least} {most} ".repeat(250), name: "W".repeat(24))
   var kept = circle_with([sheet_form.SheetForm { ..form, unit: "W".repeat(200) }])
   kept.rename(1, "Guest", "M".repeat(24))
   tab = open_circle_as(kept)

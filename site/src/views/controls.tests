@@ -1,7 +1,7 @@
 import test_tabs { BoundingBox, BrowserTab, css, open_tab, wait }
 import ../helpers { circle_with, open_circle_as, open_sheet, show_up_to, stop_for, verdict }
-import ../rules/circle { in_turn }
-import ../rules/sheet_form { SheetForm, form_of }
+import ../helpers/samples { in_turn, typed_sheet }
+import ../rules/sheet_form { SheetForm }
 
 with test_tabs
 
@@ -95,7 +95,7 @@ test "at any width, the button that passes is clear of all that was pressed to p
   // A long unit wraps the line under the chart, which may then move the buttons at the last point.
   rows = each("49 51 49 51 49", "49 51 49 50.0001 57", "49 51 49 57 50.0001")
   unit = if rows.contains("57") { "thousandths of an inch, by the gauge at the door" } else { "" }
-  tab = open_circle_as(circle_with([SheetForm { ..form_of("50", "56", rows), unit }]))
+  tab = open_circle_as(circle_with([SheetForm { ..typed_sheet("50", "56", rows), unit }]))
   show_up_to(tab, 4)
   watching = places_of(tab, ["Auto-feed", "Next point", "Stop the line"])
   tab.click("Next point")

@@ -3,7 +3,7 @@ import ../helpers {
   latest_reading, open_sheet, open_with, pass, percent, reasons, show_up_to, stop_for, verdict,
   watch_for_signal,
 }
-import ../rules/plan { passed_to, return_of }
+import ../helpers/samples { passed_to, return_of }
 
 with test_tabs
 

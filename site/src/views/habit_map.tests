@@ -2,12 +2,12 @@ import json
 import random
 import test_tabs { BrowserTab, css, open_blank_tab }
 import ../helpers { circle_with, open_circle_as }
+import ../helpers/answers { passed, stopped }
+import ../helpers/samples { typed_sheet }
 import ../rules/chart
 import ../rules/circle { Circle }
 import ../rules/habits { Tally }
 import ../rules/member { Name }
-import ../rules/sheet_form { form_of }
-import ../rules/trial
 
 with test_tabs
 
@@ -26,14 +26,14 @@ fn with_members(take circle: Circle, count: Int) -> Circle {
 fn alike(count: Int, has_false_alarm: Bool) -> Circle {
   rows =
     List.filled_by(150, at => if at % 2 == 1 or (at < 75 and at % 25 < 8) { "51" } else { "49" })
-  var circle = with_members(circle_with([form_of("50", "56", rows.join(" "))]), count)
+  var circle = with_members(circle_with([typed_sheet("50", "56", rows.join(" "))]), count)
   for id in 1..=count {
     for number in 1..=6 {
       dealt = chart.Chart.of_batch(circle.rulebook.active(), circle.binder.sheets[0].batch(number))
       review = match number {
-        1..=3 => trial.stopped(dealt, 8, [0, 1, 2, 3, 4, 5, 6, 7])
-        6 if has_false_alarm => trial.stopped(dealt, 2, [1])
-        else => trial.passed(dealt)
+        1..=3 => stopped(dealt, 8, [0, 1, 2, 3, 4, 5, 6, 7])
+        6 if has_false_alarm => stopped(dealt, 2, [1])
+        else => passed(dealt)
       }
 
       circle.record(id, review, 0)

@@ -1,10 +1,9 @@
 import test_tabs { BrowserTab, css, open_tab, role }
 import ../helpers {
-  circle_with, heading, open_circle_as, open_owed, open_sheet, pass, reasons, show_up_to, stop_for,
-  verdict,
+  circle_with, heading, open_circle_as, open_owed, pass, reasons, show_up_to, stop_for, verdict,
 }
-import ../rules/circle { in_turn }
-import ../rules/sheet_form { SheetForm, form_of }
+import ../helpers/samples { in_turn, typed_sheet }
+import ../rules/sheet_form { SheetForm }
 import ./call_table { calls, saved_circle }
 import ./sheet_choice { place }
 
@@ -12,7 +11,7 @@ with test_tabs
 
 // Guest and Bo, with a chosen sheet of this many rows.
 fn open_rows(count: Int) -> BrowserTab {
-  var pair = circle_with([form_of("50", "56", in_turn(count))])
+  var pair = circle_with([typed_sheet("50", "56", in_turn(count))])
   pair.add("Bo")
   open_circle_as(pair)
 }
@@ -52,7 +51,7 @@ fn saved_rows(tab: BrowserTab) -> Text {
   SheetForm.of(saved_circle(tab).binder.sheets[0].contents).rows
 }
 
-const passed = "Rightly passed ran to point 25 Not answered"
+const passed_by_guest = "Rightly passed ran to point 25 Not answered"
 
 test "a member who had finished goes back to the sheet at once, and the made-up chart costs nothing" {
   tab = open_rows(50)
@@ -61,7 +60,7 @@ test "a member who had finished goes back to the sheet at once, and the made-up 
   show_up_to(tab, 4)
   add(tab, "50\n52\n57\n49\n51")
   expect size_text(tab) == "55 measurements"
-  expect calls(tab)[1..] == ["1 {passed}", "2 {passed}", "3 – –"]
+  expect calls(tab)[1..] == ["1 {passed_by_guest}", "2 {passed_by_guest}", "3 – –"]
 
   tab.click("Drill")
   expect progress(tab) == "Guest has answered 2 of 3 batches."
@@ -109,7 +108,9 @@ test "a verdict, a logbook and a near miss outlast added rows, which come next b
 }
 
 test "a follow-up that's under way doesn't give way to added rows" {
-  tab = open_owed([none, :near_miss(:run(8)), none], circle_with([form_of("50", "56", in_turn(5))]))
+  tab = open_owed([none, :near_miss(:run(8)), none], circle_with([
+    typed_sheet("50", "56", in_turn(5)),
+  ]))
   pass_batches(tab, 1)
   show_up_to(tab, 4)
   add(tab, in_turn(6))

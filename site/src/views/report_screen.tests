@@ -4,9 +4,9 @@ import ../helpers {
   heading, open_after, open_sheet, open_with, pass, percent, reasons, show_up_to, stop_for, verdict,
   watch_for_signal,
 }
-import ../rules/chart
-import ../rules/circle { Circle, fifty_three }
-import ../rules/trial
+import ../helpers/answers { stopped }
+import ../helpers/samples { fifty_three, starting_with }
+import ../rules/circle { Circle }
 
 with test_tabs
 
@@ -104,8 +104,8 @@ test "the logbook has the verdict, the rule and the lateness that the drill gave
 
 test "a stop that's a point early on a climb is logged against the climb, and owed its near miss" {
   var circle = Circle()
-  dealt = chart.starting_with(circle.rulebook.active(), [12, 19, 2, 4, 7, -6, -4, -2, -1, 1])
-  circle.record(1, trial.stopped(dealt, 10, [5, 6, 7, 8, 9]), 0)
+  dealt = starting_with(circle.rulebook.active(), [12, 19, 2, 4, 7, -6, -4, -2, -1, 1])
+  circle.record(1, stopped(dealt, 10, [5, 6, 7, 8, 9]), 0)
   tab = open_blank_tab()
   tab.store(:local, "circle", json.encode(circle))
   tab.visit("/")

@@ -3,8 +3,8 @@ import ../helpers {
   circle_with, gauge, heading, latest_reading, open_circle_as, open_sheet, pass, reasons,
   show_up_to, stop_for, verdict, watch_for_signal,
 }
-import ../rules/circle { fifty_three }
-import ../rules/sheet_form { SheetForm, form_of }
+import ../helpers/samples { fifty_three, typed_sheet }
+import ../rules/sheet_form { SheetForm }
 
 with test_tabs
 
@@ -16,8 +16,8 @@ pub fn place(tab: BrowserTab) -> Text {
 // Guest and Bo, with the sheet Bore chosen and another beside it.
 pub fn open_pair() -> BrowserTab {
   var pair = circle_with([
-    form_of("50", "56", fifty_three),
-    form_of("0", "3", "1 -1 1 -1 1", name: "Torque"),
+    typed_sheet("50", "56", fifty_three),
+    typed_sheet("0", "3", "1 -1 1 -1 1", name: "Torque"),
   ])
 
   pair.add("Bo")
@@ -169,7 +169,7 @@ test "a spike that's fainter than any made-up one is back within 3 charts, thoug
 
 // Passes a batch whose spike is fainter than any made-up one, so that the batch has to come again.
 fn after_missing_bore() -> BrowserTab {
-  bore = SheetForm { ..form_of("50", "56", "49 51 56.0001 51 49"), unit: "in" }
+  bore = SheetForm { ..typed_sheet("50", "56", "49 51 56.0001 51 49"), unit: "in" }
   tab = open_circle_as(circle_with([bore]))
   pass(tab)
   tab

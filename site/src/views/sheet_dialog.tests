@@ -1,8 +1,7 @@
 import json
 import test_tabs { BrowserTab, css, open_tab, role }
 import ../helpers { circle_with, open_sheet, pass }
-import ../rules/circle { in_turn }
-import ../rules/sheet_form { form_of }
+import ../helpers/samples { in_turn, typed_sheet }
 import ./call_table { calls }
 
 with test_tabs
@@ -105,7 +104,7 @@ test "a tab that slept through a change is refused too, and isn't asked first" {
   tab = open_sheet("50", "56", in_turn(5))
   open_edit(tab)
   tab.type("Upper limit", "57")
-  longer = json.encode(circle_with([form_of("50", "56", in_turn(6))]))
+  longer = json.encode(circle_with([typed_sheet("50", "56", in_turn(6))]))
   tab.store(:local, "circle", longer, is_heard: false)
   tab.click("Save")
   expect tab.texts(role(:alert)) == [changed] and tab.stored(:local, "circle") == longer

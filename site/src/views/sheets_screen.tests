@@ -1,6 +1,7 @@
 import test_tabs { BrowserTab, css, open_tab, role }
 import ../helpers { circle_with, open_circle_as }
-import ../rules/sheet_form { SheetForm, form_of }
+import ../helpers/samples { typed_sheet }
+import ../rules/sheet_form { SheetForm }
 
 with test_tabs
 
@@ -52,7 +53,7 @@ test "a bad row is named, nothing is saved, and the text stays for mending" {
 test "a form's flaws are named one at a time, and a long row is cut short" {
   tab = open_tab("/")
   tab.click("Sheets")
-  add(tab, form_of("5O", "56,0", "49,51,49,51,49,51,49,51,49,51"))
+  add(tab, typed_sheet("5O", "56,0", "49,51,49,51,49,51,49,51,49,51"))
   expect tab.texts(role(:alert))[0].starts_with("The center line isn't a figure.")
   for (field, typed, next_flaw) in [
     ("Center line", "50", "The upper limit isn't a figure."),
@@ -69,8 +70,11 @@ test "a form's flaws are named one at a time, and a long row is cut short" {
 
 test "too few or too many measurements, a limit on the center line and a taken name are refused" {
   (form, message) = each(
-    (form_of("0", "1", "1 ".repeat(4)), "A sheet takes 5 to 500 measurements, and this has 4."),
-    (form_of("0", "1", "1 ".repeat(501)), "A sheet takes 5 to 500 measurements, and this has 501."),
+    (typed_sheet("0", "1", "1 ".repeat(4)), "A sheet takes 5 to 500 measurements, and this has 4."),
+    (
+      typed_sheet("0", "1", "1 ".repeat(501)),
+      "A sheet takes 5 to 500 measurements, and this has 501.",
+    ),
     (SheetForm { ..bore, limit: "25.0" }, "The upper limit has to be above the center line."),
     (SheetForm { ..bore, name: " torque " }, "Another sheet already has that name."),
   )

@@ -1,6 +1,5 @@
-import ../rules/rule { Cluster, tenths }
-
-const two_of_three = Rule.cluster(Cluster { needed: 2, among: 3, sigmas: 2 })
+import ../helpers/samples { two_of_three }
+import ../rules/rule { tenths }
 
 test "points are named from 1, with a range only if it has no gaps" {
   expect name_points([0]) == "point 1"

@@ -1,6 +1,5 @@
 // What the learner is told about a finished chart.
 import ../rules/account { Account }
-import ../rules/chart
 import ../rules/coach
 import ../rules/form
 import ../rules/marking { Verdict, grace_points }

@@ -1,16 +1,18 @@
 import random
-import ../rules/batch { first_batch }
+import ../helpers/answers { from_to, passed, stopped }
+import ../helpers/samples {
+  drawn_batch, drawn_list, first_batch, seeded, starter, starting_with, two_of_three,
+}
 import ../rules/chart
 import ../rules/dealer
-import ../rules/rule { Cluster, Reading, Rule }
+import ../rules/rule { Reading, Rule }
 import ../rules/rulebook { Preset, Rulebook }
-import ../rules/trial
 
 const rules: List<Rule> = [:spike(3), :run(5)]
 
 // What's said of a stop after these points, on a chart that had a signal planted.
 fn told(shown: List<Reading>, picks: List<Size>) -> List<Text> {
-  explanation(trial.stopped(chart.starting_with(rules, shown), shown.size, picks))
+  explanation(stopped(starting_with(rules, shown), shown.size, picks))
 }
 
 test "a stop is called too slow just when it's over 2 points late, whatever was selected" {
@@ -40,21 +42,19 @@ test "a subtler return is promised only if there's room for one" {
   )
 
   run: List<Reading> = [3, 5, 2, peak, 4, 7, 1, 6, peak, 2, 8, 3]
-  missed = trial.stopped(chart.starting_with([:run(12), :hugging(9)], run), 12, [0])
+  missed = stopped(starting_with([:run(12), :hugging(9)], run), 12, [0])
   expect promise(missed) == "This signal will be back within 3 charts{ending}"
 }
 
 test "a faint signal isn't promised to be any subtler" {
-  expect promise(trial.stopped(chart.starting_with(rules, [31]), 5, [0]))
+  expect promise(stopped(starting_with(rules, [31]), 5, [0]))
     == "This signal will be back within 3 charts. It's already as faint as they come."
 }
 
-const starter: List<Rule> = Rulebook.of(:starter).active()
-
 // Why a stop after these points is a false alarm, if they're all picked from position `from` on.
 fn why_not(listed: [Rule], shown: List<Reading>, from: Size) -> Text {
-  picks = List.filled_by(shown.size - from, at => Size(from + at))
-  review = trial.stopped(chart.starting_with(listed, shown), shown.size, picks)
+  picks = from_to(from, shown.size)
+  review = stopped(starting_with(listed, shown), shown.size, picks)
   expect review.verdict == :false_alarm
   explanation(review)[1].cut_text("”, but ").1 else panic("there's no reason")
 }
@@ -93,11 +93,11 @@ test "a selection of any kind that reaches across a break is told of the break" 
 test "a false alarm never names a break at no point, or counts as many as the rule needs" {
   for seed in 0..300 {
     var rng = random.new(seed)
-    listed = chart.drawn_list(edit rng)
+    listed = drawn_list(edit rng)
     count = rng.between(1, 12)
     (one, other) = (rng.below(count), rng.below(count))
-    picks = List.filled_by((one - other).abs() + 1, at => Size(min(one, other) + at))
-    review = trial.stopped(dealer.deal(listed, :scatter, edit rng), count, picks)
+    picks = from_to(min(one, other), max(one, other) + 1)
+    review = stopped(dealer.deal(listed, :scatter, edit rng), count, picks)
     if review.verdict is not :false_alarm { continue }
 
     nearest = review.subject else panic("nothing was nearest")
@@ -110,8 +110,8 @@ test "a false alarm never names a break at no point, or counts as many as the ru
 // What's said to be nearest after a stop at the last of these points, which is a false alarm. The
 // selection goes from one point's number to another's.
 fn nearest_to(listed: [Rule], shown: List<Reading>, first: Int, last: Int) -> Text {
-  picks = List.filled_by(last - first + 1, at => Size(first - 1 + at))
-  review = trial.stopped(chart.starting_with(listed, shown), shown.size, picks)
+  picks = from_to(first - 1, last)
+  review = stopped(starting_with(listed, shown), shown.size, picks)
   expect review.verdict == :false_alarm
   explanation(review)[1]
 }
@@ -186,8 +186,7 @@ test "a selection that's a point short of any dealt pattern is told about that p
   listed = Rulebook.of(each(Preset.all)).active()
   for rule in listed.filter(rule => rule is not :spike(_) | :cluster(_)) {
     for seed in 0..40 {
-      var rng = random.new(seed)
-      dealt = dealer.deal(listed, :signal(rule, form.Form.all[seed % 4]), edit rng)
+      dealt = seeded(listed, :signal(rule, form.Form.all[seed % 4]), seed)
       :signal(planted, _) = dealt.design else panic("nothing was planted")
       (first, last) = (planted.start() + 1, planted.end - 1)
       expect nearest_to(listed, dealt.points[..last], first, last)
@@ -201,8 +200,8 @@ test "a selection that's a point short of any dealt pattern is told about that p
 // goes from one point's number to another's.
 fn told_of_sheet(measurements: Str, first: Int, last: Int, listed: [Rule] = starter) -> List<Text> {
   dealt = first_batch("50", "56", "{measurements} 49 51 49 51", rules: listed)
-  picks = List.filled_by(last - first + 1, at => Size(first - 1 + at))
-  explanation(trial.stopped(dealt, measurements.words().list().size, picks))
+  picks = from_to(first - 1, last)
+  explanation(stopped(dealt, measurements.words().list().size, picks))
 }
 
 test "a run that breaks on the center line, and a climb on a level step, are said to" {
@@ -256,7 +255,6 @@ test "a point that's merely close isn't said to be on a line, or level" {
 }
 
 test "every kind of rule names the line or the level step that breaks it" {
-  two_of_three = Rule.cluster(Cluster { needed: 2, among: 3, sigmas: 2 })
   (rule, measurements, said) = each<(Rule, Str, Str)>(
     (:spike(3), "56", "Point 1 is on the upper limit, and not beyond it."),
     (:spike(3), "44", "Point 1 is on the lower limit, and not beyond it."),
@@ -286,14 +284,13 @@ test "a tie is named when it keeps a pattern too short, or spoils a selection" {
 
 test "a batch isn't called ordinary scatter, and its signal isn't put down to chance" {
   quiet = first_batch("50", "56", each("51 52 51 53 51 52 51 50", "47 48 49 51 52 52 53"))
-  expect explanation(trial.passed(quiet))
+  expect explanation(passed(quiet))
     == ["No listed rule was ever met.", "You were right to let the line run."]
-  expect explanation(trial.passed(first_batch("25", "25.03", "25.01 25.03 24.99 24.995 25.0301")))
-    == [
-      "Spike: point 5 was above +3σ.",
-      "The signal was complete at point 5.",
-      "That was the batch's last point.",
-    ]
+  expect explanation(passed(first_batch("25", "25.03", "25.01 25.03 24.99 24.995 25.0301"))) == [
+    "Spike: point 5 was above +3σ.",
+    "The signal was complete at point 5.",
+    "That was the batch's last point.",
+  ]
 }
 
 test "a sheet's signal is promised a subtler form only if a made-up chart can have one" {
@@ -303,19 +300,19 @@ test "a sheet's signal is promised a subtler form only if a made-up chart can ha
     ("0.01 ".repeat(8), ". It's already as faint as they come."),
   )
 
-  expect promise(trial.passed(first_batch("0", "3", measurements)))
+  expect promise(passed(first_batch("0", "3", measurements)))
     == "This signal will be back within 3 charts{ending}"
 }
 
 test "any answer to any batch gets its reasons" {
   var rng = random.new(6)
   for _ in 0..500 {
-    listed = chart.drawn_list(edit rng)
-    dealt = chart.Chart.of_batch(listed, batch.drawn_batch(rng.between(1, 9), 1, edit rng))
+    listed = drawn_list(edit rng)
+    dealt = chart.Chart.of_batch(listed, drawn_batch(rng.between(1, 9), 1, edit rng))
     count = rng.between(1, dealt.points.size)
     (one, other) = (rng.below(count), rng.below(count))
-    picks = List.filled_by((one - other).abs() + 1, at => Size(min(one, other) + at))
-    said = explanation(trial.stopped(dealt, count, picks)).join(" ")
+    picks = from_to(min(one, other), max(one, other) + 1)
+    said = explanation(stopped(dealt, count, picks)).join(" ")
     expect not ["no points", "chance", "scatter"].any(words => said.contains(words))
   }
 }
