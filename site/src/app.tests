@@ -1,10 +1,10 @@
 import json
 import test_tabs { BrowserTab, css, open_tab, role }
 import ./helpers {
-  heading, latest_reading, open_after, open_owed, open_with, pass, percent, reasons, show_up_to,
-  stop_for, verdict, watch_for_signal,
+  heading, latest_reading, pass, percent, reasons, show_up_to, stop_for, verdict, watch_for_signal,
 }
 import ./helpers/samples { clear_run, passed_to }
+import ./helpers/saves { open_after, open_owed, open_with, saved_circle, saved_text }
 import ./rules/circle { Circle }
 import ./rules/member { Member }
 
@@ -42,7 +42,7 @@ test "the drill goes on when nothing can be saved" {
 test "saved data that breaks a rule is set aside" {
   tab = open_tab("/")
   stop_for(tab, [1])
-  text = tab.stored(:local, "circle") else panic("nothing was saved")
+  text = saved_text(tab)
   tab.store(:local, "circle", text.replace("true", "false"))
   tab.reload()
   expect heading(tab) == "Chart 1: Gear hobbing"
@@ -52,7 +52,7 @@ test "a circle that can't be read is said to be so, and its text is kept" {
   tab = open_tab("/")
   stop_for(tab, [1])
   expect not tab.is_visible(css("main > .alert"))
-  saved = tab.stored(:local, "circle") else panic("nothing was saved")
+  saved = saved_text(tab)
 
   // A later version of the page might save a kind of follow-up that this one doesn't know.
   unknown = saved.replace("near_miss", "rematch")
@@ -119,9 +119,7 @@ test "a false alarm for a spike brings one that falls just short within three ch
   expect told.contains("It came close to “1 point beyond 3σ”")
 }
 
-fn saved_learner(tab: BrowserTab) -> Member {
-  json.decode<Circle>(tab.stored(:local, "circle") else panic("nothing was saved")).learner()
-}
+fn saved_learner(tab: BrowserTab) -> Member { saved_circle(tab).learner() }
 
 fn stop_at_point_2(tab: BrowserTab) {
   show_up_to(tab, 2)

@@ -1,13 +1,5 @@
 // Steps and questions that the page tests share.
-import json { Json }
-import test_tabs { BrowserTab, css, open_blank_tab }
-import ./helpers/samples { typed_sheet }
-import ./rules/circle { Circle }
-import ./rules/habits { Entry }
-import ./rules/marking { Verdict }
-import ./rules/plan { Plan }
-import ./rules/rule { Reading, Rule }
-import ./rules/sheet_form { SheetForm }
+import test_tabs { BrowserTab, css }
 
 pub fn gauge(tab: BrowserTab) -> Text { tab.texts(css(".gauge")).join("") }
 
@@ -35,66 +27,6 @@ pub fn stop_for(tab: BrowserTab, numbers: [Int]) {
   tab.click("Stop the line")
   for number in numbers { tab.click(point(number)) }
   tab.click("Check my call")
-}
-
-data Wrapped is Json { upcoming: List<Plan?> = [], log: List<Entry> = [] }
-
-// Opens the page with this plan due for the circle's last member.
-pub fn open_with(plan: Plan, circle: Circle = Circle()) -> BrowserTab {
-  open_owed([plan, none, none], circle)
-}
-
-// Opens the page with these follow-ups on the next three charts of the circle's last member.
-pub fn open_owed(upcoming: List<Plan?>, circle: Circle) -> BrowserTab {
-  (nothing, owed) =
-    ("[null,null,null]", json.parse(json.encode(Wrapped { upcoming })).at("upcoming").json())
-  pieces = json.encode(circle).split_text(nothing).list()
-  last = pieces.size - 1
-  tab = open_blank_tab()
-  tab.store(:local, "circle", "{pieces[..last].join(nothing)}{owed}{pieces[last]}")
-  tab.visit("/")
-  tab
-}
-
-// A new circle with these sheets, of which the first is chosen.
-pub fn circle_with(forms: [SheetForm]) -> Circle {
-  var circle = Circle()
-  for form in forms { circle.binder.add(form.contents()) }
-  circle.binder.choose(1)
-  circle
-}
-
-// Opens the drill on one sheet, whose measurements are written with spaces between them.
-pub fn open_sheet(center: Str, limit: Str, measurements: Str) -> BrowserTab {
-  open_circle_as(circle_with([typed_sheet(center, limit, measurements)]))
-}
-
-pub fn open_circle_as(circle: Circle) -> BrowserTab {
-  tab = open_blank_tab()
-  tab.store(:local, "circle", json.encode(circle))
-  tab.visit("/")
-  tab
-}
-
-// Opens the page for a learner who has finished these charts, each of which showed twelve points.
-pub fn open_after(calls: [(Verdict, Rule?)]) -> BrowserTab {
-  shown: List<Reading> = [3, -8, 12, -4, 6, -15, 2, 9, 14, 7, 11, 18]
-  log = List.filled_by(calls.size, at => Entry {
-    number: at + 1,
-    verdict: calls[at].0,
-    rule: calls[at].1,
-    shown,
-  })
-
-  entries = json.parse(json.encode(Wrapped { log })).at("log").json()
-  circle = json.encode(Circle())
-    .replace(`"log":[]`, "\"log\":{entries}")
-    .replace(`"finished":0`, "\"finished\":{log.size}")
-
-  tab = open_blank_tab()
-  tab.store(:local, "circle", circle)
-  tab.visit("/")
-  tab
 }
 
 // A careful learner, written apart from the page's rules. If one of the four starter rules is met

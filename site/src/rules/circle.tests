@@ -1,6 +1,7 @@
 import json
 import random
 import ../helpers/answers { pass_rest }
+import ../helpers/circles { next_trial, pair_with, pass_charts }
 import ../helpers/samples { fifty_three, in_turn, typed_sheet }
 import ./figure
 import ./plan
@@ -18,18 +19,9 @@ test "a circle that was saved before follow-ups kept their points is still read"
     == :returning(plan.Return { rule: :run(8), form: :subtle, origin: :unrecorded })
 }
 
-// Guest and Bo, whose ids are 1 and 2, with this sheet chosen.
+// Guest and Bo, with this sheet chosen.
 fn drilling_on(center: Str, limit: Str, measurements: Str) -> Circle {
-  var circle = Circle()
-  circle.add("Bo")
-  circle.binder.add(typed_sheet(center, limit, measurements).contents())
-  circle.binder.choose(1)
-  circle
-}
-
-fn next_trial(circle: Circle) -> Trial {
-  var rng = random.new(1)
-  circle.next_trial(edit rng)
+  pair_with([typed_sheet(center, limit, measurements)])
 }
 
 fn due(circle: Circle) -> (Int, Int)? {
@@ -75,7 +67,7 @@ test "an answer or a point from a tab that's behind changes no call and no place
 
 test "only a change of the active rules restarts a batch, even if it's changed back" {
   var circle = drilling_on("50", "56", fifty_three), book = Rulebook.of(:starter)
-  circle.record(1, pass_rest(next_trial(circle)), 0)
+  pass_charts(edit circle, 1)
   go_to(edit circle, 7)
   book.put(:zigzag(10), :zigzag(14))
   circle.set_rulebook(book)
@@ -90,7 +82,7 @@ test "only a change of the active rules restarts a batch, even if it's changed b
 test "a batch that comes again is no call, even once the sheet is waiting for that batch again" {
   measurements = "25.01 25.03 24.99 24.995 25.0301"
   var circle = drilling_on("25", "25.03", measurements)
-  circle.record(1, pass_rest(next_trial(circle)), 0)
+  pass_charts(edit circle, 1)
   for limit in ["26", "25.03"] { revise(edit circle, typed_sheet("25", limit, measurements)) }
 
   again = pass_rest(next_trial(circle))
@@ -102,7 +94,7 @@ test "a batch that comes again is no call, even once the sheet is waiting for th
 test "a removed member's calls and place aren't kept" {
   var circle = drilling_on("50", "56", fifty_three)
   untouched = copy circle.binder
-  circle.record(1, pass_rest(next_trial(circle)), 0)
+  pass_charts(edit circle, 1)
   go_to(edit circle, 7)
   (review, place) =
     (pass_rest(next_trial(circle)), circle.due_place() else panic("no batch is due"))
@@ -117,15 +109,9 @@ fn batch_sizes(circle: Circle) -> List<Int> {
   List.filled_by(first.batch_count(), at => first.batch(at + 1).figures.size)
 }
 
-fn pass_batches(edit circle: Circle, count: Int) {
-  for _ in 0..count {
-    circle.record(circle.learner().id, pass_rest(next_trial(circle)), 0)
-  }
-}
-
 test "added rows fill a short batch that nobody has answered, and a point in it stays" {
   var circle = drilling_on("50", "56", fifty_three)
-  pass_batches(edit circle, 2)
+  pass_charts(edit circle, 2)
   go_to(edit circle, 3)
   circle.binder.extend(1, read_rows(in_turn(30)))
   expect batch_sizes(circle) == [25, 25, 25, 8] and due(circle) == (3, 3)
@@ -134,9 +120,9 @@ test "added rows fill a short batch that nobody has answered, and a point in it 
 // Guest has answered all 53 rows, and Bo is at point 2 of the last three, when 30 are added.
 fn with_short_batch() -> Circle {
   var circle = drilling_on("50", "56", fifty_three)
-  pass_batches(edit circle, 3)
+  pass_charts(edit circle, 3)
   circle.give_turn(2)
-  pass_batches(edit circle, 2)
+  pass_charts(edit circle, 2)
   go_to(edit circle, 2)
   circle.binder.extend(1, read_rows(in_turn(30)))
   circle
@@ -165,7 +151,7 @@ test "a new name keeps a short batch, and a new limit cuts the sheet into 25s ag
 
 test "a sheet that was saved before rows could be added keeps its batches, calls and places" {
   var circle = drilling_on("50", "56", fifty_three)
-  pass_batches(edit circle, 2)
+  pass_charts(edit circle, 2)
   go_to(edit circle, 3)
   saved = json.encode(circle).replace(`,"fixed_ends":[]`, "")
   expect saved != json.encode(circle) and json.decode<Circle>(saved) == circle
@@ -190,7 +176,7 @@ test "however adding and answering are mixed, each member is given each measurem
         pasted += read_rows(rows.join("\n"))
       } else if circle.due_place() is some(place) {
         given[member] += place.batch.figures
-        pass_batches(edit circle, 1)
+        pass_charts(edit circle, 1)
       }
     }
 

@@ -1,5 +1,6 @@
 import test_tabs { BrowserTab, css, open_tab, wait }
-import ../helpers { heading, open_with, verdict }
+import ../helpers { heading, verdict }
+import ../helpers/saves { open_with }
 import ../rules/circle { Circle }
 import ../rules/member { Name }
 

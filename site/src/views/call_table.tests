@@ -1,12 +1,12 @@
-import json
 import test_tabs { BrowserTab, css }
-import ../helpers { circle_with, heading, open_circle_as, pass, show_up_to, stop_for }
+import ../helpers { heading, pass, show_up_to, stop_for }
 import ../helpers/answers { passed, stopped }
+import ../helpers/circles { circle_with, grown_by_ones }
 import ../helpers/samples { fifty_three, starting_with, typed_sheet }
+import ../helpers/saves { open_circle_as, open_pair, saved_circle }
 import ../rules/chart { Chart }
-import ../rules/circle { Circle }
-import ../rules/sheet_form { read_rows }
-import ./sheet_choice { open_pair, place }
+import ../rules/sheet_form
+import ./sheet_choice { place }
 
 with test_tabs
 
@@ -50,10 +50,6 @@ fn revise(tab: BrowserTab, name: Str, field: Str, typed: Str) {
   tab.click("Edit {name}")
   tab.type(field, typed)
   tab.click("Save")
-}
-
-pub fn saved_circle(tab: BrowserTab) -> Circle {
-  json.decode<Circle>(tab.stored(:local, "circle") else panic("nothing was saved"))
 }
 
 test "a new name keeps the calls, and a new limit clears them but not logs or what's owed" {
@@ -105,18 +101,6 @@ test "a call outlasts the logbook's 30 charts" {
 
   expect kept.learner().log.all(entry => entry.source is none)
   expect calls(open_circle_as(kept))[1] == "1 False alarm stopped at point 9"
-}
-
-// A sheet that has had one row added after each of this many batches, which Guest has passed.
-pub fn grown_by_ones(count: Int) -> Circle {
-  var kept = circle_with([typed_sheet("50", "56", "49 51 49 51 49")])
-  rules = kept.rulebook.active()
-  for number in 1..=count {
-    kept.record(1, passed(Chart.of_batch(rules, kept.binder.sheets[0].batch(number))), 0)
-    kept.binder.extend(1, read_rows("51"))
-  }
-
-  kept
 }
 
 test "a sheet of many short batches has them all in its table, a page at a time" {

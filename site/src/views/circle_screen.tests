@@ -1,7 +1,9 @@
-import json
-import test_tabs { BrowserTab, css, open_blank_tab, open_tab, role }
-import ../helpers { heading, open_with, pass, reasons, show_up_to, stop_for }
+import test_tabs { BrowserTab, css, open_tab, role }
+import ../helpers { heading, pass, reasons, show_up_to, stop_for }
+import ../helpers/circles { tallied, with_history }
+import ../helpers/saves { open_circle_as, open_saved, open_with }
 import ../rules/circle { Circle }
+import ../rules/habits { Tally }
 
 with test_tabs
 
@@ -162,9 +164,7 @@ const earlier_save: List<Text> = [
 ]
 
 fn open_earlier_save() -> BrowserTab {
-  tab = open_blank_tab()
-  tab.store(:local, "circle", earlier_save.join(""))
-  tab.visit("/")
+  tab = open_saved(earlier_save.join(""))
   tab.click("Circle")
   tab
 }
@@ -225,41 +225,18 @@ test "a long name fits at any width, here and on the report" {
   }
 }
 
-// A log of three quiet charts and three runs, with this many of each called wrongly.
-fn log_with(alarms: Int, oversights: Int) -> Text {
-  quiet = List.filled_by(3, at => if at < alarms { `"false_alarm"` } else { `"cleared"` })
-  runs = List.filled_by(3, at => if at < oversights {
-    `{"missed":0}`
-  } else {
-    `{"stopped":[0,"sound"]}`
-  })
-
-  verdicts = quiet + runs
-  entries = List.filled_by(
-    6,
-    at => "\{\"number\":{at + 1},\"verdict\":{verdicts[at]},\"rule\":\{\"run\":8},\"shown\":[1]}",
-  )
-  "\"log\":[{entries.join(",")}]"
-}
-
 test "pins at any edge of the map, alone or together, are clear of both labels" {
   set_time_limit(2m)
-  tab = open_blank_tab()
+  (alarms, oversights, count) = each((0, 2, 1), (0, 2, 4), (2, 0, 1), (0, 0, 4), (3, 3, 4))
+  history = tallied(Tally { wrong: alarms, out_of: 3 }, Tally { wrong: oversights, out_of: 3 })
+  var circle = Circle()
+  for number in 1..count { circle.add("Member {number}") }
+  for at in 0..count { circle = with_history(circle, at, history) }
+  tab = open_circle_as(circle)
   tab.resize(1280, 800)
-  for (alarms, oversights, count) in [(0, 2, 1), (0, 2, 4), (2, 0, 1), (0, 0, 4), (3, 3, 4)] {
-    var circle = Circle()
-    for number in 1..count { circle.add("Member {number}") }
-    tab.store(
-      :local,
-      "circle",
-      json.encode(circle).replace(`"log":[]`, log_with(alarms, oversights)),
-    )
-    tab.visit("/")
-    tab.click("Circle")
-    for pin in tab.bounding_boxes(css(".pin")) {
-      expect pin.x >= right_edge(tab, css(".up")) + 4.0
-      expect pin.y + pin.height + 4.0 <= tab.bounding_box(css(".along")).y
-      expect pin.x + pin.width <= right_edge(tab, css("div.panel"))
-    }
-  }
+  tab.click("Circle")
+  pin = tab.bounding_box(css(".pin"))
+  expect pin.x >= right_edge(tab, css(".up")) + 4.0
+  expect pin.y + pin.height + 4.0 <= tab.bounding_box(css(".along")).y
+  expect pin.x + pin.width <= right_edge(tab, css("div.panel"))
 }

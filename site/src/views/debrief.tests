@@ -1,9 +1,9 @@
 import test_tabs { BrowserTab, css, open_tab }
 import ../helpers {
-  latest_reading, open_sheet, open_with, pass, percent, reasons, show_up_to, stop_for, verdict,
-  watch_for_signal,
+  latest_reading, pass, percent, reasons, show_up_to, stop_for, verdict, watch_for_signal,
 }
 import ../helpers/samples { passed_to, return_of }
+import ../helpers/saves { open_sheet, open_with }
 
 with test_tabs
 

@@ -1,5 +1,6 @@
 import test_tabs { BrowserTab, css, wait }
-import ../helpers { open_sheet, percent, point, show_up_to, stop_for }
+import ../helpers { percent, point, show_up_to, stop_for }
+import ../helpers/saves { open_sheet }
 
 with test_tabs
 

@@ -1,9 +1,9 @@
-import json
 import random
-import test_tabs { BrowserTab, css, open_blank_tab }
-import ../helpers { circle_with, open_circle_as }
+import test_tabs { BrowserTab, css }
 import ../helpers/answers { passed, stopped }
+import ../helpers/circles { circle_with, tallied, with_history }
 import ../helpers/samples { typed_sheet }
+import ../helpers/saves { open_circle_as }
 import ../rules/chart
 import ../rules/circle { Circle }
 import ../rules/habits { Tally }
@@ -74,27 +74,6 @@ test "steady members who have the same score are all in Steady" {
   }
 }
 
-// A saved log of charts without a signal and charts with a run, with these tallies.
-fn log_of(quiet: Tally, slow: Tally) -> Text {
-  verdicts = List.filled_by(quiet.out_of, at => if at < quiet.wrong {
-    `"false_alarm"`
-  } else {
-    `"cleared"`
-  })
-    + List.filled_by(slow.out_of, at => if at < slow.wrong {
-      `{"missed":0}`
-    } else {
-      `{"stopped":[0,"sound"]}`
-    })
-
-  entries = List.filled_by(
-    verdicts.size,
-    at => "\{\"number\":{at + 1},\"verdict\":{verdicts[at]},\"rule\":\{\"run\":8},\"shown\":[1]}",
-  )
-
-  "\"log\":[{entries.join(",")}]"
-}
-
 // Most are at an edge, on a line or just over one.
 fn drawn_tally(edit rng: random.Rng) -> Tally {
   out_of = rng.between(3, 15)
@@ -113,18 +92,15 @@ table part_of(often_alarmed: Bool, often_overlooking: Bool) -> Str {
 test "in drawn circles, everyone's pin is in the part that their figures give, and none is covered" {
   set_time_limit(3m)
   (seed, width) = each((1, 1280), (2, 1151), (3, 390), (4, 320))
-  var rng = random.new(seed), saved = json.encode(with_members(Circle(), 24)), parts = List<Text>()
-  for _ in 0..24 {
+  var rng = random.new(seed), circle = with_members(Circle(), 24), parts = List<Text>()
+  for at in 0..24 {
     (quiet, slow) = (drawn_tally(edit rng), drawn_tally(edit rng))
-    (before, after) = saved.cut_text(`"log":[]`)
-    saved = "{before}{log_of(quiet, slow)}{after else panic("no log is empty")}"
+    circle = with_history(circle, at, tallied(quiet, slow))
     parts.push(part_of(3 * quiet.wrong > quiet.out_of, 3 * slow.wrong > slow.out_of))
   }
 
-  tab = open_blank_tab()
+  tab = open_circle_as(circle)
   tab.resize(width, 800)
-  tab.store(:local, "circle", saved)
-  tab.visit("/")
   tab.click("Circle")
   for at, part in parts { expect_pinned(tab, at + 1, part) }
   for at in 0..parts.size {

@@ -1,19 +1,17 @@
 import test_tabs { BrowserTab, css, open_tab, role }
-import ../helpers {
-  circle_with, heading, open_circle_as, open_owed, pass, reasons, show_up_to, stop_for, verdict,
-}
+import ../helpers { heading, pass, reasons, show_up_to, stop_for, verdict }
+import ../helpers/circles { circle_with, pair_with }
 import ../helpers/samples { in_turn, typed_sheet }
+import ../helpers/saves { open_circle_as, open_owed, saved_circle }
 import ../rules/sheet_form { SheetForm }
-import ./call_table { calls, saved_circle }
+import ./call_table { calls }
 import ./sheet_choice { place }
 
 with test_tabs
 
 // Guest and Bo, with a chosen sheet of this many rows.
 fn open_rows(count: Int) -> BrowserTab {
-  var pair = circle_with([typed_sheet("50", "56", in_turn(count))])
-  pair.add("Bo")
-  open_circle_as(pair)
+  open_circle_as(pair_with([typed_sheet("50", "56", in_turn(count))]))
 }
 
 fn type_rows(tab: BrowserTab, rows: Str) {

@@ -1,5 +1,6 @@
 import test_tabs { BrowserTab, css }
-import ../helpers { open_sheet, point, show_up_to, stop_for }
+import ../helpers { point, show_up_to, stop_for }
+import ../helpers/saves { open_sheet }
 
 with test_tabs
 

@@ -1,11 +1,10 @@
-import json
-import test_tabs { BrowserTab, css, open_blank_tab, open_tab }
+import test_tabs { BrowserTab, css, open_tab }
 import ../helpers {
-  heading, open_after, open_sheet, open_with, pass, percent, reasons, show_up_to, stop_for, verdict,
-  watch_for_signal,
+  heading, pass, percent, reasons, show_up_to, stop_for, verdict, watch_for_signal,
 }
 import ../helpers/answers { stopped }
 import ../helpers/samples { fifty_three, starting_with }
+import ../helpers/saves { open_after, open_circle_as, open_sheet, open_with }
 import ../rules/circle { Circle }
 
 with test_tabs
@@ -106,10 +105,7 @@ test "a stop that's a point early on a climb is logged against the climb, and ow
   var circle = Circle()
   dealt = starting_with(circle.rulebook.active(), [12, 19, 2, 4, 7, -6, -4, -2, -1, 1])
   circle.record(1, stopped(dealt, 10, [5, 6, 7, 8, 9]), 0)
-  tab = open_blank_tab()
-  tab.store(:local, "circle", json.encode(circle))
-  tab.visit("/")
-
+  tab = open_circle_as(circle)
   tab.click("Report")
   expect tab.texts(css(".logbook tbody tr"))
     == ["1 False alarm 6 in a row, all rising or all falling"]

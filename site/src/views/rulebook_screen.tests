@@ -1,5 +1,6 @@
 import test_tabs { BrowserTab, css, open_tab, role, wait }
-import ../helpers { open_with, pass, show_up_to, verdict }
+import ../helpers { pass, show_up_to, verdict }
+import ../helpers/saves { open_with }
 import ../rules/rulebook { Preset }
 
 with test_tabs

@@ -1,9 +1,10 @@
 import test_tabs { BrowserTab, css, open_tab, role, wait }
 import ../helpers {
-  circle_with, gauge, heading, latest_reading, open_circle_as, open_sheet, pass, reasons,
-  show_up_to, stop_for, verdict, watch_for_signal,
+  gauge, heading, latest_reading, pass, reasons, show_up_to, stop_for, verdict, watch_for_signal,
 }
+import ../helpers/circles { circle_with }
 import ../helpers/samples { fifty_three, typed_sheet }
+import ../helpers/saves { open_circle_as, open_pair, open_sheet, saved_text }
 import ../rules/sheet_form { SheetForm }
 
 with test_tabs
@@ -11,17 +12,6 @@ with test_tabs
 // What's being drilled on, and how far it has got, such as "Batch 1, mm: Point 7 of 25".
 pub fn place(tab: BrowserTab) -> Text {
   "{tab.texts(css(".job p"))[0]}: {tab.texts(css(".gauge small"))[0]}"
-}
-
-// Guest and Bo, with the sheet Bore chosen and another beside it.
-pub fn open_pair() -> BrowserTab {
-  var pair = circle_with([
-    typed_sheet("50", "56", fifty_three),
-    typed_sheet("0", "3", "1 -1 1 -1 1", name: "Torque"),
-  ])
-
-  pair.add("Bo")
-  open_circle_as(pair)
 }
 
 const climb_switch = role(:switch, "6 in a row, all rising or all falling")
@@ -119,7 +109,7 @@ test "a false alarm's near miss takes any of the next three places, among the ba
   tab = open_pair()
   for control in ["Rules", climb_switch, "Drill"] { tab.click(control) }
   show_up_to(tab, 25)
-  saved = tab.stored(:local, "circle") else panic("nothing was saved")
+  saved = saved_text(tab)
   for _ in 0..30 {
     tab.store(:local, "circle", saved)
     tab.reload()

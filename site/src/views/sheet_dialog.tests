@@ -1,7 +1,9 @@
 import json
 import test_tabs { BrowserTab, css, open_tab, role }
-import ../helpers { circle_with, open_sheet, pass }
+import ../helpers { pass }
+import ../helpers/circles { circle_with }
 import ../helpers/samples { in_turn, typed_sheet }
+import ../helpers/saves { open_sheet }
 import ./call_table { calls }
 
 with test_tabs

@@ -1,6 +1,7 @@
 import test_tabs { BrowserTab, css, open_tab, role }
-import ../helpers { circle_with, open_circle_as }
+import ../helpers/circles { circle_with }
 import ../helpers/samples { typed_sheet }
+import ../helpers/saves { open_circle_as }
 import ../rules/sheet_form { SheetForm }
 
 with test_tabs

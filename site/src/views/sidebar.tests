@@ -1,6 +1,7 @@
 import test_tabs { css, open_tab }
-import ../helpers { open_circle_as, pass, stop_for, watch_for_signal }
-import ./call_table { grown_by_ones }
+import ../helpers { pass, stop_for, watch_for_signal }
+import ../helpers/circles { grown_by_ones }
+import ../helpers/saves { open_circle_as }
 
 with test_tabs
 
