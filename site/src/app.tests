@@ -1,7 +1,8 @@
 import json
-import test_tabs { BrowserTab, css, open_tab, role }
-import ./helpers {
-  heading, latest_reading, pass, percent, reasons, show_up_to, stop_for, verdict, watch_for_signal,
+import test_tabs { BrowserTab, css, open_tab }
+import ./helpers/careful_learner { play_next, watch_for_signal }
+import ./helpers/drill_steps {
+  heading, latest_reading, pass, percent, reasons, show_up_to, stop_for, switch_rule, verdict,
 }
 import ./helpers/samples { clear_run, passed_to }
 import ./helpers/saves { open_after, open_owed, open_with, saved_circle, saved_text }
@@ -74,13 +75,6 @@ test "the instructions make way for the second point, and don't come back" {
   expect not tab.is_visible(css(".welcome"))
 }
 
-// Plays a chart as a careful learner would, and returns the reasons that it's given.
-fn play_carefully(tab: BrowserTab) -> Text {
-  tab.click("Next chart")
-  if watch_for_signal(tab) is some(numbers) { stop_for(tab, numbers) } else { pass(tab) }
-  reasons(tab)
-}
-
 // How far the furthest point of the marked signal is from the center line, in tenths of a sigma.
 fn furthest_of_signal(tab: BrowserTab) -> F64 {
   var furthest = 0.0
@@ -100,7 +94,7 @@ test "a missed run is back within three charts, closer to the center line" {
   // Only a follow-up is ever this faint.
   var has_returned = false
   for _ in 0..3 {
-    if play_carefully(tab).starts_with("Long run") and furthest_of_signal(tab) <= 5.0 {
+    if play_next(tab).starts_with("Long run") and furthest_of_signal(tab) <= 5.0 {
       has_returned = true
     }
   }
@@ -115,7 +109,7 @@ test "a false alarm for a spike brings one that falls just short within three ch
   expect verdict(tab) == "False alarm"
 
   var told = ""
-  for _ in 0..3 { told += play_carefully(tab) }
+  for _ in 0..3 { told += play_next(tab) }
   expect told.contains("It came close to “1 point beyond 3σ”")
 }
 
@@ -132,7 +126,7 @@ fn expect_nothing_owed(tab: BrowserTab) {
 }
 
 fn expect_clear_run_next(tab: BrowserTab) {
-  expect play_carefully(tab).starts_with("Long run") and furthest_of_signal(tab) <= 13.0
+  expect play_next(tab).starts_with("Long run") and furthest_of_signal(tab) <= 13.0
 }
 
 test "a return that's cut short is on the first chart that isn't the near miss" {
@@ -151,7 +145,7 @@ test "a return that's cut short is on the first chart that isn't the near miss" 
     if at == run_at {
       expect_clear_run_next(tab)
     } else {
-      expect play_carefully(tab).contains("It came close to") or at != near_miss_at
+      expect play_next(tab).contains("It came close to") or at != near_miss_at
     }
   }
 
@@ -174,7 +168,7 @@ test "a waiting return lets the follow-ups go first, through a reload and anothe
   tab.type("Whose turn", "Ana")
   stop_for(tab, watch_for_signal(tab) else panic("there was no signal"))
   expect reasons(tab).starts_with("Steady")
-  expect play_carefully(tab).contains("It came close to")
+  expect play_next(tab).contains("It came close to")
   expect_clear_run_next(tab)
   expect_nothing_owed(tab)
 }
@@ -206,12 +200,12 @@ test "a missed run of 8 comes back as a run of 9 once Nelson is chosen" {
 
 test "a return whose kind of rule is off for its chart is no longer owed" {
   tab = open_with(clear_run)
-  run_switch = role(:switch, "8 in a row on one side of the center line")
-  for control in ["Rules", run_switch, "Drill"] { tab.click(control) }
+  run_rule = "8 in a row on one side of the center line"
+  switch_rule(tab, run_rule)
   while watch_for_signal(tab) is not none { tab.reload() }
   pass(tab)
   expect verdict(tab) == "Rightly passed"
-  for control in ["Rules", run_switch, "Drill"] { tab.click(control) }
+  switch_rule(tab, run_rule)
   expect_nothing_owed(tab)
 }
 

@@ -33,7 +33,7 @@ fn go_to(edit circle: Circle, point: Size) {
   circle.reach(circle.learner().id, Place { ..place, point })
 }
 
-fn revise(edit circle: Circle, form: SheetForm) {
+fn edit_sheet(edit circle: Circle, form: SheetForm) {
   shown = copy circle.binder.sheets[0].contents
   circle.binder.revise(1, shown, form.contents())
 }
@@ -60,7 +60,7 @@ test "an answer or a point from a tab that's behind changes no call and no place
   circle.reach(1, Place { ..place, point: 9 })
   expect due(circle) == (2, 1)
 
-  revise(edit circle, typed_sheet("50", "53", fifty_three))
+  edit_sheet(edit circle, typed_sheet("50", "53", fifty_three))
   circle.record(1, first, 0)
   expect due(circle) == (1, 1)
 }
@@ -83,7 +83,9 @@ test "a batch that comes again is no call, even once the sheet is waiting for th
   measurements = "25.01 25.03 24.99 24.995 25.0301"
   var circle = drilling_on("25", "25.03", measurements)
   pass_charts(edit circle, 1)
-  for limit in ["26", "25.03"] { revise(edit circle, typed_sheet("25", limit, measurements)) }
+  for limit in ["26", "25.03"] {
+    edit_sheet(edit circle, typed_sheet("25", limit, measurements))
+  }
 
   again = pass_rest(next_trial(circle))
   expect due(circle) is none and again.chart.batch?.number == 1
@@ -143,9 +145,9 @@ test "a short batch that someone has answered stays short for everyone" {
 test "a new name keeps a short batch, and a new limit cuts the sheet into 25s again" {
   var circle = with_short_batch()
   measurements = "{fifty_three} {in_turn(30)}"
-  revise(edit circle, typed_sheet("50", "56", measurements, name: "Shaft"))
+  edit_sheet(edit circle, typed_sheet("50", "56", measurements, name: "Shaft"))
   expect batch_sizes(circle) == [25, 25, 3, 25, 5] and due(circle) == (3, 2)
-  revise(edit circle, typed_sheet("50", "57", measurements))
+  edit_sheet(edit circle, typed_sheet("50", "57", measurements))
   expect batch_sizes(circle) == [25, 25, 25, 8] and due(circle) == (1, 1)
 }
 

@@ -1,5 +1,5 @@
 import test_tabs { BrowserTab, css, open_tab, wait }
-import ../helpers { heading, verdict }
+import ../helpers/drill_steps { heading, verdict }
 import ../helpers/saves { open_with }
 import ../rules/circle { Circle }
 import ../rules/member { Name }

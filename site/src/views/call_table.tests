@@ -1,20 +1,14 @@
 import test_tabs { BrowserTab, css }
-import ../helpers { heading, pass, show_up_to, stop_for }
 import ../helpers/answers { passed, stopped }
 import ../helpers/circles { circle_with, grown_by_ones }
+import ../helpers/drill_steps { heading, pass, place, show_up_to, stop_for }
 import ../helpers/samples { fifty_three, starting_with, typed_sheet }
 import ../helpers/saves { open_circle_as, open_pair, saved_circle }
+import ../helpers/sheet_steps { calls, start_edit }
 import ../rules/chart { Chart }
 import ../rules/sheet_form
-import ./sheet_choice { place }
 
 with test_tabs
-
-// The rows of the first sheet's table, with its header first.
-pub fn calls(tab: BrowserTab) -> List<Text> {
-  tab.click("Sheets")
-  tab.texts(css(".sheet:first-of-type tr"))
-}
 
 const both_calls = "1 False alarm stopped at point 25 Rightly passed ran to point 25"
 
@@ -46,20 +40,15 @@ test "a batch's calls are hidden until the member whose turn it is has answered 
   expect calls(tab)[1..3] == [both_calls, "2 – –"]
 }
 
-fn revise(tab: BrowserTab, name: Str, field: Str, typed: Str) {
-  tab.click("Edit {name}")
-  tab.type(field, typed)
-  tab.click("Save")
-}
-
 test "a new name keeps the calls, and a new limit clears them but not logs or what's owed" {
   tab = after_both_calls()
-  tab.click("Sheets")
-  revise(tab, "Bore", "Name", "Shaft")
+  start_edit(tab, "Bore", [("Name", "Shaft")])
+  tab.click("Save")
   expect calls(tab)[1] == both_calls
 
   before = saved_circle(tab)
-  revise(tab, "Shaft", "Upper limit", "53")
+  start_edit(tab, "Shaft", [("Upper limit", "53")])
+  tab.click("Save")
   tab.press("escape")
   expect saved_circle(tab) == before
   for control in ["Save", "Change and clear"] { tab.click(control) }
@@ -78,9 +67,10 @@ test "a new name keeps the calls, and a new limit clears them but not logs or wh
 test "a new name and unit keep a place, and show on the batch that's under way" {
   tab = open_pair()
   show_up_to(tab, 7)
-  tab.click("Sheets")
-  revise(tab, "Bore", "Name", "Shaft")
-  revise(tab, "Shaft", "Unit, if any", "µm")
+  start_edit(tab, "Bore", [("Name", "Shaft")])
+  tab.click("Save")
+  start_edit(tab, "Shaft", [("Unit, if any", "µm")])
+  tab.click("Save")
   tab.click("Drill")
   expect heading(tab) == "Chart 1: Shaft" and place(tab) == "Batch 1, µm: Point 7 of 25"
 }
@@ -109,7 +99,8 @@ test "a sheet of many short batches has them all in its table, a page at a time"
   tab.click("Next page")
   expect calls(tab)[1..] == ["26 Rightly passed ran to point 1", "27 –"]
 
-  revise(tab, "Bore", "Upper limit", "57")
+  start_edit(tab, "Bore", [("Upper limit", "57")])
+  tab.click("Save")
   tab.click("Change and clear")
   expect calls(tab)[1..] == ["1 –", "2 –"] and not tab.is_visible("Next page")
 }

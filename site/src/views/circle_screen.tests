@@ -1,6 +1,6 @@
 import test_tabs { BrowserTab, css, open_tab, role }
-import ../helpers { heading, pass, reasons, show_up_to, stop_for }
 import ../helpers/circles { tallied, with_history }
+import ../helpers/drill_steps { heading, pass, reasons, show_up_to, stop_for }
 import ../helpers/saves { open_circle_as, open_saved, open_with }
 import ../rules/circle { Circle }
 import ../rules/habits { Tally }

@@ -1,5 +1,5 @@
 import test_tabs { css, open_tab }
-import ../helpers { gauge, latest_reading, percent }
+import ../helpers/drill_steps { gauge, latest_reading, percent }
 
 with test_tabs
 

@@ -1,6 +1,6 @@
 import test_tabs { BoundingBox, BrowserTab, css, open_tab, wait }
-import ../helpers { show_up_to, stop_for, verdict }
 import ../helpers/circles { circle_with }
+import ../helpers/drill_steps { show_up_to, stop_for, verdict }
 import ../helpers/samples { in_turn, typed_sheet }
 import ../helpers/saves { open_circle_as, open_sheet }
 import ../rules/sheet_form { SheetForm }

@@ -1,6 +1,7 @@
 import test_tabs { BrowserTab, css, open_tab }
-import ../helpers {
-  latest_reading, pass, percent, reasons, show_up_to, stop_for, verdict, watch_for_signal,
+import ../helpers/careful_learner { watch_for_signal }
+import ../helpers/drill_steps {
+  latest_reading, pass, percent, reasons, show_up_to, stop_for, verdict,
 }
 import ../helpers/samples { passed_to, return_of }
 import ../helpers/saves { open_sheet, open_with }

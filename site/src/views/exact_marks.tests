@@ -1,5 +1,5 @@
 import test_tabs { BrowserTab, css, wait }
-import ../helpers { percent, point, show_up_to, stop_for }
+import ../helpers/drill_steps { percent, point, show_up_to, stop_for }
 import ../helpers/saves { open_sheet }
 
 with test_tabs

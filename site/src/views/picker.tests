@@ -1,5 +1,5 @@
 import test_tabs { BrowserTab, css, open_tab }
-import ../helpers { latest_reading, point, show_up_to }
+import ../helpers/drill_steps { latest_reading, point, show_up_to }
 
 with test_tabs
 

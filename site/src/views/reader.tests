@@ -1,5 +1,5 @@
 import test_tabs { BrowserTab, css }
-import ../helpers { point, show_up_to, stop_for }
+import ../helpers/drill_steps { point, show_up_to, stop_for }
 import ../helpers/saves { open_sheet }
 
 with test_tabs

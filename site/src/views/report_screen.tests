@@ -1,8 +1,7 @@
 import test_tabs { BrowserTab, css, open_tab }
-import ../helpers {
-  heading, pass, percent, reasons, show_up_to, stop_for, verdict, watch_for_signal,
-}
 import ../helpers/answers { stopped }
+import ../helpers/careful_learner { watch_for_signal }
+import ../helpers/drill_steps { heading, pass, percent, reasons, show_up_to, stop_for, verdict }
 import ../helpers/samples { fifty_three, starting_with }
 import ../helpers/saves { open_after, open_circle_as, open_sheet, open_with }
 import ../rules/circle { Circle }

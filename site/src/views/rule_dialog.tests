@@ -1,5 +1,5 @@
 import test_tabs { BrowserTab, css, open_tab, role }
-import ../helpers { latest_reading, stop_for, verdict }
+import ../helpers/drill_steps { latest_reading, stop_for, verdict }
 
 with test_tabs
 

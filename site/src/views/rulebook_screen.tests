@@ -1,5 +1,5 @@
 import test_tabs { BrowserTab, css, open_tab, role, wait }
-import ../helpers { pass, show_up_to, verdict }
+import ../helpers/drill_steps { pass, show_up_to, verdict }
 import ../helpers/saves { open_with }
 import ../rules/rulebook { Preset }
 

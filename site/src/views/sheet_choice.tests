@@ -1,20 +1,17 @@
-import test_tabs { BrowserTab, css, open_tab, role, wait }
-import ../helpers {
-  gauge, heading, latest_reading, pass, reasons, show_up_to, stop_for, verdict, watch_for_signal,
-}
+import test_tabs { BrowserTab, css, open_tab, wait }
+import ../helpers/careful_learner { play_carefully }
 import ../helpers/circles { circle_with }
+import ../helpers/drill_steps {
+  gauge, heading, latest_reading, pass, place, reasons, show_up_to, stop_for, switch_rule, verdict,
+}
 import ../helpers/samples { fifty_three, typed_sheet }
 import ../helpers/saves { open_circle_as, open_pair, open_sheet, saved_text }
+import ../helpers/sheet_steps { remove_sheet, revise }
 import ../rules/sheet_form { SheetForm }
 
 with test_tabs
 
-// What's being drilled on, and how far it has got, such as "Batch 1, mm: Point 7 of 25".
-pub fn place(tab: BrowserTab) -> Text {
-  "{tab.texts(css(".job p"))[0]}: {tab.texts(css(".gauge small"))[0]}"
-}
-
-const climb_switch = role(:switch, "6 in a row, all rising or all falling")
+const climb_rule = "6 in a row, all rising or all falling"
 
 test "a batch is labeled and read out in the sheet's own figures" {
   tab = open_sheet("25", "25.03", "25.01 25.03 24.99 24.995 25.0301")
@@ -65,9 +62,9 @@ test "a place outlasts a reload and a change of member or sheet, but not of the 
   tab.press("n")
   expect place(tab) == "Batch 1, mm: Point 8 of 25"
 
-  for control in ["Rules", climb_switch, "Drill"] { tab.click(control) }
+  switch_rule(tab, climb_rule)
   expect place(tab) == "Batch 1, mm: Point 1 of 25"
-  for control in ["Rules", climb_switch, "Drill"] { tab.click(control) }
+  switch_rule(tab, climb_rule)
   tab.type("Whose turn", "Bo")
   expect place(tab) == "Batch 1, mm: Point 1 of 25"
 }
@@ -98,16 +95,11 @@ test "a sheet goes on when nothing can be saved" {
   expect place(tab) == "Batch 2, mm: Point 1 of 25"
 }
 
-// Answers a made-up chart as a careful learner would.
-fn play_carefully(tab: BrowserTab) {
-  if watch_for_signal(tab) is some(numbers) { stop_for(tab, numbers) } else { pass(tab) }
-}
-
 test "a false alarm's near miss takes any of the next three places, among the batches" {
   set_time_limit(2m)
   var orders = Set<Text>()
   tab = open_pair()
-  for control in ["Rules", climb_switch, "Drill"] { tab.click(control) }
+  switch_rule(tab, climb_rule)
   show_up_to(tab, 25)
   saved = saved_text(tab)
   for _ in 0..30 {
@@ -139,7 +131,8 @@ test "a spike that's fainter than any made-up one is back within 3 charts, thoug
   tab = open_sheet("25", "25.03", "25.01 25.03 24.99 24.995 25.0301")
   pass(tab)
   expect verdict(tab) == "Missed signal" and not reasons(tab).contains("chance")
-  for control in ["Sheets", "Remove Bore", "Remove", "Drill"] { tab.click(control) }
+  remove_sheet(tab, "Bore")
+  tab.click("Drill")
   expect not tab.is_visible("Drill on")
 
   var waited = 0
@@ -165,17 +158,9 @@ fn after_missing_bore() -> BrowserTab {
   tab
 }
 
-// Types these in the fields of the only sheet, and goes back to the drill.
-fn revise(tab: BrowserTab, fields: [(Str, Str)]) {
-  for control in ["Sheets", css(".sheet [data-tip=Edit]")] { tab.click(control) }
-  for (field, typed) in fields { tab.type(field, typed) }
-  tab.click("Save")
-  if tab.is_visible("Change and clear") { tab.click("Change and clear") }
-  tab.click("Drill")
-}
-
-// Answers whatever comes first, until the batch comes again.
+// Goes to the drill, and answers whatever comes first, until the batch comes again.
 fn go_to_return(tab: BrowserTab) {
+  tab.click("Drill")
   if tab.is_visible("Drill on") { tab.type("Drill on", "Made-up charts") }
   for _ in 0..3 {
     if place(tab).starts_with("Batch") { return }
@@ -198,16 +183,12 @@ fn catch_return(tab: BrowserTab) -> List<Text> {
 test "a batch that comes again has its sheet's present name and unit, unless the limit has changed" {
   (limit, name, unit) = each(("56", "Shaft", "mm"), ("57", "Bore", "in"))
   tab = after_missing_bore()
-  revise(tab, [("Name", "Shaft"), ("Unit, if any", "mm"), ("Upper limit", limit)])
+  revise(tab, "Bore", [("Name", "Shaft"), ("Unit, if any", "mm"), ("Upper limit", limit)])
   go_to_return(tab)
   expect heading(tab).ends_with(": {name}") and gauge(tab) == "Point 1 of 5 49 {unit}"
   rows = catch_return(tab)
   expect rows[0].contains(" {name}, batch 1, as a return Caught on the dot")
   expect rows[rows.size - 1].starts_with("1 Bore, batch 1 Missed signal")
-}
-
-fn remove_shaft(tab: BrowserTab) {
-  for control in ["Sheets", "Remove Shaft", "Remove", "Drill"] { tab.click(control) }
 }
 
 // What may happen to the sheet after it's renamed, and whether it then still has the batch.
@@ -231,11 +212,11 @@ test "whatever happens to its sheet, and even once it's on the screen, a return 
     show_up_to(tab, 2)
   }
 
-  revise(tab, [("Name", "Shaft"), ("Unit, if any", "mm")])
+  revise(tab, "Bore", [("Name", "Shaft"), ("Unit, if any", "mm")])
   if change == :removed {
-    remove_shaft(tab)
+    remove_sheet(tab, "Shaft")
   } else {
-    revise(tab, [(change.field, change.typed.replace(" ", "\n"))])
+    revise(tab, "Shaft", [(change.field, change.typed.replace(" ", "\n"))])
   }
 
   go_to_return(tab)
@@ -247,10 +228,11 @@ test "whatever happens to its sheet, and even once it's on the screen, a return 
 
 test "a return that's missed again keeps the name that it had that time, once its sheet has gone" {
   tab = after_missing_bore()
-  revise(tab, [("Name", "Shaft")])
+  revise(tab, "Bore", [("Name", "Shaft")])
   go_to_return(tab)
   pass(tab)
-  remove_shaft(tab)
+  remove_sheet(tab, "Shaft")
+  tab.click("Drill")
   expect verdict(tab) == "Missed signal" and heading(tab).ends_with(": Shaft")
   tab.click("Next chart")
   go_to_return(tab)
@@ -277,13 +259,13 @@ test "a bolder signal comes back made up, and the sheet then resumes" {
 }
 
 test "a batch doesn't come again once another rule would be first in it, and its return is made up" {
-  cluster_switch = role(:switch, "2 of 3 in a row beyond 2σ, on the same side")
+  cluster_rule = "2 of 3 in a row beyond 2σ, on the same side"
   tab = open_sheet("50", "56", "55 55 49 56.0001 51")
-  for control in ["Rules", cluster_switch, "Drill"] { tab.click(control) }
+  switch_rule(tab, cluster_rule)
   pass(tab)
   expect verdict(tab) == "Missed signal" and reasons(tab).starts_with("Spike: point 4 was above")
   expect tab.has_text(css(".outlook"), "It's already as faint as they come.")
-  for control in ["Rules", cluster_switch, "Drill"] { tab.click(control) }
+  switch_rule(tab, cluster_rule)
 
   var has_returned = false
   for _ in 0..3 {

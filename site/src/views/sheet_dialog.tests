@@ -1,26 +1,16 @@
 import json
 import test_tabs { BrowserTab, css, open_tab, role }
-import ../helpers { pass }
 import ../helpers/circles { circle_with }
+import ../helpers/drill_steps { pass }
 import ../helpers/samples { in_turn, typed_sheet }
 import ../helpers/saves { open_sheet }
-import ./call_table { calls }
+import ../helpers/sheet_steps { add_rows, calls, remove_sheet, revise, start_edit }
 
 with test_tabs
 
 const changed = "This sheet has changed since you opened this form, so nothing was saved. Cancel, and edit it again."
 const gone = "This sheet has been removed, so nothing was saved."
 const first_call = "1 Rightly passed ran to point 25"
-
-fn open_edit(tab: BrowserTab) {
-  for control in ["Sheets", "Edit Bore"] { tab.click(control) }
-}
-
-fn add_rows(tab: BrowserTab, rows: Str) {
-  for control in ["Sheets", "Add measurements to Bore"] { tab.click(control) }
-  tab.type("Measurements", rows)
-  tab.click("Add")
-}
 
 // Such as "Bore 50 measurements".
 fn title(tab: BrowserTab) -> Text { tab.texts(css(".sheet hgroup")).join("").cut('.').0 }
@@ -32,8 +22,7 @@ test "an edit is refused once another tab has added rows, even while its questio
 
   (tab, other) = (open_sheet("50", "56", in_turn(50)), open_tab("/"))
   pass(tab)
-  open_edit(tab)
-  tab.type(field, typed)
+  start_edit(tab, "Bore", [(field, typed)])
   if is_asking { tab.click("Save") }
   add_rows(other, in_turn(30))
   tab.click(if is_asking { "Change and clear" } else { "Save" })
@@ -42,15 +31,14 @@ test "an edit is refused once another tab has added rows, even while its questio
 
   tab.reload()
   expect calls(tab)[1] == first_call and title(tab) == "Bore 80 measurements"
-  open_edit(tab)
-  tab.type("Name", "Shaft")
+  start_edit(tab, "Bore", [("Name", "Shaft")])
   tab.click("Save")
   expect calls(tab)[1] == first_call and title(tab) == "Shaft 80 measurements"
 }
 
 test "a call or a place that's made meanwhile doesn't hold up an edit" {
   (tab, other) = (open_sheet("50", "56", in_turn(50)), open_tab("/"))
-  open_edit(tab)
+  start_edit(tab, "Bore", [])
   pass(other)
   for control in ["Next chart", "Next point"] { other.click(control) }
   tab.type("Name", "Shaft")
@@ -61,8 +49,8 @@ test "a call or a place that's made meanwhile doesn't hold up an edit" {
 
 test "an edit of a sheet that another tab has removed is refused, and the text stays" {
   (tab, other) = (open_sheet("50", "56", in_turn(50)), open_tab("/"))
-  open_edit(tab)
-  for control in ["Sheets", "Remove Bore", "Remove"] { other.click(control) }
+  start_edit(tab, "Bore", [])
+  remove_sheet(other, "Bore")
   tab.type("Name", "Shaft")
   tab.click("Save")
   expect tab.texts(role(:alert)) == [gone] and tab.value("Name") == "Shaft"
@@ -81,21 +69,12 @@ const changes: List<(Text, Text)> = [
   ("Upper limit", "56.0"),
 ]
 
-fn save_and_agree(tab: BrowserTab) {
-  tab.click("Save")
-  if tab.is_visible("Change and clear") { tab.click("Change and clear") }
-}
-
 test "whatever another tab has changed, and whatever was typed, an edit saves nothing over it" {
   set_time_limit(2m)
   (theirs, ours) = (each(changes), each(("Name", "Shaft"), ("Center line", "51"), ("Name", "")))
   (tab, other) = (open_sheet("50", "56", in_turn(5)), open_tab("/"))
-  for (editor, (field, typed)) in [(tab, ours), (other, theirs)] {
-    open_edit(editor)
-    editor.type(field, typed)
-  }
-
-  save_and_agree(other)
+  start_edit(tab, "Bore", [ours])
+  revise(other, "Bore", [(theirs.0, theirs.1)])
   before = other.stored(:local, "circle")
   tab.click("Save")
   expect tab.texts(role(:alert)) == [changed] and not tab.is_visible("Change and clear")
@@ -104,8 +83,7 @@ test "whatever another tab has changed, and whatever was typed, an edit saves no
 
 test "a tab that slept through a change is refused too, and isn't asked first" {
   tab = open_sheet("50", "56", in_turn(5))
-  open_edit(tab)
-  tab.type("Upper limit", "57")
+  start_edit(tab, "Bore", [("Upper limit", "57")])
   longer = json.encode(circle_with([typed_sheet("50", "56", in_turn(6))]))
   tab.store(:local, "circle", longer, is_heard: false)
   tab.click("Save")
@@ -114,11 +92,9 @@ test "a tab that slept through a change is refused too, and isn't asked first" {
 
 test "a form that was refused can be saved once the other tab has changed the sheet back" {
   (tab, other) = (open_sheet("50", "56", in_turn(5)), open_tab("/"))
-  open_edit(tab)
-  tab.type("Name", "Shaft")
+  start_edit(tab, "Bore", [("Name", "Shaft")])
   for unit in ["in", "mm"] {
-    open_edit(other)
-    other.type("Unit, if any", unit)
+    start_edit(other, "Bore", [("Unit, if any", unit)])
     other.click("Save")
     tab.click("Save")
     if unit == "in" { expect tab.texts(role(:alert)) == [changed] }

@@ -1,7 +1,9 @@
 import test_tabs { css, open_tab }
-import ../helpers { pass, stop_for, watch_for_signal }
+import ../helpers/careful_learner { play_carefully }
 import ../helpers/circles { grown_by_ones }
+import ../helpers/drill_steps { pass, stop_for }
 import ../helpers/saves { open_circle_as }
+import ../helpers/sheet_steps { add_rows }
 
 with test_tabs
 
@@ -23,7 +25,7 @@ test "recent calls are listed in order, with the streak" {
   expect tab.is_visible("The next right call starts a streak.")
   for _ in 0..2 {
     tab.click("Next chart")
-    if watch_for_signal(tab) is some(numbers) { stop_for(tab, numbers) } else { pass(tab) }
+    play_carefully(tab)
   }
 
   expect tab.name_of(css(".calls li:first-child")) == "Chart 1: False alarm"
@@ -35,9 +37,8 @@ test "a streak that's longer than the logbook is said to be 30 or more" {
   tab = open_circle_as(grown_by_ones(29))
   pass(tab)
   expect tab.texts(css(".streak")) == ["30 right in a row."]
-  for control in ["Sheets", "Add measurements to Bore"] { tab.click(control) }
-  tab.type("Measurements", "51")
-  for control in ["Add", "Drill", "Next chart"] { tab.click(control) }
+  add_rows(tab, "51")
+  for control in ["Drill", "Next chart"] { tab.click(control) }
   pass(tab)
   expect tab.texts(css(".streak")) == ["30 right in a row, or more."]
   tab.click("Report")
