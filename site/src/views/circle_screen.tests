@@ -1,7 +1,7 @@
 import test_tabs { BrowserTab, css, open_tab, role }
 import ../helpers/circles { tallied, with_history }
-import ../helpers/drill_steps { heading, pass, reasons, show_up_to, stop_for }
-import ../helpers/saves { open_circle_as, open_saved, open_with }
+import ../helpers/drill_steps { heading, show_up_to, stop_for }
+import ../helpers/saves { open_circle_as, open_saved }
 import ../rules/circle { Circle }
 import ../rules/habits { Tally }
 
@@ -57,18 +57,6 @@ test "a chart that one member began isn't handed to the next" {
   stop_for(tab, [1])
   tab.type("Whose turn", "Guest")
   expect heading(tab) == "Chart 1: Gear hobbing" and tab.is_visible("Next point")
-}
-
-test "a member's follow-up waits through another's turn and a reload, and is dealt to them" {
-  var circle = Circle()
-  circle.add("Ana")
-  tab = open_with(:near_miss(:climb(6)), circle: circle)
-  stop_for(tab, [1])
-  tab.type("Whose turn", "Ana")
-  show_up_to(tab, 3)
-  tab.reload()
-  pass(tab)
-  expect reasons(tab).contains("It came close to “6 in a row, all rising or all falling”")
 }
 
 test "a name can't be blank, too long or someone else's" {

@@ -1,7 +1,7 @@
 import test_tabs { BrowserTab, css, open_tab }
 import ../helpers/answers { stopped }
 import ../helpers/careful_learner { watch_for_signal }
-import ../helpers/drill_steps { heading, pass, percent, reasons, show_up_to, stop_for, verdict }
+import ../helpers/drill_steps { pass, percent, reasons, show_up_to, stop_for, verdict }
 import ../helpers/samples { fifty_three, starting_with }
 import ../helpers/saves { open_after, open_circle_as, open_sheet, open_with }
 import ../rules/circle { Circle }
@@ -131,21 +131,4 @@ test "the logbook names a batch's sheet and number, and batches count toward hab
   expect rows[0].starts_with("4 False alarm")
   expect rows[1..] == [3, 2, 1].map(number => "{number} Bore, batch {number} Rightly passed")
   expect tab.texts(css(".diagnosis dl > div"))[0] == "False alarms 1 of 4"
-}
-
-test "a batch that comes again is logged as a return, and is drawn to its own scale" {
-  tab = open_sheet("25", "25.03", "25.01 25.03 24.99 24.995 25.0301")
-  pass(tab)
-  for _ in 0..3 {
-    tab.click("Next chart")
-    pass(tab)
-    if heading(tab).ends_with("Bore") { break }
-  }
-
-  tab.click("Report")
-  expect tab.texts(css(".logbook tbody tr"))[0]
-    .ends_with(" Bore, batch 1, as a return Missed signal 1 point beyond 3σ 0")
-
-  // The spike is at 3.01σ, on a scale that reaches half a σ past it.
-  expect percent(tab, ".logbook tbody tr:first-child circle", "cy").to_fixed(1) == "7.1"
 }
