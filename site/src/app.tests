@@ -1,6 +1,9 @@
 import test_tabs { css, open_tab }
+import ./helpers/circles { circle_with }
 import ./helpers/drill_steps { heading, show_up_to, stop_for }
-import ./helpers/saves { open_after, saved_text }
+import ./helpers/samples { typed_sheet }
+import ./helpers/saves { after_false_alarm, open_after, open_circle_as, saved_text }
+import ./rules/sheet_form { SheetForm }
 
 with test_tabs
 
@@ -82,4 +85,25 @@ test "every screen fits a small phone" {
 test "nothing breaks under random use" {
   set_time_limit(3m)
   open_after([(:missed(3), :run(8))]).run_random_steps(120)
+}
+
+test "the longest names, unit and figures fit a small phone" {
+  set_time_limit(2m)
+  (least, most) = ("-999999.9999", "999999.9998")
+  form = typed_sheet(least, most, "{least} {most} ".repeat(250), name: "W".repeat(24))
+  var kept = circle_with([SheetForm { ..form, unit: "W".repeat(200) }])
+  kept.rename(1, "Guest", "M".repeat(24))
+  tab = open_circle_as(kept)
+  tab.resize(340, 700)
+  stop_for(tab, [1])
+  for screen in ["Drill", "Sheets", "Report"] {
+    tab.click(screen)
+    expect not tab.overflows_horizontally(css("html"))
+    if screen == "Drill" { expect not tab.overflows_horizontally(css(".bench")) }
+  }
+}
+
+test "nothing breaks under random use with sheets" {
+  set_time_limit(3m)
+  after_false_alarm().run_random_steps(120)
 }

@@ -1,11 +1,13 @@
-// Opens the page on a saved circle, and reads back what it has saved.
+// Opens the page as a test wants to find it, and reads back what it has saved.
 import json
 import test_tabs { BrowserTab, open_blank_tab }
 import ../rules/circle { Circle }
 import ../rules/marking { Verdict }
 import ../rules/plan { Plan }
 import ../rules/rule { Rule }
+import ../rules/sheet_form { SheetForm }
 import ./circles { History, circle_with, pair_with, with_history, history_of }
+import ./drill_steps { show_up_to, stop_for, pass }
 import ./samples { fifty_three, typed_sheet }
 
 pub fn open_saved(text: Str) -> BrowserTab {
@@ -48,3 +50,28 @@ pub fn saved_text(tab: BrowserTab) -> Text {
 }
 
 pub fn saved_circle(tab: BrowserTab) -> Circle { json.decode<Circle>(saved_text(tab)) }
+
+// Guest raises a false alarm on batch 1, and then it's Bo's turn.
+pub fn after_false_alarm() -> BrowserTab {
+  tab = open_pair()
+  show_up_to(tab, 25)
+  stop_for(tab, [20, 21, 22, 23, 24, 25])
+  tab.type("Whose turn", "Bo")
+  tab
+}
+
+// Bo then passes it.
+pub fn after_both_calls() -> BrowserTab {
+  tab = after_false_alarm()
+  pass(tab)
+  tab
+}
+
+// The first row of the table of calls, after that.
+pub const both_calls = "1 False alarm stopped at point 25 Rightly passed ran to point 25"
+
+pub fn open_sheets(forms: [SheetForm] = []) -> BrowserTab {
+  tab = open_circle_as(circle_with(forms))
+  tab.click("Sheets")
+  tab
+}

@@ -1,4 +1,4 @@
-// Steps and questions on the Sheets screen. Each goes there first.
+// Steps and questions on the Sheets screen. Each step goes there first.
 import test_tabs { BrowserTab, css }
 
 // The rows of the first sheet's table, with its header first.
@@ -37,3 +37,6 @@ pub fn add_rows(tab: BrowserTab, rows: Str) {
   tab.click("Add")
   expect not tab.is_visible(css("dialog"))
 }
+
+// Each sheet's name and summary.
+pub fn listed_sheets(tab: BrowserTab) -> List<Text> { tab.texts(css(".sheet hgroup")) }
