@@ -1,6 +1,7 @@
 import random
 import test_tabs { BrowserTab, css }
 import ../helpers/answers { passed, stopped }
+import ../helpers/circle_steps { chase_noise, open_members, right_edge }
 import ../helpers/circles { circle_with, tallied, with_history }
 import ../helpers/samples { typed_sheet }
 import ../helpers/saves { open_circle_as }
@@ -10,6 +11,18 @@ import ../rules/habits { Tally }
 import ../rules/member { Name }
 
 with test_tabs
+
+test "a pin gives its member's figures, and a shared one lists everyone's" {
+  tab = open_members(["Ana", "Bo"])
+  chase_noise(tab, "Ana")
+  expect tab.name_of(css(".pin")) == "Ana: 3 of 3 false alarms, 0 of 0 slow changes overlooked"
+
+  chase_noise(tab, "Bo")
+  expect tab.texts(css(".pin")) == ["2"]
+  tab.click("2 members: Ana, Bo")
+  expect tab.texts(css(".gathered p"))
+    == ["Ana", "Bo"].map(name => "{name} 3 of 3 false alarms, 0 of 0 slow changes overlooked")
+}
 
 // No name is part of another.
 fn name_of(number: Int) -> Name {
@@ -108,4 +121,32 @@ test "in drawn circles, everyone's pin is in the part that their figures give, a
     box = tab.bounding_box(pin_of(at + 1))
     tab.point_at(pin_of(at + 1), box.width / 2.0, box.height / 2.0)
   }
+}
+
+test "pins at any edge of the map, alone or together, are clear of both labels" {
+  set_time_limit(2m)
+  (quiet, slow, count) = each(
+    ((0, 3), (2, 3), 1),
+    ((0, 3), (2, 3), 4),
+    ((2, 3), (0, 3), 1),
+    ((0, 3), (0, 3), 4),
+    ((3, 3), (3, 3), 4),
+    // Two charts are too few for a percentage, so this pin is at the edge for another reason.
+    ((0, 2), (4, 7), 1),
+  )
+
+  history =
+    tallied(Tally { wrong: quiet.0, out_of: quiet.1 }, Tally { wrong: slow.0, out_of: slow.1 })
+  var circle = with_members(Circle(), count)
+  for at in 0..count { circle = with_history(circle, at, history) }
+
+  // The longest name makes the table beside the map as wide as it gets.
+  circle.add("W".repeat(24))
+  tab = open_circle_as(circle)
+  tab.resize(1280, 800)
+  tab.click("Circle")
+  pin = tab.bounding_box(css(".pin"))
+  expect pin.x >= right_edge(tab, css(".up")) + 4.0
+  expect pin.y + pin.height + 4.0 <= tab.bounding_box(css(".along")).y
+  expect pin.x + pin.width <= right_edge(tab, css("div.panel"))
 }
