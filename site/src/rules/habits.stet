@@ -124,27 +124,11 @@ pub proof fn a_habit_is_named_just_when_it_shows(log: [Entry]) {
         and not is_often(lapses, catches))
   }
 
-  the_tallies_count_the_log(log)
-}
-
-// Nobody is told that they have a habit because of one slip, or one that they've never shown.
-pub proof fn a_habit_takes_two_lapses(log: [Entry]) {
-  spec tendency = Habits.of(log).tendency()
-  claim if tendency is :chases_noise | :both {
-    log.count(entry => entry.verdict is :false_alarm) >= 2
-  }
-
-  claim if tendency is :overlooks_slow | :overlooks_spikes | :both {
-    log.count(entry => entry.verdict.is_oversight()) >= 2
-  }
-}
-
-// Nobody is praised as steady who goes wrong on more than a third of their signals, of whatever
-// kinds, or of their charts without one.
-pub proof fn being_steady_is_earned(log: [Entry]) {
-  spec lapses = overlooked(log, false) + overlooked(log, true)
-  spec catches = in_time(log, false) + in_time(log, true)
-  claim if Habits.of(log).tendency() is :steady {
+  // The harms are said without `is_often`, so that a slip in it would show. Nobody is given a habit
+  // for one mistake, or praised as steady who goes wrong on more than a third of their charts.
+  claim if tendency is :chases_noise | :both { false_alarms(log) >= 2 }
+  claim if tendency is :overlooks_slow | :overlooks_spikes | :both { lapses >= 2 }
+  claim if tendency is :steady {
     catches >= max(2, 2 * lapses) and passes(log) >= max(2, 2 * false_alarms(log))
   }
 
