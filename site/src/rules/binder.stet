@@ -1,8 +1,9 @@
 // The circle's sheets, and which of them it's drilling on.
 import json { Json }
+import ./batch { Label }
 import ./figure { Figure }
 import ./sheet { Contents, Place, Sheet }
-import ./trial { Review }
+import ./trial { Review, Trial }
 
 pub const most_sheets = 8
 
@@ -35,6 +36,25 @@ fn Binder.position_of(self, id: Int) -> Size? { @sheets.find_where(sheet => shee
 pub fn Binder.sheet(self, id: Int) -> read Sheet? { @sheets.first_where(sheet => sheet.id == id) }
 pub fn Binder.chosen(self) -> read Sheet? { @sheet(try @chosen_id) }
 pub fn Binder.is_full(self) -> Bool { @sheets.size >= most_sheets }
+
+// Until it's answered, a batch goes by its sheet's present name and unit, if the sheet still has
+// it. Otherwise this is none, and it keeps its own.
+pub fn Binder.label_for(self, trial: Trial) -> Label? {
+  claim never panics
+  claim if trial.phase is not :marked(_, _)
+      and trial.dealt().batch is some(batch)
+      and @sheet(batch.sheet_id) is some(sheet)
+      and batch.is_among(sheet.contents.scale, sheet.contents.figures) {
+    result == Label { sheet_name: sheet.contents.name, unit: sheet.contents.unit }
+  } else {
+    result is none
+  }
+
+  if trial.phase is :marked(_, _) { return none }
+  contents = (try @sheet(try trial.sheet_id())).contents
+  if not trial.is_among(contents.scale, contents.figures) { return none }
+  Label { sheet_name: contents.name, unit: contents.unit }
+}
 
 pub fn Binder.add(edit self, contents: Contents) {
   spec is_taken = any sheet in old @sheets { sheet.is_called(contents.name) }

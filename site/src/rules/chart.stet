@@ -1,5 +1,5 @@
 // A chart's points, and what was put into them.
-import ./batch { Batch, sigma_of }
+import ./batch { Batch, Label, sigma_of }
 import ./form { Bounds, Form, falls_just_short, prominence, reach }
 import ./meaning { is_legible, is_quiet, is_satisfied }
 import ./rule { Reading, Rule, Sigma, tenths }
@@ -66,11 +66,8 @@ pub fn Chart.of_batch(rules: [Rule], batch: Batch, design: Design = :measured) -
   Chart { rules, points: batch.readings(), design, batch }
 }
 
-pub fn Chart.relabel(edit self, sheet_name: Str, unit: Str) {
-  if edit @batch is some(batch) {
-    batch.sheet_name = sheet_name
-    batch.unit = unit
-  }
+pub fn Chart.relabel(edit self, label: Label?) {
+  if edit @batch is some(batch) { batch.relabel(label) }
 }
 
 // Whether the chart is made up, and its first signal is of this rule and within these bounds.

@@ -28,26 +28,6 @@ pub fn Contents.measures_like(self, other: Contents) -> Bool {
     and @figures.map(figure => figure.units) == other.figures.map(figure => figure.units)
 }
 
-// Whether it has the batch's center line and limit, and its figures in a row. They needn't be that
-// batch any longer, since an edit can move them or cut the sheet again.
-pub fn Contents.has(self, batch: Batch) -> Bool {
-  claim result
-    == (@scale.center.units == batch.scale.center.units
-      and @scale.limit.units == batch.scale.limit.units
-      and any start in 0..=@figures.size - batch.figures.size {
-        every at, figure in batch.figures { @figures[start + at].units == figure.units }
-      })
-
-  if @scale.center.units != batch.scale.center.units { return false }
-  if @scale.limit.units != batch.scale.limit.units { return false }
-  wanted = batch.figures.map(figure => figure.units)
-  for start in 0..=@figures.size - wanted.size {
-    if @figures[start..start + wanted.size].map(figure => figure.units) == wanted { return true }
-  }
-
-  false
-}
-
 // A member's answer to a batch. `point` is how many points they had seen.
 pub data Call { verdict: Verdict, point: Size }
 

@@ -1,8 +1,8 @@
 // One go at one chart. The chart is private until the answer has been marked, so no view can show
 // a point early.
-import ./batch { Batch }
-import ./binder { Binder }
+import ./batch { Batch, Label }
 import ./chart { Chart }
+import ./figure { Figure, Scale }
 import ./lookalike { lookalike }
 import ./marking { Answer, Verdict, is_deserved, mark }
 import ./meaning { first_one_short, is_satisfied }
@@ -82,41 +82,25 @@ pub fn Trial.is_all_shown(self) -> Bool { @shown_count == @chart.points.size }
 pub fn Trial.length(self) -> Size { @chart.points.size }
 
 // The batch with only the figures that have been shown. It's none for a made-up chart.
-pub fn Trial.batch_so_far(self) -> Batch? {
+pub fn Trial.batch_so_far(self, label: Label?) -> Batch? {
   claim never panics
   claim (result is none) == (@chart.batch is none)
-  claim if result is some(batch) { batch.readings() == @shown() }
+  claim if result is some(batch) and @chart.batch is some(whole) {
+    batch.readings() == @shown()
+      and batch == Batch { ..whole, figures: batch.figures }.labeled(label)
+  }
 
-  batch = try @chart.batch
-  Batch { ..batch, figures: batch.figures[..@shown_count] }
+  whole = try @chart.batch
+  var batch = Batch { ..whole, figures: whole.figures[..@shown_count] }
+  batch.relabel(label)
+  batch
 }
 
-// Until it's answered, a batch goes by its sheet's present name and unit, if the sheet still has
-// it.
-pub fn Trial.labeled_by(self, binder: Binder) -> Trial {
-  claim never panics
-  claim result.shown_count == @shown_count and result.phase == @phase
-  claim result.rules() == @rules() and result.chart.points == @chart.points
-  claim result.chart.design == @chart.design
-  claim if @phase is not :marked(_, _)
-      and @chart.batch is some(batch)
-      and binder.sheet(batch.sheet_id) is some(sheet)
-      and sheet.contents.has(batch) {
-    result.chart.batch
-      == Batch { ..batch, sheet_name: sheet.contents.name, unit: sheet.contents.unit }
-  } else {
-    result == self
-  }
+pub fn Trial.sheet_id(self) -> Int? { @chart.batch?.sheet_id }
 
-  var labeled = copy self
-  if @phase is not :marked(_, _)
-      and @chart.batch is some(batch)
-      and binder.sheet(batch.sheet_id) is some(sheet)
-      and sheet.contents.has(batch) {
-    labeled.chart.relabel(sheet.contents.name, sheet.contents.unit)
-  }
-
-  labeled
+// Whether the chart is a batch, and a sheet with this scale and these figures has it.
+pub fn Trial.is_among(self, scale: Scale, figures: [Figure]) -> Bool {
+  @chart.batch is some(batch) and batch.is_among(scale, figures)
 }
 
 pub fn Trial.picks(self) -> List<Size> {
@@ -197,11 +181,14 @@ pub fn Trial.set_picked(edit self, from: Int, to: Int, is_picked: Bool) {
 }
 
 // Gives the answer that the phase allows, which is a pass at the end of the chart or a stop with
-// at least one pick. It returns false if there's none, so a trial is only ever marked once.
-pub fn Trial.submit(edit self) -> Bool {
+// at least one pick. It returns false if there's none, so a trial is only ever marked once. A batch
+// keeps the label that it's answered under.
+pub fn Trial.submit(edit self, label: Label? = none) -> Bool {
   claim result == (@phase is :marked(_, _) and old @phase is not :marked(_, _))
   claim result or identical(self, old self)
-  claim @chart == old @chart and @shown_count == old @shown_count
+  claim @shown_count == old @shown_count and @chart.rules == old @chart.rules
+  claim @chart.points == old @chart.points and @chart.design == old @chart.design
+  claim if result { @chart.batch == (old @chart.batch)?.labeled(label) }
 
   // What's marked is the answer that was given, and no answer that's allowed is refused.
   claim if old @phase is :picking(picks) and not picks.is_empty() {
@@ -218,6 +205,7 @@ pub fn Trial.submit(edit self) -> Bool {
     else => return false
   }
 
+  @chart.relabel(label)
   @phase = :marked(answer, mark(@chart.rules, @chart.sigma(), @shown(), answer))
   true
 }
