@@ -1,9 +1,9 @@
 // Asks for a new member's name, or a member's new name.
 import unicode
-import widgets/dialog
-import ../rules/circle { Refusal }
-import ../rules/member { Member, Name, longest_name }
+import ../rules/member { Member, Name }
 import ../state/saved
+import ../words/member_words { bad_name_text, refusal_text }
+import ./form_dialog { FormDialog }
 
 pub view NameDialog(member: Member?, on.close) {
   var typed = member?.name else ""
@@ -12,7 +12,7 @@ pub view NameDialog(member: Member?, on.close) {
 
   fn save() {
     name = Name.of(unicode.trim(@typed)) else {
-      @problem = "Give a name of 1 to {longest_name} characters."
+      @problem = bad_name_text
       return
     }
 
@@ -24,28 +24,15 @@ pub view NameDialog(member: Member?, on.close) {
     on.close()
   }
 
-  <dialog.Dialog aria-label={@heading} on.close={on.close()}>
-    <form on.submit={save()}>
-      <h2>{@heading}</h2>
-      <label>
-        "Name" <input autocomplete="off" value={edit @typed} on.input={@problem = none}/>
-      </label>
-      if @problem is some(message) { <p class="alert warning" role="alert">{message}</p> }
-      <footer>
-        <button type="button" on.click={on.close()}>"Cancel"</button>
-        <button class="primary">"Save"</button>
-      </footer>
-    </form>
-  </dialog.Dialog>
-}
-
-fn refusal_text(refusal: Refusal) -> Text {
-  match refusal {
-    :name_taken => "Someone in the circle already has that name."
-    :member_gone => "This member has been removed, so nothing was saved."
-    :member_renamed =>
-      "This member has been renamed since you opened this form, so nothing was saved."
-  }
+  <FormDialog
+    heading={@heading}
+    problem={@problem}
+    on.submit={save()}
+    on.input={@problem = none}
+    on.close={on.close()}
+  >
+    <label>"Name" <input autocomplete="off" value={edit @typed}/></label>
+  </FormDialog>
 }
 
 fn store(member: Member?, name: Name) {

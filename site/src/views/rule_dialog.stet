@@ -1,10 +1,10 @@
 // Adds a rule or edits one, with a picture that follows the settings.
-import widgets/dialog
 import ../rules/draft { Draft }
 import ../rules/odds { chance_of_signal }
 import ../rules/rule { Kind, Rule, longest_length, shortest_length, widest_cluster }
 import ../state/saved
 import ../words/rule_words { about_percent, definition, refusal_text }
+import ./form_dialog { FormDialog }
 import ./sparkline { RulePicture }
 
 pub view RuleDialog(original: Rule?, on.close) {
@@ -20,32 +20,28 @@ pub view RuleDialog(original: Rule?, on.close) {
     on.close()
   }
 
-  <dialog.Dialog aria-label={@heading} on.close={on.close()}>
-    <form on.submit={save()}>
-      <h2>{@heading}</h2>
-      <label>
-        "Pattern"
-        <select value={edit @draft.kind}>
-          for kind in Kind.all { <option value={kind.name}>{kind.title}</option> }
-        </select>
-      </label>
-      <Settings draft={edit @draft}/>
-      <figure>
-        <RulePicture rule={@rule}/>
-        <figcaption role="status">
-          <b>{definition(@rule)}</b>
-          " Ordinary scatter does this on {about_percent(@chance)} of charts."
-        </figcaption>
-      </figure>
-      if @refusal is some(reason) {
-        <p class="alert warning" role="alert">{refusal_text(reason)}</p>
-      }
-      <footer>
-        <button type="button" on.click={on.close()}>"Cancel"</button>
-        <button class="primary" disabled={@refusal is not none}>"Save"</button>
-      </footer>
-    </form>
-  </dialog.Dialog>
+  <FormDialog
+    heading={@heading}
+    problem={@refusal.map(refusal_text)}
+    is_blocked={@refusal is not none}
+    on.submit={save()}
+    on.close={on.close()}
+  >
+    <label>
+      "Pattern"
+      <select value={edit @draft.kind}>
+        for kind in Kind.all { <option value={kind.name}>{kind.title}</option> }
+      </select>
+    </label>
+    <Settings draft={edit @draft}/>
+    <figure>
+      <RulePicture rule={@rule}/>
+      <figcaption role="status">
+        <b>{definition(@rule)}</b>
+        " Ordinary scatter does this on {about_percent(@chance)} of charts."
+      </figcaption>
+    </figure>
+  </FormDialog>
 }
 
 view Settings(edit draft: Draft) {

@@ -4,6 +4,7 @@ import ../rules/sheet { Contents, Sheet, fewest_measurements, most_measurements 
 import ../rules/sheet_form { SheetForm }
 import ../state/saved
 import ../words/sheet_words { flaw_text, refusal_text }
+import ./form_dialog { FormDialog, RowsField }
 
 pub view SheetDialog(original: Sheet?, on.close) {
   var form = if original is some(sheet) { SheetForm.of(sheet.contents) } else { SheetForm {} }
@@ -36,33 +37,25 @@ pub view SheetDialog(original: Sheet?, on.close) {
     await on.close()
   }
 
-  <dialog.Dialog aria-label={@heading} on.close={on.close()}>
-    <form on.submit={save()} on.input={@problem = none}>
-      <h2>{@heading}</h2>
-      <div class="pairs">
-        <label>"Name" <input autocomplete="off" value={edit @form.name}/></label>
-        <label>"Unit, if any" <input autocomplete="off" value={edit @form.unit}/></label>
-        <label>"Center line" <input autocomplete="off" value={edit @form.center}/></label>
-        <label>"Upper limit" <input autocomplete="off" value={edit @form.limit}/></label>
-      </div>
-      <label>
-        "Measurements"
-        <textarea aria-label="Measurements" spellcheck="false" value={edit @form.rows}></textarea>
-        <small>
-          "Paste {fewest_measurements} to {most_measurements}, one to a row, in the order that they were taken. The lower limit mirrors the upper."
-        </small>
-      </label>
-      if @is_one_too_many {
-        <p class="alert warning" role="alert">{refusal_text(:full)}</p>
-      } else if @problem is some(message) {
-        <p class="alert warning" role="alert">{message}</p>
-      }
-      <footer>
-        <button type="button" on.click={on.close()}>"Cancel"</button>
-        <button class="primary" disabled={@is_one_too_many}>"Save"</button>
-      </footer>
-    </form>
-  </dialog.Dialog>
+  <FormDialog
+    heading={@heading}
+    problem={if @is_one_too_many { refusal_text(:full) } else { @problem }}
+    is_blocked={@is_one_too_many}
+    on.submit={save()}
+    on.input={@problem = none}
+    on.close={on.close()}
+  >
+    <div class="pairs">
+      <label>"Name" <input autocomplete="off" value={edit @form.name}/></label>
+      <label>"Unit, if any" <input autocomplete="off" value={edit @form.unit}/></label>
+      <label>"Center line" <input autocomplete="off" value={edit @form.center}/></label>
+      <label>"Upper limit" <input autocomplete="off" value={edit @form.limit}/></label>
+    </div>
+    <RowsField
+      rows={edit @form.rows}
+      hint="Paste {fewest_measurements} to {most_measurements}, one to a row, in the order that they were taken. The lower limit mirrors the upper."
+    />
+  </FormDialog>
 }
 
 fn is_agreed(before: Contents, contents: Contents) -> Bool {

@@ -3,9 +3,10 @@ import ../rules/batch { Batch }
 import ../rules/binder { NotAdded, Refusal, most_sheets }
 import ../rules/figure { most_decimals, most_whole_digits }
 import ../rules/habits { Source }
-import ../rules/member { Member, longest_name }
+import ../rules/member { Member }
 import ../rules/sheet { Contents, Sheet, fewest_measurements, most_measurements }
 import ../rules/sheet_form { Flaw }
+import ./member_words { bad_name_text }
 
 fn with_unit(figure: Str, unit: Str) -> Text {
   if unit.is_empty() { figure } else { "{figure} {unit}" }
@@ -37,7 +38,7 @@ pub fn source_text(source: Source) -> Text {
 pub fn flaw_text(flaw: Flaw) -> Text {
   hint = "Write just a number, with up to {most_whole_digits} digits before a decimal point and {most_decimals} after, and no comma."
   match flaw {
-    :bad_name => "Give a name of 1 to {longest_name} characters."
+    :bad_name => bad_name_text
     :bad_center => "The center line isn't a figure. {hint}"
     :bad_limit => "The upper limit isn't a figure. {hint}"
     :limit_too_low => "The upper limit has to be above the center line."
