@@ -1,11 +1,29 @@
 import test_tabs { css, open_tab }
 import ./helpers/circles { circle_with }
-import ./helpers/drill_steps { heading, show_up_to, stop_for }
+import ./helpers/drill_steps { heading, reasons, show_up_to, stop_for, verdict }
 import ./helpers/samples { typed_sheet }
 import ./helpers/saves { after_false_alarm, open_after, open_circle_as, saved_text }
 import ./rules/sheet_form { SheetForm }
 
 with test_tabs
+
+test "README's example runs as it's shown" {
+  tab = open_tab("/")
+  for control in ["Sheets", "Add a sheet"] { tab.click(control) }
+  tab.type("Name", "Bore")
+  tab.type("Unit, if any", "mm")
+  tab.type("Center line", "50")
+  tab.type("Upper limit", "56")
+  tab.type("Measurements", "49\n53\n52\n51\n49\n48\n47\n46.5\n51")
+  for control in ["Save", "Drill"] { tab.click(control) }
+  tab.type("Drill on", "Bore")
+  for _ in 0..7 { tab.click("Next point") }
+  stop_for(tab, [2, 3, 4, 5, 6, 7])
+  expect verdict(tab) == "Caught, 1 point late"
+  expect reasons(tab)
+    == "Steady fall: points 2 to 7 fell at every step. The signal was complete at point 7. "
+      + "You stopped at point 8, 1 point late."
+}
 
 test "a finished chart is remembered after a reload, and an unfinished one starts again" {
   tab = open_tab("/")
