@@ -20,20 +20,22 @@ pub fn Account.of_false_alarm(nearest: Stretch, shown: [Reading], picks: [Size])
   claim result.stretch.rule == nearest.rule
 
   picked = picked_chains(nearest.rule, nearest.sigma, shown, picks)
+  longest = picked.max_by(chain => (chain.size(), chain.way == nearest.way, chain.end))
+
+  // The whole selection is the pattern, up to the latest point, so it's only too short.
+  if longest is some(chain)
+      and chain.end == shown.size
+      and picks.all(point => point >= chain.start) {
+    return Account.of_chain(chain, shown)
+  }
+
+  // `nearest` is a guess, and may take a gentle rise for a broken fall. If it would put a break
+  // inside a selected chain, the reason is about the longest of those instead.
   latest = latest_chain(nearest, shown, picks)
-
-  if picked.max_by(chain => (chain.size(), chain.way == nearest.way, chain.end)) is some(longest) {
-    // The whole selection is the pattern, up to the latest point, so it's only too short.
-    if longest.end == shown.size and picks.all(point => point >= longest.start) {
-      return Account.of_chain(longest, shown)
-    }
-
-    // `nearest` is a guess, and may take a gentle rise for a broken fall. So it isn't used if it
-    // would put a break between selected points that are plainly the pattern.
-    breaks = if latest is some(chain) { point_before(chain) } else { nearest.breaking(shown) }
-    if breaks.any(point => picked.any(chain => is_inside(chain, point, picks))) {
-      return Account.of_chain(longest, shown)
-    }
+  breaks = if latest is some(chain) { point_before(chain) } else { nearest.breaking(shown) }
+  if longest is some(chain)
+      and breaks.any(point => picked.any(other => is_inside(other, point, picks))) {
+    return Account.of_chain(chain, shown)
   }
 
   // The nearest pattern is unbroken up to the latest point, so it's only too short.
@@ -79,7 +81,7 @@ fn latest_chain(nearest: Stretch, shown: [Reading], picks: [Size]) -> Chain? {
   require nearest.end <= shown.size
   claim if result is some(chain) { chain.rule == nearest.rule and chain.end == shown.size }
 
-  if nearest.rule is :spike(_) | :cluster(_) { return none }
+  if nearest.rule is :spike(_) | :cluster(_) or nearest.end != shown.size { return none }
   fitting = nearest.fitting(shown)
   if shown.is_empty() or not fitting.has(shown.size - 1) { return none }
 

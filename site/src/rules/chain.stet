@@ -62,34 +62,60 @@ pub spec fn is_picked_chain(
     and is_unbroken(rule, sigma, shown[start..end])
 }
 
-// Every chain among the picks that has three points or more, since any two would be a climb.
+// The chains among the picks, each as long as the picks allow. They have three points or more,
+// since any two would be a climb.
 pub fn picked_chains(rule: Rule, sigma: Sigma, shown: [Reading], picks: [Size]) -> List<Chain> {
   claim never panics
   claim terminates
   claim every chain in result {
-    chain.rule == rule
-      and chain.sigma == sigma
-      and chain.size() >= 3
-      and chain.is_in(shown)
-      and is_picked_chain(rule, sigma, shown, picks, chain.start, chain.end)
+    chain.rule == rule and chain.sigma == sigma and chain.is_picked_in(shown, picks)
   }
 
   claim every start in 0..shown.size {
     every end in start + 3..=shown.size {
-      if is_picked_chain(rule, sigma, shown, picks, start, end) {
-        any chain in result { chain.start == start and chain.end == end }
+      if is_picked_chain(rule, sigma, shown, picks, start, end)
+          and not is_picked(picks, start - 1) {
+        any chain in result { chain.start == start and chain.end >= end }
       }
     }
   }
 
   var found = List<Chain>()
-  for start in 0..shown.size {
-    for end in start + 3..=shown.size {
-      found.push(picked_chain(rule, sigma, shown, picks, start, end) else break)
-    }
+  for start in 0..shown.size - 2 {
+    invariant every chain in found { chain.start < start }
+
+    if found.last() is some(last) and start + 3 <= last.end { continue }
+    found.push(longest_from(start, rule, sigma, shown, picks) else continue)
   }
 
   found
+}
+
+fn longest_from(start: Size, rule: Rule, sigma: Sigma, shown: [Reading], picks: [Size]) -> Chain? {
+  require start + 3 <= shown.size
+  claim never panics
+  claim terminates
+  claim if result is some(chain) {
+    chain.rule == rule
+      and chain.sigma == sigma
+      and chain.start == start
+      and chain.is_picked_in(shown, picks)
+  }
+
+  claim every end in start + 3..=shown.size {
+    if is_picked_chain(rule, sigma, shown, picks, start, end) {
+      result is some(chain) and chain.end >= end
+    }
+  }
+
+  first = try picked_chain(rule, sigma, shown, picks, start, start + 3)
+  var end = first.end
+  while end < shown.size and picks.has(end) and first.fits_all(shown[start..end + 1]) { end += 1 }
+  Chain { ..first, end }
+}
+
+pub spec fn Chain.is_picked_in(self, shown: [Reading], picks: [Size]) -> Bool {
+  @size() >= 3 and @is_in(shown) and every point in @start..@end { is_picked(picks, point) }
 }
 
 // The chain, with the points on either side that carry it on.
