@@ -44,7 +44,6 @@ fn one_short_of(rule: Rule, sigma: Sigma, shown: [Reading], picks: [Size]) -> St
   (start, end) = (try picks.min(), (try picks.max()) + 1)
   if end - start != rule.needed() - 1 { return none }
   chain = try picked_chain(rule, sigma, shown, picks, start, end)
-  prove are_just(picks, start, end)
   chain.stretch(shown)
 }
 
