@@ -90,7 +90,7 @@ The reason and the rings on the chart then show what that rule lacked. For a spi
 - A pattern that's unbroken up to the latest point is only too short, and isn't said to break. The reason says how many in a row there were, and how many the rule needs. The point just before them is ringed as not fitting.
 - A pattern does break if the selection has fitting points on both sides of the break. Selecting just the odd point before a pattern doesn't count as that.
 - Three or more selected points that are next to each other, and make the pattern unbroken, are never said to break it between them. If they end at the latest point, they're counted as too few, along with any earlier points that belong to the pattern. If they're one short and end sooner, they're just the points that fit, and the pattern breaks at the next.
-- That also holds when more points are selected, and a reason that would break them is then about the longest unbroken part of the selection. A rise and then a fall can't both fit, so one is still ringed where it meets the other. A selection that reaches across a break may be told of that in place of a count, and a zigzag's break shows a point later.
+- Nor are three such points said to break when more are selected. The reason is then about the longest unbroken part of the selection, if it would otherwise break them. A rise and then a fall can't both fit, so one is still ringed where it meets the other. A selection that reaches across a break may be told of that in place of a count, and a zigzag's break shows a point later.
 
 ### Follow-ups
 
@@ -106,7 +106,7 @@ The dealer draws charts at random, and draws again if one fails its checks. It's
 - A return that's cut short by a false alarm waits, and the verdict says that it's still to come, with no number of charts. The false alarm is marked, logged and followed up like any other. A waiting return takes the member's next chart that has no follow-up due, in the form that it was owed, so it never delays one.
 - Waiting returns are saved, and go in the order that they began waiting. One that's cut short again goes to the back. At most one waits for each kind of rule, and the one that's already waiting stays.
 - What's owed outlasts a change to the list. If its rule isn't active when its turn comes, it passes to the first active rule of the same kind. A return that has passed to another rule, and is then cut short, waits under its own.
-- A return is held only to its form if it has passed to another rule, or if the list has changed so that what was missed no longer has that signal first. It's then always made up. Where its form can't come first, it's let out as far as the boldest. Only if no form can come first is its chart marked by a stricter rule.
+- A return is held only to its form if it has passed to another rule, or if the list has changed so that what was missed no longer has that signal first. It's then always made up. Where it can't be the first signal in that form, it's made as much bolder as that takes, up to the boldest form. Only if no form can come first is its chart marked by a stricter rule.
 - If no rule of its kind is on, a near miss becomes one of some active rule. A return is dropped, and leaves its chart to the next one that's waiting. It's dropped only once that chart is answered, so switching a rule off and on again costs nothing.
 
 ### Habits and the map
@@ -147,12 +147,12 @@ A **sheet** holds the circle's own measurements, and a **figure** is a number as
 - What's owed takes its usual turn as a made-up chart, even ahead of a batch that's partway through. The sheet then resumes where it was.
 - A return is no bolder than the batch's signal, going by the exact figures. If no made-up chart can be as faint, the batch itself comes again, and does so each time that it's missed. That leaves the member's call and place as they were.
 - A batch that comes again looks like any batch until it's answered, and the verdict and the logbook then say that it was a return. Like other returns, it starts again after a reload.
-- Until it's answered, it has its sheet's present name and unit, even while it's on the screen. If the sheet has been removed, it keeps the name and unit that it had when it was missed. So it does if the sheet no longer has the same center line and limit, or no longer has the batch's figures anywhere in a row.
+- Until it's answered, it has its sheet's present name and unit, even while it's on the screen. If the sheet has been removed, it keeps the name and unit that it had when it was missed. The same goes if the sheet's center line or limit has changed, or if the batch's figures are no longer anywhere on it in a row.
 
 **Changing a sheet**
 
 - Adding measurements asks nothing, since it changes no call, place, log or follow-up. The rows go after the sheet's last, under the same center line and limit, and members come to them after the old ones.
-- Either every pasted measurement is added, in order and exactly as typed, or none is. They're read as for a new sheet, and one is enough. The page also refuses text with no measurement, rows for a sheet that another tab has removed, and enough to go past 500, where it says how many more would fit.
+- Either every pasted measurement is added, in order and exactly as typed, or none is. They're read as for a new sheet, and one is enough. The page also refuses text with no measurement, and rows for a sheet that another tab has removed. If the rows would take the sheet past 500, it refuses them and says how many more would fit.
 - A member who had finished goes back to the sheet as soon as rows are added, unless a follow-up or a waiting return is due. A made-up chart that gives way costs nothing, and a verdict that's on the screen stays until Next chart.
 - Editing the measurements, the center line or the limit asks first. It then clears the sheet's calls and places, and cuts it into 25s again. Changing the name or the unit clears nothing, and nor does retyping a figure as the same number, such as 25.1 as 25.10.
 - Removing a sheet asks first, and if it was chosen, Drill goes back to made-up charts. Logs and what's owed outlast any edit or removal.
